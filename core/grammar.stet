@@ -1,0 +1,13 @@
+// Replacement rules whose symbols have been numbered from 0.
+
+pub type Id = u32
+
+pub type Grammar { pub readonly rules: List<List<Id>> }
+  where rules.size <= u32.max_value(), rules.all(rule => rule.all(child => child < rules.size))
+
+pub fn Grammar.new(take rules: List<List<Id>>) -> Grammar {
+  require rules.size <= u32.max_value()
+  require rules.all(rule => rule.all(child => child < rules.size))
+
+  Grammar { rules }
+}

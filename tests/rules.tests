@@ -1,0 +1,17 @@
+import substitution { Rules, char_rules }
+
+test "symbols keep the order of their rules" {
+  expect char_rules([('é', "éB"), ('B', "")]).symbols() == ['é', 'B']
+  expect Rules<Text>.new([("mi", ["do", "mi"]), ("do", ["mi"])]).symbols() == ["mi", "do"]
+  expect Rules<Int>.new([]).symbols().is_empty()
+}
+
+test "a symbol needs exactly one rule" {
+  expect char_rules([('A', "AB")]) fails :missing_rule('B')
+  expect char_rules([('A', "A"), ('A', "A")]) fails :duplicate_rule('A')
+}
+
+test "a refusal names the symbol" {
+  message = "{char_rules([('A', "AB")]).symbols()}" catch e { "{e}" }
+  expect message == "the symbol B has no rule"
+}
