@@ -4,9 +4,14 @@
 pub module
 
 import ./core/grammar { Grammar, Id }
+import ./core/growth
+
+// How the length of a symbol's generations grows: `:vanishes(generation)`, `:bounded`,
+// `:polynomial(degree)` or `:exponential`.
+pub type Growth = growth.Growth
 
 // A replacement for each symbol. A symbol can be of any type that can be a Map's key.
-pub type Rules<S: Key + Copy + Owned> { alphabet: Set<S>, grammar: Grammar }
+pub type Rules<S: Key + Copy + Owned> { alphabet: Set<S>, grammar: Grammar, growths: List<Growth> }
 
 pub type RuleError<S: Owned> = duplicate_rule(S) | missing_rule(S)
 
@@ -29,7 +34,8 @@ pub fn Rules.new(rules: [(S, List<S>)]) -> Rules<S> fails RuleError<S> {
   }
 
   numbered = rules.map(((_, replacement)) => replacement.map(symbol => id_of(alphabet, symbol)))
-  Rules { alphabet, grammar: Grammar.new(numbered) }
+  grammar = Grammar.new(numbered)
+  Rules { alphabet, growths: growth.classify(grammar), grammar }
 }
 
 // Makes rules whose symbols are characters, as in `char_rules([('A', "AB"), ('B', "A")])`.
@@ -39,6 +45,9 @@ pub fn char_rules(rules: [(Char, Str)]) -> Rules<Char> fails RuleError<Char> {
 
 // The symbols, in the order that their rules were given.
 pub fn Rules.symbols(self) -> List<S> { @alphabet.keys() }
+
+// Returns none for a symbol that has no rule.
+pub fn Rules.growth(self, symbol: S) -> Growth? { @growths[try @alphabet.position(symbol)] }
 
 fn id_of<S: Key + Copy + Owned>(alphabet: Set<S>, symbol: S) -> Id fails RuleError<S> {
   Id(alphabet.position(symbol) else fail :missing_rule(symbol))

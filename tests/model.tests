@@ -1,0 +1,47 @@
+// Slow and plain versions of the package's answers, written from the spec. Symbols are positions in
+// the list of rules.
+
+import big { Nat }
+import random
+import substitution { Rules }
+
+pub type Plain = List<List<Int>>
+
+pub fn rules_of(plain: Plain) -> Rules<Int> {
+  Rules.new(List.filled_by(plain.size, symbol => (symbol, plain[symbol]))) catch e { panic("{e}") }
+}
+
+// The exact length of each symbol's generation n is at [n][symbol].
+pub fn exact_lengths(plain: Plain, last_generation: Int) -> List<List<Nat>> {
+  var rows: List<List<Nat>> = [plain.map(_ => Nat.from_u64(1))]
+  for generation in 0..last_generation {
+    row = plain.map(rule => {
+      var total = Nat.zero()
+      for child in rule { total = total.add(rows[generation][child]) }
+      total
+    })
+
+    rows.push(row)
+  }
+
+  rows
+}
+
+// Makes rules for up to six symbols. Most random rules grow exponentially, so two seeds in three
+// lean toward rules that grow slowly, whose symbols mostly lead to later ones.
+pub fn random_rules(seed: u64) -> Plain {
+  var rng = random.new(seed)
+  size = 1 + rng.below(6)
+  is_slow = rng.below(3) > 0
+  List.filled_by(size, symbol => {
+    if not is_slow { return List.filled_by(rng.below(4), _ => rng.below(size)) }
+    later = size - symbol - 1
+    var rule =
+      List.filled_by(if later > 0 { rng.below(3) } else { 0 }, _ => symbol + 1 + rng.below(later))
+    if rng.below(4) > 0 {
+      rule.insert(rng.below(rule.size + 1), max(0, symbol - rng.below(5) / 3))
+    }
+
+    rule
+  })
+}
