@@ -5,6 +5,7 @@ pub module
 
 import ./core/grammar { Grammar, Id }
 import ./core/growth
+import ./core/tower { Tower }
 
 // How the length of a symbol's generations grows: `:vanishes(generation)`, `:bounded`,
 // `:polynomial(degree)` or `:exponential`.
@@ -20,6 +21,23 @@ RuleError<S: Owned + Shown> is Shown {
     match self {
       :duplicate_rule(symbol) => "the symbol {symbol} has more than one rule"
       :missing_rule(symbol) => "the symbol {symbol} has no rule"
+    }
+  }
+}
+
+// A sequence of symbols that's never written out.
+pub type Word<S: Key + Copy + Owned> { alphabet: Set<S>, tower: Tower }
+
+// `:too_large` is a length that's finite, but more than an Int holds.
+pub type Length = exactly(Int) | too_large
+
+pub type WordError = unknown_start | negative_generation
+
+WordError is Shown {
+  fn text(self) -> Text {
+    match self {
+      :unknown_start => "the starting symbol has no rule"
+      :negative_generation => "a generation can't be negative"
     }
   }
 }
@@ -48,6 +66,17 @@ pub fn Rules.symbols(self) -> List<S> { @alphabet.keys() }
 
 // Returns none for a symbol that has no rule.
 pub fn Rules.growth(self, symbol: S) -> Growth? { @growths[try @alphabet.position(symbol)] }
+
+// What `start` becomes when every symbol is replaced, `generation` times over.
+pub fn Rules.generation(self, start: S, generation: Int) -> Word<S> fails WordError {
+  id = Id(@alphabet.position(start) else fail :unknown_start)
+  if generation < 0 { fail :negative_generation }
+  Word { alphabet: @alphabet, tower: Tower.new(@grammar, id, generation) }
+}
+
+pub fn Word.length(self) -> Length {
+  if Int.of(@tower.length()) is some(length) { :exactly(length) } else { :too_large }
+}
 
 fn id_of<S: Key + Copy + Owned>(alphabet: Set<S>, symbol: S) -> Id fails RuleError<S> {
   Id(alphabet.position(symbol) else fail :missing_rule(symbol))

@@ -3,7 +3,7 @@
 
 import big { Nat }
 import random
-import substitution { Rules }
+import substitution { Rules, char_rules }
 
 pub type Plain = List<List<Int>>
 
@@ -44,4 +44,10 @@ pub fn random_rules(seed: u64) -> Plain {
 
     rule
   })
+}
+
+pub fn fibonacci() -> Rules<Char> { letters([('A', "AB"), ('B', "A")]) }
+
+pub fn letters(rules: [(Char, Str)]) -> Rules<Char> {
+  char_rules(rules) catch e { panic("{e}") }
 }
