@@ -42,6 +42,21 @@ WordError is Shown {
   }
 }
 
+// `:too_many_symbols` means that an answer has more items than any List can hold.
+pub type RangeError = out_of_range | too_many_symbols
+
+RangeError is Shown {
+  fn text(self) -> Text {
+    match self {
+      :out_of_range => "the position or range isn't inside the word"
+      :too_many_symbols => "the answer has more symbols than a list can hold"
+    }
+  }
+}
+
+// This is the language's limit. Memory will run out well before it.
+const max_list_size = 1 << 48
+
 // Takes each symbol with its replacement, which may be empty. Every symbol that's used needs
 // exactly one rule, even if it's replaced by itself, so that a typo can't silently give another
 // sequence.
@@ -77,6 +92,23 @@ pub fn Rules.generation(self, start: S, generation: Int) -> Word<S> fails WordEr
 pub fn Word.length(self) -> Length {
   if Int.of(@tower.length()) is some(length) { :exactly(length) } else { :too_large }
 }
+
+// The symbol at a position, counting from 0.
+pub fn Word.at(self, position: Int) -> S fails RangeError {
+  if not (0 <= position < @tower.length()) { fail :out_of_range }
+  @alphabet.key_at(@tower.slice(position, 1)[0])
+}
+
+// The symbols from position `from` up to, but not including, position `to`.
+pub fn Word.slice(self, from: Int, to: Int) -> List<S> fails RangeError {
+  if not @has_range(from, to) { fail :out_of_range }
+  if to - from > max_list_size { fail :too_many_symbols }
+  @spell(@tower.slice(from, to - from))
+}
+
+fn Word.has_range(self, from: Int, to: Int) -> Bool { 0 <= from <= to <= @tower.length() }
+
+fn Word.spell(self, ids: [Id]) -> List<S> { ids.map(id => @alphabet.key_at(id)) }
 
 fn id_of<S: Key + Copy + Owned>(alphabet: Set<S>, symbol: S) -> Id fails RuleError<S> {
   Id(alphabet.position(symbol) else fail :missing_rule(symbol))

@@ -11,6 +11,16 @@ pub fn rules_of(plain: Plain) -> Rules<Int> {
   Rules.new(List.filled_by(plain.size, symbol => (symbol, plain[symbol]))) catch e { panic("{e}") }
 }
 
+// Writes out each generation in full, up to the last one or the first that passes 300 symbols.
+pub fn generations(plain: Plain, start: Int, last_generation: Int) -> List<List<Int>> {
+  var words: List<List<Int>> = [[start]]
+  while words.size <= last_generation and words[words.size - 1].size <= 300 {
+    words.push(words[words.size - 1].flat_map(symbol => plain[symbol]))
+  }
+
+  words
+}
+
 // The exact length of each symbol's generation n is at [n][symbol].
 pub fn exact_lengths(plain: Plain, last_generation: Int) -> List<List<Nat>> {
   var rows: List<List<Nat>> = [plain.map(_ => Nat.from_u64(1))]
