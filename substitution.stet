@@ -106,6 +106,26 @@ pub fn Word.slice(self, from: Int, to: Int) -> List<S> fails RangeError {
   @spell(@tower.slice(from, to - from))
 }
 
+// How often a symbol occurs in `slice(from, to)`, which may be of any size.
+pub fn Word.count(self, symbol: S, from: Int, to: Int) -> Int fails RangeError {
+  counts = @counts_by_id(from, to)
+  if @alphabet.position(symbol) is some(id) { counts[id] } else { 0 }
+}
+
+// The count of every symbol that has a rule, even if it's 0. This costs no more than one `count`.
+pub fn Word.counts(self, from: Int, to: Int) -> Map<S, Int> fails RangeError {
+  var counts = Map<S, Int>()
+  for id, count in @counts_by_id(from, to) { counts[@alphabet.key_at(id)] = count }
+  counts
+}
+
+fn Word.counts_by_id(self, from: Int, to: Int) -> List<Int> fails RangeError {
+  if not @has_range(from, to) { fail :out_of_range }
+  before = @tower.prefix_counts(from)
+  through = @tower.prefix_counts(to)
+  List.filled_by(through.size, id => Int(through[id] - before[id]))
+}
+
 fn Word.has_range(self, from: Int, to: Int) -> Bool { 0 <= from <= to <= @tower.length() }
 
 fn Word.spell(self, ids: [Id]) -> List<S> { ids.map(id => @alphabet.key_at(id)) }

@@ -1,5 +1,6 @@
 // One generation of one symbol, held as the rows of lengths that lead up to it.
 
+import ./cursor { Cursor }
 import ./grammar { Grammar, Id }
 import ./table { Row, first_row, next_row }
 import ./window { Window }
@@ -22,4 +23,18 @@ pub fn Tower.slice(self, from: Int, size: Size) -> List<Id> {
   var window = Window { symbols: [@start], skip: from, size }
   for below in reverse 0..@rows.size - 1 { window = window.step_down(@grammar, @rows[below]) }
   window.symbols
+}
+
+// How many of each symbol there are among the first `size`.
+pub fn Tower.prefix_counts(self, size: Int) -> List<u64> {
+  require 0 <= size <= @length()
+
+  zeros = List.filled(@grammar.rules.size, u64(0))
+  if size == 0 { return zeros }
+
+  // This goes to the prefix's last symbol, since there may be none after it.
+  var cursor = Cursor { passed: zeros, symbol: @start, skip: size - 1 }
+  for below in reverse 0..@rows.size - 1 { cursor = cursor.step_down(@grammar, @rows[below]) }
+  cursor.passed[cursor.symbol] += 1
+  cursor.passed
 }
