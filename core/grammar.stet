@@ -11,3 +11,14 @@ pub fn Grammar.new(take rules: List<List<Id>>) -> Grammar {
 
   Grammar { rules }
 }
+
+// The same rules, except that the chosen symbols are replaced by nothing.
+pub fn Grammar.erasing(self, is_erased: fn(Int) -> Bool) -> Grammar {
+  Grammar {
+    rules: List.filled_by(@rules.size, symbol => if is_erased(symbol) {
+      []
+    } else {
+      @rules[symbol]
+    }),
+  }
+}
