@@ -86,7 +86,7 @@ pub fn Rules.growth(self, symbol: S) -> Growth? { @growths[try @alphabet.positio
 pub fn Rules.generation(self, start: S, generation: Int) -> Word<S> fails WordError {
   id = Id(@alphabet.position(start) else fail :unknown_start)
   if generation < 0 { fail :negative_generation }
-  Word { alphabet: @alphabet, tower: Tower.new(@grammar, id, generation) }
+  Word { alphabet: @alphabet, tower: Tower.new(@grammar, @growths, id, generation) }
 }
 
 pub fn Word.length(self) -> Length {

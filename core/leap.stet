@@ -86,8 +86,19 @@ pub fn Leap.row_after(self, row: Row) -> Row {
   Row { generation: row.generation + @span, lengths }
 }
 
+// Takes `size` places in what a symbol grows to, after the first `skip`. If they're all inside its
+// heir, this returns the heir and how far into it they start. `below` is the row where the leap
+// lands.
+pub fn Leap.within_heir(self, symbol: Id, skip: Int, size: Size, below: Row) -> (read Heir, Int)? {
+  heir = try @heirs[symbol]
+  offset = length_of(heir.before, below)
+  if offset > skip { return none }
+  inner_skip = skip - Int(offset)
+  if u64(inner_skip) + u64(size) <= below.lengths[heir.symbol] { (heir, inner_skip) } else { none }
+}
+
 // The length that a word with this tally grows to.
-pub fn length_of(tally: Tally, row: Row) -> u64 {
+fn length_of(tally: Tally, row: Row) -> u64 {
   var length: u64 = 0
   for symbol, count in tally {
     length = length.saturating_add(count.saturating_mul(row.lengths[symbol]))

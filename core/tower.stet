@@ -2,26 +2,78 @@
 
 import ./cursor { Cursor }
 import ./grammar { Grammar, Id }
-import ./table { Row, first_row, next_row }
+import ./growth { Growth }
+import ./leap { Leap, first_leap }
+import ./table { Row, first_row, next_row, too_long }
 import ./window { Window }
 
-pub type Tower { pub readonly grammar: Grammar, pub readonly start: Id, rows: List<Row> }
+// Any height gives the same answers. By this one, polynomials of a high degree are too long as
+// well, which keeps their symbols out of the leaps.
+const min_table_height = 100
 
-pub fn Tower.new(take grammar: Grammar, start: Id, generation: Int) -> Tower {
-  var rows: List<Row> = [first_row(grammar)]
-  for below in 0..generation { rows.push(next_row(grammar, rows[below])) }
-  Tower { grammar, start, rows }
+// The rows start as a table, with one for each generation, and go on by leaps. Row i + 1 is
+// 2^powers[i] generations after row i, and leaps[p] spans 2^p generations.
+pub type Tower {
+  pub readonly grammar: Grammar,
+  pub readonly start: Id,
+  rows: List<Row>,
+  powers: List<Size>,
+  leaps: List<Leap>,
+}
+
+pub fn Tower.new(take grammar: Grammar, growths: [Growth], start: Id, generation: Int) -> Tower {
+  require generation >= 0
+
+  var tower = Tower { rows: [first_row(grammar)], powers: [], leaps: [], grammar, start }
+  while tower.top().generation < generation and not is_table_complete(tower.top(), growths) {
+    tower.add_row(next_row(tower.grammar, tower.top()), 0)
+  }
+
+  // There's a leap for each bit of the generations that are left.
+  var left = generation - tower.top().generation
+  while left > 0 {
+    leap = if tower.leaps.last() is some(half) {
+      half.doubled()
+    } else {
+      first_leap(tower.grammar, growths, tower.top())
+    }
+
+    if left % 2 == 1 { tower.add_row(leap.row_after(tower.top()), tower.leaps.size) }
+    tower.leaps.push(leap)
+    left /= 2
+  }
+
+  tower
+}
+
+// Leaps are only quick once every symbol that grows exponentially is too long.
+fn is_table_complete(top: Row, growths: [Growth]) -> Bool {
+  for symbol, growth in growths {
+    if growth == :exponential and top.lengths[symbol] < too_long { return false }
+  }
+
+  top.generation >= min_table_height
+}
+
+fn Tower.top(self) -> read Row { @rows[@rows.size - 1] }
+
+fn Tower.add_row(edit self, take row: Row, power: Size) {
+  @rows.push(row)
+  @powers.push(power)
 }
 
 // This stops at `too_long`.
-pub fn Tower.length(self) -> u64 { @rows[@rows.size - 1].lengths[@start] }
+pub fn Tower.length(self) -> u64 { @top().lengths[@start] }
 
 pub fn Tower.slice(self, from: Int, size: Size) -> List<Id> {
   require 0 <= from and u64(from) + u64(size) <= @length()
 
   if size == 0 { return [] }
   var window = Window { symbols: [@start], skip: from, size }
-  for below in reverse 0..@rows.size - 1 { window = window.step_down(@grammar, @rows[below]) }
+  for at, power in reverse @powers {
+    window = window.descend(@grammar, @leaps, power, @rows[at + 1], @rows[at])
+  }
+
   window.symbols
 }
 
@@ -34,7 +86,7 @@ pub fn Tower.prefix_counts(self, size: Int) -> List<u64> {
 
   // This goes to the prefix's last symbol, since there may be none after it.
   var cursor = Cursor { passed: zeros, symbol: @start, skip: size - 1 }
-  for below in reverse 0..@rows.size - 1 { cursor = cursor.step_down(@grammar, @rows[below]) }
+  for at, power in reverse @powers { cursor = cursor.descend(@grammar, @leaps, power, @rows[at]) }
   cursor.passed[cursor.symbol] += 1
   cursor.passed
 }
