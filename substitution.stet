@@ -26,18 +26,20 @@ RuleError<S: Owned + Shown> is Shown {
 }
 
 // A sequence of symbols that's never written out.
-pub type Word<S: Key + Copy + Owned> { alphabet: Set<S>, tower: Tower }
+pub type Word<S: Key + Copy + Owned> { alphabet: Set<S>, tower: Tower, is_infinite: Bool }
 
 // `:too_large` is a length that's finite, but more than an Int holds.
-pub type Length = exactly(Int) | too_large
+pub type Length = exactly(Int) | too_large | infinite
 
-pub type WordError = unknown_start | negative_generation
+pub type WordError = unknown_start | negative_generation | not_a_prefix | stops_growing
 
 WordError is Shown {
   fn text(self) -> Text {
     match self {
       :unknown_start => "the starting symbol has no rule"
       :negative_generation => "a generation can't be negative"
+      :not_a_prefix => "the starting symbol's replacement doesn't begin with that symbol"
+      :stops_growing => "the generations stop growing"
     }
   }
 }
@@ -86,10 +88,27 @@ pub fn Rules.growth(self, symbol: S) -> Growth? { @growths[try @alphabet.positio
 pub fn Rules.generation(self, start: S, generation: Int) -> Word<S> fails WordError {
   id = Id(@alphabet.position(start) else fail :unknown_start)
   if generation < 0 { fail :negative_generation }
-  Word { alphabet: @alphabet, tower: Tower.new(@grammar, @growths, id, generation) }
+  Word {
+    alphabet: @alphabet,
+    tower: Tower.new(@grammar, @growths, id, generation),
+    is_infinite: false,
+  }
+}
+
+// The word that every generation of `start` is the beginning of. There's only such a word if each
+// generation begins with the one before, and is longer.
+pub fn Rules.infinite_word(self, start: S) -> Word<S> fails WordError {
+  id = Id(@alphabet.position(start) else fail :unknown_start)
+
+  // If A becomes A + rest, then each generation adds the next generation of `rest`.
+  rule = @grammar.rules[id]
+  if rule.first() != id { fail :not_a_prefix }
+  if rule[1..].all(child => @growths[child] is :vanishes(_)) { fail :stops_growing }
+  Word { alphabet: @alphabet, tower: Tower.full(@grammar, @growths, id), is_infinite: true }
 }
 
 pub fn Word.length(self) -> Length {
+  if @is_infinite { return :infinite }
   if Int.of(@tower.length()) is some(length) { :exactly(length) } else { :too_large }
 }
 

@@ -24,14 +24,32 @@ pub type Tower {
 pub fn Tower.new(take grammar: Grammar, growths: [Growth], start: Id, generation: Int) -> Tower {
   require generation >= 0
 
+  build(grammar, growths, start, generation, stops_when_full: false)
+}
+
+// A generation that's long enough to have every position, of a word whose generations keep growing.
+// Each one adds at least a symbol, so the last that an Int can number is always long enough.
+pub fn Tower.full(take grammar: Grammar, growths: [Growth], start: Id) -> Tower {
+  build(grammar, growths, start, Int.max_value(), stops_when_full: true)
+}
+
+fn build(
+  take grammar: Grammar,
+  growths: [Growth],
+  start: Id,
+  generation: Int,
+  stops_when_full: Bool,
+) -> Tower {
   var tower = Tower { rows: [first_row(grammar)], powers: [], leaps: [], grammar, start }
   while tower.top().generation < generation and not is_table_complete(tower.top(), growths) {
+    if stops_when_full and tower.is_full() { return tower }
     tower.add_row(next_row(tower.grammar, tower.top()), 0)
   }
 
   // There's a leap for each bit of the generations that are left.
   var left = generation - tower.top().generation
   while left > 0 {
+    if stops_when_full and tower.is_full() { return tower }
     leap = if tower.leaps.last() is some(half) {
       half.doubled()
     } else {
@@ -54,6 +72,8 @@ fn is_table_complete(top: Row, growths: [Growth]) -> Bool {
 
   top.generation >= min_table_height
 }
+
+fn Tower.is_full(self) -> Bool { @length() > Int.max_value() }
 
 fn Tower.top(self) -> read Row { @rows[@rows.size - 1] }
 
