@@ -3,6 +3,7 @@
 
 pub module
 
+import ./core/fragments
 import ./core/grammar { Grammar, Id }
 import ./core/growth
 import ./core/tower { Tower }
@@ -25,8 +26,8 @@ RuleError<S: Owned + Shown> is Shown {
   }
 }
 
-// A sequence of symbols that's never written out.
-pub type Word<S: Key + Copy + Owned> { alphabet: Set<S>, tower: Tower, is_infinite: Bool }
+// A sequence of symbols that's never written out. An infinite word has no `generation`.
+pub type Word<S: Key + Copy + Owned> { alphabet: Set<S>, tower: Tower, generation: Int? }
 
 // `:too_large` is a length that's finite, but more than an Int holds.
 pub type Length = exactly(Int) | too_large | infinite
@@ -88,11 +89,7 @@ pub fn Rules.growth(self, symbol: S) -> Growth? { @growths[try @alphabet.positio
 pub fn Rules.generation(self, start: S, generation: Int) -> Word<S> fails WordError {
   id = Id(@alphabet.position(start) else fail :unknown_start)
   if generation < 0 { fail :negative_generation }
-  Word {
-    alphabet: @alphabet,
-    tower: Tower.new(@grammar, @growths, id, generation),
-    is_infinite: false,
-  }
+  Word { alphabet: @alphabet, tower: Tower.new(@grammar, @growths, id, generation), generation }
 }
 
 // The word that every generation of `start` is the beginning of. There's only such a word if each
@@ -104,11 +101,11 @@ pub fn Rules.infinite_word(self, start: S) -> Word<S> fails WordError {
   rule = @grammar.rules[id]
   if rule.first() != id { fail :not_a_prefix }
   if rule[1..].all(child => @growths[child] is :vanishes(_)) { fail :stops_growing }
-  Word { alphabet: @alphabet, tower: Tower.full(@grammar, @growths, id), is_infinite: true }
+  Word { alphabet: @alphabet, tower: Tower.full(@grammar, @growths, id), generation: none }
 }
 
 pub fn Word.length(self) -> Length {
-  if @is_infinite { return :infinite }
+  if @generation is none { return :infinite }
   if Int.of(@tower.length()) is some(length) { :exactly(length) } else { :too_large }
 }
 
@@ -136,6 +133,22 @@ pub fn Word.counts(self, from: Int, to: Int) -> Map<S, Int> fails RangeError {
   var counts = Map<S, Int>()
   for id, count in @counts_by_id(from, to) { counts[@alphabet.key_at(id)] = count }
   counts
+}
+
+// Every run of `size` symbols that occurs anywhere in the word, even beyond the last position that
+// an Int can name. They're sorted as in a dictionary whose alphabet is `Rules.symbols`.
+pub fn Word.fragments(self, size: Int) -> List<List<S>> fails RangeError {
+  if size < 0 { fail :out_of_range }
+  if size == 0 { return [[]] }
+  if size > @tower.length() { return [] }
+  if size > max_list_size { fail :too_many_symbols }
+
+  found = match @generation {
+    some(generation) => fragments.of_generation(@tower.grammar, @tower.start, generation, size)
+    none => fragments.of_infinite_word(@tower.grammar, @tower.start, size)
+  }
+
+  found.into_list().sorted().map(ids => @spell(ids))
 }
 
 fn Word.counts_by_id(self, from: Int, to: Int) -> List<Int> fails RangeError {

@@ -1,0 +1,74 @@
+// Lists the fragments of one size that occur in a word.
+//
+// A digest can't follow a symbol that's replaced by nothing. So each step leaves out the symbols
+// that will have vanished by the last step, and then every symbol that it keeps has a child that's
+// kept.
+
+import ./digest { Digest }
+import ./grammar { Grammar, Id }
+import ./growth { lifespans }
+
+// The generation mustn't be empty.
+pub fn of_generation(grammar: Grammar, start: Id, generation: Int, size: Size) -> Set<List<Id>> {
+  spans = lifespans(grammar)
+  last_steps = min(generation, longest_lifespan(spans))
+  images = surviving_rules(grammar, spans, last_steps).map(rule => Digest.of(rule, size))
+  var word = Digest.of([start], size)
+  for _ in last_steps..generation { word = word.replaced(images) }
+  finish(word, grammar, spans, last_steps)
+}
+
+// `start` has to have an infinite word. Each of that word's fragments starts in the replacement of
+// an earlier one, so they can all be reached from the first.
+pub fn of_infinite_word(grammar: Grammar, start: Id, size: Size) -> Set<List<Id>> {
+  spans = lifespans(grammar)
+  last_steps = longest_lifespan(spans)
+  rules = surviving_rules(grammar, spans, last_steps)
+  images = rules.map(rule => Digest.of(rule, size))
+
+  var found = Set<List<Id>>(), newest = Set.of([beginning(rules, start, size)])
+  while not newest.is_empty() {
+    found.add_all(newest)
+    newest = without_ends(newest, size).replaced(images).fragments.difference(found)
+  }
+
+  finish(without_ends(found, size), grammar, spans, last_steps)
+}
+
+// An infinite word is its own replacement, so it can be read as it's written.
+fn beginning(rules: [List<Id>], start: Id, size: Size) -> List<Id> {
+  var word = copy rules[start], next = 1
+  while word.size < size {
+    word.extend(rules[word[next]])
+    next += 1
+  }
+
+  word.truncate(size)
+  word
+}
+
+// An infinite word has no tail, and a head is only needed of a replacement.
+fn without_ends(take fragments: Set<List<Id>>, size: Size) -> Digest {
+  Digest { size, fragments, head: [], tail: [] }
+}
+
+// Takes the last steps, in which symbols that would vanish later begin to be kept.
+fn finish(take start: Digest, grammar: Grammar, spans: [Int?], steps: Int) -> Set<List<Id>> {
+  var word = start
+  for left in reverse 0..steps {
+    word =
+      word.replaced(surviving_rules(grammar, spans, left).map(rule => Digest.of(rule, word.size)))
+  }
+
+  take word.fragments
+}
+
+// The rules without the symbols that vanish within `steps` generations.
+fn surviving_rules(grammar: Grammar, spans: [Int?], steps: Int) -> List<List<Id>> {
+  grammar.rules.map(
+    rule => rule.filter(child => not (spans[child] is some(span) and span <= steps))
+  )
+}
+
+// Every symbol that ever vanishes has done so after this many generations.
+fn longest_lifespan(spans: [Int?]) -> Int { spans.filter_map(span => span).max() else 0 }
