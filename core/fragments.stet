@@ -13,9 +13,43 @@ pub fn of_generation(grammar: Grammar, start: Id, generation: Int, size: Size) -
   spans = lifespans(grammar)
   last_steps = min(generation, longest_lifespan(spans))
   images = surviving_rules(grammar, spans, last_steps).map(rule => Digest.of(rule, size))
-  var word = Digest.of([start], size)
-  for _ in last_steps..generation { word = word.replaced(images) }
-  finish(word, grammar, spans, last_steps)
+
+  // The head isn't needed, and would only make the digest slower to repeat.
+  first = Digest { ..Digest.of([start], size), head: [] }
+
+  // Doubling costs at least a step for each symbol, and most words repeat within a few times that.
+  patience = 64 + 4 * images.size
+  finish(advance(first, images, generation - last_steps, patience), grammar, spans, last_steps)
+}
+
+// Replaces a word's symbols `steps` times. Its digest has to repeat in the end, and whole periods
+// can then be skipped. But a few short cycles can make a period of billions, so each time that
+// `patience` steps have gone by, the images are doubled, and take two steps at once.
+fn advance(
+  take start: Digest,
+  take first_images: List<Digest>,
+  steps: Int,
+  patience: Int,
+) -> Digest {
+  var word = start, images = first_images, left = steps
+  loop {
+    var saved = word, saved_at = 0
+    for taken in 1..=patience {
+      if left == 0 { return word }
+      word = word.replaced(images)
+      left -= 1
+      if word == saved { left %= taken - saved_at }
+      if taken > 2 * saved_at {
+        saved = word
+        saved_at = taken
+      }
+    }
+
+    if left % 2 == 1 { word = word.replaced(images) }
+    left /= 2
+    if left == 0 { return word }
+    images = images.map(image => image.replaced(images))
+  }
 }
 
 // `start` has to have an infinite word. Each of that word's fragments starts in the replacement of

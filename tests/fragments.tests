@@ -65,3 +65,25 @@ test "an infinite word has the fragments of its late generations" (seed: u64, si
   word = rules_of(plain).infinite_word(0) catch :stops_growing { return }
   expect word.fragments(size) == rules_of(plain).generation(0, 300).fragments(size)
 }
+
+test "the fragments of a huge generation" {
+  expect spelled(fibonacci().generation('A', Int.max_value()).fragments(3)) == "AAB ABA BAA BAB"
+  both_sides = letters([('A', "LAR"), ('L', "L"), ('R', "R")]).generation('A', Int.max_value())
+  expect spelled(both_sides.fragments(3)) == "ARR LAR LLA LLL RRR"
+}
+
+// The word has a symbol on each of twelve cycles, and only repeats after 7 trillion generations.
+test "a huge generation doesn't wait for the word to repeat" {
+  generation = 1_000_000_000_000_000_000
+  var plain: List<List<Int>> = [[]], expected = List<Int>()
+  for prime in [2, 3, 5, 7, 11, 13, 17, 19, 23, 29, 31, 37] {
+    first = plain.size
+    plain[0].push(first)
+    for phase in 1..=prime { plain.push([first + phase % prime]) }
+    expected.push(first + (generation - 1) % prime)
+  }
+
+  word = rules_of(plain).generation(0, generation)
+  expect word.slice(0, 12) == expected
+  expect word.fragments(3) == plain_fragments(expected, 3)
+}

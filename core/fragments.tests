@@ -1,0 +1,14 @@
+type Symbol = u32 where it < 4
+type Rule = List<Symbol> where 1 <= it.size <= 3
+type SmallSize = Int where 1 <= it <= 5
+
+test "skipping periods and doubling give what single steps do" (
+  rules: [Rule; 4],
+  size: SmallSize,
+  steps: u8,
+) {
+  images = rules.map(rule => Digest.of(rule.map(symbol => Id(symbol)), size))
+  var expected = Digest.of([0], size)
+  for _ in 0..steps { expected = expected.replaced(images) }
+  expect advance(Digest.of([0], size), images, steps, patience: each(0, 3, 100)) == expected
+}
