@@ -1,6 +1,7 @@
 // The table of lengths, which has a row for each generation.
 
-import ./grammar { Grammar }
+import ./expansion { capped, grown, grown_nothing, grown_symbol, grown_through }
+import ./grammar { Grammar, Id }
 
 // A length in a row stops here, and then means "this many or more". That's beyond every position,
 // so comparing a position with it still gives the right answer.
@@ -9,18 +10,52 @@ pub const too_long: u64 = u64.max_value()
 // How long each symbol is after some number of generations.
 pub data Row { generation: Int, lengths: List<u64> }
 
+pub spec fn Row.is_right(self, rules: [List<Id>]) -> Bool {
+  @generation >= 0
+    and @lengths.size == rules.size
+    and rules.size <= u32.max_value()
+    and every symbol in 0..rules.size {
+      @lengths[symbol] == capped(grown(rules, [Id(symbol)], @generation).size)
+    }
+}
+
 pub fn first_row(grammar: Grammar) -> Row {
+  claim result.is_right(grammar.rules) and result.generation == 0
+
   Row { generation: 0, lengths: List.filled(grammar.rules.size, u64(1)) }
 }
 
 pub fn next_row(grammar: Grammar, row: Row) -> Row {
+  proved require row.is_right(grammar.rules)
+  claim result.is_right(grammar.rules) and result.generation == row.generation + 1
+
   var lengths = List<u64>()
   lengths.reserve(grammar.rules.size)
-  for rule in grammar.rules {
-    var length: u64 = 0
-    for child in rule { length = length.saturating_add(row.lengths[child]) }
-    lengths.push(length)
+  for symbol, rule in grammar.rules {
+    invariant lengths.size == symbol
+    invariant every done in 0..symbol {
+      lengths[done] == capped(grown(grammar.rules, [Id(done)], row.generation + 1).size)
+    }
+
+    proof grown_symbol(grammar.rules, Id(symbol), row.generation)
+    lengths.push(grown_length(grammar, rule, row))
   }
 
   Row { generation: row.generation + 1, lengths }
+}
+
+fn grown_length(grammar: Grammar, word: [Id], row: Row) -> u64 {
+  proved require row.is_right(grammar.rules)
+  claim result == capped(grown(grammar.rules, word, row.generation).size)
+
+  var length: u64 = 0
+  proof grown_nothing(grammar.rules, row.generation)
+  for place, symbol in word {
+    invariant length == capped(grown(grammar.rules, word[..place], row.generation).size)
+
+    proof grown_through(grammar.rules, word, place, row.generation)
+    length = length.saturating_add(row.lengths[symbol])
+  }
+
+  length
 }
