@@ -1,8 +1,9 @@
 // Counts the symbols before a position by following it down the rows of lengths.
 
 import ./grammar { Grammar, Id }
-import ./leap { Leap, Tally }
+import ./leap { Leap, can_land }
 import ./table { Row }
+import ./tally { Tally }
 
 // A position, seen from some generations before it's grown. It's `skip` places into what `symbol`
 // grows to, and `passed` says how many of each symbol come before that one. A count stops at the
@@ -10,7 +11,13 @@ import ./table { Row }
 pub data Cursor { passed: List<u64>, symbol: Id, skip: Int }
 
 // Goes down to a row that's 2^power generations below the one that the cursor is at.
+// allow(deep-input): power is less than 63, and is 1 less in each call.
 pub fn Cursor.descend(self, grammar: Grammar, leaps: [Leap], power: Size, below: Row) -> Cursor {
+  proved require below.is_right(grammar.rules),
+    can_land(leaps, grammar.rules, power, below.generation)
+  claim terminates
+  decreases power
+
   if power == 0 { return @step_down(grammar, below) }
 
   if leaps[power].within_heir(@symbol, @skip, 1, below) is some((heir, skip)) {
@@ -57,7 +64,7 @@ fn advanced_counts(leap: Leap, counts: [u64]) -> List<u64> {
 }
 
 fn add_tally(edit counts: [u64], tally: Tally, times: u64) {
-  for symbol, count in tally {
+  for symbol, count in tally.counts {
     counts[symbol] = counts[symbol].saturating_add(count.saturating_mul(times))
   }
 }

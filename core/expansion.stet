@@ -69,3 +69,108 @@ pub proof fn grown_through(rules: [List<Id>], word: [Id], place: Int, steps: Int
   grown_join(rules, word[..place], [word[place]], steps)
   grown_join(rules, word[..place + 1], word[place + 1..], steps)
 }
+
+pub proof fn grown_has(rules: [List<Id>], word: [Id], symbol: Id, steps: Int) {
+  require word.has(symbol)
+  claim grown(rules, word, steps).size >= grown(rules, [symbol], steps).size
+
+  if word.find(symbol) is some(place) { grown_through(rules, word, place, steps) }
+}
+
+// If a word begins with `left` and a symbol, it grows to begin with what they grow to.
+pub proof fn grown_prefix(
+  rules: [List<Id>],
+  left: [Id],
+  symbol: Id,
+  word: [Id],
+  steps: Int,
+  beginning: [Id],
+) {
+  require (left + [symbol]).is_prefix_of(word),
+    beginning.is_prefix_of(grown(rules, [symbol], steps))
+  claim (grown(rules, left, steps) + beginning).is_prefix_of(grown(rules, word, steps))
+
+  prove word[..left.size] == left and word[left.size] == symbol
+
+  grown_through(rules, word, left.size, steps)
+}
+
+// The rest is for loops that go through a word's counts and not through the word.
+
+// The word with only the symbols that such a loop has done.
+pub spec fn among(word: [Id], done: [Id]) -> [Id] {
+  last = word.last() else return []
+  among(word[..word.size - 1], done) + if done.has(last) { [last] } else { [] }
+}
+
+// How many of the target a word has, or with no target how many symbols.
+pub spec fn amount(word: [Id], target: Id?) -> Int {
+  if target is some(symbol) { word.count_of(symbol) } else { word.size }
+}
+
+pub proof fn among_none(rules: [List<Id>], word: [Id], steps: Int) {
+  claim grown(rules, among(word, []), steps).size == 0
+
+  prove among(word, []) == []
+
+  grown_nothing(rules, steps)
+}
+
+pub proof fn among_all(word: [Id], done: [Id]) {
+  require every symbol in word { done.has(symbol) }
+  claim among(word, done) == word
+}
+
+// Capping every number on the way gives the same as capping the total.
+pub proof fn among_one_more(
+  rules: [List<Id>],
+  word: [Id],
+  done: [Id],
+  symbol: Id,
+  steps: Int,
+  target: Id?,
+) {
+  require not done.has(symbol)
+
+  spec before = amount(grown(rules, among(word, done), steps), target)
+  spec each = amount(grown(rules, [symbol], steps), target)
+  claim capped(amount(grown(rules, among(word, done + [symbol]), steps), target))
+    == capped(capped(before) + capped(word.count_of(symbol)) * capped(each))
+
+  among_one_more_exactly(rules, word, done, symbol, steps, target)
+  capped_product(before, word.count_of(symbol), each)
+}
+
+proof fn capped_product(a: Int, b: Int, c: Int) {
+  require a >= 0, b >= 0, c >= 0
+  claim capped(a + b * c) == capped(capped(a) + capped(b) * capped(c))
+}
+
+proof fn among_one_more_exactly(
+  rules: [List<Id>],
+  word: [Id],
+  done: [Id],
+  symbol: Id,
+  steps: Int,
+  target: Id?,
+) {
+  require not done.has(symbol)
+  claim amount(grown(rules, among(word, done + [symbol]), steps), target)
+    == amount(grown(rules, among(word, done), steps), target)
+      + word.count_of(symbol) * amount(grown(rules, [symbol], steps), target)
+  decreases word.size
+
+  if word.last() is some(last) {
+    rest = word[..word.size - 1]
+    among_one_more_exactly(rules, rest, done, symbol, steps, target)
+    amount_join(rules, among(rest, done), [last], steps, target)
+    amount_join(rules, among(rest, done + [symbol]), [last], steps, target)
+  }
+}
+
+proof fn amount_join(rules: [List<Id>], a: [Id], b: [Id], steps: Int, target: Id?) {
+  claim amount(grown(rules, a + b, steps), target)
+    == amount(grown(rules, a, steps), target) + amount(grown(rules, b, steps), target)
+
+  grown_join(rules, a, b, steps)
+}

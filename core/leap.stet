@@ -5,104 +5,259 @@
 // counts and not by order. Only slow symbols need that, since the others are soon too long to
 // measure.
 
+import ./expansion { capped, grown, grown_has, grown_prefix, grown_symbol, grown_twice }
 import ./grammar { Grammar, Id }
 import ./growth { Growth, lifespans }
 import ./table { Row, too_long }
-
-// How many of each symbol some word has. A count stops at `too_long`.
-pub type Tally = Map<Id, u64>
+import ./tally { Tally }
 
 // A symbol's heir is the descendant that carries on its growth, and `before` counts the descendants
 // to its left. A position is nearly always inside the heir, and then the order of the others
 // doesn't matter. Any other choice of heir would give the same answers, but slowly.
 pub data Heir { symbol: Id, before: Tally }
 
-// What each symbol becomes after `span` generations. A tally is none if that's too long from the
-// table's last row on, so a leap can't be used below that row.
-pub data Leap { span: Int, tallies: List<Tally?>, heirs: List<Heir?> }
+// What each symbol becomes after `span` generations. A symbol has no tally if that's too long in
+// every row from `floor` on, so a leap can't land below that generation.
+pub type Leap {
+  pub readonly span: Int,
+  pub readonly floor: Int,
+  pub readonly tallies: List<Tally?>,
+  heirs: List<Heir?>,
+  pub readonly rules: ProofOnly<List<List<Id>>>,
+}
+  claim @span >= 1 and @floor >= 0
+  claim @tallies.size == @rules.size
+    and @heirs.size == @rules.size
+    and @rules.size <= u32.max_value()
+  claim every symbol, tally in @tallies { is_tally(@rules, Id(symbol), @span, @floor, tally) }
+  claim every symbol, heir in @heirs {
+    if heir is some(known) { is_heir(@rules, Id(symbol), @span, known) }
+  }
+
+pub spec fn is_tally(rules: [List<Id>], symbol: Id, span: Int, floor: Int, tally: Tally?) -> Bool {
+  if tally is some(known) {
+    known.word == grown(rules, [symbol], span)
+  } else {
+    is_too_long_from(rules, symbol, floor + span)
+  }
+}
+
+pub spec fn is_too_long_from(rules: [List<Id>], symbol: Id, first: Int) -> Bool {
+  every generation: Int {
+    if generation >= first { grown(rules, [symbol], generation).size >= too_long }
+  }
+}
+
+pub spec fn is_heir(rules: [List<Id>], symbol: Id, span: Int, heir: Heir) -> Bool {
+  (heir.before.word + [heir.symbol]).is_prefix_of(grown(rules, [symbol], span))
+}
+
+// Whether 2^power generations can be passed over, down to the given one. A single generation needs
+// no leap.
+pub spec fn can_land(leaps: [Leap], rules: [List<Id>], power: Int, generation: Int) -> Bool {
+  power == 0 or (power < leaps.size and are_doublings(leaps, rules, generation))
+}
+
+pub spec fn are_doublings(leaps: [Leap], rules: [List<Id>], generation: Int) -> Bool {
+  every power, leap in leaps {
+    leap.span == 1 << power and leap.rules == rules and leap.floor <= generation
+  }
+}
 
 // A leap of one generation. `floor` is the table's last row.
-pub fn first_leap(grammar: Grammar, growths: [Growth], floor: Row) -> Leap {
+pub fn Leap.first(grammar: Grammar, growths: [Growth], floor: Row) -> Leap {
+  proved require floor.is_right(grammar.rules)
+  claim result.span == 1 and result.floor == floor.generation and result.rules == grammar.rules
+
   is_giant = giants(grammar, floor)
   var tallies = List<Tally?>(), heirs = List<Heir?>()
   for symbol, rule in grammar.rules {
-    tallies.push(if is_giant[symbol] { none } else { tally_of(rule) })
+    invariant tallies.size == symbol and heirs.size == symbol
+    invariant every done, tally in tallies {
+      is_tally(grammar.rules, Id(done), 1, floor.generation, tally)
+    }
+
+    invariant every done, heir in heirs {
+      if heir is some(known) { is_heir(grammar.rules, Id(done), 1, known) }
+    }
+
+    proof grown_symbol(grammar.rules, Id(symbol), 0)
+    tallies.push(if is_giant[symbol] { none } else { Tally.of(rule) })
     place = rule.find_where(child => growths[child] == growths[symbol])
-    heirs.push(place.map(at => Heir { symbol: rule[at], before: tally_of(rule[..at]) }))
+    heirs.push(place.map(at => Heir { symbol: rule[at], before: Tally.of(rule[..at]) }))
   }
 
-  Leap { span: 1, tallies, heirs }
+  Leap { span: 1, floor: floor.generation, tallies, heirs, rules: proof_only(grammar.rules) }
 }
 
 // A giant is too long in this row and has a giant for a child, so it's too long in every later row.
 fn giants(grammar: Grammar, row: Row) -> List<Bool> {
+  proved require row.is_right(grammar.rules)
+  claim result.size == grammar.rules.size
+  claim every symbol, is_giant in result {
+    if is_giant { is_too_long_from(grammar.rules, Id(symbol), row.generation) }
+  }
+
   only_long = grammar.erasing(symbol => row.lengths[symbol] < too_long)
-  lifespans(only_long).map(span => span is none)
+  flags = lifespans(only_long).map(span => span is none)
+  prove are_giants(grammar.rules, row, flags)
+  prove every symbol, is_giant in flags {
+    if is_giant { is_too_long_from(grammar.rules, Id(symbol), row.generation) }
+  } by {
+    if is_giant {
+      prove every generation: Int {
+        if generation >= row.generation {
+          grown(grammar.rules, [Id(symbol)], generation).size >= too_long
+        }
+      } by {
+        giant_stays_too_long(grammar.rules, row, flags, Id(symbol), generation)
+      }
+    }
+  }
+
+  flags
 }
 
-fn tally_of(symbols: [Id]) -> Tally {
-  var tally = Tally()
-  for symbol in symbols { add_count(edit tally, symbol, 1) }
-  tally
+spec fn are_giants(rules: [List<Id>], row: Row, flags: [Bool]) -> Bool {
+  flags.size == rules.size and row.is_right(rules) and every symbol, is_giant in flags {
+    if is_giant {
+      row.lengths[symbol] == too_long
+        and any child in rules[symbol] { child < flags.size and flags[child] }
+    }
+  }
+}
+
+proof fn giant_stays_too_long(
+  rules: [List<Id>],
+  row: Row,
+  flags: [Bool],
+  symbol: Id,
+  generation: Int,
+) {
+  require are_giants(rules, row, flags),
+    symbol < flags.size,
+    flags[symbol],
+    generation >= row.generation
+  claim grown(rules, [symbol], generation).size >= too_long
+  decreases generation
+
+  if generation > row.generation
+      and rules[symbol].first_where(each => each < flags.size and flags[each]) is some(child) {
+    giant_stays_too_long(rules, row, flags, child, generation - 1)
+    grown_symbol(rules, symbol, generation - 1)
+    grown_has(rules, rules[symbol], child, generation - 1)
+  }
 }
 
 // The leap that's twice as long.
 pub fn Leap.doubled(self) -> Leap {
-  Leap {
-    span: 2 * @span,
-    tallies: @tallies.map(tally => @advanced(try tally)),
-    heirs: @heirs.map(heir => @advanced_heir(try heir)),
+  claim result.span == 2 * @span and result.floor == @floor and result.rules == @rules
+
+  var tallies = List<Tally?>(), heirs = List<Heir?>()
+  for symbol in 0..@tallies.size {
+    invariant tallies.size == symbol and heirs.size == symbol
+    invariant every done, tally in tallies { is_tally(@rules, Id(done), 2 * @span, @floor, tally) }
+    invariant every done, heir in heirs {
+      if heir is some(known) { is_heir(@rules, Id(done), 2 * @span, known) }
+    }
+
+    tallies.push(@doubled_tally(Id(symbol)))
+    heirs.push(@doubled_heir(Id(symbol)))
   }
+
+  Leap { span: 2 * @span, floor: @floor, tallies, heirs, rules: @rules }
 }
 
-// What a word's tally becomes after this leap, or none if the word is then too long.
-pub fn Leap.advanced(self, tally: Tally) -> Tally? {
-  var total = Tally()
-  for symbol, count in tally {
-    for child, each in try @tallies[symbol] {
-      add_count(edit total, child, count.saturating_mul(each))
+fn Leap.doubled_tally(self, symbol: Id) -> Tally? {
+  claim is_tally(@rules, symbol, 2 * @span, @floor, result)
+
+  half = try @tallies[symbol]
+  whole = @advanced(half)
+  proof grown_twice(@rules, [symbol], @span, @span)
+  prove if whole is none { is_too_long_from(@rules, symbol, @floor + 2 * @span) } by {
+    if half.word.first_where(each => each < @tallies.size and @tallies[each] is none)
+        is some(child) {
+      too_long_by_child(@rules, symbol, @span, child, @floor + @span)
     }
   }
 
-  total
+  whole
 }
 
-fn Leap.advanced_heir(self, heir: Heir) -> Heir? {
-  next = try @heirs[heir.symbol]
-  var before = try @advanced(heir.before)
-  for symbol, count in next.before { add_count(edit before, symbol, count) }
-  Heir { symbol: next.symbol, before }
+proof fn too_long_by_child(rules: [List<Id>], symbol: Id, span: Int, child: Id, first: Int) {
+  require span >= 0,
+    first >= 0,
+    grown(rules, [symbol], span).has(child),
+    is_too_long_from(rules, child, first)
+  claim is_too_long_from(rules, symbol, first + span)
+
+  prove every generation: Int {
+    if generation >= first + span { grown(rules, [symbol], generation).size >= too_long }
+  } by {
+    grown_twice(rules, [symbol], span, generation - span)
+    grown_has(rules, grown(rules, [symbol], span), child, generation - span)
+  }
 }
 
-fn add_count(edit tally: Tally, symbol: Id, count: u64) {
-  edit total = tally.get_or_insert(symbol, 0)
-  total = total.saturating_add(count)
+fn Leap.doubled_heir(self, symbol: Id) -> Heir? {
+  claim if result is some(heir) { is_heir(@rules, symbol, 2 * @span, heir) }
+
+  first = try @heirs[symbol]
+  second = try @heirs[first.symbol]
+  before = try @advanced(first.before)
+  proof grown_twice(@rules, [symbol], @span, @span)
+  proof grown_prefix(
+    @rules,
+    first.before.word,
+    first.symbol,
+    grown(@rules, [symbol], @span),
+    @span,
+    second.before.word + [second.symbol],
+  )
+  Heir { symbol: second.symbol, before: before.followed_by(second.before) }
+}
+
+// What a word's tally becomes after this leap, or none if the word is then too long.
+fn Leap.advanced(self, tally: Tally) -> Tally? {
+  tally.replaced(@tallies, @rules, proof_only(@span))
 }
 
 // The row that's `span` generations after this one.
 pub fn Leap.row_after(self, row: Row) -> Row {
-  lengths =
-    @tallies.map(tally => if tally is some(counts) { length_of(counts, row) } else { too_long })
-  Row { generation: row.generation + @span, lengths }
+  proved require row.is_right(@rules), row.generation >= @floor
+  claim result.is_right(@rules) and result.generation == row.generation + @span
+
+  generation = row.generation + @span
+  var lengths = List<u64>()
+  lengths.reserve(@tallies.size)
+  for symbol, tally in @tallies {
+    invariant lengths.size == symbol
+    invariant every done in 0..symbol {
+      lengths[done] == capped(grown(@rules, [Id(done)], generation).size)
+    }
+
+    proof grown_twice(@rules, [Id(symbol)], @span, row.generation)
+    lengths.push(if tally is some(known) { known.length(row, @rules) } else { too_long })
+  }
+
+  Row { generation, lengths }
 }
 
 // Takes `size` places in what a symbol grows to, after the first `skip`. If they're all inside its
 // heir, this returns the heir and how far into it they start. `below` is the row where the leap
 // lands.
 pub fn Leap.within_heir(self, symbol: Id, skip: Int, size: Size, below: Row) -> (read Heir, Int)? {
+  proved require below.is_right(@rules)
+  claim if result is some((heir, inner_skip)) {
+    is_heir(@rules, symbol, @span, heir)
+      and inner_skip == skip - grown(@rules, heir.before.word, below.generation).size
+      and 0 <= inner_skip
+      and inner_skip + size <= grown(@rules, [heir.symbol], below.generation).size
+  }
+
   heir = try @heirs[symbol]
-  offset = length_of(heir.before, below)
+  offset = heir.before.length(below, @rules)
   if offset > skip { return none }
   inner_skip = skip - Int(offset)
   if u64(inner_skip) + u64(size) <= below.lengths[heir.symbol] { (heir, inner_skip) } else { none }
-}
-
-// The length that a word with this tally grows to.
-fn length_of(tally: Tally, row: Row) -> u64 {
-  var length: u64 = 0
-  for symbol, count in tally {
-    length = length.saturating_add(count.saturating_mul(row.lengths[symbol]))
-  }
-
-  length
 }

@@ -2,7 +2,7 @@ import ./growth { classify }
 import ./table { first_row, next_row }
 
 fn leap_of(grammar: Grammar, floor: Row, doublings: Int) -> Leap {
-  var leap = first_leap(grammar, classify(grammar), floor)
+  var leap = Leap.first(grammar, classify(grammar), floor)
   for _ in 0..doublings { leap = leap.doubled() }
   leap
 }
@@ -11,9 +11,10 @@ test "a leap counts a symbol's descendants, and those before its heir" {
   grammar = Grammar.new([[1, 0, 2], [1, 2], [2]])
   leap = leap_of(grammar, first_row(grammar), 10)
   expect leap.span == 1024
-  expect leap.tallies[0] == Map.of_pairs([(u32(0), u64(1)), (1, 1024), (2, 1024 * 1025 / 2)])
-  expect leap.heirs[0]
-    == Heir { symbol: 0, before: Map.of_pairs([(u32(1), u64(1024)), (2, 1024 * 1023 / 2)]) }
+  expect leap.tallies[0]?.counts
+    == Map.of_pairs([(u32(0), u64(1)), (1, 1024), (2, 1024 * 1025 / 2)])
+  expect leap.heirs[0]?.symbol == 0
+  expect leap.heirs[0]?.before.counts == Map.of_pairs([(u32(1), u64(1024)), (2, 1024 * 1023 / 2)])
 }
 
 test "a symbol that stays too long isn't tallied" {
@@ -22,7 +23,7 @@ test "a symbol that stays too long isn't tallied" {
   for _ in 0..64 { floor = next_row(grammar, floor) }
   leap = leap_of(grammar, floor, 3)
   expect leap.tallies[0] is none and leap.tallies[1] is not none
-  expect leap.heirs[0]?.before == Map.of_pairs([(u32(1), u64(8))])
+  expect leap.heirs[0]?.before.counts == Map.of_pairs([(u32(1), u64(8))])
 }
 
 type Small = u32 where it < 4

@@ -1,9 +1,10 @@
 // One generation of one symbol, held as the rows of lengths that lead up to it.
 
 import ./cursor { Cursor }
+import ./expansion { capped, grown }
 import ./grammar { Grammar, Id }
 import ./growth { Growth }
-import ./leap { Leap, first_leap }
+import ./leap { Leap, are_doublings, can_land }
 import ./table { Row, first_row, next_row, too_long }
 import ./window { Window }
 
@@ -20,9 +21,28 @@ pub type Tower {
   powers: List<Size>,
   leaps: List<Leap>,
 }
+  claim @start < @grammar.rules.size and are_stacked(@grammar.rules, @rows, @powers, @leaps)
+
+spec fn are_stacked(rules: [List<Id>], rows: [Row], powers: [Size], leaps: [Leap]) -> Bool {
+  rows.size == powers.size + 1
+    and rows[0].generation == 0
+    and (every row in rows { row.is_right(rules) })
+    and every at, power in powers {
+      rows[at + 1].generation == rows[at].generation + (1 << power)
+        and can_land(leaps, rules, power, rows[at].generation)
+    }
+}
+
+pub spec fn Tower.generation(self) -> Int { @rows[@rows.size - 1].generation }
+
+// The word, written out in full.
+pub spec fn Tower.expansion(self) -> [Id] { grown(@grammar.rules, [@start], @generation()) }
 
 pub fn Tower.new(take grammar: Grammar, growths: [Growth], start: Id, generation: Int) -> Tower {
-  require generation >= 0
+  require start < grammar.rules.size, generation >= 0
+  claim result.grammar == old grammar
+    and result.start == start
+    and result.generation() == generation
 
   build(grammar, growths, start, generation, stops_when_full: false)
 }
@@ -30,6 +50,10 @@ pub fn Tower.new(take grammar: Grammar, growths: [Growth], start: Id, generation
 // A generation that's long enough to have every position, of a word whose generations keep growing.
 // Each one adds at least a symbol, so the last that an Int can number is always long enough.
 pub fn Tower.full(take grammar: Grammar, growths: [Growth], start: Id) -> Tower {
+  require start < grammar.rules.size
+  claim result.grammar == old grammar and result.start == start
+  claim result.generation() == Int.max_value() or result.expansion().size > Int.max_value()
+
   build(grammar, growths, start, Int.max_value(), stops_when_full: true)
 }
 
@@ -40,50 +64,65 @@ fn build(
   generation: Int,
   stops_when_full: Bool,
 ) -> Tower {
-  var tower = Tower { rows: [first_row(grammar)], powers: [], leaps: [], grammar, start }
-  while tower.top().generation < generation and not is_table_complete(tower.top(), growths) {
-    if stops_when_full and tower.is_full() { return tower }
-    tower.add_row(next_row(tower.grammar, tower.top()), 0)
+  proved require start < grammar.rules.size, generation >= 0
+  claim result.grammar == old grammar and result.start == start
+  claim result.generation() == generation
+    or (stops_when_full and result.expansion().size > Int.max_value())
+
+  var rows: List<Row> = [first_row(grammar)], powers = List<Size>(), leaps = List<Leap>()
+  while top(rows).generation < generation and not is_table_complete(top(rows), growths) {
+    invariant are_stacked(grammar.rules, rows, powers, leaps) and top(rows).generation <= generation
+    invariant every power in powers { power == 0 }
+
+    if stops_when_full and is_full(top(rows), start) { break }
+    rows.push(next_row(grammar, top(rows)))
+    powers.push(0)
   }
 
   // There's a leap for each bit of the generations that are left.
-  var left = generation - tower.top().generation
-  while left > 0 {
-    if stops_when_full and tower.is_full() { return tower }
-    leap = if tower.leaps.last() is some(half) {
-      half.doubled()
-    } else {
-      first_leap(tower.grammar, growths, tower.top())
+  var left = generation - top(rows).generation
+  spec floor = top(rows).generation
+  while left > 0 and not (stops_when_full and is_full(top(rows), start)) {
+    invariant are_stacked(grammar.rules, rows, powers, leaps)
+    invariant left >= 0 and top(rows).generation + left * (1 << leaps.size) == generation
+    invariant are_doublings(leaps, grammar.rules, floor) and floor <= top(rows).generation
+    invariant leaps.size > 0 or top(rows).generation == floor
+    invariant every at, power in powers { power == 0 or floor <= rows[at].generation }
+
+    power = leaps.size
+    leaps.push(
+      if power == 0 { Leap.first(grammar, growths, top(rows)) } else { leaps[power - 1].doubled() }
+    )
+    if left % 2 == 1 {
+      rows.push(leaps[power].row_after(top(rows)))
+      powers.push(power)
     }
 
-    if left % 2 == 1 { tower.add_row(leap.row_after(tower.top()), tower.leaps.size) }
-    tower.leaps.push(leap)
     left /= 2
   }
 
-  tower
+  Tower { grammar, start, rows, powers, leaps }
 }
 
 // Leaps are only quick once every symbol that grows exponentially is too long.
-fn is_table_complete(top: Row, growths: [Growth]) -> Bool {
+fn is_table_complete(row: Row, growths: [Growth]) -> Bool {
   for symbol, growth in growths {
-    if growth == :exponential and top.lengths[symbol] < too_long { return false }
+    if growth == :exponential and row.lengths[symbol] < too_long { return false }
   }
 
-  top.generation >= min_table_height
+  row.generation >= min_table_height
 }
 
-fn Tower.is_full(self) -> Bool { @length() > Int.max_value() }
+fn is_full(row: Row, start: Id) -> Bool { row.lengths[start] > Int.max_value() }
 
-fn Tower.top(self) -> read Row { @rows[@rows.size - 1] }
-
-fn Tower.add_row(edit self, take row: Row, power: Size) {
-  @rows.push(row)
-  @powers.push(power)
-}
+fn top(rows: [Row]) -> read Row { rows[rows.size - 1] }
 
 // This stops at `too_long`.
-pub fn Tower.length(self) -> u64 { @top().lengths[@start] }
+pub fn Tower.length(self) -> u64 {
+  claim result == capped(@expansion().size)
+
+  top(@rows).lengths[@start]
+}
 
 pub fn Tower.slice(self, from: Int, size: Size) -> List<Id> {
   require 0 <= from and u64(from) + u64(size) <= @length()

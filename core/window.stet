@@ -1,7 +1,7 @@
 // Reads a slice by following it down the rows of lengths.
 
 import ./grammar { Grammar, Id }
-import ./leap { Leap }
+import ./leap { Leap, can_land }
 import ./table { Row }
 
 // A slice, seen from some generations before it's grown. Expand `symbols` that many times, leave
@@ -10,6 +10,7 @@ import ./table { Row }
 pub data Window { symbols: List<Id>, skip: Int, size: Size }
 
 // Goes from one row to another that's 2^power generations below it.
+// allow(deep-input): power is less than 63, and is 1 less in each call.
 pub fn Window.descend(
   self,
   grammar: Grammar,
@@ -18,6 +19,11 @@ pub fn Window.descend(
   above: Row,
   below: Row,
 ) -> Window {
+  proved require below.is_right(grammar.rules),
+    can_land(leaps, grammar.rules, power, below.generation)
+  claim terminates
+  decreases power
+
   if power == 0 { return @step_down(grammar, below) }
 
   var landed = Window { symbols: [], skip: 0, size: 0 }
