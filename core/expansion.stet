@@ -95,6 +95,22 @@ pub proof fn grown_prefix(
   grown_through(rules, word, left.size, steps)
 }
 
+// Whether `part` is what's left of `whole` without its first `skip` symbols, and some of its last.
+pub spec fn is_trimmed(part: [Id], whole: [Id], skip: Int) -> Bool {
+  0 <= skip and skip + part.size <= whole.size and whole[skip..skip + part.size] == part
+}
+
+pub proof fn trimmed_twice(
+  inner: [Id],
+  middle: [Id],
+  outer: [Id],
+  inner_skip: Int,
+  outer_skip: Int,
+) {
+  require is_trimmed(inner, middle, inner_skip), is_trimmed(middle, outer, outer_skip)
+  claim is_trimmed(inner, outer, inner_skip + outer_skip)
+}
+
 // The rest is for loops that go through a word's counts and not through the word.
 
 // The word with only the symbols that such a loop has done.

@@ -1,7 +1,7 @@
 // One generation of one symbol, held as the rows of lengths that lead up to it.
 
 import ./cursor { Cursor }
-import ./expansion { capped, grown }
+import ./expansion { capped, grown, is_trimmed, trimmed_twice }
 import ./grammar { Grammar, Id }
 import ./growth { Growth }
 import ./leap { Leap, are_doublings, can_land }
@@ -126,14 +126,31 @@ pub fn Tower.length(self) -> u64 {
 
 pub fn Tower.slice(self, from: Int, size: Size) -> List<Id> {
   require 0 <= from and u64(from) + u64(size) <= @length()
+  claim result == @expansion()[from..from + size]
 
   if size == 0 { return [] }
   var window = Window { symbols: [@start], skip: from, size }
   for at, power in reverse @powers {
+    invariant window.size == size
+      and window.is_inside(grown(@grammar.rules, window.symbols, @rows[at].generation))
+    invariant is_trimmed(
+      grown(@grammar.rules, window.symbols, @rows[at].generation),
+      @expansion(),
+      from - window.skip,
+    )
+
+    spec earlier = window
     window = window.descend(@grammar, @leaps, power, @rows[at + 1], @rows[at])
+    proof trimmed_twice(
+      grown(@grammar.rules, window.symbols, @rows[at].generation),
+      grown(@grammar.rules, earlier.symbols, @rows[at + 1].generation),
+      @expansion(),
+      earlier.skip - window.skip,
+      from - earlier.skip,
+    )
   }
 
-  window.symbols
+  window.symbols[window.skip..window.skip + size]
 }
 
 // How many of each symbol there are among the first `size`.

@@ -1,5 +1,9 @@
 // Reads a slice by following it down the rows of lengths.
 
+import ./expansion {
+  capped, grown, grown_join, grown_nothing, grown_prefix, grown_symbol, grown_through, grown_twice,
+  is_trimmed, trimmed_twice,
+}
 import ./grammar { Grammar, Id }
 import ./leap { Leap, can_land }
 import ./table { Row }
@@ -8,6 +12,23 @@ import ./table { Row }
 // out the first `skip` and keep the next `size`. Each symbol has a share in the slice, so there are
 // never more than `size` of them.
 pub data Window { symbols: List<Id>, skip: Int, size: Size }
+
+pub spec fn Window.is_inside(self, word: [Id]) -> Bool { 0 <= @skip and @skip + @size <= word.size }
+
+// A window on `word` shows the same slice as an earlier one did on `earlier_word`.
+pub spec fn Window.narrows(self, word: [Id], earlier: Window, earlier_word: [Id]) -> Bool {
+  @size == earlier.size
+    and @is_inside(word)
+    and is_trimmed(word, earlier_word, earlier.skip - @skip)
+}
+
+// A window on `word` shows all of `whole` after its first `skip` symbols.
+spec fn Window.reaches_end(self, word: [Id], skip: Int, whole: [Id]) -> Bool {
+  @skip >= 0
+    and @skip + @size == word.size
+    and skip + @size == whole.size
+    and is_trimmed(word, whole, skip - @skip)
+}
 
 // Goes from one row to another that's 2^power generations below it.
 // allow(deep-input): power is less than 63, and is 1 less in each call.
@@ -21,29 +42,85 @@ pub fn Window.descend(
 ) -> Window {
   proved require below.is_right(grammar.rules),
     can_land(leaps, grammar.rules, power, below.generation)
+  proved require above.is_right(grammar.rules), above.generation == below.generation + (1 << power)
+  spec rules = grammar.rules
+  spec whole = grown(rules, @symbols, above.generation)
+  proved require @is_inside(whole)
+  claim result.narrows(grown(rules, result.symbols, below.generation), self, whole)
   claim terminates
   decreases power
 
   if power == 0 { return @step_down(grammar, below) }
 
   var landed = Window { symbols: [], skip: 0, size: 0 }
+  proof grown_nothing(rules, above.generation)
+  proof grown_nothing(rules, below.generation)
   for place, symbol in @symbols {
+    invariant if place == 0 {
+      landed.symbols.size == 0 and landed.skip == 0 and landed.size == 0
+    }
+
+    invariant if place > 0 {
+      landed.reaches_end(
+        grown(rules, landed.symbols, below.generation),
+        @skip,
+        grown(rules, @symbols[..place], above.generation),
+      )
+    }
+
     // This is the symbol's share of the slice.
     skip = if place == 0 { @skip } else { 0 }
     size = Size(min(u64(@size - landed.size), above.lengths[symbol] - u64(skip)))
 
+    spec before = landed
+    spec own = grown(rules, [symbol], above.generation)
+    spec var piece: [Id] = []
+    proof grown_through(rules, @symbols, place, above.generation)
+    prove skip + size <= own.size and (skip + size == own.size or before.size + size == @size)
+
     if leaps[power].within_heir(symbol, skip, size, below) is some((heir, inner_skip)) {
       landed.append([heir.symbol], inner_skip, size)
+      spec piece = [heir.symbol]
+      proof grown_twice(rules, [symbol], 1 << power, below.generation)
+      proof grown_prefix(
+        rules,
+        heir.before.word,
+        heir.symbol,
+        grown(rules, [symbol], 1 << power),
+        below.generation,
+        grown(rules, piece, below.generation),
+      )
+      prove is_trimmed(grown(rules, piece, below.generation), own, skip - inner_skip)
     } else {
       middle = leaps[power - 1].row_after(below)
-      share = Window { symbols: [symbol], skip, size }
-        .descend(grammar, leaps, power - 1, above, middle)
-        .descend(grammar, leaps, power - 1, middle, below)
+      halfway =
+        Window { symbols: [symbol], skip, size }.descend(grammar, leaps, power - 1, above, middle)
+      share = halfway.descend(grammar, leaps, power - 1, middle, below)
       landed.append(share.symbols, share.skip, size)
+      spec piece = share.symbols
+      proof trimmed_twice(
+        grown(rules, piece, below.generation),
+        grown(rules, halfway.symbols, middle.generation),
+        own,
+        halfway.skip - share.skip,
+        skip - halfway.skip,
+      )
     }
+
+    spec piece_skip = landed.skip - before.skip
+    prove landed.symbols == before.symbols + piece and landed.size == before.size + size
+    prove 0 <= piece_skip and piece_skip + size <= grown(rules, piece, below.generation).size
+    prove is_trimmed(grown(rules, piece, below.generation), own, skip - piece_skip)
+    proof grown_join(rules, before.symbols, piece, below.generation)
+    prove is_trimmed(
+      grown(rules, landed.symbols, below.generation),
+      grown(rules, @symbols[..place + 1], above.generation),
+      @skip - landed.skip,
+    )
+    if landed.size == @size { return landed }
   }
 
-  landed
+  panic("a window's symbols cover its slice")
 }
 
 // Adds the next share of a slice. Only the first share can start partway through a symbol.
@@ -55,15 +132,42 @@ fn Window.append(edit self, symbols: [Id], skip: Int, size: Size) {
 
 // Replaces each symbol once. `below` has the lengths that the new symbols will grow to.
 fn Window.step_down(self, grammar: Grammar, below: Row) -> Window {
+  spec rules = grammar.rules
+  spec steps = below.generation
+  proved require below.is_right(rules), @skip >= 0
+  claim result.narrows(grown(rules, result.symbols, steps), self, grown(rules, @symbols, steps + 1))
+
   var symbols = List<Id>(), skip = @skip, covered: u64 = 0
-  for symbol in @symbols {
-    for child in grammar.rules[symbol] {
+  spec var dropped: [Id] = []
+  proof grown_nothing(rules, steps)
+  proof grown_nothing(rules, steps + 1)
+  for place, symbol in @symbols {
+    invariant skip >= 0
+      and dropped.size == @skip - skip
+      and covered == capped(grown(rules, symbols, steps).size)
+    invariant dropped + grown(rules, symbols, steps) == grown(rules, @symbols[..place], steps + 1)
+
+    proof grown_through(rules, @symbols, place, steps + 1)
+    proof grown_symbol(rules, symbol, steps)
+    for at, child in grammar.rules[symbol] {
+      invariant skip >= 0
+        and dropped.size == @skip - skip
+        and covered == capped(grown(rules, symbols, steps).size)
+      invariant dropped + grown(rules, symbols, steps)
+        == grown(rules, @symbols[..place], steps + 1) + grown(rules, rules[symbol][..at], steps)
+
+      proof grown_through(rules, rules[symbol], at, steps)
+      proof grown_join(rules, symbols, [child], steps)
       length = below.lengths[child]
       if symbols.is_empty() and length <= skip {
         skip -= Int(length)
+        spec dropped = dropped + grown(rules, [child], steps)
       } else if length > 0 {
         symbols.push(child)
         covered = covered.saturating_add(length)
+        prove (dropped + grown(rules, symbols, steps)).is_prefix_of(
+          grown(rules, @symbols, steps + 1)
+        )
         if covered >= u64(skip) + u64(@size) { return Window { symbols, skip, size: @size } }
       }
     }
