@@ -1,7 +1,7 @@
 // One generation of one symbol, held as the rows of lengths that lead up to it.
 
 import ./cursor { Cursor }
-import ./expansion { capped, grown, is_trimmed, trimmed_twice }
+import ./expansion { capped, grown, grown_nothing, is_trimmed, trimmed_twice }
 import ./grammar { Grammar, Id }
 import ./growth { Growth }
 import ./leap { Leap, are_doublings, can_land }
@@ -156,13 +156,22 @@ pub fn Tower.slice(self, from: Int, size: Size) -> List<Id> {
 // How many of each symbol there are among the first `size`.
 pub fn Tower.prefix_counts(self, size: Int) -> List<u64> {
   require 0 <= size <= @length()
+  claim result.size == @grammar.rules.size
+  claim every symbol, count in result { count == @expansion()[..size].count_of(Id(symbol)) }
 
   zeros = List.filled(@grammar.rules.size, u64(0))
   if size == 0 { return zeros }
 
   // This goes to the prefix's last symbol, since there may be none after it.
-  var cursor = Cursor { passed: zeros, symbol: @start, skip: size - 1 }
-  for at, power in reverse @powers { cursor = cursor.descend(@grammar, @leaps, power, @rows[at]) }
+  var cursor = Cursor { passed: zeros, symbol: @start, skip: size - 1, left: proof_only([]) }
+  proof grown_nothing(@grammar.rules, @generation())
+  for at, power in reverse @powers {
+    invariant cursor.is_at(@grammar.rules, @rows[at].generation, @expansion(), size - 1)
+
+    cursor = cursor.descend(@grammar, @leaps, power, @rows[at])
+  }
+
+  prove @expansion()[..size] == cursor.left + [cursor.symbol]
   cursor.passed[cursor.symbol] += 1
   cursor.passed
 }
