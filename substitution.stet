@@ -3,9 +3,12 @@
 
 pub module
 
+part proofs/spelling
+
+import ./core/expansion { grown, grown_twice, replaced, rule_of }
 import ./core/fragments
 import ./core/grammar { Grammar, Id }
-import ./core/growth
+import ./core/growth { are_lifespans, lifespan_of }
 import ./core/tower { Tower }
 
 // How the length of a symbol's generations grows: `:vanishes(generation)`, `:bounded`,
@@ -14,6 +17,8 @@ pub type Growth = growth.Growth
 
 // A replacement for each symbol. A symbol can be of any type that can be a Map's key.
 pub type Rules<S: Key + Copy + Owned> { alphabet: Set<S>, grammar: Grammar, growths: List<Growth> }
+  claim @alphabet.size == @grammar.rules.size
+  claim are_lifespans(@grammar.rules, @growths.map(lifespan_of))
 
 pub type RuleError<S: Owned> = duplicate_rule(S) | missing_rule(S)
 
@@ -28,6 +33,7 @@ RuleError<S: Owned + Shown> is Shown {
 
 // A sequence of symbols that's never written out. An infinite word has no `generation`.
 pub type Word<S: Key + Copy + Owned> { alphabet: Set<S>, tower: Tower, generation: Int? }
+  claim @alphabet.size == @tower.grammar.rules.size and are_known(@alphabet, @tower.expansion())
 
 // `:too_large` is a length that's finite, but more than an Int holds.
 pub type Length = exactly(Int) | too_large | infinite
@@ -64,8 +70,16 @@ const max_list_size = 1 << 48
 // exactly one rule, even if it's replaced by itself, so that a typo can't silently give another
 // sequence.
 pub fn Rules.new(rules: [(S, List<S>)]) -> Rules<S> fails RuleError<S> {
+  claim if succeeds {
+    every (symbol, replacement) in rules {
+      result.has(symbol) and result.replacement(symbol) == replacement
+    }
+  }
+
   var alphabet = Set<S>()
-  for (symbol, _) in rules {
+  for at, (symbol, _) in rules {
+    invariant alphabet.size == at and every id in 0..at { alphabet.key_at(id) == rules[id].0 }
+
     if not alphabet.add(symbol) { fail :duplicate_rule(symbol) }
   }
 
@@ -87,8 +101,14 @@ pub fn Rules.growth(self, symbol: S) -> Growth? { @growths[try @alphabet.positio
 
 // What `start` becomes when every symbol is replaced, `generation` times over.
 pub fn Rules.generation(self, start: S, generation: Int) -> Word<S> fails WordError {
+  claim succeeds == (@has(start) and generation >= 0)
+  claim if succeeds {
+    not result.is_infinite() and result.expansion() == @expanded(start, generation)
+  }
+
   id = Id(@alphabet.position(start) else fail :unknown_start)
   if generation < 0 { fail :negative_generation }
+  proof spelled_generation(self, id, generation)
   Word { alphabet: @alphabet, tower: Tower.new(@grammar, @growths, id, generation), generation }
 }
 
@@ -101,37 +121,80 @@ pub fn Rules.infinite_word(self, start: S) -> Word<S> fails WordError {
   rule = @grammar.rules[id]
   if rule.first() != id { fail :not_a_prefix }
   if rule[1..].all(child => @growths[child] is :vanishes(_)) { fail :stops_growing }
-  Word { alphabet: @alphabet, tower: Tower.full(@grammar, @growths, id), generation: none }
+  tower = Tower.full(@grammar, @growths, id)
+  proof spelled_generation(self, id, tower.generation())
+  Word { alphabet: @alphabet, tower, generation: none }
 }
 
 pub fn Word.length(self) -> Length {
+  claim match result {
+    :exactly(length) => not @is_infinite() and length == @expansion().size
+    :too_large => not @is_infinite() and @expansion().size > Int.max_value()
+    :infinite => @is_infinite()
+  }
+
   if @generation is none { return :infinite }
   if Int.of(@tower.length()) is some(length) { :exactly(length) } else { :too_large }
 }
 
 // The symbol at a position, counting from 0.
 pub fn Word.at(self, position: Int) -> S fails RangeError {
+  claim succeeds == (0 <= position < @expansion().size)
+  claim if succeeds { result == @expansion()[position] }
+
   if not (0 <= position < @tower.length()) { fail :out_of_range }
   @alphabet.key_at(@tower.slice(position, 1)[0])
 }
 
 // The symbols from position `from` up to, but not including, position `to`.
 pub fn Word.slice(self, from: Int, to: Int) -> List<S> fails RangeError {
+  claim succeeds == (0 <= from <= to <= @expansion().size and to - from <= 1 << 48)
+  claim if succeeds { result == @expansion()[from..to] }
+
   if not @has_range(from, to) { fail :out_of_range }
   if to - from > max_list_size { fail :too_many_symbols }
+  proof spelled_range(@alphabet, @tower.expansion(), from, to)
   @spell(@tower.slice(from, to - from))
 }
 
 // How often a symbol occurs in `slice(from, to)`, which may be of any size.
 pub fn Word.count(self, symbol: S, from: Int, to: Int) -> Int fails RangeError {
+  claim succeeds == (0 <= from <= to <= @expansion().size)
+  claim if succeeds { result == @expansion()[from..to].count_of(symbol) }
+
   counts = @counts_by_id(from, to)
+  proof spelled_range(@alphabet, @tower.expansion(), from, to)
+  proof spelled_count(@alphabet, @tower.expansion()[from..to], symbol)
   if @alphabet.position(symbol) is some(id) { counts[id] } else { 0 }
 }
 
 // The count of every symbol that has a rule, even if it's 0. This costs no more than one `count`.
 pub fn Word.counts(self, from: Int, to: Int) -> Map<S, Int> fails RangeError {
+  claim succeeds == (0 <= from <= to <= @expansion().size)
+  claim if succeeds {
+    every symbol: S {
+      (result.get(symbol) else 0) == @expansion()[from..to].count_of(symbol)
+    }
+  }
+
+  by_id = @counts_by_id(from, to)
   var counts = Map<S, Int>()
-  for id, count in @counts_by_id(from, to) { counts[@alphabet.key_at(id)] = count }
+  for id, count in by_id {
+    invariant every symbol: S {
+      (counts.get(symbol) else 0)
+        == if @alphabet.position(symbol) is some(done) and done < id { by_id[done] } else { 0 }
+    }
+
+    counts[@alphabet.key_at(id)] = count
+  }
+
+  proof spelled_range(@alphabet, @tower.expansion(), from, to)
+  prove every symbol: S {
+    (counts.get(symbol) else 0) == @expansion()[from..to].count_of(symbol)
+  } by {
+    spelled_count(@alphabet, @tower.expansion()[from..to], symbol)
+  }
+
   counts
 }
 
@@ -152,9 +215,16 @@ pub fn Word.fragments(self, size: Int) -> List<List<S>> fails RangeError {
 }
 
 fn Word.counts_by_id(self, from: Int, to: Int) -> List<Int> fails RangeError {
+  claim succeeds == (0 <= from <= to <= @expansion().size)
+  claim if succeeds {
+    result.size == @alphabet.size
+      and every id, count in result { count == @tower.expansion()[from..to].count_of(Id(id)) }
+  }
+
   if not @has_range(from, to) { fail :out_of_range }
   before = @tower.prefix_counts(from)
   through = @tower.prefix_counts(to)
+  prove @tower.expansion()[..to] == @tower.expansion()[..from] + @tower.expansion()[from..to]
   List.filled_by(through.size, id => Int(through[id] - before[id]))
 }
 
@@ -165,3 +235,23 @@ fn Word.spell(self, ids: [Id]) -> List<S> { ids.map(id => @alphabet.key_at(id)) 
 fn id_of<S: Key + Copy + Owned>(alphabet: Set<S>, symbol: S) -> Id fails RuleError<S> {
   Id(alphabet.position(symbol) else fail :missing_rule(symbol))
 }
+
+// The claims above are written in terms of these definitions, which are never compiled.
+
+pub spec fn Rules.has(self, symbol: S) -> Bool { @alphabet.has(symbol) }
+
+pub spec fn Rules.replacement(self, symbol: S) -> [S] {
+  if @alphabet.position(symbol) is some(id) { spelled(@alphabet, @grammar.rules[id]) } else { [] }
+}
+
+pub spec fn Rules.replaced(self, word: [S]) -> [S] { word.flat_map(symbol => @replacement(symbol)) }
+
+// A generation, by full expansion.
+pub spec fn Rules.expanded(self, start: S, generation: Int) -> [S] {
+  if generation <= 0 { [start] } else { @replaced(@expanded(start, generation - 1)) }
+}
+
+pub spec fn Word.is_infinite(self) -> Bool { @generation is none }
+
+// The word written out. For an infinite one, it's a generation that has every position.
+pub spec fn Word.expansion(self) -> [S] { spelled(@alphabet, @tower.expansion()) }

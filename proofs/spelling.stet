@@ -1,0 +1,74 @@
+// Carries the proofs about numbered symbols over to the caller's own.
+
+part of substitution
+
+spec fn are_known<S: Key + Copy + Owned>(alphabet: Set<S>, ids: [Id]) -> Bool {
+  every id in ids { id < alphabet.size }
+}
+
+spec fn spelled<S: Key + Copy + Owned>(alphabet: Set<S>, ids: [Id]) -> [S] {
+  claim if are_known(alphabet, ids) {
+    result.size == ids.size and every at, id in ids { result[at] == alphabet.key_at(id) }
+  }
+
+  last = ids.last() else return []
+  spelled(alphabet, ids[..ids.size - 1])
+    + if last < alphabet.size { [alphabet.key_at(last)] } else { [] }
+}
+
+proof fn spelled_join<S: Key + Copy + Owned>(alphabet: Set<S>, a: [Id], b: [Id]) {
+  claim spelled(alphabet, a + b) == spelled(alphabet, a) + spelled(alphabet, b)
+}
+
+proof fn spelled_range<S: Key + Copy + Owned>(alphabet: Set<S>, ids: [Id], from: Int, to: Int) {
+  require are_known(alphabet, ids), 0 <= from <= to <= ids.size
+  claim are_known(alphabet, ids[from..to])
+  claim spelled(alphabet, ids)[from..to] == spelled(alphabet, ids[from..to])
+}
+
+proof fn spelled_count<S: Key + Copy + Owned>(alphabet: Set<S>, ids: [Id], symbol: S) {
+  require alphabet.size <= u32.max_value()
+  claim spelled(alphabet, ids).count_of(symbol)
+    == if alphabet.position(symbol) is some(id) { ids.count_of(Id(id)) } else { 0 }
+}
+
+proof fn spelled_replaced<S: Key + Copy + Owned>(rules: Rules<S>, ids: [Id]) {
+  claim rules.replaced(spelled(rules.alphabet, ids))
+    == spelled(rules.alphabet, replaced(rules.grammar.rules, ids))
+  decreases ids.size
+
+  if ids.last() is some(last) {
+    rest = ids[..ids.size - 1]
+    spelled_replaced(rules, rest)
+    spelled_join(
+      rules.alphabet,
+      replaced(rules.grammar.rules, rest),
+      rule_of(rules.grammar.rules, last),
+    )
+    prove if last < rules.alphabet.size {
+      rules.alphabet.position(rules.alphabet.key_at(last)) == Int(last)
+    }
+  }
+}
+
+proof fn spelled_generation<S: Key + Copy + Owned>(rules: Rules<S>, id: Id, generation: Int) {
+  require id < rules.alphabet.size, generation >= 0
+
+  spec ids = grown(rules.grammar.rules, [id], generation)
+  claim rules.expanded(rules.alphabet.key_at(id), generation) == spelled(rules.alphabet, ids)
+  claim are_known(rules.alphabet, ids)
+
+  decreases generation
+
+  if generation > 0 {
+    earlier = grown(rules.grammar.rules, [id], generation - 1)
+    spelled_generation(rules, id, generation - 1)
+    grown_twice(rules.grammar.rules, [id], generation - 1, 1)
+    spelled_replaced(rules, earlier)
+    replaced_known(rules, earlier)
+  }
+}
+
+proof fn replaced_known<S: Key + Copy + Owned>(rules: Rules<S>, ids: [Id]) {
+  claim are_known(rules.alphabet, replaced(rules.grammar.rules, ids))
+}
