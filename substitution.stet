@@ -9,6 +9,7 @@ import ./core/expansion { grown, grown_twice, replaced, rule_of }
 import ./core/fragments
 import ./core/grammar { Grammar, Id }
 import ./core/growth { are_lifespans, lifespan_of }
+import ./core/infinite
 import ./core/tower { Tower }
 
 // How the length of a symbol's generations grows: `:vanishes(generation)`, `:bounded`,
@@ -115,14 +116,24 @@ pub fn Rules.generation(self, start: S, generation: Int) -> Word<S> fails WordEr
 // The word that every generation of `start` is the beginning of. There's only such a word if each
 // generation begins with the one before, and is longer.
 pub fn Rules.infinite_word(self, start: S) -> Word<S> fails WordError {
-  id = Id(@alphabet.position(start) else fail :unknown_start)
+  claim succeeds == (@has(start) and @keeps_extending(start))
+  claim if succeeds {
+    result.is_infinite() and result.expansion().size > Int.max_value()
+  }
 
-  // If A becomes A + rest, then each generation adds the next generation of `rest`.
-  rule = @grammar.rules[id]
-  if rule.first() != id { fail :not_a_prefix }
-  if rule[1..].all(child => @growths[child] is :vanishes(_)) { fail :stops_growing }
+  claim if succeeds { result.expansion() == @expanded(start, result.depth()) }
+
+  id = Id(@alphabet.position(start) else fail :unknown_start)
+  proof spelled_verdict(self, id)
+  match infinite.judge(@grammar, @growths, id) {
+    :not_a_prefix => fail :not_a_prefix
+    :stops_growing => fail :stops_growing
+    :infinite => {}
+  }
+
   tower = Tower.full(@grammar, @growths, id)
   proof spelled_generation(self, id, tower.generation())
+  proof infinite.longer_than_generation(@grammar.rules, id, Int.max_value())
   Word { alphabet: @alphabet, tower, generation: none }
 }
 
@@ -251,7 +262,23 @@ pub spec fn Rules.expanded(self, start: S, generation: Int) -> [S] {
   if generation <= 0 { [start] } else { @replaced(@expanded(start, generation - 1)) }
 }
 
+// Whether each generation begins with the one before, and is longer.
+pub spec fn Rules.keeps_extending(self, start: S) -> Bool {
+  every generation: Int {
+    if generation >= 0 { @is_extended(start, generation) }
+  }
+}
+
+pub spec fn Rules.is_extended(self, start: S, generation: Int) -> Bool {
+  earlier = @expanded(start, generation)
+  later = @expanded(start, generation + 1)
+  earlier.is_prefix_of(later) and earlier.size < later.size
+}
+
 pub spec fn Word.is_infinite(self) -> Bool { @generation is none }
 
 // The word written out. For an infinite one, it's a generation that has every position.
 pub spec fn Word.expansion(self) -> [S] { spelled(@alphabet, @tower.expansion()) }
+
+// The number of that generation.
+pub spec fn Word.depth(self) -> Int { @tower.generation() }

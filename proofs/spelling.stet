@@ -72,3 +72,44 @@ proof fn spelled_generation<S: Key + Copy + Owned>(rules: Rules<S>, id: Id, gene
 proof fn replaced_known<S: Key + Copy + Owned>(rules: Rules<S>, ids: [Id]) {
   claim are_known(rules.alphabet, replaced(rules.grammar.rules, ids))
 }
+
+proof fn spelled_extension<S: Key + Copy + Owned>(rules: Rules<S>, id: Id, generation: Int) {
+  require id < rules.alphabet.size, generation >= 0
+  claim rules.is_extended(rules.alphabet.key_at(id), generation)
+    == infinite.is_extended(rules.grammar.rules, id, generation)
+
+  spelled_generation(rules, id, generation)
+  spelled_generation(rules, id, generation + 1)
+  spelled_prefix(
+    rules.alphabet,
+    grown(rules.grammar.rules, [id], generation),
+    grown(rules.grammar.rules, [id], generation + 1),
+  )
+}
+
+proof fn spelled_prefix<S: Key + Copy + Owned>(alphabet: Set<S>, a: [Id], b: [Id]) {
+  require are_known(alphabet, a), are_known(alphabet, b)
+  claim spelled(alphabet, a).is_prefix_of(spelled(alphabet, b)) == a.is_prefix_of(b)
+
+  if a.size <= b.size {
+    spelled_range(alphabet, b, 0, a.size)
+    prove every at in 0..a.size {
+      if spelled(alphabet, a)[at] == spelled(alphabet, b)[at] { a[at] == b[at] }
+    }
+  }
+}
+
+proof fn spelled_verdict<S: Key + Copy + Owned>(rules: Rules<S>, id: Id) {
+  require id < rules.alphabet.size
+  claim rules.keeps_extending(rules.alphabet.key_at(id))
+    == infinite.keeps_extending(rules.grammar.rules, id)
+
+  prove every generation: Int {
+    if generation >= 0 {
+      rules.is_extended(rules.alphabet.key_at(id), generation)
+        == infinite.is_extended(rules.grammar.rules, id, generation)
+    }
+  } by {
+    spelled_extension(rules, id, generation)
+  }
+}

@@ -1,0 +1,87 @@
+// Decides whether a symbol's generations are the beginnings of one infinite word.
+
+import ./expansion { grown, grown_join, grown_symbol }
+import ./grammar { Grammar, Id }
+import ./growth { Growth, are_lifespans, empty_when_gone, is_gone, lifespan_of }
+
+pub type Verdict = infinite | not_a_prefix | stops_growing
+
+// Whether the generation after this one begins with it, and is longer.
+pub spec fn is_extended(rules: [List<Id>], start: Id, generation: Int) -> Bool {
+  earlier = grown(rules, [start], generation)
+  later = grown(rules, [start], generation + 1)
+  earlier.is_prefix_of(later) and earlier.size < later.size
+}
+
+pub spec fn keeps_extending(rules: [List<Id>], start: Id) -> Bool {
+  every generation: Int {
+    if generation >= 0 { is_extended(rules, start, generation) }
+  }
+}
+
+// If A becomes A + rest, then each generation adds the next generation of `rest`.
+pub fn judge(grammar: Grammar, growths: [Growth], start: Id) -> Verdict {
+  spec spans = growths.map(lifespan_of)
+  proved require are_lifespans(grammar.rules, spans)
+  claim (result == :infinite) == keeps_extending(grammar.rules, start)
+
+  rule = grammar.rules[start]
+  proof grown_symbol(grammar.rules, start, 0)
+  prove if rule.first() != start { not is_extended(grammar.rules, start, 0) }
+  if rule.first() != start { return :not_a_prefix }
+
+  rest = rule[1..]
+  if rest.all(child => growths[child] is :vanishes(_)) {
+    proof extends_until_gone(grammar, spans, start, last_to_vanish(spans, rest))
+    prove not is_extended(grammar.rules, start, last_to_vanish(spans, rest))
+    return :stops_growing
+  }
+
+  prove every generation: Int {
+    if generation >= 0 { is_extended(grammar.rules, start, generation) }
+  } by {
+    extends_until_gone(grammar, spans, start, generation)
+  }
+
+  :infinite
+}
+
+proof fn extends_until_gone(grammar: Grammar, spans: [Int?], start: Id, generation: Int) {
+  spec rules = grammar.rules
+
+  require are_lifespans(rules, spans),
+    start < rules.size,
+    rules[start].first() == start,
+    generation >= 0
+
+  claim is_extended(rules, start, generation)
+    == not every child in rules[start][1..] { is_gone(spans, child, generation) }
+
+  prove rules[start] == [start] + rules[start][1..]
+  grown_symbol(rules, start, generation)
+  grown_join(rules, [start], rules[start][1..], generation)
+  empty_when_gone(rules, spans, rules[start][1..], generation)
+}
+
+spec fn last_to_vanish(spans: [Int?], word: [Id]) -> Int {
+  claim result == 0 or result > 0 and any span in spans { span == result }
+  claim every symbol in word {
+    if symbol < spans.size and spans[symbol] is some(span) { span <= result }
+  }
+
+  last = word.last() else return 0
+  earlier = last_to_vanish(spans, word[..word.size - 1])
+  if last < spans.size and spans[last] is some(span) { max(earlier, span) } else { earlier }
+}
+
+// Each generation adds at least one symbol.
+pub proof fn longer_than_generation(rules: [List<Id>], start: Id, generation: Int) {
+  require keeps_extending(rules, start), 0 <= generation <= Int.max_value()
+  claim grown(rules, [start], generation).size > generation
+  decreases generation
+
+  if generation > 0 {
+    longer_than_generation(rules, start, generation - 1)
+    prove is_extended(rules, start, generation - 1)
+  }
+}
