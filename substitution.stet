@@ -8,7 +8,7 @@ part proofs/spelling
 import ./core/expansion { grown, grown_twice, replaced, rule_of }
 import ./core/fragments
 import ./core/grammar { Grammar, Id }
-import ./core/growth { are_lifespans, lifespan_of }
+import ./core/growth { are_lifespans, empty_when_gone, is_gone, lifespan_of }
 import ./core/infinite
 import ./core/tower { Tower }
 
@@ -71,6 +71,17 @@ const max_list_size = 1 << 48
 // exactly one rule, even if it's replaced by itself, so that a typo can't silently give another
 // sequence.
 pub fn Rules.new(rules: [(S, List<S>)]) -> Rules<S> fails RuleError<S> {
+  spec has_no_duplicates = every later in 0..rules.size {
+    every earlier in 0..later { rules[earlier].0 != rules[later].0 }
+  }
+
+  spec is_complete = every (_, replacement) in rules {
+    every symbol in replacement {
+      any rule in rules { rule.0 == symbol }
+    }
+  }
+
+  claim succeeds == (has_no_duplicates and is_complete)
   claim if succeeds {
     every (symbol, replacement) in rules {
       result.has(symbol) and result.replacement(symbol) == replacement
@@ -98,7 +109,21 @@ pub fn char_rules(rules: [(Char, Str)]) -> Rules<Char> fails RuleError<Char> {
 pub fn Rules.symbols(self) -> List<S> { @alphabet.keys() }
 
 // Returns none for a symbol that has no rule.
-pub fn Rules.growth(self, symbol: S) -> Growth? { @growths[try @alphabet.position(symbol)] }
+pub fn Rules.growth(self, symbol: S) -> Growth? {
+  claim (result is not none) == @has(symbol)
+  claim if result is some(class) {
+    every generation: Int {
+      if generation >= 0 {
+        (@expanded(symbol, generation).size == 0)
+          == (class is :vanishes(first) and first <= generation)
+      }
+    }
+  }
+
+  id = try @alphabet.position(symbol)
+  proof spelled_lifespan(self, Id(id))
+  @growths[id]
+}
 
 // What `start` becomes when every symbol is replaced, `generation` times over.
 pub fn Rules.generation(self, start: S, generation: Int) -> Word<S> fails WordError {
@@ -172,6 +197,7 @@ pub fn Word.slice(self, from: Int, to: Int) -> List<S> fails RangeError {
 pub fn Word.count(self, symbol: S, from: Int, to: Int) -> Int fails RangeError {
   claim succeeds == (0 <= from <= to <= @expansion().size)
   claim if succeeds { result == @expansion()[from..to].count_of(symbol) }
+  claim if succeeds { 0 <= result <= to - from }
 
   counts = @counts_by_id(from, to)
   proof spelled_range(@alphabet, @tower.expansion(), from, to)

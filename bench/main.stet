@@ -19,7 +19,7 @@ fn measure(name: Str, replacements: [List<Int>], fragment_size: Int) {
   word = rules.infinite_word(0)
   positions = List.filled_by(1000, n => far / 1000 * n + n)
   timed("read 1,000 positions", () => positions.map(position => word.at(position)).size)
-  timed("count 1,000 ranges", () => positions.map(from => word.count(0, from, far)).size)
+  timed("count 1,000 ranges", () => positions.map(from => word.counts(from, far)).size)
   timed("read a slice of 1,000,000", () => word.slice(far, far + 1_000_000).size)
   timed("list fragments of size {fragment_size}", () => word.fragments(fragment_size).size)
   timed("make generation 10^18", () => rules.generation(0, far).at(0))

@@ -113,3 +113,18 @@ proof fn spelled_verdict<S: Key + Copy + Owned>(rules: Rules<S>, id: Id) {
     spelled_extension(rules, id, generation)
   }
 }
+
+proof fn spelled_lifespan<S: Key + Copy + Owned>(rules: Rules<S>, id: Id) {
+  require id < rules.alphabet.size
+
+  spec spans = rules.growths.map(lifespan_of)
+  spec symbol = rules.alphabet.key_at(id)
+  claim every generation: Int {
+    if generation >= 0 {
+      (rules.expanded(symbol, generation).size == 0) == is_gone(spans, id, generation)
+    }
+  } by {
+    spelled_generation(rules, id, generation)
+    empty_when_gone(rules.grammar.rules, spans, [id], generation)
+  }
+}

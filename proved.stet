@@ -1,0 +1,21 @@
+// A generic function is proved for the types that the package gives it, so this file gives each one
+// the commonest kinds of symbol. The package's users can't import it.
+
+import ./substitution { Rules }
+
+pub fn ask_of_chars(rules: [(Char, List<Char>)], start: Char, n: Int) { ask(rules, start, n) }
+
+pub fn ask_of_ints(rules: [(Int, List<Int>)], start: Int, n: Int) { ask(rules, start, n) }
+
+pub fn ask_of_texts(rules: [(Text, List<Text>)], start: Text, n: Int) { ask(rules, start, n) }
+
+fn ask<S: Key + Copy + Owned>(given: [(S, List<S>)], start: S, n: Int) {
+  rules = Rules.new(given)
+  _ = rules.growth(start)
+  word = if n < 0 { rules.infinite_word(start) } else { rules.generation(start, n) }
+  _ = word.length()
+  _ = word.at(n)
+  _ = word.slice(0, n)
+  _ = word.count(start, 0, n)
+  _ = word.counts(0, n)
+}
