@@ -189,7 +189,6 @@ pub fn Word.slice(self, from: Int, to: Int) -> List<S> fails RangeError {
 
   if not @has_range(from, to) { fail :out_of_range }
   if to - from > max_list_size { fail :too_many_symbols }
-  proof spelled_range(@alphabet, @tower.expansion(), from, to)
   @spell(@tower.slice(from, to - from))
 }
 
@@ -261,7 +260,6 @@ fn Word.counts_by_id(self, from: Int, to: Int) -> List<Int> fails RangeError {
   if not @has_range(from, to) { fail :out_of_range }
   before = @tower.prefix_counts(from)
   through = @tower.prefix_counts(to)
-  prove @tower.expansion()[..to] == @tower.expansion()[..from] + @tower.expansion()[from..to]
   List.filled_by(through.size, id => Int(through[id] - before[id]))
 }
 

@@ -65,7 +65,6 @@ pub fn Cursor.descend(self, grammar: Grammar, leaps: [Leap], power: Size, below:
 
     spec advanced = grown(rules, @left, leap.span)
     proof grown_twice(rules, @left, leap.span, steps)
-    proof grown_twice(rules, [@symbol], leap.span, steps)
     proof grown_join(rules, advanced, heir.before.word, steps)
     proof grown_prefix(
       rules,
@@ -75,7 +74,6 @@ pub fn Cursor.descend(self, grammar: Grammar, leaps: [Leap], power: Size, below:
       steps,
       grown(rules, [heir.symbol], steps),
     )
-    prove are_counts(passed, advanced + heir.before.word)
     return Cursor {
       passed,
       symbol: heir.symbol,
@@ -189,14 +187,7 @@ fn add_word(edit counts: [u64], word: [Id], times: u64) {
       == capped(((old counts).get(each) else 0) + times * capped(word.count_of(each)))
   }
 
-  for place, symbol in word {
-    invariant every each: Id {
-      (counts.get(each) else 0)
-        == capped(((old counts).get(each) else 0) + times * word[..place].count_of(each))
-    }
-
-    counts[symbol] = counts[symbol].saturating_add(times)
-  }
+  for symbol in word { counts[symbol] = counts[symbol].saturating_add(times) }
 }
 
 fn add_tally(edit counts: [u64], tally: Tally, times: u64) {

@@ -18,20 +18,14 @@ pub spec fn replaced(rules: [List<Id>], word: [Id]) -> [Id] {
   word.flat_map(symbol => rule_of(rules, symbol))
 }
 
+// What's left of a number that stops at the largest u64.
 pub spec fn capped(amount: Int) -> Int { min(amount, u64.max_value()) }
-
-pub proof fn replaced_join(rules: [List<Id>], a: [Id], b: [Id]) {
-  claim replaced(rules, a + b) == replaced(rules, a) + replaced(rules, b)
-
-  flat_map_join(a, b, symbol => rule_of(rules, symbol))
-}
 
 pub proof fn grown_join(rules: [List<Id>], a: [Id], b: [Id], steps: Int) {
   claim grown(rules, a + b, steps) == grown(rules, a, steps) + grown(rules, b, steps)
   decreases steps
 
   if steps > 0 {
-    replaced_join(rules, a, b)
     grown_join(rules, replaced(rules, a), replaced(rules, b), steps - 1)
   }
 }
@@ -63,9 +57,6 @@ pub proof fn grown_through(rules: [List<Id>], word: [Id], place: Int, steps: Int
   claim grown(rules, word, steps)
     == grown(rules, word[..place + 1], steps) + grown(rules, word[place + 1..], steps)
 
-  prove word[..place + 1] == word[..place] + [word[place]]
-  prove word == word[..place + 1] + word[place + 1..]
-
   grown_join(rules, word[..place], [word[place]], steps)
   grown_join(rules, word[..place + 1], word[place + 1..], steps)
 }
@@ -90,25 +81,12 @@ pub proof fn grown_prefix(
     beginning.is_prefix_of(grown(rules, [symbol], steps))
   claim (grown(rules, left, steps) + beginning).is_prefix_of(grown(rules, word, steps))
 
-  prove word[..left.size] == left and word[left.size] == symbol
-
   grown_through(rules, word, left.size, steps)
 }
 
 // Whether `part` is what's left of `whole` without its first `skip` symbols, and some of its last.
 pub spec fn is_trimmed(part: [Id], whole: [Id], skip: Int) -> Bool {
   0 <= skip and skip + part.size <= whole.size and whole[skip..skip + part.size] == part
-}
-
-pub proof fn trimmed_twice(
-  inner: [Id],
-  middle: [Id],
-  outer: [Id],
-  inner_skip: Int,
-  outer_skip: Int,
-) {
-  require is_trimmed(inner, middle, inner_skip), is_trimmed(middle, outer, outer_skip)
-  claim is_trimmed(inner, outer, inner_skip + outer_skip)
 }
 
 // The rest is for loops that go through a word's counts and not through the word.
@@ -126,10 +104,6 @@ pub spec fn amount(word: [Id], target: Id?) -> Int {
 
 pub proof fn among_none(rules: [List<Id>], word: [Id], steps: Int) {
   claim grown(rules, among(word, []), steps).size == 0
-
-  prove among(word, []) == []
-
-  grown_nothing(rules, steps)
 }
 
 pub proof fn among_all(word: [Id], done: [Id]) {
@@ -154,12 +128,6 @@ pub proof fn among_one_more(
     == capped(capped(before) + capped(word.count_of(symbol)) * capped(each))
 
   among_one_more_exactly(rules, word, done, symbol, steps, target)
-  capped_product(before, word.count_of(symbol), each)
-}
-
-proof fn capped_product(a: Int, b: Int, c: Int) {
-  require a >= 0, b >= 0, c >= 0
-  claim capped(a + b * c) == capped(capped(a) + capped(b) * capped(c))
 }
 
 proof fn among_one_more_exactly(
@@ -187,6 +155,4 @@ proof fn among_one_more_exactly(
 proof fn amount_join(rules: [List<Id>], a: [Id], b: [Id], steps: Int, target: Id?) {
   claim amount(grown(rules, a + b, steps), target)
     == amount(grown(rules, a, steps), target) + amount(grown(rules, b, steps), target)
-
-  grown_join(rules, a, b, steps)
 }

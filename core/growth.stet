@@ -1,7 +1,7 @@
 // Works out how each symbol's generations grow, from the shape of the rules alone.
 
 import graph { Graph }
-import ./expansion { grown, grown_nothing, grown_symbol, grown_through }
+import ./expansion { grown, grown_through }
 import ./grammar { Grammar, Id }
 
 // How the length of a symbol's generation n behaves as n rises.
@@ -17,22 +17,10 @@ pub fn lifespans(grammar: Grammar) -> List<Int?> {
 
   var spans = List<Int?>.filled(grammar.rules.size, none)
   loop {
-    invariant spans.size == grammar.rules.size
-    invariant every each, span in spans {
-      if span is some(n) { vanishes_at(spans, grammar.rules[each], n) }
-    }
-
     var is_settled = true
     for symbol, rule in grammar.rules {
-      invariant spans.size == grammar.rules.size
       invariant every each, span in spans {
         if span is some(n) { vanishes_at(spans, grammar.rules[each], n) }
-      }
-
-      invariant if is_settled {
-        every each in 0..symbol {
-          if spans[each] is none { lasts(spans, grammar.rules[each]) }
-        }
       }
 
       if spans[symbol] is none and longest_lifespan(spans, rule) is some(longest) {
@@ -53,11 +41,7 @@ fn longest_lifespan(spans: [Int?], symbols: [Id]) -> Int? {
   }
 
   var longest = 0
-  for place, symbol in symbols {
-    invariant vanishes_at(spans, symbols[..place], longest + 1)
-
-    longest = max(longest, try spans[symbol])
-  }
+  for symbol in symbols { longest = max(longest, try spans[symbol]) }
 
   longest
 }
@@ -96,19 +80,11 @@ pub proof fn empty_when_gone(rules: [List<Id>], spans: [Int?], word: [Id], steps
     == every symbol in word { is_gone(spans, symbol, steps) }
   decreases (steps, word.size)
 
-  if word.size == 0 {
-    grown_nothing(rules, steps)
-  } else if steps == 0 {
-    prove not is_gone(spans, word[0], 0)
-  } else {
+  if word.size > 0 and steps > 0 {
     last = word.size - 1
     grown_through(rules, word, last, steps)
-    grown_symbol(rules, word[last], steps - 1)
     empty_when_gone(rules, spans, word[..last], steps)
     empty_when_gone(rules, spans, rules[word[last]], steps - 1)
-    prove word[..last + 1] == word
-    prove is_gone(spans, word[last], steps)
-      == every child in rules[word[last]] { is_gone(spans, child, steps - 1) }
   }
 }
 

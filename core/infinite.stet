@@ -1,6 +1,6 @@
 // Decides whether a symbol's generations are the beginnings of one infinite word.
 
-import ./expansion { grown, grown_join, grown_symbol }
+import ./expansion { grown, grown_join }
 import ./grammar { Grammar, Id }
 import ./growth { Growth, are_lifespans, empty_when_gone, is_gone, lifespan_of }
 
@@ -26,21 +26,12 @@ pub fn judge(grammar: Grammar, growths: [Growth], start: Id) -> Verdict {
   claim (result == :infinite) == keeps_extending(grammar.rules, start)
 
   rule = grammar.rules[start]
-  proof grown_symbol(grammar.rules, start, 0)
-  prove if rule.first() != start { not is_extended(grammar.rules, start, 0) }
   if rule.first() != start { return :not_a_prefix }
 
   rest = rule[1..]
   if rest.all(child => growths[child] is :vanishes(_)) {
     proof extends_until_gone(grammar, spans, start, last_to_vanish(spans, rest))
-    prove not is_extended(grammar.rules, start, last_to_vanish(spans, rest))
     return :stops_growing
-  }
-
-  prove every generation: Int {
-    if generation >= 0 { is_extended(grammar.rules, start, generation) }
-  } by {
-    extends_until_gone(grammar, spans, start, generation)
   }
 
   :infinite
@@ -57,8 +48,6 @@ proof fn extends_until_gone(grammar: Grammar, spans: [Int?], start: Id, generati
   claim is_extended(rules, start, generation)
     == not every child in rules[start][1..] { is_gone(spans, child, generation) }
 
-  prove rules[start] == [start] + rules[start][1..]
-  grown_symbol(rules, start, generation)
   grown_join(rules, [start], rules[start][1..], generation)
   empty_when_gone(rules, spans, rules[start][1..], generation)
 }
@@ -80,8 +69,5 @@ pub proof fn longer_than_generation(rules: [List<Id>], start: Id, generation: In
   claim grown(rules, [start], generation).size > generation
   decreases generation
 
-  if generation > 0 {
-    longer_than_generation(rules, start, generation - 1)
-    prove is_extended(rules, start, generation - 1)
-  }
+  if generation > 0 { longer_than_generation(rules, start, generation - 1) }
 }

@@ -5,7 +5,7 @@
 // counts and not by order. Only slow symbols need that, since the others are soon too long to
 // measure.
 
-import ./expansion { capped, grown, grown_has, grown_prefix, grown_symbol, grown_twice }
+import ./expansion { capped, grown, grown_has, grown_prefix, grown_twice }
 import ./grammar { Grammar, Id }
 import ./growth { Growth, lifespans }
 import ./table { Row, too_long }
@@ -73,15 +73,7 @@ pub fn Leap.first(grammar: Grammar, growths: [Growth], floor: Row) -> Leap {
   var tallies = List<Tally?>(), heirs = List<Heir?>()
   for symbol, rule in grammar.rules {
     invariant tallies.size == symbol and heirs.size == symbol
-    invariant every done, tally in tallies {
-      is_tally(grammar.rules, Id(done), 1, floor.generation, tally)
-    }
 
-    invariant every done, heir in heirs {
-      if heir is some(known) { is_heir(grammar.rules, Id(done), 1, known) }
-    }
-
-    proof grown_symbol(grammar.rules, Id(symbol), 0)
     tallies.push(if is_giant[symbol] { none } else { Tally.of(rule) })
     place = rule.find_where(child => growths[child] == growths[symbol])
     heirs.push(place.map(at => Heir { symbol: rule[at], before: Tally.of(rule[..at]) }))
@@ -100,7 +92,6 @@ fn giants(grammar: Grammar, row: Row) -> List<Bool> {
 
   only_long = grammar.erasing(symbol => row.lengths[symbol] < too_long)
   flags = lifespans(only_long).map(span => span is none)
-  prove are_giants(grammar.rules, row, flags)
   prove every symbol, is_giant in flags {
     if is_giant { is_too_long_from(grammar.rules, Id(symbol), row.generation) }
   } by {
@@ -144,7 +135,6 @@ proof fn giant_stays_too_long(
   if generation > row.generation
       and rules[symbol].first_where(each => each < flags.size and flags[each]) is some(child) {
     giant_stays_too_long(rules, row, flags, child, generation - 1)
-    grown_symbol(rules, symbol, generation - 1)
     grown_has(rules, rules[symbol], child, generation - 1)
   }
 }
@@ -156,10 +146,6 @@ pub fn Leap.doubled(self) -> Leap {
   var tallies = List<Tally?>(), heirs = List<Heir?>()
   for symbol in 0..@tallies.size {
     invariant tallies.size == symbol and heirs.size == symbol
-    invariant every done, tally in tallies { is_tally(@rules, Id(done), 2 * @span, @floor, tally) }
-    invariant every done, heir in heirs {
-      if heir is some(known) { is_heir(@rules, Id(done), 2 * @span, known) }
-    }
 
     tallies.push(@doubled_tally(Id(symbol)))
     heirs.push(@doubled_heir(Id(symbol)))

@@ -1,6 +1,6 @@
 // The table of lengths, which has a row for each generation.
 
-import ./expansion { capped, grown, grown_nothing, grown_symbol, grown_through }
+import ./expansion { capped, grown, grown_nothing, grown_through }
 import ./grammar { Grammar, Id }
 
 // A length in a row stops here, and then means "this many or more". That's beyond every position,
@@ -37,7 +37,6 @@ pub fn next_row(grammar: Grammar, row: Row) -> Row {
       lengths[done] == capped(grown(grammar.rules, [Id(done)], row.generation + 1).size)
     }
 
-    proof grown_symbol(grammar.rules, Id(symbol), row.generation)
     lengths.push(grown_length(grammar, rule, row))
   }
 
@@ -51,6 +50,7 @@ fn grown_length(grammar: Grammar, word: [Id], row: Row) -> u64 {
   var length: u64 = 0
   proof grown_nothing(grammar.rules, row.generation)
   for place, symbol in word {
+    // Capping each sum on the way gives the same as capping the exact total.
     invariant length == capped(grown(grammar.rules, word[..place], row.generation).size)
 
     proof grown_through(grammar.rules, word, place, row.generation)

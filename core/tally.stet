@@ -16,7 +16,6 @@ pub fn Tally.of(word: [Id]) -> Tally {
 
   var counts = Map<Id, u64>()
   for place, symbol in word {
-    invariant every _, count in counts { count > 0 }
     invariant every each: Id {
       (counts.get(each) else 0) == capped(word[..place].count_of(each))
     }

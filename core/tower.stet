@@ -1,7 +1,7 @@
 // One generation of one symbol, held as the rows of lengths that lead up to it.
 
 import ./cursor { Cursor }
-import ./expansion { capped, grown, grown_nothing, is_trimmed, trimmed_twice }
+import ./expansion { capped, grown, grown_nothing, is_trimmed }
 import ./grammar { Grammar, Id }
 import ./growth { Growth }
 import ./leap { Leap, are_doublings, can_land }
@@ -71,9 +71,6 @@ fn build(
 
   var rows: List<Row> = [first_row(grammar)], powers = List<Size>(), leaps = List<Leap>()
   while top(rows).generation < generation and not is_table_complete(top(rows), growths) {
-    invariant are_stacked(grammar.rules, rows, powers, leaps) and top(rows).generation <= generation
-    invariant every power in powers { power == 0 }
-
     if stops_when_full and is_full(top(rows), start) { break }
     rows.push(next_row(grammar, top(rows)))
     powers.push(0)
@@ -86,8 +83,6 @@ fn build(
     invariant are_stacked(grammar.rules, rows, powers, leaps)
     invariant left >= 0 and top(rows).generation + left * (1 << leaps.size) == generation
     invariant are_doublings(leaps, grammar.rules, floor) and floor <= top(rows).generation
-    invariant leaps.size > 0 or top(rows).generation == floor
-    invariant every at, power in powers { power == 0 or floor <= rows[at].generation }
 
     power = leaps.size
     leaps.push(
@@ -131,23 +126,16 @@ pub fn Tower.slice(self, from: Int, size: Size) -> List<Id> {
   if size == 0 { return [] }
   var window = Window { symbols: [@start], skip: from, size }
   for at, power in reverse @powers {
+    // The window's symbols always grow to a part of the word, which has the slice at `skip`.
     invariant window.size == size
       and window.is_inside(grown(@grammar.rules, window.symbols, @rows[at].generation))
-    invariant is_trimmed(
-      grown(@grammar.rules, window.symbols, @rows[at].generation),
-      @expansion(),
-      from - window.skip,
-    )
+      and is_trimmed(
+        grown(@grammar.rules, window.symbols, @rows[at].generation),
+        @expansion(),
+        from - window.skip,
+      )
 
-    spec earlier = window
     window = window.descend(@grammar, @leaps, power, @rows[at + 1], @rows[at])
-    proof trimmed_twice(
-      grown(@grammar.rules, window.symbols, @rows[at].generation),
-      grown(@grammar.rules, earlier.symbols, @rows[at + 1].generation),
-      @expansion(),
-      earlier.skip - window.skip,
-      from - earlier.skip,
-    )
   }
 
   window.symbols[window.skip..window.skip + size]

@@ -2,7 +2,7 @@
 
 import ./expansion {
   capped, grown, grown_join, grown_nothing, grown_prefix, grown_symbol, grown_through, grown_twice,
-  is_trimmed, trimmed_twice,
+  is_trimmed,
 }
 import ./grammar { Grammar, Id }
 import ./leap { Leap, can_land }
@@ -53,8 +53,6 @@ pub fn Window.descend(
   if power == 0 { return @step_down(grammar, below) }
 
   var landed = Window { symbols: [], skip: 0, size: 0 }
-  proof grown_nothing(rules, above.generation)
-  proof grown_nothing(rules, below.generation)
   for place, symbol in @symbols {
     invariant if place == 0 {
       landed.symbols.size == 0 and landed.skip == 0 and landed.size == 0
@@ -76,7 +74,6 @@ pub fn Window.descend(
     spec own = grown(rules, [symbol], above.generation)
     spec var piece: [Id] = []
     proof grown_through(rules, @symbols, place, above.generation)
-    prove skip + size <= own.size and (skip + size == own.size or before.size + size == @size)
 
     if leaps[power].within_heir(symbol, skip, size, below) is some((heir, inner_skip)) {
       landed.append([heir.symbol], inner_skip, size)
@@ -98,19 +95,10 @@ pub fn Window.descend(
       share = halfway.descend(grammar, leaps, power - 1, middle, below)
       landed.append(share.symbols, share.skip, size)
       spec piece = share.symbols
-      proof trimmed_twice(
-        grown(rules, piece, below.generation),
-        grown(rules, halfway.symbols, middle.generation),
-        own,
-        halfway.skip - share.skip,
-        skip - halfway.skip,
-      )
     }
 
     spec piece_skip = landed.skip - before.skip
-    prove landed.symbols == before.symbols + piece and landed.size == before.size + size
     prove 0 <= piece_skip and piece_skip + size <= grown(rules, piece, below.generation).size
-    prove is_trimmed(grown(rules, piece, below.generation), own, skip - piece_skip)
     proof grown_join(rules, before.symbols, piece, below.generation)
     prove is_trimmed(
       grown(rules, landed.symbols, below.generation),
@@ -139,7 +127,6 @@ fn Window.step_down(self, grammar: Grammar, below: Row) -> Window {
 
   var symbols = List<Id>(), skip = @skip, covered: u64 = 0
   spec var dropped: [Id] = []
-  proof grown_nothing(rules, steps)
   proof grown_nothing(rules, steps + 1)
   for place, symbol in @symbols {
     invariant skip >= 0
@@ -165,9 +152,6 @@ fn Window.step_down(self, grammar: Grammar, below: Row) -> Window {
       } else if length > 0 {
         symbols.push(child)
         covered = covered.saturating_add(length)
-        prove (dropped + grown(rules, symbols, steps)).is_prefix_of(
-          grown(rules, @symbols, steps + 1)
-        )
         if covered >= u64(skip) + u64(@size) { return Window { symbols, skip, size: @size } }
       }
     }

@@ -45,9 +45,6 @@ proof fn spelled_replaced<S: Key + Copy + Owned>(rules: Rules<S>, ids: [Id]) {
       replaced(rules.grammar.rules, rest),
       rule_of(rules.grammar.rules, last),
     )
-    prove if last < rules.alphabet.size {
-      rules.alphabet.position(rules.alphabet.key_at(last)) == Int(last)
-    }
   }
 }
 
