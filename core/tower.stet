@@ -12,6 +12,12 @@ import ./window { Window }
 // well, which keeps their symbols out of the leaps.
 const min_table_height = 100
 
+// A symbol on a cycle of 10,000 that doubles once each time around takes 640,000 rows to be too
+// long. So a table that's both tall and about a gigabyte stops there, and leaves the rest to slower
+// leaps.
+const tall_table_height = 1000
+const large_table_lengths = 1 << 27
+
 // The rows start as a table, with one for each generation, and go on by leaps. Row i + 1 is
 // 2^powers[i] generations after row i, and leaps[p] spans 2^p generations.
 pub type Tower {
@@ -101,6 +107,10 @@ fn build(
 
 // Leaps are only quick once every symbol that grows exponentially is too long.
 fn is_table_complete(row: Row, growths: [Growth]) -> Bool {
+  if row.generation >= max(tall_table_height, large_table_lengths / row.lengths.size) {
+    return true
+  }
+
   for symbol, growth in growths {
     if growth == :exponential and row.lengths[symbol] < too_long { return false }
   }
