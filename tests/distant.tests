@@ -86,3 +86,17 @@ test "far positions match a search that takes every generation in turn" (seed: u
     expect word.counts(0, from + offset).values().map(n => Nat.from_u64(u64(n))) == passed
   }
 }
+
+// The proofs cover the calls that return, so this looks for one that panics or takes too long.
+test "every question about any generation is answered" (seed: u64, generation: u64, far: u64) {
+  plain = random_rules(seed)
+  word = rules_of(plain).generation(0, Int(generation >> 1))
+  length = if word.length() is :exactly(exact) { exact } else { Int.max_value() }
+  to = min(Int(far >> 1), length)
+  from = max(0, to - 40)
+
+  slice = word.slice(from, to)
+  expect word.counts(0, to).values().sum() == to
+  expect word.count(0, from, to) == slice.count(symbol => symbol == 0)
+  if slice.size >= 3 { expect word.fragments(3).has(slice.last_items(3)) }
+}

@@ -58,6 +58,13 @@ test "a generation's fragments match full expansion" (seed: u64, size: SmallSize
   }
 }
 
+test "a slow word's late fragments match full expansion" (seed: u64, size: SmallSize) {
+  plain = random_rules(seed)
+  words = generations(plain, 0, 250)
+  last = words.size - 1
+  expect rules_of(plain).generation(0, last).fragments(size) == plain_fragments(words[last], size)
+}
+
 // Rules this small have shown all their short fragments long before generation 300.
 test "an infinite word has the fragments of its late generations" (seed: u64, size: SmallSize) {
   var plain = random_rules(seed)

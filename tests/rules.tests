@@ -15,3 +15,14 @@ test "a refusal names the symbol" {
   message = "{char_rules([('A', "AB")]).symbols()}" catch e { "{e}" }
   expect message == "the symbol B has no rule"
 }
+
+data Note { pitch: Text, beats: Int }
+
+test "a symbol can be a record" {
+  long = Note { pitch: "C", beats: 2 }
+  short = Note { pitch: "C", beats: 1 }
+  word = Rules<Note>.new([(long, [long, short]), (short, [long])]).infinite_word(long)
+  expect word.slice(0, 4) == [long, short, long, long]
+  expect word.count(short, 0, 13) == 5
+  expect word.fragments(2) == [[long, long], [long, short], [short, long]]
+}
