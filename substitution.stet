@@ -21,13 +21,17 @@ pub type Rules<S: Key + Copy + Owned> { alphabet: Set<S>, grammar: Grammar, grow
   claim @alphabet.size == @grammar.rules.size
   claim are_lifespans(@grammar.rules, @growths.map(lifespan_of))
 
-pub type RuleError<S: Owned> = duplicate_rule(S) | missing_rule(S)
+// `:duplicate_rule` has the index of the later rule. `:missing_rule` has the index of a rule, and
+// then the index in its replacement of a symbol that has no rule. This doesn't hold the symbol
+// itself, since a caller with two types of symbol couldn't then pass on both failures.
+pub type RuleError = duplicate_rule(Int) | missing_rule(Int, Int)
 
-RuleError<S: Owned + Shown> is Shown {
+RuleError is Shown {
   fn text(self) -> Text {
     match self {
-      :duplicate_rule(symbol) => "the symbol {symbol} has more than one rule"
-      :missing_rule(symbol) => "the symbol {symbol} has no rule"
+      :duplicate_rule(rule) => "rules[{rule}] is a second rule for its symbol"
+      :missing_rule(rule, at) =>
+        "the symbol at index {at} of the replacement in rules[{rule}] has no rule"
     }
   }
 }
@@ -70,7 +74,7 @@ const max_list_size = 1 << 48
 // Takes each symbol with its replacement, which may be empty. Every symbol that's used needs
 // exactly one rule, even if it's replaced by itself, so that a typo can't silently give another
 // sequence.
-pub fn Rules.new(rules: [(S, List<S>)]) -> Rules<S> fails RuleError<S> {
+pub fn Rules.new(rules: [(S, List<S>)]) -> Rules<S> fails RuleError {
   spec has_no_duplicates = every later in 0..rules.size {
     every earlier in 0..later { rules[earlier].0 != rules[later].0 }
   }
@@ -92,16 +96,21 @@ pub fn Rules.new(rules: [(S, List<S>)]) -> Rules<S> fails RuleError<S> {
   for at, (symbol, _) in rules {
     invariant alphabet.size == at and every id in 0..at { alphabet.key_at(id) == rules[id].0 }
 
-    if not alphabet.add(symbol) { fail :duplicate_rule(symbol) }
+    if not alphabet.add(symbol) { fail :duplicate_rule(at) }
   }
 
-  numbered = rules.map(((_, replacement)) => replacement.map(symbol => id_of(alphabet, symbol)))
-  grammar = Grammar.new(numbered)
+  grammar = Grammar.new(List.filled_by(rules.size, at => numbered(alphabet, rules[at].1, at)))
+
+  // Each rule's symbol has that rule's number.
+  prove every at, rule in rules {
+    alphabet.position(rule.0) == at and spelled(alphabet, grammar.rules[at]) == rule.1
+  }
+
   Rules { alphabet, growths: growth.classify(grammar), grammar }
 }
 
 // Makes rules whose symbols are characters, as in `char_rules([('A', "AB"), ('B', "A")])`.
-pub fn char_rules(rules: [(Char, Str)]) -> Rules<Char> fails RuleError<Char> {
+pub fn char_rules(rules: [(Char, Str)]) -> Rules<Char> fails RuleError {
   Rules.new(rules.map(((symbol, replacement)) => (symbol, replacement.char_list())))
 }
 
@@ -267,8 +276,16 @@ fn Word.has_range(self, from: Int, to: Int) -> Bool { 0 <= from <= to <= @tower.
 
 fn Word.spell(self, ids: [Id]) -> List<S> { ids.map(id => @alphabet.key_at(id)) }
 
-fn id_of<S: Key + Copy + Owned>(alphabet: Set<S>, symbol: S) -> Id fails RuleError<S> {
-  Id(alphabet.position(symbol) else fail :missing_rule(symbol))
+fn numbered<S: Key + Copy + Owned>(alphabet: Set<S>, replacement: [S], rule: Int) -> List<Id>
+    fails RuleError {
+  claim succeeds == every symbol in replacement { alphabet.has(symbol) }
+  claim if succeeds {
+    are_known(alphabet, result) and spelled(alphabet, result) == replacement
+  }
+
+  List.filled_by(replacement.size, at => {
+    Id(alphabet.position(replacement[at]) else fail RuleError.missing_rule(rule, at))
+  })
 }
 
 // The claims above are written in terms of these definitions, which are never compiled.

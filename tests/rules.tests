@@ -7,13 +7,13 @@ test "symbols keep the order of their rules" {
 }
 
 test "a symbol needs exactly one rule" {
-  expect char_rules([('A', "AB")]) fails :missing_rule('B')
-  expect char_rules([('A', "A"), ('A', "A")]) fails :duplicate_rule('A')
+  expect char_rules([('A', "AB")]) fails :missing_rule(0, 1)
+  expect char_rules([('A', "A"), ('A', "A")]) fails :duplicate_rule(1)
 }
 
-test "a refusal names the symbol" {
+test "a refusal says where the symbol is" {
   message = "{char_rules([('A', "AB")]).symbols()}" catch e { "{e}" }
-  expect message == "the symbol B has no rule"
+  expect message == "the symbol at index 1 of the replacement in rules[0] has no rule"
 }
 
 data Note { pitch: Text, beats: Int }
