@@ -14,3 +14,14 @@
 5. The fragments that are listed are all that occur, and no others.
 6. A symbol's growth class says how its generations really grow.
 7. A distant position is quick to reach, however slowly the word grows.
+
+## Other rules that a user would notice
+- Generation 0 is the starting symbol alone. A negative generation, or a start with no rule, is refused.
+- A generation whose length is too large can still be read and counted, at every position that an Int can name.
+- A range's end is an Int too, so the symbol at position 2^63 - 1 can only be read by `at`.
+- An empty range is allowed anywhere from 0 to the word's length.
+- A symbol with no rule is counted as 0. `counts` lists every symbol that has a rule, even at 0.
+- Fragments are sorted as in a dictionary whose alphabet is the order of the rules. They include those that only occur beyond position 2^63 - 1.
+- There's one fragment of size 0, and none that's longer than the word. A negative size is refused.
+- A slice or a fragment of more than 2^48 symbols fails with `:too_many_symbols`. A smaller one that doesn't fit in memory isn't caught.
+- A RuleError gives indexes into the list of rules, and not the symbol.
