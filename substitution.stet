@@ -87,6 +87,14 @@ pub fn Rules.new(rules: [(S, List<S>)]) -> Rules<S> fails RuleError {
 
   claim succeeds == (has_no_duplicates and is_complete)
   claim if succeeds {
+    every symbol: S {
+      if result.has(symbol) {
+        any rule in rules { rule.0 == symbol }
+      }
+    }
+  }
+
+  claim if succeeds {
     every (symbol, replacement) in rules {
       result.has(symbol) and result.replacement(symbol) == replacement
     }
