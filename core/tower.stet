@@ -77,6 +77,8 @@ fn build(
 
   var rows: List<Row> = [first_row(grammar)], powers = List<Size>(), leaps = List<Leap>()
   while top(rows).generation < generation and not is_table_complete(top(rows), growths) {
+    decreases generation - top(rows).generation
+
     if stops_when_full and is_full(top(rows), start) { break }
     rows.push(next_row(grammar, top(rows)))
     powers.push(0)
