@@ -100,7 +100,6 @@ fn Cursor.step_down(self, grammar: Grammar, below: Row) -> Cursor {
   rule = grammar.rules[@symbol]
   spec advanced = grown(rules, @left, 1)
   proof grown_twice(rules, @left, 1, steps)
-  proof grown_symbol(rules, @symbol, steps)
   proof grown_nothing(rules, steps)
   for at, child in rule {
     invariant passed.size == rules.size and are_counts(passed, advanced + rule[..at])
