@@ -11,6 +11,7 @@ pub fn ask_of_texts(rules: [(Text, List<Text>)], start: Text, n: Int) { ask(rule
 
 fn ask<S: Key + Copy + Owned>(given: [(S, List<S>)], start: S, n: Int) {
   rules = Rules.new(given)
+  _ = rules.symbols()
   _ = rules.growth(start)
   word = if n < 0 { rules.infinite_word(start) } else { rules.generation(start, n) }
   _ = word.length()

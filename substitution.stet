@@ -75,30 +75,9 @@ const max_list_size = 1 << 48
 // exactly one rule, even if it's replaced by itself, so that a typo can't silently give another
 // sequence.
 pub fn Rules.new(rules: [(S, List<S>)]) -> Rules<S> fails RuleError {
-  spec has_no_duplicates = every later in 0..rules.size {
-    every earlier in 0..later { rules[earlier].0 != rules[later].0 }
-  }
-
-  spec is_complete = every (_, replacement) in rules {
-    every symbol in replacement {
-      any rule in rules { rule.0 == symbol }
-    }
-  }
-
-  claim succeeds == (has_no_duplicates and is_complete)
-  claim if succeeds {
-    every symbol: S {
-      if result.has(symbol) {
-        any rule in rules { rule.0 == symbol }
-      }
-    }
-  }
-
-  claim if succeeds {
-    every (symbol, replacement) in rules {
-      result.has(symbol) and result.replacement(symbol) == replacement
-    }
-  }
+  claim succeeds == (has_no_duplicates(rules) and is_complete(rules))
+  claim if succeeds { result.are_given_by(rules) }
+  claim if fails RuleError(error) { error.is_true_of(rules) }
 
   var alphabet = Set<S>()
   for at, (symbol, _) in rules {
@@ -119,11 +98,20 @@ pub fn Rules.new(rules: [(S, List<S>)]) -> Rules<S> fails RuleError {
 
 // Makes rules whose symbols are characters, as in `char_rules([('A', "AB"), ('B', "A")])`.
 pub fn char_rules(rules: [(Char, Str)]) -> Rules<Char> fails RuleError {
+  spec given = rules.map(((symbol, replacement)) => (symbol, replacement.chars.remaining()))
+  claim succeeds == (has_no_duplicates(given) and is_complete(given))
+  claim if succeeds { result.are_given_by(given) }
+  claim if fails RuleError(error) { error.is_true_of(given) }
+
   Rules.new(rules.map(((symbol, replacement)) => (symbol, replacement.char_list())))
 }
 
 // The symbols, in the order that their rules were given.
-pub fn Rules.symbols(self) -> List<S> { @alphabet.keys() }
+pub fn Rules.symbols(self) -> List<S> {
+  claim every symbol: S { result.has(symbol) == @has(symbol) }
+
+  @alphabet.keys()
+}
 
 // Returns none for a symbol that has no rule.
 pub fn Rules.growth(self, symbol: S) -> Growth? {
@@ -145,6 +133,9 @@ pub fn Rules.growth(self, symbol: S) -> Growth? {
 // What `start` becomes when every symbol is replaced, `generation` times over.
 pub fn Rules.generation(self, start: S, generation: Int) -> Word<S> fails WordError {
   claim succeeds == (@has(start) and generation >= 0)
+  claim if not @has(start) { fails WordError.unknown_start }
+  claim if @has(start) and generation < 0 { fails WordError.negative_generation }
+  claim if succeeds { result.symbols() == @symbols() }
   claim if succeeds {
     not result.is_infinite() and result.expansion() == @expanded(start, generation)
   }
@@ -159,6 +150,16 @@ pub fn Rules.generation(self, start: S, generation: Int) -> Word<S> fails WordEr
 // generation begins with the one before, and is longer.
 pub fn Rules.infinite_word(self, start: S) -> Word<S> fails WordError {
   claim succeeds == (@has(start) and @keeps_extending(start))
+  claim if not @has(start) { fails WordError.unknown_start }
+  claim if @has(start) and fails {
+    if @replacement(start).first() == start {
+      fails WordError.stops_growing
+    } else {
+      fails WordError.not_a_prefix
+    }
+  }
+
+  claim if succeeds { result.symbols() == @symbols() }
   claim if succeeds {
     result.is_infinite() and result.expansion().size > Int.max_value()
   }
@@ -192,7 +193,7 @@ pub fn Word.length(self) -> Length {
 
 // The symbol at a position, counting from 0.
 pub fn Word.at(self, position: Int) -> S fails RangeError {
-  claim succeeds == (0 <= position < @expansion().size)
+  claim if 0 <= position < @expansion().size { succeeds } else { fails RangeError.out_of_range }
   claim if succeeds { result == @expansion()[position] }
 
   if not (0 <= position < @tower.length()) { fail :out_of_range }
@@ -202,6 +203,7 @@ pub fn Word.at(self, position: Int) -> S fails RangeError {
 // The symbols from position `from` up to, but not including, position `to`.
 pub fn Word.slice(self, from: Int, to: Int) -> List<S> fails RangeError {
   claim succeeds == (0 <= from <= to <= @expansion().size and to - from <= 1 << 48)
+  claim (fails RangeError.out_of_range) == not (0 <= from <= to <= @expansion().size)
   claim if succeeds { result == @expansion()[from..to] }
 
   if not @has_range(from, to) { fail :out_of_range }
@@ -211,7 +213,7 @@ pub fn Word.slice(self, from: Int, to: Int) -> List<S> fails RangeError {
 
 // How often a symbol occurs in `slice(from, to)`, which may be of any size.
 pub fn Word.count(self, symbol: S, from: Int, to: Int) -> Int fails RangeError {
-  claim succeeds == (0 <= from <= to <= @expansion().size)
+  claim if 0 <= from <= to <= @expansion().size { succeeds } else { fails RangeError.out_of_range }
   claim if succeeds { result == @expansion()[from..to].count_of(symbol) }
   claim if succeeds { 0 <= result <= to - from }
 
@@ -223,16 +225,19 @@ pub fn Word.count(self, symbol: S, from: Int, to: Int) -> Int fails RangeError {
 
 // The count of every symbol that has a rule, even if it's 0. This costs no more than one `count`.
 pub fn Word.counts(self, from: Int, to: Int) -> Map<S, Int> fails RangeError {
-  claim succeeds == (0 <= from <= to <= @expansion().size)
+  claim if 0 <= from <= to <= @expansion().size { succeeds } else { fails RangeError.out_of_range }
   claim if succeeds {
     every symbol: S {
       (result.get(symbol) else 0) == @expansion()[from..to].count_of(symbol)
     }
   }
 
+  claim if succeeds { result.keys() == @symbols() }
+
   by_id = @counts_by_id(from, to)
   var counts = Map<S, Int>()
   for id, count in by_id {
+    invariant counts.keys() == @symbols()[..id]
     invariant every symbol: S {
       (counts.get(symbol) else 0)
         == if @alphabet.position(symbol) is some(done) and done < id { by_id[done] } else { 0 }
@@ -268,7 +273,7 @@ pub fn Word.fragments(self, size: Int) -> List<List<S>> fails RangeError {
 }
 
 fn Word.counts_by_id(self, from: Int, to: Int) -> List<Int> fails RangeError {
-  claim succeeds == (0 <= from <= to <= @expansion().size)
+  claim if 0 <= from <= to <= @expansion().size { succeeds } else { fails RangeError.out_of_range }
   claim if succeeds {
     result.size == @alphabet.size
       and every id, count in result { count == @tower.expansion()[from..to].count_of(Id(id)) }
@@ -287,6 +292,13 @@ fn Word.spell(self, ids: [Id]) -> List<S> { ids.map(id => @alphabet.key_at(id)) 
 fn numbered<S: Key + Copy + Owned>(alphabet: Set<S>, replacement: [S], rule: Int) -> List<Id>
     fails RuleError {
   claim succeeds == every symbol in replacement { alphabet.has(symbol) }
+  claim if fails RuleError(error) {
+    error is :missing_rule(named, at)
+      and named == rule
+      and 0 <= at < replacement.size
+      and not alphabet.has(replacement[at])
+  }
+
   claim if succeeds {
     are_known(alphabet, result) and spelled(alphabet, result) == replacement
   }
@@ -297,6 +309,41 @@ fn numbered<S: Key + Copy + Owned>(alphabet: Set<S>, replacement: [S], rule: Int
 }
 
 // The claims above are written in terms of these definitions, which are never compiled.
+
+pub spec fn has_no_duplicates<S: Key + Copy + Owned>(rules: [(S, List<S>)]) -> Bool {
+  every later in 0..rules.size {
+    every earlier in 0..later { rules[earlier].0 != rules[later].0 }
+  }
+}
+
+// Whether each symbol in a replacement has a rule.
+pub spec fn is_complete<S: Key + Copy + Owned>(rules: [(S, List<S>)]) -> Bool {
+  every (_, replacement) in rules {
+    every symbol in replacement {
+      any rule in rules { rule.0 == symbol }
+    }
+  }
+}
+
+// Whether the indexes in a refusal point to the fault that it names.
+pub spec fn RuleError.is_true_of<S: Key + Copy + Owned>(self, rules: [(S, List<S>)]) -> Bool {
+  match self {
+    :duplicate_rule(later) => 0 <= later < rules.size
+      and any earlier in 0..later { rules[earlier].0 == rules[later].0 }
+    :missing_rule(rule, at) => 0 <= rule < rules.size
+      and 0 <= at < rules[rule].1.size
+      and every other in rules { other.0 != rules[rule].1[at] }
+  }
+}
+
+// Whether these are the given rules and no others, in the same order.
+pub spec fn Rules.are_given_by(self, rules: [(S, List<S>)]) -> Bool {
+  @symbols() == rules.map(rule => rule.0)
+    and (every symbol: S {
+      @has(symbol) == any rule in rules { rule.0 == symbol }
+    })
+    and every (symbol, replacement) in rules { @replacement(symbol) == replacement }
+}
 
 pub spec fn Rules.has(self, symbol: S) -> Bool { @alphabet.has(symbol) }
 
@@ -323,6 +370,9 @@ pub spec fn Rules.is_extended(self, start: S, generation: Int) -> Bool {
   later = @expanded(start, generation + 1)
   earlier.is_prefix_of(later) and earlier.size < later.size
 }
+
+// The symbols that have rules, in the order of those rules.
+pub spec fn Word.symbols(self) -> [S] { @alphabet.keys() }
 
 pub spec fn Word.is_infinite(self) -> Bool { @generation is none }
 
