@@ -50,7 +50,8 @@ pub fn Tower.new(take grammar: Grammar, growths: [Growth], start: Id, generation
     and result.start == start
     and result.generation() == generation
 
-  build(grammar, growths, start, generation, stops_when_full: false)
+  max_height = max_table_height(grammar.rules.size)
+  build(grammar, growths, start, generation, max_height, stops_when_full: false)
 }
 
 // A generation that's long enough to have every position, of a word whose generations keep growing.
@@ -60,14 +61,18 @@ pub fn Tower.full(take grammar: Grammar, growths: [Growth], start: Id) -> Tower 
   claim result.grammar == old grammar and result.start == start
   claim result.generation() == Int.max_value() or result.expansion().size > Int.max_value()
 
-  build(grammar, growths, start, Int.max_value(), stops_when_full: true)
+  max_height = max_table_height(grammar.rules.size)
+  build(grammar, growths, start, Int.max_value(), max_height, stops_when_full: true)
 }
+
+fn max_table_height(symbols: Size) -> Int { max(tall_table_height, large_table_lengths / symbols) }
 
 fn build(
   take grammar: Grammar,
   growths: [Growth],
   start: Id,
   generation: Int,
+  max_height: Int,
   stops_when_full: Bool,
 ) -> Tower {
   proved require start < grammar.rules.size, generation >= 0
@@ -76,7 +81,8 @@ fn build(
     or (stops_when_full and result.expansion().size > Int.max_value())
 
   var rows: List<Row> = [first_row(grammar)], powers = List<Size>(), leaps = List<Leap>()
-  while top(rows).generation < generation and not is_table_complete(top(rows), growths) {
+  while top(rows).generation < min(generation, max_height)
+      and not is_table_complete(top(rows), growths) {
     decreases generation - top(rows).generation
 
     if stops_when_full and is_full(top(rows), start) { break }
@@ -109,10 +115,6 @@ fn build(
 
 // Leaps are only quick once every symbol that grows exponentially is too long.
 fn is_table_complete(row: Row, growths: [Growth]) -> Bool {
-  if row.generation >= max(tall_table_height, large_table_lengths / row.lengths.size) {
-    return true
-  }
-
   for symbol, growth in growths {
     if growth == :exponential and row.lengths[symbol] < too_long { return false }
   }
