@@ -154,6 +154,20 @@ pub fn Leap.doubled(self) -> Leap {
   Leap { span: 2 * @span, floor: @floor, tallies, heirs, rules: @rules }
 }
 
+// Drops the tallies of the symbols that this leap takes from `floor` to being too long for good.
+// They'd otherwise fill up with every symbol, and doubling would cost the cube of their number.
+pub fn Leap.without_giants(take self, grammar: Grammar, floor: Row) -> Leap {
+  proved require grammar.rules == @rules, floor.is_right(@rules), floor.generation == @floor
+  claim result.span == old @span and result.floor == old @floor and result.rules == old @rules
+
+  is_giant = giants(grammar, @row_after(floor))
+  for symbol in 0..is_giant.size {
+    if is_giant[symbol] { @tallies[symbol] = none }
+  }
+
+  self
+}
+
 fn Leap.doubled_tally(self, symbol: Id) -> Tally? {
   claim is_tally(@rules, symbol, 2 * @span, @floor, result)
 

@@ -3,7 +3,7 @@ import ./table { first_row, next_row }
 
 fn leap_of(grammar: Grammar, floor: Row, doublings: Int) -> Leap {
   var leap = Leap.first(grammar, classify(grammar), floor)
-  for _ in 0..doublings { leap = leap.doubled() }
+  for _ in 0..doublings { leap = leap.doubled().without_giants(grammar, floor) }
   leap
 }
 
@@ -24,6 +24,14 @@ test "a symbol that stays too long isn't tallied" {
   leap = leap_of(grammar, floor, 3)
   expect leap.tallies[0] is none and leap.tallies[1] is not none
   expect leap.heirs[0]?.before.counts == Map.of_pairs([(u32(1), u64(8))])
+}
+
+test "a symbol that's short in the table isn't tallied once a leap makes it too long" {
+  grammar = Grammar.new([[1, 0, 0], [1]])
+  expect leap_of(grammar, first_row(grammar), 5).tallies[0] is not none
+  leap = leap_of(grammar, first_row(grammar), each(6, 7))
+  expect leap.tallies[0] is none and leap.tallies[1] is not none
+  expect leap.heirs[0]?.before.counts == Map.of_pairs([(u32(1), u64(leap.span))])
 }
 
 type Small = u32 where it < 4

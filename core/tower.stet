@@ -91,17 +91,24 @@ fn build(
   }
 
   // There's a leap for each bit of the generations that are left.
-  var left = generation - top(rows).generation
-  spec floor = top(rows).generation
+  floor = copy top(rows)
+  var left = generation - floor.generation
   while left > 0 and not (stops_when_full and is_full(top(rows), start)) {
     invariant are_stacked(grammar.rules, rows, powers, leaps)
     invariant left >= 0 and top(rows).generation + left * (1 << leaps.size) == generation
-    invariant are_doublings(leaps, grammar.rules, floor) and floor <= top(rows).generation
+    invariant are_doublings(leaps, grammar.rules, floor.generation)
+      and floor.generation <= top(rows).generation
+    invariant every leap in leaps { leap.floor == floor.generation }
 
     power = leaps.size
     leaps.push(
-      if power == 0 { Leap.first(grammar, growths, top(rows)) } else { leaps[power - 1].doubled() }
+      if power == 0 {
+        Leap.first(grammar, growths, floor)
+      } else {
+        leaps[power - 1].doubled().without_giants(grammar, floor)
+      }
     )
+
     if left % 2 == 1 {
       rows.push(leaps[power].row_after(top(rows)))
       powers.push(power)

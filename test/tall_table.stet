@@ -19,7 +19,7 @@ fn slow_thue_morse() -> Rules<Int> {
   }))
 }
 
-fn main() {
+fn ask_of_slow_thue_morse() {
   rules = slow_thue_morse()
   confirm(rules.growth(0) == :exponential, "the growth")
   confirm(rules.generation(0, 62 * cycle + 5).length() == :exactly(1 << 62), "an exact length")
@@ -33,7 +33,47 @@ fn main() {
     for from in [0, 1_000_000_000_000_000_000, Int.max_value() - 21] {
       expected = List.filled_by(20, at => zero + (from + at).count_ones() % 2)
       confirm(word.slice(from, from + 20) == expected, "the slice from {from}")
-      confirm(word.count(zero, 0, from) == from / 2, "the count up to {from}")
+      counts = word.counts(0, from)
+      confirm(
+        counts.get(zero) == from / 2 and counts.values().sum() == from,
+        "the counts to {from}",
+      )
     }
   }
+}
+
+// Each symbol becomes the next, and the last becomes 0 1. So 0 leads to every symbol at once, and
+// its generation n is generation n - size followed by generation n - size + 1.
+fn ask_of_mixing_cycle(size: Int, generation: Int, position: Int) {
+  rules = Rules.new(List.filled_by(size, symbol => {
+    replacement: List<Int> = if symbol < size - 1 { [symbol + 1] } else { [0, 1] }
+    (symbol, replacement)
+  }))
+
+  // The late generation begins with this one, which is long enough.
+  var early = generation % size + 70 * size
+  var lengths = List.filled(size, i128(1))
+  for n in size..early { lengths.push(lengths[n - size] + lengths[n - size + 1]) }
+
+  var skip = i128(position)
+  while early >= size {
+    early -= size
+    if skip >= lengths[early] {
+      skip -= lengths[early]
+      early += 1
+    }
+  }
+
+  confirm(rules.generation(0, generation).at(position) == early, "a symbol of a mixing cycle")
+}
+
+fn main() {
+  ask_of_slow_thue_morse()
+
+  // This is about the smallest such cycle whose table stops.
+  ask_of_mixing_cycle(
+    1500,
+    generation: 1_000_000_000_000_000_000,
+    position: 987_654_321_987_654_321,
+  )
 }
