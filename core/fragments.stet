@@ -4,7 +4,8 @@
 // that will have vanished by the last step, and then every symbol that it keeps has a child that's
 // kept.
 
-import ./digest { Digest }
+import ./digest { Digest, Images }
+import ./expansion { grown }
 import ./grammar { Grammar, Id }
 import ./growth { lifespans }
 
@@ -12,14 +13,16 @@ import ./growth { lifespans }
 pub fn of_generation(grammar: Grammar, start: Id, generation: Int, size: Size) -> Set<List<Id>> {
   spans = lifespans(grammar)
   last_steps = min(generation, longest_lifespan(spans))
-  images = surviving_rules(grammar, spans, last_steps).map(rule => Digest.of(rule, size))
+  images = Images.of(surviving_rules(grammar, spans, last_steps), size)
 
   // The head isn't needed, and would only make the digest slower to repeat.
   first = Digest { ..Digest.of([start], size), head: [] }
 
   // Doubling costs at least a step for each symbol, and most words repeat within a few times that.
-  patience = 64 + 4 * images.size
-  finish(advance(first, images, generation - last_steps, patience), grammar, spans, last_steps)
+  patience = 64 + 4 * grammar.rules.size
+  steps = generation - last_steps
+  digest = advance(first, images, steps, patience, proof_only([start]))
+  finish(digest, grammar, spans, last_steps, proof_only(grown(grammar.rules, [start], steps)))
 }
 
 // Replaces a word's symbols `steps` times. Its digest has to repeat in the end, and whole periods
@@ -27,16 +30,18 @@ pub fn of_generation(grammar: Grammar, start: Id, generation: Int, size: Size) -
 // `patience` steps have gone by, the images are doubled, and take two steps at once.
 fn advance(
   take start: Digest,
-  take first_images: List<Digest>,
+  take first_images: Images,
   steps: Int,
   patience: Int,
+  origin: ProofOnly<List<Id>>,
 ) -> Digest {
   var word = start, images = first_images, left = steps
   loop {
     var saved = word, saved_at = 0
     for taken in 1..=patience {
       if left == 0 { return word }
-      word = word.replaced(images)
+      word =
+        word.replaced(images, proof_only(grown(images.rules, origin, steps - left * images.span)))
       left -= 1
       if word == saved { left %= taken - saved_at }
       if taken > 2 * saved_at {
@@ -45,10 +50,14 @@ fn advance(
       }
     }
 
-    if left % 2 == 1 { word = word.replaced(images) }
+    if left % 2 == 1 {
+      word =
+        word.replaced(images, proof_only(grown(images.rules, origin, steps - left * images.span)))
+    }
+
     left /= 2
     if left == 0 { return word }
-    images = images.map(image => image.replaced(images))
+    images = images.doubled()
   }
 }
 
@@ -58,15 +67,18 @@ pub fn of_infinite_word(grammar: Grammar, start: Id, size: Size) -> Set<List<Id>
   spans = lifespans(grammar)
   last_steps = longest_lifespan(spans)
   rules = surviving_rules(grammar, spans, last_steps)
-  images = rules.map(rule => Digest.of(rule, size))
+  images = Images.of(rules, size)
 
   var found = Set<List<Id>>(), newest = Set.of([beginning(rules, start, size)])
+  spec var source = grown(rules, [start], size)
   while not newest.is_empty() {
     found.add_all(newest)
-    newest = without_ends(newest, size).replaced(images).fragments.difference(found)
+    newest =
+      without_ends(newest, size).replaced(images, proof_only(source)).fragments.difference(found)
+    spec source = grown(rules, source, 1)
   }
 
-  finish(without_ends(found, size), grammar, spans, last_steps)
+  finish(without_ends(found, size), grammar, spans, last_steps, proof_only(source))
 }
 
 // An infinite word is its own replacement, so it can be read as it's written.
@@ -87,11 +99,17 @@ fn without_ends(take fragments: Set<List<Id>>, size: Size) -> Digest {
 }
 
 // Takes the last steps, in which symbols that would vanish later begin to be kept.
-fn finish(take start: Digest, grammar: Grammar, spans: [Int?], steps: Int) -> Set<List<Id>> {
+fn finish(
+  take start: Digest,
+  grammar: Grammar,
+  spans: [Int?],
+  steps: Int,
+  origin: ProofOnly<List<Id>>,
+) -> Set<List<Id>> {
   var word = start
   for left in reverse 0..steps {
-    word =
-      word.replaced(surviving_rules(grammar, spans, left).map(rule => Digest.of(rule, word.size)))
+    images = Images.of(surviving_rules(grammar, spans, left), word.size)
+    word = word.replaced(images, proof_only(grown(grammar.rules, origin, steps - left - 1)))
   }
 
   take word.fragments

@@ -7,8 +7,8 @@ test "skipping periods and doubling give what single steps do" (
   size: SmallSize,
   steps: u8,
 ) {
-  images = rules.map(rule => Digest.of(rule.map(symbol => Id(symbol)), size))
+  images = Images.of(rules.map(rule => rule.map(symbol => Id(symbol))), size)
   var expected = Digest.of([0], size)
-  for _ in 0..steps { expected = expected.replaced(images) }
-  expect advance(Digest.of([0], size), images, steps, patience: each(0, 3, 100)) == expected
+  for _ in 0..steps { expected = expected.replaced(images, proof_only([])) }
+  expect advance(Digest.of([0], size), images, steps, each(0, 3, 100), proof_only([0])) == expected
 }
