@@ -4,24 +4,45 @@
 // that will have vanished by the last step, and then every symbol that it keeps has a child that's
 // kept.
 
-import ./digest { Digest, Images }
-import ./expansion { grown }
-import ./grammar { Grammar, Id }
-import ./growth { lifespans }
+part fragments_lemmas
 
-// The generation mustn't be empty.
+import ./digest {
+  Digest, Images, are_fragments, exact_stands_for, has_fragments, have_children, lines_continue,
+  never_erase, parents_survive, shown_are_listed,
+}
+import ./expansion { grown, grown_join, grown_nothing, grown_through, grown_twice }
+import ./grammar { Grammar, Id }
+import ./growth { are_lifespans, empty_when_gone, is_gone, lifespans }
+import ./runs {
+  covers, covers_grown, covers_part, occurs, occurs_at, occurs_within, place_of, run_at, survives,
+}
+
 pub fn of_generation(grammar: Grammar, start: Id, generation: Int, size: Size) -> Set<List<Id>> {
+  spec word = grown(grammar.rules, [start], generation)
+  proved require start < grammar.rules.size, generation >= 0, size > 0, word.size > 0
+  claim are_fragments(result, word, size) and has_fragments(result, word, size)
+
   spans = lifespans(grammar)
   last_steps = min(generation, longest_lifespan(spans))
+  steps = generation - last_steps
   images = Images.of(surviving_rules(grammar, spans, last_steps), size)
 
   // The head isn't needed, and would only make the digest slower to repeat.
-  first = Digest { ..Digest.of([start], size), head: [] }
+  exact = Digest.of([start], size)
+  proof exact_stands_for(exact, [start])
+  first = Digest { ..exact, head: [] }
+  proof empty_when_gone(grammar.rules, spans, [start], generation)
+  prove kept(spans, [start], last_steps) == [start]
+  proof if steps > 0 {
+    kept_for_ever(grammar, spans, images.rules, [start], last_steps, steps)
+  }
 
   // Doubling costs at least a step for each symbol, and most words repeat within a few times that.
   patience = 64 + 4 * grammar.rules.size
-  steps = generation - last_steps
   digest = advance(first, images, steps, patience, proof_only([start]))
+
+  proof grown_known(grammar, [start], steps)
+  proof grown_twice(grammar.rules, [start], steps, last_steps)
   finish(digest, grammar, spans, last_steps, proof_only(grown(grammar.rules, [start], steps)))
 }
 
@@ -35,28 +56,66 @@ fn advance(
   patience: Int,
   origin: ProofOnly<List<Id>>,
 ) -> Digest {
-  var word = start, images = first_images, left = steps
+  spec rules = (old first_images).rules
+  spec size = (old start).size
+  proved require first_images.span == 1, first_images.size == size, start.stands_for(origin)
+  proved require steps == 0 or (steps > 0 and never_erase(rules) and have_children(rules, origin))
+  claim result.size == size and result.stands_for(grown(rules, origin, steps))
+
+  if steps == 0 { return start }
+  var digest = start, images = first_images, left = steps
+  spec var done = 0
   loop {
-    var saved = word, saved_at = 0
+    invariant images.rules == rules and images.size == size and digest.size == size
+    invariant left >= 0 and done >= 0 and done + left * images.span == steps
+    invariant digest.stands_for(grown(rules, origin, done))
+    decreases left
+
+    var saved = digest, saved_at = 0
+    spec var saved_done = done
+    spec left_before = left
     for taken in 1..=patience {
-      if left == 0 { return word }
-      word =
-        word.replaced(images, proof_only(grown(images.rules, origin, steps - left * images.span)))
+      invariant digest.size == size and digest.stands_for(grown(rules, origin, done))
+      invariant 0 <= left <= left_before and done + left * images.span == steps
+      invariant 0 <= saved_at < taken
+        and saved_done >= 0
+        and done == saved_done + (taken - 1 - saved_at) * images.span
+      invariant saved.stands_for(grown(rules, origin, saved_done))
+
+      if left == 0 { return digest }
+      proof next_survives(rules, origin, done, images.span)
+      digest = digest.replaced(images, proof_only(grown(rules, origin, done)))
       left -= 1
-      if word == saved { left %= taken - saved_at }
+      spec done = done + images.span
+      if digest == saved {
+        spec period = done - saved_done
+        spec skipped = left / (taken - saved_at) * period
+        proof repeats(digest, saved, rules, origin, saved_done, period, left / (taken - saved_at))
+        left %= taken - saved_at
+        spec done = done + skipped
+        spec saved_done = saved_done + skipped
+      }
+
       if taken > 2 * saved_at {
-        saved = word
+        saved = digest
         saved_at = taken
+        spec saved_done = done
       }
     }
 
+    prove left * images.span == left % 2 * images.span + left / 2 * (2 * images.span) by {
+      halved(left, images.span)
+    }
+
     if left % 2 == 1 {
-      word =
-        word.replaced(images, proof_only(grown(images.rules, origin, steps - left * images.span)))
+      proof next_survives(rules, origin, done, images.span)
+      digest = digest.replaced(images, proof_only(grown(rules, origin, done)))
+      spec done = done + images.span
     }
 
     left /= 2
-    if left == 0 { return word }
+    if left == 0 { return digest }
+    prove done + left * (2 * images.span) == steps
     images = images.doubled()
   }
 }
@@ -106,21 +165,44 @@ fn finish(
   steps: Int,
   origin: ProofOnly<List<Id>>,
 ) -> Set<List<Id>> {
-  var word = start
+  spec rules = grammar.rules
+  spec size = (old start).size
+  spec word = grown(rules, origin, steps)
+  proved require are_lifespans(rules, spans), steps >= 0, have_rules(grammar, origin)
+  proved require start.stands_for(kept(spans, origin, steps))
+  claim are_fragments(result, word, size) and has_fragments(result, word, size)
+
+  var digest = start
   for left in reverse 0..steps {
-    images = Images.of(surviving_rules(grammar, spans, left), word.size)
-    word = word.replaced(images, proof_only(grown(grammar.rules, origin, steps - left - 1)))
+    invariant digest.size == size
+      and digest.stands_for(kept(spans, grown(rules, origin, steps - left), left))
+
+    images = Images.of(surviving_rules(grammar, spans, left), digest.size)
+    spec earlier = grown(rules, origin, steps - left - 1)
+    proof grown_known(grammar, origin, steps - left - 1)
+    proof kept_replaced(grammar, spans, images.rules, earlier, left)
+    proof grown_twice(rules, origin, steps - left - 1, 1)
+    digest = digest.replaced(images, proof_only(kept(spans, earlier, left + 1)))
   }
 
-  take word.fragments
+  prove kept(spans, word, 0) == word
+  proof shown_are_listed(digest, word)
+  take digest.fragments
 }
 
 // The rules without the symbols that vanish within `steps` generations.
 fn surviving_rules(grammar: Grammar, spans: [Int?], steps: Int) -> List<List<Id>> {
+  proved require spans.size == grammar.rules.size
+  claim are_kept(result, grammar, spans, steps)
+
   grammar.rules.map(
     rule => rule.filter(child => not (spans[child] is some(span) and span <= steps))
   )
 }
 
 // Every symbol that ever vanishes has done so after this many generations.
-fn longest_lifespan(spans: [Int?]) -> Int { spans.filter_map(span => span).max() else 0 }
+fn longest_lifespan(spans: [Int?]) -> Int {
+  claim outlasts(spans, result) and (result == 0 or spans.has(result))
+
+  spans.filter_map(span => span).max() else 0
+}
