@@ -19,4 +19,5 @@ fn ask<S: Key + Copy + Owned>(given: [(S, List<S>)], start: S, n: Int) {
   _ = word.slice(0, n)
   _ = word.count(start, 0, n)
   _ = word.counts(0, n)
+  _ = word.fragments(n)
 }

@@ -3,13 +3,15 @@
 
 pub module
 
-part proofs/spelling
+part proofs/spelling, proofs/spelled_fragments
 
-import ./core/expansion { grown, grown_twice, replaced, rule_of }
+import ./core/digest { are_fragments, has_fragments, is_listed }
+import ./core/expansion { grown, grown_known, grown_twice, replaced, rule_of }
 import ./core/fragments
 import ./core/grammar { Grammar, Id }
 import ./core/growth { are_lifespans, empty_when_gone, is_gone, lifespan_of }
 import ./core/infinite
+import ./core/runs { occurs, occurs_at, place_of, run_at }
 import ./core/tower { Tower }
 
 // How the length of a symbol's generations grows: `:vanishes(generation)`, `:bounded`,
@@ -39,6 +41,12 @@ RuleError is Shown {
 // A sequence of symbols that's never written out. An infinite word has no `generation`.
 pub type Word<S: Key + Copy + Owned> { alphabet: Set<S>, tower: Tower, generation: Int? }
   claim @alphabet.size == @tower.grammar.rules.size and are_known(@alphabet, @tower.expansion())
+  claim if @generation is some(n) {
+    n >= 0 and n == @tower.generation()
+  } else {
+    infinite.keeps_extending(@tower.grammar.rules, @tower.start)
+      and @tower.expansion().size > Int.max_value()
+  }
 
 // `:too_large` is a length that's finite, but more than an Int holds.
 pub type Length = exactly(Int) | too_large | infinite
@@ -165,6 +173,9 @@ pub fn Rules.infinite_word(self, start: S) -> Word<S> fails WordError {
   }
 
   claim if succeeds { result.expansion() == @expanded(start, result.depth()) }
+  claim if succeeds {
+    every steps: Steps { result.stage(steps.count) == @expanded(start, steps.count) }
+  }
 
   id = Id(@alphabet.position(start) else fail :unknown_start)
   proof spelled_verdict(self, id)
@@ -177,6 +188,12 @@ pub fn Rules.infinite_word(self, start: S) -> Word<S> fails WordError {
   tower = Tower.full(@grammar, @growths, id)
   proof spelled_generation(self, id, tower.generation())
   proof infinite.longer_than_generation(@grammar.rules, id, Int.max_value())
+  prove every steps: Steps {
+    @expanded(start, steps.count) == spelled(@alphabet, grown(@grammar.rules, [id], steps.count))
+  } by {
+    spelled_generation(self, id, max(0, steps.count))
+  }
+
   Word { alphabet: @alphabet, tower, generation: none }
 }
 
@@ -259,8 +276,20 @@ pub fn Word.counts(self, from: Int, to: Int) -> Map<S, Int> fails RangeError {
 // Every run of `size` symbols that occurs anywhere in the word, even beyond the last position that
 // an Int can name. They're sorted as in a dictionary whose alphabet is `Rules.symbols`.
 pub fn Word.fragments(self, size: Int) -> List<List<S>> fails RangeError {
+  claim succeeds == (0 <= size and (size <= 1 << 48 or size > @expansion().size))
+  claim (fails RangeError.out_of_range) == (size < 0)
+  claim if succeeds {
+    every fragment: List<S> {
+      result.has(fragment) == (fragment.size == size and @has_fragment(fragment))
+    }
+  }
+
   if size < 0 { fail :out_of_range }
-  if size == 0 { return [[]] }
+  if size == 0 {
+    proof has_empty_fragment(self)
+    return [[]]
+  }
+
   if size > @tower.length() { return [] }
   if size > max_list_size { fail :too_many_symbols }
 
@@ -269,7 +298,12 @@ pub fn Word.fragments(self, size: Int) -> List<List<S>> fails RangeError {
     none => fragments.of_infinite_word(@tower.grammar, @tower.start, size)
   }
 
-  found.into_list().sorted().map(ids => @spell(ids))
+  spec set = found
+  prove @has_just(set, size)
+  sorted = found.into_list().sorted()
+  listed = sorted.map(ids => @spell(ids))
+  proof spelled_fragments(self, set, sorted, listed, size)
+  listed
 }
 
 fn Word.counts_by_id(self, from: Int, to: Int) -> List<Int> fails RangeError {
@@ -287,7 +321,11 @@ fn Word.counts_by_id(self, from: Int, to: Int) -> List<Int> fails RangeError {
 
 fn Word.has_range(self, from: Int, to: Int) -> Bool { 0 <= from <= to <= @tower.length() }
 
-fn Word.spell(self, ids: [Id]) -> List<S> { ids.map(id => @alphabet.key_at(id)) }
+fn Word.spell(self, ids: [Id]) -> List<S> {
+  claim are_known(@alphabet, ids) and result == spelled(@alphabet, ids)
+
+  ids.map(id => @alphabet.key_at(id))
+}
 
 fn numbered<S: Key + Copy + Owned>(alphabet: Set<S>, replacement: [S], rule: Int) -> List<Id>
     fails RuleError {
@@ -381,3 +419,24 @@ pub spec fn Word.expansion(self) -> [S] { spelled(@alphabet, @tower.expansion())
 
 // The number of that generation.
 pub spec fn Word.depth(self) -> Int { @tower.generation() }
+
+// A number of generations that has no limit.
+pub type Steps = expansion.Steps
+
+// Any generation of the word's starting symbol, by full expansion.
+pub spec fn Word.stage(self, generation: Int) -> [S] {
+  spelled(@alphabet, grown(@tower.grammar.rules, [@tower.start], generation))
+}
+
+// An infinite word has whatever some generation has, however late.
+pub spec fn Word.has_fragment(self, fragment: [S]) -> Bool {
+  if @is_infinite() {
+    any steps: Steps { is_inside(fragment, @stage(steps.count)) }
+  } else {
+    is_inside(fragment, @expansion())
+  }
+}
+
+pub spec fn is_inside<S: Key + Copy + Owned>(part: [S], word: [S]) -> Bool {
+  any at in 0..word.size - part.size + 1 { word[at..at + part.size] == part }
+}

@@ -1,7 +1,7 @@
 // What full expansion gives. The claims in the other modules are written in these terms, and none
 // of this is ever compiled.
 
-import ./grammar { Id }
+import ./grammar { Grammar, Id }
 
 pub spec fn rule_of(rules: [List<Id>], symbol: Id) -> List<Id> {
   if symbol < rules.size { rules[symbol] } else { [] }
@@ -17,6 +17,9 @@ pub spec fn grown(rules: [List<Id>], word: [Id], steps: Int) -> [Id] {
 pub spec fn replaced(rules: [List<Id>], word: [Id]) -> [Id] {
   word.flat_map(symbol => rule_of(rules, symbol))
 }
+
+// A number of generations that has no limit, as an Int in an `every` or an `any` would.
+pub spec data Steps { count: Int }
 
 // What's left of a number that stops at the largest u64.
 pub spec fn capped(amount: Int) -> Int { min(amount, u64.max_value()) }
@@ -40,6 +43,20 @@ pub proof fn grown_twice(rules: [List<Id>], word: [Id], first: Int, second: Int)
   decreases first
 
   if first > 0 { grown_twice(rules, replaced(rules, word), first - 1, second) }
+}
+
+pub spec fn have_rules(grammar: Grammar, word: [Id]) -> Bool {
+  every symbol in word { symbol < grammar.rules.size }
+}
+
+pub proof fn grown_known(grammar: Grammar, word: [Id], steps: Int) {
+  require have_rules(grammar, word)
+  claim have_rules(grammar, grown(grammar.rules, word, steps))
+  decreases steps
+
+  if steps > 0 {
+    grown_known(grammar, grown(grammar.rules, word, 1), steps - 1)
+  }
 }
 
 // A symbol grows into what its replacement does, one generation later.

@@ -4,15 +4,19 @@
 // that will have vanished by the last step, and then every symbol that it keeps has a child that's
 // kept.
 
-part fragments_lemmas
+part fragments_lemmas, infinite_fragments_lemmas
 
 import ./digest {
-  Digest, Images, are_fragments, exact_stands_for, has_fragments, have_children, lines_continue,
-  never_erase, parents_survive, shown_are_listed,
+  Digest, Images, fragments_within, fragments_survive, is_listed, opening, still_shows_all,
+  are_fragments, exact_stands_for, has_fragments, have_children, lines_continue, never_erase,
+  parents_survive, shown_are_listed,
 }
-import ./expansion { grown, grown_join, grown_nothing, grown_through, grown_twice }
+import ./expansion {
+  Steps, grown_known, have_rules, grown, grown_join, grown_nothing, grown_through, grown_twice,
+}
 import ./grammar { Grammar, Id }
 import ./growth { are_lifespans, empty_when_gone, is_gone, lifespans }
+import ./infinite { begins_with_itself, keeps_extending }
 import ./runs {
   covers, covers_grown, covers_part, occurs, occurs_at, occurs_within, place_of, run_at, survives,
 }
@@ -120,34 +124,110 @@ fn advance(
   }
 }
 
-// `start` has to have an infinite word. Each of that word's fragments starts in the replacement of
-// an earlier one, so they can all be reached from the first.
+// Each of an infinite word's fragments starts in the replacement of an earlier one, so they can all
+// be reached from the first.
 pub fn of_infinite_word(grammar: Grammar, start: Id, size: Size) -> Set<List<Id>> {
+  proved require start < grammar.rules.size, keeps_extending(grammar.rules, start), size > 0
+  claim any late: Steps {
+    late.count >= 0 and are_fragments(result, grown(grammar.rules, [start], late.count), size)
+  }
+
+  claim every steps: Steps {
+    has_fragments(result, grown(grammar.rules, [start], steps.count), size)
+  }
+
   spans = lifespans(grammar)
   last_steps = longest_lifespan(spans)
   rules = surviving_rules(grammar, spans, last_steps)
+  proof kept_still_extends(grammar, spans, rules, start, last_steps)
   images = Images.of(rules, size)
 
-  var found = Set<List<Id>>(), newest = Set.of([beginning(rules, start, size)])
-  spec var source = grown(rules, [start], size)
+  first = beginning(rules, start, size)
+  var found = Set<List<Id>>(), newest = Set.of([copy first])
+  spec var depth: Int = size
+  proof occurs_at(grown(rules, [start], depth), 0, size)
   while not newest.is_empty() {
+    invariant depth >= 0 and are_fragments(found, grown(rules, [start], depth), size)
+    invariant are_fragments(newest, grown(rules, [start], depth), size)
+    invariant found.has(first) or newest.has(first)
+    invariant every run in found {
+      is_followed(found, newest, opening(rules, run, 1, size), size)
+    }
+
+    spec word = grown(rules, [start], depth)
+    proof next_survives(rules, [start], depth, 1)
+    proof earlier_occurs(rules, start, depth, depth + 1)
+    proof occurs_at(word, 0, 0)
+    spec earlier = found
+    spec latest = newest
     found.add_all(newest)
-    newest =
-      without_ends(newest, size).replaced(images, proof_only(source)).fragments.difference(found)
-    spec source = grown(rules, source, 1)
+    proof fragments_within(found, word, grown(rules, [start], depth + 1), size)
+    next = without_ends(newest, size).replaced(images, proof_only(word))
+    newest = next.fragments.difference(found)
+    prove every run in found {
+      is_followed(found, newest, opening(rules, run, 1, size), size)
+    } by {
+      prove earlier.has(run) or latest.has(run)
+      still_followed(
+        earlier,
+        latest,
+        next.fragments,
+        found,
+        newest,
+        opening(rules, run, 1, size),
+        size,
+      )
+    }
+
+    spec depth = depth + 1
   }
 
-  finish(without_ends(found, size), grammar, spans, last_steps, proof_only(source))
+  digest = without_ends(found, size)
+  spec origin = grown(grammar.rules, [start], depth)
+  proof closed_shows_all(digest, rules, start, depth, depth)
+  proof kept_for_ever(grammar, spans, rules, [start], last_steps, depth)
+  proof grown_known(grammar, [start], depth)
+  spec closed = digest
+  fragments = finish(digest, grammar, spans, last_steps, proof_only(origin))
+
+  proof grown_twice(grammar.rules, [start], depth, last_steps)
+  spec late = Steps { count: depth + last_steps }
+  prove are_fragments(fragments, grown(grammar.rules, [start], late.count), size)
+  prove every steps: Steps {
+    has_fragments(fragments, grown(grammar.rules, [start], steps.count), size)
+  } by {
+    closed_covers(closed, grammar, spans, rules, start, last_steps, depth, max(0, steps.count))
+    covered_are_listed(
+      fragments,
+      grown(grammar.rules, [start], late.count),
+      grown(grammar.rules, [start], steps.count),
+      size,
+    )
+  }
+
+  fragments
 }
 
 // An infinite word is its own replacement, so it can be read as it's written.
 fn beginning(rules: [List<Id>], start: Id, size: Size) -> List<Id> {
+  proved require extends_itself(rules, start), size > 0
+  claim result.size == size
+    and result[0] == start
+    and result.is_prefix_of(grown(rules, [start], size))
+
   var word = copy rules[start], next = 1
   while word.size < size {
+    invariant 1 <= next < word.size and next <= size and word[0] == start
+    invariant word == grown(rules, word[..next], 1)
+      and word.is_prefix_of(grown(rules, [start], next))
+    decreases size - word.size
+
+    proof reads_on(rules, start, word, next)
     word.extend(rules[word[next]])
     next += 1
   }
 
+  proof earlier_occurs(rules, start, next, size)
   word.truncate(size)
   word
 }

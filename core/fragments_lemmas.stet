@@ -18,20 +18,6 @@ spec fn outlasts(spans: [Int?], steps: Int) -> Bool {
   }
 }
 
-spec fn have_rules(grammar: Grammar, word: [Id]) -> Bool {
-  every symbol in word { symbol < grammar.rules.size }
-}
-
-proof fn grown_known(grammar: Grammar, word: [Id], steps: Int) {
-  require have_rules(grammar, word)
-  claim have_rules(grammar, grown(grammar.rules, word, steps))
-  decreases steps
-
-  if steps > 0 {
-    grown_known(grammar, grown(grammar.rules, word, 1), steps - 1)
-  }
-}
-
 proof fn kept_symbol(grammar: Grammar, spans: [Int?], symbol: Id, steps: Int) {
   require are_lifespans(grammar.rules, spans), symbol < grammar.rules.size, steps >= 0
   claim is_gone(spans, symbol, steps + 1) == (kept(spans, grammar.rules[symbol], steps).size == 0)

@@ -71,3 +71,16 @@ pub proof fn longer_than_generation(rules: [List<Id>], start: Id, generation: In
 
   if generation > 0 { longer_than_generation(rules, start, generation - 1) }
 }
+
+// Only a rule that begins with its own symbol, and has another that lasts, keeps extending.
+pub proof fn begins_with_itself(grammar: Grammar, spans: [Int?], start: Id) {
+  spec rules = grammar.rules
+
+  require are_lifespans(rules, spans), start < rules.size, keeps_extending(rules, start)
+
+  claim rules[start].first() == start
+    and any child in rules[start][1..] { child < spans.size and spans[child] is none }
+
+  prove is_extended(rules, start, 0)
+  extends_until_gone(grammar, spans, start, last_to_vanish(spans, rules[start][1..]))
+}

@@ -1,0 +1,217 @@
+// Why a search from an infinite word's first fragment finds those of every generation.
+
+part of fragments
+
+spec fn extends_itself(rules: [List<Id>], start: Id) -> Bool {
+  never_erase(rules) and start < rules.size and rules[start].size >= 2 and rules[start][0] == start
+}
+
+// Whether each of a word's fragments has been found, or is about to be.
+spec fn is_followed(found: Set<List<Id>>, newest: Set<List<Id>>, word: [Id], size: Int) -> Bool {
+  every at in 0..word.size - size + 1 {
+    is_listed(found, run_at(word, at, size)) or is_listed(newest, run_at(word, at, size))
+  }
+}
+
+// Whether a search from the start has ended, with fragments that generation `depth` has.
+spec fn is_closed(digest: Digest, rules: [List<Id>], start: Id, depth: Int) -> Bool {
+  extends_itself(rules, start)
+    and depth >= 0
+    and digest.tail.size == 0
+    and are_fragments(digest.fragments, grown(rules, [start], depth), digest.size)
+    and (any fragment in digest.fragments { fragment.first() == start })
+    and every run in digest.fragments {
+      has_fragments(digest.fragments, opening(rules, run, 1, digest.size), digest.size)
+    }
+}
+
+proof fn kept_still_extends(
+  grammar: Grammar,
+  spans: [Int?],
+  rules: [List<Id>],
+  start: Id,
+  longest: Int,
+) {
+  require are_lifespans(grammar.rules, spans),
+    are_kept(rules, grammar, spans, longest),
+    outlasts(spans, longest),
+    longest >= 0,
+    start < grammar.rules.size,
+    keeps_extending(grammar.rules, start)
+  claim extends_itself(rules, start) and kept(spans, [start], longest) == [start]
+  claim grammar.rules[start].first() == start
+
+  begins_with_itself(grammar, spans, start)
+  kept_for_ever(grammar, spans, rules, [start], longest, 0)
+  rest = grammar.rules[start][1..]
+  prove spans[start] is none
+  prove grammar.rules[start] == [start] + rest
+  prove rules[start] == [start] + kept(spans, rest, longest)
+}
+
+proof fn earlier_occurs(rules: [List<Id>], start: Id, earlier: Int, later: Int) {
+  require start < rules.size, rules[start].first() == start, 0 <= earlier <= later
+  claim grown(rules, [start], earlier).is_prefix_of(grown(rules, [start], later))
+  claim occurs(grown(rules, [start], earlier), grown(rules, [start], later))
+  decreases later
+
+  if earlier < later {
+    earlier_occurs(rules, start, earlier, later - 1)
+    grown_join(rules, [start], rules[start][1..], later - 1)
+  }
+
+  occurs_at(grown(rules, [start], later), 0, grown(rules, [start], earlier).size)
+}
+
+proof fn reads_on(rules: [List<Id>], start: Id, word: [Id], next: Int) {
+  require extends_itself(rules, start),
+    1 <= next < word.size,
+    word == grown(rules, word[..next], 1),
+    word.is_prefix_of(grown(rules, [start], next))
+  claim word[next] < rules.size and rules[word[next]].size > 0
+  claim word + rules[word[next]] == grown(rules, word[..next + 1], 1)
+  claim (word + rules[word[next]]).is_prefix_of(grown(rules, [start], next + 1))
+
+  whole = grown(rules, [start], next)
+  lines_continue(rules, [start], next)
+  prove word[..next + 1] == whole[..next + 1] and word[..next] == whole[..next]
+  grown_through(rules, whole, next, 1)
+  grown_twice(rules, [start], next, 1)
+}
+
+proof fn still_followed(
+  earlier: Set<List<Id>>,
+  latest: Set<List<Id>>,
+  next: Set<List<Id>>,
+  found: Set<List<Id>>,
+  newest: Set<List<Id>>,
+  word: [Id],
+  size: Int,
+) {
+  require found.has_all(earlier),
+    found.has_all(latest),
+    every run in next { found.has(run) or newest.has(run) }
+  require is_followed(earlier, latest, word, size) or has_fragments(next, word, size)
+  claim is_followed(found, newest, word, size)
+}
+
+proof fn closed_shows_all(
+  digest: Digest,
+  rules: [List<Id>],
+  start: Id,
+  depth: Int,
+  generation: Int,
+) {
+  require is_closed(digest, rules, start, depth), generation >= 0
+  claim digest.is_within(grown(rules, [start], depth))
+    and digest.shows_all(grown(rules, [start], generation))
+  decreases generation
+
+  occurs_at(grown(rules, [start], depth), 0, 0)
+  if generation > 0 {
+    closed_shows_all(digest, rules, start, depth, generation - 1)
+    next_survives(rules, [start], depth, 1)
+    next_survives(rules, [start], generation - 1, 1)
+    fragments_survive(digest, rules, grown(rules, [start], depth), 1)
+    still_shows_all(digest, digest, rules, grown(rules, [start], generation - 1), 1)
+  }
+}
+
+// No generation has a run that the one where the search ended lacks.
+proof fn closed_covers(
+  digest: Digest,
+  grammar: Grammar,
+  spans: [Int?],
+  rules: [List<Id>],
+  start: Id,
+  longest: Int,
+  depth: Int,
+  generation: Int,
+) {
+  require are_lifespans(grammar.rules, spans),
+    are_kept(rules, grammar, spans, longest),
+    outlasts(spans, longest),
+    longest >= 0,
+    is_closed(digest, rules, start, depth),
+    generation >= 0,
+    grammar.rules[start].first() == start,
+    kept(spans, [start], longest) == [start]
+
+  spec late = grown(grammar.rules, [start], depth + longest)
+  spec word = grown(grammar.rules, [start], generation)
+  claim covers(late, word, digest.size)
+
+  closed_shows_all(digest, rules, start, depth, generation)
+  shown_is_covered(digest, grown(rules, [start], depth), grown(rules, [start], generation))
+  kept_catches_up(grammar, spans, rules, start, longest, depth)
+  kept_catches_up(grammar, spans, rules, start, longest, generation)
+  covers_grown(
+    grammar.rules,
+    grown(rules, [start], depth),
+    grown(rules, [start], generation),
+    longest,
+    digest.size,
+  )
+
+  later = grown(grammar.rules, [start], generation + longest)
+  earlier_occurs(grammar.rules, start, generation, generation + longest)
+  prove every at in 0..word.size { occurs(run_at(word, at, digest.size), late) } by {
+    occurs_at(word, at, min(at + digest.size, word.size))
+    occurs_within(run_at(word, at, digest.size), word, later)
+    covers_part(late, later, digest.size, run_at(word, at, digest.size))
+  }
+}
+
+// The symbols that were left out make no difference once they would have vanished.
+proof fn kept_catches_up(
+  grammar: Grammar,
+  spans: [Int?],
+  rules: [List<Id>],
+  start: Id,
+  longest: Int,
+  generation: Int,
+) {
+  require are_lifespans(grammar.rules, spans),
+    are_kept(rules, grammar, spans, longest),
+    outlasts(spans, longest),
+    longest >= 0,
+    start < grammar.rules.size,
+    generation >= 0,
+    kept(spans, [start], longest) == [start]
+
+  spec word = grown(rules, [start], generation)
+  claim survives(grammar.rules, word, longest)
+  claim grown(grammar.rules, word, longest) == grown(grammar.rules, [start], generation + longest)
+
+  kept_for_ever(grammar, spans, rules, [start], longest, generation)
+  grown_known(grammar, [start], generation)
+  kept_grows_alike(grammar, spans, grown(grammar.rules, [start], generation), longest)
+  grown_twice(grammar.rules, [start], generation, longest)
+}
+
+proof fn kept_grows_alike(grammar: Grammar, spans: [Int?], word: [Id], steps: Int) {
+  require are_lifespans(grammar.rules, spans), have_rules(grammar, word), steps >= 0
+  claim grown(grammar.rules, kept(spans, word, steps), steps) == grown(grammar.rules, word, steps)
+  claim survives(grammar.rules, kept(spans, word, steps), steps)
+  decreases word.size
+
+  if word.last() is some(last) {
+    rest = word[..word.size - 1]
+    kept_grows_alike(grammar, spans, rest, steps)
+    empty_when_gone(grammar.rules, spans, [last], steps)
+    prove kept(spans, word, steps) == kept(spans, rest, steps) + kept(spans, [last], steps)
+    grown_join(grammar.rules, kept(spans, rest, steps), kept(spans, [last], steps), steps)
+    grown_through(grammar.rules, word, word.size - 1, steps)
+    grown_nothing(grammar.rules, steps)
+  }
+}
+
+proof fn covered_are_listed(fragments: Set<List<Id>>, word: [Id], other: [Id], size: Int) {
+  require size > 0, has_fragments(fragments, word, size), covers(word, other, size)
+  claim has_fragments(fragments, other, size)
+
+  prove every at in 0..other.size - size + 1 { is_listed(fragments, run_at(other, at, size)) } by {
+    run = run_at(other, at, size)
+    prove run == run_at(word, place_of(run, word), size)
+  }
+}

@@ -1,0 +1,117 @@
+// Carries the proofs about fragments over to the caller's own symbols.
+
+part of substitution
+
+spec fn Word.numbered_stage(self, generation: Int) -> [Id] {
+  grown(@tower.grammar.rules, [@tower.start], generation)
+}
+
+// Whether a set has the word's fragments and no others, as numbered symbols.
+spec fn Word.has_just(self, set: Set<List<Id>>, size: Int) -> Bool {
+  if @is_infinite() {
+    (any late: Steps { are_fragments(set, @numbered_stage(late.count), size) })
+      and every steps: Steps { has_fragments(set, @numbered_stage(steps.count), size) }
+  } else {
+    are_fragments(set, @tower.expansion(), size) and has_fragments(set, @tower.expansion(), size)
+  }
+}
+
+spec fn are_spelled<S: Key + Copy + Owned>(
+  alphabet: Set<S>,
+  set: Set<List<Id>>,
+  sorted: [List<Id>],
+  listed: [List<S>],
+) -> Bool {
+  (every ids in sorted { set.has(ids) })
+    and (every ids in set { sorted.has(ids) })
+    and listed.size == sorted.size
+    and every at, ids in sorted { listed[at] == spelled(alphabet, ids) }
+}
+
+proof fn has_empty_fragment<S: Key + Copy + Owned>(word: Word<S>) {
+  claim word.has_fragment([])
+
+  first = Steps { count: 0 }
+  prove word.expansion()[0..0] == [] and word.stage(first.count)[0..0] == []
+  inside_at(word.expansion(), 0, 0)
+  inside_at(word.stage(first.count), 0, 0)
+}
+
+proof fn inside_at<S: Key + Copy + Owned>(word: [S], from: Int, to: Int) {
+  require 0 <= from <= to <= word.size
+  claim is_inside(word[from..to], word)
+}
+
+proof fn spelled_fragments<S: Key + Copy + Owned>(
+  word: Word<S>,
+  set: Set<List<Id>>,
+  sorted: [List<Id>],
+  listed: [List<S>],
+  size: Int,
+) {
+  require size > 0, word.has_just(set, size), are_spelled(word.alphabet, set, sorted, listed)
+  claim every fragment: List<S> {
+    listed.has(fragment) == (fragment.size == size and word.has_fragment(fragment))
+  }
+
+  prove every fragment: List<S> {
+    listed.has(fragment) == (fragment.size == size and word.has_fragment(fragment))
+  } by {
+    if word.is_infinite() {
+      prove every steps: Steps {
+        (if listed.has(fragment) and are_fragments(set, word.numbered_stage(steps.count), size) {
+          fragment.size == size and is_inside(fragment, word.stage(steps.count))
+        })
+          and (if fragment.size == size and is_inside(fragment, word.stage(steps.count)) {
+            listed.has(fragment)
+          })
+      } by {
+        grown_known(word.tower.grammar, [word.tower.start], steps.count)
+        spelled_fragment(
+          word.alphabet,
+          set,
+          sorted,
+          listed,
+          word.numbered_stage(steps.count),
+          fragment,
+          size,
+        )
+      }
+    } else {
+      spelled_fragment(word.alphabet, set, sorted, listed, word.tower.expansion(), fragment, size)
+    }
+  }
+}
+
+proof fn spelled_fragment<S: Key + Copy + Owned>(
+  alphabet: Set<S>,
+  set: Set<List<Id>>,
+  sorted: [List<Id>],
+  listed: [List<S>],
+  ids: [Id],
+  fragment: List<S>,
+  size: Int,
+) {
+  require size > 0, are_known(alphabet, ids), are_spelled(alphabet, set, sorted, listed)
+
+  spec does_occur = fragment.size == size and is_inside(fragment, spelled(alphabet, ids))
+  claim if are_fragments(set, ids, size) and listed.has(fragment) { does_occur }
+  claim if has_fragments(set, ids, size) and does_occur { listed.has(fragment) }
+
+  if are_fragments(set, ids, size) and listed.find(fragment) is some(index) {
+    prove set.has(sorted[index])
+    at = place_of(sorted[index], ids)
+    spelled_range(alphabet, ids, at, at + size)
+    inside_at(spelled(alphabet, ids), at, at + size)
+  }
+
+  prove every at in 0..ids.size - size + 1 {
+    if has_fragments(set, ids, size) and spelled(alphabet, ids)[at..at + size] == fragment {
+      listed.has(fragment)
+    }
+  } by {
+    spelled_range(alphabet, ids, at, at + size)
+    prove is_listed(set, run_at(ids, at, size))
+    prove any each in sorted { each == ids[at..at + size] }
+  }
+}
