@@ -284,6 +284,12 @@ pub fn Word.fragments(self, size: Int) -> List<List<S>> fails RangeError {
     }
   }
 
+  claim if succeeds {
+    every later in 0..result.size {
+      every earlier in 0..later { @comes_before(result[earlier], result[later]) }
+    }
+  }
+
   if size < 0 { fail :out_of_range }
   if size == 0 {
     proof has_empty_fragment(self)
@@ -300,9 +306,15 @@ pub fn Word.fragments(self, size: Int) -> List<List<S>> fails RangeError {
 
   spec set = found
   prove @has_just(set, size)
-  sorted = found.into_list().sorted()
+  sorted = fragments.in_order(found)
   listed = sorted.map(ids => @spell(ids))
   proof spelled_fragments(self, set, sorted, listed, size)
+  prove every later in 0..sorted.size {
+    every earlier in 0..later { @comes_before(listed[earlier], listed[later]) }
+  } by {
+    spelled_order(self, sorted[earlier], sorted[later])
+  }
+
   listed
 }
 
@@ -434,6 +446,16 @@ pub spec fn Word.has_fragment(self, fragment: [S]) -> Bool {
     any steps: Steps { is_inside(fragment, @stage(steps.count)) }
   } else {
     is_inside(fragment, @expansion())
+  }
+}
+
+// The order of a dictionary, for two fragments of one size. None comes before itself.
+pub spec fn Word.comes_before(self, first: [S], second: [S]) -> Bool {
+  first.size == second.size and any at in 0..first.size {
+    first[..at] == second[..at]
+      and @symbols().find(first[at]) is some(low)
+      and @symbols().find(second[at]) is some(high)
+      and low < high
   }
 }
 

@@ -232,6 +232,27 @@ fn beginning(rules: [List<Id>], start: Id, size: Size) -> List<Id> {
   word
 }
 
+pub fn in_order(take fragments: Set<List<Id>>) -> List<List<Id>> {
+  claim every fragment in result { (old fragments).has(fragment) }
+  claim every fragment in old fragments { result.has(fragment) }
+  claim every later in 0..result.size {
+    every earlier in 0..later { result[earlier] < result[later] }
+  }
+
+  unsorted = fragments.into_list()
+  prove every a in unsorted {
+    every b in unsorted {
+      every c in unsorted {
+        not (a < b and b < a) and (a < b or b < a or a == b) and (not a < c or a < b or b < c)
+      }
+    }
+  } by {
+    are_ordered(a, b, c)
+  }
+
+  unsorted.sorted()
+}
+
 // An infinite word has no tail, and a head is only needed of a replacement.
 fn without_ends(take fragments: Set<List<Id>>, size: Size) -> Digest {
   Digest { size, fragments, head: [], tail: [] }

@@ -189,3 +189,9 @@ proof fn halved(left: Int, span: Int) {
   require left >= 0
   claim left * span == left % 2 * span + left / 2 * (2 * span)
 }
+
+proof fn are_ordered(a: List<Id>, b: List<Id>, c: List<Id>) {
+  claim not (a < b and b < a)
+  claim a < b or b < a or a == b
+  claim not a < c or a < b or b < c
+}

@@ -115,3 +115,23 @@ proof fn spelled_fragment<S: Key + Copy + Owned>(
     prove any each in sorted { each == ids[at..at + size] }
   }
 }
+
+proof fn spelled_order<S: Key + Copy + Owned>(word: Word<S>, first: List<Id>, second: List<Id>) {
+  require are_known(word.alphabet, first),
+    are_known(word.alphabet, second),
+    first.size == second.size,
+    first < second
+  claim word.comes_before(spelled(word.alphabet, first), spelled(word.alphabet, second))
+
+  prove any at in 0..first.size { first[..at] == second[..at] and first[at] < second[at] }
+  prove every at in 0..first.size {
+    if first[..at] == second[..at] and first[at] < second[at] {
+      word.comes_before(spelled(word.alphabet, first), spelled(word.alphabet, second))
+    }
+  } by {
+    spelled_range(word.alphabet, first, 0, at)
+    spelled_range(word.alphabet, second, 0, at)
+    prove word.symbols().find(word.alphabet.key_at(first[at])) == Int(first[at])
+    prove word.symbols().find(word.alphabet.key_at(second[at])) == Int(second[at])
+  }
+}
