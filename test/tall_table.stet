@@ -4,6 +4,7 @@
 import substitution { Rules }
 
 const cycle = 10_000
+const feeder = 2 * cycle
 
 fn confirm(is_right: Bool, what: Str) {
   if not is_right { panic("wrong: {what}") }
@@ -11,8 +12,10 @@ fn confirm(is_right: Bool, what: Str) {
 
 // These are the Thue-Morse rules, slowed down so that a word only doubles once in `cycle`
 // generations. Symbol 2p + b is the bit b in phase p.
+// The symbol `feeder` adds one more such word in each generation.
 fn slow_thue_morse() -> Rules<Int> {
-  Rules.new(List.filled_by(2 * cycle, symbol => {
+  Rules.new(List.filled_by(2 * cycle + 1, symbol => {
+    if symbol == feeder { return (feeder, [feeder, 0].list()) }
     bit = symbol % 2
     replacement: List<Int> = if symbol < 2 * cycle - 2 { [symbol + 2] } else { [bit, 1 - bit] }
     (symbol, replacement)
@@ -42,6 +45,17 @@ fn ask_of_slow_thue_morse() {
   }
 }
 
+// After the feeder come generations 0, 1, 2 and so on of symbol 0.
+fn ask_of_infinite_word() {
+  word = slow_thue_morse().infinite_word(feeder)
+  doublings = 49
+  phase = 1234
+  from = 1 + cycle * ((1 << doublings) - 1) + phase * (1 << doublings)
+  expected = List.filled_by(20, at => 2 * phase + at.count_ones() % 2)
+  confirm(word.slice(from, from + 20) == expected, "a slice of an infinite word")
+  confirm(word.fragments(1).size == 2 * cycle + 1, "the symbols of an infinite word")
+}
+
 // Each symbol becomes the next, and the last becomes 0 1. So 0 leads to every symbol at once, and
 // its generation n is generation n - size followed by generation n - size + 1.
 fn ask_of_mixing_cycle(size: Int, generation: Int, position: Int) {
@@ -69,6 +83,7 @@ fn ask_of_mixing_cycle(size: Int, generation: Int, position: Int) {
 
 fn main() {
   ask_of_slow_thue_morse()
+  ask_of_infinite_word()
 
   // This is about the smallest such cycle whose table stops.
   ask_of_mixing_cycle(

@@ -1,4 +1,4 @@
-import ./model { fibonacci, generations, letters, random_rules, rules_of }
+import ./model { Plain, fibonacci, generations, letters, random_rules, rules_of }
 
 fn plain_fragments(word: [Int], size: Int) -> List<List<Int>> {
   var found = Set<List<Int>>()
@@ -71,6 +71,70 @@ test "an infinite word has the fragments of its late generations" (seed: u64, si
   plain[0].insert(0, 0)
   word = rules_of(plain).infinite_word(0) catch :stops_growing { return }
   expect word.fragments(size) == rules_of(plain).generation(0, 300).fragments(size)
+}
+
+// A word's fragments, and its first and last `size - 1` symbols.
+data Outline { fragments: Set<List<Int>> = Set(), head: List<Int> = [], tail: List<Int> = [] }
+
+fn joined(left: Outline, right: Outline, size: Int) -> Outline {
+  var fragments = left.fragments.union(right.fragments)
+  fragments.extend(plain_fragments(left.tail + right.head, size))
+  head = left.head + right.head
+  tail = left.tail + right.tail
+  Outline { fragments, head: head.first_items(size - 1), tail: tail.last_items(size - 1) }
+}
+
+// The fragments of each generation of symbol 0, up to where they repeat, and the generation that
+// they go back to. The package works down from the whole word and leaves out symbols that vanish.
+// This joins the children's outlines instead, so the two share no code and no method.
+fn fragments_until_they_repeat(plain: Plain, size: Int) -> (List<List<List<Int>>>, Int) {
+  var history = List<List<Outline>>()
+  var row = List.filled_by(plain.size, symbol => Outline {
+    fragments: Set.of(plain_fragments([symbol], size)),
+    head: [symbol].first_items(size - 1),
+    tail: [symbol].last_items(size - 1),
+  })
+
+  loop {
+    if history.find(row) is some(again) {
+      return (history.map(outlines => outlines[0].fragments.keys().sorted()), again)
+    }
+
+    history.push(row)
+    row = plain.map(rule => {
+      var whole = Outline {}
+      for child in rule { whole = joined(whole, row[child], size) }
+      whole
+    })
+  }
+}
+
+type PositiveSize = Int where 1 <= it <= 5
+
+test "any generation has exactly the fragments of a plain model" (
+  seed: u64,
+  size: PositiveSize,
+  late: u64,
+) {
+  plain = random_rules(seed)
+  (listed, again) = fragments_until_they_repeat(plain, size)
+  generation = each(Int(late >> 1), Int.max_value() - Int(late % 64))
+  same = if generation < again {
+    generation
+  } else {
+    again + (generation - again) % (listed.size - again)
+  }
+
+  expect rules_of(plain).generation(0, generation).fragments(size) == listed[same]
+}
+
+test "an infinite word has exactly the fragments of a plain model" (seed: u64, size: PositiveSize) {
+  var plain = random_rules(seed)
+  plain[0].insert(0, 0)
+  word = rules_of(plain).infinite_word(0) catch :stops_growing { return }
+  (listed, _) = fragments_until_they_repeat(plain, size)
+  expect word.fragments(size)
+    == Set.of(listed.flat_map(fragments => fragments)).into_list().sorted()
 }
 
 test "the fragments of a huge generation" {
