@@ -1,6 +1,6 @@
 // Works out how each symbol's generations grow, from the shape of the rules alone.
 
-import graph { Graph }
+import ./components { Components }
 import ./expansion { grown, grown_through }
 import ./grammar { Grammar, Id }
 
@@ -92,12 +92,12 @@ pub proof fn empty_when_gone(rules: [List<Id>], spans: [Int?], word: [Id], steps
 pub fn classify(grammar: Grammar) -> List<Growth> {
   claim are_lifespans(grammar.rules, result.map(lifespan_of))
 
-  components = graph_of(grammar).strongly_connected_components()
+  components = Components.of(grammar)
 
   // A component comes after every other that it leads to.
   var rates = List<Rate>()
-  for component in 0..components.count {
-    rates.push(rate_of(grammar, components.members(component), components.labels, rates))
+  for members in components.members {
+    rates.push(rate_of(grammar, members, components.labels, rates))
   }
 
   spans = lifespans(grammar)
@@ -139,5 +139,3 @@ fn rate_of(grammar: Grammar, members: [Id], labels: [u32], earlier: [Rate]) -> R
   // A plain cycle has as many edges as members, and any more make a second way around.
   Rate { doubles: doubles or inner_edges > members.size, cycles: cycles + min(inner_edges, 1) }
 }
-
-fn graph_of(grammar: Grammar) -> Graph { Graph.of_u32_lists(grammar.rules) }
