@@ -3,6 +3,7 @@
 import ./components { Components }
 import ./expansion { grown, grown_through }
 import ./grammar { Grammar, Id }
+import ./rates { rates_of }
 
 // How the length of a symbol's generation n behaves as n rises.
 pub type Growth =
@@ -93,13 +94,7 @@ pub fn classify(grammar: Grammar) -> List<Growth> {
   claim are_lifespans(grammar.rules, result.map(lifespan_of))
 
   components = Components.of(grammar)
-
-  // A component comes after every other that it leads to.
-  var rates = List<Rate>()
-  for members in components.members {
-    rates.push(rate_of(grammar, members, components.labels, rates))
-  }
-
+  rates = rates_of(grammar, components)
   spans = lifespans(grammar)
   List.filled_by(spans.size, symbol => {
     if spans[symbol] is some(span) { return Growth.vanishes(span) }
@@ -116,26 +111,4 @@ pub fn classify(grammar: Grammar) -> List<Growth> {
 
 pub spec fn lifespan_of(growth: Growth) -> Int? {
   if growth is :vanishes(span) { span } else { none }
-}
-
-// `doubles` is whether a component leads to a symbol that comes back as two copies of itself.
-// `cycles` is the most cycles on one path from it. Each cycle feeds the next for ever, and so adds
-// 1 to the degree.
-type Rate { doubles: Bool, cycles: Int }
-
-fn rate_of(grammar: Grammar, members: [Id], labels: [u32], earlier: [Rate]) -> Rate {
-  var doubles = false, cycles = 0, inner_edges = 0
-  for member in members {
-    for child in grammar.rules[member] {
-      if labels[child] == labels[member] {
-        inner_edges += 1
-      } else {
-        doubles = doubles or earlier[labels[child]].doubles
-        cycles = max(cycles, earlier[labels[child]].cycles)
-      }
-    }
-  }
-
-  // A plain cycle has as many edges as members, and any more make a second way around.
-  Rate { doubles: doubles or inner_edges > members.size, cycles: cycles + min(inner_edges, 1) }
 }
