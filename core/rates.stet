@@ -1,9 +1,9 @@
 // Reads how fast each component grows off the shape of its rules.
 
-part ceilings
+part ceilings, floors
 
-import ./components { Components }
-import ./expansion { Steps, grown, grown_nothing, grown_through }
+import ./components { Components, distance, leads }
+import ./expansion { grown, grown_has, grown_nothing, grown_through, grown_twice }
 import ./grammar { Grammar, Id }
 
 // `doubles` is whether a component leads to a symbol that comes back as two copies of itself.
