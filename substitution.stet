@@ -9,7 +9,7 @@ import ./core/digest { are_fragments, has_fragments, is_listed }
 import ./core/expansion { grown, grown_known, grown_twice, replaced, rule_of }
 import ./core/fragments
 import ./core/grammar { Grammar, Id }
-import ./core/growth { are_lifespans, empty_when_gone, is_gone, lifespan_of }
+import ./core/growth { are_growths, are_lifespans, empty_when_gone, is_gone, lifespan_of }
 import ./core/infinite
 import ./core/runs { occurs, occurs_at, place_of, run_at }
 import ./core/tower { Tower }
@@ -22,6 +22,7 @@ pub type Growth = growth.Growth
 pub type Rules<S: Key + Copy + Owned> { alphabet: Set<S>, grammar: Grammar, growths: List<Growth> }
   claim @alphabet.size == @grammar.rules.size
   claim are_lifespans(@grammar.rules, @growths.map(lifespan_of))
+  claim are_growths(@grammar.rules, @growths)
 
 // `:duplicate_rule` has the index of the later rule. `:missing_rule` has the index of a rule, and
 // then the index in its replacement of a symbol that has no rule. This doesn't hold the symbol
@@ -133,8 +134,11 @@ pub fn Rules.growth(self, symbol: S) -> Growth? {
     }
   }
 
+  claim if result is some(class) { @grows_as(symbol, class) }
+
   id = try @alphabet.position(symbol)
   proof spelled_lifespan(self, Id(id))
+  proof spelled_growth(self, Id(id))
   @growths[id]
 }
 
@@ -406,6 +410,18 @@ pub spec fn Rules.replaced(self, word: [S]) -> [S] { word.flat_map(symbol => @re
 // A generation, by full expansion.
 pub spec fn Rules.expanded(self, start: S, generation: Int) -> [S] {
   if generation <= 0 { [start] } else { @replaced(@expanded(start, generation - 1)) }
+}
+
+// Whether one constant factor keeps every generation's length to what a class says. No two classes
+// can both be true of a symbol.
+pub spec fn Rules.grows_as(self, symbol: S, class: Growth) -> Bool {
+  any scale: Steps {
+    every steps: Steps {
+      if steps.count >= 0 {
+        class.admits(steps.count, @expanded(symbol, steps.count).size, scale.count)
+      }
+    }
+  }
 }
 
 // Whether each generation begins with the one before, and is longer.

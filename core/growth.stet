@@ -1,9 +1,11 @@
 // Works out how each symbol's generations grow, from the shape of the rules alone.
 
 import ./components { Components }
-import ./expansion { grown, grown_through }
+import ./expansion { Steps, grown, grown_through }
 import ./grammar { Grammar, Id }
-import ./rates { rates_of }
+import ./rates {
+  Rate, are_rates, at_least_rate, at_most_polynomial, ceiling_scale, floor_scale, rate_at, rates_of,
+}
 
 // How the length of a symbol's generation n behaves as n rises.
 pub type Growth =
@@ -11,6 +13,36 @@ pub type Growth =
   | bounded          // It's never empty, and never passes some length.
   | polynomial(Int)  // It stays within constant factors of n to this power, which is at least 1.
   | exponential
+
+// Whether a generation's length is what a class says, where `scale` is the constant factor.
+pub spec fn Growth.admits(self, generation: Int, length: Int, scale: Int) -> Bool {
+  scale >= 1 and match self {
+    :vanishes(first) => (length == 0) == (first <= generation)
+    :bounded => 1 <= length <= scale
+    :polynomial(degree) => degree >= 1
+      and length >= 1
+      and (generation / scale).power(degree) <= length <= scale * (generation + 1).power(degree)
+    :exponential => length >= Int(2).power(generation / scale)
+  }
+}
+
+// Whether one constant factor serves for all of a symbol's generations.
+pub spec fn Growth.is_true_of(self, rules: [List<Id>], symbol: Id) -> Bool {
+  opaque
+  any scale: Steps {
+    every steps: Steps {
+      if steps.count >= 0 {
+        @admits(steps.count, grown(rules, [symbol], steps.count).size, scale.count)
+      }
+    }
+  }
+}
+
+pub spec fn are_growths(rules: [List<Id>], growths: [Growth]) -> Bool {
+  growths.size == rules.size
+    and rules.size <= u32.max_value()
+    and every symbol, growth in growths { growth.is_true_of(rules, Id(symbol)) }
+}
 
 // For each symbol, the first generation that's empty, or none if there's no such generation.
 pub fn lifespans(grammar: Grammar) -> List<Int?> {
@@ -92,21 +124,80 @@ pub proof fn empty_when_gone(rules: [List<Id>], spans: [Int?], word: [Id], steps
 // Symbols that all lead to each other make up a component, and grow alike.
 pub fn classify(grammar: Grammar) -> List<Growth> {
   claim are_lifespans(grammar.rules, result.map(lifespan_of))
+  claim are_growths(grammar.rules, result)
 
   components = Components.of(grammar)
   rates = rates_of(grammar, components)
   spans = lifespans(grammar)
   List.filled_by(spans.size, symbol => {
-    if spans[symbol] is some(span) { return Growth.vanishes(span) }
-    rate = rates[components.labels[symbol]]
-    if rate.doubles {
-      :exponential
-    } else if rate.cycles == 1 {
-      :bounded
-    } else {
-      :polynomial(rate.cycles - 1)
-    }
+    growth = class_of(spans[symbol], rates[components.labels[symbol]])
+    proof class_is_true(grammar, components, rates, spans, Id(symbol), growth)
+    growth
   })
+}
+
+fn class_of(span: Int?, rate: Rate) -> Growth {
+  if span is some(first) {
+    :vanishes(first)
+  } else if rate.doubles {
+    :exponential
+  } else if rate.cycles == 1 {
+    :bounded
+  } else {
+    :polynomial(rate.cycles - 1)
+  }
+}
+
+proof fn class_is_true(
+  grammar: Grammar,
+  components: Components,
+  rates: [Rate],
+  spans: [Int?],
+  symbol: Id,
+  growth: Growth,
+) {
+  spec rules = grammar.rules
+  spec rate = rate_at(components, rates, symbol)
+
+  require components.rules == rules,
+    are_rates(components, rates),
+    are_lifespans(rules, spans),
+    symbol < rules.size
+  require match growth {
+    :vanishes(first) => spans[symbol] == first
+    :bounded => spans[symbol] is none and not rate.doubles and rate.cycles == 1
+    :polynomial(degree) =>
+      spans[symbol] is none and not rate.doubles and rate.cycles != 1 and degree == rate.cycles - 1
+    :exponential => spans[symbol] is none and rate.doubles
+  }
+
+  claim growth.is_true_of(rules, symbol)
+
+  scale = Steps {
+    count: max(1, max(ceiling_scale(components, symbol), floor_scale(components, rates, symbol))),
+  }
+
+  prove if spans[symbol] is none { rate.cycles >= 1 } by {
+    late = components.labels[symbol] + 1
+    empty_when_gone(rules, spans, [symbol], late)
+    if not rate.doubles {
+      at_most_polynomial(grammar, components, rates, symbol, late, scale.count)
+    }
+  }
+
+  prove every steps: Steps {
+    if steps.count >= 0 {
+      growth.admits(steps.count, grown(rules, [symbol], steps.count).size, scale.count)
+    }
+  } by {
+    empty_when_gone(rules, spans, [symbol], steps.count)
+    if spans[symbol] is none {
+      at_least_rate(components, rates, symbol, steps.count, scale.count)
+      if not rate.doubles {
+        at_most_polynomial(grammar, components, rates, symbol, steps.count, scale.count)
+      }
+    }
+  }
 }
 
 pub spec fn lifespan_of(growth: Growth) -> Int? {

@@ -125,3 +125,19 @@ proof fn spelled_lifespan<S: Key + Copy + Owned>(rules: Rules<S>, id: Id) {
     empty_when_gone(rules.grammar.rules, spans, [id], generation)
   }
 }
+
+proof fn spelled_growth<S: Key + Copy + Owned>(rules: Rules<S>, id: Id) {
+  require id < rules.alphabet.size
+
+  spec symbol = rules.alphabet.key_at(id)
+  claim rules.grows_as(symbol, rules.growths[id])
+
+  prove rules.growths[id].is_true_of(rules.grammar.rules, id)
+  prove every steps: Steps {
+    if steps.count >= 0 {
+      rules.expanded(symbol, steps.count).size == grown(rules.grammar.rules, [id], steps.count).size
+    }
+  } by {
+    spelled_generation(rules, id, steps.count)
+  }
+}

@@ -1,6 +1,6 @@
 import big { Nat }
 import substitution { Growth, char_rules }
-import ./model { exact_lengths, random_rules, rules_of }
+import ./model { Plain, exact_lengths, random_rules, rules_of }
 
 test "each kind of growth is told apart" {
   rules = char_rules([
@@ -59,4 +59,42 @@ test "the class matches the lengths that are measured" {
   // The random rules, which other tests use too, cover every class.
   expect seen.has(:vanishes(3)) and seen.has(:bounded) and seen.has(:exponential)
   expect seen.has(:polynomial(1)) and seen.has(:polynomial(3))
+}
+
+// The cycles have 1, 2, 3 and more symbols, and the last symbol of each feeds the next cycle.
+test "each cycle on a long path adds 1 to the degree, unless one of them doubles" {
+  cycles = 40
+  doubling = each(none, some(0), some(17), some(cycles - 1))
+  var plain: Plain = [], firsts = List<Int>()
+  for cycle in 0..cycles {
+    first = plain.size
+    firsts.push(first)
+    for phase in 1..=cycle { plain.push([first + phase]) }
+    var last: List<Int> = [first]
+    if cycle == doubling { last.push(first + cycle / 2) }
+    if cycle < cycles - 1 { last.insert(cycle % 2, first + cycle + 1) }
+    plain.push(last)
+  }
+
+  rules = rules_of(plain)
+  for cycle, first in firsts {
+    degree = cycles - 1 - cycle
+    expected: Growth = if doubling is some(at) and cycle <= at {
+      :exponential
+    } else if degree == 0 {
+      :bounded
+    } else {
+      :polynomial(degree)
+    }
+
+    for symbol in first..=first + cycle { expect rules.growth(symbol) == expected }
+  }
+}
+
+test "one extra child makes a cycle of 50,000 symbols exponential" {
+  size = 50_000
+  var plain = List.filled_by(size, symbol => [(symbol + 1) % size].list())
+  expect rules_of(plain).growth(0) == :bounded
+  plain[size / 2].push(7)
+  expect rules_of(plain).growth(0) == :exponential
 }
