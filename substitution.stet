@@ -3,6 +3,9 @@
 
 pub module
 
+// Every index, sum and precondition in the package has to be proved safe.
+must only panic explicitly
+
 part proofs/spelling, proofs/spelled_fragments
 
 import ./core/digest { are_fragments, has_fragments, is_listed }
@@ -311,6 +314,7 @@ pub fn Word.fragments(self, size: Int) -> List<List<S>> fails RangeError {
   spec set = found
   prove @has_just(set, size)
   sorted = fragments.in_order(found)
+  proof listed_are_known(self, set, size)
   listed = sorted.map(ids => @spell(ids))
   proof spelled_fragments(self, set, sorted, listed, size)
   prove every later in 0..sorted.size {
@@ -338,7 +342,8 @@ fn Word.counts_by_id(self, from: Int, to: Int) -> List<Int> fails RangeError {
 fn Word.has_range(self, from: Int, to: Int) -> Bool { 0 <= from <= to <= @tower.length() }
 
 fn Word.spell(self, ids: [Id]) -> List<S> {
-  claim are_known(@alphabet, ids) and result == spelled(@alphabet, ids)
+  proved require are_known(@alphabet, ids)
+  claim result == spelled(@alphabet, ids)
 
   ids.map(id => @alphabet.key_at(id))
 }

@@ -2,7 +2,7 @@
 // nothing about them, so they're checked here before anything relies on them.
 
 import graph { Graph }
-import ./expansion { grown, grown_has, grown_through, grown_twice }
+import ./expansion { have_rules, grown, grown_has, grown_through, grown_twice }
 import ./grammar { Grammar, Id }
 
 // `labels` has each symbol's component, and `members` has each component's symbols.
@@ -74,7 +74,7 @@ fn Components.checked(grammar: Grammar, labels: [u32], count: Size) -> Component
   firsts = labels.map(label => members[label][0])
   starts = members.filter_map(symbols => symbols.first().map(first => Int(first)))
   inside = Graph.of_u32_lists(grammar.rules)
-    .filter_edges((from, edge) => labels[from] == labels[edge.target])
+    .filter_edges((from, edge) => labels.get(from) == labels.get(edge.target))
 
   // allow(slow-guard): one pass over the starts costs less than the search.
   if not all_come_from(grammar, firsts, inside.reachable(starts)) { return none }
@@ -108,7 +108,7 @@ fn grouped(labels: [u32], count: Size) -> List<List<Id>> {
 // Whether following the rules in this order gets from each symbol's first to that symbol.
 fn all_come_from(grammar: Grammar, firsts: [Id], order: [Id]) -> Bool {
   spec rules = grammar.rules
-  proved require firsts.size == rules.size
+  proved require firsts.size == rules.size, have_rules(rules, order)
   claim if result {
     every symbol, first in firsts { leads(rules, first, Id(symbol), rules.size) }
   }
@@ -140,7 +140,7 @@ fn all_come_from(grammar: Grammar, firsts: [Id], order: [Id]) -> Bool {
 // order.
 fn all_lead_to(grammar: Grammar, firsts: [Id], order: [Id]) -> Bool {
   spec rules = grammar.rules
-  proved require firsts.size == rules.size
+  proved require firsts.size == rules.size, have_rules(rules, order)
   claim if result {
     every symbol, first in firsts { leads(rules, Id(symbol), first, rules.size) }
   }

@@ -1,8 +1,8 @@
 // Counts the symbols before a position by following it down the rows of lengths.
 
 import ./expansion {
-  among, among_all, among_none, among_one_more, capped, grown, grown_join, grown_nothing,
-  grown_prefix, grown_symbol, grown_through, grown_twice,
+  have_rules, among, among_all, among_none, among_one_more, capped, grown, grown_join,
+  grown_nothing, grown_prefix, grown_symbol, grown_through, grown_twice,
 }
 import ./grammar { Grammar, Id }
 import ./leap { Leap, can_land }
@@ -22,6 +22,7 @@ pub spec fn are_counts(counts: [u64], word: [Id]) -> Bool {
 // Whether this is at `position` in `word`, which is `steps` generations away.
 pub spec fn Cursor.is_at(self, rules: [List<Id>], steps: Int, word: [Id], position: Int) -> Bool {
   @passed.size == rules.size
+    and @symbol < rules.size
     and are_counts(@passed, @left)
     and (grown(rules, @left, steps) + grown(rules, [@symbol], steps)).is_prefix_of(word)
     and position == grown(rules, @left, steps).size + @skip
@@ -52,6 +53,7 @@ pub fn Cursor.descend(self, grammar: Grammar, leaps: [Leap], power: Size, below:
   spec steps = below.generation
   proved require below.is_right(rules), can_land(leaps, rules, power, steps)
   proved require @passed.size == rules.size, are_counts(@passed, @left), @skip >= 0
+  proved require @symbol < rules.size, steps + (1 << power) <= Int.max_value()
   claim result.follows(self, rules, steps, 1 << power)
   claim terminates
   decreases power
@@ -93,7 +95,8 @@ fn Cursor.step_down(self, grammar: Grammar, below: Row) -> Cursor {
   proved require below.is_right(rules),
     @passed.size == rules.size,
     are_counts(@passed, @left),
-    @skip >= 0
+    @skip >= 0,
+    @symbol < rules.size
   claim result.follows(self, rules, steps, 1)
 
   var passed = replaced_counts(grammar, @passed, @left), skip = @skip
@@ -121,7 +124,7 @@ fn Cursor.step_down(self, grammar: Grammar, below: Row) -> Cursor {
 
 fn replaced_counts(grammar: Grammar, counts: [u64], word: ProofOnly<List<Id>>) -> List<u64> {
   spec rules = grammar.rules
-  proved require are_counts(counts, word)
+  proved require are_counts(counts, word), counts.size == rules.size
   claim result.size == counts.size and are_counts(result, grown(rules, word, 1))
 
   var replaced = List.filled(counts.size, u64(0))
@@ -150,7 +153,7 @@ fn replaced_counts(grammar: Grammar, counts: [u64], word: ProofOnly<List<Id>>) -
 
 fn advanced_counts(leap: Leap, counts: [u64], word: ProofOnly<List<Id>>) -> List<u64> {
   spec rules = leap.rules
-  proved require are_counts(counts, word)
+  proved require are_counts(counts, word), counts.size == rules.size
   claim result.size == counts.size and are_counts(result, grown(rules, word, leap.span))
 
   var advanced = List.filled(counts.size, u64(0))
@@ -181,6 +184,7 @@ fn advanced_counts(leap: Leap, counts: [u64], word: ProofOnly<List<Id>>) -> List
 }
 
 fn add_word(edit counts: [u64], word: [Id], times: u64) {
+  proved require every symbol in word { symbol < counts.size }
   claim every each: Id {
     (counts.get(each) else 0)
       == capped(((old counts).get(each) else 0) + times * capped(word.count_of(each)))
@@ -190,6 +194,7 @@ fn add_word(edit counts: [u64], word: [Id], times: u64) {
 }
 
 fn add_tally(edit counts: [u64], tally: Tally, times: u64) {
+  proved require every symbol in tally.word { symbol < counts.size }
   claim every each: Id {
     (counts.get(each) else 0)
       == capped(((old counts).get(each) else 0) + times * capped(tally.word.count_of(each)))
@@ -205,6 +210,7 @@ fn add_tally(edit counts: [u64], tally: Tally, times: u64) {
         }
     }
 
+    prove tally.word.has(symbol)
     counts[symbol] = counts[symbol].saturating_add(times.saturating_mul(count))
   }
 }

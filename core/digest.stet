@@ -3,7 +3,7 @@
 
 part digest_lemmas
 
-import ./expansion { grown, grown_join, grown_nothing, grown_through, grown_twice }
+import ./expansion { have_rules, grown, grown_join, grown_nothing, grown_through, grown_twice }
 import ./grammar { Id }
 import ./runs {
   covers, covers_grown, covers_part, ends_grown, head, occurs, occurs_at, occurs_grown,
@@ -117,6 +117,8 @@ pub fn Images.doubled(self) -> Images {
     spec word = grown(@rules, [Id(symbol)], @span)
     proof exact_stands_for(digest, word)
     proof descendants_survive(@rules, Id(symbol), @span)
+    proof occurs_at(word, 0, digest.head.size)
+    proof part_has_rules(@rules, digest.head, word, @span)
     later = digest.replaced(self, proof_only(word))
     proof grown_twice(@rules, [Id(symbol)], @span, @span)
     proof ends_grown(@rules, word, @span, @size - 1)
@@ -144,9 +146,11 @@ pub fn Digest.replaced(self, images: Images, word: ProofOnly<List<Id>>) -> Diges
   spec span = images.span
   spec later = grown(rules, word, span)
   proved require images.size == @size, @is_within(word), survives(rules, word, span)
+  proved require have_rules(rules, @head)
   claim result.is_within(later) and result.continues(self, rules, span)
   claim if @shows_all(word) { result.shows_all(later) }
   claim result.head == head(grown(rules, @head, span), @size - 1)
+  claim if @head.size == 0 { result.head.size == 0 }
 
   // Each of the word's positions begins a fragment, or else is in the tail.
   var found = Found {}
@@ -156,10 +160,12 @@ pub fn Digest.replaced(self, images: Images, word: ProofOnly<List<Id>>) -> Diges
       _rest.has(run) or has_fragments(found.fragments, opening(rules, run, span, @size), @size)
     }
 
+    proof part_has_rules(rules, fragment, word, span)
     proof occurs_grown(rules, fragment, word, span)
     found.add_starting_in(fragment, images, proof_only(later))
   }
 
+  proof part_has_rules(rules, @tail, word, span)
   for at in 0..@tail.size {
     invariant found.is_sound(images, later)
     invariant every run in @fragments {
@@ -183,6 +189,7 @@ pub fn Digest.replaced(self, images: Images, word: ProofOnly<List<Id>>) -> Diges
     tail: tail_of(@tail, images),
   }
 
+  proof grown_nothing(rules, span)
   proof occurs_grown(rules, @tail, word, span)
   proof tail_occurs(grown(rules, @tail, span), @size - 1, later)
   proof fragments_survive(self, rules, word, span)
@@ -210,7 +217,10 @@ spec fn Found.is_sound(self, images: Images, later: [Id]) -> Bool {
 fn Found.add_starting_in(edit self, run: [Id], images: Images, later: ProofOnly<List<Id>>) {
   spec rules = images.rules
   spec span = images.span
-  proved require run.size > 0, @is_sound(images, later), occurs(grown(rules, run, span), later)
+  proved require run.size > 0,
+    have_rules(rules, run),
+    @is_sound(images, later),
+    occurs(grown(rules, run, span), later)
   claim @is_sound(images, later) and @fragments.has_all(old @fragments)
   claim has_fragments(@fragments, opening(rules, run, span, images.size), images.size)
 
@@ -249,6 +259,7 @@ fn add_fragments(
 
 // The head of a run's replacement.
 fn head_of(run: [Id], images: Images) -> List<Id> {
+  proved require have_rules(images.rules, run)
   claim result == head(grown(images.rules, run, images.span), images.size - 1)
 
   size = images.size - 1
@@ -267,6 +278,7 @@ fn head_of(run: [Id], images: Images) -> List<Id> {
 
 // The tail of a run's replacement.
 fn tail_of(run: [Id], images: Images) -> List<Id> {
+  proved require have_rules(images.rules, run)
   claim result == tail(grown(images.rules, run, images.span), images.size - 1)
 
   size = images.size - 1

@@ -10,6 +10,14 @@ proof fn tail_occurs(part: [Id], size: Int, word: [Id]) {
   occurs_within(tail(part, size), part, word)
 }
 
+proof fn part_has_rules(rules: [List<Id>], part: [Id], word: [Id], span: Int) {
+  require occurs(part, word), survives(rules, word, span), span >= 1
+  claim have_rules(rules, part)
+
+  prove part == word[place_of(part, word)..place_of(part, word) + part.size]
+  prove every symbol in word { symbol < rules.size } by { grown_nothing(rules, span - 1) }
+}
+
 proof fn joint_occurs(own: [Id], after: [Id], size: Int, word: [Id]) {
   require occurs(own + after, word), size > 0
 

@@ -1,7 +1,7 @@
 // What full expansion gives. The claims in the other modules are written in these terms, and none
 // of this is ever compiled.
 
-import ./grammar { Grammar, Id }
+import ./grammar { Id }
 
 pub spec fn rule_of(rules: [List<Id>], symbol: Id) -> List<Id> {
   if symbol < rules.size { rules[symbol] } else { [] }
@@ -45,18 +45,20 @@ pub proof fn grown_twice(rules: [List<Id>], word: [Id], first: Int, second: Int)
   if first > 0 { grown_twice(rules, replaced(rules, word), first - 1, second) }
 }
 
-pub spec fn have_rules(grammar: Grammar, word: [Id]) -> Bool {
-  every symbol in word { symbol < grammar.rules.size }
+pub spec fn have_rules(rules: [List<Id>], word: [Id]) -> Bool {
+  every symbol in word { symbol < rules.size }
 }
 
-pub proof fn grown_known(grammar: Grammar, word: [Id], steps: Int) {
-  require have_rules(grammar, word)
-  claim have_rules(grammar, grown(grammar.rules, word, steps))
+pub spec fn are_complete(rules: [List<Id>]) -> Bool {
+  every rule in rules { have_rules(rules, rule) }
+}
+
+pub proof fn grown_known(rules: [List<Id>], word: [Id], steps: Int) {
+  require are_complete(rules), have_rules(rules, word)
+  claim have_rules(rules, grown(rules, word, steps))
   decreases steps
 
-  if steps > 0 {
-    grown_known(grammar, grown(grammar.rules, word, 1), steps - 1)
-  }
+  if steps > 0 { grown_known(rules, grown(rules, word, 1), steps - 1) }
 }
 
 // A symbol grows into what its replacement does, one generation later.

@@ -45,7 +45,7 @@ pub fn of_generation(grammar: Grammar, start: Id, generation: Int, size: Size) -
   patience = 64 + 4 * grammar.rules.size
   digest = advance(first, images, steps, patience, proof_only([start]))
 
-  proof grown_known(grammar, [start], steps)
+  proof grown_known(grammar.rules, [start], steps)
   proof grown_twice(grammar.rules, [start], steps, last_steps)
   finish(digest, grammar, spans, last_steps, proof_only(grown(grammar.rules, [start], steps)))
 }
@@ -63,14 +63,20 @@ fn advance(
   spec rules = (old first_images).rules
   spec size = (old start).size
   proved require first_images.span == 1, first_images.size == size, start.stands_for(origin)
+  proved require start.head.size == 0
   proved require steps == 0 or (steps > 0 and never_erase(rules) and have_children(rules, origin))
-  claim result.size == size and result.stands_for(grown(rules, origin, steps))
+  claim result.size == size
+    and result.head.size == 0
+    and result.stands_for(grown(rules, origin, steps))
 
   if steps == 0 { return start }
   var digest = start, images = first_images, left = steps
   spec var done = 0
   loop {
-    invariant images.rules == rules and images.size == size and digest.size == size
+    invariant images.rules == rules
+      and images.size == size
+      and digest.size == size
+      and digest.head.size == 0
     invariant left >= 0 and done >= 0 and done + left * images.span == steps
     invariant digest.stands_for(grown(rules, origin, done))
     decreases left
@@ -79,7 +85,9 @@ fn advance(
     spec var saved_done = done
     spec left_before = left
     for taken in 1..=patience {
-      invariant digest.size == size and digest.stands_for(grown(rules, origin, done))
+      invariant digest.size == size
+        and digest.head.size == 0
+        and digest.stands_for(grown(rules, origin, done))
       invariant 0 <= left <= left_before and done + left * images.span == steps
       invariant 0 <= saved_at < taken
         and saved_done >= 0
@@ -100,7 +108,7 @@ fn advance(
         spec saved_done = saved_done + skipped
       }
 
-      if taken > 2 * saved_at {
+      if taken - saved_at > saved_at {
         saved = digest
         saved_at = taken
         spec saved_done = done
@@ -186,7 +194,7 @@ pub fn of_infinite_word(grammar: Grammar, start: Id, size: Size) -> Set<List<Id>
   spec origin = grown(grammar.rules, [start], depth)
   proof closed_shows_all(digest, rules, start, depth, depth)
   proof kept_for_ever(grammar, spans, rules, [start], last_steps, depth)
-  proof grown_known(grammar, [start], depth)
+  proof grown_known(grammar.rules, [start], depth)
   spec closed = digest
   fragments = finish(digest, grammar, spans, last_steps, proof_only(origin))
 
@@ -255,6 +263,8 @@ pub fn in_order(take fragments: Set<List<Id>>) -> List<List<Id>> {
 
 // An infinite word has no tail, and a head is only needed of a replacement.
 fn without_ends(take fragments: Set<List<Id>>, size: Size) -> Digest {
+  require size > 0
+
   Digest { size, fragments, head: [], tail: [] }
 }
 
@@ -269,18 +279,19 @@ fn finish(
   spec rules = grammar.rules
   spec size = (old start).size
   spec word = grown(rules, origin, steps)
-  proved require are_lifespans(rules, spans), steps >= 0, have_rules(grammar, origin)
-  proved require start.stands_for(kept(spans, origin, steps))
+  proved require are_lifespans(rules, spans), steps >= 0, have_rules(grammar.rules, origin)
+  proved require start.stands_for(kept(spans, origin, steps)), start.head.size == 0
   claim are_fragments(result, word, size) and has_fragments(result, word, size)
 
   var digest = start
   for left in reverse 0..steps {
     invariant digest.size == size
+      and digest.head.size == 0
       and digest.stands_for(kept(spans, grown(rules, origin, steps - left), left))
 
     images = Images.of(surviving_rules(grammar, spans, left), digest.size)
     spec earlier = grown(rules, origin, steps - left - 1)
-    proof grown_known(grammar, origin, steps - left - 1)
+    proof grown_known(grammar.rules, origin, steps - left - 1)
     proof kept_replaced(grammar, spans, images.rules, earlier, left)
     proof grown_twice(rules, origin, steps - left - 1, 1)
     digest = digest.replaced(images, proof_only(kept(spans, earlier, left + 1)))

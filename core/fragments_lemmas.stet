@@ -30,7 +30,7 @@ proof fn kept_symbol(grammar: Grammar, spans: [Int?], symbol: Id, steps: Int) {
 proof fn kept_replaced(grammar: Grammar, spans: [Int?], rules: [List<Id>], word: [Id], steps: Int) {
   require are_lifespans(grammar.rules, spans),
     are_kept(rules, grammar, spans, steps),
-    have_rules(grammar, word),
+    have_rules(grammar.rules, word),
     steps >= 0
 
   spec before = kept(spans, word, steps + 1)
@@ -60,7 +60,7 @@ proof fn kept_for_ever(
 ) {
   require are_lifespans(grammar.rules, spans),
     are_kept(rules, grammar, spans, longest),
-    have_rules(grammar, word),
+    have_rules(grammar.rules, word),
     outlasts(spans, longest),
     longest >= 0,
     steps >= 0
@@ -77,7 +77,7 @@ proof fn kept_for_ever(
   }
 
   if steps > 0 {
-    grown_known(grammar, word, 1)
+    grown_known(grammar.rules, word, 1)
     kept_for_ever(grammar, spans, rules, grown(grammar.rules, word, 1), longest, steps - 1)
   }
 }

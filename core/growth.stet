@@ -50,10 +50,18 @@ pub fn lifespans(grammar: Grammar) -> List<Int?> {
 
   var spans = List<Int?>.filled(grammar.rules.size, none)
   loop {
+    invariant every span in spans {
+      if span is some(n) { n <= spans.count(each => each is not none) }
+    }
+
     var is_settled = true
     for symbol, rule in grammar.rules {
       invariant every each, span in spans {
         if span is some(n) { vanishes_at(spans, grammar.rules[each], n) }
+      }
+
+      invariant every span in spans {
+        if span is some(n) { n <= spans.count(each => each is not none) }
       }
 
       if spans[symbol] is none and longest_lifespan(spans, rule) is some(longest) {
@@ -67,6 +75,7 @@ pub fn lifespans(grammar: Grammar) -> List<Int?> {
 }
 
 fn longest_lifespan(spans: [Int?], symbols: [Id]) -> Int? {
+  proved require every symbol in symbols { symbol < spans.size }
   claim if result is some(longest) {
     vanishes_at(spans, symbols, longest + 1)
   } else {
@@ -137,6 +146,8 @@ pub fn classify(grammar: Grammar) -> List<Growth> {
 }
 
 fn class_of(span: Int?, rate: Rate) -> Growth {
+  proved require rate.cycles >= 0
+
   if span is some(first) {
     :vanishes(first)
   } else if rate.doubles {

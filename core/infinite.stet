@@ -22,7 +22,7 @@ pub spec fn keeps_extending(rules: [List<Id>], start: Id) -> Bool {
 // If A becomes A + rest, then each generation adds the next generation of `rest`.
 pub fn judge(grammar: Grammar, growths: [Growth], start: Id) -> Verdict {
   spec spans = growths.map(lifespan_of)
-  proved require are_lifespans(grammar.rules, spans)
+  proved require are_lifespans(grammar.rules, spans), start < grammar.rules.size
   claim (result == :infinite) == keeps_extending(grammar.rules, start)
 
   rule = grammar.rules[start]

@@ -184,13 +184,13 @@ proof fn kept_catches_up(
   claim grown(grammar.rules, word, longest) == grown(grammar.rules, [start], generation + longest)
 
   kept_for_ever(grammar, spans, rules, [start], longest, generation)
-  grown_known(grammar, [start], generation)
+  grown_known(grammar.rules, [start], generation)
   kept_grows_alike(grammar, spans, grown(grammar.rules, [start], generation), longest)
   grown_twice(grammar.rules, [start], generation, longest)
 }
 
 proof fn kept_grows_alike(grammar: Grammar, spans: [Int?], word: [Id], steps: Int) {
-  require are_lifespans(grammar.rules, spans), have_rules(grammar, word), steps >= 0
+  require are_lifespans(grammar.rules, spans), have_rules(grammar.rules, word), steps >= 0
   claim grown(grammar.rules, kept(spans, word, steps), steps) == grown(grammar.rules, word, steps)
   claim survives(grammar.rules, kept(spans, word, steps), steps)
   decreases word.size

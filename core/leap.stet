@@ -5,7 +5,9 @@
 // counts and not by order. Only slow symbols need that, since the others are soon too long to
 // measure.
 
-import ./expansion { capped, grown, grown_has, grown_prefix, grown_twice }
+import ./expansion {
+  are_complete, grown_known, have_rules, capped, grown, grown_has, grown_prefix, grown_twice,
+}
 import ./grammar { Grammar, Id }
 import ./growth { Growth, lifespans }
 import ./table { Row, too_long }
@@ -25,7 +27,7 @@ pub type Leap {
   heirs: List<Heir?>,
   pub readonly rules: ProofOnly<List<List<Id>>>,
 }
-  claim @span >= 1 and @floor >= 0
+  claim @span >= 1 and @floor >= 0 and are_complete(@rules)
   claim @tallies.size == @rules.size
     and @heirs.size == @rules.size
     and @rules.size <= u32.max_value()
@@ -36,7 +38,7 @@ pub type Leap {
 
 pub spec fn is_tally(rules: [List<Id>], symbol: Id, span: Int, floor: Int, tally: Tally?) -> Bool {
   if tally is some(known) {
-    known.word == grown(rules, [symbol], span)
+    known.word == grown(rules, [symbol], span) and have_rules(rules, known.word)
   } else {
     is_too_long_from(rules, symbol, floor + span)
   }
@@ -50,6 +52,8 @@ pub spec fn is_too_long_from(rules: [List<Id>], symbol: Id, first: Int) -> Bool 
 
 pub spec fn is_heir(rules: [List<Id>], symbol: Id, span: Int, heir: Heir) -> Bool {
   (heir.before.word + [heir.symbol]).is_prefix_of(grown(rules, [symbol], span))
+    and have_rules(rules, heir.before.word)
+    and heir.symbol < rules.size
 }
 
 // Whether 2^power generations can be passed over, down to the given one. A single generation needs
@@ -66,7 +70,7 @@ pub spec fn are_doublings(leaps: [Leap], rules: [List<Id>], generation: Int) -> 
 
 // A leap of one generation. `floor` is the table's last row.
 pub fn Leap.first(grammar: Grammar, growths: [Growth], floor: Row) -> Leap {
-  proved require floor.is_right(grammar.rules)
+  proved require floor.is_right(grammar.rules), growths.size == grammar.rules.size
   claim result.span == 1 and result.floor == floor.generation and result.rules == grammar.rules
 
   is_giant = giants(grammar, floor)
@@ -141,6 +145,7 @@ proof fn giant_stays_too_long(
 
 // The leap that's twice as long.
 pub fn Leap.doubled(self) -> Leap {
+  proved require 2 * @span <= Int.max_value()
   claim result.span == 2 * @span and result.floor == @floor and result.rules == @rules
 
   var tallies = List<Tally?>(), heirs = List<Heir?>()
@@ -158,6 +163,7 @@ pub fn Leap.doubled(self) -> Leap {
 // They'd otherwise fill up with every symbol, and doubling would cost the cube of their number.
 pub fn Leap.without_giants(take self, grammar: Grammar, floor: Row) -> Leap {
   proved require grammar.rules == @rules, floor.is_right(@rules), floor.generation == @floor
+  proved require @floor + @span <= Int.max_value()
   claim result.span == old @span and result.floor == old @floor and result.rules == old @rules
 
   is_giant = giants(grammar, @row_after(floor))
@@ -169,10 +175,12 @@ pub fn Leap.without_giants(take self, grammar: Grammar, floor: Row) -> Leap {
 }
 
 fn Leap.doubled_tally(self, symbol: Id) -> Tally? {
+  proved require symbol < @rules.size
   claim is_tally(@rules, symbol, 2 * @span, @floor, result)
 
   half = try @tallies[symbol]
   whole = @advanced(half)
+  proof grown_known(@rules, half.word, @span)
   proof grown_twice(@rules, [symbol], @span, @span)
   prove if whole is none { is_too_long_from(@rules, symbol, @floor + 2 * @span) } by {
     if half.word.first_where(each => each < @tallies.size and @tallies[each] is none)
@@ -200,11 +208,13 @@ proof fn too_long_by_child(rules: [List<Id>], symbol: Id, span: Int, child: Id, 
 }
 
 fn Leap.doubled_heir(self, symbol: Id) -> Heir? {
+  proved require symbol < @rules.size
   claim if result is some(heir) { is_heir(@rules, symbol, 2 * @span, heir) }
 
   first = try @heirs[symbol]
   second = try @heirs[first.symbol]
   before = try @advanced(first.before)
+  proof grown_known(@rules, first.before.word, @span)
   proof grown_twice(@rules, [symbol], @span, @span)
   proof grown_prefix(
     @rules,
@@ -219,12 +229,14 @@ fn Leap.doubled_heir(self, symbol: Id) -> Heir? {
 
 // What a word's tally becomes after this leap, or none if the word is then too long.
 fn Leap.advanced(self, tally: Tally) -> Tally? {
+  proved require have_rules(@rules, tally.word)
+
   tally.replaced(@tallies, @rules, proof_only(@span))
 }
 
 // The row that's `span` generations after this one.
 pub fn Leap.row_after(self, row: Row) -> Row {
-  proved require row.is_right(@rules), row.generation >= @floor
+  proved require row.is_right(@rules), @floor <= row.generation <= Int.max_value() - @span
   claim result.is_right(@rules) and result.generation == row.generation + @span
 
   generation = row.generation + @span
@@ -247,7 +259,7 @@ pub fn Leap.row_after(self, row: Row) -> Row {
 // heir, this returns the heir and how far into it they start. `below` is the row where the leap
 // lands.
 pub fn Leap.within_heir(self, symbol: Id, skip: Int, size: Size, below: Row) -> (read Heir, Int)? {
-  proved require below.is_right(@rules)
+  proved require below.is_right(@rules), symbol < @rules.size
   claim if result is some((heir, inner_skip)) {
     is_heir(@rules, symbol, @span, heir)
       and inner_skip == skip - grown(@rules, heir.before.word, below.generation).size

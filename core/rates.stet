@@ -11,6 +11,11 @@ import ./grammar { Grammar, Id }
 // 1 to the degree.
 pub data Rate { doubles: Bool, cycles: Int }
 
+// A doubling is on a cycle, and a path has at most one cycle in each component.
+spec fn Rate.is_possible(self, components: Int) -> Bool {
+  (if @doubles { 1 } else { 0 }) <= @cycles <= components
+}
+
 // How many of a word's symbols are in one component.
 spec fn inner_count(labels: [u32], word: [Id], label: Int) -> Int {
   word.count(symbol => labels.get(symbol) is some(own) and own == label)
@@ -53,7 +58,7 @@ spec fn Rate.suits(self, components: Components, rates: [Rate], label: Int) -> B
   members = components.members.get(label) else return false
   labels = components.labels
   rules = components.rules
-  @cycles >= (if @doubles { 1 } else { 0 })
+  @is_possible(label + 1)
     and (every member in members { @allows(labels, rates, rules[member], label) })
     and (not @doubles or any member in members { is_doubling(labels, rates, rules[member], label) })
     and (@cycles == 0
@@ -86,16 +91,13 @@ fn next_rate(grammar: Grammar, components: Components, earlier: [Rate]) -> Rate 
   spec labels = components.labels
   spec label = earlier.size
   proved require components.rules == grammar.rules, label < components.members.size
-  proved require every rate in earlier {
-    rate.cycles >= (if rate.doubles { 1 } else { 0 })
-  }
-
+  proved require every rate in earlier { rate.is_possible(label) }
   claim result.suits(components, earlier, label)
 
   var doubles = false, cycles = 0
   members = components.members[earlier.size]
   for place, member in members {
-    invariant cycles >= (if doubles { 1 } else { 0 })
+    invariant Rate { doubles, cycles }.is_possible(label + 1)
     invariant every done in members[..place] {
       Rate { doubles, cycles }.allows(labels, earlier, grammar.rules[done], label)
     }
@@ -117,19 +119,15 @@ fn next_rate(grammar: Grammar, components: Components, earlier: [Rate]) -> Rate 
 fn rule_rate(rule: [Id], labels: [u32], earlier: [Rate]) -> Rate {
   spec label = earlier.size
   proved require every child in rule { child < labels.size and labels[child] <= label }
-  proved require every rate in earlier {
-    rate.cycles >= (if rate.doubles { 1 } else { 0 })
-  }
-
-  claim result.cycles >= (if result.doubles { 1 } else { 0 })
-    and result.allows(labels, earlier, rule, label)
+  proved require every rate in earlier { rate.is_possible(label) }
+  claim result.is_possible(label + 1) and result.allows(labels, earlier, rule, label)
   claim not result.doubles or is_doubling(labels, earlier, rule, label)
   claim has_cycles(labels, earlier, rule, label, result.cycles)
 
   var doubles = false, cycles = 0, inner = 0
   for place, child in rule {
     invariant inner == inner_count(labels, rule[..place], label)
-      and cycles >= (if doubles { 1 } else { 0 })
+      and Rate { doubles, cycles }.is_possible(label)
     invariant every done in rule[..place] {
       if outer_rate(labels, earlier, done, label) is some(outer) {
         outer.cycles <= cycles and (doubles or not outer.doubles)

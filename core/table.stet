@@ -1,6 +1,6 @@
 // The table of lengths, which has a row for each generation.
 
-import ./expansion { capped, grown, grown_nothing, grown_through }
+import ./expansion { have_rules, capped, grown, grown_nothing, grown_through }
 import ./grammar { Grammar, Id }
 
 // A length in a row stops here, and then means "this many or more". That's beyond every position,
@@ -26,7 +26,7 @@ pub fn first_row(grammar: Grammar) -> Row {
 }
 
 pub fn next_row(grammar: Grammar, row: Row) -> Row {
-  proved require row.is_right(grammar.rules)
+  proved require row.is_right(grammar.rules), row.generation < Int.max_value()
   claim result.is_right(grammar.rules) and result.generation == row.generation + 1
 
   var lengths = List<u64>()
@@ -44,7 +44,7 @@ pub fn next_row(grammar: Grammar, row: Row) -> Row {
 }
 
 fn grown_length(grammar: Grammar, word: [Id], row: Row) -> u64 {
-  proved require row.is_right(grammar.rules)
+  proved require row.is_right(grammar.rules), have_rules(grammar.rules, word)
   claim result == capped(grown(grammar.rules, word, row.generation).size)
 
   var length: u64 = 0

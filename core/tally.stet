@@ -1,6 +1,6 @@
 // How many of each symbol a word has. That's enough to know how long it will grow.
 
-import ./expansion { among, among_all, among_none, among_one_more, capped, grown }
+import ./expansion { have_rules, among, among_all, among_none, among_one_more, capped, grown }
 import ./grammar { Id }
 import ./table { Row }
 
@@ -36,7 +36,7 @@ pub fn Tally.followed_by(self, other: Tally) -> Tally {
 
 // The length that the word grows to.
 pub fn Tally.length(self, row: Row, rules: ProofOnly<List<List<Id>>>) -> u64 {
-  proved require row.is_right(rules)
+  proved require row.is_right(rules), have_rules(rules, @word)
   claim result == capped(grown(rules, @word, row.generation).size)
 
   var length: u64 = 0
@@ -49,6 +49,7 @@ pub fn Tally.length(self, row: Row, rules: ProofOnly<List<List<Id>>>) -> u64 {
 
     invariant length == capped(grown(rules, among(@word, done), row.generation).size)
 
+    prove @word.has(symbol)
     proof among_one_more(rules, @word, done, symbol, row.generation, none)
     length = length.saturating_add(count.saturating_mul(row.lengths[symbol]))
     spec done = done + [symbol]
@@ -65,7 +66,7 @@ pub fn Tally.replaced(
   rules: ProofOnly<List<List<Id>>>,
   steps: ProofOnly<Int>,
 ) -> Tally? {
-  proved require images.size <= u32.max_value()
+  proved require images.size == rules.size, rules.size <= u32.max_value(), have_rules(rules, @word)
   proved require every symbol, image in images {
     if image is some(known) { known.word == grown(rules, [Id(symbol)], steps) }
   }

@@ -1,7 +1,7 @@
 // One generation of one symbol, held as the rows of lengths that lead up to it.
 
 import ./cursor { Cursor }
-import ./expansion { capped, grown, grown_nothing, is_trimmed }
+import ./expansion { have_rules, capped, grown, grown_nothing, is_trimmed }
 import ./grammar { Grammar, Id }
 import ./growth { Growth }
 import ./leap { Leap, are_doublings, can_land }
@@ -46,6 +46,7 @@ pub spec fn Tower.expansion(self) -> [Id] { grown(@grammar.rules, [@start], @gen
 
 pub fn Tower.new(take grammar: Grammar, growths: [Growth], start: Id, generation: Int) -> Tower {
   require start < grammar.rules.size, generation >= 0
+  proved require growths.size == grammar.rules.size
   claim result.grammar == old grammar
     and result.start == start
     and result.generation() == generation
@@ -58,6 +59,7 @@ pub fn Tower.new(take grammar: Grammar, growths: [Growth], start: Id, generation
 // Each one adds at least a symbol, so the last that an Int can number is always long enough.
 pub fn Tower.full(take grammar: Grammar, growths: [Growth], start: Id) -> Tower {
   require start < grammar.rules.size
+  proved require growths.size == grammar.rules.size
   claim result.grammar == old grammar and result.start == start
   claim result.generation() == Int.max_value() or result.expansion().size > Int.max_value()
 
@@ -65,7 +67,11 @@ pub fn Tower.full(take grammar: Grammar, growths: [Growth], start: Id) -> Tower 
   build(grammar, growths, start, Int.max_value(), max_height, stops_when_full: true)
 }
 
-fn max_table_height(symbols: Size) -> Int { max(tall_table_height, large_table_lengths / symbols) }
+fn max_table_height(symbols: Size) -> Int {
+  require symbols > 0
+
+  max(tall_table_height, large_table_lengths / symbols)
+}
 
 fn build(
   take grammar: Grammar,
@@ -75,7 +81,7 @@ fn build(
   max_height: Int,
   stops_when_full: Bool,
 ) -> Tower {
-  proved require start < grammar.rules.size, generation >= 0
+  proved require start < grammar.rules.size, generation >= 0, growths.size == grammar.rules.size
   claim result.grammar == old grammar and result.start == start
   claim result.generation() == generation
     or (stops_when_full and result.expansion().size > Int.max_value())
@@ -122,6 +128,8 @@ fn build(
 
 // Leaps are only quick once every symbol that grows exponentially is too long.
 fn is_table_complete(row: Row, growths: [Growth]) -> Bool {
+  proved require growths.size == row.lengths.size
+
   for symbol, growth in growths {
     if growth == :exponential and row.lengths[symbol] < too_long { return false }
   }
@@ -129,9 +137,17 @@ fn is_table_complete(row: Row, growths: [Growth]) -> Bool {
   row.generation >= min_table_height
 }
 
-fn is_full(row: Row, start: Id) -> Bool { row.lengths[start] > Int.max_value() }
+fn is_full(row: Row, start: Id) -> Bool {
+  proved require start < row.lengths.size
 
-fn top(rows: [Row]) -> read Row { rows[rows.size - 1] }
+  row.lengths[start] > Int.max_value()
+}
+
+fn top(rows: [Row]) -> read Row {
+  require rows.size > 0
+
+  rows[rows.size - 1]
+}
 
 // This stops at `too_long`.
 pub fn Tower.length(self) -> u64 {
@@ -143,12 +159,14 @@ pub fn Tower.length(self) -> u64 {
 pub fn Tower.slice(self, from: Int, size: Size) -> List<Id> {
   require 0 <= from and u64(from) + u64(size) <= @length()
   claim result == @expansion()[from..from + size]
+  claim have_rules(@grammar.rules, result)
 
   if size == 0 { return [] }
   var window = Window { symbols: [@start], skip: from, size }
   for at, power in reverse @powers {
     // The window's symbols always grow to a part of the word, which has the slice at `skip`.
     invariant window.size == size
+      and window.is_tight(@grammar.rules, @rows[at].generation)
       and window.is_inside(grown(@grammar.rules, window.symbols, @rows[at].generation))
       and is_trimmed(
         grown(@grammar.rules, window.symbols, @rows[at].generation),

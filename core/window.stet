@@ -1,11 +1,12 @@
 // Reads a slice by following it down the rows of lengths.
 
 import ./expansion {
-  capped, grown, grown_join, grown_nothing, grown_prefix, grown_symbol, grown_through, grown_twice,
-  is_trimmed,
+  have_rules, capped, grown, grown_join, grown_nothing, grown_prefix, grown_symbol, grown_through,
+  grown_twice, is_trimmed,
 }
 import ./grammar { Grammar, Id }
 import ./leap { Leap, can_land }
+import ./runs { survives }
 import ./table { Row }
 
 // A slice, seen from some generations before it's grown. Expand `symbols` that many times, leave
@@ -14,6 +15,15 @@ import ./table { Row }
 pub data Window { symbols: List<Id>, skip: Int, size: Size }
 
 pub spec fn Window.is_inside(self, word: [Id]) -> Bool { 0 <= @skip and @skip + @size <= word.size }
+
+// Whether the slice starts inside the first symbol, and no symbol vanishes within `steps`.
+pub spec fn Window.is_tight(self, rules: [List<Id>], steps: Int) -> Bool {
+  @size > 0
+    and @symbols.size > 0
+    and @skip < grown(rules, [@symbols[0]], steps).size
+    and have_rules(rules, @symbols)
+    and survives(rules, @symbols, steps)
+}
 
 // A window on `word` shows the same slice as an earlier one did on `earlier_word`.
 pub spec fn Window.narrows(self, word: [Id], earlier: Window, earlier_word: [Id]) -> Bool {
@@ -45,7 +55,8 @@ pub fn Window.descend(
   proved require above.is_right(grammar.rules), above.generation == below.generation + (1 << power)
   spec rules = grammar.rules
   spec whole = grown(rules, @symbols, above.generation)
-  proved require @is_inside(whole)
+  proved require @is_inside(whole), @is_tight(rules, above.generation)
+  claim result.is_tight(rules, below.generation)
   claim result.narrows(grown(rules, result.symbols, below.generation), self, whole)
   claim terminates
   decreases power
@@ -65,6 +76,8 @@ pub fn Window.descend(
         grown(rules, @symbols[..place], above.generation),
       )
     }
+
+    invariant landed.size < @size and (place == 0 or landed.is_tight(rules, below.generation))
 
     // This is the symbol's share of the slice.
     skip = if place == 0 { @skip } else { 0 }
@@ -113,6 +126,8 @@ pub fn Window.descend(
 
 // Adds the next share of a slice. Only the first share can start partway through a symbol.
 fn Window.append(edit self, symbols: [Id], skip: Int, size: Size) {
+  proved require @skip == 0 or skip == 0, @size + size <= Size.largest()
+
   @symbols.extend(symbols)
   @skip += skip
   @size += size
@@ -122,7 +137,8 @@ fn Window.append(edit self, symbols: [Id], skip: Int, size: Size) {
 fn Window.step_down(self, grammar: Grammar, below: Row) -> Window {
   spec rules = grammar.rules
   spec steps = below.generation
-  proved require below.is_right(rules), @skip >= 0
+  proved require below.is_right(rules), @skip >= 0, @size > 0, have_rules(rules, @symbols)
+  claim result.is_tight(rules, steps)
   claim result.narrows(grown(rules, result.symbols, steps), self, grown(rules, @symbols, steps + 1))
 
   var symbols = List<Id>(), skip = @skip, covered: u64 = 0
@@ -133,6 +149,7 @@ fn Window.step_down(self, grammar: Grammar, below: Row) -> Window {
       and dropped.size == @skip - skip
       and covered == capped(grown(rules, symbols, steps).size)
     invariant dropped + grown(rules, symbols, steps) == grown(rules, @symbols[..place], steps + 1)
+    invariant symbols.size == 0 or Window { symbols, skip, size: @size }.is_tight(rules, steps)
 
     proof grown_through(rules, @symbols, place, steps + 1)
     proof grown_symbol(rules, symbol, steps)
@@ -142,6 +159,7 @@ fn Window.step_down(self, grammar: Grammar, below: Row) -> Window {
         and covered == capped(grown(rules, symbols, steps).size)
       invariant dropped + grown(rules, symbols, steps)
         == grown(rules, @symbols[..place], steps + 1) + grown(rules, rules[symbol][..at], steps)
+      invariant symbols.size == 0 or Window { symbols, skip, size: @size }.is_tight(rules, steps)
 
       proof grown_through(rules, rules[symbol], at, steps)
       proof grown_join(rules, symbols, [child], steps)

@@ -66,7 +66,7 @@ proof fn spelled_fragments<S: Key + Copy + Owned>(
             listed.has(fragment)
           })
       } by {
-        grown_known(word.tower.grammar, [word.tower.start], steps.count)
+        grown_known(word.tower.grammar.rules, [word.tower.start], steps.count)
         spelled_fragment(
           word.alphabet,
           set,
@@ -133,5 +133,25 @@ proof fn spelled_order<S: Key + Copy + Owned>(word: Word<S>, first: List<Id>, se
     spelled_range(word.alphabet, second, 0, at)
     prove word.symbols().find(word.alphabet.key_at(first[at])) == Int(first[at])
     prove word.symbols().find(word.alphabet.key_at(second[at])) == Int(second[at])
+  }
+}
+
+proof fn listed_are_known<S: Key + Copy + Owned>(word: Word<S>, set: Set<List<Id>>, size: Int) {
+  require word.has_just(set, size)
+  claim every ids in set { are_known(word.alphabet, ids) }
+
+  prove every ids in set { are_known(word.alphabet, ids) } by {
+    prove any steps: Steps { occurs(ids, word.numbered_stage(steps.count)) } by {
+      last = Steps { count: word.depth() }
+      prove word.is_infinite() or occurs(ids, word.numbered_stage(last.count))
+    }
+
+    prove every steps: Steps {
+      if occurs(ids, word.numbered_stage(steps.count)) { are_known(word.alphabet, ids) }
+    } by {
+      whole = word.numbered_stage(steps.count)
+      grown_known(word.tower.grammar.rules, [word.tower.start], steps.count)
+      prove ids == whole[place_of(ids, whole)..place_of(ids, whole) + ids.size]
+    }
   }
 }
