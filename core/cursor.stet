@@ -1,7 +1,7 @@
 // Counts the symbols before a position by following it down the rows of lengths.
 
 import ./expansion {
-  have_rules, among, among_all, among_none, among_one_more, capped, grown, grown_join,
+  grown_has, have_rules, among, among_all, among_none, among_one_more, capped, grown, grown_join,
   grown_nothing, grown_prefix, grown_symbol, grown_through, grown_twice,
 }
 import ./grammar { Grammar, Id }
@@ -53,7 +53,10 @@ pub fn Cursor.descend(self, grammar: Grammar, leaps: [Leap], power: Size, below:
   spec steps = below.generation
   proved require below.is_right(rules), can_land(leaps, rules, power, steps)
   proved require @passed.size == rules.size, are_counts(@passed, @left), @skip >= 0
-  proved require @symbol < rules.size, steps + (1 << power) <= Int.max_value()
+  spec above = steps + (1 << power)
+  proved require @symbol < rules.size, above <= Int.max_value()
+  proved require @skip < grown(rules, [@symbol], above).size,
+    grown(rules, @left, above).size + @skip <= Int.max_value()
   claim result.follows(self, rules, steps, 1 << power)
   claim terminates
   decreases power
@@ -62,7 +65,7 @@ pub fn Cursor.descend(self, grammar: Grammar, leaps: [Leap], power: Size, below:
 
   leap = leaps[power]
   if leap.within_heir(@symbol, @skip, 1, below) is some((heir, skip)) {
-    var passed = advanced_counts(leap, @passed, @left)
+    var passed = advanced_counts(leap, @passed, @left, proof_only(steps + leap.span))
     add_tally(edit passed, heir.before, 1)
 
     spec advanced = grown(rules, @left, leap.span)
@@ -96,7 +99,8 @@ fn Cursor.step_down(self, grammar: Grammar, below: Row) -> Cursor {
     @passed.size == rules.size,
     are_counts(@passed, @left),
     @skip >= 0,
-    @symbol < rules.size
+    @symbol < rules.size,
+    @skip < grown(rules, [@symbol], steps + 1).size
   claim result.follows(self, rules, steps, 1)
 
   var passed = replaced_counts(grammar, @passed, @left), skip = @skip
@@ -119,7 +123,7 @@ fn Cursor.step_down(self, grammar: Grammar, below: Row) -> Cursor {
     passed[child] = passed[child].saturating_add(1)
   }
 
-  panic("a cursor's position is inside its symbol")
+  never  // A cursor's position is inside its symbol.
 }
 
 fn replaced_counts(grammar: Grammar, counts: [u64], word: ProofOnly<List<Id>>) -> List<u64> {
@@ -151,8 +155,15 @@ fn replaced_counts(grammar: Grammar, counts: [u64], word: ProofOnly<List<Id>>) -
   replaced
 }
 
-fn advanced_counts(leap: Leap, counts: [u64], word: ProofOnly<List<Id>>) -> List<u64> {
+fn advanced_counts(
+  leap: Leap,
+  counts: [u64],
+  word: ProofOnly<List<Id>>,
+  generation: ProofOnly<Int>,
+) -> List<u64> {
   spec rules = leap.rules
+  proved require generation >= leap.floor + leap.span,
+    grown(rules, word, generation).size <= Int.max_value()
   proved require are_counts(counts, word), counts.size == rules.size
   claim result.size == counts.size and are_counts(result, grown(rules, word, leap.span))
 
@@ -165,7 +176,9 @@ fn advanced_counts(leap: Leap, counts: [u64], word: ProofOnly<List<Id>>) -> List
       and are_counts(advanced, grown(rules, among(word, done), leap.span))
 
     if count > 0 {
-      tally = leap.tallies[symbol] else panic("no position comes after a symbol that's too long")
+      // No position comes after a symbol that's too long.
+      proof grown_has(rules, word, Id(symbol), generation)
+      tally = leap.tallies[symbol] else never
       add_tally(edit advanced, tally, count)
     }
 

@@ -121,7 +121,7 @@ pub fn Window.descend(
     if landed.size == @size { return landed }
   }
 
-  panic("a window's symbols cover its slice")
+  never  // A window's symbols cover its slice.
 }
 
 // Adds the next share of a slice. Only the first share can start partway through a symbol.
@@ -138,6 +138,7 @@ fn Window.step_down(self, grammar: Grammar, below: Row) -> Window {
   spec rules = grammar.rules
   spec steps = below.generation
   proved require below.is_right(rules), @skip >= 0, @size > 0, have_rules(rules, @symbols)
+  proved require @is_inside(grown(rules, @symbols, steps + 1))
   claim result.is_tight(rules, steps)
   claim result.narrows(grown(rules, result.symbols, steps), self, grown(rules, @symbols, steps + 1))
 
@@ -149,6 +150,7 @@ fn Window.step_down(self, grammar: Grammar, below: Row) -> Window {
       and dropped.size == @skip - skip
       and covered == capped(grown(rules, symbols, steps).size)
     invariant dropped + grown(rules, symbols, steps) == grown(rules, @symbols[..place], steps + 1)
+    invariant covered < skip + @size
     invariant symbols.size == 0 or Window { symbols, skip, size: @size }.is_tight(rules, steps)
 
     proof grown_through(rules, @symbols, place, steps + 1)
@@ -159,6 +161,7 @@ fn Window.step_down(self, grammar: Grammar, below: Row) -> Window {
         and covered == capped(grown(rules, symbols, steps).size)
       invariant dropped + grown(rules, symbols, steps)
         == grown(rules, @symbols[..place], steps + 1) + grown(rules, rules[symbol][..at], steps)
+      invariant covered < skip + @size
       invariant symbols.size == 0 or Window { symbols, skip, size: @size }.is_tight(rules, steps)
 
       proof grown_through(rules, rules[symbol], at, steps)
@@ -175,5 +178,5 @@ fn Window.step_down(self, grammar: Grammar, below: Row) -> Window {
     }
   }
 
-  panic("a window's symbols cover its slice")
+  never  // A window's symbols cover its slice.
 }
