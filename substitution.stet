@@ -90,6 +90,7 @@ pub fn Rules.new(rules: [(S, List<S>)]) -> Rules<S> fails RuleError {
   claim succeeds == (has_no_duplicates(rules) and is_complete(rules))
   claim if succeeds { result.are_given_by(rules) }
   claim if fails RuleError(error) { error.is_true_of(rules) }
+  claim terminates
 
   var alphabet = Set<S>()
   for at, (symbol, _) in rules {
@@ -114,6 +115,7 @@ pub fn char_rules(rules: [(Char, Str)]) -> Rules<Char> fails RuleError {
   claim succeeds == (has_no_duplicates(given) and is_complete(given))
   claim if succeeds { result.are_given_by(given) }
   claim if fails RuleError(error) { error.is_true_of(given) }
+  claim terminates
 
   Rules.new(rules.map(((symbol, replacement)) => (symbol, replacement.char_list())))
 }
@@ -121,6 +123,7 @@ pub fn char_rules(rules: [(Char, Str)]) -> Rules<Char> fails RuleError {
 // The symbols, in the order that their rules were given.
 pub fn Rules.symbols(self) -> List<S> {
   claim every symbol: S { result.has(symbol) == @has(symbol) }
+  claim terminates
 
   @alphabet.keys()
 }
@@ -138,6 +141,7 @@ pub fn Rules.growth(self, symbol: S) -> Growth? {
   }
 
   claim if result is some(class) { @grows_as(symbol, class) }
+  claim terminates
 
   id = try @alphabet.position(symbol)
   proof spelled_lifespan(self, Id(id))
@@ -154,6 +158,8 @@ pub fn Rules.generation(self, start: S, generation: Int) -> Word<S> fails WordEr
   claim if succeeds {
     not result.is_infinite() and result.expansion() == @expanded(start, generation)
   }
+
+  claim terminates
 
   id = Id(@alphabet.position(start) else fail :unknown_start)
   if generation < 0 { fail :negative_generation }
@@ -184,6 +190,8 @@ pub fn Rules.infinite_word(self, start: S) -> Word<S> fails WordError {
     every steps: Steps { result.stage(steps.count) == @expanded(start, steps.count) }
   }
 
+  claim terminates
+
   id = Id(@alphabet.position(start) else fail :unknown_start)
   proof spelled_verdict(self, id)
   match infinite.judge(@grammar, @growths, id) {
@@ -211,6 +219,8 @@ pub fn Word.length(self) -> Length {
     :infinite => @is_infinite()
   }
 
+  claim terminates
+
   if @generation is none { return :infinite }
   if Int.of(@tower.length()) is some(length) { :exactly(length) } else { :too_large }
 }
@@ -219,6 +229,7 @@ pub fn Word.length(self) -> Length {
 pub fn Word.at(self, position: Int) -> S fails RangeError {
   claim if 0 <= position < @expansion().size { succeeds } else { fails RangeError.out_of_range }
   claim if succeeds { result == @expansion()[position] }
+  claim terminates
 
   if not (0 <= position < @tower.length()) { fail :out_of_range }
   @alphabet.key_at(@tower.slice(position, 1)[0])
@@ -229,6 +240,7 @@ pub fn Word.slice(self, from: Int, to: Int) -> List<S> fails RangeError {
   claim succeeds == (0 <= from <= to <= @expansion().size and to - from <= 1 << 48)
   claim (fails RangeError.out_of_range) == not (0 <= from <= to <= @expansion().size)
   claim if succeeds { result == @expansion()[from..to] }
+  claim terminates
 
   if not @has_range(from, to) { fail :out_of_range }
   if to - from > max_list_size { fail :too_many_symbols }
@@ -240,6 +252,7 @@ pub fn Word.count(self, symbol: S, from: Int, to: Int) -> Int fails RangeError {
   claim if 0 <= from <= to <= @expansion().size { succeeds } else { fails RangeError.out_of_range }
   claim if succeeds { result == @expansion()[from..to].count_of(symbol) }
   claim if succeeds { 0 <= result <= to - from }
+  claim terminates
 
   counts = @counts_by_id(from, to)
   proof spelled_range(@alphabet, @tower.expansion(), from, to)
@@ -257,6 +270,7 @@ pub fn Word.counts(self, from: Int, to: Int) -> Map<S, Int> fails RangeError {
   }
 
   claim if succeeds { result.keys() == @symbols() }
+  claim terminates
 
   by_id = @counts_by_id(from, to)
   var counts = Map<S, Int>()
@@ -296,6 +310,8 @@ pub fn Word.fragments(self, size: Int) -> List<List<S>> fails RangeError {
       every earlier in 0..later { @comes_before(result[earlier], result[later]) }
     }
   }
+
+  claim terminates
 
   if size < 0 { fail :out_of_range }
   if size == 0 {

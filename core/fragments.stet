@@ -162,6 +162,9 @@ pub fn of_infinite_word(grammar: Grammar, start: Id, size: Size) -> Set<List<Id>
       is_followed(found, newest, opening(rules, run, 1, size), size)
     }
 
+    invariant every run in newest { not found.has(run) }
+    decreases u32.max_value() - found.size  // This is the room that's left in a Set.
+
     spec word = grown(rules, [start], depth)
     proof next_survives(rules, [start], depth, 1)
     proof earlier_occurs(rules, start, depth, depth + 1)

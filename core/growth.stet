@@ -54,6 +54,9 @@ pub fn lifespans(grammar: Grammar) -> List<Int?> {
       if span is some(n) { n <= spans.count(each => each is not none) }
     }
 
+    decreases spans.count(span => span is none)
+
+    spec unknown = spans.count(span => span is none)
     var is_settled = true
     for symbol, rule in grammar.rules {
       invariant every each, span in spans {
@@ -63,6 +66,8 @@ pub fn lifespans(grammar: Grammar) -> List<Int?> {
       invariant every span in spans {
         if span is some(n) { n <= spans.count(each => each is not none) }
       }
+
+      invariant spans.count(span => span is none) + (if is_settled { 0 } else { 1 }) <= unknown
 
       if spans[symbol] is none and longest_lifespan(spans, rule) is some(longest) {
         spans[symbol] = longest + 1
