@@ -8,13 +8,13 @@ must only panic explicitly
 
 part proofs/spelling, proofs/spelled_fragments
 
-import ./core/digest { are_fragments, has_fragments, is_listed }
+import ./core/digest { are_fragments, has_fragments }
 import ./core/expansion { grown, grown_known, grown_twice, replaced, rule_of }
 import ./core/fragments
 import ./core/grammar { Grammar, Id }
-import ./core/growth { are_growths, are_lifespans, empty_when_gone, is_gone, lifespan_of }
+import ./core/growth { are_growths, are_lifespans, is_gone, lifespan_of }
 import ./core/infinite
-import ./core/runs { occurs, occurs_at, place_of, run_at }
+import ./core/runs { occurs, place_of }
 import ./core/tower { Tower }
 
 // How the length of a symbol's generations grows: `:vanishes(generation)`, `:bounded`,

@@ -25,16 +25,6 @@ spec fn ceiling(label: Int, cycles: Int, generation: Int) -> Int {
 proof fn shape_rises(label: Int, cycles: Int, generation: Int, high_label: Int, high_cycles: Int) {
   require 0 <= label <= high_label, cycles <= high_cycles, generation >= 0
   claim 0 <= shape(label, cycles, generation) <= shape(high_label, high_cycles, generation)
-
-  if high_cycles >= 2 {
-    power_grows_with_exponent(generation + 1, max(cycles - 1, 0), high_cycles - 1)
-    products_rise(
-      label + 1,
-      (generation + 1).power(max(cycles - 1, 0)),
-      high_label + 1,
-      (generation + 1).power(high_cycles - 1),
-    )
-  }
 }
 
 proof fn products_rise(a: Int, b: Int, high_a: Int, high_b: Int) {
@@ -55,14 +45,6 @@ proof fn ceiling_rises(
   if label >= 0 {
     shape_rises(label, cycles, generation, high_label, high_cycles)
     power_grows_with_exponent(widest(), label, high_label)
-    products_rise(
-      widest().power(label),
-      shape(label, cycles, generation),
-      widest().power(high_label),
-      shape(high_label, high_cycles, generation),
-    )
-  } else if high_label >= 0 {
-    shape_rises(high_label, high_cycles, generation, high_label, high_cycles)
   }
 }
 
@@ -73,14 +55,7 @@ proof fn shape_step(label: Int, cycles: Int, inner: Int, generation: Int) {
   claim inner * shape(label, cycles, generation) + outer <= shape(label, cycles, generation + 1)
 
   if cycles >= 2 {
-    lower = (generation + 1).power(cycles - 2)
     power_grows_with_base(generation + 1, generation + 2, cycles - 2)
-    products_rise(generation + 2, lower, generation + 2, (generation + 2).power(cycles - 2))
-    own = (generation + 1).power(cycles - 1)
-    next = (generation + 2).power(cycles - 1)
-    prove own == (generation + 1) * lower and own + lower <= next
-    products_rise(label + 1, own + lower, label + 1, next)
-    prove outer <= (label + 1) * (if inner == 1 { lower } else { own })
   }
 }
 
@@ -146,23 +121,17 @@ proof fn below_ceiling(
 
   decreases generation
 
-  if generation == 0 {
-    ceiling_rises(0, 0, 0, label, rate.cycles)
-    prove ceiling(0, 0, 0) == 1
-  } else {
+  if generation > 0 {
     rule = grammar.rules[symbol]
     inner = inner_count(components.labels, rule, label)
     own = ceiling(label, rate.cycles, generation - 1)
     outer = ceiling(label - 1, rate.cycles - inner, generation - 1)
-    prove rate.suits(components, rates[..label], label)
     prove rate.allows(components.labels, rates[..label], rule, label)
     prove every child in rule {
       grown(grammar.rules, [child], generation - 1).size
         <= if components.labels[child] == label { own } else { outer }
     } by {
       if components.labels[child] != label {
-        prove outer_rate(components.labels, rates[..label], child, label)
-          == rate_at(components, rates, child)
         ceiling_rises(
           components.labels[child],
           rate_at(components, rates, child).cycles,
@@ -175,9 +144,7 @@ proof fn below_ceiling(
       below_ceiling(grammar, components, rates, child, generation - 1)
     }
 
-    ceiling_rises(label - 1, rate.cycles - inner, generation - 1, label, rate.cycles)
     word_below(grammar.rules, components.labels, rule, label, generation - 1, own, outer)
-    products_rise(rule.size, outer, widest(), outer)
     ceiling_step(label, rate.cycles, inner, generation - 1)
   }
 }
@@ -214,12 +181,10 @@ pub proof fn at_most_polynomial(
   label = Int(components.labels[symbol])
   below_ceiling(grammar, components, rates, symbol, generation)
   power = (generation + 1).power(rate.cycles - 1)
-  shape_rises(label, rate.cycles, generation, label, rate.cycles)
   products_rise(
     widest().power(label),
     shape(label, rate.cycles, generation),
     widest().power(label),
     (label + 1) * power,
   )
-  products_rise(ceiling_scale(components, symbol), power, scale, power)
 }

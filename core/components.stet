@@ -2,7 +2,7 @@
 // nothing about them, so they're checked here before anything relies on them.
 
 import graph { Graph }
-import ./expansion { have_rules, grown, grown_has, grown_through, grown_twice }
+import ./expansion { grown, grown_through, grown_twice, have_rules }
 import ./grammar { Grammar, Id }
 
 // `labels` has each symbol's component, and `members` has each component's symbols.
@@ -96,11 +96,7 @@ fn grouped(labels: [u32], count: Size) -> List<List<Id>> {
   claim are_grouped(labels, result)
 
   var members = List.filled(count, List<Id>())
-  for symbol, label in labels {
-    invariant members.size == count and are_grouped(labels[..symbol], members)
-
-    members[label].push(Id(symbol))
-  }
+  for symbol, label in labels { members[label].push(Id(symbol)) }
 
   members
 }
@@ -121,13 +117,7 @@ fn all_come_from(grammar: Grammar, firsts: [Id], order: [Id]) -> Bool {
     }
 
     if not is_reached[parent] { return false }
-    prove leads(rules, firsts[parent], parent, done)
     for child in grammar.rules[parent] {
-      invariant is_reached.size == firsts.size and every symbol, first in firsts {
-        if is_reached[symbol] { leads(rules, first, Id(symbol), done + 1) }
-      }
-
-      proof leads_to_child(rules, parent, child)
       proof leads_on(rules, firsts[parent], parent, child, done, 1)
       if firsts[child] == firsts[parent] { is_reached[child] = true }
     }
@@ -154,20 +144,12 @@ fn all_lead_to(grammar: Grammar, firsts: [Id], order: [Id]) -> Bool {
 
     if grammar.rules[parent].first_where(each => does_lead[each] and firsts[each] == firsts[parent])
         is some(child) {
-      proof leads_to_child(rules, parent, child)
       proof leads_on(rules, parent, child, firsts[parent], 1, done)
       does_lead[parent] = true
     }
   }
 
   does_lead.all(it => it)
-}
-
-proof fn leads_to_child(rules: [List<Id>], parent: Id, child: Id) {
-  require parent < rules.size, rules[parent].has(child)
-  claim leads(rules, parent, child, 1)
-
-  prove grown(rules, [parent], 1).has(child)
 }
 
 proof fn leads_on(rules: [List<Id>], from: Id, middle: Id, to: Id, first: Int, second: Int) {
@@ -179,5 +161,4 @@ proof fn leads_on(rules: [List<Id>], from: Id, middle: Id, to: Id, first: Int, s
   word = grown(rules, [from], there)
   grown_twice(rules, [from], there, onward)
   if word.find(middle) is some(place) { grown_through(rules, word, place, onward) }
-  prove grown(rules, [from], there + onward).has(to)
 }

@@ -1,8 +1,8 @@
 // Counts the symbols before a position by following it down the rows of lengths.
 
 import ./expansion {
-  grown_has, have_rules, among, among_all, among_none, among_one_more, capped, grown, grown_join,
-  grown_nothing, grown_prefix, grown_symbol, grown_through, grown_twice,
+  among, among_all, among_none, among_one_more, capped, grown, grown_has, grown_join, grown_nothing,
+  grown_prefix, grown_symbol, grown_through, grown_twice,
 }
 import ./grammar { Grammar, Id }
 import ./leap { Leap, can_land }
@@ -223,7 +223,6 @@ fn add_tally(edit counts: [u64], tally: Tally, times: u64) {
         }
     }
 
-    prove tally.word.has(symbol)
     counts[symbol] = counts[symbol].saturating_add(times.saturating_mul(count))
   }
 }

@@ -3,12 +3,11 @@
 
 part digest_lemmas
 
-import ./expansion { have_rules, grown, grown_join, grown_nothing, grown_through, grown_twice }
+import ./expansion { grown, grown_join, grown_nothing, grown_through, grown_twice, have_rules }
 import ./grammar { Id }
 import ./runs {
-  covers, covers_grown, covers_part, ends_grown, head, occurs, occurs_at, occurs_grown,
-  occurs_within, parent, place_of, run_across, run_at, run_from_parent, survives,
-  survivors_are_no_shorter, tail,
+  ends_grown, head, occurs, occurs_at, occurs_grown, occurs_within, parent, place_of, run_across,
+  run_at, run_from_parent, survives, survivors_are_no_shorter, tail,
 }
 
 // `head` and `tail` are the first and last `size - 1` symbols, or the whole word if it's shorter.
@@ -109,15 +108,9 @@ pub fn Images.doubled(self) -> Images {
 
   var digests = List<Digest>()
   for symbol, digest in @digests {
-    invariant digests.size == symbol
-    invariant every done in 0..symbol {
-      digests[done].is_exactly(grown(@rules, [Id(done)], 2 * @span), @size)
-    }
-
     spec word = grown(@rules, [Id(symbol)], @span)
     proof exact_stands_for(digest, word)
     proof descendants_survive(@rules, Id(symbol), @span)
-    proof occurs_at(word, 0, digest.head.size)
     proof part_has_rules(@rules, digest.head, word, @span)
     later = digest.replaced(self, proof_only(word))
     proof grown_twice(@rules, [Id(symbol)], @span, @span)
@@ -134,7 +127,6 @@ pub fn Digest.of(word: [Id], size: Size) -> Digest {
   claim result.is_exactly(word, size)
 
   var fragments = Set<List<Id>>()
-  proof occurs_at(word, 0, word.size)
   add_fragments(edit fragments, word, size, proof_only(word))
   Digest { size, fragments, head: word.first_items(size - 1), tail: word.last_items(size - 1) }
 }
@@ -248,10 +240,8 @@ fn add_fragments(
   claim has_fragments(fragments, word, size)
 
   for at in 0..word.size - size + 1 {
-    invariant are_fragments(fragments, whole, size) and fragments.has_all(old fragments)
     invariant every done in 0..at { is_listed(fragments, run_at(word, done, size)) }
 
-    proof occurs_at(word, at, at + size)
     proof occurs_within(word[at..at + size], word, whole)
     fragments.add(word[at..at + size])
   }
@@ -266,8 +256,6 @@ fn head_of(run: [Id], images: Images) -> List<Id> {
   var symbols = List<Id>()
   proof grown_nothing(images.rules, images.span)
   for place, symbol in run {
-    invariant symbols == head(grown(images.rules, run[..place], images.span), size)
-
     proof grown_through(images.rules, run, place, images.span)
     if symbols.size == size { break }
     symbols.extend(images.digests[symbol].head.first_items(size - symbols.size))

@@ -6,7 +6,6 @@ proof fn tail_occurs(part: [Id], size: Int, word: [Id]) {
   require occurs(part, word), size >= 0
   claim occurs(tail(part, size), word)
 
-  occurs_at(part, part.size - min(size, part.size), part.size)
   occurs_within(tail(part, size), part, word)
 }
 
@@ -14,7 +13,6 @@ proof fn part_has_rules(rules: [List<Id>], part: [Id], word: [Id], span: Int) {
   require occurs(part, word), survives(rules, word, span), span >= 1
   claim have_rules(rules, part)
 
-  prove part == word[place_of(part, word)..place_of(part, word) + part.size]
   prove every symbol in word { symbol < rules.size } by { grown_nothing(rules, span - 1) }
 }
 
@@ -24,11 +22,9 @@ proof fn joint_occurs(own: [Id], after: [Id], size: Int, word: [Id]) {
   spec joint = tail(own, size - 1) + head(after, size - 1)
   claim occurs(own, word) and occurs(joint, word)
 
-  occurs_at(own + after, 0, own.size)
   occurs_within(own, own + after, word)
   from = own.size - min(size - 1, own.size)
   occurs_at(own + after, from, from + joint.size)
-  occurs_within(joint, own + after, word)
 }
 
 pub proof fn fragments_within(fragments: Set<List<Id>>, part: [Id], word: [Id], size: Int) {
@@ -51,9 +47,7 @@ proof fn inside_or_across(fragments: Set<List<Id>>, own: [Id], after: [Id], size
   prove every at in 0..own.size + after.size - size + 1 {
     is_listed(fragments, run_at(own + after, at, size))
   } by {
-    if at < from {
-      prove run_at(own + after, at, size) == run_at(own, at, size)
-    } else {
+    if at >= from {
       prove run_at(own + after, at, size) == run_at(joint, at - from, size)
     }
   }
@@ -62,29 +56,11 @@ proof fn inside_or_across(fragments: Set<List<Id>>, own: [Id], after: [Id], size
 pub proof fn exact_stands_for(digest: Digest, word: [Id]) {
   require digest.is_exactly(word, digest.size)
   claim digest.stands_for(word)
-
-  from = word.size - digest.tail.size
-  occurs_at(word, from, word.size)
-  prove every at in 0..word.size { digest.shows(run_at(word, at, digest.size)) } by {
-    if at >= from {
-      occurs_at(digest.tail, at - from, digest.tail.size)
-      prove run_at(word, at, digest.size) == digest.tail[at - from..]
-    } else {
-      prove is_listed(digest.fragments, run_at(word, at, digest.size))
-    }
-  }
 }
 
 pub proof fn shown_are_listed(digest: Digest, word: [Id]) {
   require digest.stands_for(word)
   claim has_fragments(digest.fragments, word, digest.size)
-
-  prove every at in 0..word.size - digest.size + 1 {
-    is_listed(digest.fragments, run_at(word, at, digest.size))
-  } by {
-    prove digest.shows(run_at(word, at, digest.size))
-    prove not occurs(run_at(word, at, digest.size), digest.tail)
-  }
 }
 
 spec fn Digest.fragments_survive(self, rules: [List<Id>], span: Int) -> Bool {
@@ -94,10 +70,6 @@ spec fn Digest.fragments_survive(self, rules: [List<Id>], span: Int) -> Bool {
 pub proof fn fragments_survive(digest: Digest, rules: [List<Id>], word: [Id], span: Int) {
   require digest.is_within(word), survives(rules, word, span)
   claim digest.fragments_survive(rules, span)
-
-  prove every fragment in digest.fragments { survives(rules, fragment, span) } by {
-    prove fragment == word[place_of(fragment, word)..place_of(fragment, word) + fragment.size]
-  }
 }
 
 // This is why replacing a digest's runs finds every run of the next word.
@@ -121,7 +93,6 @@ pub proof fn still_shows_all(
     run_from_parent(rules, word, span, position, size)
     at = parent(rules, word, span, position)
     offset = position - grown(rules, head(word, at), span).size
-    prove earlier.shows(run_at(word, at, size))
     shows_child(digest, earlier, rules, run_at(word, at, size), span, offset)
   }
 }
@@ -150,7 +121,6 @@ proof fn shows_child(
     child_of_longer(digest.fragments, rules, run, longer, span, offset, size)
     if offset + size > grown(rules, longer, span).size {
       grown_join(rules, earlier.tail[..at], longer, span)
-      prove earlier.tail[..at] + longer == earlier.tail
       short_run_is_in_tail(
         grown(rules, earlier.tail[..at], span),
         grown(rules, longer, span),
@@ -166,7 +136,6 @@ proof fn shows_child(
       child_of_longer(digest.fragments, rules, run, longer, span, offset, size)
       grown_join(rules, [longer[0]], longer[1..], span)
       survivors_are_no_shorter(rules, longer[1..], span)
-      prove offset + size <= grown(rules, longer, span).size
     }
   }
 }
@@ -191,13 +160,9 @@ proof fn child_of_longer(
     and run_at(grown(rules, run, span), offset, size).is_prefix_of(run_at(whole, offset, size))
   claim if offset + size <= whole.size { is_listed(fragments, run_at(whole, offset, size)) }
 
-  grown_join(rules, [run[0]], run[1..], span)
   grown_join(rules, run, longer[run.size..], span)
-  prove run + longer[run.size..] == longer
   grown_join(rules, [run[0]], longer[1..], span)
-  prove [run[0]] + longer[1..] == longer
   run_across([], grown(rules, [run[0]], span), grown(rules, longer[1..], span), offset, size)
-  prove run_at(whole, offset, size) == run_at(opening(rules, longer, span, size), offset, size)
 }
 
 proof fn short_run_is_in_tail(before: [Id], rest: [Id], offset: Int, size: Int, part: [Id]) {
@@ -208,7 +173,6 @@ proof fn short_run_is_in_tail(before: [Id], rest: [Id], offset: Int, size: Int, 
 
   from = end.size - (rest.size - offset)
   occurs_at(end, from, from + part.size)
-  prove end[from..from + part.size] == part
 }
 
 // Under rules that never erase, a symbol that has children has descendants for ever.
@@ -218,7 +182,6 @@ pub proof fn lines_continue(rules: [List<Id>], word: [Id], steps: Int) {
     and grown(rules, word, steps).size >= word.size
   decreases (steps, word.size)
 
-  grown_nothing(rules, steps)
   if word.size > 0 and steps > 0 {
     last = word.size - 1
     grown_through(rules, word, last, steps)
@@ -241,5 +204,4 @@ proof fn descendants_survive(rules: [List<Id>], symbol: Id, steps: Int) {
   claim survives(rules, grown(rules, [symbol], steps), steps)
 
   lines_continue(rules, rules[symbol], steps - 1)
-  parents_survive(rules, grown(rules, [symbol], steps), steps)
 }

@@ -45,8 +45,6 @@ proof fn heap_is_polynomial(degree: Int, base: Int) {
   if degree > 0 {
     heap_is_polynomial(degree - 1, base)
     heap_gains(degree, (degree - 1) * base, base)
-    power_grows_with_base(base, base, degree - 1)
-    products_rise(base, base.power(degree - 1), base, heap(degree - 1, (degree - 1) * base))
   }
 }
 
@@ -66,9 +64,7 @@ proof fn through_member(components: Components, symbol: Id, member: Id, generati
 
   claim if 0 <= generation < delay { grown(rules, [symbol], generation).size > 0 }
 
-  prove leads(rules, symbol, member, 2 * components.labels.size)
   if generation >= delay {
-    grown_twice(rules, [symbol], delay - 1, generation - delay + 1)
     grown_has(rules, grown(rules, [symbol], delay - 1), member, generation - delay + 1)
   } else if generation >= 0 {
     grown_twice(rules, [symbol], generation, delay - 1 - generation)
@@ -106,7 +102,6 @@ proof fn word_above(
 
   decreases word.size
 
-  grown_nothing(rules, steps)
   if word.size > 0 {
     word_above(rules, labels, word[..word.size - 1], label, steps, least, other)
     grown_through(rules, word, word.size - 1, steps)
@@ -141,23 +136,6 @@ proof fn still_has_time(
   claim if labels[child] < labels[symbol] {
     has_time(components, child, splits, generation - delay)
   }
-
-  if splits > 0 {
-    products_rise(
-      splits - 1 + labels[child],
-      round(components),
-      splits - 1 + labels[symbol],
-      round(components),
-    )
-    if labels[child] < labels[symbol] {
-      products_rise(
-        splits + labels[child],
-        round(components),
-        splits - 1 + labels[symbol],
-        round(components),
-      )
-    }
-  }
 }
 
 proof fn above_heap(
@@ -182,14 +160,12 @@ proof fn above_heap(
   labels = components.labels
   label = Int(labels[symbol])
   earlier = rates[..label]
-  prove rate.suits(components, earlier, label)
   if components.members[label].first_where(
     each => has_cycles(labels, earlier, rules[each], label, rate.cycles)
   ) is some(member) {
     through_member(components, symbol, member, generation)
     delay = delay_of(components, symbol, member)
     if splits > 0 or generation >= delay {
-      still_has_time(components, symbol, symbol, splits, generation, delay)
       rule = rules[member]
       steps = generation - delay
       least = heap(rate.cycles - 1, splits - 1)
@@ -205,12 +181,10 @@ proof fn above_heap(
         each => outer_rate(labels, earlier, each, label) is some(outer) and outer.cycles == fed
       ) else symbol
       word_above(rules, labels, rule, label, steps, least, feeder)
-      products_rise(min(inner, 1), least, inner, least)
       if fed > 0 {
         prove rule.has(feeder)
           and labels[feeder] < label
           and rate_at(components, rates, feeder).cycles == fed
-        still_has_time(components, symbol, feeder, splits, generation, delay)
         above_heap(components, rates, feeder, splits - min(inner, 1), steps)
       }
     }
@@ -239,7 +213,6 @@ proof fn above_power(
   labels = components.labels
   label = Int(labels[symbol])
   earlier = rates[..label]
-  prove rate.suits(components, earlier, label)
   if splits <= 0 {
     above_heap(components, rates, symbol, splits, generation)
   } else if components.members[label].first_where(
@@ -247,7 +220,6 @@ proof fn above_power(
   ) is some(member) {
     through_member(components, symbol, member, generation)
     delay = delay_of(components, symbol, member)
-    still_has_time(components, symbol, symbol, splits, generation, delay)
     rule = rules[member]
     steps = generation - delay
     if rule.first_where(
@@ -300,38 +272,7 @@ pub proof fn at_least_rate(
 
   base = generation / scale
   degree = rate.cycles - 1
-  label = Int(components.labels[symbol])
-  enough_rounds(generation, scale, degree, rate.cycles, label, round(components))
   above_heap(components, rates, symbol, degree * base, generation)
   heap_is_polynomial(degree, base)
-  if rate.doubles {
-    enough_rounds(generation, scale, 1, rate.cycles, label, round(components))
-    above_power(components, rates, symbol, base, generation)
-  }
-}
-
-proof fn enough_rounds(
-  generation: Int,
-  scale: Int,
-  each: Int,
-  cycles: Int,
-  label: Int,
-  length: Int,
-) {
-  require generation >= 0,
-    scale >= 1,
-    0 <= each <= cycles,
-    label >= 0,
-    length >= 0,
-    scale >= (cycles + label) * length
-
-  spec base = generation / scale
-  claim each * base <= 0 or generation >= (each * base + label) * length
-
-  if base >= 1 {
-    products_rise(each, base, cycles, base)
-    products_rise(label, 1, label, base)
-    products_rise(each * base + label, length, (cycles + label) * base, length)
-    products_rise(base, (cycles + label) * length, base, scale)
-  }
+  if rate.doubles { above_power(components, rates, symbol, base, generation) }
 }

@@ -7,19 +7,14 @@
 part fragments_lemmas, infinite_fragments_lemmas
 
 import ./digest {
-  Digest, Images, fragments_within, fragments_survive, is_listed, opening, still_shows_all,
-  are_fragments, exact_stands_for, has_fragments, have_children, lines_continue, never_erase,
-  parents_survive, shown_are_listed,
+  Digest, Images, are_fragments, fragments_within, has_fragments, have_children, is_listed,
+  lines_continue, never_erase, opening, shown_are_listed, still_shows_all,
 }
-import ./expansion {
-  Steps, grown_known, have_rules, grown, grown_join, grown_nothing, grown_through, grown_twice,
-}
+import ./expansion { Steps, grown, grown_join, grown_known, grown_through, grown_twice, have_rules }
 import ./grammar { Grammar, Id }
 import ./growth { are_lifespans, empty_when_gone, is_gone, lifespans }
 import ./infinite { begins_with_itself, keeps_extending }
-import ./runs {
-  covers, covers_grown, covers_part, occurs, occurs_at, occurs_within, place_of, run_at, survives,
-}
+import ./runs { covers, covers_grown, covers_part, occurs, occurs_within, run_at, survives }
 
 pub fn of_generation(grammar: Grammar, start: Id, generation: Int, size: Size) -> Set<List<Id>> {
   spec word = grown(grammar.rules, [start], generation)
@@ -33,10 +28,8 @@ pub fn of_generation(grammar: Grammar, start: Id, generation: Int, size: Size) -
 
   // The head isn't needed, and would only make the digest slower to repeat.
   exact = Digest.of([start], size)
-  proof exact_stands_for(exact, [start])
   first = Digest { ..exact, head: [] }
   proof empty_when_gone(grammar.rules, spans, [start], generation)
-  prove kept(spans, [start], last_steps) == [start]
   proof if steps > 0 {
     kept_for_ever(grammar, spans, images.rules, [start], last_steps, steps)
   }
@@ -92,6 +85,8 @@ fn advance(
       invariant 0 <= saved_at < taken
         and saved_done >= 0
         and done == saved_done + (taken - 1 - saved_at) * images.span
+
+      // Skipping periods moves `saved` on too, since it stands for each generation that repeats it.
       invariant saved.stands_for(grown(rules, origin, saved_done))
 
       if left == 0 { return digest }
@@ -153,7 +148,6 @@ pub fn of_infinite_word(grammar: Grammar, start: Id, size: Size) -> Set<List<Id>
   first = beginning(rules, start, size)
   var found = Set<List<Id>>(), newest = Set.of([copy first])
   spec var depth: Int = size
-  proof occurs_at(grown(rules, [start], depth), 0, size)
   while not newest.is_empty() {
     invariant depth >= 0 and are_fragments(found, grown(rules, [start], depth), size)
     invariant are_fragments(newest, grown(rules, [start], depth), size)
@@ -168,7 +162,6 @@ pub fn of_infinite_word(grammar: Grammar, start: Id, size: Size) -> Set<List<Id>
     spec word = grown(rules, [start], depth)
     proof next_survives(rules, [start], depth, 1)
     proof earlier_occurs(rules, start, depth, depth + 1)
-    proof occurs_at(word, 0, 0)
     spec earlier = found
     spec latest = newest
     found.add_all(newest)
@@ -178,7 +171,6 @@ pub fn of_infinite_word(grammar: Grammar, start: Id, size: Size) -> Set<List<Id>
     prove every run in found {
       is_followed(found, newest, opening(rules, run, 1, size), size)
     } by {
-      prove earlier.has(run) or latest.has(run)
       still_followed(
         earlier,
         latest,
@@ -203,7 +195,6 @@ pub fn of_infinite_word(grammar: Grammar, start: Id, size: Size) -> Set<List<Id>
 
   proof grown_twice(grammar.rules, [start], depth, last_steps)
   spec late = Steps { count: depth + last_steps }
-  prove are_fragments(fragments, grown(grammar.rules, [start], late.count), size)
   prove every steps: Steps {
     has_fragments(fragments, grown(grammar.rules, [start], steps.count), size)
   } by {
@@ -228,8 +219,9 @@ fn beginning(rules: [List<Id>], start: Id, size: Size) -> List<Id> {
 
   var word = copy rules[start], next = 1
   while word.size < size {
-    invariant 1 <= next < word.size and next <= size and word[0] == start
-    invariant word == grown(rules, word[..next], 1)
+    // The word is always the replacement of its own first `next` symbols.
+    invariant 1 <= next < word.size
+      and word == grown(rules, word[..next], 1)
       and word.is_prefix_of(grown(rules, [start], next))
     decreases size - word.size
 
@@ -300,7 +292,6 @@ fn finish(
     digest = digest.replaced(images, proof_only(kept(spans, earlier, left + 1)))
   }
 
-  prove kept(spans, word, 0) == word
   proof shown_are_listed(digest, word)
   take digest.fragments
 }

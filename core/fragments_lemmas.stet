@@ -21,9 +21,6 @@ spec fn outlasts(spans: [Int?], steps: Int) -> Bool {
 proof fn kept_symbol(grammar: Grammar, spans: [Int?], symbol: Id, steps: Int) {
   require are_lifespans(grammar.rules, spans), symbol < grammar.rules.size, steps >= 0
   claim is_gone(spans, symbol, steps + 1) == (kept(spans, grammar.rules[symbol], steps).size == 0)
-
-  prove is_gone(spans, symbol, steps + 1)
-    == every child in grammar.rules[symbol] { is_gone(spans, child, steps) }
 }
 
 // Leaving symbols out before a step gives the same as leaving them out after it.
@@ -71,13 +68,8 @@ proof fn kept_for_ever(
 
   kept_replaced(grammar, spans, rules, word, longest)
   kept_no_more(spans, word, longest)
-  prove every symbol, rule in rules { have_children(rules, rule) } by {
-    kept_replaced(grammar, spans, rules, grammar.rules[symbol], longest)
-    kept_no_more(spans, grammar.rules[symbol], longest)
-  }
 
   if steps > 0 {
-    grown_known(grammar.rules, word, 1)
     kept_for_ever(grammar, spans, rules, grown(grammar.rules, word, 1), longest, steps - 1)
   }
 }
@@ -93,7 +85,6 @@ proof fn next_survives(rules: [List<Id>], origin: [Id], done: Int, span: Int) {
   claim grown(rules, grown(rules, origin, done), span) == grown(rules, origin, done + span)
 
   lines_continue(rules, origin, done)
-  parents_survive(rules, grown(rules, origin, done), span)
   grown_twice(rules, origin, done, span)
 }
 
@@ -103,17 +94,7 @@ proof fn shown_is_covered(digest: Digest, word: [Id], other: [Id]) {
 
   prove every at in 0..other.size { occurs(run_at(other, at, digest.size), word) } by {
     run = run_at(other, at, digest.size)
-    prove digest.shows(run)
-    if occurs(run, digest.tail) {
-      occurs_within(run, digest.tail, word)
-    } else {
-      prove every fragment in digest.fragments {
-        if run.is_prefix_of(fragment) { occurs(run, word) }
-      } by {
-        occurs_at(fragment, 0, run.size)
-        occurs_within(run, fragment, word)
-      }
-    }
+    if occurs(run, digest.tail) { occurs_within(run, digest.tail, word) }
   }
 }
 
@@ -125,20 +106,7 @@ proof fn stands_for_alike(digest: Digest, word: [Id], other: [Id]) {
 
   claim digest.stands_for(other)
 
-  covers_part(other, word, size, digest.tail)
-  prove every fragment in digest.fragments { occurs(fragment, other) } by {
-    covers_part(other, word, size, fragment)
-  }
-
-  prove every at in 0..other.size { digest.shows(run_at(other, at, size)) } by {
-    run = run_at(other, at, size)
-    longer = run_at(word, place_of(run, word), size)
-    prove run.is_prefix_of(longer) and digest.shows(longer)
-    if occurs(longer, digest.tail) {
-      occurs_at(longer, 0, run.size)
-      occurs_within(run, longer, digest.tail)
-    }
-  }
+  prove every at in 0..other.size { digest.shows(run_at(other, at, size)) }
 }
 
 // A digest that has come back once comes back after each period.
@@ -169,13 +137,10 @@ proof fn repeats(
     earlier = grown(rules, origin, at)
     later = grown(rules, origin, at + period)
     equal_stands_for(saved, digest, earlier)
-    equal_stands_for(digest, saved, later)
-    shown_is_covered(digest, earlier, later)
     shown_is_covered(digest, later, earlier)
     next_survives(rules, origin, at, period)
     next_survives(rules, origin, at + period, period)
     covers_grown(rules, earlier, later, period, digest.size)
-    covers_grown(rules, later, earlier, period, digest.size)
     stands_for_alike(digest, later, grown(rules, later, period))
   }
 }

@@ -206,7 +206,6 @@ proof fn class_is_true(
       growth.admits(steps.count, grown(rules, [symbol], steps.count).size, scale.count)
     }
   } by {
-    empty_when_gone(rules, spans, [symbol], steps.count)
     if spans[symbol] is none {
       at_least_rate(components, rates, symbol, steps.count, scale.count)
       if not rate.doubles {

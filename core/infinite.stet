@@ -81,6 +81,5 @@ pub proof fn begins_with_itself(grammar: Grammar, spans: [Int?], start: Id) {
   claim rules[start].first() == start
     and any child in rules[start][1..] { child < spans.size and spans[child] is none }
 
-  prove is_extended(rules, start, 0)
   extends_until_gone(grammar, spans, start, last_to_vanish(spans, rules[start][1..]))
 }

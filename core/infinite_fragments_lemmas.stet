@@ -44,9 +44,7 @@ proof fn kept_still_extends(
   begins_with_itself(grammar, spans, start)
   kept_for_ever(grammar, spans, rules, [start], longest, 0)
   rest = grammar.rules[start][1..]
-  prove spans[start] is none
   prove grammar.rules[start] == [start] + rest
-  prove rules[start] == [start] + kept(spans, rest, longest)
 }
 
 proof fn earlier_occurs(rules: [List<Id>], start: Id, earlier: Int, later: Int) {
@@ -59,8 +57,6 @@ proof fn earlier_occurs(rules: [List<Id>], start: Id, earlier: Int, later: Int) 
     earlier_occurs(rules, start, earlier, later - 1)
     grown_join(rules, [start], rules[start][1..], later - 1)
   }
-
-  occurs_at(grown(rules, [start], later), 0, grown(rules, [start], earlier).size)
 }
 
 proof fn reads_on(rules: [List<Id>], start: Id, word: [Id], next: Int) {
@@ -75,7 +71,6 @@ proof fn reads_on(rules: [List<Id>], start: Id, word: [Id], next: Int) {
   whole = grown(rules, [start], next)
   lines_continue(rules, [start], next)
   prove word[..next + 1] == whole[..next + 1] and word[..next] == whole[..next]
-  grown_through(rules, whole, next, 1)
   grown_twice(rules, [start], next, 1)
 }
 
@@ -107,12 +102,10 @@ proof fn closed_shows_all(
     and digest.shows_all(grown(rules, [start], generation))
   decreases generation
 
-  occurs_at(grown(rules, [start], depth), 0, 0)
   if generation > 0 {
     closed_shows_all(digest, rules, start, depth, generation - 1)
     next_survives(rules, [start], depth, 1)
     next_survives(rules, [start], generation - 1, 1)
-    fragments_survive(digest, rules, grown(rules, [start], depth), 1)
     still_shows_all(digest, digest, rules, grown(rules, [start], generation - 1), 1)
   }
 }
@@ -156,8 +149,6 @@ proof fn closed_covers(
   later = grown(grammar.rules, [start], generation + longest)
   earlier_occurs(grammar.rules, start, generation, generation + longest)
   prove every at in 0..word.size { occurs(run_at(word, at, digest.size), late) } by {
-    occurs_at(word, at, min(at + digest.size, word.size))
-    occurs_within(run_at(word, at, digest.size), word, later)
     covers_part(late, later, digest.size, run_at(word, at, digest.size))
   }
 }
@@ -199,19 +190,12 @@ proof fn kept_grows_alike(grammar: Grammar, spans: [Int?], word: [Id], steps: In
     rest = word[..word.size - 1]
     kept_grows_alike(grammar, spans, rest, steps)
     empty_when_gone(grammar.rules, spans, [last], steps)
-    prove kept(spans, word, steps) == kept(spans, rest, steps) + kept(spans, [last], steps)
     grown_join(grammar.rules, kept(spans, rest, steps), kept(spans, [last], steps), steps)
     grown_through(grammar.rules, word, word.size - 1, steps)
-    grown_nothing(grammar.rules, steps)
   }
 }
 
 proof fn covered_are_listed(fragments: Set<List<Id>>, word: [Id], other: [Id], size: Int) {
   require size > 0, has_fragments(fragments, word, size), covers(word, other, size)
   claim has_fragments(fragments, other, size)
-
-  prove every at in 0..other.size - size + 1 { is_listed(fragments, run_at(other, at, size)) } by {
-    run = run_at(other, at, size)
-    prove run == run_at(word, place_of(run, word), size)
-  }
 }

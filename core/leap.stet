@@ -6,7 +6,7 @@
 // measure.
 
 import ./expansion {
-  are_complete, grown_known, have_rules, capped, grown, grown_has, grown_prefix, grown_twice,
+  are_complete, capped, grown, grown_has, grown_known, grown_prefix, grown_twice, have_rules,
 }
 import ./grammar { Grammar, Id }
 import ./growth { Growth, lifespans }

@@ -2,7 +2,7 @@
 
 part ceilings, floors
 
-import ./components { Components, distance, leads }
+import ./components { Components, distance }
 import ./expansion { grown, grown_has, grown_nothing, grown_through, grown_twice }
 import ./grammar { Grammar, Id }
 
@@ -78,7 +78,6 @@ pub fn rates_of(grammar: Grammar, components: Components) -> List<Rate> {
   var rates = List<Rate>()
   for component in 0..components.members.size {
     invariant rates.size == component
-    invariant every label, rate in rates { rate.suits(components, rates[..label], label) }
 
     rates.push(next_rate(grammar, components, rates))
   }
@@ -96,14 +95,7 @@ fn next_rate(grammar: Grammar, components: Components, earlier: [Rate]) -> Rate 
 
   var doubles = false, cycles = 0
   members = components.members[earlier.size]
-  for place, member in members {
-    invariant Rate { doubles, cycles }.is_possible(label + 1)
-    invariant every done in members[..place] {
-      Rate { doubles, cycles }.allows(labels, earlier, grammar.rules[done], label)
-    }
-
-    invariant not doubles
-      or any done in members { is_doubling(labels, earlier, grammar.rules[done], label) }
+  for member in members {
     invariant cycles == 0 or any done in members {
       has_cycles(labels, earlier, grammar.rules[done], label, cycles)
     }
@@ -128,19 +120,6 @@ fn rule_rate(rule: [Id], labels: [u32], earlier: [Rate]) -> Rate {
   for place, child in rule {
     invariant inner == inner_count(labels, rule[..place], label)
       and Rate { doubles, cycles }.is_possible(label)
-    invariant every done in rule[..place] {
-      if outer_rate(labels, earlier, done, label) is some(outer) {
-        outer.cycles <= cycles and (doubles or not outer.doubles)
-      }
-    }
-
-    invariant not doubles or any done in rule {
-      outer_rate(labels, earlier, done, label) is some(outer) and outer.doubles
-    }
-
-    invariant cycles == 0 or any done in rule {
-      outer_rate(labels, earlier, done, label) is some(outer) and outer.cycles == cycles
-    }
 
     if labels[child] == earlier.size {
       inner += 1

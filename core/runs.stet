@@ -56,9 +56,7 @@ pub proof fn occurs_grown(rules: [List<Id>], part: [Id], word: [Id], steps: Int)
   claim occurs(grown(rules, part, steps), grown(rules, word, steps))
 
   at = place_of(part, word)
-  grown_join(rules, word[..at], part, steps)
   grown_join(rules, word[..at] + part, word[at + part.size..], steps)
-  prove word[..at] + part + word[at + part.size..] == word
   from = grown(rules, word[..at], steps).size
   occurs_at(grown(rules, word, steps), from, from + grown(rules, part, steps).size)
 }
@@ -132,22 +130,7 @@ pub proof fn run_from_parent(rules: [List<Id>], word: [Id], steps: Int, position
   grown_through(rules, word, at, steps)
   after = word[at + 1..]
   ends_grown(rules, after, steps, size - 1)
-  prove run_at(word, at, size) == [word[at]] + head(after, size - 1)
   grown_join(rules, [word[at]], head(after, size - 1), steps)
-  run_across(
-    grown(rules, word[..at], steps),
-    grown(rules, [word[at]], steps),
-    grown(rules, after, steps),
-    offset,
-    size,
-  )
-  run_across(
-    [],
-    grown(rules, [word[at]], steps),
-    grown(rules, head(after, size - 1), steps),
-    offset,
-    size,
-  )
 }
 
 // A run that starts in `own` doesn't depend on what's before it, or on more than a head of what's
@@ -161,14 +144,6 @@ pub proof fn run_across(before: [Id], own: [Id], after: [Id], offset: Int, size:
 pub proof fn covers_part(word: [Id], other: [Id], size: Int, part: [Id]) {
   require covers(word, other, size), occurs(part, other), part.size <= size
   claim occurs(part, word)
-
-  if part.size == 0 {
-    occurs_at(word, 0, 0)
-  } else {
-    run = run_at(other, place_of(part, other), size)
-    occurs_at(run, 0, part.size)
-    occurs_within(part, run, word)
-  }
 }
 
 pub proof fn covers_grown(rules: [List<Id>], word: [Id], other: [Id], steps: Int, size: Int) {
@@ -182,10 +157,6 @@ pub proof fn covers_grown(rules: [List<Id>], word: [Id], other: [Id], steps: Int
   } by {
     run_from_parent(rules, other, steps, position, size)
     at = parent(rules, other, steps, position)
-    offset = position - grown(rules, head(other, at), steps).size
-    source = grown(rules, run_at(other, at, size), steps)
     occurs_grown(rules, run_at(other, at, size), word, steps)
-    occurs_at(source, offset, min(offset + size, source.size))
-    occurs_within(run_at(later, position, size), source, grown(rules, word, steps))
   }
 }

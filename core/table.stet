@@ -1,6 +1,6 @@
 // The table of lengths, which has a row for each generation.
 
-import ./expansion { have_rules, capped, grown, grown_nothing, grown_through }
+import ./expansion { capped, grown, grown_nothing, grown_through, have_rules }
 import ./grammar { Grammar, Id }
 
 // A length in a row stops here, and then means "this many or more". That's beyond every position,

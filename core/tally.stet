@@ -1,6 +1,6 @@
 // How many of each symbol a word has. That's enough to know how long it will grow.
 
-import ./expansion { have_rules, among, among_all, among_none, among_one_more, capped, grown }
+import ./expansion { among, among_all, among_none, among_one_more, capped, grown, have_rules }
 import ./grammar { Id }
 import ./table { Row }
 

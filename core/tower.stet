@@ -1,7 +1,7 @@
 // One generation of one symbol, held as the rows of lengths that lead up to it.
 
 import ./cursor { Cursor }
-import ./expansion { have_rules, capped, grown, grown_nothing, is_trimmed }
+import ./expansion { capped, grown, grown_nothing, have_rules, is_trimmed }
 import ./grammar { Grammar, Id }
 import ./growth { Growth }
 import ./leap { Leap, are_doublings, can_land }

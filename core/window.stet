@@ -1,8 +1,8 @@
 // Reads a slice by following it down the rows of lengths.
 
 import ./expansion {
-  have_rules, capped, grown, grown_join, grown_nothing, grown_prefix, grown_symbol, grown_through,
-  grown_twice, is_trimmed,
+  capped, grown, grown_join, grown_nothing, grown_prefix, grown_symbol, grown_through, grown_twice,
+  have_rules, is_trimmed,
 }
 import ./grammar { Grammar, Id }
 import ./leap { Leap, can_land }
@@ -84,7 +84,6 @@ pub fn Window.descend(
     size = Size(min(u64(@size - landed.size), above.lengths[symbol] - u64(skip)))
 
     spec before = landed
-    spec own = grown(rules, [symbol], above.generation)
     spec var piece: [Id] = []
     proof grown_through(rules, @symbols, place, above.generation)
 
@@ -100,7 +99,6 @@ pub fn Window.descend(
         below.generation,
         grown(rules, piece, below.generation),
       )
-      prove is_trimmed(grown(rules, piece, below.generation), own, skip - inner_skip)
     } else {
       middle = leaps[power - 1].row_after(below)
       halfway =
@@ -150,8 +148,6 @@ fn Window.step_down(self, grammar: Grammar, below: Row) -> Window {
       and dropped.size == @skip - skip
       and covered == capped(grown(rules, symbols, steps).size)
     invariant dropped + grown(rules, symbols, steps) == grown(rules, @symbols[..place], steps + 1)
-    invariant covered < skip + @size
-    invariant symbols.size == 0 or Window { symbols, skip, size: @size }.is_tight(rules, steps)
 
     proof grown_through(rules, @symbols, place, steps + 1)
     proof grown_symbol(rules, symbol, steps)

@@ -28,19 +28,7 @@ spec fn are_spelled<S: Key + Copy + Owned>(
     and every at, ids in sorted { listed[at] == spelled(alphabet, ids) }
 }
 
-proof fn has_empty_fragment<S: Key + Copy + Owned>(word: Word<S>) {
-  claim word.has_fragment([])
-
-  first = Steps { count: 0 }
-  prove word.expansion()[0..0] == [] and word.stage(first.count)[0..0] == []
-  inside_at(word.expansion(), 0, 0)
-  inside_at(word.stage(first.count), 0, 0)
-}
-
-proof fn inside_at<S: Key + Copy + Owned>(word: [S], from: Int, to: Int) {
-  require 0 <= from <= to <= word.size
-  claim is_inside(word[from..to], word)
-}
+proof fn has_empty_fragment<S: Key + Copy + Owned>(word: Word<S>) { claim word.has_fragment([]) }
 
 proof fn spelled_fragments<S: Key + Copy + Owned>(
   word: Word<S>,
@@ -99,10 +87,8 @@ proof fn spelled_fragment<S: Key + Copy + Owned>(
   claim if has_fragments(set, ids, size) and does_occur { listed.has(fragment) }
 
   if are_fragments(set, ids, size) and listed.find(fragment) is some(index) {
-    prove set.has(sorted[index])
     at = place_of(sorted[index], ids)
     spelled_range(alphabet, ids, at, at + size)
-    inside_at(spelled(alphabet, ids), at, at + size)
   }
 
   prove every at in 0..ids.size - size + 1 {
@@ -111,8 +97,6 @@ proof fn spelled_fragment<S: Key + Copy + Owned>(
     }
   } by {
     spelled_range(alphabet, ids, at, at + size)
-    prove is_listed(set, run_at(ids, at, size))
-    prove any each in sorted { each == ids[at..at + size] }
   }
 }
 
@@ -131,7 +115,6 @@ proof fn spelled_order<S: Key + Copy + Owned>(word: Word<S>, first: List<Id>, se
   } by {
     spelled_range(word.alphabet, first, 0, at)
     spelled_range(word.alphabet, second, 0, at)
-    prove word.symbols().find(word.alphabet.key_at(first[at])) == Int(first[at])
     prove word.symbols().find(word.alphabet.key_at(second[at])) == Int(second[at])
   }
 }
@@ -141,17 +124,10 @@ proof fn listed_are_known<S: Key + Copy + Owned>(word: Word<S>, set: Set<List<Id
   claim every ids in set { are_known(word.alphabet, ids) }
 
   prove every ids in set { are_known(word.alphabet, ids) } by {
-    prove any steps: Steps { occurs(ids, word.numbered_stage(steps.count)) } by {
-      last = Steps { count: word.depth() }
-      prove word.is_infinite() or occurs(ids, word.numbered_stage(last.count))
-    }
-
     prove every steps: Steps {
       if occurs(ids, word.numbered_stage(steps.count)) { are_known(word.alphabet, ids) }
     } by {
-      whole = word.numbered_stage(steps.count)
       grown_known(word.tower.grammar.rules, [word.tower.start], steps.count)
-      prove ids == whole[place_of(ids, whole)..place_of(ids, whole) + ids.size]
     }
   }
 }

@@ -92,8 +92,16 @@ proof fn spelled_prefix<S: Key + Copy + Owned>(alphabet: Set<S>, a: [Id], b: [Id
     spelled_range(alphabet, b, 0, a.size)
     prove every at in 0..a.size {
       if spelled(alphabet, a)[at] == spelled(alphabet, b)[at] { a[at] == b[at] }
+    } by {
+      // A symbol has only one number. Saying so saves a long search.
+      spelled_once(alphabet, a[at], b[at])
     }
   }
+}
+
+proof fn spelled_once<S: Key + Copy + Owned>(alphabet: Set<S>, a: Id, b: Id) {
+  require a < alphabet.size, b < alphabet.size
+  claim if alphabet.key_at(a) == alphabet.key_at(b) { a == b }
 }
 
 proof fn spelled_verdict<S: Key + Copy + Owned>(rules: Rules<S>, id: Id) {
@@ -122,7 +130,6 @@ proof fn spelled_lifespan<S: Key + Copy + Owned>(rules: Rules<S>, id: Id) {
     }
   } by {
     spelled_generation(rules, id, generation)
-    empty_when_gone(rules.grammar.rules, spans, [id], generation)
   }
 }
 
@@ -132,7 +139,6 @@ proof fn spelled_growth<S: Key + Copy + Owned>(rules: Rules<S>, id: Id) {
   spec symbol = rules.alphabet.key_at(id)
   claim rules.grows_as(symbol, rules.growths[id])
 
-  prove rules.growths[id].is_true_of(rules.grammar.rules, id)
   prove every steps: Steps {
     if steps.count >= 0 {
       rules.expanded(symbol, steps.count).size == grown(rules.grammar.rules, [id], steps.count).size
