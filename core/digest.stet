@@ -28,9 +28,13 @@ pub spec fn are_fragments(fragments: Set<List<Id>>, word: [Id], size: Int) -> Bo
   every fragment in fragments { fragment.size == size and occurs(fragment, word) }
 }
 
-// Whether this has nothing that the word doesn't, apart from its head.
+// Whether this has nothing that the word doesn't.
 pub spec fn Digest.is_within(self, word: [Id]) -> Bool {
-  are_fragments(@fragments, word, @size) and @tail.size < @size and occurs(@tail, word)
+  are_fragments(@fragments, word, @size)
+    and @tail.size < @size
+    and occurs(@tail, word)
+    and @head.size < @size
+    and occurs(@head, word)
 }
 
 // Whether this has the run that starts at each of a word's positions. A run that's cut short by the
@@ -111,7 +115,6 @@ pub fn Images.doubled(self) -> Images {
     spec word = grown(@rules, [Id(symbol)], @span)
     proof exact_stands_for(digest, word)
     proof descendants_survive(@rules, Id(symbol), @span)
-    proof part_has_rules(@rules, digest.head, word, @span)
     later = digest.replaced(self, proof_only(word))
     proof grown_twice(@rules, [Id(symbol)], @span, @span)
     proof ends_grown(@rules, word, @span, @size - 1)
@@ -138,11 +141,9 @@ pub fn Digest.replaced(self, images: Images, word: ProofOnly<List<Id>>) -> Diges
   spec span = images.span
   spec later = grown(rules, word, span)
   proved require images.size == @size, @is_within(word), survives(rules, word, span)
-  proved require have_rules(rules, @head)
   claim result.is_within(later) and result.continues(self, rules, span)
   claim if @shows_all(word) { result.shows_all(later) }
   claim result.head == head(grown(rules, @head, span), @size - 1)
-  claim if @head.size == 0 { result.head.size == 0 }
 
   // Each of the word's positions begins a fragment, or else is in the tail.
   var found = Found {}
@@ -174,6 +175,7 @@ pub fn Digest.replaced(self, images: Images, word: ProofOnly<List<Id>>) -> Diges
     found.add_starting_in(@tail[at..], images, proof_only(later))
   }
 
+  proof part_has_rules(rules, @head, word, span)
   digest = Digest {
     size: @size,
     fragments: take found.fragments,
@@ -181,9 +183,10 @@ pub fn Digest.replaced(self, images: Images, word: ProofOnly<List<Id>>) -> Diges
     tail: tail_of(@tail, images),
   }
 
-  proof grown_nothing(rules, span)
+  proof occurs_grown(rules, @head, word, span)
   proof occurs_grown(rules, @tail, word, span)
-  proof tail_occurs(grown(rules, @tail, span), @size - 1, later)
+  proof ends_occur(grown(rules, @head, span), @size - 1, later)
+  proof ends_occur(grown(rules, @tail, span), @size - 1, later)
   proof fragments_survive(self, rules, word, span)
   proof if @shows_all(word) { still_shows_all(digest, self, rules, word, span) }
   digest

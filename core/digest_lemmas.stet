@@ -2,10 +2,11 @@
 
 part of digest
 
-proof fn tail_occurs(part: [Id], size: Int, word: [Id]) {
+proof fn ends_occur(part: [Id], size: Int, word: [Id]) {
   require occurs(part, word), size >= 0
-  claim occurs(tail(part, size), word)
+  claim occurs(head(part, size), word) and occurs(tail(part, size), word)
 
+  occurs_within(head(part, size), part, word)
   occurs_within(tail(part, size), part, word)
 }
 

@@ -56,20 +56,14 @@ fn advance(
   spec rules = (old first_images).rules
   spec size = (old start).size
   proved require first_images.span == 1, first_images.size == size, start.stands_for(origin)
-  proved require start.head.size == 0
   proved require steps == 0 or (steps > 0 and never_erase(rules) and have_children(rules, origin))
-  claim result.size == size
-    and result.head.size == 0
-    and result.stands_for(grown(rules, origin, steps))
+  claim result.size == size and result.stands_for(grown(rules, origin, steps))
 
   if steps == 0 { return start }
   var digest = start, images = first_images, left = steps
   spec var done = 0
   loop {
-    invariant images.rules == rules
-      and images.size == size
-      and digest.size == size
-      and digest.head.size == 0
+    invariant images.rules == rules and images.size == size and digest.size == size
     invariant left >= 0 and done >= 0 and done + left * images.span == steps
     invariant digest.stands_for(grown(rules, origin, done))
     decreases left
@@ -78,9 +72,7 @@ fn advance(
     spec var saved_done = done
     spec left_before = left
     for taken in 1..=patience {
-      invariant digest.size == size
-        and digest.head.size == 0
-        and digest.stands_for(grown(rules, origin, done))
+      invariant digest.size == size and digest.stands_for(grown(rules, origin, done))
       invariant 0 <= left <= left_before and done + left * images.span == steps
       invariant 0 <= saved_at < taken
         and saved_done >= 0
@@ -275,13 +267,12 @@ fn finish(
   spec size = (old start).size
   spec word = grown(rules, origin, steps)
   proved require are_lifespans(rules, spans), steps >= 0, have_rules(grammar.rules, origin)
-  proved require start.stands_for(kept(spans, origin, steps)), start.head.size == 0
+  proved require start.stands_for(kept(spans, origin, steps))
   claim are_fragments(result, word, size) and has_fragments(result, word, size)
 
   var digest = start
   for left in reverse 0..steps {
     invariant digest.size == size
-      and digest.head.size == 0
       and digest.stands_for(kept(spans, grown(rules, origin, steps - left), left))
 
     images = Images.of(surviving_rules(grammar, spans, left), digest.size)

@@ -9,6 +9,9 @@ test "skipping periods and doubling give what single steps do" (
 ) {
   images = Images.of(rules.map(rule => rule.map(symbol => Id(symbol))), size)
   var expected = Digest.of([0], size)
-  for _ in 0..steps { expected = expected.replaced(images, proof_only([])) }
+  for done in 0..steps {
+    expected = expected.replaced(images, proof_only(grown(images.rules, [0], done)))
+  }
+
   expect advance(Digest.of([0], size), images, steps, each(0, 3, 100), proof_only([0])) == expected
 }

@@ -17,6 +17,7 @@ spec fn is_followed(found: Set<List<Id>>, newest: Set<List<Id>>, word: [Id], siz
 spec fn is_closed(digest: Digest, rules: [List<Id>], start: Id, depth: Int) -> Bool {
   extends_itself(rules, start)
     and depth >= 0
+    and digest.head.size == 0
     and digest.tail.size == 0
     and are_fragments(digest.fragments, grown(rules, [start], depth), digest.size)
     and (any fragment in digest.fragments { fragment.first() == start })

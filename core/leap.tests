@@ -2,6 +2,8 @@ import ./growth { classify }
 import ./table { first_row, next_row }
 
 fn leap_of(grammar: Grammar, floor: Row, doublings: Int) -> Leap {
+  proved require floor.is_right(grammar.rules), floor.generation <= 1 << 61, doublings <= 61
+
   var leap = Leap.first(grammar, classify(grammar), floor)
   for _ in 0..doublings { leap = leap.doubled().without_giants(grammar, floor) }
   leap

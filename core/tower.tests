@@ -11,6 +11,8 @@ fn tower_of(
   max_height: Int,
   stops_when_full: Bool = false,
 ) -> Tower {
+  require plain.size > 0, generation >= 0
+
   grammar = Grammar.new(plain.map(rule => rule.map(child => Id(child))))
   build(grammar, classify(grammar), 0, generation, max_height, stops_when_full)
 }
