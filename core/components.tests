@@ -24,3 +24,8 @@ test "the library's components pass the check" (seed: u64) {
   grammar = Grammar.new(plain.map(rule => rule.map(child => Id(child))))
   expect Components.of(grammar).members.sum(symbols => symbols.size) == plain.size
 }
+
+test "an order doesn't show that a symbol is reached, unless its parent comes first" {
+  expect all_come_from(sample(), [0, 1, 1], [0, 1, 2])
+  expect not all_come_from(sample(), [0, 1, 1], [0, 2, 1])
+}

@@ -1,4 +1,4 @@
-import substitution { Rules, char_rules }
+import substitution { RangeError, RuleError, Rules, WordError, char_rules }
 
 test "symbols keep the order of their rules" {
   expect char_rules([('é', "éB"), ('B', "")]).symbols() == ['é', 'B']
@@ -25,4 +25,19 @@ test "a symbol can be a record" {
   expect word.slice(0, 4) == [long, short, long, long]
   expect word.count(short, 0, 13) == 5
   expect word.fragments(2) == [[long, long], [long, short], [short, long]]
+}
+
+test "each failure says what went wrong" {
+  expect "{RuleError.duplicate_rule(2)}" == "rules[2] is a second rule for its symbol"
+  expect WordError.all.map(error => "{error}") == [
+    "the starting symbol has no rule",
+    "a generation can't be negative",
+    "the starting symbol's replacement doesn't begin with that symbol",
+    "the generations stop growing",
+  ]
+
+  expect RangeError.all.map(error => "{error}") == [
+    "the position or range isn't inside the word",
+    "the answer has more symbols than a list can hold",
+  ]
 }
