@@ -59,27 +59,54 @@ leaps over 2, 4, 8 and more generations at once. These times are from bench/main
 Slices and fragments are returned in full, so they have to fit in memory. The fragments of a very late
 generation take many passes over the answer, which is minutes or more if there are millions of them.
 Rules with chains or cycles of thousands of symbols are slow too, and their table can take a gigabyte
-or more.
+or more. The worst case is a slow word whose long cycles, of different lengths, feed each other. Its
+cost rises with the cube of their length, and three cycles of about 300 take 6 s to make generation
+10^18.
 
 ## What's proved
 
 These are proved against a plain definition of full expansion, for symbols of type Char, Int and Text.
-They cover every call that returns or fails.
 
-- Rules are accepted exactly when each symbol that's used has one rule, and are kept as they were given.
+- Rules are accepted exactly when each symbol that's used has one rule, and are kept as they were
+  given, in the same order. That covers `char_rules` and `symbols`.
 - Every symbol, slice and count is what full expansion would give, in any generation and in an
-  infinite word. A position or a range is refused only if it's outside the word, or if a slice has more
-  than the 2^48 items that a List can hold.
+  infinite word. `counts` lists each symbol that has a rule and no other, even at 0.
+- A position or a range is refused only if it's outside the word, or if a slice has more than the 2^48
+  items that a List can hold.
 - An infinite word is offered exactly when each generation begins with the one before and is longer.
   It then has every position that an Int can name.
 - A length is exact, and is called too large only if it's more than 2^63 - 1.
+- The fragments that are listed are all that occur and no others, once each and in dictionary order.
+  An infinite word's are those of all its generations, however late. A size is refused only if it's
+  negative, or if it's more than 2^48 and the word is that long.
 - A symbol is said to vanish exactly when it does, and at the right generation.
+- The other growth classes are true too, given the check below. For each symbol there's a constant c
+  such that, in every generation n:
+
+  | Class | The length is at least | And at most |
+  |-|-|-|
+  | `:bounded` | 1 | c |
+  | `:polynomial(d)`, where d is at least 1 | 1, and (n / c)^d | c (n + 1)^d |
+  | `:exponential` | 2^(n / c) | |
+
+  Here n / c is rounded down. The proof doesn't say that c is small.
+- A refusal gives the right failure, and a RuleError's indexes point to a real fault.
+- Every call ends, and no index, sum or precondition in the package's own code can fail.
+
+The proofs stop at the machine's limits. They don't cover running out of memory or stack, or a Set of
+more than 2^32 - 1 items, and they don't say how long a call takes. They take the claims of Stet's own
+libraries as given, and don't rule out a panic inside those.
+
+## What's checked at run time
+
+Growth depends on which symbols all lead to each other. Stet's graph library finds those groups, and
+doesn't prove them. So `Rules.new` checks them on every call, and panics if they're wrong. It's proved
+that only the right groups pass, so a wrong class can't be returned. That the library's groups do pass
+is only tested.
 
 ## What's only tested
 
-- The fragments. A generation's are compared with full expansion on random rules, and an infinite
-  word's with those of a late generation and with known results.
-- Whether a lasting symbol is bounded, polynomial or exponential, and its degree. That's compared with
-  exact lengths over 1,200 generations.
-- That calls end and don't panic, and that distant positions are quick to reach.
-- Which failure a refusal gives, `char_rules`, and symbols of other types.
+- That distant positions are quick to reach. That includes rules whose table stops early, which are
+  tried at small heights in core/tower.tests and at the real gigabyte in test/tall_table.stet.
+- The wording of a failure's message.
+- Symbols of other types, such as records.
