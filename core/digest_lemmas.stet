@@ -7,7 +7,6 @@ proof fn ends_occur(part: [Id], size: Int, word: [Id]) {
   claim occurs(head(part, size), word) and occurs(tail(part, size), word)
 
   occurs_within(head(part, size), part, word)
-  occurs_within(tail(part, size), part, word)
 }
 
 proof fn part_has_rules(rules: [List<Id>], part: [Id], word: [Id], span: Int) {

@@ -45,6 +45,8 @@ proof fn kept_still_extends(
   begins_with_itself(grammar, spans, start)
   kept_for_ever(grammar, spans, rules, [start], longest, 0)
   rest = grammar.rules[start][1..]
+
+  // The start is kept, and so is a symbol of the rest that lasts.
   prove grammar.rules[start] == [start] + rest
 }
 
@@ -105,7 +107,6 @@ proof fn closed_shows_all(
 
   if generation > 0 {
     closed_shows_all(digest, rules, start, depth, generation - 1)
-    next_survives(rules, [start], depth, 1)
     next_survives(rules, [start], generation - 1, 1)
     still_shows_all(digest, digest, rules, grown(rules, [start], generation - 1), 1)
   }

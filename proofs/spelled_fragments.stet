@@ -95,8 +95,6 @@ proof fn spelled_fragment<S: Key + Copy + Owned>(
     if has_fragments(set, ids, size) and spelled(alphabet, ids)[at..at + size] == fragment {
       listed.has(fragment)
     }
-  } by {
-    spelled_range(alphabet, ids, at, at + size)
   }
 }
 

@@ -89,7 +89,6 @@ proof fn spelled_prefix<S: Key + Copy + Owned>(alphabet: Set<S>, a: [Id], b: [Id
   claim spelled(alphabet, a).is_prefix_of(spelled(alphabet, b)) == a.is_prefix_of(b)
 
   if a.size <= b.size {
-    spelled_range(alphabet, b, 0, a.size)
     prove every at in 0..a.size {
       if spelled(alphabet, a)[at] == spelled(alphabet, b)[at] { a[at] == b[at] }
     } by {
