@@ -81,5 +81,7 @@ pub proof fn begins_with_itself(grammar: Grammar, spans: [Int?], start: Id) {
   claim rules[start].first() == start
     and any child in rules[start][1..] { child < spans.size and spans[child] is none }
 
+  // Generation 1 is the rule itself, and has to begin with generation 0.
+  prove is_extended(rules, start, 0)
   extends_until_gone(grammar, spans, start, last_to_vanish(spans, rules[start][1..]))
 }

@@ -47,7 +47,9 @@ proof fn kept_still_extends(
   rest = grammar.rules[start][1..]
 
   // The start is kept, and so is a symbol of the rest that lasts.
+  prove spans[start] is none
   prove grammar.rules[start] == [start] + rest
+  prove rules[start] == [start] + kept(spans, rest, longest)
 }
 
 proof fn earlier_occurs(rules: [List<Id>], start: Id, earlier: Int, later: Int) {
