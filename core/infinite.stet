@@ -73,15 +73,19 @@ pub proof fn longer_than_generation(rules: [List<Id>], start: Id, generation: In
 }
 
 // Only a rule that begins with its own symbol, and has another that lasts, keeps extending.
-pub proof fn begins_with_itself(grammar: Grammar, spans: [Int?], start: Id) {
+pub proof fn begins_with_itself(grammar: Grammar, spans: [Int?], start: Id, longest: Int) {
   spec rules = grammar.rules
 
-  require are_lifespans(rules, spans), start < rules.size, keeps_extending(rules, start)
+  require start < rules.size, are_lifespans(rules, spans), keeps_extending(rules, start)
+  require 0 <= longest <= Int.max_value(),
+    every span in spans {
+      if span is some(n) { n <= longest }
+    }
 
-  claim rules[start].first() == start
-    and any child in rules[start][1..] { child < spans.size and spans[child] is none }
+  claim rules[start].size > 0 and rules[start][0] == start
+  claim any child in rules[start][1..] { child < spans.size and spans[child] is none }
 
-  // Generation 1 is the rule itself, and has to begin with generation 0.
-  prove is_extended(rules, start, 0)
-  extends_until_gone(grammar, spans, start, last_to_vanish(spans, rules[start][1..]))
+  // Generation 1 is the rule itself, and the word still grows once all that can vanish has done so.
+  prove is_extended(rules, start, 0) and is_extended(rules, start, longest)
+  extends_until_gone(grammar, spans, start, longest)
 }

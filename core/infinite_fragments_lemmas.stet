@@ -36,13 +36,13 @@ proof fn kept_still_extends(
   require are_lifespans(grammar.rules, spans),
     are_kept(rules, grammar, spans, longest),
     outlasts(spans, longest),
-    longest >= 0,
+    0 <= longest <= Int.max_value(),
     start < grammar.rules.size,
     keeps_extending(grammar.rules, start)
   claim extends_itself(rules, start) and kept(spans, [start], longest) == [start]
   claim grammar.rules[start].first() == start
 
-  begins_with_itself(grammar, spans, start)
+  begins_with_itself(grammar, spans, start, longest)
   kept_for_ever(grammar, spans, rules, [start], longest, 0)
   rest = grammar.rules[start][1..]
 
