@@ -1,10 +1,7 @@
 # Notes
 
 ## Open questions
-- The spec doesn't say what a symbol with no rule does. L-systems often leave it as it is, but then a
-  typo would silently give another sequence. It's refused, so write a constant as `B -> B`.
-- The spec doesn't say how large a length can be and still be represented. Lengths and positions are
-  Ints, so the limit is 2^63 - 1.
+None.
 
 ## Rules that always hold
 1. Every symbol and slice that I read is what full expansion would give.
@@ -14,8 +11,11 @@
 5. The fragments that are listed are all that occur, and no others.
 6. A symbol's growth class says how its generations really grow.
 7. A distant position is quick to reach, however slowly the word grows.
+8. I can add the package to a new project and release my program, whatever my symbols are, with no extra step, flag or edit.
 
 ## Other rules that a user would notice
+- A symbol with no rule is refused, so that a typo can't silently give another sequence. Write a constant as `B -> B`.
+- A length is too large when it's more than 2^63 - 1.
 - Generation 0 is the starting symbol alone. A negative generation, or a start with no rule, is refused.
 - A generation whose length is too large can still be read and counted, at every position that an Int can name.
 - A range's end is an Int too, so the symbol at position 2^63 - 1 can only be read by `at`.
