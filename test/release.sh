@@ -1,0 +1,118 @@
+#!/bin/sh
+# Does what a user does: adds the package to a new project, releases a program and runs it. The
+# package's own proofs can't stand in for this, since a user's release does some of them again.
+set -eu
+
+package=$PWD
+projects=$(mktemp -d)
+trap 'rm -rf "$projects"' EXIT
+
+# Shows a command's output, and stops the script, only if the command fails.
+quietly() {
+  "$@" > "$projects/log" 2>&1 || {
+    echo "$name: \`$*\` exited with $?"
+    cat "$projects/log"
+    exit 1
+  }
+}
+
+# Releases the program that's on standard input, in a project of its own.
+release() {
+  name=$1
+  cd "$projects"
+  quietly stet new "$name" tool empty
+  cd "$name"
+  cat > src/main.stet
+  quietly stet add "$package" local/substitution
+  quietly stet release
+}
+
+# The program that was last released has to print just these lines.
+prints() {
+  quietly out/main
+  printf '%s\n' "$@" | diff - "$projects/log" || {
+    echo "$name: wrong answers"
+    exit 1
+  }
+}
+
+release readme <<END
+$(awk '/^```$/ && inside { exit } inside; /^```stet$/ { inside = 1 }' "$package/README.md")
+END
+prints AABABAABAA 381966011250105152 'AA AB BA' 'exactly(144)'
+
+release records <<'END'
+import local/substitution { Rules }
+
+data Note { pitch: Int, beats: Int }
+
+fn main() {
+  a = Note { pitch: 60, beats: 1 }
+  b = Note { pitch: 62, beats: 2 }
+  rules = Rules<Note>.new([(a, [a, b]), (b, [a])])
+  word = rules.infinite_word(a)
+  far = 1_000_000_000_000_000_000
+  Console.print("{word.slice(far, far + 3).map(note => (note.pitch, note.beats))}")
+  Console.print("{word.count(b, 0, far)}")
+  if rules.growth(a) is some(growth) { Console.print("{growth}") }
+}
+END
+prints '[(60, 1), (60, 1), (62, 2)]' 381966011250105152 exponential
+
+release choices <<'END'
+import local/substitution { Rules }
+
+type Move = left | right | forward
+
+fn main() {
+  rules = Rules<Move>.new([(:left, [:left, :right]), (:right, [:forward]), (:forward, [:left])])
+  word = rules.infinite_word(:left)
+  for move, count in word.counts(0, 10) { Console.print("{count} {move}") }
+  Console.print("{word.fragments(2)}")
+}
+END
+prints '5 left' '3 right' '2 forward' \
+  '[[left, left], [left, right], [right, left], [right, forward], [forward, left]]'
+
+release bytes <<'END'
+import local/substitution { Rules }
+
+fn main() {
+  word = Rules<u8>.new([(0, [0, 1]), (1, [1, 0])]).infinite_word(0)
+  far = 1_000_000_000_000_000_000
+  Console.print("{word.slice(far, far + 8).map(byte => Int(byte))}")
+  Console.print("{word.fragments(3).size}")
+}
+END
+prints '[0, 1, 1, 0, 1, 0, 0, 1]' 6
+
+release numbers <<'END'
+import local/substitution { Rules }
+
+fn main() {
+  rules = Rules<Int>.new([(0, [0, 1]), (1, [1, 0])])
+  for generation in [62, 63] { Console.print("{rules.generation(0, generation).length()}") }
+}
+END
+prints 'exactly(4611686018427387904)' too_large
+
+release texts <<'END'
+import local/substitution { Rules }
+
+fn main() {
+  word = Rules<Text>.new([("do", ["do", "re"]), ("re", ["do"])]).generation("do", 4)
+  Console.print("{word.length()}")
+  Console.print(word.slice(0, 8).join(" "))
+  Console.print(word.at(8) catch :out_of_range { "out of range" })
+}
+END
+prints 'exactly(8)' 'do re do do re do re do' 'out of range'
+
+release refusal <<'END'
+import local/substitution { char_rules }
+
+fn main() {
+  _ = char_rules([('A', "AB")]) catch error { Console.print("{error}") }
+}
+END
+prints 'the symbol at index 1 of the replacement in rules[0] has no rule'
