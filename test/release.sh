@@ -116,3 +116,61 @@ fn main() {
 }
 END
 prints 'the symbol at index 1 of the replacement in rules[0] has no rule'
+
+# Every call, on each kind of type that can be a Map's key.
+release symbols <<'END'
+import local/substitution { Rules }
+
+data Record { number: Int, name: Text }
+type Private { number: Int }
+type Choice = first | second
+type Tree = leaf(Int) | node(List<Tree>)
+type Digit = Int where 0 <= it <= 9
+type Name = distinct Text
+
+Private is Equal
+
+fn confirm(is_right: Bool, what: Str) {
+  if not is_right { panic("wrong: {what}") }
+}
+
+// Asks about the Fibonacci word, written in a and b.
+fn ask<S: Key + Copy + Owned>(a: S, b: S) {
+  rules = Rules<S>.new([(a, [a, b]), (b, [a])])
+  confirm(rules.symbols() == [a, b], "symbols")
+  confirm(rules.growth(a) == :exponential, "growth")
+  confirm(rules.generation(a, 10).length() == :exactly(144), "length")
+
+  for word in [rules.generation(a, 10), rules.infinite_word(a)] {
+    confirm(word.at(4) == b, "at")
+    confirm(word.slice(1, 5) == [b, a, a, b], "slice")
+    confirm(word.count(b, 0, 13) == 5, "count")
+    confirm(word.counts(0, 13).get(a) == 8, "counts")
+    confirm(word.fragments(2) == [[a, a], [a, b], [b, a]], "fragments")
+  }
+}
+
+fn main() {
+  ask<Char>('a', 'b')
+  ask<Int>(0, 1)
+  ask<u8>(0, 1)
+  ask<i128>(0, 1)
+  ask<Digit>(0, 1)
+  ask<Duration>(1s, 2s)
+  ask<Bool>(true, false)
+  ask<Text>("a", "b")
+  ask<Name>("a", "b")
+  ask<Int?>(none, 1)
+  ask<(Int, Text)>((0, "a"), (0, "b"))
+  ask<[u8; 2]>([0, 1], [1, 0])
+  ask<List<Int>>([], [0])
+  ask(Box.of(0), Box.of(1))
+  ask(Frozen.of(0), Frozen.of(1))
+  ask(Record { number: 0, name: "a" }, Record { number: 0, name: "b" })
+  ask(Private { number: 0 }, Private { number: 1 })
+  ask<Choice>(:first, :second)
+  ask<Tree>(:leaf(0), :node([:leaf(0)]))
+  Console.print("all right")
+}
+END
+prints 'all right'
