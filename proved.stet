@@ -1,6 +1,10 @@
 // A generic function is proved for the types that the package gives it, so this file gives each one
 // the commonest kinds of symbol. The package's users can't import it.
 
+// Every index, sum and precondition in the package has to be proved safe. In substitution.stet,
+// this line would also ask that of each user's release, which can't prove it.
+must only panic explicitly
+
 import ./substitution { Rules }
 
 pub fn ask_of_chars(rules: [(Char, List<Char>)], start: Char, n: Int) { ask(rules, start, n) }

@@ -3,9 +3,6 @@
 
 pub module
 
-// Every index, sum and precondition in the package has to be proved safe.
-must only panic explicitly
-
 part proofs/spelling, proofs/spelled_fragments
 
 import ./core/digest { are_fragments, has_fragments }
