@@ -174,3 +174,18 @@ fn main() {
 }
 END
 prints 'all right'
+
+# The prover finds it hard to reason about a Set of these.
+release one_case <<'END'
+import local/substitution { Rules }
+
+type Sound = pitch(Int)
+
+fn main() {
+  low = Sound.pitch(60)
+  high = Sound.pitch(62)
+  word = Rules<Sound>.new([(low, [low, high]), (high, [low])]).infinite_word(low)
+  Console.print("{word.slice(0, 3)}")
+}
+END
+prints '[pitch(60), pitch(62), pitch(60)]'
