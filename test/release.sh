@@ -175,6 +175,16 @@ fn main() {
 END
 prints 'all right'
 
+# No list of types has every user's. So their release may only have to prove claims in core/, which
+# never sees their type. The first search fails if stet changes how it lists those claims.
+quietly stet prove -v
+cp "$projects/log" claims
+quietly grep '^deps/local.substitution/core/.*: proved' claims
+if grep '^deps/' claims | grep -v '^deps/local.substitution/core/'; then
+  echo "a user's release has to prove those claims for their own type of symbol"
+  exit 1
+fi
+
 # The prover finds it hard to reason about a Set of these.
 release one_case <<'END'
 import local/substitution { Rules }
