@@ -1,5 +1,9 @@
 // Answers questions about enormous sequences that are grown by replacing symbols, without writing
 // them out.
+//
+// A user's release would have to prove a claim on a generic type, or a `proved require` that
+// generic code calls, for their own type of symbol. So this module has neither, and core/numbered
+// holds those facts.
 
 pub module
 
@@ -9,20 +13,18 @@ import ./core/digest { are_fragments, has_fragments }
 import ./core/expansion { grown, grown_known, grown_twice, replaced, rule_of }
 import ./core/fragments
 import ./core/grammar { Grammar, Id }
-import ./core/growth { are_growths, are_lifespans, is_gone, lifespan_of }
+import ./core/growth { is_gone, lifespan_of }
 import ./core/infinite
+import ./core/numbered { NumberedRules, NumberedWord }
 import ./core/runs { occurs, place_of }
-import ./core/tower { Tower }
 
 // How the length of a symbol's generations grows: `:vanishes(generation)`, `:bounded`,
 // `:polynomial(degree)` or `:exponential`.
 pub type Growth = growth.Growth
 
 // A replacement for each symbol. A symbol can be of any type that can be a Map's key.
-pub type Rules<S: Key + Copy + Owned> { alphabet: Set<S>, grammar: Grammar, growths: List<Growth> }
-  claim @alphabet.size == @grammar.rules.size
-  claim are_lifespans(@grammar.rules, @growths.map(lifespan_of))
-  claim are_growths(@grammar.rules, @growths)
+pub type Rules<S: Key + Copy + Owned> { alphabet: Set<S>, numbered: NumberedRules }
+  where alphabet.size == numbered.grammar.rules.size
 
 // `:duplicate_rule` has the index of the later rule. `:missing_rule` has the index of a rule, and
 // then the index in its replacement of a symbol that has no rule. This doesn't hold the symbol
@@ -39,15 +41,9 @@ RuleError is Shown {
   }
 }
 
-// A sequence of symbols that's never written out. An infinite word has no `generation`.
-pub type Word<S: Key + Copy + Owned> { alphabet: Set<S>, tower: Tower, generation: Int? }
-  claim @alphabet.size == @tower.grammar.rules.size and are_known(@alphabet, @tower.expansion())
-  claim if @generation is some(n) {
-    n >= 0 and n == @tower.generation()
-  } else {
-    infinite.keeps_extending(@tower.grammar.rules, @tower.start)
-      and @tower.expansion().size > Int.max_value()
-  }
+// A sequence of symbols that's never written out.
+pub type Word<S: Key + Copy + Owned> { alphabet: Set<S>, numbered: NumberedWord }
+  where alphabet.size == numbered.tower.grammar.rules.size
 
 // `:too_large` is a length that's finite, but more than an Int holds.
 pub type Length = exactly(Int) | too_large | infinite
@@ -96,14 +92,14 @@ pub fn Rules.new(rules: [(S, List<S>)]) -> Rules<S> fails RuleError {
     if not alphabet.add(symbol) { fail :duplicate_rule(at) }
   }
 
-  grammar = Grammar.new(List.filled_by(rules.size, at => numbered(alphabet, rules[at].1, at)))
+  grammar = Grammar.new(List.filled_by(rules.size, at => numbered_rule(alphabet, rules[at].1, at)))
 
   // Each rule's symbol has that rule's number.
   prove every at, rule in rules {
     alphabet.position(rule.0) == at and spelled(alphabet, grammar.rules[at]) == rule.1
   }
 
-  Rules { alphabet, growths: growth.classify(grammar), grammar }
+  Rules { alphabet, numbered: NumberedRules.new(grammar) }
 }
 
 // Makes rules whose symbols are characters, as in `char_rules([('A', "AB"), ('B', "A")])`.
@@ -143,7 +139,7 @@ pub fn Rules.growth(self, symbol: S) -> Growth? {
   id = try @alphabet.position(symbol)
   proof spelled_lifespan(self, Id(id))
   proof spelled_growth(self, Id(id))
-  @growths[id]
+  @numbered.growths[id]
 }
 
 // What `start` becomes when every symbol is replaced, `generation` times over.
@@ -161,7 +157,7 @@ pub fn Rules.generation(self, start: S, generation: Int) -> Word<S> fails WordEr
   id = Id(@alphabet.position(start) else fail :unknown_start)
   if generation < 0 { fail :negative_generation }
   proof spelled_generation(self, id, generation)
-  Word { alphabet: @alphabet, tower: Tower.new(@grammar, @growths, id, generation), generation }
+  Word { alphabet: @alphabet, numbered: @numbered.generation(id, generation) }
 }
 
 // The word that every generation of `start` is the beginning of. There's only such a word if each
@@ -191,22 +187,22 @@ pub fn Rules.infinite_word(self, start: S) -> Word<S> fails WordError {
 
   id = Id(@alphabet.position(start) else fail :unknown_start)
   proof spelled_verdict(self, id)
-  match infinite.judge(@grammar, @growths, id) {
-    :not_a_prefix => fail :not_a_prefix
-    :stops_growing => fail :stops_growing
-    :infinite => {}
+  word = @numbered.infinite_word(id) catch obstacle {
+    match obstacle {
+      :not_a_prefix => fail :not_a_prefix
+      :stops_growing => fail :stops_growing
+    }
   }
 
-  tower = Tower.full(@grammar, @growths, id)
-  proof spelled_generation(self, id, tower.generation())
-  proof infinite.longer_than_generation(@grammar.rules, id, Int.max_value())
+  proof spelled_generation(self, id, word.tower.generation())
   prove every steps: Steps {
-    @expanded(start, steps.count) == spelled(@alphabet, grown(@grammar.rules, [id], steps.count))
+    @expanded(start, steps.count)
+      == spelled(@alphabet, grown(@numbered.grammar.rules, [id], steps.count))
   } by {
     spelled_generation(self, id, max(0, steps.count))
   }
 
-  Word { alphabet: @alphabet, tower, generation: none }
+  Word { alphabet: @alphabet, numbered: word }
 }
 
 pub fn Word.length(self) -> Length {
@@ -218,8 +214,8 @@ pub fn Word.length(self) -> Length {
 
   claim terminates
 
-  if @generation is none { return :infinite }
-  if Int.of(@tower.length()) is some(length) { :exactly(length) } else { :too_large }
+  if @numbered.generation is none { return :infinite }
+  if Int.of(@numbered.tower.length()) is some(length) { :exactly(length) } else { :too_large }
 }
 
 // The symbol at a position, counting from 0.
@@ -228,8 +224,8 @@ pub fn Word.at(self, position: Int) -> S fails RangeError {
   claim if succeeds { result == @expansion()[position] }
   claim terminates
 
-  if not (0 <= position < @tower.length()) { fail :out_of_range }
-  @alphabet.key_at(@tower.slice(position, 1)[0])
+  if not (0 <= position < @numbered.tower.length()) { fail :out_of_range }
+  @alphabet.key_at(@numbered.tower.slice(position, 1)[0])
 }
 
 // The symbols from position `from` up to, but not including, position `to`.
@@ -241,7 +237,7 @@ pub fn Word.slice(self, from: Int, to: Int) -> List<S> fails RangeError {
 
   if not @has_range(from, to) { fail :out_of_range }
   if to - from > max_list_size { fail :too_many_symbols }
-  @spell(@tower.slice(from, to - from))
+  @numbered.tower.slice(from, to - from).map(id => @alphabet.key_at(id))
 }
 
 // How often a symbol occurs in `slice(from, to)`, which may be of any size.
@@ -252,8 +248,8 @@ pub fn Word.count(self, symbol: S, from: Int, to: Int) -> Int fails RangeError {
   claim terminates
 
   counts = @counts_by_id(from, to)
-  proof spelled_range(@alphabet, @tower.expansion(), from, to)
-  proof spelled_count(@alphabet, @tower.expansion()[from..to], symbol)
+  proof spelled_range(@alphabet, @numbered.tower.expansion(), from, to)
+  proof spelled_count(@alphabet, @numbered.tower.expansion()[from..to], symbol)
   if @alphabet.position(symbol) is some(id) { counts[id] } else { 0 }
 }
 
@@ -281,11 +277,11 @@ pub fn Word.counts(self, from: Int, to: Int) -> Map<S, Int> fails RangeError {
     counts[@alphabet.key_at(id)] = count
   }
 
-  proof spelled_range(@alphabet, @tower.expansion(), from, to)
+  proof spelled_range(@alphabet, @numbered.tower.expansion(), from, to)
   prove every symbol: S {
     (counts.get(symbol) else 0) == @expansion()[from..to].count_of(symbol)
   } by {
-    spelled_count(@alphabet, @tower.expansion()[from..to], symbol)
+    spelled_count(@alphabet, @numbered.tower.expansion()[from..to], symbol)
   }
 
   counts
@@ -316,19 +312,14 @@ pub fn Word.fragments(self, size: Int) -> List<List<S>> fails RangeError {
     return [[]]
   }
 
-  if size > @tower.length() { return [] }
+  if size > @numbered.tower.length() { return [] }
   if size > max_list_size { fail :too_many_symbols }
 
-  found = match @generation {
-    some(generation) => fragments.of_generation(@tower.grammar, @tower.start, generation, size)
-    none => fragments.of_infinite_word(@tower.grammar, @tower.start, size)
-  }
-
+  found = @numbered.fragments(size)
   spec set = found
-  prove @has_just(set, size)
   sorted = fragments.in_order(found)
   proof listed_are_known(self, set, size)
-  listed = sorted.map(ids => @spell(ids))
+  listed: List<List<S>> = sorted.map(ids => ids.map(id => @alphabet.key_at(id)))
   proof spelled_fragments(self, set, sorted, listed, size)
   prove every later in 0..sorted.size {
     every earlier in 0..later { @comes_before(listed[earlier], listed[later]) }
@@ -342,26 +333,20 @@ pub fn Word.fragments(self, size: Int) -> List<List<S>> fails RangeError {
 fn Word.counts_by_id(self, from: Int, to: Int) -> List<Int> fails RangeError {
   claim if 0 <= from <= to <= @expansion().size { succeeds } else { fails RangeError.out_of_range }
   claim if succeeds {
-    result.size == @alphabet.size
-      and every id, count in result { count == @tower.expansion()[from..to].count_of(Id(id)) }
+    result.size == @alphabet.size and every id, count in result {
+      count == @numbered.tower.expansion()[from..to].count_of(Id(id))
+    }
   }
 
   if not @has_range(from, to) { fail :out_of_range }
-  before = @tower.prefix_counts(from)
-  through = @tower.prefix_counts(to)
+  before = @numbered.tower.prefix_counts(from)
+  through = @numbered.tower.prefix_counts(to)
   List.filled_by(through.size, id => Int(through[id] - before[id]))
 }
 
-fn Word.has_range(self, from: Int, to: Int) -> Bool { 0 <= from <= to <= @tower.length() }
+fn Word.has_range(self, from: Int, to: Int) -> Bool { 0 <= from <= to <= @numbered.tower.length() }
 
-fn Word.spell(self, ids: [Id]) -> List<S> {
-  proved require are_known(@alphabet, ids)
-  claim result == spelled(@alphabet, ids)
-
-  ids.map(id => @alphabet.key_at(id))
-}
-
-fn numbered<S: Key + Copy + Owned>(alphabet: Set<S>, replacement: [S], rule: Int) -> List<Id>
+fn numbered_rule<S: Key + Copy + Owned>(alphabet: Set<S>, replacement: [S], rule: Int) -> List<Id>
     fails RuleError {
   claim succeeds == every symbol in replacement { alphabet.has(symbol) }
   claim if fails RuleError(error) {
@@ -420,7 +405,11 @@ pub spec fn Rules.are_given_by(self, rules: [(S, List<S>)]) -> Bool {
 pub spec fn Rules.has(self, symbol: S) -> Bool { @alphabet.has(symbol) }
 
 pub spec fn Rules.replacement(self, symbol: S) -> [S] {
-  if @alphabet.position(symbol) is some(id) { spelled(@alphabet, @grammar.rules[id]) } else { [] }
+  if @alphabet.position(symbol) is some(id) {
+    spelled(@alphabet, @numbered.grammar.rules[id])
+  } else {
+    []
+  }
 }
 
 pub spec fn Rules.replaced(self, word: [S]) -> [S] { word.flat_map(symbol => @replacement(symbol)) }
@@ -458,20 +447,20 @@ pub spec fn Rules.is_extended(self, start: S, generation: Int) -> Bool {
 // The symbols that have rules, in the order of those rules.
 pub spec fn Word.symbols(self) -> [S] { @alphabet.keys() }
 
-pub spec fn Word.is_infinite(self) -> Bool { @generation is none }
+pub spec fn Word.is_infinite(self) -> Bool { @numbered.generation is none }
 
 // The word written out. For an infinite one, it's a generation that has every position.
-pub spec fn Word.expansion(self) -> [S] { spelled(@alphabet, @tower.expansion()) }
+pub spec fn Word.expansion(self) -> [S] { spelled(@alphabet, @numbered.tower.expansion()) }
 
 // The number of that generation.
-pub spec fn Word.depth(self) -> Int { @tower.generation() }
+pub spec fn Word.depth(self) -> Int { @numbered.tower.generation() }
 
 // A number of generations that has no limit.
 pub type Steps = expansion.Steps
 
 // Any generation of the word's starting symbol, by full expansion.
 pub spec fn Word.stage(self, generation: Int) -> [S] {
-  spelled(@alphabet, grown(@tower.grammar.rules, [@tower.start], generation))
+  spelled(@alphabet, @numbered.stage(generation))
 }
 
 // An infinite word has whatever some generation has, however late.

@@ -4,7 +4,8 @@ import ./expansion { grown, grown_join }
 import ./grammar { Grammar, Id }
 import ./growth { Growth, are_lifespans, empty_when_gone, is_gone, lifespan_of }
 
-pub type Verdict = infinite | not_a_prefix | stops_growing
+// Why they aren't.
+pub type Obstacle = not_a_prefix | stops_growing
 
 // Whether the generation after this one begins with it, and is longer.
 pub spec fn is_extended(rules: [List<Id>], start: Id, generation: Int) -> Bool {
@@ -20,21 +21,19 @@ pub spec fn keeps_extending(rules: [List<Id>], start: Id) -> Bool {
 }
 
 // If A becomes A + rest, then each generation adds the next generation of `rest`.
-pub fn judge(grammar: Grammar, growths: [Growth], start: Id) -> Verdict {
+pub fn check(grammar: Grammar, growths: [Growth], start: Id) fails Obstacle {
   spec spans = growths.map(lifespan_of)
   proved require are_lifespans(grammar.rules, spans), start < grammar.rules.size
-  claim (result == :infinite) == keeps_extending(grammar.rules, start)
+  claim succeeds == keeps_extending(grammar.rules, start)
 
   rule = grammar.rules[start]
-  if rule.first() != start { return :not_a_prefix }
+  if rule.first() != start { fail :not_a_prefix }
 
   rest = rule[1..]
   if rest.all(child => growths[child] is :vanishes(_)) {
     proof extends_until_gone(grammar, spans, start, last_to_vanish(spans, rest))
-    return :stops_growing
+    fail :stops_growing
   }
-
-  :infinite
 }
 
 proof fn extends_until_gone(grammar: Grammar, spans: [Int?], start: Id, generation: Int) {

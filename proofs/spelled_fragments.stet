@@ -2,20 +2,6 @@
 
 part of substitution
 
-spec fn Word.numbered_stage(self, generation: Int) -> [Id] {
-  grown(@tower.grammar.rules, [@tower.start], generation)
-}
-
-// Whether a set has the word's fragments and no others, as numbered symbols.
-spec fn Word.has_just(self, set: Set<List<Id>>, size: Int) -> Bool {
-  if @is_infinite() {
-    (any late: Steps { are_fragments(set, @numbered_stage(late.count), size) })
-      and every steps: Steps { has_fragments(set, @numbered_stage(steps.count), size) }
-  } else {
-    are_fragments(set, @tower.expansion(), size) and has_fragments(set, @tower.expansion(), size)
-  }
-}
-
 spec fn are_spelled<S: Key + Copy + Owned>(
   alphabet: Set<S>,
   set: Set<List<Id>>,
@@ -37,7 +23,9 @@ proof fn spelled_fragments<S: Key + Copy + Owned>(
   listed: [List<S>],
   size: Int,
 ) {
-  require size > 0, word.has_just(set, size), are_spelled(word.alphabet, set, sorted, listed)
+  require size > 0,
+    word.numbered.has_just(set, size),
+    are_spelled(word.alphabet, set, sorted, listed)
   claim every fragment: List<S> {
     listed.has(fragment) == (fragment.size == size and word.has_fragment(fragment))
   }
@@ -47,26 +35,34 @@ proof fn spelled_fragments<S: Key + Copy + Owned>(
   } by {
     if word.is_infinite() {
       prove every steps: Steps {
-        (if listed.has(fragment) and are_fragments(set, word.numbered_stage(steps.count), size) {
+        (if listed.has(fragment) and are_fragments(set, word.numbered.stage(steps.count), size) {
           fragment.size == size and is_inside(fragment, word.stage(steps.count))
         })
           and (if fragment.size == size and is_inside(fragment, word.stage(steps.count)) {
             listed.has(fragment)
           })
       } by {
-        grown_known(word.tower.grammar.rules, [word.tower.start], steps.count)
+        grown_known(word.numbered.tower.grammar.rules, [word.numbered.tower.start], steps.count)
         spelled_fragment(
           word.alphabet,
           set,
           sorted,
           listed,
-          word.numbered_stage(steps.count),
+          word.numbered.stage(steps.count),
           fragment,
           size,
         )
       }
     } else {
-      spelled_fragment(word.alphabet, set, sorted, listed, word.tower.expansion(), fragment, size)
+      spelled_fragment(
+        word.alphabet,
+        set,
+        sorted,
+        listed,
+        word.numbered.tower.expansion(),
+        fragment,
+        size,
+      )
     }
   }
 }
@@ -118,14 +114,14 @@ proof fn spelled_order<S: Key + Copy + Owned>(word: Word<S>, first: List<Id>, se
 }
 
 proof fn listed_are_known<S: Key + Copy + Owned>(word: Word<S>, set: Set<List<Id>>, size: Int) {
-  require word.has_just(set, size)
+  require word.numbered.has_just(set, size)
   claim every ids in set { are_known(word.alphabet, ids) }
 
   prove every ids in set { are_known(word.alphabet, ids) } by {
     prove every steps: Steps {
-      if occurs(ids, word.numbered_stage(steps.count)) { are_known(word.alphabet, ids) }
+      if occurs(ids, word.numbered.stage(steps.count)) { are_known(word.alphabet, ids) }
     } by {
-      grown_known(word.tower.grammar.rules, [word.tower.start], steps.count)
+      grown_known(word.numbered.tower.grammar.rules, [word.numbered.tower.start], steps.count)
     }
   }
 }

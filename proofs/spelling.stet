@@ -34,7 +34,7 @@ proof fn spelled_count<S: Key + Copy + Owned>(alphabet: Set<S>, ids: [Id], symbo
 
 proof fn spelled_replaced<S: Key + Copy + Owned>(rules: Rules<S>, ids: [Id]) {
   claim rules.replaced(spelled(rules.alphabet, ids))
-    == spelled(rules.alphabet, replaced(rules.grammar.rules, ids))
+    == spelled(rules.alphabet, replaced(rules.numbered.grammar.rules, ids))
   decreases ids.size
 
   if ids.last() is some(last) {
@@ -42,8 +42,8 @@ proof fn spelled_replaced<S: Key + Copy + Owned>(rules: Rules<S>, ids: [Id]) {
     spelled_replaced(rules, rest)
     spelled_join(
       rules.alphabet,
-      replaced(rules.grammar.rules, rest),
-      rule_of(rules.grammar.rules, last),
+      replaced(rules.numbered.grammar.rules, rest),
+      rule_of(rules.numbered.grammar.rules, last),
     )
   }
 }
@@ -51,36 +51,36 @@ proof fn spelled_replaced<S: Key + Copy + Owned>(rules: Rules<S>, ids: [Id]) {
 proof fn spelled_generation<S: Key + Copy + Owned>(rules: Rules<S>, id: Id, generation: Int) {
   require id < rules.alphabet.size, generation >= 0
 
-  spec ids = grown(rules.grammar.rules, [id], generation)
+  spec ids = grown(rules.numbered.grammar.rules, [id], generation)
   claim rules.expanded(rules.alphabet.key_at(id), generation) == spelled(rules.alphabet, ids)
   claim are_known(rules.alphabet, ids)
 
   decreases generation
 
   if generation > 0 {
-    earlier = grown(rules.grammar.rules, [id], generation - 1)
+    earlier = grown(rules.numbered.grammar.rules, [id], generation - 1)
     spelled_generation(rules, id, generation - 1)
-    grown_twice(rules.grammar.rules, [id], generation - 1, 1)
+    grown_twice(rules.numbered.grammar.rules, [id], generation - 1, 1)
     spelled_replaced(rules, earlier)
     replaced_known(rules, earlier)
   }
 }
 
 proof fn replaced_known<S: Key + Copy + Owned>(rules: Rules<S>, ids: [Id]) {
-  claim are_known(rules.alphabet, replaced(rules.grammar.rules, ids))
+  claim are_known(rules.alphabet, replaced(rules.numbered.grammar.rules, ids))
 }
 
 proof fn spelled_extension<S: Key + Copy + Owned>(rules: Rules<S>, id: Id, generation: Int) {
   require id < rules.alphabet.size, generation >= 0
   claim rules.is_extended(rules.alphabet.key_at(id), generation)
-    == infinite.is_extended(rules.grammar.rules, id, generation)
+    == infinite.is_extended(rules.numbered.grammar.rules, id, generation)
 
   spelled_generation(rules, id, generation)
   spelled_generation(rules, id, generation + 1)
   spelled_prefix(
     rules.alphabet,
-    grown(rules.grammar.rules, [id], generation),
-    grown(rules.grammar.rules, [id], generation + 1),
+    grown(rules.numbered.grammar.rules, [id], generation),
+    grown(rules.numbered.grammar.rules, [id], generation + 1),
   )
 }
 
@@ -106,12 +106,12 @@ proof fn spelled_once<S: Key + Copy + Owned>(alphabet: Set<S>, a: Id, b: Id) {
 proof fn spelled_verdict<S: Key + Copy + Owned>(rules: Rules<S>, id: Id) {
   require id < rules.alphabet.size
   claim rules.keeps_extending(rules.alphabet.key_at(id))
-    == infinite.keeps_extending(rules.grammar.rules, id)
+    == infinite.keeps_extending(rules.numbered.grammar.rules, id)
 
   prove every generation: Int {
     if generation >= 0 {
       rules.is_extended(rules.alphabet.key_at(id), generation)
-        == infinite.is_extended(rules.grammar.rules, id, generation)
+        == infinite.is_extended(rules.numbered.grammar.rules, id, generation)
     }
   } by {
     spelled_extension(rules, id, generation)
@@ -121,7 +121,7 @@ proof fn spelled_verdict<S: Key + Copy + Owned>(rules: Rules<S>, id: Id) {
 proof fn spelled_lifespan<S: Key + Copy + Owned>(rules: Rules<S>, id: Id) {
   require id < rules.alphabet.size
 
-  spec spans = rules.growths.map(lifespan_of)
+  spec spans = rules.numbered.growths.map(lifespan_of)
   spec symbol = rules.alphabet.key_at(id)
   claim every generation: Int {
     if generation >= 0 {
@@ -136,11 +136,12 @@ proof fn spelled_growth<S: Key + Copy + Owned>(rules: Rules<S>, id: Id) {
   require id < rules.alphabet.size
 
   spec symbol = rules.alphabet.key_at(id)
-  claim rules.grows_as(symbol, rules.growths[id])
+  claim rules.grows_as(symbol, rules.numbered.growths[id])
 
   prove every steps: Steps {
     if steps.count >= 0 {
-      rules.expanded(symbol, steps.count).size == grown(rules.grammar.rules, [id], steps.count).size
+      rules.expanded(symbol, steps.count).size
+        == grown(rules.numbered.grammar.rules, [id], steps.count).size
     }
   } by {
     spelled_generation(rules, id, steps.count)
