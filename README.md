@@ -4,7 +4,8 @@ Replacing each A with AB and each B with A, again and again, makes an orderly se
 repeats. This package answers questions about any such sequence without writing it out: what's at a
 position, how often a symbol occurs in a range, which fragments occur, and how fast each symbol grows.
 
-Add it to your project with `stet add DIR local/substitution`, where DIR is this folder.
+Add it to your project with `stet add DIR local/substitution`, where DIR is this folder. Your
+first `stet release` takes about half a minute, since it does some of the package's proofs again.
 
 ```stet
 import local/substitution { char_rules }
@@ -97,6 +98,10 @@ The proofs stop at the machine's limits. They don't cover running out of memory 
 more than 2^32 - 1 items, and they don't say how long a call takes. They take the claims of Stet's own
 libraries as given, and don't rule out a panic inside those.
 
+`stet add` counts some guards and loops as unproved, because it doesn't use the package's claims. Those
+are proved by `stet prove` in this folder. If a claim of your own relies on the package's, your release
+proves those for your type of symbol. That can fail for some types, such as a choice with only one case.
+
 ## What's checked at run time
 
 Growth depends on which symbols all lead to each other. Stet's graph library finds those groups, and
@@ -110,3 +115,5 @@ is only tested.
   tried at small heights in core/tower.tests and at the real gigabyte in test/tall_table.stet.
 - The wording of a failure's message.
 - Symbols of other types, such as records.
+- That a new project can add the package and release a program. test/release.sh does that with every
+  call and each kind of symbol, and checks that the release proves no claim about the symbol's type.
