@@ -194,7 +194,6 @@ pub fn Rules.infinite_word(self, start: S) -> Word<S> fails WordError {
     }
   }
 
-  proof spelled_generation(self, id, word.tower.generation())
   prove every steps: Steps {
     @expanded(start, steps.count)
       == spelled(@alphabet, grown(@numbered.grammar.rules, [id], steps.count))

@@ -48,7 +48,11 @@ proof fn kept_still_extends(
 
   // The start is kept, and so is a symbol of the rest that lasts.
   prove spans[start] is none
+
+  // The rule is the start and then the rest.
   prove grammar.rules[start] == [start] + rest
+
+  // So only the rest loses any symbols.
   prove rules[start] == [start] + kept(spans, rest, longest)
 }
 

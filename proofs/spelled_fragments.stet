@@ -101,6 +101,7 @@ proof fn spelled_order<S: Key + Copy + Owned>(word: Word<S>, first: List<Id>, se
     first < second
   claim word.comes_before(spelled(word.alphabet, first), spelled(word.alphabet, second))
 
+  // There's a first place where they differ.
   prove any at in 0..first.size { first[..at] == second[..at] and first[at] < second[at] }
   prove every at in 0..first.size {
     if first[..at] == second[..at] and first[at] < second[at] {
