@@ -1,0 +1,41 @@
+// Rules that a word's start never leads to. These tests would run out of steps if such rules made
+// the word slower.
+
+import random
+import ./model { Plain, rules_of }
+
+const far = 1_000_000_000_000_000_000
+
+test "a slice of a slow word is quick beside a cycle that it never reaches" {
+  // The cycle doubles once each time around.
+  var plain: Plain = [[0, 1], [1]]
+  for symbol in 2..1000 { plain.push([symbol + 1]) }
+  plain.push([2, 2])
+
+  expect rules_of(plain).infinite_word(0).slice(far, far + 100_000) == List.filled(100_000, 1)
+}
+
+test "a slice of a slow word is quick beside many constants that it never reaches" {
+  var plain = List.filled_by(65_536, symbol => [symbol].list())
+  plain[0] = [0, 1]
+
+  expect rules_of(plain).infinite_word(0).slice(far, far + 100_000) == List.filled(100_000, 1)
+}
+
+test "the fragments of a short word are quick beside rules that it never reaches" {
+  var plain: Plain = [[]], expected = List<Int>()
+  for prime in [3, 5, 7, 11, 13, 17, 19] {
+    first = plain.size
+    plain[0].push(first)
+    for phase in 1..=prime { plain.push([first + phase % prime]) }
+    expected.push(first + (far - 1) % prime)
+  }
+
+  used = plain.size
+  var rng = random.new(1)
+  for _ in 0..300 {
+    plain.push(List.filled_by(1 + rng.below(4), _ => used + rng.below(300)))
+  }
+
+  expect rules_of(plain).generation(0, far).fragments(7) == [expected]
+}
