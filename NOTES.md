@@ -12,6 +12,7 @@ None.
 6. A symbol's growth class says how its generations really grow.
 7. A distant position is quick to reach, however slowly the word grows.
 8. I can add the package to a new project and release my program, whatever my symbols are, with no extra step, flag or edit.
+9. Rules that my starting symbol never leads to cost its word no more than a pass over their symbols.
 
 ## Other rules that a user would notice
 - A symbol with no rule is refused, so that a typo can't silently give another sequence. Write a constant as `B -> B`.

@@ -47,8 +47,8 @@ A position or a range that isn't inside the word fails with `:out_of_range`.
 
 A word holds a table of how long each symbol is in each generation, so make it once and ask it many
 questions. A slow word, such as that of A -> AB and B -> B, would need 10^18 rows, so past the table it
-leaps over 2, 4, 8 and more generations at once. These times are from bench/main.stet, near position
-10^18.
+leaps over 2, 4, 8 and more generations at once. A word only uses the rules that its starting symbol
+leads to. These times are from bench/main.stet, near position 10^18.
 
 | Rules | A position | A count | A slice of a million |
 |-|-|-|-|
@@ -113,6 +113,7 @@ is only tested.
 
 - That distant positions are quick to reach. That includes rules whose table stops early, which are
   tried at small heights in core/tower.tests and at the real gigabyte in test/tall_table.stet.
+- That a word leaves out the rules that its starting symbol never leads to.
 - The wording of a failure's message.
 - Symbols of other types, such as records.
 - That a new project can add the package and release a program. test/release.sh does that with every

@@ -43,7 +43,7 @@ RuleError is Shown {
 
 // A sequence of symbols that's never written out.
 pub type Word<S: Key + Copy + Owned> { alphabet: Set<S>, numbered: NumberedWord }
-  where alphabet.size == numbered.tower.grammar.rules.size
+  where alphabet.size == numbered.numbering.total
 
 // `:too_large` is a length that's finite, but more than an Int holds.
 pub type Length = exactly(Int) | too_large | infinite
@@ -214,7 +214,7 @@ pub fn Word.length(self) -> Length {
   claim terminates
 
   if @numbered.generation is none { return :infinite }
-  if Int.of(@numbered.tower.length()) is some(length) { :exactly(length) } else { :too_large }
+  if Int.of(@numbered.length()) is some(length) { :exactly(length) } else { :too_large }
 }
 
 // The symbol at a position, counting from 0.
@@ -223,8 +223,8 @@ pub fn Word.at(self, position: Int) -> S fails RangeError {
   claim if succeeds { result == @expansion()[position] }
   claim terminates
 
-  if not (0 <= position < @numbered.tower.length()) { fail :out_of_range }
-  @alphabet.key_at(@numbered.tower.slice(position, 1)[0])
+  if not (0 <= position < @numbered.length()) { fail :out_of_range }
+  @alphabet.key_at(@numbered.slice(position, 1)[0])
 }
 
 // The symbols from position `from` up to, but not including, position `to`.
@@ -236,7 +236,7 @@ pub fn Word.slice(self, from: Int, to: Int) -> List<S> fails RangeError {
 
   if not @has_range(from, to) { fail :out_of_range }
   if to - from > max_list_size { fail :too_many_symbols }
-  @numbered.tower.slice(from, to - from).map(id => @alphabet.key_at(id))
+  @numbered.slice(from, to - from).map(id => @alphabet.key_at(id))
 }
 
 // How often a symbol occurs in `slice(from, to)`, which may be of any size.
@@ -247,8 +247,8 @@ pub fn Word.count(self, symbol: S, from: Int, to: Int) -> Int fails RangeError {
   claim terminates
 
   counts = @counts_by_id(from, to)
-  proof spelled_range(@alphabet, @numbered.tower.expansion(), from, to)
-  proof spelled_count(@alphabet, @numbered.tower.expansion()[from..to], symbol)
+  proof spelled_range(@alphabet, @numbered.expansion(), from, to)
+  proof spelled_count(@alphabet, @numbered.expansion()[from..to], symbol)
   if @alphabet.position(symbol) is some(id) { counts[id] } else { 0 }
 }
 
@@ -276,11 +276,11 @@ pub fn Word.counts(self, from: Int, to: Int) -> Map<S, Int> fails RangeError {
     counts[@alphabet.key_at(id)] = count
   }
 
-  proof spelled_range(@alphabet, @numbered.tower.expansion(), from, to)
+  proof spelled_range(@alphabet, @numbered.expansion(), from, to)
   prove every symbol: S {
     (counts.get(symbol) else 0) == @expansion()[from..to].count_of(symbol)
   } by {
-    spelled_count(@alphabet, @numbered.tower.expansion()[from..to], symbol)
+    spelled_count(@alphabet, @numbered.expansion()[from..to], symbol)
   }
 
   counts
@@ -311,7 +311,7 @@ pub fn Word.fragments(self, size: Int) -> List<List<S>> fails RangeError {
     return [[]]
   }
 
-  if size > @numbered.tower.length() { return [] }
+  if size > @numbered.length() { return [] }
   if size > max_list_size { fail :too_many_symbols }
 
   found = @numbered.fragments(size)
@@ -332,18 +332,17 @@ pub fn Word.fragments(self, size: Int) -> List<List<S>> fails RangeError {
 fn Word.counts_by_id(self, from: Int, to: Int) -> List<Int> fails RangeError {
   claim if 0 <= from <= to <= @expansion().size { succeeds } else { fails RangeError.out_of_range }
   claim if succeeds {
-    result.size == @alphabet.size and every id, count in result {
-      count == @numbered.tower.expansion()[from..to].count_of(Id(id))
-    }
+    result.size == @alphabet.size
+      and every id, count in result { count == @numbered.expansion()[from..to].count_of(Id(id)) }
   }
 
   if not @has_range(from, to) { fail :out_of_range }
-  before = @numbered.tower.prefix_counts(from)
-  through = @numbered.tower.prefix_counts(to)
+  before = @numbered.prefix_counts(from)
+  through = @numbered.prefix_counts(to)
   List.filled_by(through.size, id => Int(through[id] - before[id]))
 }
 
-fn Word.has_range(self, from: Int, to: Int) -> Bool { 0 <= from <= to <= @numbered.tower.length() }
+fn Word.has_range(self, from: Int, to: Int) -> Bool { 0 <= from <= to <= @numbered.length() }
 
 fn numbered_rule<S: Key + Copy + Owned>(alphabet: Set<S>, replacement: [S], rule: Int) -> List<Id>
     fails RuleError {
@@ -449,10 +448,10 @@ pub spec fn Word.symbols(self) -> [S] { @alphabet.keys() }
 pub spec fn Word.is_infinite(self) -> Bool { @numbered.generation is none }
 
 // The word written out. For an infinite one, it's a generation that has every position.
-pub spec fn Word.expansion(self) -> [S] { spelled(@alphabet, @numbered.tower.expansion()) }
+pub spec fn Word.expansion(self) -> [S] { spelled(@alphabet, @numbered.expansion()) }
 
 // The number of that generation.
-pub spec fn Word.depth(self) -> Int { @numbered.tower.generation() }
+pub spec fn Word.depth(self) -> Int { @numbered.depth() }
 
 // A number of generations that has no limit.
 pub type Steps = expansion.Steps

@@ -4,7 +4,10 @@
 // one with nothing to prove. Don't give its functions a `proved require`.
 
 import ./digest { are_fragments, has_fragments }
-import ./expansion { Steps, grown, grown_known, have_rules }
+import ./excerpt {
+  Numbering, excerpt, fragments_are_known, restored_fragments, restored_generation, still_extends,
+}
+import ./expansion { Steps, capped, grown, grown_known, have_rules }
 import ./fragments
 import ./grammar { Grammar, Id }
 import ./growth { Growth, are_growths, are_lifespans, classify, lifespan_of }
@@ -15,8 +18,14 @@ pub type NumberedRules { pub readonly grammar: Grammar, pub readonly growths: Li
   claim are_lifespans(@grammar.rules, @growths.map(lifespan_of))
   claim are_growths(@grammar.rules, @growths)
 
-// An infinite word has no `generation`.
-pub type NumberedWord { pub readonly tower: Tower, pub readonly generation: Int? }
+// The tower only has the rules that the start leads to, and `numbering` leads back from their
+// numbers. An infinite word has no `generation`.
+pub type NumberedWord {
+  tower: Tower,
+  pub readonly numbering: Numbering,
+  pub readonly generation: Int?,
+}
+  claim @numbering.originals.size == @tower.grammar.rules.size
   claim have_rules(@tower.grammar.rules, @tower.expansion())
   claim if @generation is some(n) {
     n >= 0 and n == @tower.generation()
@@ -33,11 +42,15 @@ pub fn NumberedRules.new(take grammar: Grammar) -> NumberedRules {
 
 pub fn NumberedRules.generation(self, start: Id, generation: Int) -> NumberedWord {
   require start < @grammar.rules.size, generation >= 0
-  claim result.tower.grammar == @grammar and result.tower.start == start
-  claim result.generation == generation
+  claim result.grows_from(@grammar.rules, start)
+  claim result.generation == generation and result.depth() == generation
 
-  proof grown_known(@grammar.rules, [start], generation)
-  NumberedWord { tower: Tower.new(@grammar, @growths, start, generation), generation }
+  (grammar, numbering) = excerpt(@grammar, start)
+  growths = numbering.originals.map(symbol => @growths[symbol])
+  proof grown_known(grammar.rules, [0], generation)
+  word = NumberedWord { tower: Tower.new(grammar, growths, 0, generation), numbering, generation }
+  proof word.is_restored(@grammar.rules, start)
+  word
 }
 
 pub fn NumberedRules.infinite_word(self, start: Id) -> NumberedWord fails Obstacle {
@@ -45,31 +58,99 @@ pub fn NumberedRules.infinite_word(self, start: Id) -> NumberedWord fails Obstac
   claim succeeds == keeps_extending(@grammar.rules, start)
   claim (fails Obstacle.not_a_prefix) == (@grammar.rules[start].first() != start)
   claim if succeeds {
-    result.tower.grammar == @grammar and result.tower.start == start
+    result.grows_from(@grammar.rules, start) and result.generation is none
   }
 
-  claim if succeeds { result.generation is none }
-
   infinite.check(@grammar, @growths, start)
-  tower = Tower.full(@grammar, @growths, start)
-  proof grown_known(@grammar.rules, [start], tower.generation())
-  proof infinite.longer_than_generation(@grammar.rules, start, Int.max_value())
-  NumberedWord { tower, generation: none }
+  (grammar, numbering) = excerpt(@grammar, start)
+  growths = numbering.originals.map(symbol => @growths[symbol])
+  proof still_extends(numbering, grammar.rules, @grammar.rules, start)
+  tower = Tower.full(grammar, growths, 0)
+  proof grown_known(tower.grammar.rules, [0], tower.generation())
+  proof infinite.longer_than_generation(tower.grammar.rules, 0, Int.max_value())
+  word = NumberedWord { tower, numbering, generation: none }
+  proof word.is_restored(@grammar.rules, start)
+  word
+}
+
+// This stops at the largest u64.
+pub fn NumberedWord.length(self) -> u64 {
+  claim result == capped(@expansion().size)
+
+  @tower.length()
+}
+
+pub fn NumberedWord.slice(self, from: Int, size: Size) -> List<Id> {
+  require 0 <= from and u64(from) + u64(size) <= @length()
+  claim result == @expansion()[from..from + size]
+
+  @numbering.restore(@tower.slice(from, size))
+}
+
+// How many of each symbol there are among the first `size`.
+pub fn NumberedWord.prefix_counts(self, size: Int) -> List<u64> {
+  require 0 <= size <= @length()
+  claim result.size == @numbering.total
+  claim every symbol, count in result { count == @expansion()[..size].count_of(Id(symbol)) }
+
+  @numbering.restore_counts(@tower.prefix_counts(size), proof_only(@tower.expansion()[..size]))
 }
 
 pub fn NumberedWord.fragments(self, size: Size) -> Set<List<Id>> {
-  require 0 < size <= @tower.length()
+  require 0 < size <= @length()
   claim @has_just(result, size)
 
-  match @generation {
+  found = match @generation {
     some(generation) => fragments.of_generation(@tower.grammar, @tower.start, generation, size)
     none => fragments.of_infinite_word(@tower.grammar, @tower.start, size)
   }
+
+  proof fragments_are_known(@numbering, found, @tower.expansion(), size)
+  prove every steps: Steps {
+    if are_fragments(found, @own_stage(steps.count), size) {
+      every fragment in found { @numbering.knows(fragment) }
+    }
+  } by {
+    grown_known(@tower.grammar.rules, [@tower.start], steps.count)
+    fragments_are_known(@numbering, found, @own_stage(steps.count), size)
+  }
+
+  restored = @numbering.restore_fragments(found)
+  proof restored_fragments(@numbering, found, restored, @tower.expansion(), size)
+  prove every steps: Steps {
+    (if are_fragments(found, @own_stage(steps.count), size) {
+      are_fragments(restored, @stage(steps.count), size)
+    })
+      and (if has_fragments(found, @own_stage(steps.count), size) {
+        has_fragments(restored, @stage(steps.count), size)
+      })
+  } by {
+    restored_fragments(@numbering, found, restored, @own_stage(steps.count), size)
+  }
+
+  restored
 }
 
 // Any generation of the word's starting symbol, by full expansion.
 pub spec fn NumberedWord.stage(self, generation: Int) -> [Id] {
+  @numbering.restored(@own_stage(generation))
+}
+
+// The same, in the tower's numbers.
+spec fn NumberedWord.own_stage(self, generation: Int) -> [Id] {
   grown(@tower.grammar.rules, [@tower.start], generation)
+}
+
+// The generation that the tower reaches.
+pub spec fn NumberedWord.depth(self) -> Int { @tower.generation() }
+
+pub spec fn NumberedWord.expansion(self) -> [Id] { @stage(@depth()) }
+
+// Whether the word's generations are those of `start` under all of the rules.
+pub spec fn NumberedWord.grows_from(self, rules: [List<Id>], start: Id) -> Bool {
+  @numbering.total == rules.size
+    and @expansion() == grown(rules, [start], @depth())
+    and every steps: Steps { @stage(steps.count) == grown(rules, [start], steps.count) }
 }
 
 // Whether a set has the word's fragments and no others.
@@ -78,6 +159,24 @@ pub spec fn NumberedWord.has_just(self, set: Set<List<Id>>, size: Int) -> Bool {
     (any late: Steps { are_fragments(set, @stage(late.count), size) })
       and every steps: Steps { has_fragments(set, @stage(steps.count), size) }
   } else {
-    are_fragments(set, @tower.expansion(), size) and has_fragments(set, @tower.expansion(), size)
+    are_fragments(set, @expansion(), size) and has_fragments(set, @expansion(), size)
+  }
+}
+
+pub proof fn NumberedWord.stage_is_known(self, generation: Int) {
+  claim every symbol in @stage(generation) { symbol < @numbering.total }
+
+  grown_known(@tower.grammar.rules, [@tower.start], generation)
+}
+
+proof fn NumberedWord.is_restored(self, rules: [List<Id>], start: Id) {
+  require @numbering.relates(@tower.grammar.rules, rules),
+    @numbering.originals.first() == start,
+    @tower.start == 0
+  claim @grows_from(rules, start)
+
+  restored_generation(@numbering, @tower.grammar.rules, rules, start, @depth())
+  prove every steps: Steps { @stage(steps.count) == grown(rules, [start], steps.count) } by {
+    restored_generation(@numbering, @tower.grammar.rules, rules, start, steps.count)
   }
 }

@@ -42,7 +42,7 @@ proof fn spelled_fragments<S: Key + Copy + Owned>(
             listed.has(fragment)
           })
       } by {
-        grown_known(word.numbered.tower.grammar.rules, [word.numbered.tower.start], steps.count)
+        word.numbered.stage_is_known(steps.count)
         spelled_fragment(
           word.alphabet,
           set,
@@ -59,7 +59,7 @@ proof fn spelled_fragments<S: Key + Copy + Owned>(
         set,
         sorted,
         listed,
-        word.numbered.tower.expansion(),
+        word.numbered.expansion(),
         fragment,
         size,
       )
@@ -122,7 +122,7 @@ proof fn listed_are_known<S: Key + Copy + Owned>(word: Word<S>, set: Set<List<Id
     prove every steps: Steps {
       if occurs(ids, word.numbered.stage(steps.count)) { are_known(word.alphabet, ids) }
     } by {
-      grown_known(word.numbered.tower.grammar.rules, [word.numbered.tower.start], steps.count)
+      word.numbered.stage_is_known(steps.count)
     }
   }
 }

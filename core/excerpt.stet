@@ -1,0 +1,123 @@
+// Picks out the rules that one symbol leads to, so that the others cost its words nothing. They're
+// numbered afresh, and a word's answers are then restored to the original numbers.
+
+part excerpt_lemmas
+
+import ./digest { are_fragments, has_fragments }
+import ./expansion { are_complete, grown, grown_known, replaced }
+import ./grammar { Grammar, Id }
+import ./infinite { is_extended, keeps_extending }
+import ./runs { occurs, occurs_at, place_of, run_at }
+
+// `originals` has the number that each of an excerpt's symbols has among all `total` of them.
+pub type Numbering { pub readonly originals: List<Id>, pub readonly total: Size }
+  claim @originals.size <= u32.max_value() and @total <= u32.max_value()
+  claim every original in @originals { original < @total }
+  claim every later in 0..@originals.size {
+    every earlier in 0..later { @originals[earlier] != @originals[later] }
+  }
+
+pub spec fn Numbering.knows(self, word: [Id]) -> Bool {
+  every symbol in word { symbol < @originals.size }
+}
+
+// A word in the original numbers.
+pub spec fn Numbering.restored(self, word: [Id]) -> [Id] {
+  word.map(symbol => @originals.get(symbol) else 0)
+}
+
+// Whether each of an excerpt's rules is the original one, in other numbers.
+pub spec fn Numbering.relates(self, part: [List<Id>], whole: [List<Id>]) -> Bool {
+  part.size == @originals.size
+    and whole.size == @total
+    and are_complete(part)
+    and every symbol, rule in part { @restored(rule) == whole[@originals[symbol]] }
+}
+
+// `start` is the excerpt's symbol 0.
+pub fn excerpt(grammar: Grammar, start: Id) -> (Grammar, Numbering) {
+  proved require start < grammar.rules.size
+  claim result.1.relates(result.0.rules, grammar.rules) and result.1.originals.first() == start
+
+  var found = Set.of([start]), rules = List<List<Id>>()
+  while rules.size < found.size {
+    invariant rules.size <= found.size and found.size > 0 and found.key_at(0) == start
+    invariant every symbol in found { symbol < grammar.rules.size }
+    invariant every symbol, rule in rules {
+      is_numbered(rule, found, grammar.rules[found.key_at(symbol)])
+    }
+
+    decreases u32.max_value() - rules.size
+
+    rule = numbered(grammar.rules[found.key_at(rules.size)], edit found)
+    rules.push(rule)
+  }
+
+  // allow(slow-guard): one more pass over the rules costs less than numbering them.
+  (Grammar.new(rules), Numbering { originals: found.keys(), total: grammar.rules.size })
+}
+
+// Gives each symbol its position in `found`, where it's added if it's new.
+fn numbered(rule: [Id], edit found: Set<Id>) -> List<Id> {
+  claim is_numbered(result, found, rule)
+  claim found.size >= (old found).size
+    and every at in 0..(old found).size { found.key_at(at) == (old found).key_at(at) }
+  claim every symbol in found { (old found).has(symbol) or rule.has(symbol) }
+
+  for child in rule { found.add(child) }
+
+  rule.map(child => Id(found.position(child) else never))
+}
+
+spec fn is_numbered(rule: [Id], found: Set<Id>, original: [Id]) -> Bool {
+  rule.size == original.size
+    and every at, child in rule { child < found.size and found.key_at(child) == original[at] }
+}
+
+pub fn Numbering.restore(self, word: [Id]) -> List<Id> {
+  proved require @knows(word)
+  claim result == @restored(word) and every symbol in result { symbol < @total }
+
+  word.map(symbol => @originals[symbol])
+}
+
+// Takes the counts of a word's symbols. Those that the excerpt doesn't have are counted as 0.
+pub fn Numbering.restore_counts(self, counts: [u64], word: ProofOnly<List<Id>>) -> List<u64> {
+  proved require counts.size == @originals.size, @knows(word)
+  proved require every symbol, count in counts { count == word.count_of(Id(symbol)) }
+  claim result.size == @total
+  claim every symbol, count in result { count == @restored(word).count_of(Id(symbol)) }
+
+  var restored = List.filled(@total, u64(0))
+  for symbol, count in counts {
+    invariant every done in 0..symbol { restored[@originals[done]] == counts[done] }
+    invariant every each, total in restored { total == 0 or @originals.has(Id(each)) }
+
+    restored[@originals[symbol]] = count
+  }
+
+  prove every symbol, count in restored { count == @restored(word).count_of(Id(symbol)) } by {
+    restored_count(self, word, Id(symbol))
+  }
+
+  restored
+}
+
+pub fn Numbering.restore_fragments(self, fragments: Set<List<Id>>) -> Set<List<Id>> {
+  proved require every fragment in fragments { @knows(fragment) }
+  claim @restores(fragments, result)
+
+  var restored = Set<List<Id>>()
+  for fragment in fragments { restored.put(@restore(fragment)) }
+
+  restored
+}
+
+pub spec fn Numbering.restores(self, fragments: Set<List<Id>>, restored: Set<List<Id>>) -> Bool {
+  (every fragment in fragments {
+    any other in restored { other == @restored(fragment) }
+  })
+    and every other in restored {
+      any fragment in fragments { other == @restored(fragment) }
+    }
+}
