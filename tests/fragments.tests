@@ -48,6 +48,11 @@ test "odd sizes" {
   expect fibonacci().infinite_word('A').fragments(Int.max_value()) fails :too_many_symbols
 }
 
+test "a long word is its own only fragment of that size" {
+  word = fibonacci().generation('A', 25)
+  expect word.fragments(196_418) == [word.slice(0, 196_418)]
+}
+
 type SmallSize = Int where 0 <= it <= 6
 
 test "a generation's fragments match full expansion" (seed: u64, size: SmallSize) {
