@@ -70,6 +70,24 @@ test "a slow word's late fragments match full expansion" (seed: u64, size: Small
   expect rules_of(plain).generation(0, last).fragments(size) == plain_fragments(words[last], size)
 }
 
+// There are only a few of these. Work that rose with the square of their size would run out of
+// steps.
+test "the longest fragments of a long word are quick to list" {
+  seed = each(0..40)
+  rules = rules_of(random_rules(u64(seed)))
+  var generation = 1
+  while generation < 1_000_000 {
+    word = rules.generation(0, generation)
+    if word.length() is :exactly(length) and length >= 100_000 {
+      size = length - seed % 7
+      expect word.fragments(size) == plain_fragments(word.slice(0, length), size)
+      return
+    }
+
+    generation += 1 + generation / 16
+  }
+}
+
 // Rules this small have shown all their short fragments long before generation 300.
 test "an infinite word has the fragments of its late generations" (seed: u64, size: SmallSize) {
   var plain = random_rules(seed)
