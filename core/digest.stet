@@ -159,7 +159,8 @@ pub fn Digest.replaced(self, images: Images, word: ProofOnly<List<Id>>) -> Diges
   }
 
   proof part_has_rules(rules, @tail, word, span)
-  for at in 0..@tail.size {
+  starts = long_starts(@tail, images)
+  for at in 0..starts {
     invariant found.is_sound(images, later)
     invariant every run in @fragments {
       has_fragments(found.fragments, opening(rules, run, span, @size), @size)
@@ -173,6 +174,14 @@ pub fn Digest.replaced(self, images: Images, word: ProofOnly<List<Id>>) -> Diges
     proof occurs_within(@tail[at..], @tail, word)
     proof occurs_grown(rules, @tail[at..], word, span)
     found.add_starting_in(@tail[at..], images, proof_only(later))
+  }
+
+  prove every at in 0..@tail.size {
+    has_fragments(found.fragments, opening(rules, @tail[at..], span, @size), @size)
+  } by {
+    if at >= starts {
+      short_has_none(found.fragments, rules, @tail[at..], span, @size)
+    }
   }
 
   proof part_has_rules(rules, @head, word, span)
@@ -248,6 +257,34 @@ fn add_fragments(
     proof occurs_within(word[at..at + size], word, whole)
     fragments.add(word[at..at + size])
   }
+}
+
+// How many of a run's places may have enough after them to make a fragment once they're replaced.
+// Looking at each of the others would cost the square of the size, and find nothing.
+fn long_starts(run: [Id], images: Images) -> Size {
+  proved require have_rules(images.rules, run)
+  claim result <= run.size
+  claim every at in result..run.size {
+    grown(images.rules, run[at..], images.span).size < images.size
+  }
+
+  var length = 0
+  proof grown_nothing(images.rules, images.span)
+  for place, symbol in reverse run {
+    invariant length == grown(images.rules, run[place..], images.span).size and length < images.size
+    invariant every at in place..run.size {
+      grown(images.rules, run[at..], images.span).size < images.size
+    }
+
+    proof grown_join(images.rules, [symbol], run[place + 1..], images.span)
+    prove [symbol] + run[place + 1..] == run[place..]
+
+    // A head only shows a replacement's length up to `size - 1`.
+    length += images.digests[symbol].head.size
+    if length >= images.size - 1 { return place + 1 }
+  }
+
+  0
 }
 
 // The head of a run's replacement.

@@ -53,6 +53,20 @@ proof fn inside_or_across(fragments: Set<List<Id>>, own: [Id], after: [Id], size
   }
 }
 
+proof fn short_has_none(
+  fragments: Set<List<Id>>,
+  rules: [List<Id>],
+  run: [Id],
+  span: Int,
+  size: Int,
+) {
+  require run.size > 0, grown(rules, run, span).size < size
+  claim has_fragments(fragments, opening(rules, run, span, size), size)
+
+  grown_join(rules, [run[0]], run[1..], span)
+  prove [run[0]] + run[1..] == run
+}
+
 pub proof fn exact_stands_for(digest: Digest, word: [Id]) {
   require digest.is_exactly(word, digest.size)
   claim digest.stands_for(word)
