@@ -272,12 +272,8 @@ fn long_starts(run: [Id], images: Images) -> Size {
   proof grown_nothing(images.rules, images.span)
   for place, symbol in reverse run {
     invariant length == grown(images.rules, run[place..], images.span).size and length < images.size
-    invariant every at in place..run.size {
-      grown(images.rules, run[at..], images.span).size < images.size
-    }
 
     proof grown_join(images.rules, [symbol], run[place + 1..], images.span)
-    prove [symbol] + run[place + 1..] == run[place..]
 
     // A head only shows a replacement's length up to `size - 1`.
     length += images.digests[symbol].head.size

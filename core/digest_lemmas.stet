@@ -64,7 +64,6 @@ proof fn short_has_none(
   claim has_fragments(fragments, opening(rules, run, span, size), size)
 
   grown_join(rules, [run[0]], run[1..], span)
-  prove [run[0]] + run[1..] == run
 }
 
 pub proof fn exact_stands_for(digest: Digest, word: [Id]) {

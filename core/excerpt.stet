@@ -7,7 +7,7 @@ import ./digest { are_fragments, has_fragments }
 import ./expansion { are_complete, grown, grown_known, replaced }
 import ./grammar { Grammar, Id }
 import ./infinite { is_extended, keeps_extending }
-import ./runs { occurs, occurs_at, place_of, run_at }
+import ./runs { occurs }
 
 // `originals` has the number that each of an excerpt's symbols has among all `total` of them.
 pub type Numbering { pub readonly originals: List<Id>, pub readonly total: Size }

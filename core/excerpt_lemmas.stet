@@ -10,8 +10,6 @@ proof fn restored_replaced(numbering: Numbering, part: [List<Id>], whole: [List<
   if word.last() is some(last) {
     rest = word[..word.size - 1]
     restored_replaced(numbering, part, whole, rest)
-    prove numbering.restored(word) == numbering.restored(rest) + [numbering.originals[last]]
-    prove replaced(part, word) == replaced(part, rest) + part[last]
   }
 }
 
@@ -29,7 +27,6 @@ proof fn restored_grown(
 
   if steps > 0 {
     restored_replaced(numbering, part, whole, word)
-    grown_known(part, word, 1)
     restored_grown(numbering, part, whole, replaced(part, word), steps - 1)
   }
 }
@@ -45,18 +42,6 @@ pub proof fn restored_generation(
   claim numbering.restored(grown(part, [0], steps)) == grown(whole, [start], steps)
 
   restored_grown(numbering, part, whole, [0], steps)
-  prove numbering.restored([0]) == [start]
-}
-
-proof fn restored_prefix(numbering: Numbering, a: [Id], b: [Id]) {
-  require numbering.knows(a),
-    numbering.knows(b),
-    numbering.restored(a).is_prefix_of(numbering.restored(b))
-  claim a.is_prefix_of(b)
-
-  prove every at in 0..a.size { a[at] == b[at] } by {
-    prove numbering.restored(a)[at] == numbering.restored(b)[at]
-  }
 }
 
 pub proof fn still_extends(numbering: Numbering, part: [List<Id>], whole: [List<Id>], start: Id) {
@@ -68,12 +53,11 @@ pub proof fn still_extends(numbering: Numbering, part: [List<Id>], whole: [List<
   prove every generation: Int {
     if generation >= 0 { is_extended(part, 0, generation) }
   } by {
+    // Both generations restore to the original's, and no two symbols restore to the same one.
     prove is_extended(whole, start, generation)
     restored_generation(numbering, part, whole, start, generation)
     restored_generation(numbering, part, whole, start, generation + 1)
     grown_known(part, [0], generation)
-    grown_known(part, [0], generation + 1)
-    restored_prefix(numbering, grown(part, [0], generation), grown(part, [0], generation + 1))
   }
 }
 
@@ -99,15 +83,6 @@ pub proof fn fragments_are_known(
   }
 }
 
-proof fn restored_occurs(numbering: Numbering, part: [Id], word: [Id]) {
-  require occurs(part, word)
-  claim occurs(numbering.restored(part), numbering.restored(word))
-
-  at = place_of(part, word)
-  prove numbering.restored(word)[at..at + part.size] == numbering.restored(part)
-  occurs_at(numbering.restored(word), at, at + part.size)
-}
-
 pub proof fn restored_fragments(
   numbering: Numbering,
   fragments: Set<List<Id>>,
@@ -122,12 +97,6 @@ pub proof fn restored_fragments(
   claim if has_fragments(fragments, word, size) { has_fragments(restored, whole, size) }
 
   if are_fragments(fragments, word, size) {
-    prove every fragment in fragments { occurs(numbering.restored(fragment), whole) } by {
-      restored_occurs(numbering, fragment, word)
-    }
-  }
-
-  prove every at in 0..word.size - size + 1 {
-    run_at(whole, at, size) == numbering.restored(run_at(word, at, size))
+    prove every fragment in fragments { occurs(numbering.restored(fragment), whole) }
   }
 }

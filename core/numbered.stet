@@ -68,9 +68,7 @@ pub fn NumberedRules.infinite_word(self, start: Id) -> NumberedWord fails Obstac
   tower = Tower.full(grammar, growths, 0)
   proof grown_known(tower.grammar.rules, [0], tower.generation())
   proof infinite.longer_than_generation(tower.grammar.rules, 0, Int.max_value())
-  word = NumberedWord { tower, numbering, generation: none }
-  proof word.is_restored(@grammar.rules, start)
-  word
+  NumberedWord { tower, numbering, generation: none }
 }
 
 // This stops at the largest u64.
@@ -112,11 +110,9 @@ pub fn NumberedWord.fragments(self, size: Size) -> Set<List<Id>> {
     }
   } by {
     grown_known(@tower.grammar.rules, [@tower.start], steps.count)
-    fragments_are_known(@numbering, found, @own_stage(steps.count), size)
   }
 
   restored = @numbering.restore_fragments(found)
-  proof restored_fragments(@numbering, found, restored, @tower.expansion(), size)
   prove every steps: Steps {
     (if are_fragments(found, @own_stage(steps.count), size) {
       are_fragments(restored, @stage(steps.count), size)
@@ -165,8 +161,6 @@ pub spec fn NumberedWord.has_just(self, set: Set<List<Id>>, size: Int) -> Bool {
 
 pub proof fn NumberedWord.stage_is_known(self, generation: Int) {
   claim every symbol in @stage(generation) { symbol < @numbering.total }
-
-  grown_known(@tower.grammar.rules, [@tower.start], generation)
 }
 
 proof fn NumberedWord.is_restored(self, rules: [List<Id>], start: Id) {
@@ -176,7 +170,4 @@ proof fn NumberedWord.is_restored(self, rules: [List<Id>], start: Id) {
   claim @grows_from(rules, start)
 
   restored_generation(@numbering, @tower.grammar.rules, rules, start, @depth())
-  prove every steps: Steps { @stage(steps.count) == grown(rules, [start], steps.count) } by {
-    restored_generation(@numbering, @tower.grammar.rules, rules, start, steps.count)
-  }
 }

@@ -121,8 +121,6 @@ proof fn listed_are_known<S: Key + Copy + Owned>(word: Word<S>, set: Set<List<Id
   prove every ids in set { are_known(word.alphabet, ids) } by {
     prove every steps: Steps {
       if occurs(ids, word.numbered.stage(steps.count)) { are_known(word.alphabet, ids) }
-    } by {
-      word.numbered.stage_is_known(steps.count)
     }
   }
 }
