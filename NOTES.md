@@ -1,7 +1,9 @@
 # Notes
 
 ## Open questions
-None.
+1. Are the slow cases under Speed in README.md acceptable? Their answers are right, and single positions stay quick. The one most likely to be met is a long slice of a slow word with many symbols. Curing it means a new way to read slices, with new proofs.
+2. Should a caller be able to limit the size of an answer? Today a slice or a list of fragments that doesn't fit in memory ends the program, and nobody can tell beforehand how many fragments there are. A limit would be a new parameter, with `:too_many_symbols` as its failure.
+3. Does rule 8 cover a program whose own claims rely on the package's? Today such a program can't be released if its symbols are a choice with one case, as in `type Sound = pitch(Int)`, since Stet's prover fails on that type. The same program releases with Int.
 
 ## Rules that always hold
 1. Every symbol and slice that I read is what full expansion would give.

@@ -57,12 +57,20 @@ leads to. These times are from bench/main.stet, near position 10^18.
 | 1,000 random rules | 1 µs | 0.3 ms | 12 ms |
 | A slow word on a cycle of 999 symbols | 0.5 ms | 3 ms | 4 s |
 
-Slices and fragments are returned in full, so they have to fit in memory. The fragments of a very late
-generation take many passes over the answer, which is minutes or more if there are millions of them.
-Rules with chains or cycles of thousands of symbols are slow too, and their table can take a gigabyte
-or more. The worst case is a slow word whose long cycles, of different lengths, feed each other. Its
-cost rises with the cube of their length, and three cycles of about 300 take 6 s to make generation
-10^18.
+Slices and fragments are returned in full, so they have to fit in memory, and listing fragments takes
+a few times as much as the answer. These cases are much slower than the table suggests:
+
+- **Many fragments of a very late generation.** They take hundreds of passes over the answer. Under
+  A -> AB, B -> BC and C -> C, generation 10^18 takes 40 s to list its 90,000 fragments of size 600.
+  An infinite word's are much quicker.
+- **Very long fragments of a generation that's much longer still.** The time can rise with the square
+  of their size, however few there are. For A -> AA, size 100,000 takes over a minute and a half.
+- **A long slice of a slow part of a word,** if the word has many symbols or long cycles. A million
+  symbols take about 20 s with cycles of 100, and over two minutes with 20,000 different symbols.
+- **Chains or cycles of a thousand symbols or more.** Their table can take a gigabyte or more, and
+  `Rules.new` takes about 20 s for a chain of 100,000 that vanishes.
+- **Long cycles, of different lengths, that feed each other.** The cost rises with the cube of their
+  length, and three cycles of about 300 take 6 s to make generation 10^18.
 
 ## What's proved
 
@@ -114,6 +122,7 @@ is only tested.
 - That distant positions are quick to reach. That includes rules whose table stops early, which are
   tried at small heights in core/tower.tests and at the real gigabyte in test/tall_table.stet.
 - That a word leaves out the rules that its starting symbol never leads to.
+- That the few longest fragments of a long word are quick to list.
 - The wording of a failure's message.
 - Symbols of other types, such as records.
 - That a new project can add the package and release a program. test/release.sh does that with every
