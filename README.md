@@ -60,7 +60,7 @@ leads to. These times are from bench/main.stet, near position 10^18.
 Slices and fragments are returned in full, so they have to fit in memory, and listing fragments takes
 a few times as much as the answer. These cases are much slower than the table suggests:
 
-- **Many fragments of a very late generation.** They take hundreds of passes over the answer. Under
+- **Many fragments of a very late generation.** They take many passes over the answer. Under
   A -> AB, B -> BC and C -> C, generation 10^18 takes 40 s to list its 90,000 fragments of size 600.
   An infinite word's are much quicker.
 - **Very long fragments of a generation that's much longer still.** The time can rise with the square
