@@ -1,9 +1,7 @@
 # Notes
 
 ## Open questions
-1. Are the slow cases under Speed in README.md acceptable? Their answers are right, and single positions stay quick. The one most likely to be met is a long slice of a slow word with many symbols. Curing it means a new way to read slices, with new proofs.
-2. Should a caller be able to limit the size of an answer? Today a slice or a list of fragments that doesn't fit in memory ends the program, and nobody can tell beforehand how many fragments there are. A limit would be a new parameter, with `:too_many_symbols` as its failure.
-3. Does rule 8 cover a program whose own claims rely on the package's? Today such a program can't be released if its symbols are a choice with one case, as in `type Sound = pitch(Int)`, since Stet's prover fails on that type. The same program releases with Int.
+None.
 
 ## Rules that always hold
 1. Every symbol and slice that I read is what full expansion would give.
@@ -13,8 +11,11 @@
 5. The fragments that are listed are all that occur, and no others.
 6. A symbol's growth class says how its generations really grow.
 7. A distant position is quick to reach, however slowly the word grows.
-8. I can add the package to a new project and release my program, whatever my symbols are, with no extra step, flag or edit.
+8. I can add the package to a new project and release my program, whatever my symbols are, with no extra step, flag or edit. That doesn't cover a program whose own claims rely on the package's.
 9. Rules that my starting symbol never leads to cost its word no more than a pass over their symbols.
+10. Every count, list and position of matches is what I'd get by searching the full expansion.
+11. I'm told "none" only when there's no such match anywhere, and "too far" only when there is one. So a search from 0, skipping none, says "none" exactly when the pattern isn't among the word's fragments.
+12. A distant match is quick to find, however slowly the word grows.
 
 ## Other rules that a user would notice
 - A symbol with no rule is refused, so that a typo can't silently give another sequence. Write a constant as `B -> B`.
@@ -26,5 +27,8 @@
 - A symbol with no rule is counted as 0. `counts` lists every symbol that has a rule, even at 0.
 - Fragments are sorted as in a dictionary whose alphabet is the order of the rules. They include those that only occur beyond position 2^63 - 1.
 - There's one fragment of size 0, and none that's longer than the word. A negative size is refused.
-- A slice or a fragment of more than 2^48 symbols fails with `:too_many_symbols`. A smaller one that doesn't fit in memory isn't caught.
+- A slice or a fragment of more than 2^48 symbols, or a list of more than 2^48 matches, fails with `:too_many_symbols`. There's no other limit on size, and a smaller answer that doesn't fit in memory isn't caught.
 - A RuleError gives indexes into the list of rules, and not the symbol.
+- An empty pattern fails with `:empty_pattern`, before anything else is checked. That isn't a case of RangeError, so a program that matches on RangeError still compiles.
+- A search may start anywhere from 0 to the word's length. Any other start, a negative limit or a negative skip is out of range.
+- A pattern that has a symbol with no rule, or is longer than the word, has no matches.
