@@ -21,6 +21,16 @@ pub fn generations(plain: Plain, start: Int, last_generation: Int) -> List<List<
   words
 }
 
+// Every position at which a word reads a pattern.
+pub fn plain_matches<S: Equal + Copy>(word: [S], pattern: [S]) -> List<Int> {
+  var positions = List<Int>()
+  for at in 0..word.size - pattern.size + 1 {
+    if word[at..at + pattern.size] == pattern { positions.push(at) }
+  }
+
+  positions
+}
+
 // The exact length of each symbol's generation n is at [n][symbol].
 pub fn exact_lengths(plain: Plain, last_generation: Int) -> List<List<Nat>> {
   var rows: List<List<Nat>> = [plain.map(_ => Nat.from_u64(1))]
