@@ -1,0 +1,36 @@
+import random
+import ./growth { classify }
+import ../tests/model { Plain, generations, plain_matches, random_rules }
+
+fn seam_of(plain: Plain, left: Int, right: Int, pattern: [Int]) -> Seam {
+  grammar = Grammar.new(plain.map(rule => rule.map(child => Id(child))))
+  follower = Follower.new(grammar, classify(grammar), pattern.map(symbol => Id(symbol)))
+  follower.seam(Sides { left: [Id(left)], right: [Id(right)] }, none)
+}
+
+// A Fibonacci generation ends in BA if it's even, and in AB if it's odd.
+test "a seam repeats beyond the last generation that an Int can number" {
+  seam = seam_of([[0, 1], [0]], 0, 1, [1, 0, 0])
+  late = i128(Int.max_value()) * 1000
+  expect seam.at(late) == [2] and seam.at(late + 1) == []
+}
+
+test "a seam has the matches that cross it in the full expansion" (seed: u64) {
+  plain = random_rules(seed)
+  var rng = random.new(seed)
+  left = rng.below(plain.size)
+  right = rng.below(plain.size)
+  lefts = generations(plain, left, 40)
+  rights = generations(plain, right, 40)
+  words = List.filled_by(min(lefts.size, rights.size), at => lefts[at] + rights[at])
+
+  drawn = rng.below(words.size)
+  pattern = lefts[drawn].last_items(each(1, 3)) + rights[drawn].first_items(each(1, 2))
+  if pattern.is_empty() { return }
+
+  seam = seam_of(plain, left, right, pattern)
+  for generation, word in words {
+    distances = plain_matches(word, pattern).map(position => lefts[generation].size - position)
+    expect seam.at(generation) == distances.filter(distance => 0 < distance < pattern.size)
+  }
+}
