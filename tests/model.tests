@@ -31,6 +31,17 @@ pub fn plain_matches<S: Equal + Copy>(word: [S], pattern: [S]) -> List<Int> {
   positions
 }
 
+// A run of up to eight symbols from one of the words. One seed in five changes a symbol to 0, so
+// that it may not occur.
+pub fn drawn_pattern(words: [List<Int>], seed: u64) -> List<Int> {
+  var rng = random.new(~seed)
+  word = words[rng.below(words.size)]
+  if word.is_empty() { return [0] }
+  var pattern = copy word[rng.below(word.size)..].first_items(1 + rng.below(8))
+  if rng.below(5) == 0 { pattern[rng.below(pattern.size)] = 0 }
+  pattern
+}
+
 // The exact length of each symbol's generation n is at [n][symbol].
 pub fn exact_lengths(plain: Plain, last_generation: Int) -> List<List<Nat>> {
   var rows: List<List<Nat>> = [plain.map(_ => Nat.from_u64(1))]

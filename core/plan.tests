@@ -1,0 +1,26 @@
+import ./growth { classify }
+import ../tests/model { Plain, drawn_pattern, generations, plain_matches, random_rules }
+
+pub fn plan_of(plain: Plain, pattern: [Int], generation: Int? = none) -> Plan {
+  grammar = Grammar.new(plain.map(rule => rule.map(child => Id(child))))
+  Plan.new(grammar, classify(grammar), pattern.map(symbol => Id(symbol)), generation)
+}
+
+test "a plan leaves out the seams that no match crosses" {
+  plan = plan_of([[0, 1], [1, 2], [2]], [2, 1])
+  expect plan.rules[0] == [:symbol(0), :seam(0, 0), :symbol(1)]
+  expect plan.rules[1] == [:symbol(1), :symbol(2)]
+}
+
+test "each level has the length and the matches of the full expansion" (seed: u64) {
+  plain = random_rules(seed)
+  words = generations(plain, 0, 40)
+  pattern = drawn_pattern(words, seed)
+  plan = plan_of(plain, pattern)
+  var level = plan.first_level()
+  for word in words {
+    expect level.extents[0].length == word.size
+    expect level.extents[0].matches == plain_matches(word, pattern).size
+    level = plan.next_level(level)
+  }
+}
