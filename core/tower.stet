@@ -10,7 +10,7 @@ import ./window { Window }
 
 // Any height gives the same answers. By this one, polynomials of a high degree are too long as
 // well, which keeps their symbols out of the leaps.
-const min_table_height = 100
+pub const min_table_height = 100
 
 // A symbol on a cycle of 10,000 that doubles once each time around takes 640,000 rows to be too
 // long. So a table that's both tall and about a gigabyte stops there, and leaves the rest to slower
@@ -67,7 +67,7 @@ pub fn Tower.full(take grammar: Grammar, growths: [Growth], start: Id) -> Tower 
   build(grammar, growths, start, Int.max_value(), max_height, stops_when_full: true)
 }
 
-fn max_table_height(symbols: Size) -> Int {
+pub fn max_table_height(symbols: Size) -> Int {
   require symbols > 0
 
   max(tall_table_height, large_table_lengths / symbols)

@@ -1,0 +1,44 @@
+import random
+import ./growth { classify }
+import ./grammar { Grammar }
+import ./plan { plan_of }
+import ../tests/model { Plain, drawn_pattern, generations, plain_matches, random_rules }
+
+// A finder whose table has just the given height.
+fn finder_of(plain: Plain, pattern: [Int], generation: Int?, height: Int) -> Finder {
+  plan = plan_of(plain, pattern, generation)
+  var levels: List<Level> = [plan.first_level()]
+  for below in 0..height { levels.push(plan.next_level(levels[below])) }
+  build(plan, levels, generation)
+}
+
+test "strides find the matches of the full expansion, from a table of any height" (seed: u64) {
+  plain = random_rules(seed)
+  words = generations(plain, 0, 80)
+  pattern = drawn_pattern(words, seed)
+  for generation, word in words {
+    finder = finder_of(plain, pattern, generation, Int(seed % 4) * generation / 3)
+    expect List.filled_by(Int(finder.total()), index => Int(finder.position(u64(index))))
+      == plain_matches(word, pattern)
+  }
+}
+
+test "strides find the distant matches that single generations do" (seed: u64, number: u64) {
+  plain = random_rules(seed)
+  pattern = drawn_pattern(generations(plain, 0, 20), seed)
+  var rng = random.new(seed)
+  generation = rng.below(1000)
+  whole = finder_of(plain, pattern, generation, generation)
+  stopped = finder_of(plain, pattern, generation, each(0, generation / 7))
+  expect stopped.total() == whole.total()
+  if whole.total() == 0 { return }
+  index = number % whole.total()
+  expect stopped.position(index) == whole.position(index)
+}
+
+test "an infinite word that soon has countless matches needs no strides" {
+  growths = classify(Grammar.new([[0, 1], [0]]))
+  finder = Finder.new(plan_of([[0, 1], [0]], [0, 1]), growths, none)
+  expect finder.total() == countless and finder.strides.is_empty()
+  expect finder.position(1) == 3 and finder.position(countless - 1) == too_far
+}
