@@ -24,4 +24,5 @@ fn ask<S: Key + Copy + Owned>(given: [(S, List<S>)], start: S, n: Int) {
   _ = word.count(start, 0, n)
   _ = word.counts(0, n)
   _ = word.fragments(n)
+  _ = word.count_matches([start], 0, n)
 }

@@ -73,6 +73,13 @@ RangeError is Shown {
   }
 }
 
+// This isn't a case of RangeError, since that would break a caller's `match` on one.
+pub type PatternError = | empty_pattern
+
+PatternError is Shown {
+  fn text(self) -> Text { "a pattern needs at least one symbol" }
+}
+
 // This is the language's limit. Memory will run out well before it.
 const max_list_size = 1 << 48
 
@@ -327,6 +334,20 @@ pub fn Word.fragments(self, size: Int) -> List<List<S>> fails RangeError {
   }
 
   listed
+}
+
+// How many matches of a pattern lie wholly inside `slice(from, to)`, which may be of any size. A
+// match is a position at which the word reads the pattern, and matches may overlap.
+pub fn Word.count_matches(self, pattern: [S], from: Int, to: Int) -> Int
+    fails PatternError | RangeError {
+  if pattern.is_empty() { fail PatternError.empty_pattern }
+  if not @has_range(from, to) { fail RangeError.out_of_range }
+  @numbered.count_matches(@numbered_pattern(pattern), from, to)
+}
+
+// A symbol with no rule gets a number that no word has.
+fn Word.numbered_pattern(self, pattern: [S]) -> List<Id> {
+  pattern.map(symbol => Id(@alphabet.position(symbol) else @alphabet.size))
 }
 
 fn Word.counts_by_id(self, from: Int, to: Int) -> List<Int> fails RangeError {

@@ -81,6 +81,15 @@ pub fn Numbering.restore(self, word: [Id]) -> List<Id> {
   word.map(symbol => @originals[symbol])
 }
 
+// A word in the excerpt's numbers, or none if the excerpt lacks one of its symbols.
+pub fn Numbering.adopt(self, word: [Id]) -> List<Id>? {
+  originals = Set.of(@originals)
+  var adopted = List<Id>()
+  for symbol in word { adopted.push(Id(try originals.position(symbol))) }
+
+  adopted
+}
+
 // Takes the counts of a word's symbols. Those that the excerpt doesn't have are counted as 0.
 pub fn Numbering.restore_counts(self, counts: [u64], word: ProofOnly<List<Id>>) -> List<u64> {
   proved require counts.size == @originals.size, @knows(word)

@@ -109,6 +109,17 @@ pub fn Finder.position(self, index: u64) -> u64 {
   }
 }
 
+// How many matches start before a position.
+pub fn Finder.count_before(self, position: Int) -> Int {
+  var low = 0, high = Int(min(u64(position), @total()))
+  while low < high {
+    middle = low + (high - low) / 2
+    if @position(u64(middle)) < position { low = middle + 1 } else { high = middle }
+  }
+
+  low
+}
+
 // A match, seen from some generations before it's grown. What `symbol` grows to begins at `start`,
 // and has `index` matches before this one.
 data Place { symbol: Id, start: u64, index: u64 }

@@ -8,10 +8,12 @@ import ./excerpt {
   Numbering, excerpt, fragments_are_known, restored_fragments, restored_generation, still_extends,
 }
 import ./expansion { Steps, capped, grown, grown_known, have_rules }
+import ./finder { Finder }
 import ./fragments
 import ./grammar { Grammar, Id }
 import ./growth { Growth, are_growths, are_lifespans, classify, lifespan_of }
 import ./infinite { Obstacle, keeps_extending }
+import ./plan { Plan }
 import ./tower { Tower }
 
 pub type NumberedRules { pub readonly grammar: Grammar, pub readonly growths: List<Growth> }
@@ -22,6 +24,7 @@ pub type NumberedRules { pub readonly grammar: Grammar, pub readonly growths: Li
 // numbers. An infinite word has no `generation`.
 pub type NumberedWord {
   tower: Tower,
+  growths: List<Growth>,
   pub readonly numbering: Numbering,
   pub readonly generation: Int?,
 }
@@ -48,7 +51,13 @@ pub fn NumberedRules.generation(self, start: Id, generation: Int) -> NumberedWor
   (grammar, numbering) = excerpt(@grammar, start)
   growths = numbering.originals.map(symbol => @growths[symbol])
   proof grown_known(grammar.rules, [0], generation)
-  word = NumberedWord { tower: Tower.new(grammar, growths, 0, generation), numbering, generation }
+  word = NumberedWord {
+    tower: Tower.new(grammar, growths, 0, generation),
+    growths,
+    numbering,
+    generation,
+  }
+
   proof word.is_restored(@grammar.rules, start)
   word
 }
@@ -68,7 +77,7 @@ pub fn NumberedRules.infinite_word(self, start: Id) -> NumberedWord fails Obstac
   tower = Tower.full(grammar, growths, 0)
   proof grown_known(tower.grammar.rules, [0], tower.generation())
   proof infinite.longer_than_generation(tower.grammar.rules, 0, Int.max_value())
-  NumberedWord { tower, numbering, generation: none }
+  NumberedWord { tower, growths, numbering, generation: none }
 }
 
 // This stops at the largest u64.
@@ -125,6 +134,22 @@ pub fn NumberedWord.fragments(self, size: Size) -> Set<List<Id>> {
   }
 
   restored
+}
+
+// How many matches lie wholly inside a range.
+pub fn NumberedWord.count_matches(self, pattern: [Id], from: Int, to: Int) -> Int {
+  require pattern.size > 0, 0 <= from <= to <= @length()
+
+  if pattern.size > to - from { return 0 }
+  finder = @finder(pattern) else return 0
+  finder.count_before(to - pattern.size + 1) - finder.count_before(from)
+}
+
+// Returns none for a pattern that's too long or has a symbol that the word lacks.
+fn NumberedWord.finder(self, pattern: [Id]) -> Finder? {
+  if pattern.size > @length() { return none }
+  own = try @numbering.adopt(pattern)
+  Finder.new(Plan.new(@tower.grammar, @growths, own, @generation), @growths, @generation)
 }
 
 // Any generation of the word's starting symbol, by full expansion.
