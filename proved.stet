@@ -25,4 +25,6 @@ fn ask<S: Key + Copy + Owned>(given: [(S, List<S>)], start: S, n: Int) {
   _ = word.counts(0, n)
   _ = word.fragments(n)
   _ = word.count_matches([start], 0, n)
+  _ = word.matches([start], 0, n, n)
+  _ = word.next_match([start], n, n)
 }

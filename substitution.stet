@@ -15,7 +15,7 @@ import ./core/fragments
 import ./core/grammar { Grammar, Id }
 import ./core/growth { is_gone, lifespan_of }
 import ./core/infinite
-import ./core/numbered { NumberedRules, NumberedWord }
+import ./core/numbered { NumberedRules, NumberedWord, max_list_size }
 import ./core/runs { occurs, place_of }
 
 // How the length of a symbol's generations grows: `:vanishes(generation)`, `:bounded`,
@@ -48,6 +48,10 @@ pub type Word<S: Key + Copy + Owned> { alphabet: Set<S>, numbered: NumberedWord 
 // `:too_large` is a length that's finite, but more than an Int holds.
 pub type Length = exactly(Int) | too_large | infinite
 
+// `:too_far` means that there's such a match, but it starts beyond the largest Int. `:no_match`
+// means that there's none in the whole word.
+pub type NextMatch = at(Int) | too_far | no_match
+
 pub type WordError = unknown_start | negative_generation | not_a_prefix | stops_growing
 
 WordError is Shown {
@@ -79,9 +83,6 @@ pub type PatternError = | empty_pattern
 PatternError is Shown {
   fn text(self) -> Text { "a pattern needs at least one symbol" }
 }
-
-// This is the language's limit. Memory will run out well before it.
-const max_list_size = 1 << 48
 
 // Takes each symbol with its replacement, which may be empty. Every symbol that's used needs
 // exactly one rule, even if it's replaced by itself, so that a typo can't silently give another
@@ -343,6 +344,25 @@ pub fn Word.count_matches(self, pattern: [S], from: Int, to: Int) -> Int
   if pattern.is_empty() { fail PatternError.empty_pattern }
   if not @has_range(from, to) { fail RangeError.out_of_range }
   @numbered.count_matches(@numbered_pattern(pattern), from, to)
+}
+
+// The positions of those same matches in rising order, stopping at `limit` of them.
+pub fn Word.matches(self, pattern: [S], from: Int, to: Int, limit: Int) -> List<Int>
+    fails PatternError | RangeError {
+  if pattern.is_empty() { fail PatternError.empty_pattern }
+  if not @has_range(from, to) or limit < 0 { fail RangeError.out_of_range }
+  @numbered.matches(@numbered_pattern(pattern), from, to, limit)
+    else fail RangeError.too_many_symbols
+}
+
+// The next match that starts at `from` or after it, once `skip` of those are skipped. It may end
+// beyond the last position that an Int can name.
+pub fn Word.next_match(self, pattern: [S], from: Int, skip: Int = 0) -> NextMatch
+    fails PatternError | RangeError {
+  if pattern.is_empty() { fail PatternError.empty_pattern }
+  if not @has_range(from, from) or skip < 0 { fail RangeError.out_of_range }
+  found = @numbered.next_match(@numbered_pattern(pattern), from, skip) else return :no_match
+  if Int.of(found) is some(position) { :at(position) } else { :too_far }
 }
 
 // A symbol with no rule gets a number that no word has.

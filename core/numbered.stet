@@ -16,6 +16,9 @@ import ./infinite { Obstacle, keeps_extending }
 import ./plan { Plan }
 import ./tower { Tower }
 
+// This is the language's limit. Memory will run out well before it.
+pub const max_list_size = 1 << 48
+
 pub type NumberedRules { pub readonly grammar: Grammar, pub readonly growths: List<Growth> }
   claim are_lifespans(@grammar.rules, @growths.map(lifespan_of))
   claim are_growths(@grammar.rules, @growths)
@@ -143,6 +146,27 @@ pub fn NumberedWord.count_matches(self, pattern: [Id], from: Int, to: Int) -> In
   if pattern.size > to - from { return 0 }
   finder = @finder(pattern) else return 0
   finder.count_before(to - pattern.size + 1) - finder.count_before(from)
+}
+
+// The first `limit` of those matches, or none if that's more than a List can hold.
+pub fn NumberedWord.matches(self, pattern: [Id], from: Int, to: Int, limit: Int) -> List<Int>? {
+  require pattern.size > 0, 0 <= from <= to <= @length(), limit >= 0
+
+  if pattern.size > to - from or limit == 0 { return [] }
+  finder = @finder(pattern) else return []
+  first = finder.count_before(from)
+  size = min(limit, finder.count_before(to - pattern.size + 1) - first)
+  if size > max_list_size { return none }
+  List.filled_by(size, at => Int(finder.position(u64(first + at))))
+}
+
+// The first match from a position on, once `skip` are skipped. Its position stops at `too_far`.
+pub fn NumberedWord.next_match(self, pattern: [Id], from: Int, skip: Int) -> u64? {
+  require pattern.size > 0, 0 <= from <= @length(), skip >= 0
+
+  finder = try @finder(pattern)
+  index = u64(finder.count_before(from)) + u64(skip)
+  if index < finder.total() { finder.position(index) } else { none }
 }
 
 // Returns none for a pattern that's too long or has a symbol that the word lacks.
