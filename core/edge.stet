@@ -20,12 +20,32 @@ pub fn Trimmer.edge_of(self, word: [Id]) -> List<Id> {
 }
 
 // The edge of the next generation.
-pub fn Trimmer.next(self, earlier: [Id]) -> List<Id> {
+pub fn Trimmer.next(self, earlier: [Id]) -> List<Id> { @replaced(earlier, @rules) }
+
+// The edge after each symbol is replaced by its image.
+pub fn Trimmer.replaced(self, earlier: [Id], images: [List<Id>]) -> List<Id> {
   var edge = Edge {}
   edge.symbols.reserve(earlier.size)
-  for symbol in earlier { edge.extend(@rules[symbol], self) }
+  for symbol in earlier { edge.extend(images[symbol], self) }
 
   edge.symbols
+}
+
+// The edge of what each symbol becomes after any number of generations.
+pub fn Trimmer.images(self, steps: Int) -> List<List<Id>> {
+  var images = List.filled_by(@rules.size, symbol => [Id(symbol)].list())
+  var doubled = @rules, left = steps
+  while left > 0 {
+    if left % 2 == 1 { images = @composed(images, doubled) }
+    doubled = @composed(doubled, doubled)
+    left /= 2
+  }
+
+  images
+}
+
+fn Trimmer.composed(self, first: [List<Id>], second: [List<Id>]) -> List<List<Id>> {
+  first.map(image => @replaced(image, second))
 }
 
 // `lasting` counts the symbols that never vanish, and `copies` counts each of the others.

@@ -12,8 +12,9 @@ test "an edge begins as each generation does" (seed: u64) {
   size = each(0, 1, 4)
   trimmer = trimmer_of(plain, size)
   var edge = trimmer.edge_of([0])
-  for word in generations(plain, 0, 30) {
+  for generation, word in generations(plain, 0, 30) {
     expect edge.first_items(size).map(symbol => Int(symbol)) == word.first_items(size)
+    expect trimmer.images(generation)[0].first_items(size) == edge.first_items(size)
     edge = trimmer.next(edge)
   }
 }

@@ -4,8 +4,8 @@
 // that it ends in. Taking the children and the seams in turn gives the matches in rising order.
 
 import ./grammar { Grammar, Id }
-import ./growth { Growth }
-import ./seam { Follower, Seam, Sides }
+import ./growth { Growth, lifespans }
+import ./seam { Follower, Seam }
 
 // A seam has its index in the plan, and the number of generations that it's ahead by.
 pub type Part = symbol(Id) | seam(Size, i128)
@@ -21,9 +21,19 @@ pub type Plan {
 
 // The plan for one generation of symbol 0, or with none for all of them.
 pub fn Plan.new(grammar: Grammar, growths: [Growth], pattern: [Id], generation: Int?) -> Plan {
-  follower = Follower.new(grammar, growths, pattern)
+  // A symbol that's only in the first few generations has seams that are only needed in the last
+  // few. Going straight to those saves waiting for a repeat, which can take trillions.
+  exits = exits_of(grammar)
+  latest = exits.filter_map(exit => exit).max()
+  late = if generation is some(last) and latest is some(exit) { last - min(last, exit) } else { 0 }
+  from_start = Follower.new(grammar, growths, pattern, 0, generation)
+  from_late = Follower.new(grammar, growths, pattern, late, generation)
+
   var rules = List<List<Part>>(), seams = List<Seam>()
-  for rule in grammar.rules { rules.push(parts_of(rule, follower, generation, edit seams)) }
+  for symbol, rule in grammar.rules {
+    follower = if exits[symbol] is none { from_start } else { from_late }
+    rules.push(parts_of(rule, follower, edit seams))
+  }
 
   heirs = List.filled_by(rules.size, symbol => {
     rules[symbol].find_where(part => part is :symbol(child) and growths[child] == growths[symbol])
@@ -32,11 +42,22 @@ pub fn Plan.new(grammar: Grammar, growths: [Growth], pattern: [Id], generation: 
   Plan { rules, heirs, seams, pattern }
 }
 
-fn parts_of(rule: [Id], follower: Follower, end: Int?, edit seams: List<Seam>) -> List<Part> {
+// For each symbol, the generation from which the word never has it, if there is one. That's when
+// the symbol would vanish if each were replaced by its parents.
+fn exits_of(grammar: Grammar) -> List<Int?> {
+  var parents = List.filled(grammar.rules.size, List<Id>())
+  for symbol, rule in grammar.rules {
+    for child in rule { parents[child].push(Id(symbol)) }
+  }
+
+  lifespans(Grammar.new(parents))
+}
+
+fn parts_of(rule: [Id], follower: Follower, edit seams: List<Seam>) -> List<Part> {
   var parts = List<Part>(), left = List<Id>()
   for child in rule {
     if not left.is_empty() {
-      seam = follower.seam(Sides { left, right: [child] }, end)
+      seam = follower.seam(left, [child])
       if seam.crossings.any(crossing => not crossing.is_empty()) {
         parts.push(:seam(seams.size, 0))
         seams.push(seam)

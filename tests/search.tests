@@ -1,7 +1,7 @@
 import random
 import substitution { RangeError, Rules, Word }
 import ./model {
-  drawn_pattern, fibonacci, generations, letters, plain_matches, random_rules, rules_of,
+  Plain, drawn_pattern, fibonacci, generations, letters, plain_matches, random_rules, rules_of,
 }
 
 const far = 1_000_000_000_000_000_000
@@ -109,6 +109,21 @@ test "the largest skip from the last position tells whether there's one more mat
 test "an infinite word whose matches come slowly never runs out of them" {
   word = letters([('A', "AB"), ('B', "C"), ('C', "D"), ('D', "B")]).infinite_word('A')
   expect word.next_match(chars("B"), each(0, largest), skip: largest) == :too_far
+}
+
+// The word has a symbol on each of twelve cycles, and only repeats after 7 trillion generations.
+// Before them is a run of 1s that gains one in each generation.
+test "a search of a huge generation doesn't wait for the word to repeat" {
+  var plain: Plain = [[2], [1], [2, 1]], pattern: List<Int> = [1]
+  for prime in [2, 3, 5, 7, 11, 13, 17, 19, 23, 29, 31, 37] {
+    first = plain.size
+    plain[0].push(first)
+    for phase in 1..=prime { plain.push([first + phase % prime]) }
+    pattern.push(first + (far - 1) % prime)
+  }
+
+  expect rules_of(plain).generation(0, far).next_match(pattern, 0) == :at(far - 1)
+  expect rules_of(plain).generation(0, far + 1).next_match(pattern, 0) == :no_match
 }
 
 test "a pattern that's too long or has a symbol with no rule has no matches" {
