@@ -3,59 +3,190 @@
 // A word's edge is as much of it as decides those symbols, now and in every later generation.
 // That's more than its head, since symbols that vanish make room for those behind them.
 
+part edge_lemmas
+
+import ./expansion {
+  Steps, are_complete, grown, grown_join, grown_nothing, grown_symbol, grown_through, grown_twice,
+  halved, have_rules,
+}
 import ./grammar { Id }
 import ./growth { Growth }
+import ./runs { head }
 
 // Makes the edges that decide `size` symbols.
-pub type Trimmer { rules: List<List<Id>>, lasts: List<Bool>, size: Size }
+pub type Trimmer { pub readonly rules: List<List<Id>>, lasts: List<Bool>, pub readonly size: Size }
+  claim are_complete(@rules) and @lasts.size == @rules.size and @rules.size <= u32.max_value()
+  claim every symbol, lasts in @lasts {
+    if lasts { never_vanishes(@rules, Id(symbol)) }
+  }
+
+pub spec fn never_vanishes(rules: [List<Id>], symbol: Id) -> Bool {
+  opaque
+  every steps: Steps { grown(rules, [symbol], steps.count).size > 0 }
+}
+
+// Whether only the symbols that are said to vanish ever do.
+pub spec fn show_vanishing(growths: [Growth], rules: [List<Id>]) -> Bool {
+  growths.size == rules.size and rules.size <= u32.max_value() and every symbol, growth in growths {
+    growth is :vanishes(_) or never_vanishes(rules, Id(symbol))
+  }
+}
+
+// Whether two words begin with the same `size` symbols in every generation.
+pub spec fn Trimmer.are_alike(self, word: [Id], other: [Id]) -> Bool {
+  opaque
+
+  claim if word == other { result }
+
+  every steps: Steps {
+    head(grown(@rules, word, steps.count), @size) == head(grown(@rules, other, steps.count), @size)
+  }
+}
+
+pub spec fn Trimmer.is_edge(self, edge: [Id], word: [Id]) -> Bool {
+  have_rules(@rules, edge) and @are_alike(edge, word)
+}
+
+pub spec fn Trimmer.are_images(self, images: [List<Id>], steps: Int) -> Bool {
+  steps >= 0
+    and images.size == @rules.size
+    and every symbol, image in images { @is_edge(image, grown(@rules, [Id(symbol)], steps)) }
+}
 
 pub fn Trimmer.new(take rules: List<List<Id>>, growths: [Growth], size: Size) -> Trimmer {
+  proved require are_complete(rules), show_vanishing(growths, rules)
+  claim result.rules == old rules and result.size == size
+
   Trimmer { rules, lasts: growths.map(growth => growth is not :vanishes(_)), size }
 }
 
 pub fn Trimmer.edge_of(self, word: [Id]) -> List<Id> {
+  proved require have_rules(@rules, word)
+  claim @is_edge(result, word)
+
   var edge = Edge {}
   edge.extend(word, self)
   edge.symbols
 }
 
 // The edge of the next generation.
-pub fn Trimmer.next(self, earlier: [Id]) -> List<Id> { @replaced(earlier, @rules) }
+pub fn Trimmer.next(self, earlier: [Id]) -> List<Id> {
+  proved require have_rules(@rules, earlier)
+  claim @is_edge(result, grown(@rules, earlier, 1))
+
+  proof @rules_are_images()
+  @replaced(earlier, @rules, proof_only(1))
+}
 
 // The edge after each symbol is replaced by its image.
-pub fn Trimmer.replaced(self, earlier: [Id], images: [List<Id>]) -> List<Id> {
+pub fn Trimmer.replaced(
+  self,
+  earlier: [Id],
+  images: [List<Id>],
+  steps: ProofOnly<Int>,
+) -> List<Id> {
+  proved require have_rules(@rules, earlier), @are_images(images, steps)
+  claim @is_edge(result, grown(@rules, earlier, steps))
+
   var edge = Edge {}
   edge.symbols.reserve(earlier.size)
-  for symbol in earlier { edge.extend(images[symbol], self) }
+  proof grown_nothing(@rules, steps)
+  for place, symbol in earlier {
+    invariant edge.is_counted(self)
+      and @is_edge(edge.symbols, grown(@rules, earlier[..place], steps))
+
+    spec before = edge.symbols
+    edge.extend(images[symbol], self)
+    proof grown_through(@rules, earlier, place, steps)
+    proof @alike_join(
+      edge.symbols,
+      before,
+      grown(@rules, earlier[..place], steps),
+      images[symbol],
+      grown(@rules, [symbol], steps),
+    )
+  }
 
   edge.symbols
 }
 
 // The edge of what each symbol becomes after any number of generations.
 pub fn Trimmer.images(self, steps: Int) -> List<List<Id>> {
+  proved require steps >= 0
+  claim @are_images(result, steps)
+
   var images = List.filled_by(@rules.size, symbol => [Id(symbol)].list())
   var doubled = @rules, left = steps
+  spec var done = 0
+  spec var span = 1
+  proof @rules_are_images()
   while left > 0 {
-    if left % 2 == 1 { images = @composed(images, doubled) }
-    doubled = @composed(doubled, doubled)
+    invariant @are_images(images, done) and @are_images(doubled, span)
+    invariant left >= 0 and done + left * span == steps
+
+    proof halved(left, span)
+    if left % 2 == 1 {
+      images = @composed(images, proof_only(done), doubled, proof_only(span))
+      spec done = done + span
+    }
+
+    doubled = @composed(doubled, proof_only(span), doubled, proof_only(span))
+    spec span = 2 * span
     left /= 2
   }
 
   images
 }
 
-fn Trimmer.composed(self, first: [List<Id>], second: [List<Id>]) -> List<List<Id>> {
-  first.map(image => @replaced(image, second))
+fn Trimmer.composed(
+  self,
+  first: [List<Id>],
+  first_steps: ProofOnly<Int>,
+  second: [List<Id>],
+  second_steps: ProofOnly<Int>,
+) -> List<List<Id>> {
+  proved require @are_images(first, first_steps), @are_images(second, second_steps)
+  claim @are_images(result, first_steps + second_steps)
+
+  List.filled_by(first.size, symbol => {
+    image = @replaced(first[symbol], second, second_steps)
+    proof @alike_grown(image, first[symbol], [Id(symbol)], first_steps, second_steps)
+    image
+  })
 }
 
 // `lasting` counts the symbols that never vanish, and `copies` counts each of the others.
 type Edge { symbols: List<Id> = [], lasting: Size = 0, copies: Map<Id, Int> = Map() }
 
+spec fn Edge.is_counted(self, trimmer: Trimmer) -> Bool {
+  @lasting == trimmer.count_lasting(@symbols)
+    and every symbol: Id { (@copies.get(symbol) else 0) <= @symbols.count_of(symbol) }
+}
+
+spec fn Trimmer.count_lasting(self, word: [Id]) -> Int {
+  word.count(symbol => symbol < @lasts.size and @lasts[symbol])
+}
+
 // Nothing shows behind `size` symbols that last. Nor does a symbol behind `size` copies of itself,
 // since it vanishes when they do.
 fn Edge.extend(edit self, word: [Id], trimmer: Trimmer) {
-  for symbol in word {
-    if @lasting >= trimmer.size { return }
+  proved require @is_counted(trimmer),
+    have_rules(trimmer.rules, @symbols),
+    have_rules(trimmer.rules, word)
+  claim @is_counted(trimmer) and trimmer.is_edge(@symbols, old @symbols + word)
+
+  spec first = @symbols
+  for place, symbol in word {
+    invariant @is_counted(trimmer) and trimmer.is_edge(@symbols, first + word[..place])
+
+    spec before = @symbols
+    if @lasting >= trimmer.size {
+      proof trimmer.hidden_by_lasting(before, word[place..])
+      proof trimmer.alike_join(before, before, first + word[..place], word[place..], word[place..])
+      prove first + word[..place] + word[place..] == first + word
+      return
+    }
+
     if trimmer.lasts[symbol] {
       @symbols.push(symbol)
       @lasting += 1
@@ -63,5 +194,9 @@ fn Edge.extend(edit self, word: [Id], trimmer: Trimmer) {
       @symbols.push(symbol)
       @copies.increment(symbol)
     }
+
+    proof if before.count_of(symbol) >= trimmer.size { trimmer.hidden_by_copies(before, symbol) }
+    proof trimmer.alike_join(@symbols, before, first + word[..place], [symbol], [symbol])
+    prove first + word[..place] + [symbol] == first + word[..place + 1]
   }
 }

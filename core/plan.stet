@@ -3,12 +3,29 @@
 // A match in what a symbol grows to is either inside one child, or across the seam before the child
 // that it ends in. Taking the children and the seams in turn gives the matches in rising order.
 
+part plan_lemmas
+
+import ./edge { show_vanishing }
+import ./expansion { Steps, capped, grown, grown_nothing, grown_symbol, grown_through, have_rules }
 import ./grammar { Grammar, Id }
-import ./growth { Growth, lifespans }
+import ./growth { Growth, is_gone, lifespans }
+import ./matching {
+  are_crossing, is_match, is_nth, joint_of, none_near_end, nth_join, total_matches,
+}
 import ./seam { Follower, Seam }
 
-// A seam has its index in the plan, and the number of generations that it's ahead by.
-pub type Part = symbol(Id) | seam(Size, i128)
+// The number of generations that a seam is ahead by.
+pub type Lead = i128 where -(1 << 64) <= it <= 1 << 64
+
+// A seam has its index in the plan.
+pub type Part = symbol(Id) | seam(Size, Lead)
+
+pub spec fn Part.is_among(self, symbols: Int, seams: Int) -> Bool {
+  match self {
+    :symbol(symbol) => symbol < symbols
+    :seam(seam, _) => seam < seams
+  }
+}
 
 // Each rule has its children, and between them the seams that are ever crossed. `heirs` has the
 // place in each rule of the child that carries on its growth, as in a Leap.
@@ -18,9 +35,97 @@ pub type Plan {
   pub readonly seams: List<Seam>,
   pub readonly pattern: List<Id>,
 }
+  claim 0 < @rules.size <= u32.max_value() and @heirs.size == @rules.size
+  claim every rule in @rules {
+    every part in rule { part.is_among(@rules.size, @seams.size) }
+  }
+  claim every symbol, heir in @heirs {
+    if heir is some(place) { 0 <= place < @rules[symbol].size }
+  }
+
+pub spec fn Plan.knows(self, part: Part) -> Bool { part.is_among(@rules.size, @seams.size) }
+
+pub spec fn Plan.rule(self, symbol: Id) -> [Part] {
+  if symbol < @rules.size { @rules[symbol] } else { [] }
+}
+
+pub spec fn Plan.crossing(self, seam: Size, generation: Int) -> [Size] {
+  if seam < @seams.size { @seams[seam].crossing(generation) } else { [] }
+}
+
+// One of the two amounts that a word has in a generation.
+pub spec data Gauge { generation: Int, is_length: Bool }
+
+pub spec fn Gauge.later(self, steps: Int) -> Gauge {
+  Gauge { generation: @generation + steps, is_length: @is_length }
+}
+
+// How long some parts grow to be, or how many matches they grow to have.
+pub spec fn Plan.amount(self, parts: [Part], gauge: Gauge) -> Int {
+  claim result >= 0
+  decreases (max(0, gauge.generation), parts.size)
+
+  last = parts.last() else return 0
+  @amount(parts[..parts.size - 1], gauge) + match last {
+    :symbol(symbol) if gauge.generation > 0 => @amount(@rule(symbol), gauge.later(-1))
+    :symbol(symbol) => Int(gauge.is_length or @pattern == [symbol])
+    :seam(seam, lead) => if gauge.is_length {
+      0
+    } else {
+      @crossing(seam, gauge.generation + lead).size
+    }
+  }
+}
+
+pub spec fn Plan.length(self, parts: [Part], generation: Int) -> Int {
+  @amount(parts, Gauge { generation, is_length: true })
+}
+
+pub spec fn Plan.matches(self, parts: [Part], generation: Int) -> Int {
+  @amount(parts, Gauge { generation, is_length: false })
+}
+
+// Where one of those matches starts. A seam's matches start before it.
+pub spec fn Plan.position(self, parts: [Part], generation: Int, index: Int) -> Int {
+  claim result >= -Size.largest()
+  decreases (max(0, generation), parts.size)
+
+  last = parts.last() else return 0
+  rest = parts[..parts.size - 1]
+  inner = index - @matches(rest, generation)
+  if inner < 0 { return @position(rest, generation, index) }
+  @length(rest, generation) + match last {
+    :symbol(symbol) => if generation > 0 {
+      @position(@rule(symbol), generation - 1, inner)
+    } else {
+      0
+    }
+    :seam(seam, lead) => -(@crossing(seam, generation + lead).get(inner) else 0)
+  }
+}
+
+// Whether some parts grow to have a word's length and its matches.
+pub spec fn Plan.describes(self, parts: [Part], generation: Int, word: [Id]) -> Bool {
+  opaque
+  @length(parts, generation) == word.size
+    and @matches(parts, generation) == total_matches(word, @pattern)
+    and every index in 0..@matches(parts, generation) {
+      is_nth(word, @pattern, index, @position(parts, generation, index))
+    }
+}
 
 // The plan for one generation of symbol 0, or with none for all of them.
 pub fn Plan.new(grammar: Grammar, growths: [Growth], pattern: [Id], generation: Int?) -> Plan {
+  proved require show_vanishing(growths, grammar.rules), grammar.rules.size > 0, pattern.size > 0
+  proved require (generation else 0) >= 0
+  claim result.pattern == pattern and result.rules.size == grammar.rules.size
+  claim if grammar.rules[0].first() == 0 { result.rules[0].first() == :symbol(0) }
+  claim every steps: Steps {
+    if steps.count >= 0 and (generation else steps.count) == steps.count {
+      result.describes([:symbol(0)], steps.count, grown(grammar.rules, [0], steps.count))
+    }
+  }
+
   // A symbol that's only in the first few generations has seams that are only needed in the last
   // few. Going straight to those saves waiting for a repeat, which can take trillions.
   exits = exits_of(grammar)
@@ -31,41 +136,107 @@ pub fn Plan.new(grammar: Grammar, growths: [Growth], pattern: [Id], generation: 
 
   var rules = List<List<Part>>(), seams = List<Seam>()
   for symbol, rule in grammar.rules {
+    invariant rules.size == symbol
+    invariant every done, parts in rules {
+      are_parts(
+        parts,
+        grammar.rules[done],
+        if exits[done] is none { from_start } else { from_late },
+        seams,
+      )
+    }
+
+    spec earlier = seams
     follower = if exits[symbol] is none { from_start } else { from_late }
     rules.push(parts_of(rule, follower, edit seams))
+    prove every done in 0..symbol {
+      are_parts(
+        rules[done],
+        grammar.rules[done],
+        if exits[done] is none { from_start } else { from_late },
+        seams,
+      )
+    } by {
+      still_parts(
+        rules[done],
+        grammar.rules[done],
+        if exits[done] is none { from_start } else { from_late },
+        earlier,
+        seams,
+      )
+    }
   }
 
   heirs = List.filled_by(rules.size, symbol => {
     rules[symbol].find_where(part => part is :symbol(child) and growths[child] == growths[symbol])
   })
 
-  Plan { rules, heirs, seams, pattern }
+  plan = Plan { rules, heirs, seams, pattern }
+  spec followers = exits.map(exit => if exit is none { from_start } else { from_late })
+  prove plan.is_made_by(followers, grammar.rules, exits, generation)
+  prove every steps: Steps {
+    if steps.count >= 0 and (generation else steps.count) == steps.count {
+      plan.describes([:symbol(0)], steps.count, grown(grammar.rules, [0], steps.count))
+    }
+  } by {
+    plan.describes_symbol(followers, grammar.rules, exits, generation, 0, steps.count)
+  }
+
+  plan
 }
 
 // For each symbol, the generation from which the word never has it, if there is one. That's when
 // the symbol would vanish if each were replaced by its parents.
 fn exits_of(grammar: Grammar) -> List<Int?> {
+  claim are_exits(result, grammar.rules)
+
   var parents = List.filled(grammar.rules.size, List<Id>())
   for symbol, rule in grammar.rules {
-    for child in rule { parents[child].push(Id(symbol)) }
+    invariant are_parents(parents, grammar.rules, symbol)
+
+    for place, child in rule {
+      invariant are_parents(parents, grammar.rules, symbol)
+      invariant every done in rule[..place] { parents[done].has(Id(symbol)) }
+
+      parents[child].push(Id(symbol))
+    }
   }
 
+  // allow(slow-guard): one more pass over the parents costs less than listing them.
   lifespans(Grammar.new(parents))
 }
 
 fn parts_of(rule: [Id], follower: Follower, edit seams: List<Seam>) -> List<Part> {
+  proved require have_rules(follower.rules(), rule)
+  claim are_parts(result, rule, follower, seams) and keeps_seams(old seams, seams)
+
   var parts = List<Part>(), left = List<Id>()
-  for child in rule {
-    if not left.is_empty() {
-      seam = follower.seam(left, [child])
-      if seam.crossings.any(crossing => not crossing.is_empty()) {
+  for place, child in rule {
+    invariant are_parts(parts, rule[..place], follower, seams) and keeps_seams(old seams, seams)
+    invariant follower.backward.is_edge(left, rule[..place].reversed())
+
+    spec before = parts
+    spec earlier = seams
+    if place > 0 {
+      seam = follower.seam(left, proof_only(rule[..place]), [child])
+      spec made = seam
+      if seam.is_ever_crossed() {
         parts.push(:seam(seams.size, 0))
         seams.push(seam)
+        proof still_parts(before, rule[..place], follower, earlier, seams)
+        proof parts_with_seam(before, rule[..place], child, follower, seams, earlier.size)
+      } else {
+        proof parts_without_seam(before, rule[..place], child, follower, seams, made)
       }
     }
 
     parts.push(:symbol(child))
+    proof if place == 0 { first_part(child, follower, seams) }
+    prove rule[..place] + [child] == rule[..place + 1]
+    spec edge = left
     left = follower.backward.edge_of([child] + left)
+    proof follower.backward.alike_join(left, [child], [child], edge, rule[..place].reversed())
+    prove [child] + rule[..place].reversed() == rule[..place + 1].reversed()
   }
 
   parts
@@ -78,6 +249,15 @@ pub const countless: u64 = u64.max_value()
 // How long a word is, and how many matches it has.
 pub data Extent { length: u64 = 0, matches: u64 = 0 }
 
+pub spec fn Extent.read(self, gauge: Gauge) -> Int {
+  if gauge.is_length { @length } else { @matches }
+}
+
+pub spec fn Extent.is_of(self, parts: [Part], plan: Plan, generation: Int) -> Bool {
+  @length == capped(plan.length(parts, generation))
+    and @matches == capped(plan.matches(parts, generation))
+}
+
 pub fn Extent.plus(self, other: Extent, times: u64 = 1) -> Extent {
   Extent {
     length: @length.saturating_add(other.length.saturating_mul(times)),
@@ -88,7 +268,15 @@ pub fn Extent.plus(self, other: Extent, times: u64 = 1) -> Extent {
 // The extent of each symbol after some number of generations.
 pub data Level { generation: i128, extents: List<Extent> }
 
+pub spec fn Level.is_right(self, plan: Plan) -> Bool {
+  0 <= @generation < 1 << 114
+    and @extents.size == plan.rules.size
+    and every symbol, extent in @extents { extent.is_of([:symbol(Id(symbol))], plan, @generation) }
+}
+
 pub fn Plan.first_level(self) -> Level {
+  claim result.is_right(self) and result.generation == 0
+
   extents = List.filled_by(@rules.size, symbol => {
     Extent { length: 1, matches: if @pattern == [Id(symbol)] { 1 } else { 0 } }
   })
@@ -97,17 +285,36 @@ pub fn Plan.first_level(self) -> Level {
 }
 
 pub fn Plan.next_level(self, level: Level) -> Level {
-  Level { generation: level.generation + 1, extents: @rules.map(rule => @total(rule, level)) }
+  proved require level.is_right(self), level.generation < Int.max_value()
+  claim result.is_right(self) and result.generation == level.generation + 1
+
+  extents = List.filled_by(@rules.size, symbol => {
+    proof @symbol_is_its_rule(Id(symbol), level.generation, 0)
+    @total(@rules[symbol], level)
+  })
+
+  Level { generation: level.generation + 1, extents }
 }
 
 fn Plan.total(self, parts: [Part], level: Level) -> Extent {
+  proved require level.is_right(self), every part in parts { @knows(part) }
+  claim result.is_of(parts, self, level.generation)
+
   var total = Extent {}
-  for part in parts { total = total.plus(@extent(part, level)) }
+  for place, part in parts {
+    invariant total.is_of(parts[..place], self, level.generation)
+
+    proof @extent_through(parts, place, level.generation)
+    total = total.plus(@extent(part, level))
+  }
 
   total
 }
 
 pub fn Plan.extent(self, part: Part, level: Level) -> Extent {
+  proved require level.is_right(self), @knows(part)
+  claim result.is_of([part], self, level.generation)
+
   match part {
     :symbol(symbol) => level.extents[symbol]
     :seam(seam, lead) => Extent { matches: u64(@seams[seam].at(level.generation + lead).size) }

@@ -5,7 +5,7 @@ import ../tests/model { Plain, generations, plain_matches, random_rules }
 fn seam_of(plain: Plain, left: Int, right: Int, pattern: [Int]) -> Seam {
   grammar = Grammar.new(plain.map(rule => rule.map(child => Id(child))))
   follower = Follower.new(grammar, classify(grammar), pattern.map(symbol => Id(symbol)), 0, none)
-  follower.seam([Id(left)], [Id(right)])
+  follower.seam([Id(left)], proof_only([Id(left)]), [Id(right)])
 }
 
 // A Fibonacci generation ends in BA if it's even, and in AB if it's odd.

@@ -1,0 +1,440 @@
+// Why a plan gives the matches of the full expansion.
+
+part of plan
+
+// What a loop over some parts needs at each place.
+pub proof fn Plan.amount_through(self, parts: [Part], place: Int, gauge: Gauge) {
+  require 0 <= place < parts.size
+
+  spec through = @amount(parts[..place], gauge) + @amount([parts[place]], gauge)
+  claim @amount(parts[..place + 1], gauge) == through and through <= @amount(parts, gauge)
+
+  decreases parts.size - place
+
+  prove parts[..place + 1][..place] == parts[..place]
+  unfold @amount(parts[..place + 1], gauge)
+  unfold @amount([parts[place]], gauge)
+  if place + 1 < parts.size { @amount_through(parts, place + 1, gauge) }
+}
+
+pub proof fn Plan.extent_through(self, parts: [Part], place: Int, generation: Int) {
+  require 0 <= place < parts.size
+  claim @length(parts[..place + 1], generation)
+    == @length(parts[..place], generation) + @length([parts[place]], generation)
+  claim @matches(parts[..place + 1], generation)
+    == @matches(parts[..place], generation) + @matches([parts[place]], generation)
+  claim @matches(parts[..place + 1], generation) <= @matches(parts, generation)
+
+  @amount_through(parts, place, Gauge { generation, is_length: true })
+  @amount_through(parts, place, Gauge { generation, is_length: false })
+}
+
+pub proof fn Plan.position_in_part(self, parts: [Part], place: Int, generation: Int, index: Int) {
+  require 0 <= place < parts.size, 0 <= index < @matches([parts[place]], generation)
+  claim @position(parts, generation, @matches(parts[..place], generation) + index)
+    == @length(parts[..place], generation) + @position([parts[place]], generation, index)
+  decreases parts.size
+
+  rest = parts[..parts.size - 1]
+  unfold @position(parts, generation, @matches(parts[..place], generation) + index)
+  if place < rest.size {
+    prove rest[..place] == parts[..place]
+    @position_in_part(rest, place, generation, index)
+    @extent_through(rest, place, generation)
+  } else {
+    unfold @position([parts[place]], generation, index)
+  }
+}
+
+pub proof fn Plan.symbol_is_its_rule(self, symbol: Id, generation: Int, index: Int) {
+  require generation >= 0, index >= 0
+  claim @length([:symbol(symbol)], generation + 1) == @length(@rule(symbol), generation)
+  claim @matches([:symbol(symbol)], generation + 1) == @matches(@rule(symbol), generation)
+  claim @position([:symbol(symbol)], generation + 1, index)
+    == @position(@rule(symbol), generation, index)
+}
+
+pub proof fn Plan.seam_is_its_crossing(self, seam: Size, lead: Lead, generation: Int) {
+  spec crossing = @crossing(seam, generation + lead)
+  claim @length([:seam(seam, lead)], generation) == 0
+  claim @matches([:seam(seam, lead)], generation) == crossing.size
+  claim every index, distance in crossing {
+    @position([:seam(seam, lead)], generation, index) == -distance
+  }
+}
+
+// The parts without the seam that they end in, if there is one.
+spec fn before_seam(parts: [Part]) -> [Part] {
+  if parts.last() is some(:seam(_, _)) { parts[..parts.size - 1] } else { parts }
+}
+
+// That seam's matches.
+spec fn last_crossing(parts: [Part], seams: [Seam], generation: Int) -> [Size] {
+  if parts.last() is some(:seam(seam, lead)) and seam < seams.size {
+    seams[seam].crossing(generation + lead)
+  } else {
+    []
+  }
+}
+
+// Whether the parts are a rule's children, with each seam that's crossed in this generation.
+spec fn is_cut(
+  parts: [Part],
+  rule: [Id],
+  follower: Follower,
+  seams: [Seam],
+  generation: Int,
+) -> Bool {
+  decreases rule.size
+
+  child = rule.last() else return parts.size == 0
+  if parts.last() != :symbol(child) { return false }
+  rest = parts[..parts.size - 1]
+  left = rule[..rule.size - 1]
+  follower.cross(last_crossing(rest, seams, generation), left, [child], generation)
+    and is_cut(before_seam(rest), left, follower, seams, generation)
+}
+
+spec fn is_always_cut(parts: [Part], rule: [Id], follower: Follower, seams: [Seam]) -> Bool {
+  opaque
+  every steps: Steps {
+    if follower.covers(steps.count) { is_cut(parts, rule, follower, seams, steps.count) }
+  }
+}
+
+spec fn are_parts(parts: [Part], rule: [Id], follower: Follower, seams: [Seam]) -> Bool {
+  (every part in parts { part.is_among(follower.rules().size, seams.size) })
+    and (if rule.first() is some(child) {
+      parts.first() == :symbol(child)
+    } else {
+      parts.size == 0
+    })
+    and is_always_cut(parts, rule, follower, seams)
+}
+
+spec fn keeps_seams(earlier: [Seam], later: [Seam]) -> Bool {
+  earlier.size <= later.size and every at, seam in earlier { identical(seam, later[at]) }
+}
+
+proof fn still_cut(
+  parts: [Part],
+  rule: [Id],
+  follower: Follower,
+  earlier: [Seam],
+  later: [Seam],
+  generation: Int,
+) {
+  require is_cut(parts, rule, follower, earlier, generation), keeps_seams(earlier, later)
+  require every part in parts { part.is_among(follower.rules().size, earlier.size) }
+  claim is_cut(parts, rule, follower, later, generation)
+  decreases rule.size
+
+  if rule.size > 0 {
+    rest = parts[..parts.size - 1]
+    still_cut(before_seam(rest), rule[..rule.size - 1], follower, earlier, later, generation)
+    prove last_crossing(rest, earlier, generation) == last_crossing(rest, later, generation)
+  }
+}
+
+proof fn still_parts(
+  parts: [Part],
+  rule: [Id],
+  follower: Follower,
+  earlier: [Seam],
+  later: [Seam],
+) {
+  require are_parts(parts, rule, follower, earlier), keeps_seams(earlier, later)
+  claim are_parts(parts, rule, follower, later)
+
+  prove every steps: Steps {
+    if follower.covers(steps.count) { is_cut(parts, rule, follower, later, steps.count) }
+  } by {
+    still_cut(parts, rule, follower, earlier, later, steps.count)
+  }
+}
+
+proof fn first_part(child: Id, follower: Follower, seams: [Seam]) {
+  require child < follower.rules().size
+  claim are_parts([:symbol(child)], [child], follower, seams)
+
+  prove every steps: Steps {
+    is_cut([:symbol(child)], [child], follower, seams, steps.count)
+  } by {
+    grown_nothing(follower.rules(), steps.count)
+    left = grown(follower.rules(), [], steps.count)
+    none_near_end(
+      joint_of(left, grown(follower.rules(), [child], steps.count), follower.pattern),
+      follower.pattern,
+      0,
+    )
+    prove follower.cross([], [], [child], steps.count)
+  }
+}
+
+proof fn cut_one_more(
+  parts: [Part],
+  left: [Id],
+  child: Id,
+  follower: Follower,
+  seams: [Seam],
+  generation: Int,
+) {
+  require is_cut(before_seam(parts), left, follower, seams, generation)
+  require follower.cross(last_crossing(parts, seams, generation), left, [child], generation)
+  claim is_cut(parts + [Part.symbol(child)], left + [child], follower, seams, generation)
+
+  prove (parts + [Part.symbol(child)])[..parts.size] == parts
+    and (left + [child])[..left.size] == left
+}
+
+proof fn parts_with_seam(
+  parts: [Part],
+  left: [Id],
+  child: Id,
+  follower: Follower,
+  seams: [Seam],
+  seam: Size,
+) {
+  require are_parts(parts, left, follower, seams), left.size > 0, child < follower.rules().size
+  require seam < seams.size, follower.is_seam(seams[seam], left, [child])
+
+  spec longer = parts + [Part.seam(seam, 0)]
+  claim are_parts(longer + [Part.symbol(child)], left + [child], follower, seams)
+
+  prove before_seam(longer) == parts
+  prove every steps: Steps {
+    if follower.covers(steps.count) {
+      is_cut(longer + [Part.symbol(child)], left + [child], follower, seams, steps.count)
+    }
+  } by {
+    cut_one_more(longer, left, child, follower, seams, steps.count)
+  }
+}
+
+proof fn parts_without_seam(
+  parts: [Part],
+  left: [Id],
+  child: Id,
+  follower: Follower,
+  seams: [Seam],
+  seam: Seam,
+) {
+  require are_parts(parts, left, follower, seams), left.size > 0, child < follower.rules().size
+  require follower.is_seam(seam, left, [child]),
+    every steps: Steps { seam.crossing(steps.count).size == 0 }
+  claim are_parts(parts + [Part.symbol(child)], left + [child], follower, seams)
+
+  prove every steps: Steps {
+    if follower.covers(steps.count) {
+      is_cut(parts + [Part.symbol(child)], left + [child], follower, seams, steps.count)
+    }
+  } by {
+    prove is_cut(parts, left, follower, seams, steps.count)
+    prove seam.crossing(steps.count) == last_crossing(parts, seams, steps.count)
+    cut_one_more(parts, left, child, follower, seams, steps.count)
+  }
+}
+
+// A seam that was left out is as good as one with no matches.
+proof fn Plan.through_seam(self, parts: [Part], generation: Int, index: Int) {
+  spec earlier = before_seam(parts)
+  spec crossing = last_crossing(parts, @seams, generation)
+  spec inner = index - @matches(earlier, generation)
+  claim @length(parts, generation) == @length(earlier, generation)
+  claim @matches(parts, generation) == @matches(earlier, generation) + crossing.size
+  claim if inner < 0 {
+    @position(parts, generation, index) == @position(earlier, generation, index)
+  }
+
+  claim if 0 <= inner < crossing.size {
+    @position(parts, generation, index) == @length(earlier, generation) - crossing[inner]
+  }
+}
+
+proof fn Plan.through_last(self, parts: [Part], generation: Int, index: Int) {
+  require parts.size > 0
+
+  spec rest = parts[..parts.size - 1]
+  spec last = parts[parts.size - 1]
+  spec inner = index - @matches(rest, generation)
+  claim @length(parts, generation) == @length(rest, generation) + @length([last], generation)
+  claim @matches(parts, generation) == @matches(rest, generation) + @matches([last], generation)
+  claim @position(parts, generation, index)
+    == if inner < 0 {
+      @position(rest, generation, index)
+    } else {
+      @length(rest, generation) + @position([last], generation, inner)
+    }
+
+  @extent_through(parts, rest.size, generation)
+}
+
+pub proof fn Plan.described(self, parts: [Part], generation: Int, word: [Id], index: Int) {
+  require @describes(parts, generation, word)
+  claim @length(parts, generation) == word.size
+    and @matches(parts, generation) == total_matches(word, @pattern)
+  claim if 0 <= index < total_matches(word, @pattern) {
+    is_nth(word, @pattern, index, @position(parts, generation, index))
+  }
+}
+
+proof fn Plan.describes_join(self, parts: [Part], generation: Int, left: [Id], right: [Id]) {
+  require parts.size > 0, @pattern.size > 0
+
+  spec rest = parts[..parts.size - 1]
+  spec last = parts[parts.size - 1]
+  spec crossing = last_crossing(rest, @seams, generation)
+
+  require @describes(before_seam(rest), generation, left), @describes([last], generation, right)
+  require are_crossing(crossing, left, right, @pattern)
+
+  claim @describes(parts, generation, left + right)
+
+  prove @length(parts, generation) == left.size + right.size
+      and @matches(parts, generation) == total_matches(left + right, @pattern) by {
+    @through_seam(rest, generation, 0)
+    @through_last(parts, generation, 0)
+    @described(before_seam(rest), generation, left, 0)
+    @described([last], generation, right, 0)
+    nth_join(left, crossing, right, @pattern, 0, 0)
+  }
+
+  prove every index in 0..@matches(parts, generation) {
+    is_nth(left + right, @pattern, index, @position(parts, generation, index))
+  } by {
+    @through_seam(rest, generation, index)
+    @through_last(parts, generation, index)
+    @described(before_seam(rest), generation, left, index)
+    @described([last], generation, right, index - @matches(rest, generation))
+    nth_join(left, crossing, right, @pattern, index, @position(parts, generation, index))
+  }
+}
+
+// Whether each of the first `done` symbols is listed as a parent of its children.
+spec fn are_parents(parents: [List<Id>], rules: [List<Id>], done: Int) -> Bool {
+  parents.size == rules.size
+    and (every listed in parents { have_rules(rules, listed) })
+    and done <= rules.size <= u32.max_value()
+    and every symbol in 0..done {
+      every child in rules[symbol] { child < parents.size and parents[child].has(Id(symbol)) }
+    }
+}
+
+// A symbol leaves the word later than its parents do.
+spec fn are_exits(exits: [Int?], rules: [List<Id>]) -> Bool {
+  exits.size == rules.size
+    and (every exit in exits { (exit else 1) >= 1 })
+    and every symbol, rule in rules {
+      every child in rule {
+        child < exits.size
+          and if exits[child] is some(later) { exits[symbol] is some(exit) and exit < later }
+      }
+    }
+}
+
+// Whether the word of generation `last` may have a symbol that's `generation` away from the end.
+spec fn is_needed(exit: Int?, last: Int?, generation: Int) -> Bool {
+  generation >= 0
+    and if last is some(end) {
+      generation <= end and if exit is some(gone) { end - generation < gone }
+    }
+}
+
+spec fn Plan.is_made_by(
+  self,
+  followers: [Follower],
+  rules: [List<Id>],
+  exits: [Int?],
+  last: Int?,
+) -> Bool {
+  @rules.size == rules.size
+    and followers.size == rules.size
+    and are_exits(exits, rules)
+    and every symbol, follower in followers {
+      follower.rules() == rules
+        and follower.pattern == @pattern
+        and follower.end == last
+        and (follower.first == 0
+          or last is some(end) and exits[symbol] is some(exit) and follower.first <= end - exit)
+        and is_always_cut(@rules[symbol], rules[symbol], follower, @seams)
+    }
+}
+
+proof fn Plan.describes_rule(self, parts: [Part], rule: [Id], follower: Follower, generation: Int) {
+  spec rules = follower.rules()
+
+  require is_cut(parts, rule, follower, @seams, generation), follower.pattern == @pattern
+  require every child in rule {
+    @describes([:symbol(child)], generation, grown(rules, [child], generation))
+  }
+
+  claim @describes(parts, generation, grown(rules, rule, generation))
+
+  decreases rule.size
+
+  if rule.last() is some(child) {
+    left = rule[..rule.size - 1]
+    @describes_rule(before_seam(parts[..parts.size - 1]), left, follower, generation)
+    @describes_join(
+      parts,
+      generation,
+      grown(rules, left, generation),
+      grown(rules, [child], generation),
+    )
+    grown_through(rules, rule, left.size, generation)
+  } else {
+    grown_nothing(rules, generation)
+  }
+}
+
+proof fn Plan.describes_symbol(
+  self,
+  followers: [Follower],
+  rules: [List<Id>],
+  exits: [Int?],
+  last: Int?,
+  symbol: Id,
+  generation: Int,
+) {
+  require @is_made_by(followers, rules, exits, last),
+    symbol < rules.size,
+    is_needed(exits[symbol], last, generation)
+  claim @describes([:symbol(symbol)], generation, grown(rules, [symbol], generation))
+  decreases generation
+
+  if generation > 0 {
+    below = Steps { count: generation - 1 }
+    prove every child in rules[symbol] {
+      @describes([:symbol(child)], below.count, grown(rules, [child], below.count))
+    } by {
+      @describes_symbol(followers, rules, exits, last, child, below.count)
+    }
+
+    prove followers[symbol].covers(below.count)
+    @describes_rule(@rules[symbol], rules[symbol], followers[symbol], below.count)
+    grown_symbol(rules, symbol, below.count)
+    @describes_parent(symbol, below.count, grown(rules, [symbol], generation))
+  } else {
+    @describes_itself(symbol)
+  }
+}
+
+proof fn Plan.describes_parent(self, symbol: Id, generation: Int, word: [Id]) {
+  require generation >= 0, @describes(@rule(symbol), generation, word)
+  claim @describes([:symbol(symbol)], generation + 1, word)
+
+  @symbol_is_its_rule(symbol, generation, 0)
+  prove every index in 0..@matches(@rule(symbol), generation) {
+    is_nth(word, @pattern, index, @position([:symbol(symbol)], generation + 1, index))
+  } by {
+    @symbol_is_its_rule(symbol, generation, index)
+    @described(@rule(symbol), generation, word, index)
+  }
+}
+
+proof fn Plan.describes_itself(self, symbol: Id) {
+  require @pattern.size > 0
+  claim @describes([:symbol(symbol)], 0, [symbol])
+
+  prove is_match([symbol], @pattern, 0) == (@pattern == [symbol])
+}

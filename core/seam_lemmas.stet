@@ -1,0 +1,92 @@
+// Why a seam's crossings repeat once its sides do.
+
+part of seam
+
+proof fn Seam.repeats(self, generation: Int, times: Int) {
+  require generation >= @first + @crossings.size - @period, times >= 0
+  claim @crossing(generation + times * @period) == @crossing(generation)
+  decreases times
+
+  if times > 0 { @repeats(generation + @period, times - 1) }
+}
+
+proof fn Seam.is_listed(self, generation: Int) {
+  claim @crossing(generation).size == 0 or any crossing in @crossings { crossing.size > 0 }
+  decreases generation
+
+  if generation >= @first + @crossings.size { @is_listed(generation - @period) }
+}
+
+proof fn mirror_vanishes_alike(grammar: Grammar, growths: [Growth]) {
+  spec mirror = mirrored(grammar.rules)
+
+  require show_vanishing(growths, grammar.rules)
+
+  claim are_complete(mirror) and show_vanishing(growths, mirror)
+
+  prove every symbol: Id {
+    if never_vanishes(grammar.rules, symbol) { never_vanishes(mirror, symbol) }
+  } by {
+    prove every steps: Steps { grown(mirror, [symbol], steps.count).size > 0 } by {
+      grown_mirrored(grammar.rules, [symbol], steps.count)
+    }
+  }
+}
+
+// The sides decide the symbols around the seam, in their own generation and in each later one.
+proof fn Follower.sides_show(
+  self,
+  sides: Sides,
+  left: [Id],
+  right: [Id],
+  generation: Int,
+  more: Int,
+) {
+  require @are_sides(sides, left, right, generation), more >= 0
+
+  spec size = @pattern.size - 1
+  claim tail(grown(@rules(), left, generation + more), size)
+    == head(grown(@backward.rules, sides.left, more), size).reversed()
+  claim head(grown(@rules(), right, generation + more), size)
+    == head(grown(@rules(), sides.right, more), size)
+
+  @backward.alike_at(sides.left, grown(@backward.rules, left.reversed(), generation), Steps {
+    count: more,
+  })
+
+  @forward.alike_at(sides.right, grown(@rules(), right, generation), Steps { count: more })
+  grown_twice(@backward.rules, left.reversed(), generation, more)
+  grown_twice(@rules(), right, generation, more)
+  grown_mirrored(@rules(), left, generation + more)
+  tail_is_mirrored(grown(@rules(), left, generation + more), size)
+}
+
+proof fn tail_is_mirrored(word: [Id], size: Int) {
+  claim tail(word, size) == head(word.reversed(), size).reversed()
+}
+
+proof fn Follower.stays_right(
+  self,
+  seam: Seam,
+  sides: Sides,
+  left: [Id],
+  right: [Id],
+  generation: Int,
+) {
+  spec end = seam.first + seam.crossings.size
+
+  require @are_sides(sides, left, right, end), @are_sides(sides, left, right, end - seam.period)
+  require every at, crossing in seam.crossings { @cross(crossing, left, right, seam.first + at) }
+  require generation >= seam.first
+
+  claim @cross(seam.crossing(generation), left, right, generation)
+
+  decreases generation
+
+  if generation >= end {
+    earlier = generation - seam.period
+    @stays_right(seam, sides, left, right, earlier)
+    @sides_show(sides, left, right, end, generation - end)
+    @sides_show(sides, left, right, end - seam.period, generation - end)
+  }
+}
