@@ -29,6 +29,17 @@ pub proof fn Plan.extent_through(self, parts: [Part], place: Int, generation: In
   @amount_through(parts, place, Gauge { generation, is_length: false })
 }
 
+pub proof fn Plan.amount_by_parts(self, parts: [Part], gauge: Gauge) {
+  claim every part in parts { @amount([part], gauge) <= @amount(parts, gauge) }
+  claim @amount(parts, gauge) == 0 or any part in parts { @amount([part], gauge) > 0 }
+  decreases parts.size
+
+  if parts.size > 0 {
+    @amount_by_parts(parts[..parts.size - 1], gauge)
+    @amount_through(parts, parts.size - 1, gauge)
+  }
+}
+
 pub proof fn Plan.position_in_part(self, parts: [Part], place: Int, generation: Int, index: Int) {
   require 0 <= place < parts.size, 0 <= index < @matches([parts[place]], generation)
   claim @position(parts, generation, @matches(parts[..place], generation) + index)
