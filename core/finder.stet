@@ -1,25 +1,83 @@
 // Finds a word's first match, its second or any other, by following it down levels of extents.
 
+import ./expansion { capped }
 import ./grammar { Id }
 import ./growth { Growth }
+import ./lull { late_generation }
+import ./matching { at_most_total, is_nth, matches_before, nth_before, total_matches }
 import ./mix { extent_of }
 import ./plan { Extent, Level, Plan, countless }
-import ./stride { Stride }
+import ./stride { Stride, is_heir, position_in_heir }
 import ./table { too_long }
 import ./tower { max_table_height, min_table_height }
 
 // This stands for every position that an Int can't name.
 pub const too_far: u64 = 1 << 63
 
-// By this generation, an infinite word has either all of its matches or countless ones.
-const late_generation: i128 = (1 << 114) - 1
-
 // The word is a generation of symbol 0. As in a Tower, the levels start as a table and go on by
 // strides. Level i + 1 is 2^powers[i] generations after level i.
-pub type Finder { plan: Plan, levels: List<Level>, powers: List<Size>, strides: List<Stride> }
+pub type Finder {
+  pub readonly plan: Plan,
+  levels: List<Level>,
+  powers: List<Size>,
+  strides: List<Stride>,
+}
+  claim are_stacked(@plan, @levels, @powers, @strides)
+
+spec fn are_stacked(plan: Plan, levels: [Level], powers: [Size], strides: [Stride]) -> Bool {
+  levels.size == powers.size + 1
+    and levels[0].generation == 0
+    and (every level in levels { level.is_right(plan) })
+    and every at, power in powers {
+      levels[at + 1].generation == levels[at].generation + (1 << power)
+        and can_land(strides, plan, power, levels[at].generation)
+    }
+}
+
+spec fn can_land(strides: [Stride], plan: Plan, power: Int, generation: Int) -> Bool {
+  power == 0 or (power < strides.size and are_doublings(strides, plan, generation))
+}
+
+spec fn are_doublings(strides: [Stride], plan: Plan, generation: Int) -> Bool {
+  every power, stride in strides {
+    stride.is_right(plan) and stride.span == 1 << power and stride.floor <= generation
+  }
+}
+
+spec fn is_table(levels: [Level], plan: Plan, generation: Int?) -> Bool {
+  0 <= levels.size - 1 <= (generation else Int.max_value())
+    and every at, level in levels { level.is_right(plan) and level.generation == at }
+}
+
+// The generation that the finder reaches.
+pub spec fn Finder.generation(self) -> Int { @levels[@levels.size - 1].generation }
+
+// What `total` and `position` would be if they didn't stop.
+pub spec fn Finder.exact_total(self) -> Int { @plan.matches([:symbol(0)], @generation()) }
+
+pub spec fn Finder.exact_position(self, index: Int) -> Int {
+  @plan.position([:symbol(0)], @generation(), index)
+}
+
+// Whether the finder's matches are those of a pattern in a word, as far as they can be counted.
+pub spec fn Finder.searches(self, word: [Id], pattern: [Id]) -> Bool {
+  pattern.size > 0
+    and capped(@exact_total()) == capped(total_matches(word, pattern))
+    and every index in 0..capped(@exact_total()) {
+      is_nth(word, pattern, index, @exact_position(index))
+    }
+}
 
 // An infinite word has no `generation`.
 pub fn Finder.new(take plan: Plan, growths: [Growth], generation: Int?) -> Finder {
+  proved require growths.size == plan.rules.size, (generation else 0) >= 0
+  claim identical(result.plan, old plan) and 0 <= result.generation() <= late_generation
+  claim if generation is some(last) {
+    result.generation() == last
+  } else {
+    result.generation() == late_generation or result.exact_total() >= countless
+  }
+
   levels = table_of(plan, growths, generation)
   build(plan, levels, generation)
 }
@@ -27,11 +85,16 @@ pub fn Finder.new(take plan: Plan, growths: [Growth], generation: Int?) -> Finde
 // Any height gives the same answers, but strides are only quick once the symbols that grow fast
 // have stopped changing. So the table goes on until its later half has shown nothing new.
 fn table_of(plan: Plan, growths: [Growth], generation: Int?) -> List<Level> {
+  proved require growths.size == plan.rules.size, (generation else 0) >= 0
+  claim is_table(result, plan, generation)
+
   // An extent takes twice the memory of a length.
   max_height = min(generation else Int.max_value(), max_table_height(plan.rules.size) / 2)
   var levels: List<Level> = [plan.first_level()], best = 0
   var news_at = plan.seams.map(seam => seam.crossings.size).max() else 0
   for height in 0..max_height {
+    invariant levels.size == height + 1 and is_table(levels, plan, generation)
+
     level = levels[height]
     if is_full(level, generation) { break }
     reached = milestones(level)
@@ -52,6 +115,8 @@ fn milestones(level: Level) -> Int {
 }
 
 fn is_still_doubling(level: Level, growths: [Growth]) -> Bool {
+  proved require growths.size == level.extents.size
+
   for symbol, growth in growths {
     if growth == :exponential and level.extents[symbol].length < too_long { return true }
   }
@@ -61,16 +126,32 @@ fn is_still_doubling(level: Level, growths: [Growth]) -> Bool {
 
 // Whether an infinite word already has every match that could be asked for.
 fn is_full(level: Level, generation: Int?) -> Bool {
+  proved require level.extents.size > 0
+
   generation is none and level.extents[0].matches == countless
 }
 
 // There's a stride for each bit of the generations that the table leaves.
 fn build(take plan: Plan, take table: List<Level>, generation: Int?) -> Finder {
+  proved require is_table(table, plan, generation)
+  claim identical(result.plan, old plan) and 0 <= result.generation() <= late_generation
+  claim if generation is some(last) {
+    result.generation() == last
+  } else {
+    result.generation() == late_generation or result.exact_total() >= countless
+  }
+
   floor = copy top(table)
   var levels = table, powers = List<Size>.filled(levels.size - 1, 0), strides = List<Stride>()
-  var left =
-    (if generation is some(last) { i128(last) } else { late_generation }) - floor.generation
+  last = if generation is some(number) { i128(number) } else { late_generation }
+  var left = last - floor.generation
   while left > 0 and not is_full(top(levels), generation) {
+    invariant are_stacked(plan, levels, powers, strides)
+    invariant left >= 0 and top(levels).generation + left * (1 << strides.size) == last
+    invariant are_doublings(strides, plan, floor.generation)
+      and floor.generation <= top(levels).generation
+    invariant every stride in strides { stride.floor == floor.generation }
+
     power = strides.size
     strides.push(
       if power == 0 { Stride.first(plan, floor) } else { strides[power - 1].doubled(plan) }
@@ -93,12 +174,21 @@ fn top(levels: [Level]) -> read Level {
 }
 
 // How many matches the word has. This stops at `countless`.
-pub fn Finder.total(self) -> u64 { top(@levels).extents[0].matches }
+pub fn Finder.total(self) -> u64 {
+  claim result == capped(@exact_total())
+
+  top(@levels).extents[0].matches
+}
 
 // Where a match starts, given how many come before it. This stops at `too_far`.
 pub fn Finder.position(self, index: u64) -> u64 {
+  proved require index < capped(@exact_total()), @exact_position(index) >= 0
+  claim result == min(@exact_position(index), too_far)
+
   var trail = Trail.inside(Place { symbol: 0, start: 0, index })
   for at, power in reverse @powers {
+    invariant trail.leads_to(@plan, @levels[at].generation, min(@exact_position(index), too_far))
+
     :inside(place) = trail else break
     trail = @descend(place, power, @levels[at])
   }
@@ -110,10 +200,22 @@ pub fn Finder.position(self, index: u64) -> u64 {
 }
 
 // How many matches start before a position.
-pub fn Finder.count_before(self, position: Int) -> Int {
+pub fn Finder.count_before(
+  self,
+  position: Int,
+  word: ProofOnly<List<Id>>,
+  pattern: ProofOnly<List<Id>>,
+) -> Int {
+  proved require @searches(word, pattern), position >= 0
+  claim result == matches_before(word, pattern, position)
+
+  proof at_most_total(word, pattern, position)
   var low = 0, high = Int(min(u64(position), @total()))
   while low < high {
+    invariant 0 <= low <= matches_before(word, pattern, position) <= high <= capped(@exact_total())
+
     middle = low + (high - low) / 2
+    proof nth_before(word, pattern, middle, @exact_position(middle), position)
     if @position(u64(middle)) < position { low = middle + 1 } else { high = middle }
   }
 
@@ -126,17 +228,37 @@ data Place { symbol: Id, start: u64, index: u64 }
 
 type Trail = inside(Place) | found(u64)
 
+spec fn Place.position(self, plan: Plan, generation: Int) -> Int {
+  min(@start + plan.position([:symbol(@symbol)], generation, @index), too_far)
+}
+
+spec fn Place.is_sound(self, plan: Plan, generation: Int) -> Bool {
+  @symbol < plan.rules.size
+    and @index < capped(plan.matches([:symbol(@symbol)], generation))
+    and @position(plan, generation) >= 0
+}
+
+spec fn Trail.leads_to(self, plan: Plan, generation: Int, position: Int) -> Bool {
+  match self {
+    :inside(place) =>
+      place.is_sound(plan, generation) and place.position(plan, generation) == position
+    :found(found) => found == position
+  }
+}
+
 // Goes down to a level that's 2^power generations below the one that the place is at.
 // allow(deep-input): power is less than 114, and is 1 less in each call.
 fn Finder.descend(self, place: Place, power: Size, below: Level) -> Trail {
+  spec above = below.generation + (1 << power)
+  proved require below.is_right(@plan), can_land(@strides, @plan, power, below.generation)
+  proved require above <= late_generation, place.is_sound(@plan, above)
+  claim result.leads_to(@plan, below.generation, place.position(@plan, above))
+  claim terminates
+  decreases power
+
   if power == 0 { return @step_down(place, below) }
 
-  if @strides[power].heirs[place.symbol] is some(heir) {
-    passed = extent_of(heir.before, @plan, below)
-    if place.is_within(passed, below.extents[heir.symbol]) {
-      return place.enter(heir.symbol, passed)
-    }
-  }
+  if @enter_heir(place, @strides[power], below) is some(trail) { return trail }
 
   middle = @strides[power - 1].level_after(below, @plan)
   match @descend(place, power - 1, middle) {
@@ -145,14 +267,44 @@ fn Finder.descend(self, place: Place, power: Size, below: Level) -> Trail {
   }
 }
 
+// Returns none if the match isn't inside the heir.
+fn Finder.enter_heir(self, place: Place, stride: Stride, below: Level) -> Trail? {
+  spec above = below.generation + stride.span
+  proved require below.is_right(@plan), stride.is_right(@plan), stride.floor <= below.generation
+  proved require place.is_sound(@plan, above)
+  claim if result is some(trail) {
+    trail.leads_to(@plan, below.generation, place.position(@plan, above))
+  }
+
+  heir = try stride.heirs[place.symbol]
+  proof unfold is_heir(@plan, place.symbol, stride.span, stride.floor, heir)
+  passed = extent_of(heir.before, @plan, below)
+  if not place.is_within(passed, below.extents[heir.symbol]) { return none }
+  proof position_in_heir(
+    @plan, place.symbol, stride.span, stride.floor, heir, below.generation, place.index,
+  )
+  place.enter(heir.symbol, passed)
+}
+
 fn Finder.step_down(self, place: Place, below: Level) -> Trail {
+  spec steps = below.generation
+  proved require below.is_right(@plan), place.is_sound(@plan, steps + 1)
+  claim result.leads_to(@plan, steps, place.position(@plan, steps + 1))
+
+  rule = @plan.rules[place.symbol]
+  proof @plan.symbol_is_its_rule(place.symbol, steps, place.index)
   var passed = Extent {}
-  for part in @plan.rules[place.symbol] {
+  for at, part in rule {
+    invariant passed.is_of(rule[..at], @plan, steps) and passed.matches <= place.index
+
+    proof @plan.extent_through(rule, at, steps)
     extent = @plan.extent(part, below)
     if place.is_within(passed, extent) {
+      proof @plan.position_in_part(rule, at, steps, place.index - passed.matches)
       match part {
         :symbol(child) => return place.enter(child, passed)
         :seam(seam, lead) => {
+          proof @plan.seam_is_its_crossing(seam, lead, steps)
           distance =
             @plan.seams[seam].at(below.generation + lead)[Int(place.index - passed.matches)]
           return :found(min(place.start.saturating_add(passed.length) - u64(distance), too_far))
@@ -174,6 +326,8 @@ fn Place.is_within(self, passed: Extent, extent: Extent) -> Bool {
 // A match behind a symbol that's too long isn't followed, since it may leave the heir in every
 // generation.
 fn Place.enter(self, symbol: Id, passed: Extent) -> Trail {
+  proved require passed.matches <= @index
+
   start = @start.saturating_add(passed.length)
   if start == too_long { return :found(too_far) }
   :inside(Place { symbol, start, index: @index - passed.matches })

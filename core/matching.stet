@@ -76,6 +76,17 @@ proof fn none_after_last(word: [Id], pattern: [Id], position: Int) {
   if position > end { none_after_last(word, pattern, position - 1) }
 }
 
+pub proof fn at_most_total(word: [Id], pattern: [Id], position: Int) {
+  require pattern.size > 0
+  claim matches_before(word, pattern, position) <= total_matches(word, pattern)
+
+  if position <= word.size {
+    matches_rise(word, pattern, position, word.size)
+  } else {
+    none_near_end(word, pattern, position)
+  }
+}
+
 // A match is before a position exactly when it's among those that are counted there.
 pub proof fn nth_before(word: [Id], pattern: [Id], index: Int, at: Int, position: Int) {
   require is_nth(word, pattern, index, at)

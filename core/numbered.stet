@@ -13,6 +13,7 @@ import ./fragments
 import ./grammar { Grammar, Id }
 import ./growth { Growth, are_growths, are_lifespans, classify, lifespan_of }
 import ./infinite { Obstacle, keeps_extending }
+import ./lull { late_generation }
 import ./plan { Plan }
 import ./tower { Tower }
 
@@ -145,7 +146,8 @@ pub fn NumberedWord.count_matches(self, pattern: [Id], from: Int, to: Int) -> In
 
   if pattern.size > to - from { return 0 }
   finder = @finder(pattern) else return 0
-  finder.count_before(to - pattern.size + 1) - finder.count_before(from)
+  finder.count_before(to - pattern.size + 1, proof_only(@searched()), proof_only(pattern))
+    - finder.count_before(from, proof_only(@searched()), proof_only(pattern))
 }
 
 // The first `limit` of those matches, or none if that's more than a List can hold.
@@ -154,8 +156,12 @@ pub fn NumberedWord.matches(self, pattern: [Id], from: Int, to: Int, limit: Int)
 
   if pattern.size > to - from or limit == 0 { return [] }
   finder = @finder(pattern) else return []
-  first = finder.count_before(from)
-  size = min(limit, finder.count_before(to - pattern.size + 1) - first)
+  first = finder.count_before(from, proof_only(@searched()), proof_only(pattern))
+  size = min(
+    limit,
+    finder.count_before(to - pattern.size + 1, proof_only(@searched()), proof_only(pattern))
+      - first,
+  )
   if size > max_list_size { return none }
   List.filled_by(size, at => Int(finder.position(u64(first + at))))
 }
@@ -165,7 +171,7 @@ pub fn NumberedWord.next_match(self, pattern: [Id], from: Int, skip: Int) -> u64
   require pattern.size > 0, 0 <= from <= @length(), skip >= 0
 
   finder = try @finder(pattern)
-  index = u64(finder.count_before(from)) + u64(skip)
+  index = u64(finder.count_before(from, proof_only(@searched()), proof_only(pattern))) + u64(skip)
   if index < finder.total() { finder.position(index) } else { none }
 }
 
@@ -190,6 +196,13 @@ spec fn NumberedWord.own_stage(self, generation: Int) -> [Id] {
 pub spec fn NumberedWord.depth(self) -> Int { @tower.generation() }
 
 pub spec fn NumberedWord.expansion(self) -> [Id] { @stage(@depth()) }
+
+// The generation that a search looks through.
+pub spec fn NumberedWord.search_depth(self) -> Int {
+  if @generation is none { late_generation } else { @depth() }
+}
+
+pub spec fn NumberedWord.searched(self) -> [Id] { @stage(@search_depth()) }
 
 // Whether the word's generations are those of `start` under all of the rules.
 pub spec fn NumberedWord.grows_from(self, rules: [List<Id>], start: Id) -> Bool {

@@ -1,0 +1,252 @@
+// Why an infinite word that goes long enough without a new match never has another. None of this is
+// ever compiled.
+
+import ./expansion { capped }
+import ./grammar { Id }
+import ./plan { Gauge, Part, Plan }
+
+// Every seam repeats from this generation on, whatever its lead.
+const repeating: i128 = 1 << 66
+
+// This is more than any seam's period, and more than the number of symbols.
+const lull: i128 = 1 << 48
+
+// Whether a part has no matches in any of a range of generations.
+spec fn is_quiet(plan: Plan, part: Part, from: Int, to: Int) -> Bool {
+  opaque
+  every generation in from..to { plan.matches([part], generation) == 0 }
+}
+
+// Whether each symbol that's quiet until `to` is quiet for one more generation.
+spec fn is_calm(plan: Plan, from: Int, to: Int) -> Bool {
+  opaque
+  every symbol: Id {
+    if symbol < plan.rules.size and is_quiet(plan, :symbol(symbol), from, to) {
+      plan.matches([:symbol(symbol)], to) == 0
+    }
+  }
+}
+
+// How many of the first few symbols are quiet.
+spec fn count_quiet(plan: Plan, symbols: Int, from: Int, to: Int) -> Int {
+  claim 0 <= result <= max(0, symbols)
+
+  if not (0 < symbols <= plan.rules.size) { return 0 }
+  count_quiet(plan, symbols - 1, from, to) + Int(is_quiet(plan, :symbol(Id(symbols - 1)), from, to))
+}
+
+proof fn quiet_one_more(plan: Plan, part: Part, from: Int, to: Int) {
+  require from <= to
+  claim is_quiet(plan, part, from, to + 1)
+    == (is_quiet(plan, part, from, to) and plan.matches([part], to) == 0)
+}
+
+proof fn quiet_at(plan: Plan, part: Part, from: Int, to: Int, generation: Int) {
+  require is_quiet(plan, part, from, to), from <= generation < to
+  claim plan.matches([part], generation) == 0
+}
+
+proof fn stays_quiet(plan: Plan, part: Part, from: Int, to: Int) {
+  require from >= repeating, to >= from + lull, is_calm(plan, from, to)
+  require plan.knows(part), is_quiet(plan, part, from, to)
+  claim plan.matches([part], to) == 0
+
+  if part is :seam(seam, lead) {
+    earlier = to - plan.seams[seam].period
+    quiet_at(plan, part, from, to, earlier)
+    plan.seam_is_its_crossing(seam, lead, earlier)
+    plan.seam_is_its_crossing(seam, lead, to)
+  }
+}
+
+proof fn parts_are_quiet(plan: Plan, symbol: Id, part: Part, from: Int, to: Int) {
+  require from >= 0, is_quiet(plan, :symbol(symbol), from, to + 1), plan.rule(symbol).has(part)
+  claim is_quiet(plan, part, from, to)
+
+  prove every generation in from..to { plan.matches([part], generation) == 0 } by {
+    quiet_at(plan, :symbol(symbol), from, to + 1, generation + 1)
+    plan.symbol_is_its_rule(symbol, generation, 0)
+    plan.amount_by_parts(plan.rule(symbol), Gauge { generation, is_length: false })
+  }
+}
+
+proof fn stays_calm(plan: Plan, from: Int, to: Int) {
+  require from >= repeating, to >= from + lull, is_calm(plan, from, to)
+  claim is_calm(plan, from, to + 1)
+
+  prove every symbol: Id {
+    if symbol < plan.rules.size and is_quiet(plan, :symbol(symbol), from, to + 1) {
+      plan.matches([:symbol(symbol)], to + 1) == 0
+    }
+  } by {
+    prove every part in plan.rule(symbol) { plan.matches([part], to) == 0 } by {
+      parts_are_quiet(plan, symbol, part, from, to)
+      stays_quiet(plan, part, from, to)
+    }
+
+    plan.symbol_is_its_rule(symbol, to, 0)
+    plan.amount_by_parts(plan.rule(symbol), Gauge { generation: to, is_length: false })
+  }
+}
+
+proof fn fewer_are_quiet(plan: Plan, symbols: Int, symbol: Id, from: Int, to: Int) {
+  require from <= to, symbols <= plan.rules.size
+
+  spec wakes = symbol < symbols
+    and is_quiet(plan, :symbol(symbol), from, to)
+    and plan.matches([:symbol(symbol)], to) > 0
+  claim count_quiet(plan, symbols, from, to + 1) + Int(wakes)
+    <= count_quiet(plan, symbols, from, to)
+
+  decreases symbols
+
+  if symbols > 0 {
+    fewer_are_quiet(plan, symbols - 1, symbol, from, to)
+    quiet_one_more(plan, :symbol(Id(symbols - 1)), from, to)
+  }
+}
+
+// Until the symbols are calm, each generation leaves fewer of them quiet.
+proof fn soon_calm(plan: Plan, from: Int, to: Int) {
+  require from >= repeating, to >= from + lull
+  claim is_calm(plan, from, to)
+    or count_quiet(plan, plan.rules.size, from, to + 1) < plan.rules.size - (to - from - lull)
+  decreases to
+
+  if to > from + lull {
+    soon_calm(plan, from, to - 1)
+    if is_calm(plan, from, to - 1) { stays_calm(plan, from, to - 1) }
+  }
+
+  if count_quiet(plan, plan.rules.size, from, to + 1)
+      >= count_quiet(plan, plan.rules.size, from, to) {
+    prove every symbol: Id {
+      if symbol < plan.rules.size and is_quiet(plan, :symbol(symbol), from, to) {
+        plan.matches([:symbol(symbol)], to) == 0
+      }
+    } by {
+      fewer_are_quiet(plan, plan.rules.size, symbol, from, to)
+    }
+  }
+}
+
+proof fn quiet_for_ever(plan: Plan, part: Part, from: Int, to: Int) {
+  require from >= repeating,
+    plan.knows(part),
+    is_quiet(plan, part, from, from + 2 * lull),
+    to >= from + 2 * lull
+  claim is_quiet(plan, part, from, to)
+  decreases to
+
+  if to > from + 2 * lull {
+    quiet_for_ever(plan, part, from, to - 1)
+    soon_calm(plan, from, to - 1)
+    stays_quiet(plan, part, from, to - 1)
+    quiet_one_more(plan, part, from, to - 1)
+  }
+}
+
+spec fn found_by(plan: Plan, generation: Int) -> Int { plan.matches([:symbol(0)], generation) }
+
+// Each generation adds the matches of the rest of the starting symbol's rule.
+proof fn gains_the_rest(plan: Plan, generation: Int) {
+  require plan.rules[0].first() == :symbol(0), generation >= 0
+
+  spec gained = found_by(plan, generation + 1) - found_by(plan, generation)
+  claim gained >= 0
+  claim (gained == 0) == every part in plan.rules[0][1..] { plan.matches([part], generation) == 0 }
+
+  gauge = Gauge { generation, is_length: false }
+  plan.symbol_is_its_rule(0, generation, 0)
+  first_and_rest(plan, plan.rules[0], gauge)
+  plan.amount_by_parts(plan.rules[0][1..], gauge)
+}
+
+proof fn first_and_rest(plan: Plan, parts: [Part], gauge: Gauge) {
+  require parts.size > 0
+  claim plan.amount(parts, gauge) == plan.amount([parts[0]], gauge) + plan.amount(parts[1..], gauge)
+  decreases parts.size
+
+  plan.amount_through(parts, parts.size - 1, gauge)
+  if parts.size > 1 {
+    first_and_rest(plan, parts[..parts.size - 1], gauge)
+    plan.amount_through(parts[1..], parts.size - 2, gauge)
+  }
+}
+
+proof fn never_loses(plan: Plan, from: Int, to: Int) {
+  require plan.rules[0].first() == :symbol(0), 0 <= from <= to
+  claim found_by(plan, from) <= found_by(plan, to)
+  decreases to
+
+  if from < to {
+    never_loses(plan, from, to - 1)
+    gains_the_rest(plan, to - 1)
+  }
+}
+
+proof fn none_after_lull(plan: Plan, from: Int, to: Int) {
+  spec end = from + 2 * lull
+
+  require plan.rules[0].first() == :symbol(0), from >= repeating, to >= end
+  require found_by(plan, end) == found_by(plan, from)
+
+  claim found_by(plan, to) == found_by(plan, from)
+
+  decreases to
+
+  if to > end {
+    none_after_lull(plan, from, to - 1)
+    prove every part in plan.rules[0][1..] { plan.matches([part], to - 1) == 0 } by {
+      quiet_in_lull(plan, part, from, end)
+      quiet_for_ever(plan, part, from, to)
+      quiet_at(plan, part, from, to, to - 1)
+    }
+
+    gains_the_rest(plan, to - 1)
+  }
+}
+
+proof fn quiet_in_lull(plan: Plan, part: Part, from: Int, to: Int) {
+  require plan.rules[0].first() == :symbol(0), plan.rules[0][1..].has(part), from >= 0
+  require found_by(plan, to) == found_by(plan, from)
+  claim is_quiet(plan, part, from, to)
+
+  prove every generation in from..to { plan.matches([part], generation) == 0 } by {
+    never_loses(plan, from, generation)
+    never_loses(plan, generation + 1, to)
+    gains_the_rest(plan, generation)
+  }
+}
+
+// Each stretch of generations brings a match, until they've all been found.
+proof fn one_a_stretch(plan: Plan, stretches: Int, later: Int) {
+  spec end = repeating + stretches * 2 * lull
+
+  require plan.rules[0].first() == :symbol(0), stretches >= 0, later >= end
+
+  claim found_by(plan, end) >= min(stretches, found_by(plan, later))
+
+  decreases stretches
+
+  if stretches > 0 {
+    from = end - 2 * lull
+    one_a_stretch(plan, stretches - 1, later)
+    never_loses(plan, from, end)
+    if found_by(plan, end) == found_by(plan, from) { none_after_lull(plan, from, later) }
+  }
+}
+
+// By this generation, an infinite word has either all of its matches or countless ones.
+pub const late_generation: i128 = (1 << 114) - 1
+
+pub proof fn late_has_them_all(plan: Plan, generation: Int) {
+  require plan.rules[0].first() == :symbol(0), generation >= 0
+  claim capped(plan.matches([:symbol(0)], generation))
+    <= plan.matches([:symbol(0)], late_generation)
+
+  later = max(generation, late_generation)
+  one_a_stretch(plan, 1 << 64, later)
+  never_loses(plan, generation, later)
+  never_loses(plan, repeating + (1 << 64) * 2 * lull, late_generation)
+}
