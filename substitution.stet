@@ -7,7 +7,7 @@
 
 pub module
 
-part proofs/spelling, proofs/spelled_fragments
+part proofs/spelling, proofs/spelled_fragments, proofs/spelled_matches
 
 import ./core/digest { are_fragments, has_fragments }
 import ./core/expansion { grown, grown_known, grown_twice, replaced, rule_of }
@@ -15,6 +15,7 @@ import ./core/fragments
 import ./core/grammar { Grammar, Id }
 import ./core/growth { is_gone, lifespan_of }
 import ./core/infinite
+import ./core/matching { is_match, matches_inside }
 import ./core/numbered { NumberedRules, NumberedWord, max_list_size }
 import ./core/runs { occurs, place_of }
 
@@ -341,32 +342,77 @@ pub fn Word.fragments(self, size: Int) -> List<List<S>> fails RangeError {
 // match is a position at which the word reads the pattern, and matches may overlap.
 pub fn Word.count_matches(self, pattern: [S], from: Int, to: Int) -> Int
     fails PatternError | RangeError {
+  claim succeeds == (pattern.size > 0 and 0 <= from <= to <= @expansion().size)
+  claim if fails {
+    if pattern.size == 0 { fails PatternError.empty_pattern } else { fails RangeError.out_of_range }
+  }
+
+  claim if succeeds { result == matches_in(@expansion(), pattern, from, to).size }
+  claim terminates
+
   if pattern.is_empty() { fail PatternError.empty_pattern }
   if not @has_range(from, to) { fail RangeError.out_of_range }
-  @numbered.count_matches(@numbered_pattern(pattern), from, to)
+  ids = @numbered_pattern(pattern)
+  proof spelled_matches(self, pattern, ids, @depth(), from, to)
+  @numbered.count_matches(ids, from, to)
 }
 
 // The positions of those same matches in rising order, stopping at `limit` of them.
 pub fn Word.matches(self, pattern: [S], from: Int, to: Int, limit: Int) -> List<Int>
     fails PatternError | RangeError {
+  spec all = matches_in(@expansion(), pattern, from, to)
+  claim if pattern.size == 0 {
+    fails PatternError.empty_pattern
+  } else if not (0 <= from <= to <= @expansion().size and limit >= 0) {
+    fails RangeError.out_of_range
+  } else if min(limit, all.size) > 1 << 48 {
+    fails RangeError.too_many_symbols
+  } else {
+    succeeds and result == all[..min(limit, all.size)]
+  }
+
+  claim terminates
+
   if pattern.is_empty() { fail PatternError.empty_pattern }
   if not @has_range(from, to) or limit < 0 { fail RangeError.out_of_range }
-  @numbered.matches(@numbered_pattern(pattern), from, to, limit)
-    else fail RangeError.too_many_symbols
+  ids = @numbered_pattern(pattern)
+  proof spelled_matches(self, pattern, ids, @depth(), from, to)
+  @numbered.matches(ids, from, to, limit) else fail RangeError.too_many_symbols
 }
 
 // The next match that starts at `from` or after it, once `skip` of those are skipped. It may end
 // beyond the last position that an Int can name.
 pub fn Word.next_match(self, pattern: [S], from: Int, skip: Int = 0) -> NextMatch
     fails PatternError | RangeError {
+  claim succeeds == (pattern.size > 0 and 0 <= from <= @expansion().size and skip >= 0)
+  claim if fails {
+    if pattern.size == 0 { fails PatternError.empty_pattern } else { fails RangeError.out_of_range }
+  }
+
+  claim if succeeds { @has_next_match(result, pattern, from, skip) }
+  claim if succeeds and from == 0 and skip == 0 {
+    (result is :no_match) == not @has_fragment(pattern)
+  }
+
+  claim terminates
+
   if pattern.is_empty() { fail PatternError.empty_pattern }
   if not @has_range(from, from) or skip < 0 { fail RangeError.out_of_range }
-  found = @numbered.next_match(@numbered_pattern(pattern), from, skip) else return :no_match
-  if Int.of(found) is some(position) { :at(position) } else { :too_far }
+  ids = @numbered_pattern(pattern)
+  next: NextMatch = match @numbered.next_match(ids, from, skip) {
+    some(found) => if Int.of(found) is some(position) { :at(position) } else { :too_far }
+    none => :no_match
+  }
+
+  proof spelled_next_match(self, next, pattern, ids, from, skip)
+  proof if from == 0 and skip == 0 { first_match_is_fragment(self, next, pattern) }
+  next
 }
 
 // A symbol with no rule gets a number that no word has.
 fn Word.numbered_pattern(self, pattern: [S]) -> List<Id> {
+  claim is_numbered(@alphabet, pattern, result)
+
   pattern.map(symbol => Id(@alphabet.position(symbol) else @alphabet.size))
 }
 
@@ -523,4 +569,46 @@ pub spec fn Word.comes_before(self, first: [S], second: [S]) -> Bool {
 
 pub spec fn is_inside<S: Key + Copy + Owned>(part: [S], word: [S]) -> Bool {
   any at in 0..word.size - part.size + 1 { word[at..at + part.size] == part }
+}
+
+// The matches that lie wholly inside a range, found by comparing at each position in turn.
+pub spec fn matches_in<S: Key + Copy + Owned>(
+  word: [S],
+  pattern: [S],
+  from: Int,
+  to: Int,
+) -> [Int] {
+  opaque
+  range_list(from, to - pattern.size + 1).filter(at => reads(word, pattern, at))
+}
+
+pub spec fn reads<S: Key + Copy + Owned>(word: [S], pattern: [S], at: Int) -> Bool {
+  0 <= at <= word.size - pattern.size and word[at..at + pattern.size] == pattern
+}
+
+// Whether this is what a search of a written-out word would give.
+pub spec fn NextMatch.is_true_of<S: Key + Copy + Owned>(
+  self,
+  word: [S],
+  pattern: [S],
+  from: Int,
+  skip: Int,
+) -> Bool {
+  found = matches_in(word, pattern, from, word.size)
+  match self {
+    :at(position) => 0 <= skip < found.size and found[skip] == position
+    :too_far => 0 <= skip < found.size and found[skip] > Int.max_value()
+    :no_match => skip >= found.size
+  }
+}
+
+// An infinite word has a match if some generation does, however late, and none if none does.
+pub spec fn Word.has_next_match(self, next: NextMatch, pattern: [S], from: Int, skip: Int) -> Bool {
+  if not @is_infinite() {
+    next.is_true_of(@expansion(), pattern, from, skip)
+  } else if next is :no_match {
+    every steps: Steps { next.is_true_of(@stage(steps.count), pattern, from, skip) }
+  } else {
+    any steps: Steps { next.is_true_of(@stage(steps.count), pattern, from, skip) }
+  }
 }

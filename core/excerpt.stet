@@ -4,9 +4,12 @@
 part excerpt_lemmas
 
 import ./digest { are_fragments, has_fragments }
-import ./expansion { are_complete, grown, grown_known, replaced }
+import ./edge { never_vanishes, show_vanishing }
+import ./expansion { Steps, are_complete, grown, grown_known, replaced }
 import ./grammar { Grammar, Id }
+import ./growth { Growth, are_lifespans, empty_when_gone, lifespan_of }
 import ./infinite { is_extended, keeps_extending }
+import ./matching { is_match, matches_before }
 import ./runs { occurs }
 
 // `originals` has the number that each of an excerpt's symbols has among all `total` of them.
@@ -83,9 +86,26 @@ pub fn Numbering.restore(self, word: [Id]) -> List<Id> {
 
 // A word in the excerpt's numbers, or none if the excerpt lacks one of its symbols.
 pub fn Numbering.adopt(self, word: [Id]) -> List<Id>? {
-  originals = Set.of(@originals)
+  claim if result is some(own) {
+    @knows(own) and @restored(own) == word
+  } else {
+    any symbol in word { not @originals.has(symbol) }
+  }
+
+  var numbers = Map<Id, Id>()
+  for symbol, original in @originals {
+    invariant every known, own in numbers { own < symbol and @originals[own] == known }
+    invariant every done in @originals[..symbol] { numbers.has(done) }
+
+    numbers[original] = Id(symbol)
+  }
+
   var adopted = List<Id>()
-  for symbol in word { adopted.push(Id(try originals.position(symbol))) }
+  for place, symbol in word {
+    invariant @knows(adopted) and @restored(adopted) == word[..place]
+
+    adopted.push(try numbers.get(symbol))
+  }
 
   adopted
 }

@@ -100,3 +100,67 @@ pub proof fn restored_fragments(
     prove every fragment in fragments { occurs(numbering.restored(fragment), whole) }
   }
 }
+
+pub proof fn still_show_vanishing(
+  numbering: Numbering,
+  part: [List<Id>],
+  whole: Grammar,
+  growths: [Growth],
+) {
+  spec spans = growths.map(lifespan_of)
+
+  require numbering.relates(part, whole.rules), are_lifespans(whole.rules, spans)
+
+  claim show_vanishing(numbering.originals.map(symbol => growths[symbol]), part)
+
+  prove every symbol, original in numbering.originals {
+    if spans[original] is none { never_vanishes(part, Id(symbol)) }
+  } by {
+    prove every steps: Steps { grown(part, [Id(symbol)], steps.count).size > 0 } by {
+      prove numbering.restored([Id(symbol)]) == [original]
+      restored_grown(numbering, part, whole.rules, [Id(symbol)], steps.count)
+      empty_when_gone(whole.rules, spans, [original], max(0, steps.count))
+    }
+  }
+}
+
+pub proof fn restored_match(numbering: Numbering, word: [Id], pattern: [Id], at: Int) {
+  require numbering.knows(word), numbering.knows(pattern)
+  claim is_match(numbering.restored(word), numbering.restored(pattern), at)
+    == is_match(word, pattern, at)
+
+  unfold is_match(numbering.restored(word), numbering.restored(pattern), at)
+  unfold is_match(word, pattern, at)
+}
+
+pub proof fn restored_matches(numbering: Numbering, word: [Id], pattern: [Id], position: Int) {
+  require numbering.knows(word), numbering.knows(pattern)
+  claim matches_before(numbering.restored(word), numbering.restored(pattern), position)
+    == matches_before(word, pattern, position)
+  decreases position
+
+  if position > 0 {
+    restored_matches(numbering, word, pattern, position - 1)
+    restored_match(numbering, word, pattern, position - 1)
+  }
+}
+
+pub proof fn stranger_never_matches(
+  numbering: Numbering,
+  word: [Id],
+  pattern: [Id],
+  position: Int,
+) {
+  require numbering.knows(word), any symbol in pattern { not numbering.originals.has(symbol) }
+  claim matches_before(numbering.restored(word), pattern, position) == 0
+  decreases position
+
+  if position > 0 {
+    at = position - 1
+    stranger_never_matches(numbering, word, pattern, at)
+    unfold is_match(numbering.restored(word), pattern, at)
+    if is_match(numbering.restored(word), pattern, at) {
+      prove every place, symbol in pattern { symbol == numbering.originals[word[at + place]] }
+    }
+  }
+}

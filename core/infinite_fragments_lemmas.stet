@@ -56,7 +56,7 @@ proof fn kept_still_extends(
   prove rules[start] == [start] + kept(spans, rest, longest)
 }
 
-proof fn earlier_occurs(rules: [List<Id>], start: Id, earlier: Int, later: Int) {
+pub proof fn earlier_occurs(rules: [List<Id>], start: Id, earlier: Int, later: Int) {
   require start < rules.size, rules[start].first() == start, 0 <= earlier <= later
   claim grown(rules, [start], earlier).is_prefix_of(grown(rules, [start], later))
   claim occurs(grown(rules, [start], earlier), grown(rules, [start], later))

@@ -13,6 +13,12 @@ pub spec fn is_match(word: [Id], pattern: [Id], at: Int) -> Bool {
   0 <= at <= word.size - pattern.size and word[at..at + pattern.size] == pattern
 }
 
+// The matches that lie wholly inside a range, in rising order.
+pub spec fn matches_inside(word: [Id], pattern: [Id], from: Int, to: Int) -> [Int] {
+  opaque
+  range_list(from, to - pattern.size + 1).filter(at => is_match(word, pattern, at))
+}
+
 // How many matches start before a position.
 pub spec fn matches_before(word: [Id], pattern: [Id], position: Int) -> Int {
   claim 0 <= result <= max(0, position)
@@ -180,4 +186,84 @@ pub proof fn nth_join(
   if is_match(right, pattern, at - left.size) {
     matches_in_part(right, whole, left.size, pattern, at - left.size)
   }
+}
+
+// The matches inside a range are those that are counted between its ends.
+pub proof fn inside_are_counted(word: [Id], pattern: [Id], from: Int, to: Int) {
+  spec listed = matches_inside(word, pattern, from, to)
+  spec first = matches_before(word, pattern, from)
+  claim listed.size == matches_before(word, pattern, max(from, to - pattern.size + 1)) - first
+  claim every index, at in listed { is_nth(word, pattern, first + index, at) }
+
+  decreases to - pattern.size + 1 - from
+
+  last = to - pattern.size
+  unfold matches_inside(word, pattern, from, to)
+  if last >= from {
+    inside_are_counted(word, pattern, from, to - 1)
+    unfold matches_inside(word, pattern, from, to - 1)
+    prove range_list(from, last + 1) == range_list(from, last) + [last]
+    prove listed
+      == matches_inside(word, pattern, from, to - 1)
+        + if is_match(word, pattern, last) { [last] } else { [] }
+  }
+}
+
+pub proof fn nth_is_listed(word: [Id], pattern: [Id], from: Int, to: Int, index: Int, at: Int) {
+  spec listed = matches_inside(word, pattern, from, to)
+  spec first = matches_before(word, pattern, from)
+
+  require 0 <= index < listed.size, is_nth(word, pattern, first + index, at)
+
+  claim listed[index] == at and at <= to - pattern.size
+
+  inside_are_counted(word, pattern, from, to)
+  matches_rise(word, pattern, min(at, listed[index]), max(at, listed[index]))
+  nth_before(word, pattern, first + index, at, to - pattern.size + 1)
+}
+
+pub proof fn rest_are_counted(word: [Id], pattern: [Id], from: Int) {
+  require pattern.size > 0
+  claim matches_inside(word, pattern, from, word.size).size
+    == total_matches(word, pattern) - matches_before(word, pattern, from)
+
+  inside_are_counted(word, pattern, from, word.size)
+  none_near_end(word, pattern, max(from, word.size - pattern.size + 1))
+}
+
+pub proof fn same_inside_prefix(prefix: [Id], whole: [Id], pattern: [Id], from: Int, to: Int) {
+  require prefix.is_prefix_of(whole), from >= 0, to <= prefix.size
+  claim matches_inside(prefix, pattern, from, to) == matches_inside(whole, pattern, from, to)
+
+  prove every at in range_list(from, to - pattern.size + 1) {
+    is_match(prefix, pattern, at) == is_match(whole, pattern, at)
+  } by {
+    match_in_part(prefix, whole, 0, pattern, at)
+  }
+}
+
+proof fn prefix_gains_no_more(prefix: [Id], whole: [Id], pattern: [Id], from: Int, to: Int) {
+  require prefix.is_prefix_of(whole), from <= to
+  claim matches_before(prefix, pattern, to) - matches_before(prefix, pattern, from)
+    <= matches_before(whole, pattern, to) - matches_before(whole, pattern, from)
+  decreases to - from
+
+  if from < to {
+    prefix_gains_no_more(prefix, whole, pattern, from, to - 1)
+    if is_match(prefix, pattern, to - 1) { match_in_part(prefix, whole, 0, pattern, to - 1) }
+  }
+}
+
+// A prefix has no more matches than its word does, either before a position or from it on.
+pub proof fn prefix_has_no_more(prefix: [Id], whole: [Id], pattern: [Id], from: Int) {
+  require prefix.is_prefix_of(whole), pattern.size > 0, from >= 0
+  claim matches_before(prefix, pattern, from) <= matches_before(whole, pattern, from)
+  claim total_matches(prefix, pattern) - matches_before(prefix, pattern, from)
+    <= total_matches(whole, pattern) - matches_before(whole, pattern, from)
+
+  end = max(from, whole.size)
+  prefix_gains_no_more(prefix, whole, pattern, 0, from)
+  prefix_gains_no_more(prefix, whole, pattern, from, end)
+  none_near_end(prefix, pattern, end)
+  none_near_end(whole, pattern, end)
 }

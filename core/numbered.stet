@@ -3,17 +3,26 @@
 // These types' claims are the facts that the other modules require, so generic code can call this
 // one with nothing to prove. Don't give its functions a `proved require`.
 
+part search_lemmas
+
 import ./digest { are_fragments, has_fragments }
+import ./edge { show_vanishing }
 import ./excerpt {
-  Numbering, excerpt, fragments_are_known, restored_fragments, restored_generation, still_extends,
+  Numbering, excerpt, fragments_are_known, restored_fragments, restored_generation, restored_match,
+  restored_matches, still_extends, still_show_vanishing, stranger_never_matches,
 }
 import ./expansion { Steps, capped, grown, grown_known, have_rules }
-import ./finder { Finder }
+import ./finder { Finder, too_far }
 import ./fragments
 import ./grammar { Grammar, Id }
 import ./growth { Growth, are_growths, are_lifespans, classify, lifespan_of }
 import ./infinite { Obstacle, keeps_extending }
-import ./lull { late_generation }
+import ./lull { late_generation, late_has_them_all }
+import ./matching {
+  at_most_total, inside_are_counted, is_nth, matches_before, matches_in_part, matches_inside,
+  none_near_end, nth_is_listed, prefix_has_no_more, rest_are_counted, same_inside_prefix,
+  total_matches,
+}
 import ./plan { Plan }
 import ./tower { Tower }
 
@@ -34,6 +43,7 @@ pub type NumberedWord {
 }
   claim @numbering.originals.size == @tower.grammar.rules.size
   claim have_rules(@tower.grammar.rules, @tower.expansion())
+  claim @tower.start == 0 and show_vanishing(@growths, @tower.grammar.rules)
   claim if @generation is some(n) {
     n >= 0 and n == @tower.generation()
   } else {
@@ -54,6 +64,7 @@ pub fn NumberedRules.generation(self, start: Id, generation: Int) -> NumberedWor
 
   (grammar, numbering) = excerpt(@grammar, start)
   growths = numbering.originals.map(symbol => @growths[symbol])
+  proof still_show_vanishing(numbering, grammar.rules, @grammar, @growths)
   proof grown_known(grammar.rules, [0], generation)
   word = NumberedWord {
     tower: Tower.new(grammar, growths, 0, generation),
@@ -77,6 +88,7 @@ pub fn NumberedRules.infinite_word(self, start: Id) -> NumberedWord fails Obstac
   infinite.check(@grammar, @growths, start)
   (grammar, numbering) = excerpt(@grammar, start)
   growths = numbering.originals.map(symbol => @growths[symbol])
+  proof still_show_vanishing(numbering, grammar.rules, @grammar, @growths)
   proof still_extends(numbering, grammar.rules, @grammar.rules, start)
   tower = Tower.full(grammar, growths, 0)
   proof grown_known(tower.grammar.rules, [0], tower.generation())
@@ -143,7 +155,9 @@ pub fn NumberedWord.fragments(self, size: Size) -> Set<List<Id>> {
 // How many matches lie wholly inside a range.
 pub fn NumberedWord.count_matches(self, pattern: [Id], from: Int, to: Int) -> Int {
   require pattern.size > 0, 0 <= from <= to <= @length()
+  claim result == matches_inside(@expansion(), pattern, from, to).size
 
+  proof @range_is_searched(pattern, from, to)
   if pattern.size > to - from { return 0 }
   finder = @finder(pattern) else return 0
   finder.count_before(to - pattern.size + 1, proof_only(@searched()), proof_only(pattern))
@@ -154,6 +168,11 @@ pub fn NumberedWord.count_matches(self, pattern: [Id], from: Int, to: Int) -> In
 pub fn NumberedWord.matches(self, pattern: [Id], from: Int, to: Int, limit: Int) -> List<Int>? {
   require pattern.size > 0, 0 <= from <= to <= @length(), limit >= 0
 
+  spec all = matches_inside(@expansion(), pattern, from, to)
+  claim (result is none) == (min(limit, all.size) > max_list_size)
+  claim if result is some(listed) { listed == all[..min(limit, all.size)] }
+
+  proof @range_is_searched(pattern, from, to)
   if pattern.size > to - from or limit == 0 { return [] }
   finder = @finder(pattern) else return []
   first = finder.count_before(from, proof_only(@searched()), proof_only(pattern))
@@ -163,23 +182,70 @@ pub fn NumberedWord.matches(self, pattern: [Id], from: Int, to: Int, limit: Int)
       - first,
   )
   if size > max_list_size { return none }
-  List.filled_by(size, at => Int(finder.position(u64(first + at))))
+  List.filled_by(size, at => {
+    proof nth_is_listed(@searched(), pattern, from, to, at, finder.exact_position(first + at))
+    Int(finder.position(u64(first + at)))
+  })
 }
 
 // The first match from a position on, once `skip` are skipped. Its position stops at `too_far`.
 pub fn NumberedWord.next_match(self, pattern: [Id], from: Int, skip: Int) -> u64? {
   require pattern.size > 0, 0 <= from <= @length(), skip >= 0
 
+  spec all = @matches_from(pattern, from, @search_depth())
+  claim if result is some(found) {
+    skip < all.size and found == min(all[skip], too_far)
+  } else {
+    skip >= all.size
+  }
+
+  claim every steps: Steps {
+    if result is none and @generation is none {
+      skip >= @matches_from(pattern, from, steps.count).size
+    }
+  } by {
+    @no_more_in_any_stage(pattern, from, skip, steps)
+  }
+
+  proof rest_are_counted(@searched(), pattern, from)
   finder = try @finder(pattern)
   index = u64(finder.count_before(from, proof_only(@searched()), proof_only(pattern))) + u64(skip)
-  if index < finder.total() { finder.position(index) } else { none }
+  if index >= finder.total() { return none }
+  proof nth_is_listed(
+    @searched(),
+    pattern,
+    from,
+    @searched().size,
+    skip,
+    finder.exact_position(index),
+  )
+  finder.position(index)
 }
 
 // Returns none for a pattern that's too long or has a symbol that the word lacks.
 fn NumberedWord.finder(self, pattern: [Id]) -> Finder? {
-  if pattern.size > @length() { return none }
-  own = try @numbering.adopt(pattern)
-  Finder.new(Plan.new(@tower.grammar, @growths, own, @generation), @growths, @generation)
+  proved require pattern.size > 0
+  claim if result is some(finder) {
+    finder.searches(@searched(), pattern)
+  } else {
+    total_matches(@searched(), pattern) == 0
+  }
+
+  claim if @generation is none { @is_searched_far_enough(pattern) }
+
+  if pattern.size > @length() {
+    proof none_near_end(@searched(), pattern, 0)
+    return none
+  }
+
+  own = @numbering.adopt(pattern) else {
+    proof @never_has_stranger(pattern)
+    return none
+  }
+
+  finder = Finder.new(Plan.new(@tower.grammar, @growths, own, @generation), @growths, @generation)
+  proof @is_searched_by(finder, pattern)
+  finder
 }
 
 // Any generation of the word's starting symbol, by full expansion.
@@ -203,6 +269,11 @@ pub spec fn NumberedWord.search_depth(self) -> Int {
 }
 
 pub spec fn NumberedWord.searched(self) -> [Id] { @stage(@search_depth()) }
+
+// The matches from a position on, in any generation of the word's starting symbol.
+pub spec fn NumberedWord.matches_from(self, pattern: [Id], from: Int, generation: Int) -> [Int] {
+  matches_inside(@stage(generation), pattern, from, @stage(generation).size)
+}
 
 // Whether the word's generations are those of `start` under all of the rules.
 pub spec fn NumberedWord.grows_from(self, rules: [List<Id>], start: Id) -> Bool {

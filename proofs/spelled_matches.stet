@@ -1,0 +1,111 @@
+// Carries the proofs about matches over to the caller's own symbols.
+
+part of substitution
+
+spec fn is_numbered<S: Key + Copy + Owned>(alphabet: Set<S>, pattern: [S], ids: [Id]) -> Bool {
+  ids.size == pattern.size
+    and every at, id in ids { id == (alphabet.position(pattern[at]) else alphabet.size) }
+}
+
+proof fn spelled_match<S: Key + Copy + Owned>(
+  alphabet: Set<S>,
+  word: [Id],
+  pattern: [S],
+  ids: [Id],
+  at: Int,
+) {
+  require are_known(alphabet, word), is_numbered(alphabet, pattern, ids)
+  claim reads(spelled(alphabet, word), pattern, at) == is_match(word, ids, at)
+
+  unfold is_match(word, ids, at)
+  if 0 <= at <= word.size - ids.size {
+    prove every place, id in ids {
+      (spelled(alphabet, word)[at + place] == pattern[place]) == (word[at + place] == id)
+    }
+  }
+}
+
+proof fn spelled_matches<S: Key + Copy + Owned>(
+  word: Word<S>,
+  pattern: [S],
+  ids: [Id],
+  generation: Int,
+  from: Int,
+  to: Int,
+) {
+  require is_numbered(word.alphabet, pattern, ids)
+
+  spec stage = word.numbered.stage(generation)
+  claim word.stage(generation).size == stage.size
+  claim matches_in(word.stage(generation), pattern, from, to)
+    == matches_inside(stage, ids, from, to)
+
+  word.numbered.stage_is_known(generation)
+  unfold matches_in(word.stage(generation), pattern, from, to)
+  unfold matches_inside(stage, ids, from, to)
+  prove every at in range_list(from, to - ids.size + 1) {
+    reads(word.stage(generation), pattern, at) == is_match(stage, ids, at)
+  } by {
+    spelled_match(word.alphabet, stage, pattern, ids, at)
+  }
+}
+
+proof fn spelled_next_match<S: Key + Copy + Owned>(
+  word: Word<S>,
+  next: NextMatch,
+  pattern: [S],
+  ids: [Id],
+  from: Int,
+  skip: Int,
+) {
+  spec depth = word.numbered.search_depth()
+  spec all = word.numbered.matches_from(ids, from, depth)
+
+  require is_numbered(word.alphabet, pattern, ids), skip >= 0
+  require match next {
+    :at(position) => skip < all.size and all[skip] == position
+    :too_far => skip < all.size and all[skip] > Int.max_value()
+    :no_match => skip >= all.size
+      and if word.is_infinite() {
+        every steps: Steps {
+          skip >= word.numbered.matches_from(ids, from, steps.count).size
+        }
+      }
+  }
+
+  claim word.has_next_match(next, pattern, from, skip)
+
+  searched = Steps { count: depth }
+  spelled_matches(word, pattern, ids, depth, from, word.stage(depth).size)
+  prove next.is_true_of(word.stage(searched.count), pattern, from, skip)
+  if word.is_infinite() and next is :no_match {
+    prove every steps: Steps {
+      next.is_true_of(word.stage(steps.count), pattern, from, skip)
+    } by {
+      spelled_matches(word, pattern, ids, steps.count, from, word.stage(steps.count).size)
+    }
+  }
+}
+
+proof fn inside_has_match<S: Key + Copy + Owned>(word: [S], pattern: [S]) {
+  claim is_inside(pattern, word) == (matches_in(word, pattern, 0, word.size).size > 0)
+
+  unfold matches_in(word, pattern, 0, word.size)
+}
+
+proof fn first_match_is_fragment<S: Key + Copy + Owned>(
+  word: Word<S>,
+  next: NextMatch,
+  pattern: [S],
+) {
+  require word.has_next_match(next, pattern, 0, 0)
+  claim (next is :no_match) == not word.has_fragment(pattern)
+
+  inside_has_match(word.expansion(), pattern)
+  prove every steps: Steps {
+    is_inside(pattern, word.stage(steps.count))
+      == (matches_in(word.stage(steps.count), pattern, 0, word.stage(steps.count).size).size > 0)
+  } by {
+    inside_has_match(word.stage(steps.count), pattern)
+  }
+}
