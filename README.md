@@ -2,7 +2,8 @@
 
 Replacing each A with AB and each B with A, again and again, makes an orderly sequence that never
 repeats. This package answers questions about any such sequence without writing it out: what's at a
-position, how often a symbol occurs in a range, which fragments occur, and how fast each symbol grows.
+position, how often a symbol occurs in a range, which fragments occur, where a pattern comes, and how
+fast each symbol grows.
 
 Add it to your project with `stet add DIR local/substitution`, where DIR is this folder. Your
 first `stet release` takes about half a minute, since it does some of the package's proofs again.
@@ -19,6 +20,29 @@ fn main() {
   Console.print("{word.count('B', 0, far)}")  // 381966011250105152
   Console.print(word.fragments(2).map(chars => Text.from_chars(chars)).join(" "))  // AA AB BA
   Console.print("{rules.generation('A', 10).length()}")  // exactly(144)
+}
+```
+
+A word can also be searched. A pattern is a list of symbols, and a match is a position at which the
+word reads it. Matches may overlap.
+
+```stet
+import local/substitution { char_rules }
+
+fn main() {
+  word = char_rules([('A', "AB"), ('B', "A")]).infinite_word('A')
+  far = 1_000_000_000_000_000_000
+  motif = "ABA".char_list()
+
+  Console.print("{word.count_matches(motif, 0, far)}")  // 381966011250105151
+  Console.print("{word.matches(motif, 0, far, limit: 3)}")  // [0, 3, 5]
+  match word.next_match(['B'], 0, skip: 999_999_999_999) {
+    :at(position) => Console.print("The trillionth B is at {position}.")  // 2618033988748
+    :too_far => Console.print("It's beyond the last position that an Int can name.")
+    :no_match => Console.print("There aren't that many.")
+  }
+
+  Console.print("{word.next_match(['B', 'B'], 0)}")  // no_match
 }
 ```
 
@@ -40,8 +64,13 @@ demo/main.stet is a longer tour.
 | `word.count(symbol, from, to)` | How often a symbol occurs in such a range, of any size. |
 | `word.counts(from, to)` | A Map with that count for every symbol. |
 | `word.fragments(size)` | Every different run of `size` symbols in the whole word. |
+| `word.count_matches(pattern, from, to)` | How many matches lie wholly inside a range, of any size. |
+| `word.matches(pattern, from, to, limit)` | Their positions in rising order, stopping at `limit` of them. |
+| `word.next_match(pattern, from, skip = 0)` | The next match that starts at `from` or after it, once `skip` are skipped. It's `:at(position)`, `:too_far` if it starts beyond 2^63 - 1, or `:no_match` if the whole word has no such match. |
 
-A position or a range that isn't inside the word fails with `:out_of_range`.
+A position or a range that isn't inside the word fails with `:out_of_range`, and so does a negative
+limit or skip. A search may also start at the word's very end. An empty pattern fails with
+`:empty_pattern`.
 
 ## Speed
 

@@ -36,10 +36,43 @@ prints() {
   }
 }
 
+# Prints README.md's example with this number.
+example() {
+  awk -v wanted="$1" '/^```$/ && inside { exit } inside; /^```stet$/ { inside = ++seen == wanted }' \
+    "$package/README.md"
+}
+
 release readme <<END
-$(awk '/^```$/ && inside { exit } inside; /^```stet$/ { inside = 1 }' "$package/README.md")
+$(example 1)
 END
 prints AABABAABAA 381966011250105152 'AA AB BA' 'exactly(144)'
+
+release search <<END
+$(example 2)
+END
+prints 381966011250105151 '[0, 3, 5]' 'The trillionth B is at 2618033988748.' no_match
+
+# A new case in any of these types would stop this program from compiling.
+release failures <<'END'
+import local/substitution { char_rules }
+
+fn main() {
+  rules = char_rules([('A', "AB"), ('B', "A")])
+  word = rules.infinite_word('A') catch error {
+    match error {
+      :unknown_start | :negative_generation | :not_a_prefix | :stops_growing => return
+    }
+  }
+
+  _ = word.slice(5, 4) catch error {
+    match error {
+      :out_of_range => Console.print("out of range")
+      :too_many_symbols => Console.print("too many")
+    }
+  }
+}
+END
+prints 'out of range'
 
 release records <<'END'
 import local/substitution { Rules }
@@ -147,6 +180,9 @@ fn ask<S: Key + Copy + Owned>(a: S, b: S) {
     confirm(word.count(b, 0, 13) == 5, "count")
     confirm(word.counts(0, 13).get(a) == 8, "counts")
     confirm(word.fragments(2) == [[a, a], [a, b], [b, a]], "fragments")
+    confirm(word.count_matches([a, b, a], 0, 13) == 4, "count_matches")
+    confirm(word.matches([a, b, a], 0, 13, 3) == [0, 3, 5], "matches")
+    confirm(word.next_match([a, b, a], 1, skip: 2) == :at(8), "next_match")
   }
 }
 
@@ -196,6 +232,8 @@ fn main() {
   high = Sound.pitch(62)
   word = Rules<Sound>.new([(low, [low, high]), (high, [low])]).infinite_word(low)
   Console.print("{word.slice(0, 3)}")
+  Console.print("{word.count_matches([high], 0, 5)} {word.matches([high], 0, 5, 9)}")
+  Console.print("{word.next_match([low, low], 0)}")
 }
 END
-prints '[pitch(60), pitch(62), pitch(60)]'
+prints '[pitch(60), pitch(62), pitch(60)]' '2 [1, 4]' 'at(2)'
