@@ -10,7 +10,7 @@ pub module
 part proofs/spelling, proofs/spelled_fragments, proofs/spelled_matches
 
 import ./core/digest { are_fragments, has_fragments }
-import ./core/expansion { grown, grown_known, grown_twice, replaced, rule_of }
+import ./core/expansion { grown, grown_twice, replaced, rule_of }
 import ./core/fragments
 import ./core/grammar { Grammar, Id }
 import ./core/growth { is_gone, lifespan_of }

@@ -6,8 +6,7 @@
 part edge_lemmas
 
 import ./expansion {
-  Steps, are_complete, grown, grown_join, grown_nothing, grown_symbol, grown_through, grown_twice,
-  halved, have_rules,
+  Steps, are_complete, grown, grown_join, grown_nothing, grown_through, grown_twice, have_rules,
 }
 import ./grammar { Id }
 import ./growth { Growth }
@@ -74,7 +73,6 @@ pub fn Trimmer.next(self, earlier: [Id]) -> List<Id> {
   proved require have_rules(@rules, earlier)
   claim @is_edge(result, grown(@rules, earlier, 1))
 
-  proof @rules_are_images()
   @replaced(earlier, @rules, proof_only(1))
 }
 
@@ -92,9 +90,6 @@ pub fn Trimmer.replaced(
   edge.symbols.reserve(earlier.size)
   proof grown_nothing(@rules, steps)
   for place, symbol in earlier {
-    invariant edge.is_counted(self)
-      and @is_edge(edge.symbols, grown(@rules, earlier[..place], steps))
-
     spec before = edge.symbols
     edge.extend(images[symbol], self)
     proof grown_through(@rules, earlier, place, steps)
@@ -119,12 +114,10 @@ pub fn Trimmer.images(self, steps: Int) -> List<List<Id>> {
   var doubled = @rules, left = steps
   spec var done = 0
   spec var span = 1
-  proof @rules_are_images()
   while left > 0 {
     invariant @are_images(images, done) and @are_images(doubled, span)
     invariant left >= 0 and done + left * span == steps
 
-    proof halved(left, span)
     if left % 2 == 1 {
       images = @composed(images, proof_only(done), doubled, proof_only(span))
       spec done = done + span

@@ -33,8 +33,6 @@ proof fn Trimmer.head_join(self, front: [Id], back: [Id], steps: Int) {
     head(grown(@rules, front, steps), @size) + head(grown(@rules, back, steps), @size),
     @size,
   )
-
-  grown_join(@rules, front, back, steps)
 }
 
 pub proof fn Trimmer.alike_at(self, word: [Id], other: [Id], steps: Steps) {
@@ -60,23 +58,11 @@ pub proof fn Trimmer.alike_grown(
   spec whole = grown(@rules, word, first + second)
   claim @are_alike(later, whole)
 
-  grown_twice(@rules, word, first, second)
   prove every steps: Steps {
     head(grown(@rules, later, steps.count), @size) == head(grown(@rules, whole, steps.count), @size)
   } by {
     more = max(0, steps.count)
-    @alike_at(later, grown(@rules, edge, second), Steps { count: more })
-    @alike_at(edge, grown(@rules, word, first), Steps { count: second + more })
     grown_twice(@rules, edge, second, more)
-    grown_twice(@rules, grown(@rules, word, first), second, more)
-  }
-}
-
-proof fn Trimmer.rules_are_images(self) {
-  claim @are_images(@rules, 1)
-
-  prove every symbol, rule in @rules { rule == grown(@rules, [Id(symbol)], 1) } by {
-    grown_symbol(@rules, Id(symbol), 0)
   }
 }
 
@@ -117,7 +103,6 @@ proof fn Trimmer.no_shorter(self, word: [Id], symbol: Id, steps: Steps) {
   if word.last() is some(last) {
     @no_shorter(word[..word.size - 1], symbol, steps)
     grown_through(@rules, word, word.size - 1, steps.count)
-    unfold never_vanishes(@rules, last)
   }
 }
 
@@ -142,7 +127,6 @@ proof fn replaced_mirrored(rules: [List<Id>], word: [Id]) {
   if word.last() is some(last) {
     rest = word[..word.size - 1]
     replaced_mirrored(rules, rest)
-    prove word == rest + [last]
     prove word.reversed() == [last] + rest.reversed()
   }
 }

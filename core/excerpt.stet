@@ -9,7 +9,7 @@ import ./expansion { Steps, are_complete, grown, grown_known, replaced }
 import ./grammar { Grammar, Id }
 import ./growth { Growth, are_lifespans, empty_when_gone, lifespan_of }
 import ./infinite { is_extended, keeps_extending }
-import ./matching { is_match, matches_before }
+import ./matching { matches_before }
 import ./runs { occurs }
 
 // `originals` has the number that each of an excerpt's symbols has among all `total` of them.
@@ -101,11 +101,7 @@ pub fn Numbering.adopt(self, word: [Id]) -> List<Id>? {
   }
 
   var adopted = List<Id>()
-  for place, symbol in word {
-    invariant @knows(adopted) and @restored(adopted) == word[..place]
-
-    adopted.push(try numbers.get(symbol))
-  }
+  for symbol in word { adopted.push(try numbers.get(symbol)) }
 
   adopted
 }

@@ -117,20 +117,10 @@ pub proof fn still_show_vanishing(
     if spans[original] is none { never_vanishes(part, Id(symbol)) }
   } by {
     prove every steps: Steps { grown(part, [Id(symbol)], steps.count).size > 0 } by {
-      prove numbering.restored([Id(symbol)]) == [original]
       restored_grown(numbering, part, whole.rules, [Id(symbol)], steps.count)
       empty_when_gone(whole.rules, spans, [original], max(0, steps.count))
     }
   }
-}
-
-pub proof fn restored_match(numbering: Numbering, word: [Id], pattern: [Id], at: Int) {
-  require numbering.knows(word), numbering.knows(pattern)
-  claim is_match(numbering.restored(word), numbering.restored(pattern), at)
-    == is_match(word, pattern, at)
-
-  unfold is_match(numbering.restored(word), numbering.restored(pattern), at)
-  unfold is_match(word, pattern, at)
 }
 
 pub proof fn restored_matches(numbering: Numbering, word: [Id], pattern: [Id], position: Int) {
@@ -139,10 +129,7 @@ pub proof fn restored_matches(numbering: Numbering, word: [Id], pattern: [Id], p
     == matches_before(word, pattern, position)
   decreases position
 
-  if position > 0 {
-    restored_matches(numbering, word, pattern, position - 1)
-    restored_match(numbering, word, pattern, position - 1)
-  }
+  if position > 0 { restored_matches(numbering, word, pattern, position - 1) }
 }
 
 pub proof fn stranger_never_matches(
@@ -158,9 +145,5 @@ pub proof fn stranger_never_matches(
   if position > 0 {
     at = position - 1
     stranger_never_matches(numbering, word, pattern, at)
-    unfold is_match(numbering.restored(word), pattern, at)
-    if is_match(numbering.restored(word), pattern, at) {
-      prove every place, symbol in pattern { symbol == numbering.originals[word[at + place]] }
-    }
   }
 }

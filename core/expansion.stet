@@ -24,12 +24,6 @@ pub spec data Steps { count: Int }
 // What's left of a number that stops at the largest u64.
 pub spec fn capped(amount: Int) -> Int { min(amount, u64.max_value()) }
 
-// What a loop needs that takes a number of generations bit by bit.
-pub proof fn halved(left: Int, span: Int) {
-  require left >= 0
-  claim left * span == left % 2 * span + left / 2 * (2 * span)
-}
-
 pub proof fn grown_join(rules: [List<Id>], a: [Id], b: [Id], steps: Int) {
   claim grown(rules, a + b, steps) == grown(rules, a, steps) + grown(rules, b, steps)
   decreases steps

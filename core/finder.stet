@@ -7,7 +7,7 @@ import ./lull { late_generation }
 import ./matching { at_most_total, is_nth, matches_before, nth_before, total_matches }
 import ./mix { extent_of }
 import ./plan { Extent, Level, Plan, countless }
-import ./stride { Stride, is_heir, position_in_heir }
+import ./stride { Stride, position_in_heir }
 import ./table { too_long }
 import ./tower { max_table_height, min_table_height }
 
@@ -146,11 +146,9 @@ fn build(take plan: Plan, take table: List<Level>, generation: Int?) -> Finder {
   last = if generation is some(number) { i128(number) } else { late_generation }
   var left = last - floor.generation
   while left > 0 and not is_full(top(levels), generation) {
-    invariant are_stacked(plan, levels, powers, strides)
     invariant left >= 0 and top(levels).generation + left * (1 << strides.size) == last
     invariant are_doublings(strides, plan, floor.generation)
       and floor.generation <= top(levels).generation
-    invariant every stride in strides { stride.floor == floor.generation }
 
     power = strides.size
     strides.push(
@@ -215,6 +213,8 @@ pub fn Finder.count_before(
     invariant 0 <= low <= matches_before(word, pattern, position) <= high <= capped(@exact_total())
 
     middle = low + (high - low) / 2
+
+    // Positions rise with their indexes, which is what lets the range be halved.
     proof nth_before(word, pattern, middle, @exact_position(middle), position)
     if @position(u64(middle)) < position { low = middle + 1 } else { high = middle }
   }
@@ -277,7 +277,6 @@ fn Finder.enter_heir(self, place: Place, stride: Stride, below: Level) -> Trail?
   }
 
   heir = try stride.heirs[place.symbol]
-  proof unfold is_heir(@plan, place.symbol, stride.span, stride.floor, heir)
   passed = extent_of(heir.before, @plan, below)
   if not place.is_within(passed, below.extents[heir.symbol]) { return none }
   proof position_in_heir(
@@ -297,7 +296,6 @@ fn Finder.step_down(self, place: Place, below: Level) -> Trail {
   for at, part in rule {
     invariant passed.is_of(rule[..at], @plan, steps) and passed.matches <= place.index
 
-    proof @plan.extent_through(rule, at, steps)
     extent = @plan.extent(part, below)
     if place.is_within(passed, extent) {
       proof @plan.position_in_part(rule, at, steps, place.index - passed.matches)

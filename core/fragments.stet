@@ -10,9 +10,7 @@ import ./digest {
   Digest, Images, are_fragments, fragments_within, has_fragments, have_children, is_listed,
   lines_continue, never_erase, opening, shown_are_listed, still_shows_all,
 }
-import ./expansion {
-  Steps, grown, grown_join, grown_known, grown_through, grown_twice, halved, have_rules,
-}
+import ./expansion { Steps, grown, grown_join, grown_known, grown_through, grown_twice, have_rules }
 import ./grammar { Grammar, Id }
 import ./growth { are_lifespans, empty_when_gone, is_gone, lifespans }
 import ./infinite { begins_with_itself, keeps_extending }

@@ -150,6 +150,11 @@ proof fn equal_stands_for(digest: Digest, other: Digest, word: [Id]) {
   claim other.stands_for(word)
 }
 
+proof fn halved(left: Int, span: Int) {
+  require left >= 0
+  claim left * span == left % 2 * span + left / 2 * (2 * span)
+}
+
 proof fn are_ordered(a: List<Id>, b: List<Id>, c: List<Id>) {
   claim not (a < b and b < a)
   claim a < b or b < a or a == b

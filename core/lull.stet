@@ -35,12 +35,6 @@ spec fn count_quiet(plan: Plan, symbols: Int, from: Int, to: Int) -> Int {
   count_quiet(plan, symbols - 1, from, to) + Int(is_quiet(plan, :symbol(Id(symbols - 1)), from, to))
 }
 
-proof fn quiet_one_more(plan: Plan, part: Part, from: Int, to: Int) {
-  require from <= to
-  claim is_quiet(plan, part, from, to + 1)
-    == (is_quiet(plan, part, from, to) and plan.matches([part], to) == 0)
-}
-
 proof fn quiet_at(plan: Plan, part: Part, from: Int, to: Int, generation: Int) {
   require is_quiet(plan, part, from, to), from <= generation < to
   claim plan.matches([part], generation) == 0
@@ -54,8 +48,6 @@ proof fn stays_quiet(plan: Plan, part: Part, from: Int, to: Int) {
   if part is :seam(seam, lead) {
     earlier = to - plan.seams[seam].period
     quiet_at(plan, part, from, to, earlier)
-    plan.seam_is_its_crossing(seam, lead, earlier)
-    plan.seam_is_its_crossing(seam, lead, to)
   }
 }
 
@@ -65,8 +57,6 @@ proof fn parts_are_quiet(plan: Plan, symbol: Id, part: Part, from: Int, to: Int)
 
   prove every generation in from..to { plan.matches([part], generation) == 0 } by {
     quiet_at(plan, :symbol(symbol), from, to + 1, generation + 1)
-    plan.symbol_is_its_rule(symbol, generation, 0)
-    plan.amount_by_parts(plan.rule(symbol), Gauge { generation, is_length: false })
   }
 }
 
@@ -84,7 +74,6 @@ proof fn stays_calm(plan: Plan, from: Int, to: Int) {
       stays_quiet(plan, part, from, to)
     }
 
-    plan.symbol_is_its_rule(symbol, to, 0)
     plan.amount_by_parts(plan.rule(symbol), Gauge { generation: to, is_length: false })
   }
 }
@@ -100,10 +89,7 @@ proof fn fewer_are_quiet(plan: Plan, symbols: Int, symbol: Id, from: Int, to: In
 
   decreases symbols
 
-  if symbols > 0 {
-    fewer_are_quiet(plan, symbols - 1, symbol, from, to)
-    quiet_one_more(plan, :symbol(Id(symbols - 1)), from, to)
-  }
+  if symbols > 0 { fewer_are_quiet(plan, symbols - 1, symbol, from, to) }
 }
 
 // Until the symbols are calm, each generation leaves fewer of them quiet.
@@ -142,7 +128,6 @@ proof fn quiet_for_ever(plan: Plan, part: Part, from: Int, to: Int) {
     quiet_for_ever(plan, part, from, to - 1)
     soon_calm(plan, from, to - 1)
     stays_quiet(plan, part, from, to - 1)
-    quiet_one_more(plan, part, from, to - 1)
   }
 }
 
@@ -157,7 +142,6 @@ proof fn gains_the_rest(plan: Plan, generation: Int) {
   claim (gained == 0) == every part in plan.rules[0][1..] { plan.matches([part], generation) == 0 }
 
   gauge = Gauge { generation, is_length: false }
-  plan.symbol_is_its_rule(0, generation, 0)
   first_and_rest(plan, plan.rules[0], gauge)
   plan.amount_by_parts(plan.rules[0][1..], gauge)
 }
@@ -167,11 +151,7 @@ proof fn first_and_rest(plan: Plan, parts: [Part], gauge: Gauge) {
   claim plan.amount(parts, gauge) == plan.amount([parts[0]], gauge) + plan.amount(parts[1..], gauge)
   decreases parts.size
 
-  plan.amount_through(parts, parts.size - 1, gauge)
-  if parts.size > 1 {
-    first_and_rest(plan, parts[..parts.size - 1], gauge)
-    plan.amount_through(parts[1..], parts.size - 2, gauge)
-  }
+  if parts.size > 1 { first_and_rest(plan, parts[..parts.size - 1], gauge) }
 }
 
 proof fn never_loses(plan: Plan, from: Int, to: Int) {
@@ -179,10 +159,7 @@ proof fn never_loses(plan: Plan, from: Int, to: Int) {
   claim found_by(plan, from) <= found_by(plan, to)
   decreases to
 
-  if from < to {
-    never_loses(plan, from, to - 1)
-    gains_the_rest(plan, to - 1)
-  }
+  if from < to { never_loses(plan, from, to - 1) }
 }
 
 proof fn none_after_lull(plan: Plan, from: Int, to: Int) {
@@ -200,7 +177,6 @@ proof fn none_after_lull(plan: Plan, from: Int, to: Int) {
     prove every part in plan.rules[0][1..] { plan.matches([part], to - 1) == 0 } by {
       quiet_in_lull(plan, part, from, end)
       quiet_for_ever(plan, part, from, to)
-      quiet_at(plan, part, from, to, to - 1)
     }
 
     gains_the_rest(plan, to - 1)

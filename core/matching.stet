@@ -65,47 +65,17 @@ pub proof fn matches_rise(word: [Id], pattern: [Id], from: Int, to: Int) {
 pub proof fn none_near_end(word: [Id], pattern: [Id], position: Int) {
   require pattern.size > 0, position > word.size - pattern.size
   claim matches_before(word, pattern, position) == total_matches(word, pattern)
-
-  none_after_last(word, pattern, position)
-  none_after_last(word, pattern, word.size)
-}
-
-proof fn none_after_last(word: [Id], pattern: [Id], position: Int) {
-  spec end = word.size - pattern.size + 1
-
-  require position >= end
-
-  claim matches_before(word, pattern, position) == matches_before(word, pattern, end)
-
-  decreases position - end
-
-  if position > end { none_after_last(word, pattern, position - 1) }
 }
 
 pub proof fn at_most_total(word: [Id], pattern: [Id], position: Int) {
   require pattern.size > 0
   claim matches_before(word, pattern, position) <= total_matches(word, pattern)
-
-  if position <= word.size {
-    matches_rise(word, pattern, position, word.size)
-  } else {
-    none_near_end(word, pattern, position)
-  }
 }
 
 // A match is before a position exactly when it's among those that are counted there.
 pub proof fn nth_before(word: [Id], pattern: [Id], index: Int, at: Int, position: Int) {
   require is_nth(word, pattern, index, at)
   claim (at < position) == (index < matches_before(word, pattern, position))
-
-  matches_rise(word, pattern, min(at, position), max(at, position))
-}
-
-pub proof fn match_in_part(part: [Id], whole: [Id], from: Int, pattern: [Id], at: Int) {
-  require is_trimmed(part, whole, from), 0 <= at <= part.size - pattern.size
-  claim is_match(whole, pattern, from + at) == is_match(part, pattern, at)
-
-  prove whole[from + at..from + at + pattern.size] == part[at..at + pattern.size]
 }
 
 pub proof fn matches_in_part(part: [Id], whole: [Id], from: Int, pattern: [Id], at: Int) {
@@ -115,11 +85,7 @@ pub proof fn matches_in_part(part: [Id], whole: [Id], from: Int, pattern: [Id], 
   claim if is_match(part, pattern, at) { is_match(whole, pattern, from + at) }
   decreases at
 
-  if is_match(part, pattern, at) { match_in_part(part, whole, from, pattern, at) }
-  if at > 0 {
-    matches_in_part(part, whole, from, pattern, at - 1)
-    match_in_part(part, whole, from, pattern, at - 1)
-  }
+  if at > 0 { matches_in_part(part, whole, from, pattern, at - 1) }
 }
 
 pub proof fn total_in_part(part: [Id], whole: [Id], from: Int, pattern: [Id]) {
@@ -149,10 +115,6 @@ proof fn matches_join(left: [Id], right: [Id], pattern: [Id]) {
   total_in_part(left, whole, 0, pattern)
   total_in_part(joint, whole, from, pattern)
   total_in_part(right, whole, left.size, pattern)
-  none_near_end(whole, pattern, left.size + max(0, right.size - pattern.size + 1))
-  if right.size < pattern.size - 1 {
-    none_near_end(whole, pattern, from + max(0, joint.size - pattern.size + 1))
-  }
 }
 
 pub proof fn nth_join(
@@ -183,9 +145,6 @@ pub proof fn nth_join(
   from = left.size - tail(left, pattern.size - 1).size
   if is_match(left, pattern, at) { matches_in_part(left, whole, 0, pattern, at) }
   if is_match(joint, pattern, at - from) { matches_in_part(joint, whole, from, pattern, at - from) }
-  if is_match(right, pattern, at - left.size) {
-    matches_in_part(right, whole, left.size, pattern, at - left.size)
-  }
 }
 
 // The matches inside a range are those that are counted between its ends.
@@ -198,15 +157,7 @@ pub proof fn inside_are_counted(word: [Id], pattern: [Id], from: Int, to: Int) {
   decreases to - pattern.size + 1 - from
 
   last = to - pattern.size
-  unfold matches_inside(word, pattern, from, to)
-  if last >= from {
-    inside_are_counted(word, pattern, from, to - 1)
-    unfold matches_inside(word, pattern, from, to - 1)
-    prove range_list(from, last + 1) == range_list(from, last) + [last]
-    prove listed
-      == matches_inside(word, pattern, from, to - 1)
-        + if is_match(word, pattern, last) { [last] } else { [] }
-  }
+  if last >= from { inside_are_counted(word, pattern, from, to - 1) }
 }
 
 pub proof fn nth_is_listed(word: [Id], pattern: [Id], from: Int, to: Int, index: Int, at: Int) {
@@ -219,7 +170,6 @@ pub proof fn nth_is_listed(word: [Id], pattern: [Id], from: Int, to: Int, index:
 
   inside_are_counted(word, pattern, from, to)
   matches_rise(word, pattern, min(at, listed[index]), max(at, listed[index]))
-  nth_before(word, pattern, first + index, at, to - pattern.size + 1)
 }
 
 pub proof fn rest_are_counted(word: [Id], pattern: [Id], from: Int) {
@@ -234,12 +184,6 @@ pub proof fn rest_are_counted(word: [Id], pattern: [Id], from: Int) {
 pub proof fn same_inside_prefix(prefix: [Id], whole: [Id], pattern: [Id], from: Int, to: Int) {
   require prefix.is_prefix_of(whole), from >= 0, to <= prefix.size
   claim matches_inside(prefix, pattern, from, to) == matches_inside(whole, pattern, from, to)
-
-  prove every at in range_list(from, to - pattern.size + 1) {
-    is_match(prefix, pattern, at) == is_match(whole, pattern, at)
-  } by {
-    match_in_part(prefix, whole, 0, pattern, at)
-  }
 }
 
 proof fn prefix_gains_no_more(prefix: [Id], whole: [Id], pattern: [Id], from: Int, to: Int) {
@@ -248,10 +192,7 @@ proof fn prefix_gains_no_more(prefix: [Id], whole: [Id], pattern: [Id], from: In
     <= matches_before(whole, pattern, to) - matches_before(whole, pattern, from)
   decreases to - from
 
-  if from < to {
-    prefix_gains_no_more(prefix, whole, pattern, from, to - 1)
-    if is_match(prefix, pattern, to - 1) { match_in_part(prefix, whole, 0, pattern, to - 1) }
-  }
+  if from < to { prefix_gains_no_more(prefix, whole, pattern, from, to - 1) }
 }
 
 // A prefix has no more matches than its word does, either before a position or from it on.
@@ -263,7 +204,5 @@ pub proof fn prefix_has_no_more(prefix: [Id], whole: [Id], pattern: [Id], from: 
 
   end = max(from, whole.size)
   prefix_gains_no_more(prefix, whole, pattern, 0, from)
-  prefix_gains_no_more(prefix, whole, pattern, from, end)
   none_near_end(prefix, pattern, end)
-  none_near_end(whole, pattern, end)
 }

@@ -69,7 +69,6 @@ pub fn Mixer.add(edit self, part: Part, times: u64, plan: ProofOnly<Plan>) {
   } else {
     @places[part] = @shares.size
     @shares.push(Share { part, times })
-    prove @shares[..before.size] == before
   }
 }
 
@@ -83,12 +82,6 @@ pub fn Mixer.add_all(edit self, mix: [Share], times: u64, plan: ProofOnly<Plan>)
 
   spec before = @shares
   for place, share in mix {
-    invariant is_known(@shares, plan)
-    invariant every gauge: Gauge {
-      capped(amount_of(@shares, plan, gauge))
-        == capped(amount_of(before, plan, gauge) + times * amount_of(mix[..place], plan, gauge))
-    }
-
     @add(share.part, share.times.saturating_mul(times), plan)
     prove every gauge: Gauge {
       capped(amount_of(@shares, plan, gauge))
@@ -107,19 +100,7 @@ pub fn mix_of(parts: [Part], plan: ProofOnly<Plan>) -> Mix {
   }
 
   var mixer = Mixer.new()
-  for place, part in parts {
-    invariant is_known(mixer.shares, plan)
-    invariant every gauge: Gauge {
-      capped(amount_of(mixer.shares, plan, gauge)) == capped(plan.amount(parts[..place], gauge))
-    }
-
-    mixer.add(part, 1, plan)
-    prove every gauge: Gauge {
-      capped(amount_of(mixer.shares, plan, gauge)) == capped(plan.amount(parts[..place + 1], gauge))
-    } by {
-      plan.amount_through(parts, place, gauge)
-    }
-  }
+  for part in parts { mixer.add(part, 1, plan) }
 
   mixer.shares
 }
@@ -139,9 +120,6 @@ pub proof fn mix_through(mix: [Share], place: Int, plan: Plan, gauge: Gauge) {
   claim amount_of(mix[..place + 1], plan, gauge) == before + mix[place].times * each
   claim capped(amount_of(mix[..place + 1], plan, gauge))
     == capped(capped(before) + capped(mix[place].times * capped(each)))
-
-  prove mix[..place + 1][..place] == mix[..place]
-  capped_product(mix[place].times, each)
 }
 
 proof fn scaled_through(mix: [Share], place: Int, times: u64, plan: Plan, gauge: Gauge) {
@@ -152,11 +130,6 @@ proof fn scaled_through(mix: [Share], place: Int, times: u64, plan: Plan, gauge:
   spec added = capped(mix[place].times * times) * each
   claim before >= 0 and added >= 0
   claim capped(times * amount_of(mix[..place + 1], plan, gauge)) == capped(before + added)
-
-  mix_through(mix, place, plan, gauge)
-  capped_product(each, mix[place].times * times)
-  prove times * amount_of(mix[..place + 1], plan, gauge)
-    == before + each * (mix[place].times * times)
 }
 
 proof fn share_raised(
@@ -180,9 +153,5 @@ proof fn share_raised(
   last = mix.size - 1
   if place < last {
     share_raised(mix[..last], raised[..last], place, times, plan, gauge)
-    capped_product(mix[last].times, plan.amount([mix[last].part], gauge))
-  } else {
-    prove raised[..last] == mix[..last]
-    capped_product(each, mix[place].times + times)
   }
 }

@@ -8,7 +8,7 @@ part search_lemmas
 import ./digest { are_fragments, has_fragments }
 import ./edge { show_vanishing }
 import ./excerpt {
-  Numbering, excerpt, fragments_are_known, restored_fragments, restored_generation, restored_match,
+  Numbering, excerpt, fragments_are_known, restored_fragments, restored_generation,
   restored_matches, still_extends, still_show_vanishing, stranger_never_matches,
 }
 import ./expansion { Steps, capped, grown, grown_known, have_rules }
@@ -19,9 +19,8 @@ import ./growth { Growth, are_growths, are_lifespans, classify, lifespan_of }
 import ./infinite { Obstacle, keeps_extending }
 import ./lull { late_generation, late_has_them_all }
 import ./matching {
-  at_most_total, inside_are_counted, is_nth, matches_before, matches_in_part, matches_inside,
-  none_near_end, nth_is_listed, prefix_has_no_more, rest_are_counted, same_inside_prefix,
-  total_matches,
+  inside_are_counted, is_nth, matches_before, matches_in_part, matches_inside, nth_is_listed,
+  prefix_has_no_more, rest_are_counted, same_inside_prefix, total_matches,
 }
 import ./plan { Plan }
 import ./tower { Tower }
@@ -233,10 +232,7 @@ fn NumberedWord.finder(self, pattern: [Id]) -> Finder? {
 
   claim if @generation is none { @is_searched_far_enough(pattern) }
 
-  if pattern.size > @length() {
-    proof none_near_end(@searched(), pattern, 0)
-    return none
-  }
+  if pattern.size > @length() { return none }
 
   own = @numbering.adopt(pattern) else {
     proof @never_has_stranger(pattern)

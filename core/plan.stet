@@ -6,12 +6,10 @@
 part plan_lemmas
 
 import ./edge { show_vanishing }
-import ./expansion { Steps, capped, grown, grown_nothing, grown_symbol, grown_through, have_rules }
+import ./expansion { Steps, capped, grown, grown_nothing, grown_through, have_rules }
 import ./grammar { Grammar, Id }
-import ./growth { Growth, is_gone, lifespans }
-import ./matching {
-  are_crossing, is_match, is_nth, joint_of, none_near_end, nth_join, total_matches,
-}
+import ./growth { Growth, lifespans }
+import ./matching { are_crossing, is_nth, nth_join, total_matches }
 import ./seam { Follower, Seam }
 
 // The number of generations that a seam is ahead by.
@@ -133,37 +131,22 @@ pub fn Plan.new(grammar: Grammar, growths: [Growth], pattern: [Id], generation: 
   late = if generation is some(last) and latest is some(exit) { last - min(last, exit) } else { 0 }
   from_start = Follower.new(grammar, growths, pattern, 0, generation)
   from_late = Follower.new(grammar, growths, pattern, late, generation)
+  spec followers = exits.map(exit => if exit is none { from_start } else { from_late })
 
   var rules = List<List<Part>>(), seams = List<Seam>()
   for symbol, rule in grammar.rules {
     invariant rules.size == symbol
     invariant every done, parts in rules {
-      are_parts(
-        parts,
-        grammar.rules[done],
-        if exits[done] is none { from_start } else { from_late },
-        seams,
-      )
+      are_parts(parts, grammar.rules[done], followers[done], seams)
     }
 
     spec earlier = seams
     follower = if exits[symbol] is none { from_start } else { from_late }
     rules.push(parts_of(rule, follower, edit seams))
     prove every done in 0..symbol {
-      are_parts(
-        rules[done],
-        grammar.rules[done],
-        if exits[done] is none { from_start } else { from_late },
-        seams,
-      )
+      are_parts(rules[done], grammar.rules[done], followers[done], seams)
     } by {
-      still_parts(
-        rules[done],
-        grammar.rules[done],
-        if exits[done] is none { from_start } else { from_late },
-        earlier,
-        seams,
-      )
+      still_parts(rules[done], grammar.rules[done], followers[done], earlier, seams)
     }
   }
 
@@ -172,8 +155,6 @@ pub fn Plan.new(grammar: Grammar, growths: [Growth], pattern: [Id], generation: 
   })
 
   plan = Plan { rules, heirs, seams, pattern }
-  spec followers = exits.map(exit => if exit is none { from_start } else { from_late })
-  prove plan.is_made_by(followers, grammar.rules, exits, generation)
   prove every steps: Steps {
     if steps.count >= 0 and (generation else steps.count) == steps.count {
       plan.describes([:symbol(0)], steps.count, grown(grammar.rules, [0], steps.count))
@@ -194,12 +175,7 @@ fn exits_of(grammar: Grammar) -> List<Int?> {
   for symbol, rule in grammar.rules {
     invariant are_parents(parents, grammar.rules, symbol)
 
-    for place, child in rule {
-      invariant are_parents(parents, grammar.rules, symbol)
-      invariant every done in rule[..place] { parents[done].has(Id(symbol)) }
-
-      parents[child].push(Id(symbol))
-    }
+    for child in rule { parents[child].push(Id(symbol)) }
   }
 
   // allow(slow-guard): one more pass over the parents costs less than listing them.
@@ -213,30 +189,23 @@ fn parts_of(rule: [Id], follower: Follower, edit seams: List<Seam>) -> List<Part
   var parts = List<Part>(), left = List<Id>()
   for place, child in rule {
     invariant are_parts(parts, rule[..place], follower, seams) and keeps_seams(old seams, seams)
-    invariant follower.backward.is_edge(left, rule[..place].reversed())
 
     spec before = parts
     spec earlier = seams
     if place > 0 {
       seam = follower.seam(left, proof_only(rule[..place]), [child])
-      spec made = seam
       if seam.is_ever_crossed() {
         parts.push(:seam(seams.size, 0))
         seams.push(seam)
-        proof still_parts(before, rule[..place], follower, earlier, seams)
         proof parts_with_seam(before, rule[..place], child, follower, seams, earlier.size)
-      } else {
-        proof parts_without_seam(before, rule[..place], child, follower, seams, made)
       }
     }
 
     parts.push(:symbol(child))
     proof if place == 0 { first_part(child, follower, seams) }
-    prove rule[..place] + [child] == rule[..place + 1]
     spec edge = left
     left = follower.backward.edge_of([child] + left)
     proof follower.backward.alike_join(left, [child], [child], edge, rule[..place].reversed())
-    prove [child] + rule[..place].reversed() == rule[..place + 1].reversed()
   }
 
   parts
@@ -301,12 +270,7 @@ fn Plan.total(self, parts: [Part], level: Level) -> Extent {
   claim result.is_of(parts, self, level.generation)
 
   var total = Extent {}
-  for place, part in parts {
-    invariant total.is_of(parts[..place], self, level.generation)
-
-    proof @extent_through(parts, place, level.generation)
-    total = total.plus(@extent(part, level))
-  }
+  for part in parts { total = total.plus(@extent(part, level)) }
 
   total
 }

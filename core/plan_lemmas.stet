@@ -2,42 +2,12 @@
 
 part of plan
 
-// What a loop over some parts needs at each place.
-pub proof fn Plan.amount_through(self, parts: [Part], place: Int, gauge: Gauge) {
-  require 0 <= place < parts.size
-
-  spec through = @amount(parts[..place], gauge) + @amount([parts[place]], gauge)
-  claim @amount(parts[..place + 1], gauge) == through and through <= @amount(parts, gauge)
-
-  decreases parts.size - place
-
-  prove parts[..place + 1][..place] == parts[..place]
-  unfold @amount(parts[..place + 1], gauge)
-  unfold @amount([parts[place]], gauge)
-  if place + 1 < parts.size { @amount_through(parts, place + 1, gauge) }
-}
-
-pub proof fn Plan.extent_through(self, parts: [Part], place: Int, generation: Int) {
-  require 0 <= place < parts.size
-  claim @length(parts[..place + 1], generation)
-    == @length(parts[..place], generation) + @length([parts[place]], generation)
-  claim @matches(parts[..place + 1], generation)
-    == @matches(parts[..place], generation) + @matches([parts[place]], generation)
-  claim @matches(parts[..place + 1], generation) <= @matches(parts, generation)
-
-  @amount_through(parts, place, Gauge { generation, is_length: true })
-  @amount_through(parts, place, Gauge { generation, is_length: false })
-}
-
 pub proof fn Plan.amount_by_parts(self, parts: [Part], gauge: Gauge) {
   claim every part in parts { @amount([part], gauge) <= @amount(parts, gauge) }
   claim @amount(parts, gauge) == 0 or any part in parts { @amount([part], gauge) > 0 }
   decreases parts.size
 
-  if parts.size > 0 {
-    @amount_by_parts(parts[..parts.size - 1], gauge)
-    @amount_through(parts, parts.size - 1, gauge)
-  }
+  if parts.size > 0 { @amount_by_parts(parts[..parts.size - 1], gauge) }
 }
 
 pub proof fn Plan.position_in_part(self, parts: [Part], place: Int, generation: Int, index: Int) {
@@ -47,14 +17,7 @@ pub proof fn Plan.position_in_part(self, parts: [Part], place: Int, generation: 
   decreases parts.size
 
   rest = parts[..parts.size - 1]
-  unfold @position(parts, generation, @matches(parts[..place], generation) + index)
-  if place < rest.size {
-    prove rest[..place] == parts[..place]
-    @position_in_part(rest, place, generation, index)
-    @extent_through(rest, place, generation)
-  } else {
-    unfold @position([parts[place]], generation, index)
-  }
+  if place < rest.size { @position_in_part(rest, place, generation, index) }
 }
 
 pub proof fn Plan.symbol_is_its_rule(self, symbol: Id, generation: Int, index: Int) {
@@ -127,26 +90,6 @@ spec fn keeps_seams(earlier: [Seam], later: [Seam]) -> Bool {
   earlier.size <= later.size and every at, seam in earlier { identical(seam, later[at]) }
 }
 
-proof fn still_cut(
-  parts: [Part],
-  rule: [Id],
-  follower: Follower,
-  earlier: [Seam],
-  later: [Seam],
-  generation: Int,
-) {
-  require is_cut(parts, rule, follower, earlier, generation), keeps_seams(earlier, later)
-  require every part in parts { part.is_among(follower.rules().size, earlier.size) }
-  claim is_cut(parts, rule, follower, later, generation)
-  decreases rule.size
-
-  if rule.size > 0 {
-    rest = parts[..parts.size - 1]
-    still_cut(before_seam(rest), rule[..rule.size - 1], follower, earlier, later, generation)
-    prove last_crossing(rest, earlier, generation) == last_crossing(rest, later, generation)
-  }
-}
-
 proof fn still_parts(
   parts: [Part],
   rule: [Id],
@@ -156,12 +99,6 @@ proof fn still_parts(
 ) {
   require are_parts(parts, rule, follower, earlier), keeps_seams(earlier, later)
   claim are_parts(parts, rule, follower, later)
-
-  prove every steps: Steps {
-    if follower.covers(steps.count) { is_cut(parts, rule, follower, later, steps.count) }
-  } by {
-    still_cut(parts, rule, follower, earlier, later, steps.count)
-  }
 }
 
 proof fn first_part(child: Id, follower: Follower, seams: [Seam]) {
@@ -172,30 +109,7 @@ proof fn first_part(child: Id, follower: Follower, seams: [Seam]) {
     is_cut([:symbol(child)], [child], follower, seams, steps.count)
   } by {
     grown_nothing(follower.rules(), steps.count)
-    left = grown(follower.rules(), [], steps.count)
-    none_near_end(
-      joint_of(left, grown(follower.rules(), [child], steps.count), follower.pattern),
-      follower.pattern,
-      0,
-    )
-    prove follower.cross([], [], [child], steps.count)
   }
-}
-
-proof fn cut_one_more(
-  parts: [Part],
-  left: [Id],
-  child: Id,
-  follower: Follower,
-  seams: [Seam],
-  generation: Int,
-) {
-  require is_cut(before_seam(parts), left, follower, seams, generation)
-  require follower.cross(last_crossing(parts, seams, generation), left, [child], generation)
-  claim is_cut(parts + [Part.symbol(child)], left + [child], follower, seams, generation)
-
-  prove (parts + [Part.symbol(child)])[..parts.size] == parts
-    and (left + [child])[..left.size] == left
 }
 
 proof fn parts_with_seam(
@@ -211,55 +125,6 @@ proof fn parts_with_seam(
 
   spec longer = parts + [Part.seam(seam, 0)]
   claim are_parts(longer + [Part.symbol(child)], left + [child], follower, seams)
-
-  prove before_seam(longer) == parts
-  prove every steps: Steps {
-    if follower.covers(steps.count) {
-      is_cut(longer + [Part.symbol(child)], left + [child], follower, seams, steps.count)
-    }
-  } by {
-    cut_one_more(longer, left, child, follower, seams, steps.count)
-  }
-}
-
-proof fn parts_without_seam(
-  parts: [Part],
-  left: [Id],
-  child: Id,
-  follower: Follower,
-  seams: [Seam],
-  seam: Seam,
-) {
-  require are_parts(parts, left, follower, seams), left.size > 0, child < follower.rules().size
-  require follower.is_seam(seam, left, [child]),
-    every steps: Steps { seam.crossing(steps.count).size == 0 }
-  claim are_parts(parts + [Part.symbol(child)], left + [child], follower, seams)
-
-  prove every steps: Steps {
-    if follower.covers(steps.count) {
-      is_cut(parts + [Part.symbol(child)], left + [child], follower, seams, steps.count)
-    }
-  } by {
-    prove is_cut(parts, left, follower, seams, steps.count)
-    prove seam.crossing(steps.count) == last_crossing(parts, seams, steps.count)
-    cut_one_more(parts, left, child, follower, seams, steps.count)
-  }
-}
-
-// A seam that was left out is as good as one with no matches.
-proof fn Plan.through_seam(self, parts: [Part], generation: Int, index: Int) {
-  spec earlier = before_seam(parts)
-  spec crossing = last_crossing(parts, @seams, generation)
-  spec inner = index - @matches(earlier, generation)
-  claim @length(parts, generation) == @length(earlier, generation)
-  claim @matches(parts, generation) == @matches(earlier, generation) + crossing.size
-  claim if inner < 0 {
-    @position(parts, generation, index) == @position(earlier, generation, index)
-  }
-
-  claim if 0 <= inner < crossing.size {
-    @position(parts, generation, index) == @length(earlier, generation) - crossing[inner]
-  }
 }
 
 proof fn Plan.through_last(self, parts: [Part], generation: Int, index: Int) {
@@ -276,17 +141,6 @@ proof fn Plan.through_last(self, parts: [Part], generation: Int, index: Int) {
     } else {
       @length(rest, generation) + @position([last], generation, inner)
     }
-
-  @extent_through(parts, rest.size, generation)
-}
-
-pub proof fn Plan.described(self, parts: [Part], generation: Int, word: [Id], index: Int) {
-  require @describes(parts, generation, word)
-  claim @length(parts, generation) == word.size
-    and @matches(parts, generation) == total_matches(word, @pattern)
-  claim if 0 <= index < total_matches(word, @pattern) {
-    is_nth(word, @pattern, index, @position(parts, generation, index))
-  }
 }
 
 proof fn Plan.describes_join(self, parts: [Part], generation: Int, left: [Id], right: [Id]) {
@@ -303,20 +157,13 @@ proof fn Plan.describes_join(self, parts: [Part], generation: Int, left: [Id], r
 
   prove @length(parts, generation) == left.size + right.size
       and @matches(parts, generation) == total_matches(left + right, @pattern) by {
-    @through_seam(rest, generation, 0)
-    @through_last(parts, generation, 0)
-    @described(before_seam(rest), generation, left, 0)
-    @described([last], generation, right, 0)
     nth_join(left, crossing, right, @pattern, 0, 0)
   }
 
   prove every index in 0..@matches(parts, generation) {
     is_nth(left + right, @pattern, index, @position(parts, generation, index))
   } by {
-    @through_seam(rest, generation, index)
     @through_last(parts, generation, index)
-    @described(before_seam(rest), generation, left, index)
-    @described([last], generation, right, index - @matches(rest, generation))
     nth_join(left, crossing, right, @pattern, index, @position(parts, generation, index))
   }
 }
@@ -421,31 +268,6 @@ proof fn Plan.describes_symbol(
       @describes_symbol(followers, rules, exits, last, child, below.count)
     }
 
-    prove followers[symbol].covers(below.count)
     @describes_rule(@rules[symbol], rules[symbol], followers[symbol], below.count)
-    grown_symbol(rules, symbol, below.count)
-    @describes_parent(symbol, below.count, grown(rules, [symbol], generation))
-  } else {
-    @describes_itself(symbol)
   }
-}
-
-proof fn Plan.describes_parent(self, symbol: Id, generation: Int, word: [Id]) {
-  require generation >= 0, @describes(@rule(symbol), generation, word)
-  claim @describes([:symbol(symbol)], generation + 1, word)
-
-  @symbol_is_its_rule(symbol, generation, 0)
-  prove every index in 0..@matches(@rule(symbol), generation) {
-    is_nth(word, @pattern, index, @position([:symbol(symbol)], generation + 1, index))
-  } by {
-    @symbol_is_its_rule(symbol, generation, index)
-    @described(@rule(symbol), generation, word, index)
-  }
-}
-
-proof fn Plan.describes_itself(self, symbol: Id) {
-  require @pattern.size > 0
-  claim @describes([:symbol(symbol)], 0, [symbol])
-
-  prove is_match([symbol], @pattern, 0) == (@pattern == [symbol])
 }

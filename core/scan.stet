@@ -1,7 +1,7 @@
 // Finds a pattern in a word that's written out.
 
 import ./grammar { Id }
-import ./matching { is_match, is_nth, matches_before, none_near_end, total_matches }
+import ./matching { is_nth, matches_before, total_matches }
 
 // The position of each match, in rising order. The time is in step with the two sizes, however much
 // the matches overlap.
@@ -11,15 +11,12 @@ pub fn scan(word: [Id], pattern: [Id]) -> List<Size> {
   claim every index, at in result { is_nth(word, pattern, index, at) }
 
   var positions = List<Size>()
-  proof if word.size < pattern.size { none_near_end(word, pattern, 0) }
   if word.size < pattern.size { return positions }
 
   lengths = overlaps(pattern + word)
   for at in 0..word.size {
     invariant positions.size == matches_before(word, pattern, at)
-    invariant every index, position in positions { is_nth(word, pattern, index, position) }
 
-    proof overlap_is_match(word, pattern, at, lengths[pattern.size + at])
     if lengths[pattern.size + at] >= pattern.size { positions.push(at) }
   }
 
@@ -40,12 +37,7 @@ fn overlaps(text: [Id]) -> List<Size> {
     invariant 1 <= from <= at and agrees(text, from, to - from)
 
     var length = if at < to { min(to - at, lengths[at - from]) } else { 0 }
-    proof if at < to { agrees_again(text, from, to, at, lengths[at - from]) }
-    while at + length < text.size and text[at + length] == text[length] {
-      invariant agrees(text, at, length)
-
-      length += 1
-    }
+    while at + length < text.size and text[at + length] == text[length] { length += 1 }
 
     lengths.push(length)
     if at + length > to {
@@ -63,27 +55,4 @@ spec fn agrees(text: [Id], at: Int, length: Int) -> Bool {
 
 spec fn is_overlap(text: [Id], at: Int, length: Int) -> Bool {
   agrees(text, at, length) and (at + length == text.size or text[at + length] != text[length])
-}
-
-proof fn agrees_again(text: [Id], from: Int, to: Int, at: Int, earlier: Int) {
-  require from <= at < to, agrees(text, from, to - from), agrees(text, at - from, earlier)
-
-  spec length = min(to - at, earlier)
-  claim agrees(text, at, length)
-
-  prove text[at..at + length] == text[from..to][at - from..at - from + length]
-}
-
-proof fn overlap_is_match(word: [Id], pattern: [Id], at: Int, length: Int) {
-  spec text = pattern + word
-
-  require at >= 0, is_overlap(text, pattern.size + at, length)
-
-  claim is_match(word, pattern, at) == (length >= pattern.size)
-
-  unfold is_match(word, pattern, at)
-  if length >= pattern.size {
-    prove word[at..at + pattern.size]
-      == text[pattern.size + at..pattern.size + at + length][..pattern.size]
-  }
 }

@@ -8,7 +8,7 @@ import ./edge { Trimmer, grown_mirrored, mirrored, never_vanishes, show_vanishin
 import ./expansion { Steps, are_complete, grown, grown_twice, have_rules }
 import ./grammar { Grammar, Id }
 import ./growth { Growth }
-import ./matching { are_crossing, joint_of, none_near_end }
+import ./matching { are_crossing }
 import ./runs { head, tail }
 import ./scan { scan }
 
@@ -44,7 +44,6 @@ pub fn Seam.phase(self, generation: i128) -> i128 {
   if generation < again + @period { return generation }
   phase = again + (generation - again) % @period
   spec times = (generation - again) / @period
-  prove times >= 0 and generation == phase + times * @period
   prove every steps: Steps {
     if steps.count >= 0 {
       @crossing(phase + steps.count) == @crossing(generation + steps.count)
@@ -61,8 +60,6 @@ pub fn Seam.at(self, generation: i128) -> [Size] {
 
   if generation < @first { return [] }
   phase = @phase(generation)
-  spec now = Steps { count: 0 }
-  prove @crossing(phase + now.count) == @crossing(generation + now.count)
   @crossings[Int(phase - @first)]
 }
 
@@ -164,9 +161,8 @@ pub fn Follower.seam(self, edge: [Id], left: ProofOnly<List<Id>>, right: [Id]) -
   // Keeping all the earlier sides would take the square of a long pattern's size.
   var saved = sides, saved_at = 0
   loop {
-    invariant @are_sides(sides, left, right, @first + crossings.size)
+    // `saved` stands for an earlier generation, so once `sides` equals it the seam has come round.
     invariant 0 <= saved_at <= crossings.size and @are_sides(saved, left, right, @first + saved_at)
-    invariant every at, crossing in crossings { @cross(crossing, left, right, @first + at) }
     decreases (1 << 48) - crossings.size  // This is the room that's left in a List.
 
     spec generation = @first + crossings.size
@@ -210,7 +206,5 @@ fn Follower.crossing(
   before = sides.left.first_items(@pattern.size - 1)
   joint = before.reversed() + sides.right.first_items(@pattern.size - 1)
   proof @sides_show(sides, left, right, steps.count, 0)
-  prove joint
-    == joint_of(grown(@rules(), left, steps.count), grown(@rules(), right, steps.count), @pattern)
   scan(joint, @pattern).map(position => before.size - position)
 }

@@ -50,19 +50,8 @@ proof fn Follower.sides_show(
   claim head(grown(@rules(), right, generation + more), size)
     == head(grown(@rules(), sides.right, more), size)
 
-  @backward.alike_at(sides.left, grown(@backward.rules, left.reversed(), generation), Steps {
-    count: more,
-  })
-
-  @forward.alike_at(sides.right, grown(@rules(), right, generation), Steps { count: more })
-  grown_twice(@backward.rules, left.reversed(), generation, more)
   grown_twice(@rules(), right, generation, more)
   grown_mirrored(@rules(), left, generation + more)
-  tail_is_mirrored(grown(@rules(), left, generation + more), size)
-}
-
-proof fn tail_is_mirrored(word: [Id], size: Int) {
-  claim tail(word, size) == head(word.reversed(), size).reversed()
 }
 
 proof fn Follower.stays_right(

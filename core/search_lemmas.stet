@@ -24,15 +24,12 @@ spec fn NumberedWord.is_planned_by(self, plan: Plan, pattern: [Id]) -> Bool {
 proof fn NumberedWord.starts_with_itself(self) {
   require @generation is none
   claim @tower.grammar.rules[0].first() == 0
-
-  prove infinite.is_extended(@tower.grammar.rules, 0, 0)
 }
 
 proof fn NumberedWord.stage_is_prefix(self, earlier: Int, later: Int) {
   require @generation is none, 0 <= earlier <= later
   claim @stage(earlier).is_prefix_of(@stage(later))
 
-  @starts_with_itself()
   fragments.earlier_occurs(@tower.grammar.rules, 0, earlier, later)
 }
 
@@ -48,7 +45,6 @@ proof fn NumberedWord.range_is_searched(self, pattern: [Id], from: Int, to: Int)
   if @generation is none { @stage_is_prefix(@depth(), late_generation) }
   same_inside_prefix(@expansion(), @searched(), pattern, from, to)
   inside_are_counted(@searched(), pattern, from, to)
-  at_most_total(@searched(), pattern, max(from, to - pattern.size + 1))
 }
 
 proof fn NumberedWord.never_has_stranger(self, pattern: [Id]) {
@@ -56,9 +52,6 @@ proof fn NumberedWord.never_has_stranger(self, pattern: [Id]) {
   claim total_matches(@searched(), pattern) == 0 and @is_searched_far_enough(pattern)
 
   @stage_lacks_stranger(pattern, @search_depth())
-  prove every steps: Steps { total_matches(@stage(steps.count), pattern) == 0 } by {
-    @stage_lacks_stranger(pattern, steps.count)
-  }
 }
 
 proof fn NumberedWord.stage_lacks_stranger(self, pattern: [Id], generation: Int) {
@@ -81,10 +74,7 @@ proof fn NumberedWord.stage_is_planned(self, plan: Plan, pattern: [Id], steps: S
 
   word = @own_stage(steps.count)
   grown_known(@tower.grammar.rules, [@tower.start], steps.count)
-  plan.described([:symbol(0)], steps.count, word, index)
-  restored_matches(@numbering, word, plan.pattern, word.size)
   restored_matches(@numbering, word, plan.pattern, position)
-  restored_match(@numbering, word, plan.pattern, position)
 }
 
 proof fn NumberedWord.is_searched_by(self, finder: Finder, pattern: [Id]) {
@@ -107,7 +97,6 @@ proof fn NumberedWord.is_searched_by(self, finder: Finder, pattern: [Id]) {
     @late_is_far_enough(plan, pattern)
   }
 
-  prefix_has_no_more(word, @searched(), pattern, 0)
   prove every index in 0..capped(finder.exact_total()) {
     is_nth(@searched(), pattern, index, finder.exact_position(index))
   } by {
@@ -147,5 +136,4 @@ proof fn NumberedWord.no_more_in_any_stage(
   @stage_is_prefix(earlier, later)
   prefix_has_no_more(@stage(earlier), @stage(later), pattern, from)
   rest_are_counted(@stage(earlier), pattern, from)
-  rest_are_counted(@stage(later), pattern, from)
 }

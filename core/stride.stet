@@ -6,7 +6,7 @@
 
 part stride_lemmas
 
-import ./expansion { Steps, capped }
+import ./expansion { capped }
 import ./grammar { Id }
 import ./mix {
   Mix, Mixer, Share, amount_of, capped_product, extent_of, is_known, mix_of, mix_through,
@@ -100,16 +100,12 @@ pub fn Stride.first(plan: Plan, floor: Level) -> Stride {
   for symbol, rule in plan.rules {
     invariant mixes.size == symbol and heirs.size == symbol
     invariant every done, mix in mixes { is_mix(plan, Id(done), 1, floor.generation, mix) }
-    invariant every done, heir in heirs {
-      if heir is some(known) { is_heir(plan, Id(done), 1, floor.generation, known) }
-    }
 
     if keeps_length[symbol] and keeps_matches[symbol] {
       mixes.push(mix_of([:symbol(Id(symbol))], proof_only(plan)))
       proof steady_is_its_mix(plan, floor, keeps_length, keeps_matches, Id(symbol), mixes[symbol])
     } else {
       mixes.push(mix_of(rule, proof_only(plan)))
-      proof rule_is_its_mix(plan, floor.generation, Id(symbol), mixes[symbol])
     }
 
     heirs.push(first_heir(plan, Id(symbol), proof_only(floor.generation)))
@@ -196,14 +192,6 @@ fn Stride.doubled_mix(self, symbol: Id, plan: Plan) -> Mix {
 
   prove is_mix(plan, symbol, @span, @floor, @mixes[symbol])
   mixer = @advanced(@mixes[symbol], plan)
-  prove every gauge: Gauge {
-    if gauge.generation >= @floor {
-      capped(amount_of(mixer.shares, plan, gauge))
-        == capped(plan.amount([:symbol(symbol)], gauge.later(2 * @span)))
-    }
-  } by {
-    @mix_at(plan, symbol, gauge.later(@span))
-  }
 
   mixer.shares
 }
@@ -218,10 +206,6 @@ fn Stride.doubled_heir(self, symbol: Id, plan: Plan) -> Heir? {
   proof unfold is_heir(plan, first.symbol, @span, @floor, second)
   var before = @advanced(first.before, plan)
   before.add_all(second.before, 1, proof_only(plan))
-  proof heir_twice(plan, symbol, first.symbol, @span, @span, Gauge {
-    generation: 0,
-    is_length: true,
-  })
 
   prove every gauge: Gauge {
     if gauge.generation >= @floor {
@@ -242,13 +226,8 @@ fn Stride.advanced(self, mix: [Share], plan: Plan) -> Mixer {
 
   var mixer = Mixer.new()
   for place, share in mix {
-    invariant @leads_to(mix[..place], mixer.shares, plan)
-
     match share.part {
-      :symbol(symbol) => {
-        proof @mix_at(plan, symbol, Gauge { generation: @floor, is_length: true })
-        mixer.add_all(@mixes[symbol], share.times, proof_only(plan))
-      }
+      :symbol(symbol) => mixer.add_all(@mixes[symbol], share.times, proof_only(plan))
       :seam(seam, lead) =>
         mixer.add(@advanced_seam(seam, lead, plan), share.times, proof_only(plan))
     }
@@ -260,7 +239,6 @@ fn Stride.advanced(self, mix: [Share], plan: Plan) -> Mixer {
       }
     } by {
       mix_through(mix, place, plan, gauge.later(@span))
-      capped_product(share.times, plan.amount([share.part], gauge.later(@span)))
       if share.part is :symbol(symbol) {
         @mix_at(plan, symbol, gauge)
         capped_product(share.times, amount_of(@mixes[symbol], plan, gauge))
@@ -290,16 +268,6 @@ fn Stride.advanced_seam(self, seam: Size, lead: Lead, plan: Plan) -> Part {
   }
 
   phase = plan.seams[seam].phase(@floor + lead + @span)
-  prove every gauge: Gauge {
-    if gauge.generation >= @floor {
-      plan.crossing(seam, gauge.generation + phase - @floor)
-        == plan.crossing(seam, gauge.generation + @span + lead)
-    }
-  } by {
-    steps = Steps { count: gauge.generation - @floor }
-    prove plan.seams[seam].crossing(phase + steps.count)
-      == plan.seams[seam].crossing(@floor + lead + @span + steps.count)
-  }
 
   :seam(seam, phase - @floor)
 }

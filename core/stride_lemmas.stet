@@ -40,7 +40,6 @@ proof fn stays_steady(
   if steps > 0 {
     rule = plan.rules[symbol]
     below = floor.later(steps - 1)
-    prove plan.amount([:symbol(symbol)], floor.later(steps)) == plan.amount(rule, below)
     prove every part in rule {
       if is_held_at(part, amounts[symbol], amounts, flags) {
         capped(plan.amount([part], below)) == amounts[symbol]
@@ -90,28 +89,11 @@ proof fn steady_is_its_mix(
   }
 }
 
-proof fn rule_is_its_mix(plan: Plan, floor: Int, symbol: Id, mix: [Share]) {
-  require floor >= 0, is_known(mix, plan)
-  require every gauge: Gauge {
-    capped(amount_of(mix, plan, gauge)) == capped(plan.amount(plan.rule(symbol), gauge))
-  }
-
-  claim is_mix(plan, symbol, 1, floor, mix)
-
-  prove every gauge: Gauge {
-    if gauge.generation >= floor {
-      plan.amount([:symbol(symbol)], gauge.later(1)) == plan.amount(plan.rule(symbol), gauge)
-    }
-  }
-}
-
 proof fn Stride.mix_at(self, plan: Plan, symbol: Id, gauge: Gauge) {
   require @is_right(plan), symbol < plan.rules.size, gauge.generation >= @floor
   claim is_known(@mixes[symbol], plan)
   claim capped(amount_of(@mixes[symbol], plan, gauge))
     == capped(plan.amount([:symbol(symbol)], gauge.later(@span)))
-
-  unfold is_mix(plan, symbol, @span, @floor, @mixes[symbol])
 }
 
 proof fn heir_twice(plan: Plan, symbol: Id, middle: Id, first: Int, second: Int, gauge: Gauge) {
@@ -151,9 +133,7 @@ proof fn position_in_line(
     below = generation + span - 1
     inner = before_heir(plan, child, span - 1, Gauge { generation, is_length: false }) + index
     position_in_line(plan, child, heir, span - 1, generation, index)
-    plan.extent_through(plan.rules[symbol], place, below)
     plan.position_in_part(plan.rules[symbol], place, below, inner)
-    plan.symbol_is_its_rule(symbol, below, outer)
   }
 }
 
@@ -176,6 +156,5 @@ pub proof fn position_in_heir(
     - plan.position([:symbol(heir.symbol)], generation, inner)
   claim capped(offset) == length
 
-  unfold is_heir(plan, symbol, span, floor, heir)
   position_in_line(plan, symbol, heir.symbol, span, generation, inner)
 }

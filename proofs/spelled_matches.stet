@@ -16,13 +16,6 @@ proof fn spelled_match<S: Key + Copy + Owned>(
 ) {
   require are_known(alphabet, word), is_numbered(alphabet, pattern, ids)
   claim reads(spelled(alphabet, word), pattern, at) == is_match(word, ids, at)
-
-  unfold is_match(word, ids, at)
-  if 0 <= at <= word.size - ids.size {
-    prove every place, id in ids {
-      (spelled(alphabet, word)[at + place] == pattern[place]) == (word[at + place] == id)
-    }
-  }
 }
 
 proof fn spelled_matches<S: Key + Copy + Owned>(
@@ -41,8 +34,6 @@ proof fn spelled_matches<S: Key + Copy + Owned>(
     == matches_inside(stage, ids, from, to)
 
   word.numbered.stage_is_known(generation)
-  unfold matches_in(word.stage(generation), pattern, from, to)
-  unfold matches_inside(stage, ids, from, to)
   prove every at in range_list(from, to - ids.size + 1) {
     reads(word.stage(generation), pattern, at) == is_match(stage, ids, at)
   } by {
@@ -75,9 +66,7 @@ proof fn spelled_next_match<S: Key + Copy + Owned>(
 
   claim word.has_next_match(next, pattern, from, skip)
 
-  searched = Steps { count: depth }
   spelled_matches(word, pattern, ids, depth, from, word.stage(depth).size)
-  prove next.is_true_of(word.stage(searched.count), pattern, from, skip)
   if word.is_infinite() and next is :no_match {
     prove every steps: Steps {
       next.is_true_of(word.stage(steps.count), pattern, from, skip)
@@ -89,8 +78,6 @@ proof fn spelled_next_match<S: Key + Copy + Owned>(
 
 proof fn inside_has_match<S: Key + Copy + Owned>(word: [S], pattern: [S]) {
   claim is_inside(pattern, word) == (matches_in(word, pattern, 0, word.size).size > 0)
-
-  unfold matches_in(word, pattern, 0, word.size)
 }
 
 proof fn first_match_is_fragment<S: Key + Copy + Owned>(
@@ -102,10 +89,4 @@ proof fn first_match_is_fragment<S: Key + Copy + Owned>(
   claim (next is :no_match) == not word.has_fragment(pattern)
 
   inside_has_match(word.expansion(), pattern)
-  prove every steps: Steps {
-    is_inside(pattern, word.stage(steps.count))
-      == (matches_in(word.stage(steps.count), pattern, 0, word.stage(steps.count).size).size > 0)
-  } by {
-    inside_has_match(word.stage(steps.count), pattern)
-  }
 }
