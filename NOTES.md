@@ -1,7 +1,7 @@
 # Notes
 
 ## Open questions
-None.
+1. Are the slow searches under Speed in README.md acceptable, as the older slow cases are? Two of them fall short of rule 12, and can run out of memory: a pattern that spans many cycles of different lengths, and a very late generation of hundreds of symbols that mix slowly. In both, a search lists the generations until the symbols around some place repeat. Curing them means working out by arithmetic which generations match, with new proofs.
 
 ## Rules that always hold
 1. Every symbol and slice that I read is what full expansion would give.

@@ -101,6 +101,40 @@ a few times as much as the answer. These cases are much slower than the table su
 - **Long cycles, of different lengths, that feed each other.** The cost rises with the cube of their
   length, and three cycles of about 300 take 6 s to make generation 10^18.
 
+### Searching
+
+Each search makes a table for its pattern, so one call of `matches` is much quicker than many of
+`next_match`. The range, the skip and the distance to a match hardly matter. These times are from
+bench/search.stet, near position 10^18 of an infinite word, and generation 10^18 takes about as long.
+
+| Rules | Pattern size | A count | The next match | A list of 100,000 |
+|-|-|-|-|-|
+| Fibonacci | 3 | 0.2 ms | 0.1 ms | 0.1 s |
+| Thue-Morse | 1,000 | 0.5 ms | 0.5 ms | 0.1 s |
+| Thue-Morse | 1,000,000 | 1 s | 1 s | 1.2 s |
+| A -> AB, B -> BC, C -> C | 2 | 0.4 ms | 0.2 ms | 0.2 s |
+| A -> AB, B -> BC, C -> C | 1,000 | 25 ms | 20 ms | 0.4 s |
+| 1,000 random rules | 4 | 50 ms | 50 ms | 0.1 s |
+| 1,000 random rules | 100 | 0.6 s | 0.6 s | 0.7 s |
+
+These searches are much slower, and the worst of them can run out of memory:
+
+- **A pattern that's long enough to span several cycles of different lengths.** Time and memory rise
+  with the number of generations that those cycles take to repeat together. If each generation adds a
+  symbol from cycles of 3, 5, 7, 11 and 13, a pattern of five takes 1 s. With a cycle of 17 as well,
+  a pattern of six takes 17 s and 2 GB. A cycle of 300 that feeds one of 301 takes 5 s. A generation
+  that only adds such cycles in its first few rounds is quick.
+- **A very long pattern in a slow word.** The time rises with the square of its size. For A -> AB and
+  B -> B, size 10,000 takes 1 s, and 50,000 takes 17 s.
+- **A very late generation of hundreds of symbols that mix slowly, or take turns.** If each becomes
+  the next, and the last becomes the first two, generation 10^18 takes 2 s with 300 symbols. With 600
+  it was stopped after 100 s, at 6 GB. Two groups of 100 random rules that lead to each other take
+  1 s, and that rises with the cube of their size.
+- **Tens of thousands of symbols.** A slow word with 20,000 constants takes 2 s, and two cycles of
+  10,000 that double once each time around take 8 s and 3 GB.
+- **A long list from a slow word with long cycles.** Each match takes about 0.8 ms on a cycle of 999,
+  and 20 ms with the five cycles above.
+
 ## What's proved
 
 These are proved against a plain definition of full expansion, for symbols of type Char, Int and Text.
@@ -117,6 +151,12 @@ These are proved against a plain definition of full expansion, for symbols of ty
 - The fragments that are listed are all that occur and no others, once each and in dictionary order.
   An infinite word's are those of all its generations, however late. A size is refused only if it's
   negative, or if it's more than 2^48 and the word is that long.
+- Every count, list and position of matches is what searching the full expansion would give.
+- A search says `:no_match` only if there's no such match, and `:too_far` only if there's one that
+  starts beyond 2^63 - 1. For an infinite word, that's in any generation, however late. A search from
+  0, skipping none, says `:no_match` exactly when the pattern isn't one of the word's fragments.
+- A search is refused only for an empty pattern, a range or a start outside the word, a negative limit
+  or skip, or a list of more than 2^48 matches. The empty pattern is refused first.
 - A symbol is said to vanish exactly when it does, and at the right generation.
 - The other growth classes are true too, given the check below. For each symbol there's a constant c
   such that, in every generation n:
@@ -150,6 +190,7 @@ is only tested.
 
 - That distant positions are quick to reach. That includes rules whose table stops early, which are
   tried at small heights in core/tower.tests and at the real gigabyte in test/tall_table.stet.
+- That distant matches are quick to find.
 - That a word leaves out the rules that its starting symbol never leads to.
 - That the few longest fragments of a long word are quick to list.
 - The wording of a failure's message.
