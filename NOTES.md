@@ -1,7 +1,7 @@
 # Notes
 
 ## Open questions
-1. Are the slow searches under Speed in README.md acceptable, as the older slow cases are? Two of them fall short of rule 12, and can run out of memory: a pattern that spans many cycles of different lengths, and a very late generation of hundreds of symbols that mix slowly. In both, a search lists the generations until the symbols around some place repeat. Curing them means working out by arithmetic which generations match, with new proofs.
+None.
 
 ## Rules that always hold
 1. Every symbol and slice that I read is what full expansion would give.
@@ -12,15 +12,19 @@
 6. A symbol's growth class says how its generations really grow.
 7. A distant position is quick to reach, however slowly the word grows.
 8. I can add the package to a new project and release my program, whatever my symbols are, with no extra step, flag or edit. That doesn't cover a program whose own claims rely on the package's.
-9. Rules that my starting symbol never leads to cost its word no more than a pass over their symbols.
+9. Rules that my starting symbols never lead to cost their word no more than a pass over their symbols.
 10. Every count, list and position of matches is what I'd get by searching the full expansion.
 11. I'm told "none" only when there's no such match anywhere, and "too far" only when there is one. So a search from 0, skipping none, says "none" exactly when the pattern isn't among the word's fragments.
-12. A distant match is quick to find, however slowly the word grows.
+12. A distant match is quick to find, however slowly the word grows. The searches that fall short of that are listed under Speed in README.md.
+13. A word that starts from a list gives the answers that its full expansion would.
+14. A list of one symbol gives just what that symbol gives.
 
 ## Other rules that a user would notice
 - A symbol with no rule is refused, so that a typo can't silently give another sequence. Write a constant as `B -> B`.
 - A length is too large when it's more than 2^63 - 1.
-- Generation 0 is the starting symbol alone. A negative generation, or a start with no rule, is refused.
+- Generation 0 is the starting symbol alone, or the starting list. A start that has a symbol with no rule is refused before anything else is checked, and then a negative generation is.
+- A list is judged as a whole for an infinite word, so it may have one though none of its symbols does. It fails with `:not_a_prefix` if generation 1 doesn't begin with all of it.
+- The empty list's generations are all empty, so its infinite word fails with `:stops_growing`.
 - A generation whose length is too large can still be read and counted, at every position that an Int can name.
 - A range's end is an Int too, so the symbol at position 2^63 - 1 can only be read by `at`.
 - An empty range is allowed anywhere from 0 to the word's length.
