@@ -126,6 +126,16 @@ fn Cursor.step_down(self, grammar: Grammar, below: Row) -> Cursor {
   never  // A cursor's position is inside its symbol.
 }
 
+// The counts of a word, in an alphabet of so many symbols.
+pub fn counts_of(word: [Id], symbols: Size) -> List<u64> {
+  proved require symbols <= u32.max_value(), every symbol in word { symbol < symbols }
+  claim result.size == symbols and are_counts(result, word)
+
+  var counts = List.filled(symbols, u64(0))
+  add_word(edit counts, word, 1)
+  counts
+}
+
 fn replaced_counts(grammar: Grammar, counts: [u64], word: ProofOnly<List<Id>>) -> List<u64> {
   spec rules = grammar.rules
   proved require are_counts(counts, word), counts.size == rules.size

@@ -42,12 +42,11 @@ pub type NumberedWord {
 }
   claim @numbering.originals.size == @tower.grammar.rules.size
   claim have_rules(@tower.grammar.rules, @tower.expansion())
-  claim @tower.start == 0 and show_vanishing(@growths, @tower.grammar.rules)
+  claim @tower.start == [0] and show_vanishing(@growths, @tower.grammar.rules)
   claim if @generation is some(n) {
     n >= 0 and n == @tower.generation()
   } else {
-    keeps_extending(@tower.grammar.rules, @tower.start)
-      and @tower.expansion().size > Int.max_value()
+    keeps_extending(@tower.grammar.rules, 0) and @tower.expansion().size > Int.max_value()
   }
 
 pub fn NumberedRules.new(take grammar: Grammar) -> NumberedRules {
@@ -66,7 +65,7 @@ pub fn NumberedRules.generation(self, start: Id, generation: Int) -> NumberedWor
   proof still_show_vanishing(numbering, grammar.rules, @grammar, @growths)
   proof grown_known(grammar.rules, [0], generation)
   word = NumberedWord {
-    tower: Tower.new(grammar, growths, 0, generation),
+    tower: Tower.new(grammar, growths, [0], generation),
     growths,
     numbering,
     generation,
@@ -89,7 +88,7 @@ pub fn NumberedRules.infinite_word(self, start: Id) -> NumberedWord fails Obstac
   growths = numbering.originals.map(symbol => @growths[symbol])
   proof still_show_vanishing(numbering, grammar.rules, @grammar, @growths)
   proof still_extends(numbering, grammar.rules, @grammar.rules, start)
-  tower = Tower.full(grammar, growths, 0)
+  tower = Tower.full(grammar, growths, [0])
   proof grown_known(tower.grammar.rules, [0], tower.generation())
   proof infinite.longer_than_generation(tower.grammar.rules, 0, Int.max_value())
   NumberedWord { tower, growths, numbering, generation: none }
@@ -123,8 +122,8 @@ pub fn NumberedWord.fragments(self, size: Size) -> Set<List<Id>> {
   claim @has_just(result, size)
 
   found = match @generation {
-    some(generation) => fragments.of_generation(@tower.grammar, @tower.start, generation, size)
-    none => fragments.of_infinite_word(@tower.grammar, @tower.start, size)
+    some(generation) => fragments.of_generation(@tower.grammar, 0, generation, size)
+    none => fragments.of_infinite_word(@tower.grammar, 0, size)
   }
 
   proof fragments_are_known(@numbering, found, @tower.expansion(), size)
@@ -133,7 +132,7 @@ pub fn NumberedWord.fragments(self, size: Size) -> Set<List<Id>> {
       every fragment in found { @numbering.knows(fragment) }
     }
   } by {
-    grown_known(@tower.grammar.rules, [@tower.start], steps.count)
+    grown_known(@tower.grammar.rules, @tower.start, steps.count)
   }
 
   restored = @numbering.restore_fragments(found)
@@ -251,7 +250,7 @@ pub spec fn NumberedWord.stage(self, generation: Int) -> [Id] {
 
 // The same, in the tower's numbers.
 spec fn NumberedWord.own_stage(self, generation: Int) -> [Id] {
-  grown(@tower.grammar.rules, [@tower.start], generation)
+  grown(@tower.grammar.rules, @tower.start, generation)
 }
 
 // The generation that the tower reaches.
@@ -295,7 +294,7 @@ pub proof fn NumberedWord.stage_is_known(self, generation: Int) {
 proof fn NumberedWord.is_restored(self, rules: [List<Id>], start: Id) {
   require @numbering.relates(@tower.grammar.rules, rules),
     @numbering.originals.first() == start,
-    @tower.start == 0
+    @tower.start == [0]
   claim @grows_from(rules, start)
 
   restored_generation(@numbering, @tower.grammar.rules, rules, start, @depth())

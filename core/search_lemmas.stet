@@ -58,7 +58,7 @@ proof fn NumberedWord.stage_lacks_stranger(self, pattern: [Id], generation: Int)
   require any symbol in pattern { not @numbering.originals.has(symbol) }
   claim total_matches(@stage(generation), pattern) == 0
 
-  grown_known(@tower.grammar.rules, [@tower.start], generation)
+  grown_known(@tower.grammar.rules, @tower.start, generation)
   stranger_never_matches(@numbering, @own_stage(generation), pattern, @stage(generation).size)
 }
 
@@ -73,7 +73,7 @@ proof fn NumberedWord.stage_is_planned(self, plan: Plan, pattern: [Id], steps: S
   claim if 0 <= index < total { is_nth(@stage(steps.count), pattern, index, position) }
 
   word = @own_stage(steps.count)
-  grown_known(@tower.grammar.rules, [@tower.start], steps.count)
+  grown_known(@tower.grammar.rules, @tower.start, steps.count)
   restored_matches(@numbering, word, plan.pattern, position)
 }
 

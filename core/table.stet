@@ -43,7 +43,7 @@ pub fn next_row(grammar: Grammar, row: Row) -> Row {
   Row { generation: row.generation + 1, lengths }
 }
 
-fn grown_length(grammar: Grammar, word: [Id], row: Row) -> u64 {
+pub fn grown_length(grammar: Grammar, word: [Id], row: Row) -> u64 {
   proved require row.is_right(grammar.rules), have_rules(grammar.rules, word)
   claim result == capped(grown(grammar.rules, word, row.generation).size)
 
@@ -58,4 +58,23 @@ fn grown_length(grammar: Grammar, word: [Id], row: Row) -> u64 {
   }
 
   length
+}
+
+pub spec fn are_offsets(offsets: [u64], rules: [List<Id>], word: [Id], generation: Int) -> Bool {
+  offsets.size == word.size + 1 and every place, offset in offsets {
+    offset == capped(grown(rules, word[..place], generation).size)
+  }
+}
+
+// Where each of a word's symbols begins once it has grown, and then where the last one ends.
+pub fn grown_offsets(grammar: Grammar, word: [Id], row: Row) -> List<u64> {
+  proved require row.is_right(grammar.rules), have_rules(grammar.rules, word)
+  claim are_offsets(result, grammar.rules, word, row.generation)
+
+  var offsets: List<u64> = [0]
+  for place, symbol in word {
+    offsets.push(offsets[place].saturating_add(row.lengths[symbol]))
+  }
+
+  offsets
 }

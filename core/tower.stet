@@ -1,11 +1,11 @@
-// One generation of one symbol, held as the rows of lengths that lead up to it.
+// One generation of a list of symbols, held as the rows of lengths that lead up to it.
 
-import ./cursor { Cursor }
+import ./cursor { Cursor, counts_of }
 import ./expansion { capped, grown, grown_nothing, have_rules, is_trimmed }
 import ./grammar { Grammar, Id }
 import ./growth { Growth }
 import ./leap { Leap, are_doublings, can_land }
-import ./table { Row, first_row, next_row, too_long }
+import ./table { Row, are_offsets, first_row, grown_length, grown_offsets, next_row, too_long }
 import ./window { Window }
 
 // Any height gives the same answers. By this one, polynomials of a high degree are too long as
@@ -19,15 +19,18 @@ const tall_table_height = 1000
 const large_table_lengths = 1 << 27
 
 // The rows start as a table, with one for each generation, and go on by leaps. Row i + 1 is
-// 2^powers[i] generations after row i, and leaps[p] spans 2^p generations.
+// 2^powers[i] generations after row i, and leaps[p] spans 2^p generations. `offsets` has where each
+// starting symbol's share of the word begins, and then the word's length.
 pub type Tower {
   pub readonly grammar: Grammar,
-  pub readonly start: Id,
+  pub readonly start: List<Id>,
+  offsets: List<u64>,
   rows: List<Row>,
   powers: List<Size>,
   leaps: List<Leap>,
 }
-  claim @start < @grammar.rules.size and are_stacked(@grammar.rules, @rows, @powers, @leaps)
+  claim have_rules(@grammar.rules, @start) and are_stacked(@grammar.rules, @rows, @powers, @leaps)
+  claim are_offsets(@offsets, @grammar.rules, @start, @rows[@rows.size - 1].generation)
 
 spec fn are_stacked(rules: [List<Id>], rows: [Row], powers: [Size], leaps: [Leap]) -> Bool {
   rows.size == powers.size + 1
@@ -42,11 +45,11 @@ spec fn are_stacked(rules: [List<Id>], rows: [Row], powers: [Size], leaps: [Leap
 pub spec fn Tower.generation(self) -> Int { @rows[@rows.size - 1].generation }
 
 // The word, written out in full.
-pub spec fn Tower.expansion(self) -> [Id] { grown(@grammar.rules, [@start], @generation()) }
+pub spec fn Tower.expansion(self) -> [Id] { grown(@grammar.rules, @start, @generation()) }
 
-pub fn Tower.new(take grammar: Grammar, growths: [Growth], start: Id, generation: Int) -> Tower {
-  require start < grammar.rules.size, generation >= 0
-  proved require growths.size == grammar.rules.size
+pub fn Tower.new(take grammar: Grammar, growths: [Growth], start: [Id], generation: Int) -> Tower {
+  require generation >= 0
+  proved require have_rules(grammar.rules, start), growths.size == grammar.rules.size
   claim result.grammar == old grammar
     and result.start == start
     and result.generation() == generation
@@ -57,9 +60,8 @@ pub fn Tower.new(take grammar: Grammar, growths: [Growth], start: Id, generation
 
 // A generation that's long enough to have every position, of a word whose generations keep growing.
 // Each one adds at least a symbol, so the last that an Int can number is always long enough.
-pub fn Tower.full(take grammar: Grammar, growths: [Growth], start: Id) -> Tower {
-  require start < grammar.rules.size
-  proved require growths.size == grammar.rules.size
+pub fn Tower.full(take grammar: Grammar, growths: [Growth], start: [Id]) -> Tower {
+  proved require have_rules(grammar.rules, start), growths.size == grammar.rules.size
   claim result.grammar == old grammar and result.start == start
   claim result.generation() == Int.max_value() or result.expansion().size > Int.max_value()
 
@@ -68,20 +70,21 @@ pub fn Tower.full(take grammar: Grammar, growths: [Growth], start: Id) -> Tower 
 }
 
 pub fn max_table_height(symbols: Size) -> Int {
-  require symbols > 0
-
+  if symbols == 0 { return tall_table_height }
   max(tall_table_height, large_table_lengths / symbols)
 }
 
 fn build(
   take grammar: Grammar,
   growths: [Growth],
-  start: Id,
+  start: [Id],
   generation: Int,
   max_height: Int,
   stops_when_full: Bool,
 ) -> Tower {
-  proved require start < grammar.rules.size, generation >= 0, growths.size == grammar.rules.size
+  proved require have_rules(grammar.rules, start),
+    generation >= 0,
+    growths.size == grammar.rules.size
   claim result.grammar == old grammar and result.start == start
   claim result.generation() == generation
     or (stops_when_full and result.expansion().size > Int.max_value())
@@ -91,7 +94,7 @@ fn build(
       and not is_table_complete(top(rows), growths) {
     decreases generation - top(rows).generation
 
-    if stops_when_full and is_full(top(rows), start) { break }
+    if stops_when_full and is_full(grammar, start, top(rows)) { break }
     rows.push(next_row(grammar, top(rows)))
     powers.push(0)
   }
@@ -99,7 +102,7 @@ fn build(
   // There's a leap for each bit of the generations that are left.
   floor = copy top(rows)
   var left = generation - floor.generation
-  while left > 0 and not (stops_when_full and is_full(top(rows), start)) {
+  while left > 0 and not (stops_when_full and is_full(grammar, start, top(rows))) {
     invariant are_stacked(grammar.rules, rows, powers, leaps)
     invariant left >= 0 and top(rows).generation + left * (1 << leaps.size) == generation
     invariant are_doublings(leaps, grammar.rules, floor.generation)
@@ -123,7 +126,8 @@ fn build(
     left /= 2
   }
 
-  Tower { grammar, start, rows, powers, leaps }
+  offsets = grown_offsets(grammar, start, top(rows))
+  Tower { grammar, start, offsets, rows, powers, leaps }
 }
 
 // Leaps are only quick once every symbol that grows exponentially is too long.
@@ -137,10 +141,10 @@ fn is_table_complete(row: Row, growths: [Growth]) -> Bool {
   row.generation >= min_table_height
 }
 
-fn is_full(row: Row, start: Id) -> Bool {
-  proved require start < row.lengths.size
+fn is_full(grammar: Grammar, start: [Id], row: Row) -> Bool {
+  proved require row.is_right(grammar.rules), have_rules(grammar.rules, start)
 
-  row.lengths[start] > Int.max_value()
+  grown_length(grammar, start, row) > Int.max_value()
 }
 
 fn top(rows: [Row]) -> read Row {
@@ -153,7 +157,38 @@ fn top(rows: [Row]) -> read Row {
 pub fn Tower.length(self) -> u64 {
   claim result == capped(@expansion().size)
 
-  top(@rows).lengths[@start]
+  @offsets[@start.size]
+}
+
+// The place of the starting symbol that a position grows from.
+fn Tower.place_of(self, position: u64) -> Int {
+  proved require position < @length()
+  claim 0 <= result < @start.size and @offsets[result] <= position < @offsets[result + 1]
+
+  @offsets.partition_point(offset => offset <= position) - 1
+}
+
+// A slice, as it's seen from the start.
+fn Tower.first_window(self, from: Int, size: Size) -> Window {
+  proved require from >= 0, size > 0, from + size <= @length()
+
+  first = @place_of(u64(from))
+  last = @place_of(u64(from) + u64(size) - 1)
+  symbols = @start[first..last + 1].filter(symbol => top(@rows).lengths[symbol] > 0)
+  Window { symbols, skip: from - Int(@offsets[first]), size }
+}
+
+// A position, as it's seen from the start.
+fn Tower.first_cursor(self, position: Int) -> Cursor {
+  proved require 0 <= position < @length()
+
+  place = @place_of(u64(position))
+  Cursor {
+    passed: counts_of(@start[..place], @grammar.rules.size),
+    symbol: @start[place],
+    skip: position - Int(@offsets[place]),
+    left: proof_only(@start[..place]),
+  }
 }
 
 pub fn Tower.slice(self, from: Int, size: Size) -> List<Id> {
@@ -162,7 +197,7 @@ pub fn Tower.slice(self, from: Int, size: Size) -> List<Id> {
   claim have_rules(@grammar.rules, result)
 
   if size == 0 { return [] }
-  var window = Window { symbols: [@start], skip: from, size }
+  var window = @first_window(from, size)
   for at, power in reverse @powers {
     // The window's symbols always grow to a part of the word, which has the slice at `skip`.
     invariant window.size == size
@@ -186,12 +221,10 @@ pub fn Tower.prefix_counts(self, size: Int) -> List<u64> {
   claim result.size == @grammar.rules.size
   claim every symbol, count in result { count == @expansion()[..size].count_of(Id(symbol)) }
 
-  zeros = List.filled(@grammar.rules.size, u64(0))
-  if size == 0 { return zeros }
+  if size == 0 { return counts_of([], @grammar.rules.size) }
 
   // This goes to the prefix's last symbol, since there may be none after it.
-  var cursor = Cursor { passed: zeros, symbol: @start, skip: size - 1, left: proof_only([]) }
-  proof grown_nothing(@grammar.rules, @generation())
+  var cursor = @first_cursor(size - 1)
   for at, power in reverse @powers {
     invariant cursor.is_at(@grammar.rules, @rows[at].generation, @expansion(), size - 1)
 

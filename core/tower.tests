@@ -3,18 +3,20 @@
 
 import random
 import ./growth { classify }
-import ../tests/model { Plain, random_rules }
+import ../tests/model { Plain, generations_from, random_rules, random_start }
 
 fn tower_of(
   plain: Plain,
   generation: Int,
   max_height: Int,
   stops_when_full: Bool = false,
+  start: [Int] = [0],
 ) -> Tower {
   require plain.size > 0, generation >= 0
 
   grammar = Grammar.new(plain.map(rule => rule.map(child => Id(child))))
-  build(grammar, classify(grammar), 0, generation, max_height, stops_when_full)
+  ids = start.map(symbol => Id(symbol))
+  build(grammar, classify(grammar), ids, generation, max_height, stops_when_full)
 }
 
 // The first leap is of one generation too, so this may be one too many.
@@ -67,4 +69,20 @@ test "an infinite word that doubles slowly has every position, though its table 
   from = each(0, 1_000_000, Int.max_value() - 50)
   expect stopped.slice(from, 51) == whole.slice(from, 51)
   expect stopped.prefix_counts(from) == whole.prefix_counts(from)
+}
+
+test "a tower of a list gives its full expansion, from a table of any height" (seed: u64) {
+  plain = random_rules(seed)
+  start = random_start(plain, seed)
+  var rng = random.new(seed)
+  for generation, word in generations_from(plain, start, 12) {
+    tower = tower_of(plain, generation, rng.below(13), start: start)
+    expect tower.length() == word.size
+
+    from = rng.below(word.size + 1)
+    size = rng.below(word.size - from + 1)
+    expect tower.slice(from, size) == word[from..from + size].map(symbol => Id(symbol))
+    expect tower.prefix_counts(from)
+      == List.filled_by(plain.size, symbol => u64(word[..from].count(other => other == symbol)))
+  }
 }

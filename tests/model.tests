@@ -13,7 +13,12 @@ pub fn rules_of(plain: Plain) -> Rules<Int> {
 
 // Writes out each generation in full, up to the last one or the first that passes 300 symbols.
 pub fn generations(plain: Plain, start: Int, last_generation: Int) -> List<List<Int>> {
-  var words: List<List<Int>> = [[start]]
+  generations_from(plain, [start], last_generation)
+}
+
+// Generation 0 is the list itself, and each later one replaces every symbol of the one before.
+pub fn generations_from(plain: Plain, start: [Int], last_generation: Int) -> List<List<Int>> {
+  var words: List<List<Int>> = [start]
   while words.size <= last_generation and words[words.size - 1].size <= 300 {
     words.push(words[words.size - 1].flat_map(symbol => plain[symbol]))
   }
@@ -75,6 +80,12 @@ pub fn random_rules(seed: u64) -> Plain {
 
     rule
   })
+}
+
+// A list of up to five symbols, which may be empty or repeat one.
+pub fn random_start(plain: Plain, seed: u64) -> List<Int> {
+  var rng = random.new(seed +% 1)
+  List.filled_by(rng.below(6), _ => rng.below(plain.size))
 }
 
 pub fn fibonacci() -> Rules<Char> { letters([('A', "AB"), ('B', "A")]) }
