@@ -47,14 +47,14 @@ pub proof fn restored_generation(
 pub proof fn still_extends(numbering: Numbering, part: [List<Id>], whole: [List<Id>], start: Id) {
   require numbering.relates(part, whole),
     numbering.originals.first() == start,
-    keeps_extending(whole, start)
-  claim keeps_extending(part, 0)
+    keeps_extending(whole, [start])
+  claim keeps_extending(part, [0])
 
   prove every generation: Int {
-    if generation >= 0 { is_extended(part, 0, generation) }
+    if generation >= 0 { is_extended(part, [0], generation) }
   } by {
     // Both generations restore to the original's, and no two symbols restore to the same one.
-    prove is_extended(whole, start, generation)
+    prove is_extended(whole, [start], generation)
     restored_generation(numbering, part, whole, start, generation)
     restored_generation(numbering, part, whole, start, generation + 1)
     grown_known(part, [0], generation)

@@ -13,7 +13,7 @@ import ./digest {
 import ./expansion { Steps, grown, grown_join, grown_known, grown_through, grown_twice, have_rules }
 import ./grammar { Grammar, Id }
 import ./growth { are_lifespans, empty_when_gone, is_gone, lifespans }
-import ./infinite { begins_with_itself, keeps_extending }
+import ./infinite { has_lasting_rest, keeps_extending }
 import ./runs { covers, covers_grown, covers_part, occurs, occurs_within, run_at, survives }
 
 pub fn of_generation(grammar: Grammar, start: Id, generation: Int, size: Size) -> Set<List<Id>> {
@@ -122,7 +122,7 @@ fn advance(
 // Each of an infinite word's fragments starts in the replacement of an earlier one, so they can all
 // be reached from the first.
 pub fn of_infinite_word(grammar: Grammar, start: Id, size: Size) -> Set<List<Id>> {
-  proved require start < grammar.rules.size, keeps_extending(grammar.rules, start), size > 0
+  proved require start < grammar.rules.size, keeps_extending(grammar.rules, [start]), size > 0
   claim any late: Steps {
     late.count >= 0 and are_fragments(result, grown(grammar.rules, [start], late.count), size)
   }

@@ -38,11 +38,11 @@ proof fn kept_still_extends(
     outlasts(spans, longest),
     0 <= longest <= Int.max_value(),
     start < grammar.rules.size,
-    keeps_extending(grammar.rules, start)
+    keeps_extending(grammar.rules, [start])
   claim extends_itself(rules, start) and kept(spans, [start], longest) == [start]
   claim grammar.rules[start].first() == start
 
-  begins_with_itself(grammar, spans, start, longest)
+  has_lasting_rest(grammar, spans, [start], longest)
   kept_for_ever(grammar, spans, rules, [start], longest, 0)
   rest = grammar.rules[start][1..]
 

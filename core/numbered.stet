@@ -46,7 +46,8 @@ pub type NumberedWord {
   claim if @generation is some(n) {
     n >= 0 and n == @tower.generation()
   } else {
-    keeps_extending(@tower.grammar.rules, 0) and @tower.expansion().size > Int.max_value()
+    keeps_extending(@tower.grammar.rules, @tower.start)
+      and @tower.expansion().size > Int.max_value()
   }
 
 pub fn NumberedRules.new(take grammar: Grammar) -> NumberedRules {
@@ -77,20 +78,20 @@ pub fn NumberedRules.generation(self, start: Id, generation: Int) -> NumberedWor
 
 pub fn NumberedRules.infinite_word(self, start: Id) -> NumberedWord fails Obstacle {
   require start < @grammar.rules.size
-  claim succeeds == keeps_extending(@grammar.rules, start)
+  claim succeeds == keeps_extending(@grammar.rules, [start])
   claim (fails Obstacle.not_a_prefix) == (@grammar.rules[start].first() != start)
   claim if succeeds {
     result.grows_from(@grammar.rules, start) and result.generation is none
   }
 
-  infinite.check(@grammar, @growths, start)
+  infinite.check(@grammar, @growths, [start])
   (grammar, numbering) = excerpt(@grammar, start)
   growths = numbering.originals.map(symbol => @growths[symbol])
   proof still_show_vanishing(numbering, grammar.rules, @grammar, @growths)
   proof still_extends(numbering, grammar.rules, @grammar.rules, start)
   tower = Tower.full(grammar, growths, [0])
   proof grown_known(tower.grammar.rules, [0], tower.generation())
-  proof infinite.longer_than_generation(tower.grammar.rules, 0, Int.max_value())
+  proof infinite.longer_than_generation(tower.grammar.rules, [0], Int.max_value())
   NumberedWord { tower, growths, numbering, generation: none }
 }
 

@@ -73,7 +73,7 @@ proof fn replaced_known<S: Key + Copy + Owned>(rules: Rules<S>, ids: [Id]) {
 proof fn spelled_extension<S: Key + Copy + Owned>(rules: Rules<S>, id: Id, generation: Int) {
   require id < rules.alphabet.size, generation >= 0
   claim rules.is_extended(rules.alphabet.key_at(id), generation)
-    == infinite.is_extended(rules.numbered.grammar.rules, id, generation)
+    == infinite.is_extended(rules.numbered.grammar.rules, [id], generation)
 
   spelled_generation(rules, id, generation)
   spelled_generation(rules, id, generation + 1)
@@ -106,12 +106,12 @@ proof fn spelled_once<S: Key + Copy + Owned>(alphabet: Set<S>, a: Id, b: Id) {
 proof fn spelled_verdict<S: Key + Copy + Owned>(rules: Rules<S>, id: Id) {
   require id < rules.alphabet.size
   claim rules.keeps_extending(rules.alphabet.key_at(id))
-    == infinite.keeps_extending(rules.numbered.grammar.rules, id)
+    == infinite.keeps_extending(rules.numbered.grammar.rules, [id])
 
   prove every generation: Int {
     if generation >= 0 {
       rules.is_extended(rules.alphabet.key_at(id), generation)
-        == infinite.is_extended(rules.numbered.grammar.rules, id, generation)
+        == infinite.is_extended(rules.numbered.grammar.rules, [id], generation)
     }
   } by {
     spelled_extension(rules, id, generation)

@@ -88,6 +88,16 @@ pub fn random_start(plain: Plain, seed: u64) -> List<Int> {
   List.filled_by(rng.below(6), _ => rng.below(plain.size))
 }
 
+// Drawn rules and a list that often begins its own replacement. Symbol 0 begins its rule, and the
+// list is the beginning of one of its generations. Half the seeds put drawn symbols before that.
+pub fn likely_infinite(seed: u64) -> (Plain, List<Int>) {
+  var plain = random_rules(seed), rng = random.new(~seed)
+  plain[0].insert(0, 0)
+  words = generations(plain, 0, 6)
+  start = words[words.size - 1].first_items(1 + rng.below(8))
+  (plain, random_start(plain, seed).first_items(max(0, rng.below(4) - 1)) + start)
+}
+
 pub fn fibonacci() -> Rules<Char> { letters([('A', "AB"), ('B', "A")]) }
 
 pub fn letters(rules: [(Char, Str)]) -> Rules<Char> {

@@ -1,0 +1,30 @@
+import ./growth { classify }
+import ../tests/model { Plain, generations_from, likely_infinite }
+
+fn obstacle_of(plain: Plain, start: [Int]) -> Obstacle? {
+  grammar = Grammar.new(plain.map(rule => rule.map(child => Id(child))))
+  check(grammar, classify(grammar), start.map(symbol => Id(symbol))) catch found { return found }
+  none
+}
+
+test "a list may extend itself though none of its symbols does" {
+  plain: Plain = [[], [0, 1, 2], [2]]
+  expect obstacle_of(plain, [0, 1]) is none
+  expect obstacle_of(plain, [each(0, 1)]) == :not_a_prefix
+}
+
+test "the empty list stops growing" { expect obstacle_of([[0, 0]], []) == :stops_growing }
+
+test "a list's obstacle is the one that its generations show" (seed: u64) {
+  (plain, start) = likely_infinite(seed)
+  words = generations_from(plain, start, 20)
+  expected: Obstacle? = if not words[1].starts_with(start) {
+    :not_a_prefix
+  } else if words[words.size - 1] == words[words.size - 2] {
+    :stops_growing
+  } else {
+    none
+  }
+
+  expect obstacle_of(plain, start) == expected
+}
