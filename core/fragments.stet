@@ -13,34 +13,34 @@ import ./digest {
 import ./expansion { Steps, grown, grown_join, grown_known, grown_through, grown_twice, have_rules }
 import ./grammar { Grammar, Id }
 import ./growth { are_lifespans, empty_when_gone, is_gone, lifespans }
-import ./infinite { has_lasting_rest, keeps_extending }
+import ./infinite { begins_with_itself, has_lasting_rest, keeps_extending, rest_of }
 import ./runs { covers, covers_grown, covers_part, occurs, occurs_within, run_at, survives }
 
-pub fn of_generation(grammar: Grammar, start: Id, generation: Int, size: Size) -> Set<List<Id>> {
-  spec word = grown(grammar.rules, [start], generation)
-  proved require start < grammar.rules.size, generation >= 0, size > 0, word.size > 0
+pub fn of_generation(grammar: Grammar, start: [Id], generation: Int, size: Size) -> Set<List<Id>> {
+  spec word = grown(grammar.rules, start, generation)
+  proved require have_rules(grammar.rules, start), generation >= 0, size > 0
   claim are_fragments(result, word, size) and has_fragments(result, word, size)
 
   spans = lifespans(grammar)
   last_steps = min(generation, longest_lifespan(spans))
   steps = generation - last_steps
   images = Images.of(surviving_rules(grammar, spans, last_steps), size)
+  lasting = survivors(start, spans, last_steps)
 
   // The head isn't needed, and would only make the digest slower to repeat.
-  exact = Digest.of([start], size)
+  exact = Digest.of(lasting, size)
   first = Digest { ..exact, head: [] }
-  proof empty_when_gone(grammar.rules, spans, [start], generation)
   proof if steps > 0 {
-    kept_for_ever(grammar, spans, images.rules, [start], last_steps, steps)
+    kept_for_ever(grammar, spans, images.rules, start, last_steps, steps)
   }
 
   // Doubling costs at least a step for each symbol, and most words repeat within a few times that.
   patience = 64 + 4 * grammar.rules.size
-  digest = advance(first, images, steps, patience, proof_only([start]))
+  digest = advance(first, images, steps, patience, proof_only(lasting))
 
-  proof grown_known(grammar.rules, [start], steps)
-  proof grown_twice(grammar.rules, [start], steps, last_steps)
-  finish(digest, grammar, spans, last_steps, proof_only(grown(grammar.rules, [start], steps)))
+  proof grown_known(grammar.rules, start, steps)
+  proof grown_twice(grammar.rules, start, steps, last_steps)
+  finish(digest, grammar, spans, last_steps, proof_only(grown(grammar.rules, start, steps)))
 }
 
 // Replaces a word's symbols `steps` times. Its digest has to repeat in the end, and whole periods
@@ -120,30 +120,31 @@ fn advance(
 }
 
 // Each of an infinite word's fragments starts in the replacement of an earlier one, so they can all
-// be reached from the first.
-pub fn of_infinite_word(grammar: Grammar, start: Id, size: Size) -> Set<List<Id>> {
-  proved require start < grammar.rules.size, keeps_extending(grammar.rules, [start]), size > 0
+// be reached from those that begin inside the start.
+pub fn of_infinite_word(grammar: Grammar, start: [Id], size: Size) -> Set<List<Id>> {
+  proved require have_rules(grammar.rules, start), keeps_extending(grammar.rules, start), size > 0
   claim any late: Steps {
-    late.count >= 0 and are_fragments(result, grown(grammar.rules, [start], late.count), size)
+    late.count >= 0 and are_fragments(result, grown(grammar.rules, start, late.count), size)
   }
 
   claim every steps: Steps {
-    has_fragments(result, grown(grammar.rules, [start], steps.count), size)
+    has_fragments(result, grown(grammar.rules, start, steps.count), size)
   }
 
   spans = lifespans(grammar)
   last_steps = longest_lifespan(spans)
   rules = surviving_rules(grammar, spans, last_steps)
+  lasting = survivors(start, spans, last_steps)
   proof kept_still_extends(grammar, spans, rules, start, last_steps)
   images = Images.of(rules, size)
 
-  first = beginning(rules, start, size)
-  var found = Set<List<Id>>(), newest = Set.of([copy first])
-  spec var depth: Int = size
+  first = beginning(rules, lasting, lasting.size + size - 1)
+  var found = Set<List<Id>>(), newest = Digest.of(first, size).fragments
+  spec var depth: Int = first.size
   while not newest.is_empty() {
-    invariant depth >= 0 and are_fragments(found, grown(rules, [start], depth), size)
-    invariant are_fragments(newest, grown(rules, [start], depth), size)
-    invariant found.has(first) or newest.has(first)
+    invariant depth >= 0 and are_fragments(found, grown(rules, lasting, depth), size)
+    invariant are_fragments(newest, grown(rules, lasting, depth), size)
+    invariant is_followed(found, newest, first, size)
     invariant every run in found {
       is_followed(found, newest, opening(rules, run, 1, size), size)
     }
@@ -151,13 +152,13 @@ pub fn of_infinite_word(grammar: Grammar, start: Id, size: Size) -> Set<List<Id>
     invariant every run in newest { not found.has(run) }
     decreases u32.max_value() - found.size  // This is the room that's left in a Set.
 
-    spec word = grown(rules, [start], depth)
-    proof next_survives(rules, [start], depth, 1)
-    proof earlier_occurs(rules, start, depth, depth + 1)
+    spec word = grown(rules, lasting, depth)
+    proof next_survives(rules, lasting, depth, 1)
+    proof earlier_occurs(rules, lasting, depth, depth + 1)
     spec earlier = found
     spec latest = newest
     found.add_all(newest)
-    proof fragments_within(found, word, grown(rules, [start], depth + 1), size)
+    proof fragments_within(found, word, grown(rules, lasting, depth + 1), size)
     next = without_ends(newest, size).replaced(images, proof_only(word))
     newest = next.fragments.difference(found)
     prove every run in found {
@@ -178,23 +179,23 @@ pub fn of_infinite_word(grammar: Grammar, start: Id, size: Size) -> Set<List<Id>
   }
 
   digest = without_ends(found, size)
-  spec origin = grown(grammar.rules, [start], depth)
-  proof closed_shows_all(digest, rules, start, depth, depth)
-  proof kept_for_ever(grammar, spans, rules, [start], last_steps, depth)
-  proof grown_known(grammar.rules, [start], depth)
+  spec origin = grown(grammar.rules, start, depth)
+  proof closed_shows_all(digest, rules, lasting, depth, depth)
+  proof kept_for_ever(grammar, spans, rules, start, last_steps, depth)
+  proof grown_known(grammar.rules, start, depth)
   spec closed = digest
   fragments = finish(digest, grammar, spans, last_steps, proof_only(origin))
 
-  proof grown_twice(grammar.rules, [start], depth, last_steps)
+  proof grown_twice(grammar.rules, start, depth, last_steps)
   spec late = Steps { count: depth + last_steps }
   prove every steps: Steps {
-    has_fragments(fragments, grown(grammar.rules, [start], steps.count), size)
+    has_fragments(fragments, grown(grammar.rules, start, steps.count), size)
   } by {
     closed_covers(closed, grammar, spans, rules, start, last_steps, depth, max(0, steps.count))
     covered_are_listed(
       fragments,
-      grown(grammar.rules, [start], late.count),
-      grown(grammar.rules, [start], steps.count),
+      grown(grammar.rules, start, late.count),
+      grown(grammar.rules, start, steps.count),
       size,
     )
   }
@@ -203,26 +204,21 @@ pub fn of_infinite_word(grammar: Grammar, start: Id, size: Size) -> Set<List<Id>
 }
 
 // An infinite word is its own replacement, so it can be read as it's written.
-fn beginning(rules: [List<Id>], start: Id, size: Size) -> List<Id> {
+fn beginning(rules: [List<Id>], start: [Id], size: Int) -> List<Id> {
   proved require extends_itself(rules, start), size > 0
-  claim result.size == size
-    and result[0] == start
-    and result.is_prefix_of(grown(rules, [start], size))
+  spec whole = grown(rules, start, size)
+  claim result.size == size and start.is_prefix_of(whole) and result.is_prefix_of(whole)
 
-  var word = copy rules[start], next = 1
+  var word = List<Id>(), next = 0
   while word.size < size {
-    // The word is always the replacement of its own first `next` symbols.
-    invariant 1 <= next < word.size
-      and word == grown(rules, word[..next], 1)
-      and word.is_prefix_of(grown(rules, [start], next))
+    // The word is always the replacement of the first `next` symbols.
+    invariant 0 <= next <= min(word.size, size) and word == grown(rules, whole[..next], 1)
     decreases size - word.size
 
-    proof reads_on(rules, start, word, next)
-    word.extend(rules[word[next]])
+    word.extend(rules[if next < start.size { start[next] } else { word[next] }])
     next += 1
   }
 
-  proof earlier_occurs(rules, start, next, size)
   word.truncate(size)
   word
 }
@@ -292,9 +288,14 @@ fn surviving_rules(grammar: Grammar, spans: [Int?], steps: Int) -> List<List<Id>
   proved require spans.size == grammar.rules.size
   claim are_kept(result, grammar, spans, steps)
 
-  grammar.rules.map(
-    rule => rule.filter(child => not (spans[child] is some(span) and span <= steps))
-  )
+  grammar.rules.map(rule => survivors(rule, spans, steps))
+}
+
+fn survivors(word: [Id], spans: [Int?], steps: Int) -> List<Id> {
+  proved require every symbol in word { symbol < spans.size }
+  claim result == kept(spans, word, steps)
+
+  word.filter(symbol => not (spans[symbol] is some(span) and span <= steps))
 }
 
 // Every symbol that ever vanishes has done so after this many generations.

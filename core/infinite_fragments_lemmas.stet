@@ -2,8 +2,11 @@
 
 part of fragments
 
-spec fn extends_itself(rules: [List<Id>], start: Id) -> Bool {
-  never_erase(rules) and start < rules.size and rules[start].size >= 2 and rules[start][0] == start
+spec fn extends_itself(rules: [List<Id>], start: [Id]) -> Bool {
+  never_erase(rules)
+    and have_children(rules, start)
+    and begins_with_itself(rules, start)
+    and rest_of(rules, start).size > 0
 }
 
 // Whether each of a word's fragments has been found, or is about to be.
@@ -14,13 +17,13 @@ spec fn is_followed(found: Set<List<Id>>, newest: Set<List<Id>>, word: [Id], siz
 }
 
 // Whether a search from the start has ended, with fragments that generation `depth` has.
-spec fn is_closed(digest: Digest, rules: [List<Id>], start: Id, depth: Int) -> Bool {
+spec fn is_closed(digest: Digest, rules: [List<Id>], start: [Id], depth: Int) -> Bool {
   extends_itself(rules, start)
     and depth >= 0
     and digest.head.size == 0
     and digest.tail.size == 0
-    and are_fragments(digest.fragments, grown(rules, [start], depth), digest.size)
-    and (any fragment in digest.fragments { fragment.first() == start })
+    and are_fragments(digest.fragments, grown(rules, start, depth), digest.size)
+    and digest.shows_all(start)
     and every run in digest.fragments {
       has_fragments(digest.fragments, opening(rules, run, 1, digest.size), digest.size)
     }
@@ -30,57 +33,35 @@ proof fn kept_still_extends(
   grammar: Grammar,
   spans: [Int?],
   rules: [List<Id>],
-  start: Id,
+  start: [Id],
   longest: Int,
 ) {
   require are_lifespans(grammar.rules, spans),
     are_kept(rules, grammar, spans, longest),
     outlasts(spans, longest),
     0 <= longest <= Int.max_value(),
-    start < grammar.rules.size,
-    keeps_extending(grammar.rules, [start])
-  claim extends_itself(rules, start) and kept(spans, [start], longest) == [start]
-  claim grammar.rules[start].first() == start
+    have_rules(grammar.rules, start),
+    keeps_extending(grammar.rules, start)
+  claim extends_itself(rules, kept(spans, start, longest))
+  claim begins_with_itself(grammar.rules, start)
 
-  has_lasting_rest(grammar, spans, [start], longest)
-  kept_for_ever(grammar, spans, rules, [start], longest, 0)
-  rest = grammar.rules[start][1..]
+  has_lasting_rest(grammar, spans, start, longest)
+  kept_for_ever(grammar, spans, rules, start, longest, 1)
 
-  // The start is kept, and so is a symbol of the rest that lasts.
-  prove spans[start] is none
-
-  // The rule is the start and then the rest.
-  prove grammar.rules[start] == [start] + rest
-
-  // So only the rest loses any symbols.
-  prove rules[start] == [start] + kept(spans, rest, longest)
+  // Generation 1 is the start and then the rest, which has a symbol that's kept.
+  prove grown(grammar.rules, start, 1) == start + rest_of(grammar.rules, start)
 }
 
-pub proof fn earlier_occurs(rules: [List<Id>], start: Id, earlier: Int, later: Int) {
-  require start < rules.size, rules[start].first() == start, 0 <= earlier <= later
-  claim grown(rules, [start], earlier).is_prefix_of(grown(rules, [start], later))
-  claim occurs(grown(rules, [start], earlier), grown(rules, [start], later))
+pub proof fn earlier_occurs(rules: [List<Id>], start: [Id], earlier: Int, later: Int) {
+  require begins_with_itself(rules, start), 0 <= earlier <= later
+  claim grown(rules, start, earlier).is_prefix_of(grown(rules, start, later))
+  claim occurs(grown(rules, start, earlier), grown(rules, start, later))
   decreases later
 
   if earlier < later {
     earlier_occurs(rules, start, earlier, later - 1)
-    grown_join(rules, [start], rules[start][1..], later - 1)
+    grown_join(rules, start, rest_of(rules, start), later - 1)
   }
-}
-
-proof fn reads_on(rules: [List<Id>], start: Id, word: [Id], next: Int) {
-  require extends_itself(rules, start),
-    1 <= next < word.size,
-    word == grown(rules, word[..next], 1),
-    word.is_prefix_of(grown(rules, [start], next))
-  claim word[next] < rules.size and rules[word[next]].size > 0
-  claim word + rules[word[next]] == grown(rules, word[..next + 1], 1)
-  claim (word + rules[word[next]]).is_prefix_of(grown(rules, [start], next + 1))
-
-  whole = grown(rules, [start], next)
-  lines_continue(rules, [start], next)
-  prove word[..next + 1] == whole[..next + 1] and word[..next] == whole[..next]
-  grown_twice(rules, [start], next, 1)
 }
 
 proof fn still_followed(
@@ -102,19 +83,19 @@ proof fn still_followed(
 proof fn closed_shows_all(
   digest: Digest,
   rules: [List<Id>],
-  start: Id,
+  start: [Id],
   depth: Int,
   generation: Int,
 ) {
   require is_closed(digest, rules, start, depth), generation >= 0
-  claim digest.is_within(grown(rules, [start], depth))
-    and digest.shows_all(grown(rules, [start], generation))
+  claim digest.is_within(grown(rules, start, depth))
+    and digest.shows_all(grown(rules, start, generation))
   decreases generation
 
   if generation > 0 {
     closed_shows_all(digest, rules, start, depth, generation - 1)
-    next_survives(rules, [start], generation - 1, 1)
-    still_shows_all(digest, digest, rules, grown(rules, [start], generation - 1), 1)
+    next_survives(rules, start, generation - 1, 1)
+    still_shows_all(digest, digest, rules, grown(rules, start, generation - 1), 1)
   }
 }
 
@@ -124,7 +105,7 @@ proof fn closed_covers(
   grammar: Grammar,
   spans: [Int?],
   rules: [List<Id>],
-  start: Id,
+  start: [Id],
   longest: Int,
   depth: Int,
   generation: Int,
@@ -133,28 +114,29 @@ proof fn closed_covers(
     are_kept(rules, grammar, spans, longest),
     outlasts(spans, longest),
     longest >= 0,
-    is_closed(digest, rules, start, depth),
+    is_closed(digest, rules, kept(spans, start, longest), depth),
     generation >= 0,
-    grammar.rules[start].first() == start,
-    kept(spans, [start], longest) == [start]
+    have_rules(grammar.rules, start),
+    begins_with_itself(grammar.rules, start)
 
-  spec late = grown(grammar.rules, [start], depth + longest)
-  spec word = grown(grammar.rules, [start], generation)
+  spec late = grown(grammar.rules, start, depth + longest)
+  spec word = grown(grammar.rules, start, generation)
   claim covers(late, word, digest.size)
 
-  closed_shows_all(digest, rules, start, depth, generation)
-  shown_is_covered(digest, grown(rules, [start], depth), grown(rules, [start], generation))
+  lasting = kept(spans, start, longest)
+  closed_shows_all(digest, rules, lasting, depth, generation)
+  shown_is_covered(digest, grown(rules, lasting, depth), grown(rules, lasting, generation))
   kept_catches_up(grammar, spans, rules, start, longest, depth)
   kept_catches_up(grammar, spans, rules, start, longest, generation)
   covers_grown(
     grammar.rules,
-    grown(rules, [start], depth),
-    grown(rules, [start], generation),
+    grown(rules, lasting, depth),
+    grown(rules, lasting, generation),
     longest,
     digest.size,
   )
 
-  later = grown(grammar.rules, [start], generation + longest)
+  later = grown(grammar.rules, start, generation + longest)
   earlier_occurs(grammar.rules, start, generation, generation + longest)
   prove every at in 0..word.size { occurs(run_at(word, at, digest.size), late) } by {
     covers_part(late, later, digest.size, run_at(word, at, digest.size))
@@ -166,7 +148,7 @@ proof fn kept_catches_up(
   grammar: Grammar,
   spans: [Int?],
   rules: [List<Id>],
-  start: Id,
+  start: [Id],
   longest: Int,
   generation: Int,
 ) {
@@ -174,18 +156,17 @@ proof fn kept_catches_up(
     are_kept(rules, grammar, spans, longest),
     outlasts(spans, longest),
     longest >= 0,
-    start < grammar.rules.size,
-    generation >= 0,
-    kept(spans, [start], longest) == [start]
+    have_rules(grammar.rules, start),
+    generation >= 0
 
-  spec word = grown(rules, [start], generation)
+  spec word = grown(rules, kept(spans, start, longest), generation)
   claim survives(grammar.rules, word, longest)
-  claim grown(grammar.rules, word, longest) == grown(grammar.rules, [start], generation + longest)
+  claim grown(grammar.rules, word, longest) == grown(grammar.rules, start, generation + longest)
 
-  kept_for_ever(grammar, spans, rules, [start], longest, generation)
-  grown_known(grammar.rules, [start], generation)
-  kept_grows_alike(grammar, spans, grown(grammar.rules, [start], generation), longest)
-  grown_twice(grammar.rules, [start], generation, longest)
+  kept_for_ever(grammar, spans, rules, start, longest, generation)
+  grown_known(grammar.rules, start, generation)
+  kept_grows_alike(grammar, spans, grown(grammar.rules, start, generation), longest)
+  grown_twice(grammar.rules, start, generation, longest)
 }
 
 proof fn kept_grows_alike(grammar: Grammar, spans: [Int?], word: [Id], steps: Int) {

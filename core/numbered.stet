@@ -123,8 +123,8 @@ pub fn NumberedWord.fragments(self, size: Size) -> Set<List<Id>> {
   claim @has_just(result, size)
 
   found = match @generation {
-    some(generation) => fragments.of_generation(@tower.grammar, 0, generation, size)
-    none => fragments.of_infinite_word(@tower.grammar, 0, size)
+    some(generation) => fragments.of_generation(@tower.grammar, @tower.start, generation, size)
+    none => fragments.of_infinite_word(@tower.grammar, @tower.start, size)
   }
 
   proof fragments_are_known(@numbering, found, @tower.expansion(), size)

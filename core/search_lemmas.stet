@@ -30,7 +30,7 @@ proof fn NumberedWord.stage_is_prefix(self, earlier: Int, later: Int) {
   require @generation is none, 0 <= earlier <= later
   claim @stage(earlier).is_prefix_of(@stage(later))
 
-  fragments.earlier_occurs(@tower.grammar.rules, 0, earlier, later)
+  fragments.earlier_occurs(@tower.grammar.rules, @tower.start, earlier, later)
 }
 
 proof fn NumberedWord.range_is_searched(self, pattern: [Id], from: Int, to: Int) {
