@@ -6,7 +6,7 @@ import ./growth { Growth }
 import ./lull { late_generation }
 import ./matching { at_most_total, is_nth, matches_before, nth_before, total_matches }
 import ./mix { extent_of }
-import ./plan { Extent, Level, Plan, countless }
+import ./plan { Extent, Level, Part, Plan, countless }
 import ./stride { Stride, position_in_heir }
 import ./table { too_long }
 import ./tower { max_table_height, min_table_height }
@@ -14,15 +14,17 @@ import ./tower { max_table_height, min_table_height }
 // This stands for every position that an Int can't name.
 pub const too_far: u64 = 1 << 63
 
-// The word is a generation of symbol 0. As in a Tower, the levels start as a table and go on by
-// strides. Level i + 1 is 2^powers[i] generations after level i.
+// The word is a generation of the plan's start. As in a Tower, the levels start as a table and go
+// on by strides. Level i + 1 is 2^powers[i] generations after level i.
 pub type Finder {
   pub readonly plan: Plan,
+  offsets: List<Extent>,
   levels: List<Level>,
   powers: List<Size>,
   strides: List<Stride>,
 }
   claim are_stacked(@plan, @levels, @powers, @strides)
+  claim @plan.are_offsets(@offsets, @levels[@levels.size - 1].generation)
 
 spec fn are_stacked(plan: Plan, levels: [Level], powers: [Size], strides: [Stride]) -> Bool {
   levels.size == powers.size + 1
@@ -53,10 +55,10 @@ spec fn is_table(levels: [Level], plan: Plan, generation: Int?) -> Bool {
 pub spec fn Finder.generation(self) -> Int { @levels[@levels.size - 1].generation }
 
 // What `total` and `position` would be if they didn't stop.
-pub spec fn Finder.exact_total(self) -> Int { @plan.matches([:symbol(0)], @generation()) }
+pub spec fn Finder.exact_total(self) -> Int { @plan.matches(@plan.start, @generation()) }
 
 pub spec fn Finder.exact_position(self, index: Int) -> Int {
-  @plan.position([:symbol(0)], @generation(), index)
+  @plan.position(@plan.start, @generation(), index)
 }
 
 // Whether the finder's matches are those of a pattern in a word, as far as they can be counted.
@@ -96,7 +98,7 @@ fn table_of(plan: Plan, growths: [Growth], generation: Int?) -> List<Level> {
     invariant levels.size == height + 1 and is_table(levels, plan, generation)
 
     level = levels[height]
-    if is_full(level, generation) { break }
+    if is_full(plan, level, generation) { break }
     reached = milestones(level)
     if reached > best or is_still_doubling(level, growths) { news_at = max(news_at, height) }
     best = max(best, reached)
@@ -125,10 +127,10 @@ fn is_still_doubling(level: Level, growths: [Growth]) -> Bool {
 }
 
 // Whether an infinite word already has every match that could be asked for.
-fn is_full(level: Level, generation: Int?) -> Bool {
-  proved require level.extents.size > 0
+fn is_full(plan: Plan, level: Level, generation: Int?) -> Bool {
+  proved require level.is_right(plan)
 
-  generation is none and level.extents[0].matches == countless
+  generation is none and plan.total(plan.start, level).matches == countless
 }
 
 // There's a stride for each bit of the generations that the table leaves.
@@ -145,7 +147,7 @@ fn build(take plan: Plan, take table: List<Level>, generation: Int?) -> Finder {
   var levels = table, powers = List<Size>.filled(levels.size - 1, 0), strides = List<Stride>()
   last = if generation is some(number) { i128(number) } else { late_generation }
   var left = last - floor.generation
-  while left > 0 and not is_full(top(levels), generation) {
+  while left > 0 and not is_full(plan, top(levels), generation) {
     invariant left >= 0 and top(levels).generation + left * (1 << strides.size) == last
     invariant are_doublings(strides, plan, floor.generation)
       and floor.generation <= top(levels).generation
@@ -162,7 +164,8 @@ fn build(take plan: Plan, take table: List<Level>, generation: Int?) -> Finder {
     left /= 2
   }
 
-  Finder { plan, levels, powers, strides }
+  offsets = plan.offsets(top(levels))
+  Finder { plan, offsets, levels, powers, strides }
 }
 
 fn top(levels: [Level]) -> read Level {
@@ -175,7 +178,7 @@ fn top(levels: [Level]) -> read Level {
 pub fn Finder.total(self) -> u64 {
   claim result == capped(@exact_total())
 
-  top(@levels).extents[0].matches
+  @offsets[@plan.start.size].matches
 }
 
 // Where a match starts, given how many come before it. This stops at `too_far`.
@@ -183,7 +186,7 @@ pub fn Finder.position(self, index: u64) -> u64 {
   proved require index < capped(@exact_total()), @exact_position(index) >= 0
   claim result == min(@exact_position(index), too_far)
 
-  var trail = Trail.inside(Place { symbol: 0, start: 0, index })
+  var trail = @enter_start(index)
   for at, power in reverse @powers {
     invariant trail.leads_to(@plan, @levels[at].generation, min(@exact_position(index), too_far))
 
@@ -246,6 +249,17 @@ spec fn Trail.leads_to(self, plan: Plan, generation: Int, position: Int) -> Bool
   }
 }
 
+// Finds the part of the start that has a match.
+fn Finder.enter_start(self, index: u64) -> Trail {
+  proved require index < capped(@exact_total()), @exact_position(index) >= 0
+  claim result.leads_to(@plan, @generation(), min(@exact_position(index), too_far))
+
+  at = @offsets.partition_point(offset => offset.matches <= index) - 1
+  passed = @offsets[at]
+  proof @plan.position_in_part(@plan.start, at, @generation(), index - passed.matches)
+  @enter_part(@plan.start[at], passed.length, index - passed.matches, top(@levels))
+}
+
 // Goes down to a level that's 2^power generations below the one that the place is at.
 // allow(deep-input): power is less than 114, and is 1 less in each call.
 fn Finder.descend(self, place: Place, power: Size, below: Level) -> Trail {
@@ -282,7 +296,8 @@ fn Finder.enter_heir(self, place: Place, stride: Stride, below: Level) -> Trail?
   proof position_in_heir(
     @plan, place.symbol, stride.span, stride.floor, heir, below.generation, place.index,
   )
-  place.enter(heir.symbol, passed)
+  start = place.start.saturating_add(passed.length)
+  Place { symbol: heir.symbol, start, index: place.index - passed.matches }.trail()
 }
 
 fn Finder.step_down(self, place: Place, below: Level) -> Trail {
@@ -299,21 +314,35 @@ fn Finder.step_down(self, place: Place, below: Level) -> Trail {
     extent = @plan.extent(part, below)
     if place.is_within(passed, extent) {
       proof @plan.position_in_part(rule, at, steps, place.index - passed.matches)
-      match part {
-        :symbol(child) => return place.enter(child, passed)
-        :seam(seam, lead) => {
-          proof @plan.seam_is_its_crossing(seam, lead, steps)
-          distance =
-            @plan.seams[seam].at(below.generation + lead)[Int(place.index - passed.matches)]
-          return :found(min(place.start.saturating_add(passed.length) - u64(distance), too_far))
-        }
-      }
+      return @enter_part(
+        part,
+        place.start.saturating_add(passed.length),
+        place.index - passed.matches,
+        below,
+      )
     }
 
     passed = passed.plus(extent)
   }
 
   never  // A place's match is inside its symbol.
+}
+
+// Follows a match into a part that begins at `start`, and has `index` matches before this one.
+fn Finder.enter_part(self, part: Part, start: u64, index: u64, level: Level) -> Trail {
+  spec position = min(start + @plan.position([part], level.generation, index), too_far)
+  proved require level.is_right(@plan), @plan.knows(part), position >= 0
+  proved require index < capped(@plan.matches([part], level.generation))
+  claim result.leads_to(@plan, level.generation, position)
+
+  match part {
+    :symbol(symbol) => Place { symbol, start, index }.trail()
+    :seam(seam, lead) => {
+      proof @plan.seam_is_its_crossing(seam, lead, level.generation)
+      distance = @plan.seams[seam].at(level.generation + lead)[Int(index)]
+      :found(min(start - u64(distance), too_far))
+    }
+  }
 }
 
 // Whether the match is in a part that has this extent, and comes after `passed`.
@@ -323,10 +352,6 @@ fn Place.is_within(self, passed: Extent, extent: Extent) -> Bool {
 
 // A match behind a symbol that's too long isn't followed, since it may leave the heir in every
 // generation.
-fn Place.enter(self, symbol: Id, passed: Extent) -> Trail {
-  proved require passed.matches <= @index
-
-  start = @start.saturating_add(passed.length)
-  if start == too_long { return :found(too_far) }
-  :inside(Place { symbol, start, index: @index - passed.matches })
+fn Place.trail(self) -> Trail {
+  if @start == too_long { :found(too_far) } else { :inside(self) }
 }

@@ -2,11 +2,19 @@ import random
 import ./growth { classify }
 import ./grammar { Grammar }
 import ./plan { plan_of }
-import ../tests/model { Plain, drawn_pattern, generations, plain_matches, random_rules }
+import ../tests/model {
+  Plain, drawn_pattern, generations, generations_from, plain_matches, random_rules, random_start,
+}
 
 // A finder whose table has just the given height.
-fn finder_of(plain: Plain, pattern: [Int], generation: Int?, height: Int) -> Finder {
-  plan = plan_of(plain, pattern, generation)
+fn finder_of(
+  plain: Plain,
+  pattern: [Int],
+  generation: Int?,
+  height: Int,
+  start: [Int] = [0],
+) -> Finder {
+  plan = plan_of(plain, pattern, generation, start)
   var levels: List<Level> = [plan.first_level()]
   for below in 0..height { levels.push(plan.next_level(levels[below])) }
   build(plan, levels, generation)
@@ -14,10 +22,11 @@ fn finder_of(plain: Plain, pattern: [Int], generation: Int?, height: Int) -> Fin
 
 test "strides find the matches of the full expansion, from a table of any height" (seed: u64) {
   plain = random_rules(seed)
-  words = generations(plain, 0, 80)
+  start = each([0].list(), random_start(plain, seed))
+  words = generations_from(plain, start, 80)
   pattern = drawn_pattern(words, seed)
   for generation, word in words {
-    finder = finder_of(plain, pattern, generation, Int(seed % 4) * generation / 3)
+    finder = finder_of(plain, pattern, generation, Int(seed % 4) * generation / 3, start)
     expect List.filled_by(Int(finder.total()), index => Int(finder.position(u64(index))))
       == plain_matches(word, pattern)
   }

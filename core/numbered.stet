@@ -239,7 +239,8 @@ fn NumberedWord.finder(self, pattern: [Id]) -> Finder? {
     return none
   }
 
-  finder = Finder.new(Plan.new(@tower.grammar, @growths, own, @generation), @growths, @generation)
+  plan = Plan.new(@tower.grammar, @growths, @tower.start, own, @generation)
+  finder = Finder.new(plan, @growths, @generation)
   proof @is_searched_by(finder, pattern)
   finder
 }

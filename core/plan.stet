@@ -26,14 +26,17 @@ pub spec fn Part.is_among(self, symbols: Int, seams: Int) -> Bool {
 }
 
 // Each rule has its children, and between them the seams that are ever crossed. `heirs` has the
-// place in each rule of the child that carries on its growth, as in a Leap.
+// place in each rule of the child that carries on its growth, as in a Leap. `start` has the
+// starting symbols, with their seams as in a rule.
 pub type Plan {
+  pub readonly start: List<Part>,
   pub readonly rules: List<List<Part>>,
   pub readonly heirs: List<Int?>,
   pub readonly seams: List<Seam>,
   pub readonly pattern: List<Id>,
 }
   claim 0 < @rules.size <= u32.max_value() and @heirs.size == @rules.size
+  claim every part in @start { part.is_among(@rules.size, @seams.size) }
   claim every rule in @rules {
     every part in rule { part.is_among(@rules.size, @seams.size) }
   }
@@ -112,15 +115,21 @@ pub spec fn Plan.describes(self, parts: [Part], generation: Int, word: [Id]) -> 
     }
 }
 
-// The plan for one generation of symbol 0, or with none for all of them.
-pub fn Plan.new(grammar: Grammar, growths: [Growth], pattern: [Id], generation: Int?) -> Plan {
+// The plan for one generation of `start`, or with none for all of them.
+pub fn Plan.new(
+  grammar: Grammar,
+  growths: [Growth],
+  start: [Id],
+  pattern: [Id],
+  generation: Int?,
+) -> Plan {
   proved require show_vanishing(growths, grammar.rules), grammar.rules.size > 0, pattern.size > 0
-  proved require (generation else 0) >= 0
+  proved require have_rules(grammar.rules, start), (generation else 0) >= 0
   claim result.pattern == pattern and result.rules.size == grammar.rules.size
   claim if grammar.rules[0].first() == 0 { result.rules[0].first() == :symbol(0) }
   claim every steps: Steps {
     if steps.count >= 0 and (generation else steps.count) == steps.count {
-      result.describes([:symbol(0)], steps.count, grown(grammar.rules, [0], steps.count))
+      result.describes(result.start, steps.count, grown(grammar.rules, start, steps.count))
     }
   }
 
@@ -129,8 +138,9 @@ pub fn Plan.new(grammar: Grammar, growths: [Growth], pattern: [Id], generation: 
   exits = exits_of(grammar)
   latest = exits.filter_map(exit => exit).max()
   late = if generation is some(last) and latest is some(exit) { last - min(last, exit) } else { 0 }
-  from_start = Follower.new(grammar, growths, pattern, 0, generation)
-  from_late = Follower.new(grammar, growths, pattern, late, generation)
+  end = generation.map(last => i128(last))
+  from_start = Follower.new(grammar, growths, pattern, 0, end)
+  from_late = Follower.new(grammar, growths, pattern, late, end)
   spec followers = exits.map(exit => if exit is none { from_start } else { from_late })
 
   var rules = List<List<Part>>(), seams = List<Seam>()
@@ -154,10 +164,16 @@ pub fn Plan.new(grammar: Grammar, growths: [Growth], pattern: [Id], generation: 
     rules[symbol].find_where(part => part is :symbol(child) and growths[child] == growths[symbol])
   })
 
-  plan = Plan { rules, heirs, seams, pattern }
+  // The start's seams are only needed in the word's own generation. A single symbol has none, so
+  // it's spared the cost of going there.
+  first = if generation is some(last) and start.size > 1 { last } else { 0 }
+  at_top = Follower.new(grammar, growths, pattern, first, generation.map(last => i128(last) + 1))
+  start_parts = parts_of(start, at_top, edit seams)
+
+  plan = Plan { start: start_parts, rules, heirs, seams, pattern }
   prove every steps: Steps {
     if steps.count >= 0 and (generation else steps.count) == steps.count {
-      plan.describes([:symbol(0)], steps.count, grown(grammar.rules, [0], steps.count))
+      plan.describes(plan.start, steps.count, grown(grammar.rules, start, steps.count))
     }
   } by {
     plan.describes_symbol(followers, grammar.rules, exits, generation, 0, steps.count)
@@ -265,7 +281,7 @@ pub fn Plan.next_level(self, level: Level) -> Level {
   Level { generation: level.generation + 1, extents }
 }
 
-fn Plan.total(self, parts: [Part], level: Level) -> Extent {
+pub fn Plan.total(self, parts: [Part], level: Level) -> Extent {
   proved require level.is_right(self), every part in parts { @knows(part) }
   claim result.is_of(parts, self, level.generation)
 
@@ -273,6 +289,22 @@ fn Plan.total(self, parts: [Part], level: Level) -> Extent {
   for part in parts { total = total.plus(@extent(part, level)) }
 
   total
+}
+
+pub spec fn Plan.are_offsets(self, offsets: [Extent], generation: Int) -> Bool {
+  offsets.size == @start.size + 1
+    and every place, offset in offsets { offset.is_of(@start[..place], self, generation) }
+}
+
+// The extent of what comes before each part of the start, and then of all of it.
+pub fn Plan.offsets(self, level: Level) -> List<Extent> {
+  proved require level.is_right(self)
+  claim @are_offsets(result, level.generation)
+
+  var offsets: List<Extent> = [Extent {}]
+  for place, part in @start { offsets.push(offsets[place].plus(@extent(part, level))) }
+
+  offsets
 }
 
 pub fn Plan.extent(self, part: Part, level: Level) -> Extent {

@@ -1,15 +1,23 @@
 import ./growth { classify }
 import ../tests/model { Plain, drawn_pattern, generations, plain_matches, random_rules }
 
-pub fn plan_of(plain: Plain, pattern: [Int], generation: Int? = none) -> Plan {
+pub fn plan_of(plain: Plain, pattern: [Int], generation: Int? = none, start: [Int] = [0]) -> Plan {
   grammar = Grammar.new(plain.map(rule => rule.map(child => Id(child))))
-  Plan.new(grammar, classify(grammar), pattern.map(symbol => Id(symbol)), generation)
+  ids = start.map(symbol => Id(symbol))
+  Plan.new(grammar, classify(grammar), ids, pattern.map(symbol => Id(symbol)), generation)
 }
 
 test "a plan leaves out the seams that no match crosses" {
   plan = plan_of([[0, 1], [1, 2], [2]], [2, 1])
   expect plan.rules[0] == [:symbol(0), :seam(0, 0), :symbol(1)]
   expect plan.rules[1] == [:symbol(1), :symbol(2)]
+}
+
+test "the seams of a start are only followed in the generation that's asked for" {
+  generation = each(0, 1, Int.max_value())
+  plan = plan_of([[0], [1]], [0, 1], generation, [0, 1, 1])
+  expect plan.start == [:symbol(0), :seam(0, 0), :symbol(1), :symbol(1)]
+  expect plan.seams[0].first == generation and plan.seams[0].crossings == [[1]]
 }
 
 test "each level has the length and the matches of the full expansion" (seed: u64) {

@@ -211,7 +211,7 @@ spec fn Plan.is_made_by(
     and every symbol, follower in followers {
       follower.rules() == rules
         and follower.pattern == @pattern
-        and follower.end == last
+        and (if follower.end is some(end) { last is some(wanted) and wanted <= end })
         and (follower.first == 0
           or last is some(end) and exits[symbol] is some(exit) and follower.first <= end - exit)
         and is_always_cut(@rules[symbol], rules[symbol], follower, @seams)

@@ -77,7 +77,7 @@ pub fn Seam.is_ever_crossed(self) -> Bool {
 pub type Follower {
   pub readonly pattern: List<Id>,
   pub readonly first: Int,
-  pub readonly end: Int?,
+  pub readonly end: i128?,
   forward: Trimmer,
   pub readonly backward: Trimmer,
   forward_images: List<List<Id>>,
@@ -122,7 +122,7 @@ pub fn Follower.new(
   growths: [Growth],
   pattern: [Id],
   first: Int,
-  end: Int?,
+  end: i128?,
 ) -> Follower {
   proved require show_vanishing(growths, grammar.rules), pattern.size > 0, first >= 0
   claim result.rules() == grammar.rules and result.pattern == pattern

@@ -16,7 +16,7 @@ spec fn NumberedWord.is_planned_by(self, plan: Plan, pattern: [Id]) -> Bool {
     and @numbering.restored(plan.pattern) == pattern
     and every steps: Steps {
       if steps.count >= 0 and (@generation else steps.count) == steps.count {
-        plan.describes([:symbol(0)], steps.count, @own_stage(steps.count))
+        plan.describes(plan.start, steps.count, @own_stage(steps.count))
       }
     }
 }
@@ -68,8 +68,8 @@ proof fn NumberedWord.stage_is_planned(self, plan: Plan, pattern: [Id], steps: S
     (@generation else steps.count) == steps.count
 
   spec total = total_matches(@stage(steps.count), pattern)
-  spec position = plan.position([:symbol(0)], steps.count, index)
-  claim plan.matches([:symbol(0)], steps.count) == total
+  spec position = plan.position(plan.start, steps.count, index)
+  claim plan.matches(plan.start, steps.count) == total
   claim if 0 <= index < total { is_nth(@stage(steps.count), pattern, index, position) }
 
   word = @own_stage(steps.count)
