@@ -166,7 +166,7 @@ pub fn Rules.generation(self, start: S, generation: Int) -> Word<S> fails WordEr
   id = Id(@alphabet.position(start) else fail :unknown_start)
   if generation < 0 { fail :negative_generation }
   proof spelled_generation(self, id, generation)
-  Word { alphabet: @alphabet, numbered: @numbered.generation(id, generation) }
+  Word { alphabet: @alphabet, numbered: @numbered.generation([id], generation) }
 }
 
 // The word that every generation of `start` is the beginning of. There's only such a word if each
@@ -196,7 +196,7 @@ pub fn Rules.infinite_word(self, start: S) -> Word<S> fails WordError {
 
   id = Id(@alphabet.position(start) else fail :unknown_start)
   proof spelled_verdict(self, id)
-  word = @numbered.infinite_word(id) catch obstacle {
+  word = @numbered.infinite_word([id]) catch obstacle {
     match obstacle {
       :not_a_prefix => fail :not_a_prefix
       :stops_growing => fail :stops_growing

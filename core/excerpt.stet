@@ -1,11 +1,11 @@
-// Picks out the rules that one symbol leads to, so that the others cost its words nothing. They're
+// Picks out the rules that a start leads to, so that the others cost its words nothing. They're
 // numbered afresh, and a word's answers are then restored to the original numbers.
 
 part excerpt_lemmas
 
 import ./digest { are_fragments, has_fragments }
 import ./edge { never_vanishes, show_vanishing }
-import ./expansion { Steps, are_complete, grown, grown_known, replaced }
+import ./expansion { Steps, are_complete, grown, grown_known, have_rules, replaced }
 import ./grammar { Grammar, Id }
 import ./growth { Growth, are_lifespans, empty_when_gone, lifespan_of }
 import ./infinite { is_extended, keeps_extending }
@@ -37,14 +37,16 @@ pub spec fn Numbering.relates(self, part: [List<Id>], whole: [List<Id>]) -> Bool
     and every symbol, rule in part { @restored(rule) == whole[@originals[symbol]] }
 }
 
-// `start` is the excerpt's symbol 0.
-pub fn excerpt(grammar: Grammar, start: Id) -> (Grammar, Numbering) {
-  proved require start < grammar.rules.size
-  claim result.1.relates(result.0.rules, grammar.rules) and result.1.originals.first() == start
+// This also returns the start in the excerpt's numbers.
+pub fn excerpt(grammar: Grammar, start: [Id]) -> (Grammar, Numbering, List<Id>) {
+  proved require have_rules(grammar.rules, start)
+  claim result.1.relates(result.0.rules, grammar.rules)
+  claim result.1.knows(result.2) and result.1.restored(result.2) == start
 
-  var found = Set.of([start]), rules = List<List<Id>>()
+  var found = Set<Id>(), rules = List<List<Id>>()
+  own = numbered(start, edit found)
   while rules.size < found.size {
-    invariant rules.size <= found.size and found.size > 0 and found.key_at(0) == start
+    invariant rules.size <= found.size and is_numbered(own, found, start)
     invariant every symbol in found { symbol < grammar.rules.size }
     invariant every symbol, rule in rules {
       is_numbered(rule, found, grammar.rules[found.key_at(symbol)])
@@ -57,7 +59,7 @@ pub fn excerpt(grammar: Grammar, start: Id) -> (Grammar, Numbering) {
   }
 
   // allow(slow-guard): one more pass over the rules costs less than numbering them.
-  (Grammar.new(rules), Numbering { originals: found.keys(), total: grammar.rules.size })
+  (Grammar.new(rules), Numbering { originals: found.keys(), total: grammar.rules.size }, own)
 }
 
 // Gives each symbol its position in `found`, where it's added if it's new.

@@ -13,7 +13,7 @@ proof fn restored_replaced(numbering: Numbering, part: [List<Id>], whole: [List<
   }
 }
 
-proof fn restored_grown(
+pub proof fn restored_grown(
   numbering: Numbering,
   part: [List<Id>],
   whole: [List<Id>],
@@ -31,33 +31,21 @@ proof fn restored_grown(
   }
 }
 
-pub proof fn restored_generation(
-  numbering: Numbering,
-  part: [List<Id>],
-  whole: [List<Id>],
-  start: Id,
-  steps: Int,
-) {
-  require numbering.relates(part, whole), numbering.originals.first() == start
-  claim numbering.restored(grown(part, [0], steps)) == grown(whole, [start], steps)
+pub proof fn still_extends(numbering: Numbering, part: [List<Id>], whole: [List<Id>], own: [Id]) {
+  spec start = numbering.restored(own)
 
-  restored_grown(numbering, part, whole, [0], steps)
-}
+  require numbering.relates(part, whole), numbering.knows(own), keeps_extending(whole, start)
 
-pub proof fn still_extends(numbering: Numbering, part: [List<Id>], whole: [List<Id>], start: Id) {
-  require numbering.relates(part, whole),
-    numbering.originals.first() == start,
-    keeps_extending(whole, [start])
-  claim keeps_extending(part, [0])
+  claim keeps_extending(part, own)
 
   prove every generation: Int {
-    if generation >= 0 { is_extended(part, [0], generation) }
+    if generation >= 0 { is_extended(part, own, generation) }
   } by {
     // Both generations restore to the original's, and no two symbols restore to the same one.
-    prove is_extended(whole, [start], generation)
-    restored_generation(numbering, part, whole, start, generation)
-    restored_generation(numbering, part, whole, start, generation + 1)
-    grown_known(part, [0], generation)
+    prove is_extended(whole, start, generation)
+    restored_grown(numbering, part, whole, own, generation)
+    restored_grown(numbering, part, whole, own, generation + 1)
+    grown_known(part, own, generation)
   }
 }
 

@@ -8,15 +8,15 @@ part search_lemmas
 import ./digest { are_fragments, has_fragments }
 import ./edge { show_vanishing }
 import ./excerpt {
-  Numbering, excerpt, fragments_are_known, restored_fragments, restored_generation,
-  restored_matches, still_extends, still_show_vanishing, stranger_never_matches,
+  Numbering, excerpt, fragments_are_known, restored_fragments, restored_grown, restored_matches,
+  still_extends, still_show_vanishing, stranger_never_matches,
 }
 import ./expansion { Steps, capped, grown, grown_known, have_rules }
 import ./finder { Finder, too_far }
 import ./fragments
 import ./grammar { Grammar, Id }
 import ./growth { Growth, are_growths, are_lifespans, classify, lifespan_of }
-import ./infinite { Obstacle, keeps_extending }
+import ./infinite { Obstacle, begins_with_itself, keeps_extending }
 import ./lull { late_generation, late_has_them_all }
 import ./matching {
   inside_are_counted, is_nth, matches_before, matches_in_part, matches_inside, nth_is_listed,
@@ -42,7 +42,7 @@ pub type NumberedWord {
 }
   claim @numbering.originals.size == @tower.grammar.rules.size
   claim have_rules(@tower.grammar.rules, @tower.expansion())
-  claim @tower.start == [0] and show_vanishing(@growths, @tower.grammar.rules)
+  claim show_vanishing(@growths, @tower.grammar.rules)
   claim if @generation is some(n) {
     n >= 0 and n == @tower.generation()
   } else {
@@ -56,17 +56,17 @@ pub fn NumberedRules.new(take grammar: Grammar) -> NumberedRules {
   NumberedRules { growths: classify(grammar), grammar }
 }
 
-pub fn NumberedRules.generation(self, start: Id, generation: Int) -> NumberedWord {
-  require start < @grammar.rules.size, generation >= 0
+pub fn NumberedRules.generation(self, start: [Id], generation: Int) -> NumberedWord {
+  require start.all(symbol => symbol < @grammar.rules.size), generation >= 0
   claim result.grows_from(@grammar.rules, start)
   claim result.generation == generation and result.depth() == generation
 
-  (grammar, numbering) = excerpt(@grammar, start)
+  (grammar, numbering, own) = excerpt(@grammar, start)
   growths = numbering.originals.map(symbol => @growths[symbol])
   proof still_show_vanishing(numbering, grammar.rules, @grammar, @growths)
-  proof grown_known(grammar.rules, [0], generation)
+  proof grown_known(grammar.rules, own, generation)
   word = NumberedWord {
-    tower: Tower.new(grammar, growths, [0], generation),
+    tower: Tower.new(grammar, growths, own, generation),
     growths,
     numbering,
     generation,
@@ -76,22 +76,22 @@ pub fn NumberedRules.generation(self, start: Id, generation: Int) -> NumberedWor
   word
 }
 
-pub fn NumberedRules.infinite_word(self, start: Id) -> NumberedWord fails Obstacle {
-  require start < @grammar.rules.size
-  claim succeeds == keeps_extending(@grammar.rules, [start])
-  claim (fails Obstacle.not_a_prefix) == (@grammar.rules[start].first() != start)
+pub fn NumberedRules.infinite_word(self, start: [Id]) -> NumberedWord fails Obstacle {
+  require start.all(symbol => symbol < @grammar.rules.size)
+  claim succeeds == keeps_extending(@grammar.rules, start)
+  claim (fails Obstacle.not_a_prefix) == not begins_with_itself(@grammar.rules, start)
   claim if succeeds {
     result.grows_from(@grammar.rules, start) and result.generation is none
   }
 
-  infinite.check(@grammar, @growths, [start])
-  (grammar, numbering) = excerpt(@grammar, start)
+  infinite.check(@grammar, @growths, start)
+  (grammar, numbering, own) = excerpt(@grammar, start)
   growths = numbering.originals.map(symbol => @growths[symbol])
   proof still_show_vanishing(numbering, grammar.rules, @grammar, @growths)
-  proof still_extends(numbering, grammar.rules, @grammar.rules, start)
-  tower = Tower.full(grammar, growths, [0])
-  proof grown_known(tower.grammar.rules, [0], tower.generation())
-  proof infinite.longer_than_generation(tower.grammar.rules, [0], Int.max_value())
+  proof still_extends(numbering, grammar.rules, @grammar.rules, own)
+  tower = Tower.full(grammar, growths, own)
+  proof grown_known(tower.grammar.rules, own, tower.generation())
+  proof infinite.longer_than_generation(tower.grammar.rules, own, Int.max_value())
   NumberedWord { tower, growths, numbering, generation: none }
 }
 
@@ -245,7 +245,7 @@ fn NumberedWord.finder(self, pattern: [Id]) -> Finder? {
   finder
 }
 
-// Any generation of the word's starting symbol, by full expansion.
+// Any generation of the word's start, by full expansion.
 pub spec fn NumberedWord.stage(self, generation: Int) -> [Id] {
   @numbering.restored(@own_stage(generation))
 }
@@ -267,16 +267,16 @@ pub spec fn NumberedWord.search_depth(self) -> Int {
 
 pub spec fn NumberedWord.searched(self) -> [Id] { @stage(@search_depth()) }
 
-// The matches from a position on, in any generation of the word's starting symbol.
+// The matches from a position on, in any generation of the word's start.
 pub spec fn NumberedWord.matches_from(self, pattern: [Id], from: Int, generation: Int) -> [Int] {
   matches_inside(@stage(generation), pattern, from, @stage(generation).size)
 }
 
 // Whether the word's generations are those of `start` under all of the rules.
-pub spec fn NumberedWord.grows_from(self, rules: [List<Id>], start: Id) -> Bool {
+pub spec fn NumberedWord.grows_from(self, rules: [List<Id>], start: [Id]) -> Bool {
   @numbering.total == rules.size
-    and @expansion() == grown(rules, [start], @depth())
-    and every steps: Steps { @stage(steps.count) == grown(rules, [start], steps.count) }
+    and @expansion() == grown(rules, start, @depth())
+    and every steps: Steps { @stage(steps.count) == grown(rules, start, steps.count) }
 }
 
 // Whether a set has the word's fragments and no others.
@@ -293,11 +293,10 @@ pub proof fn NumberedWord.stage_is_known(self, generation: Int) {
   claim every symbol in @stage(generation) { symbol < @numbering.total }
 }
 
-proof fn NumberedWord.is_restored(self, rules: [List<Id>], start: Id) {
+proof fn NumberedWord.is_restored(self, rules: [List<Id>], start: [Id]) {
   require @numbering.relates(@tower.grammar.rules, rules),
-    @numbering.originals.first() == start,
-    @tower.start == [0]
+    @numbering.restored(@tower.start) == start
   claim @grows_from(rules, start)
 
-  restored_generation(@numbering, @tower.grammar.rules, rules, start, @depth())
+  restored_grown(@numbering, @tower.grammar.rules, rules, @tower.start, @depth())
 }
