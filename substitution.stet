@@ -58,7 +58,7 @@ pub type WordError = unknown_start | negative_generation | not_a_prefix | stops_
 WordError is Shown {
   fn text(self) -> Text {
     match self {
-      :unknown_start => "the starting symbol has no rule"
+      :unknown_start => "a starting symbol has no rule"
       :negative_generation => "a generation can't be negative"
       :not_a_prefix => "the starting symbol's replacement doesn't begin with that symbol"
       :stops_growing => "the generations stop growing"
@@ -163,10 +163,24 @@ pub fn Rules.generation(self, start: S, generation: Int) -> Word<S> fails WordEr
 
   claim terminates
 
-  id = Id(@alphabet.position(start) else fail :unknown_start)
+  @generation_from([start], generation)
+}
+
+// The same for a list of symbols, which is generation 0. It may be empty, or repeat a symbol.
+pub fn Rules.generation_from(self, start: [S], generation: Int) -> Word<S> fails WordError {
+  claim succeeds == (@has_all(start) and generation >= 0)
+  claim if not @has_all(start) { fails WordError.unknown_start }
+  claim if @has_all(start) and generation < 0 { fails WordError.negative_generation }
+  claim if succeeds { result.symbols() == @symbols() }
+  claim if succeeds {
+    not result.is_infinite() and result.expansion() == @expanded_from(start, generation)
+  }
+
+  claim terminates
+
+  ids = @numbered_start(start)
   if generation < 0 { fail :negative_generation }
-  proof spelled_generation(self, id, generation)
-  Word { alphabet: @alphabet, numbered: @numbered.generation([id], generation) }
+  Word { alphabet: @alphabet, numbered: @numbered.generation(ids, generation) }
 }
 
 // The word that every generation of `start` is the beginning of. There's only such a word if each
@@ -409,6 +423,15 @@ pub fn Word.next_match(self, pattern: [S], from: Int, skip: Int = 0) -> NextMatc
   next
 }
 
+fn Rules.numbered_start(self, start: [S]) -> List<Id> fails WordError {
+  claim if @has_all(start) { succeeds } else { fails WordError.unknown_start }
+  claim if succeeds {
+    are_known(@alphabet, result) and spelled(@alphabet, result) == start
+  }
+
+  start.map(symbol => Id(@alphabet.position(symbol) else fail WordError.unknown_start))
+}
+
 // A symbol with no rule gets a number that no word has.
 fn Word.numbered_pattern(self, pattern: [S]) -> List<Id> {
   claim is_numbered(@alphabet, pattern, result)
@@ -489,6 +512,10 @@ pub spec fn Rules.are_given_by(self, rules: [(S, List<S>)]) -> Bool {
 
 pub spec fn Rules.has(self, symbol: S) -> Bool { @alphabet.has(symbol) }
 
+pub spec fn Rules.has_all(self, word: [S]) -> Bool {
+  every symbol in word { @has(symbol) }
+}
+
 pub spec fn Rules.replacement(self, symbol: S) -> [S] {
   if @alphabet.position(symbol) is some(id) {
     spelled(@alphabet, @numbered.grammar.rules[id])
@@ -502,6 +529,10 @@ pub spec fn Rules.replaced(self, word: [S]) -> [S] { word.flat_map(symbol => @re
 // A generation, by full expansion.
 pub spec fn Rules.expanded(self, start: S, generation: Int) -> [S] {
   if generation <= 0 { [start] } else { @replaced(@expanded(start, generation - 1)) }
+}
+
+pub spec fn Rules.expanded_from(self, start: [S], generation: Int) -> [S] {
+  if generation <= 0 { start } else { @replaced(@expanded_from(start, generation - 1)) }
 }
 
 // Whether one constant factor keeps every generation's length to what a class says. No two classes
@@ -543,7 +574,7 @@ pub spec fn Word.depth(self) -> Int { @numbered.depth() }
 // A number of generations that has no limit.
 pub type Steps = expansion.Steps
 
-// Any generation of the word's starting symbol, by full expansion.
+// Any generation of the word's start, by full expansion.
 pub spec fn Word.stage(self, generation: Int) -> [S] {
   spelled(@alphabet, @numbered.stage(generation))
 }

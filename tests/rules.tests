@@ -30,7 +30,7 @@ test "a symbol can be a record" {
 test "each failure says what went wrong" {
   expect "{RuleError.duplicate_rule(2)}" == "rules[2] is a second rule for its symbol"
   expect WordError.all.map(error => "{error}") == [
-    "the starting symbol has no rule",
+    "a starting symbol has no rule",
     "a generation can't be negative",
     "the starting symbol's replacement doesn't begin with that symbol",
     "the generations stop growing",
