@@ -60,7 +60,7 @@ WordError is Shown {
     match self {
       :unknown_start => "a starting symbol has no rule"
       :negative_generation => "a generation can't be negative"
-      :not_a_prefix => "the starting symbol's replacement doesn't begin with that symbol"
+      :not_a_prefix => "the start's replacement doesn't begin with the start"
       :stops_growing => "the generations stop growing"
     }
   }
@@ -208,20 +208,42 @@ pub fn Rules.infinite_word(self, start: S) -> Word<S> fails WordError {
 
   claim terminates
 
-  id = Id(@alphabet.position(start) else fail :unknown_start)
-  proof spelled_verdict(self, id)
-  word = @numbered.infinite_word([id]) catch obstacle {
+  @infinite_word_from([start])
+}
+
+// The same for a list of symbols. It's judged as a whole, so generation 1 has to begin with all of
+// it. The empty list stops growing.
+pub fn Rules.infinite_word_from(self, start: [S]) -> Word<S> fails WordError {
+  claim succeeds == (@has_all(start) and @keeps_extending_from(start))
+  claim if not @has_all(start) { fails WordError.unknown_start }
+  claim if @has_all(start) and fails {
+    if start.is_prefix_of(@replaced(start)) {
+      fails WordError.stops_growing
+    } else {
+      fails WordError.not_a_prefix
+    }
+  }
+
+  claim if succeeds { result.symbols() == @symbols() }
+  claim if succeeds {
+    result.is_infinite() and result.expansion().size > Int.max_value()
+  }
+
+  claim if succeeds { result.expansion() == @expanded_from(start, result.depth()) }
+  claim if succeeds {
+    every steps: Steps {
+      result.stage(steps.count) == @expanded_from(start, steps.count)
+    }
+  }
+
+  claim terminates
+
+  ids = @numbered_start(start)
+  word = @numbered.infinite_word(ids) catch obstacle {
     match obstacle {
       :not_a_prefix => fail :not_a_prefix
       :stops_growing => fail :stops_growing
     }
-  }
-
-  prove every steps: Steps {
-    @expanded(start, steps.count)
-      == spelled(@alphabet, grown(@numbered.grammar.rules, [id], steps.count))
-  } by {
-    spelled_generation(self, id, max(0, steps.count))
   }
 
   Word { alphabet: @alphabet, numbered: word }
@@ -557,6 +579,18 @@ pub spec fn Rules.keeps_extending(self, start: S) -> Bool {
 pub spec fn Rules.is_extended(self, start: S, generation: Int) -> Bool {
   earlier = @expanded(start, generation)
   later = @expanded(start, generation + 1)
+  earlier.is_prefix_of(later) and earlier.size < later.size
+}
+
+pub spec fn Rules.keeps_extending_from(self, start: [S]) -> Bool {
+  every generation: Int {
+    if generation >= 0 { @is_extended_from(start, generation) }
+  }
+}
+
+pub spec fn Rules.is_extended_from(self, start: [S], generation: Int) -> Bool {
+  earlier = @expanded_from(start, generation)
+  later = @expanded_from(start, generation + 1)
   earlier.is_prefix_of(later) and earlier.size < later.size
 }
 

@@ -32,7 +32,7 @@ test "each failure says what went wrong" {
   expect WordError.all.map(error => "{error}") == [
     "a starting symbol has no rule",
     "a generation can't be negative",
-    "the starting symbol's replacement doesn't begin with that symbol",
+    "the start's replacement doesn't begin with the start",
     "the generations stop growing",
   ]
 
