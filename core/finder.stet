@@ -6,7 +6,7 @@ import ./growth { Growth }
 import ./lull { late_generation }
 import ./matching { at_most_total, is_nth, matches_before, nth_before, total_matches }
 import ./mix { extent_of }
-import ./plan { Extent, Level, Part, Plan, countless }
+import ./plan { Extent, Level, Plan, countless }
 import ./stride { Stride, position_in_heir }
 import ./table { too_long }
 import ./tower { max_table_height, min_table_height }
@@ -256,8 +256,16 @@ fn Finder.enter_start(self, index: u64) -> Trail {
 
   at = @offsets.partition_point(offset => offset.matches <= index) - 1
   passed = @offsets[at]
-  proof @plan.position_in_part(@plan.start, at, @generation(), index - passed.matches)
-  @enter_part(@plan.start[at], passed.length, index - passed.matches, top(@levels))
+  inner = index - passed.matches
+  proof @plan.position_in_part(@plan.start, at, @generation(), inner)
+  match @plan.start[at] {
+    :symbol(symbol) => :inside(Place { symbol, start: passed.length, index: inner })
+    :seam(seam, lead) => {
+      proof @plan.seam_is_its_crossing(seam, lead, @generation())
+      distance = @plan.seams[seam].at(top(@levels).generation + lead)[Int(inner)]
+      :found(min(passed.length - u64(distance), too_far))
+    }
+  }
 }
 
 // Goes down to a level that's 2^power generations below the one that the place is at.
@@ -296,8 +304,7 @@ fn Finder.enter_heir(self, place: Place, stride: Stride, below: Level) -> Trail?
   proof position_in_heir(
     @plan, place.symbol, stride.span, stride.floor, heir, below.generation, place.index,
   )
-  start = place.start.saturating_add(passed.length)
-  Place { symbol: heir.symbol, start, index: place.index - passed.matches }.trail()
+  place.enter(heir.symbol, passed)
 }
 
 fn Finder.step_down(self, place: Place, below: Level) -> Trail {
@@ -314,35 +321,21 @@ fn Finder.step_down(self, place: Place, below: Level) -> Trail {
     extent = @plan.extent(part, below)
     if place.is_within(passed, extent) {
       proof @plan.position_in_part(rule, at, steps, place.index - passed.matches)
-      return @enter_part(
-        part,
-        place.start.saturating_add(passed.length),
-        place.index - passed.matches,
-        below,
-      )
+      match part {
+        :symbol(child) => return place.enter(child, passed)
+        :seam(seam, lead) => {
+          proof @plan.seam_is_its_crossing(seam, lead, steps)
+          distance =
+            @plan.seams[seam].at(below.generation + lead)[Int(place.index - passed.matches)]
+          return :found(min(place.start.saturating_add(passed.length) - u64(distance), too_far))
+        }
+      }
     }
 
     passed = passed.plus(extent)
   }
 
   never  // A place's match is inside its symbol.
-}
-
-// Follows a match into a part that begins at `start`, and has `index` matches before this one.
-fn Finder.enter_part(self, part: Part, start: u64, index: u64, level: Level) -> Trail {
-  spec position = min(start + @plan.position([part], level.generation, index), too_far)
-  proved require level.is_right(@plan), @plan.knows(part), position >= 0
-  proved require index < capped(@plan.matches([part], level.generation))
-  claim result.leads_to(@plan, level.generation, position)
-
-  match part {
-    :symbol(symbol) => Place { symbol, start, index }.trail()
-    :seam(seam, lead) => {
-      proof @plan.seam_is_its_crossing(seam, lead, level.generation)
-      distance = @plan.seams[seam].at(level.generation + lead)[Int(index)]
-      :found(min(start - u64(distance), too_far))
-    }
-  }
 }
 
 // Whether the match is in a part that has this extent, and comes after `passed`.
@@ -352,6 +345,10 @@ fn Place.is_within(self, passed: Extent, extent: Extent) -> Bool {
 
 // A match behind a symbol that's too long isn't followed, since it may leave the heir in every
 // generation.
-fn Place.trail(self) -> Trail {
-  if @start == too_long { :found(too_far) } else { :inside(self) }
+fn Place.enter(self, symbol: Id, passed: Extent) -> Trail {
+  proved require passed.matches <= @index
+
+  start = @start.saturating_add(passed.length)
+  if start == too_long { return :found(too_far) }
+  :inside(Place { symbol, start, index: @index - passed.matches })
 }
