@@ -38,6 +38,21 @@ pub spec fn place_of(part: [Id], word: [Id]) -> Int {
     else 0
 }
 
+// A word grows alike without the symbols that vanish.
+pub proof fn grown_survivors(rules: [List<Id>], word: [Id], steps: Int) {
+  spec survivors = word.filter(symbol => grown(rules, [symbol], steps).size > 0)
+  claim grown(rules, survivors, steps) == grown(rules, word, steps)
+
+  decreases word.size
+
+  if word.last() is some(last) {
+    rest = word[..word.size - 1]
+    grown_survivors(rules, rest, steps)
+    grown_through(rules, word, rest.size, steps)
+    grown_join(rules, rest.filter(symbol => grown(rules, [symbol], steps).size > 0), [last], steps)
+  }
+}
+
 pub proof fn occurs_at(word: [Id], from: Int, to: Int) {
   require 0 <= from <= to <= word.size
   claim occurs(word[from..to], word)

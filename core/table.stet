@@ -72,7 +72,14 @@ pub fn grown_offsets(grammar: Grammar, word: [Id], row: Row) -> List<u64> {
   claim are_offsets(result, grammar.rules, word, row.generation)
 
   var offsets: List<u64> = [0]
+  proof grown_nothing(grammar.rules, row.generation)
   for place, symbol in word {
+    invariant offsets.size == place + 1
+    invariant every done, offset in offsets {
+      offset == capped(grown(grammar.rules, word[..done], row.generation).size)
+    }
+
+    proof grown_through(grammar.rules, word, place, row.generation)
     offsets.push(offsets[place].saturating_add(row.lengths[symbol]))
   }
 

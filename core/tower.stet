@@ -1,10 +1,13 @@
 // One generation of a list of symbols, held as the rows of lengths that lead up to it.
 
 import ./cursor { Cursor, counts_of }
-import ./expansion { capped, grown, grown_nothing, have_rules, is_trimmed }
+import ./expansion {
+  capped, grown, grown_join, grown_nothing, grown_through, have_rules, is_trimmed,
+}
 import ./grammar { Grammar, Id }
 import ./growth { Growth }
 import ./leap { Leap, are_doublings, can_land }
+import ./runs { grown_survivors }
 import ./table { Row, are_offsets, first_row, grown_length, grown_offsets, next_row, too_long }
 import ./window { Window }
 
@@ -165,24 +168,42 @@ fn Tower.place_of(self, position: u64) -> Int {
   proved require position < @length()
   claim 0 <= result < @start.size and @offsets[result] <= position < @offsets[result + 1]
 
+  proof grown_nothing(@grammar.rules, @generation())
   @offsets.partition_point(offset => offset <= position) - 1
 }
 
 // A slice, as it's seen from the start.
 fn Tower.first_window(self, from: Int, size: Size) -> Window {
   proved require from >= 0, size > 0, from + size <= @length()
+  spec rules = @grammar.rules
+  claim result.size == size and result.is_tight(rules, @generation())
+  claim result.is_inside(grown(rules, result.symbols, @generation()))
+  claim is_trimmed(grown(rules, result.symbols, @generation()), @expansion(), from - result.skip)
 
   first = @place_of(u64(from))
   last = @place_of(u64(from) + u64(size) - 1)
+  prove first <= last by {
+    if last < first { grown_through(rules, @start[..first], last, @generation()) }
+  }
+
   symbols = @start[first..last + 1].filter(symbol => top(@rows).lengths[symbol] > 0)
+  proof grown_survivors(rules, @start[first..last + 1], @generation())
+  proof grown_join(rules, @start[..first], @start[first..last + 1], @generation())
+  proof grown_through(rules, @start, first, @generation())
+  proof grown_through(rules, @start, last, @generation())
+  prove symbols
+    == @start[first..last + 1].filter(symbol => grown(rules, [symbol], @generation()).size > 0)
+  prove symbols.first() == @start[first]
   Window { symbols, skip: from - Int(@offsets[first]), size }
 }
 
 // A position, as it's seen from the start.
 fn Tower.first_cursor(self, position: Int) -> Cursor {
   proved require 0 <= position < @length()
+  claim result.is_at(@grammar.rules, @generation(), @expansion(), position)
 
   place = @place_of(u64(position))
+  proof grown_through(@grammar.rules, @start, place, @generation())
   Cursor {
     passed: counts_of(@start[..place], @grammar.rules.size),
     symbol: @start[place],
