@@ -13,8 +13,13 @@ import ./digest {
 import ./expansion { Steps, grown, grown_join, grown_known, grown_through, grown_twice, have_rules }
 import ./grammar { Grammar, Id }
 import ./growth { are_lifespans, empty_when_gone, is_gone, lifespans }
-import ./infinite { begins_with_itself, has_lasting_rest, keeps_extending, rest_of }
-import ./runs { covers, covers_grown, covers_part, occurs, occurs_within, run_at, survives }
+import ./infinite {
+  adds_its_rest, begins_with_itself, extends_while_rest_lasts, keeps_extending, rest_of,
+}
+import ./runs {
+  covers, covers_grown, covers_part, occurs, occurs_at, occurs_within, run_at, survives,
+  survivors_are_no_shorter,
+}
 
 pub fn of_generation(grammar: Grammar, start: [Id], generation: Int, size: Size) -> Set<List<Id>> {
   spec word = grown(grammar.rules, start, generation)
@@ -141,6 +146,8 @@ pub fn of_infinite_word(grammar: Grammar, start: [Id], size: Size) -> Set<List<I
   first = beginning(rules, lasting, lasting.size + size - 1)
   var found = Set<List<Id>>(), newest = Digest.of(first, size).fragments
   spec var depth: Int = first.size
+  proof occurs_at(grown(rules, lasting, depth), 0, depth)
+  proof fragments_within(newest, first, grown(rules, lasting, depth), size)
   while not newest.is_empty() {
     invariant depth >= 0 and are_fragments(found, grown(rules, lasting, depth), size)
     invariant are_fragments(newest, grown(rules, lasting, depth), size)
@@ -180,6 +187,7 @@ pub fn of_infinite_word(grammar: Grammar, start: [Id], size: Size) -> Set<List<I
 
   digest = without_ends(found, size)
   spec origin = grown(grammar.rules, start, depth)
+  proof shows_beginning(digest, lasting, first)
   proof closed_shows_all(digest, rules, lasting, depth, depth)
   proof kept_for_ever(grammar, spans, rules, start, last_steps, depth)
   proof grown_known(grammar.rules, start, depth)
@@ -209,16 +217,19 @@ fn beginning(rules: [List<Id>], start: [Id], size: Int) -> List<Id> {
   spec whole = grown(rules, start, size)
   claim result.size == size and start.is_prefix_of(whole) and result.is_prefix_of(whole)
 
+  proof outgrows_start(rules, start, size)
   var word = List<Id>(), next = 0
   while word.size < size {
     // The word is always the replacement of the first `next` symbols.
     invariant 0 <= next <= min(word.size, size) and word == grown(rules, whole[..next], 1)
     decreases size - word.size
 
+    proof reads_on(rules, start, size, next)
     word.extend(rules[if next < start.size { start[next] } else { word[next] }])
     next += 1
   }
 
+  proof reads_on(rules, start, size, next)
   word.truncate(size)
   word
 }

@@ -1,6 +1,6 @@
 // Decides whether a list's generations are the beginnings of one infinite word.
 
-import ./expansion { grown, grown_join, have_rules }
+import ./expansion { grown, grown_join, grown_known, grown_through, have_rules }
 import ./grammar { Grammar, Id }
 import ./growth { Growth, are_lifespans, empty_when_gone, is_gone, lifespan_of }
 
@@ -40,13 +40,23 @@ pub fn check(grammar: Grammar, growths: [Growth], start: [Id]) fails Obstacle {
   claim succeeds == keeps_extending(rules, start)
   claim (fails Obstacle.not_a_prefix) == not begins_with_itself(rules, start)
 
+  proof extends_while_rest_lasts(grammar, spans, start)
+  spec next = grown(rules, start, 1)
   var matched = 0
-  for symbol in start {
-    for child in grammar.rules[symbol] {
+  for place, symbol in start {
+    invariant is_undecided(start, spans, next, grown(rules, start[..place], 1).size, matched)
+
+    spec before = grown(rules, start[..place], 1).size
+    proof grown_through(rules, start, place, 1)
+    for at, child in grammar.rules[symbol] {
+      invariant is_undecided(start, spans, next, before + at, matched)
+
+      prove before + at < next.size and next[before + at] == child
       if matched < start.size {
         if child != start[matched] { fail :not_a_prefix }
         matched += 1
       } else if growths[child] is not :vanishes(_) {
+        prove rest_of(rules, start)[before + at - start.size] == child
         return
       }
     }
@@ -54,6 +64,25 @@ pub fn check(grammar: Grammar, growths: [Growth], start: [Id]) fails Obstacle {
 
   if matched < start.size { fail :not_a_prefix }
   fail :stops_growing
+}
+
+// Whether the first `done` symbols of generation 1 are those of the start, and then ones that
+// vanish.
+spec fn is_undecided(start: [Id], spans: [Int?], next: [Id], done: Int, matched: Int) -> Bool {
+  0 <= done <= next.size
+    and matched == min(done, start.size)
+    and (every at in 0..matched { next[at] == start[at] })
+    and every at in matched..done { next[at] < spans.size and spans[next[at]] is not none }
+}
+
+pub proof fn adds_its_rest(rules: [List<Id>], start: [Id], generation: Int) {
+  require begins_with_itself(rules, start), generation >= 0
+  claim grown(rules, start, generation + 1)
+    == grown(rules, start, generation) + grown(rules, rest_of(rules, start), generation)
+
+  prove grown(rules, start, 1) == start + rest_of(rules, start)
+
+  grown_join(rules, start, rest_of(rules, start), generation)
 }
 
 proof fn extends_until_gone(grammar: Grammar, spans: [Int?], start: [Id], generation: Int) {
@@ -67,7 +96,8 @@ proof fn extends_until_gone(grammar: Grammar, spans: [Int?], start: [Id], genera
   claim is_extended(rules, start, generation)
     == not every child in rest_of(rules, start) { is_gone(spans, child, generation) }
 
-  grown_join(rules, start, rest_of(rules, start), generation)
+  grown_known(rules, start, 1)
+  adds_its_rest(rules, start, generation)
   empty_when_gone(rules, spans, rest_of(rules, start), generation)
 }
 
@@ -91,20 +121,26 @@ pub proof fn longer_than_generation(rules: [List<Id>], start: [Id], generation: 
   if generation > 0 { longer_than_generation(rules, start, generation - 1) }
 }
 
-// Only a start that begins its own replacement, before a symbol that lasts, keeps extending.
-pub proof fn has_lasting_rest(grammar: Grammar, spans: [Int?], start: [Id], longest: Int) {
+// A start keeps extending exactly when it begins its own replacement, before a symbol that lasts.
+pub proof fn extends_while_rest_lasts(grammar: Grammar, spans: [Int?], start: [Id]) {
   spec rules = grammar.rules
+  spec rest = rest_of(rules, start)
 
-  require have_rules(rules, start), are_lifespans(rules, spans), keeps_extending(rules, start)
-  require 0 <= longest <= Int.max_value(),
-    every span in spans {
-      if span is some(n) { n <= longest }
+  require have_rules(rules, start), are_lifespans(rules, spans)
+
+  spec lasts = any child in rest { child < spans.size and spans[child] is none }
+  claim keeps_extending(rules, start) == (begins_with_itself(rules, start) and lasts)
+
+  grown_known(rules, start, 1)
+  if not begins_with_itself(rules, start) {
+    prove not is_extended(rules, start, 0)
+  } else if lasts {
+    prove every generation: Int {
+      if generation >= 0 { is_extended(rules, start, generation) }
+    } by {
+      extends_until_gone(grammar, spans, start, generation)
     }
-
-  claim begins_with_itself(rules, start)
-  claim any child in rest_of(rules, start) { child < spans.size and spans[child] is none }
-
-  // Generation 1 extends the start, and the word still grows once all that can vanish has done so.
-  prove is_extended(rules, start, 0) and is_extended(rules, start, longest)
-  extends_until_gone(grammar, spans, start, longest)
+  } else {
+    extends_until_gone(grammar, spans, start, last_to_vanish(spans, rest))
+  }
 }

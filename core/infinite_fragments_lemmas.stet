@@ -1,4 +1,4 @@
-// Why a search from an infinite word's first fragment finds those of every generation.
+// Why a search from an infinite word's first fragments finds those of every generation.
 
 part of fragments
 
@@ -45,7 +45,7 @@ proof fn kept_still_extends(
   claim extends_itself(rules, kept(spans, start, longest))
   claim begins_with_itself(grammar.rules, start)
 
-  has_lasting_rest(grammar, spans, start, longest)
+  extends_while_rest_lasts(grammar, spans, start)
   kept_for_ever(grammar, spans, rules, start, longest, 1)
 
   // Generation 1 is the start and then the rest, which has a symbol that's kept.
@@ -60,7 +60,63 @@ pub proof fn earlier_occurs(rules: [List<Id>], start: [Id], earlier: Int, later:
 
   if earlier < later {
     earlier_occurs(rules, start, earlier, later - 1)
-    grown_join(rules, start, rest_of(rules, start), later - 1)
+    adds_its_rest(rules, start, later - 1)
+  }
+}
+
+proof fn never_shrinks(rules: [List<Id>], word: [Id], steps: Int) {
+  require never_erase(rules), have_children(rules, word), steps >= 0
+  claim grown(rules, word, steps).size >= word.size
+
+  next_survives(rules, word, 0, steps)
+  survivors_are_no_shorter(rules, word, steps)
+}
+
+proof fn outgrows_start(rules: [List<Id>], start: [Id], generation: Int) {
+  require extends_itself(rules, start), generation >= 0
+  claim start.size > 0 and start.is_prefix_of(grown(rules, start, generation))
+  claim grown(rules, start, generation).size > generation
+  decreases generation
+
+  if generation > 0 {
+    outgrows_start(rules, start, generation - 1)
+    adds_its_rest(rules, start, generation - 1)
+    lines_continue(rules, start, 1)
+    never_shrinks(rules, rest_of(rules, start), generation - 1)
+  }
+}
+
+// Past the start, the writing stays ahead of the reading.
+proof fn reads_on(rules: [List<Id>], start: [Id], size: Int, next: Int) {
+  spec whole = grown(rules, start, size)
+
+  require extends_itself(rules, start), start.is_prefix_of(whole), 0 <= next <= size < whole.size
+
+  spec word = grown(rules, whole[..next], 1)
+  claim whole[next] < rules.size and rules[whole[next]].size > 0
+  claim word + rules[whole[next]] == grown(rules, whole[..next + 1], 1)
+  claim next < start.size or next < word.size
+  claim every at in 0..min(word.size, whole.size) { word[at] == whole[at] }
+
+  lines_continue(rules, start, size)
+  grown_through(rules, whole, next, 1)
+  grown_twice(rules, start, size, 1)
+  adds_its_rest(rules, start, size)
+  if next >= start.size {
+    prove whole[..next] == start + whole[start.size..next]
+    grown_join(rules, start, whole[start.size..next], 1)
+    never_shrinks(rules, whole[start.size..next], 1)
+  }
+}
+
+proof fn shows_beginning(digest: Digest, start: [Id], first: [Id]) {
+  require start.is_prefix_of(first), first.size == start.size + digest.size - 1
+  require has_fragments(digest.fragments, first, digest.size)
+  claim digest.shows_all(start)
+
+  prove every at in 0..start.size { digest.shows(run_at(start, at, digest.size)) } by {
+    prove is_listed(digest.fragments, run_at(first, at, digest.size))
+    prove run_at(start, at, digest.size).is_prefix_of(run_at(first, at, digest.size))
   }
 }
 
