@@ -1,9 +1,12 @@
 // Why an infinite word that goes long enough without a new match never has another. None of this is
 // ever compiled.
 
-import ./expansion { capped }
+part lull_lemmas
+
+import ./expansion { capped, replaced }
 import ./grammar { Id }
-import ./plan { Gauge, Part, Plan }
+import ./infinite { begins_with_itself }
+import ./plan { Gauge, Part, Plan, symbols_of }
 
 // Every seam repeats from this generation on, whatever its lead.
 const repeating: i128 = 1 << 66
@@ -131,41 +134,39 @@ proof fn quiet_for_ever(plan: Plan, part: Part, from: Int, to: Int) {
   }
 }
 
-spec fn found_by(plan: Plan, generation: Int) -> Int { plan.matches([:symbol(0)], generation) }
+// The matches that are inside what one starting symbol grows to. The others cross the start's
+// seams.
+spec fn found_by(plan: Plan, generation: Int) -> Int {
+  plan.matches(as_parts(symbols_of(plan.start)), generation)
+}
 
-// Each generation adds the matches of the rest of the starting symbol's rule.
+// Each generation adds the matches of the rest of the start's replacement.
 proof fn gains_the_rest(plan: Plan, generation: Int) {
-  require plan.rules[0].first() == :symbol(0), generation >= 0
+  require begins_with_start(plan), generation >= 0
 
   spec gained = found_by(plan, generation + 1) - found_by(plan, generation)
   claim gained >= 0
-  claim (gained == 0) == every part in plan.rules[0][1..] { plan.matches([part], generation) == 0 }
+  claim (gained == 0) == every part in added_parts(plan) { plan.matches([part], generation) == 0 }
 
-  gauge = Gauge { generation, is_length: false }
-  first_and_rest(plan, plan.rules[0], gauge)
-  plan.amount_by_parts(plan.rules[0][1..], gauge)
-}
-
-proof fn first_and_rest(plan: Plan, parts: [Part], gauge: Gauge) {
-  require parts.size > 0
-  claim plan.amount(parts, gauge) == plan.amount([parts[0]], gauge) + plan.amount(parts[1..], gauge)
-  decreases parts.size
-
-  if parts.size > 1 { first_and_rest(plan, parts[..parts.size - 1], gauge) }
+  adds_parts(plan, generation)
+  plan.amount_by_parts(added_parts(plan), Gauge { generation, is_length: false })
 }
 
 proof fn never_loses(plan: Plan, from: Int, to: Int) {
-  require plan.rules[0].first() == :symbol(0), 0 <= from <= to
+  require begins_with_start(plan), 0 <= from <= to
   claim found_by(plan, from) <= found_by(plan, to)
   decreases to
 
-  if from < to { never_loses(plan, from, to - 1) }
+  if from < to {
+    never_loses(plan, from, to - 1)
+    gains_the_rest(plan, to - 1)
+  }
 }
 
 proof fn none_after_lull(plan: Plan, from: Int, to: Int) {
   spec end = from + 2 * lull
 
-  require plan.rules[0].first() == :symbol(0), from >= repeating, to >= end
+  require begins_with_start(plan), from >= repeating, to >= end
   require found_by(plan, end) == found_by(plan, from)
 
   claim found_by(plan, to) == found_by(plan, from)
@@ -174,7 +175,8 @@ proof fn none_after_lull(plan: Plan, from: Int, to: Int) {
 
   if to > end {
     none_after_lull(plan, from, to - 1)
-    prove every part in plan.rules[0][1..] { plan.matches([part], to - 1) == 0 } by {
+    added_are_known(plan)
+    prove every part in added_parts(plan) { plan.matches([part], to - 1) == 0 } by {
       quiet_in_lull(plan, part, from, end)
       quiet_for_ever(plan, part, from, to)
     }
@@ -184,7 +186,7 @@ proof fn none_after_lull(plan: Plan, from: Int, to: Int) {
 }
 
 proof fn quiet_in_lull(plan: Plan, part: Part, from: Int, to: Int) {
-  require plan.rules[0].first() == :symbol(0), plan.rules[0][1..].has(part), from >= 0
+  require begins_with_start(plan), added_parts(plan).has(part), from >= 0
   require found_by(plan, to) == found_by(plan, from)
   claim is_quiet(plan, part, from, to)
 
@@ -199,7 +201,7 @@ proof fn quiet_in_lull(plan: Plan, part: Part, from: Int, to: Int) {
 proof fn one_a_stretch(plan: Plan, stretches: Int, later: Int) {
   spec end = repeating + stretches * 2 * lull
 
-  require plan.rules[0].first() == :symbol(0), stretches >= 0, later >= end
+  require begins_with_start(plan), stretches >= 0, later >= end
 
   claim found_by(plan, end) >= min(stretches, found_by(plan, later))
 
@@ -216,13 +218,25 @@ proof fn one_a_stretch(plan: Plan, stretches: Int, later: Int) {
 // By this generation, an infinite word has either all of its matches or countless ones.
 pub const late_generation: i128 = (1 << 114) - 1
 
-pub proof fn late_has_them_all(plan: Plan, generation: Int) {
-  require plan.rules[0].first() == :symbol(0), generation >= 0
-  claim capped(plan.matches([:symbol(0)], generation))
-    <= plan.matches([:symbol(0)], late_generation)
+// A generation after both that one and this one, in which each seam is as it is in the late one.
+pub spec fn later_in_phase(plan: Plan, generation: Int) -> Int {
+  claim result >= max(generation, late_generation)
 
-  later = max(generation, late_generation)
+  late_generation + max(0, generation) * common_period(plan, seams_of(plan.start))
+}
+
+pub proof fn late_has_them_all(plan: Plan, rules: [List<Id>], start: [Id], generation: Int) {
+  require plan.has_symbols(rules, start), begins_with_itself(rules, start), generation >= 0
+
+  spec later = later_in_phase(plan, generation)
+  claim capped(plan.matches(plan.start, later)) <= plan.matches(plan.start, late_generation)
+
+  replaced_has_symbols(plan, rules, start, start)
   one_a_stretch(plan, 1 << 64, later)
-  never_loses(plan, generation, later)
   never_loses(plan, repeating + (1 << 64) * 2 * lull, late_generation)
+
+  // The start's seams have as many matches in the one generation as in the other.
+  symbols_and_seams(plan, plan.start, later)
+  symbols_and_seams(plan, plan.start, late_generation)
+  seams_repeat(plan, seams_of(plan.start), late_generation, generation)
 }

@@ -17,7 +17,7 @@ import ./fragments
 import ./grammar { Grammar, Id }
 import ./growth { Growth, are_growths, are_lifespans, classify, lifespan_of }
 import ./infinite { Obstacle, begins_with_itself, keeps_extending }
-import ./lull { late_generation, late_has_them_all }
+import ./lull { late_generation, late_has_them_all, later_in_phase }
 import ./matching {
   inside_are_counted, is_nth, matches_before, matches_in_part, matches_inside, nth_is_listed,
   prefix_has_no_more, rest_are_counted, same_inside_prefix, total_matches,
@@ -92,7 +92,9 @@ pub fn NumberedRules.infinite_word(self, start: [Id]) -> NumberedWord fails Obst
   tower = Tower.full(grammar, growths, own)
   proof grown_known(tower.grammar.rules, own, tower.generation())
   proof infinite.longer_than_generation(tower.grammar.rules, own, Int.max_value())
-  NumberedWord { tower, growths, numbering, generation: none }
+  word = NumberedWord { tower, growths, numbering, generation: none }
+  proof word.is_restored(@grammar.rules, start)
+  word
 }
 
 // This stops at the largest u64.

@@ -115,6 +115,17 @@ pub spec fn Plan.describes(self, parts: [Part], generation: Int, word: [Id]) -> 
     }
 }
 
+pub spec fn symbols_of(parts: [Part]) -> [Id] {
+  parts.filter_map(part => if part is :symbol(symbol) { symbol } else { none })
+}
+
+// Whether the plan, without its seams, is these rules and this start.
+pub spec fn Plan.has_symbols(self, rules: [List<Id>], start: [Id]) -> Bool {
+  symbols_of(@start) == start
+    and @rules.size == rules.size
+    and every symbol, rule in @rules { symbols_of(rule) == rules[symbol] }
+}
+
 // The plan for one generation of `start`, or with none for all of them.
 pub fn Plan.new(
   grammar: Grammar,
@@ -126,7 +137,7 @@ pub fn Plan.new(
   proved require show_vanishing(growths, grammar.rules), grammar.rules.size > 0, pattern.size > 0
   proved require have_rules(grammar.rules, start), (generation else 0) >= 0
   claim result.pattern == pattern and result.rules.size == grammar.rules.size
-  claim if grammar.rules[0].first() == 0 { result.rules[0].first() == :symbol(0) }
+  claim result.has_symbols(grammar.rules, start)
   claim every steps: Steps {
     if steps.count >= 0 and (generation else steps.count) == steps.count {
       result.describes(result.start, steps.count, grown(grammar.rules, start, steps.count))
@@ -168,7 +179,13 @@ pub fn Plan.new(
   // it's spared the cost of going there.
   first = if generation is some(last) and start.size > 1 { last } else { 0 }
   at_top = Follower.new(grammar, growths, pattern, first, generation.map(last => i128(last) + 1))
+  spec rule_seams = seams
   start_parts = parts_of(start, at_top, edit seams)
+  prove every symbol, parts in rules {
+    are_parts(parts, grammar.rules[symbol], followers[symbol], seams)
+  } by {
+    still_parts(parts, grammar.rules[symbol], followers[symbol], rule_seams, seams)
+  }
 
   plan = Plan { start: start_parts, rules, heirs, seams, pattern }
   prove every steps: Steps {
@@ -176,7 +193,13 @@ pub fn Plan.new(
       plan.describes(plan.start, steps.count, grown(grammar.rules, start, steps.count))
     }
   } by {
-    plan.describes_symbol(followers, grammar.rules, exits, generation, 0, steps.count)
+    prove every symbol in start {
+      plan.describes([:symbol(symbol)], steps.count, grown(grammar.rules, [symbol], steps.count))
+    } by {
+      plan.describes_symbol(followers, grammar.rules, exits, generation, symbol, steps.count)
+    }
+
+    plan.describes_rule(plan.start, start, at_top, steps.count)
   }
 
   plan

@@ -78,11 +78,8 @@ spec fn is_always_cut(parts: [Part], rule: [Id], follower: Follower, seams: [Sea
 
 spec fn are_parts(parts: [Part], rule: [Id], follower: Follower, seams: [Seam]) -> Bool {
   (every part in parts { part.is_among(follower.rules().size, seams.size) })
-    and (if rule.first() is some(child) {
-      parts.first() == :symbol(child)
-    } else {
-      parts.size == 0
-    })
+    and symbols_of(parts) == rule
+    and (rule.size > 0 or parts.size == 0)
     and is_always_cut(parts, rule, follower, seams)
 }
 

@@ -2,7 +2,7 @@
 
 part of seam
 
-proof fn Seam.repeats(self, generation: Int, times: Int) {
+pub proof fn Seam.repeats(self, generation: Int, times: Int) {
   require generation >= @first + @crossings.size - @period, times >= 0
   claim @crossing(generation + times * @period) == @crossing(generation)
   decreases times

@@ -12,6 +12,7 @@ spec fn NumberedWord.is_searched_far_enough(self, pattern: [Id]) -> Bool {
 
 spec fn NumberedWord.is_planned_by(self, plan: Plan, pattern: [Id]) -> Bool {
   pattern.size > 0
+    and plan.has_symbols(@tower.grammar.rules, @tower.start)
     and @numbering.knows(plan.pattern)
     and @numbering.restored(plan.pattern) == pattern
     and every steps: Steps {
@@ -23,13 +24,16 @@ spec fn NumberedWord.is_planned_by(self, plan: Plan, pattern: [Id]) -> Bool {
 
 proof fn NumberedWord.starts_with_itself(self) {
   require @generation is none
-  claim @tower.grammar.rules[0].first() == 0
+  claim begins_with_itself(@tower.grammar.rules, @tower.start)
+
+  prove infinite.is_extended(@tower.grammar.rules, @tower.start, 0)
 }
 
 proof fn NumberedWord.stage_is_prefix(self, earlier: Int, later: Int) {
   require @generation is none, 0 <= earlier <= later
   claim @stage(earlier).is_prefix_of(@stage(later))
 
+  @starts_with_itself()
   fragments.earlier_occurs(@tower.grammar.rules, @tower.start, earlier, later)
 }
 
@@ -81,7 +85,6 @@ proof fn NumberedWord.is_searched_by(self, finder: Finder, pattern: [Id]) {
   spec plan = finder.plan
 
   require @is_planned_by(plan, pattern), 0 <= finder.generation() <= late_generation
-  require if @tower.grammar.rules[0].first() == 0 { plan.rules[0].first() == :symbol(0) }
   require finder.generation() == @search_depth()
     or (@generation is none and finder.exact_total() >= u64.max_value())
 
@@ -92,7 +95,6 @@ proof fn NumberedWord.is_searched_by(self, finder: Finder, pattern: [Id]) {
   word = @stage(reached.count)
   @stage_is_planned(plan, pattern, reached, 0)
   if @generation is none {
-    @starts_with_itself()
     @stage_is_prefix(reached.count, late_generation)
     @late_is_far_enough(plan, pattern)
   }
@@ -106,15 +108,21 @@ proof fn NumberedWord.is_searched_by(self, finder: Finder, pattern: [Id]) {
 }
 
 proof fn NumberedWord.late_is_far_enough(self, plan: Plan, pattern: [Id]) {
-  require @generation is none, @is_planned_by(plan, pattern), plan.rules[0].first() == :symbol(0)
+  require @generation is none, @is_planned_by(plan, pattern)
   claim @is_searched_far_enough(pattern)
 
+  @starts_with_itself()
   @stage_is_planned(plan, pattern, Steps { count: late_generation }, 0)
   prove every steps: Steps {
     capped(total_matches(@stage(steps.count), pattern)) <= total_matches(@searched(), pattern)
   } by {
-    @stage_is_planned(plan, pattern, Steps { count: max(0, steps.count) }, 0)
-    late_has_them_all(plan, max(0, steps.count))
+    // This generation begins a later one, which has no more matches than the one that's searched.
+    generation = max(0, steps.count)
+    later = later_in_phase(plan, generation)
+    @stage_is_prefix(generation, later)
+    prefix_has_no_more(@stage(generation), @stage(later), pattern, 0)
+    @stage_is_planned(plan, pattern, Steps { count: later }, 0)
+    late_has_them_all(plan, @tower.grammar.rules, @tower.start, generation)
   }
 }
 
