@@ -7,16 +7,24 @@ must only panic explicitly
 
 import ./substitution { Rules }
 
-pub fn ask_of_chars(rules: [(Char, List<Char>)], start: Char, n: Int) { ask(rules, start, n) }
+pub fn ask_of_chars(rules: [(Char, List<Char>)], start: Char, list: [Char], n: Int) {
+  ask(rules, start, list, n)
+}
 
-pub fn ask_of_ints(rules: [(Int, List<Int>)], start: Int, n: Int) { ask(rules, start, n) }
+pub fn ask_of_ints(rules: [(Int, List<Int>)], start: Int, list: [Int], n: Int) {
+  ask(rules, start, list, n)
+}
 
-pub fn ask_of_texts(rules: [(Text, List<Text>)], start: Text, n: Int) { ask(rules, start, n) }
+pub fn ask_of_texts(rules: [(Text, List<Text>)], start: Text, list: [Text], n: Int) {
+  ask(rules, start, list, n)
+}
 
-fn ask<S: Key + Copy + Owned>(given: [(S, List<S>)], start: S, n: Int) {
+fn ask<S: Key + Copy + Owned>(given: [(S, List<S>)], start: S, list: [S], n: Int) {
   rules = Rules.new(given)
   _ = rules.symbols()
   _ = rules.growth(start)
+  _ = rules.generation_from(list, n)
+  _ = rules.infinite_word_from(list)
   word = if n < 0 { rules.infinite_word(start) } else { rules.generation(start, n) }
   _ = word.length()
   _ = word.at(n)

@@ -163,6 +163,7 @@ pub fn Rules.generation(self, start: S, generation: Int) -> Word<S> fails WordEr
 
   claim terminates
 
+  proof expands_alone(self, start, generation)
   @generation_from([start], generation)
 }
 
@@ -180,6 +181,7 @@ pub fn Rules.generation_from(self, start: [S], generation: Int) -> Word<S> fails
 
   ids = @numbered_start(start)
   if generation < 0 { fail :negative_generation }
+  proof spelled_grown(self, ids, generation)
   Word { alphabet: @alphabet, numbered: @numbered.generation(ids, generation) }
 }
 
@@ -207,6 +209,13 @@ pub fn Rules.infinite_word(self, start: S) -> Word<S> fails WordError {
   }
 
   claim terminates
+
+  proof extends_alone(self, start)
+  prove every steps: Steps {
+    @expanded_from([start], steps.count) == @expanded(start, steps.count)
+  } by {
+    expands_alone(self, start, steps.count)
+  }
 
   @infinite_word_from([start])
 }
@@ -239,11 +248,19 @@ pub fn Rules.infinite_word_from(self, start: [S]) -> Word<S> fails WordError {
   claim terminates
 
   ids = @numbered_start(start)
+  proof spelled_verdict(self, ids)
   word = @numbered.infinite_word(ids) catch obstacle {
     match obstacle {
       :not_a_prefix => fail :not_a_prefix
       :stops_growing => fail :stops_growing
     }
+  }
+
+  prove every steps: Steps {
+    @expanded_from(start, steps.count)
+      == spelled(@alphabet, grown(@numbered.grammar.rules, ids, steps.count))
+  } by {
+    spelled_grown(self, ids, max(0, steps.count))
   }
 
   Word { alphabet: @alphabet, numbered: word }

@@ -48,6 +48,43 @@ proof fn spelled_replaced<S: Key + Copy + Owned>(rules: Rules<S>, ids: [Id]) {
   }
 }
 
+proof fn spelled_grown<S: Key + Copy + Owned>(rules: Rules<S>, start: [Id], generation: Int) {
+  require are_known(rules.alphabet, start), generation >= 0
+
+  spec ids = grown(rules.numbered.grammar.rules, start, generation)
+  claim rules.expanded_from(spelled(rules.alphabet, start), generation)
+    == spelled(rules.alphabet, ids)
+  claim are_known(rules.alphabet, ids)
+
+  decreases generation
+
+  if generation > 0 {
+    earlier = grown(rules.numbered.grammar.rules, start, generation - 1)
+    spelled_grown(rules, start, generation - 1)
+    grown_twice(rules.numbered.grammar.rules, start, generation - 1, 1)
+    spelled_replaced(rules, earlier)
+  }
+}
+
+// A list of one symbol has that symbol's generations.
+proof fn expands_alone<S: Key + Copy + Owned>(rules: Rules<S>, symbol: S, generation: Int) {
+  claim rules.expanded_from([symbol], generation) == rules.expanded(symbol, generation)
+  decreases generation
+
+  if generation > 0 { expands_alone(rules, symbol, generation - 1) }
+}
+
+proof fn extends_alone<S: Key + Copy + Owned>(rules: Rules<S>, symbol: S) {
+  claim rules.keeps_extending_from([symbol]) == rules.keeps_extending(symbol)
+
+  prove every generation: Int {
+    rules.is_extended_from([symbol], generation) == rules.is_extended(symbol, generation)
+  } by {
+    expands_alone(rules, symbol, generation)
+    expands_alone(rules, symbol, generation + 1)
+  }
+}
+
 proof fn spelled_generation<S: Key + Copy + Owned>(rules: Rules<S>, id: Id, generation: Int) {
   require id < rules.alphabet.size, generation >= 0
 
@@ -55,32 +92,25 @@ proof fn spelled_generation<S: Key + Copy + Owned>(rules: Rules<S>, id: Id, gene
   claim rules.expanded(rules.alphabet.key_at(id), generation) == spelled(rules.alphabet, ids)
   claim are_known(rules.alphabet, ids)
 
-  decreases generation
-
-  if generation > 0 {
-    earlier = grown(rules.numbered.grammar.rules, [id], generation - 1)
-    spelled_generation(rules, id, generation - 1)
-    grown_twice(rules.numbered.grammar.rules, [id], generation - 1, 1)
-    spelled_replaced(rules, earlier)
-    replaced_known(rules, earlier)
-  }
+  spelled_grown(rules, [id], generation)
+  expands_alone(rules, rules.alphabet.key_at(id), generation)
 }
 
 proof fn replaced_known<S: Key + Copy + Owned>(rules: Rules<S>, ids: [Id]) {
   claim are_known(rules.alphabet, replaced(rules.numbered.grammar.rules, ids))
 }
 
-proof fn spelled_extension<S: Key + Copy + Owned>(rules: Rules<S>, id: Id, generation: Int) {
-  require id < rules.alphabet.size, generation >= 0
-  claim rules.is_extended(rules.alphabet.key_at(id), generation)
-    == infinite.is_extended(rules.numbered.grammar.rules, [id], generation)
+proof fn spelled_extension<S: Key + Copy + Owned>(rules: Rules<S>, start: [Id], generation: Int) {
+  require are_known(rules.alphabet, start), generation >= 0
+  claim rules.is_extended_from(spelled(rules.alphabet, start), generation)
+    == infinite.is_extended(rules.numbered.grammar.rules, start, generation)
 
-  spelled_generation(rules, id, generation)
-  spelled_generation(rules, id, generation + 1)
+  spelled_grown(rules, start, generation)
+  spelled_grown(rules, start, generation + 1)
   spelled_prefix(
     rules.alphabet,
-    grown(rules.numbered.grammar.rules, [id], generation),
-    grown(rules.numbered.grammar.rules, [id], generation + 1),
+    grown(rules.numbered.grammar.rules, start, generation),
+    grown(rules.numbered.grammar.rules, start, generation + 1),
   )
 }
 
@@ -103,19 +133,25 @@ proof fn spelled_once<S: Key + Copy + Owned>(alphabet: Set<S>, a: Id, b: Id) {
   claim if alphabet.key_at(a) == alphabet.key_at(b) { a == b }
 }
 
-proof fn spelled_verdict<S: Key + Copy + Owned>(rules: Rules<S>, id: Id) {
-  require id < rules.alphabet.size
-  claim rules.keeps_extending(rules.alphabet.key_at(id))
-    == infinite.keeps_extending(rules.numbered.grammar.rules, [id])
+proof fn spelled_verdict<S: Key + Copy + Owned>(rules: Rules<S>, ids: [Id]) {
+  require are_known(rules.alphabet, ids)
+
+  spec start = spelled(rules.alphabet, ids)
+  spec numbered = rules.numbered.grammar.rules
+  claim rules.keeps_extending_from(start) == infinite.keeps_extending(numbered, ids)
+  claim start.is_prefix_of(rules.replaced(start)) == infinite.begins_with_itself(numbered, ids)
 
   prove every generation: Int {
     if generation >= 0 {
-      rules.is_extended(rules.alphabet.key_at(id), generation)
-        == infinite.is_extended(rules.numbered.grammar.rules, [id], generation)
+      rules.is_extended_from(start, generation) == infinite.is_extended(numbered, ids, generation)
     }
   } by {
-    spelled_extension(rules, id, generation)
+    spelled_extension(rules, ids, generation)
   }
+
+  spelled_replaced(rules, ids)
+  replaced_known(rules, ids)
+  spelled_prefix(rules.alphabet, ids, replaced(numbered, ids))
 }
 
 proof fn spelled_lifespan<S: Key + Copy + Owned>(rules: Rules<S>, id: Id) {
