@@ -261,7 +261,6 @@ fn Finder.enter_start(self, index: u64) -> Trail {
   match @plan.start[at] {
     :symbol(symbol) => :inside(Place { symbol, start: passed.length, index: inner })
     :seam(seam, lead) => {
-      proof @plan.seam_is_its_crossing(seam, lead, @generation())
       distance = @plan.seams[seam].at(top(@levels).generation + lead)[Int(inner)]
       :found(min(passed.length - u64(distance), too_far))
     }

@@ -147,7 +147,6 @@ pub fn of_infinite_word(grammar: Grammar, start: [Id], size: Size) -> Set<List<I
   var found = Set<List<Id>>(), newest = Digest.of(first, size).fragments
   spec var depth: Int = first.size
   proof occurs_at(grown(rules, lasting, depth), 0, depth)
-  proof fragments_within(newest, first, grown(rules, lasting, depth), size)
   while not newest.is_empty() {
     invariant depth >= 0 and are_fragments(found, grown(rules, lasting, depth), size)
     invariant are_fragments(newest, grown(rules, lasting, depth), size)

@@ -47,7 +47,6 @@ pub fn check(grammar: Grammar, growths: [Growth], start: [Id]) fails Obstacle {
     invariant is_undecided(start, spans, next, grown(rules, start[..place], 1).size, matched)
 
     spec before = grown(rules, start[..place], 1).size
-    proof grown_through(rules, start, place, 1)
     for at, child in grammar.rules[symbol] {
       invariant is_undecided(start, spans, next, before + at, matched)
 
@@ -81,8 +80,6 @@ pub proof fn adds_its_rest(rules: [List<Id>], start: [Id], generation: Int) {
     == grown(rules, start, generation) + grown(rules, rest_of(rules, start), generation)
 
   prove grown(rules, start, 1) == start + rest_of(rules, start)
-
-  grown_join(rules, start, rest_of(rules, start), generation)
 }
 
 proof fn extends_until_gone(grammar: Grammar, spans: [Int?], start: [Id], generation: Int) {

@@ -58,10 +58,7 @@ pub proof fn earlier_occurs(rules: [List<Id>], start: [Id], earlier: Int, later:
   claim occurs(grown(rules, start, earlier), grown(rules, start, later))
   decreases later
 
-  if earlier < later {
-    earlier_occurs(rules, start, earlier, later - 1)
-    adds_its_rest(rules, start, later - 1)
-  }
+  if earlier < later { earlier_occurs(rules, start, earlier, later - 1) }
 }
 
 proof fn never_shrinks(rules: [List<Id>], word: [Id], steps: Int) {
@@ -69,7 +66,6 @@ proof fn never_shrinks(rules: [List<Id>], word: [Id], steps: Int) {
   claim grown(rules, word, steps).size >= word.size
 
   next_survives(rules, word, 0, steps)
-  survivors_are_no_shorter(rules, word, steps)
 }
 
 proof fn outgrows_start(rules: [List<Id>], start: [Id], generation: Int) {
@@ -99,25 +95,15 @@ proof fn reads_on(rules: [List<Id>], start: [Id], size: Int, next: Int) {
   claim every at in 0..min(word.size, whole.size) { word[at] == whole[at] }
 
   lines_continue(rules, start, size)
-  grown_through(rules, whole, next, 1)
   grown_twice(rules, start, size, 1)
   adds_its_rest(rules, start, size)
-  if next >= start.size {
-    prove whole[..next] == start + whole[start.size..next]
-    grown_join(rules, start, whole[start.size..next], 1)
-    never_shrinks(rules, whole[start.size..next], 1)
-  }
+  if next >= start.size { never_shrinks(rules, whole[start.size..next], 1) }
 }
 
 proof fn shows_beginning(digest: Digest, start: [Id], first: [Id]) {
   require start.is_prefix_of(first), first.size == start.size + digest.size - 1
   require has_fragments(digest.fragments, first, digest.size)
   claim digest.shows_all(start)
-
-  prove every at in 0..start.size { digest.shows(run_at(start, at, digest.size)) } by {
-    prove is_listed(digest.fragments, run_at(first, at, digest.size))
-    prove run_at(start, at, digest.size).is_prefix_of(run_at(first, at, digest.size))
-  }
 }
 
 proof fn still_followed(

@@ -175,7 +175,6 @@ proof fn none_after_lull(plan: Plan, from: Int, to: Int) {
 
   if to > end {
     none_after_lull(plan, from, to - 1)
-    added_are_known(plan)
     prove every part in added_parts(plan) { plan.matches([part], to - 1) == 0 } by {
       quiet_in_lull(plan, part, from, end)
       quiet_for_ever(plan, part, from, to)

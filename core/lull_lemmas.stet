@@ -36,15 +36,6 @@ proof fn replaced_has_symbols(plan: Plan, rules: [List<Id>], start: [Id], word: 
   }
 }
 
-proof fn added_are_known(plan: Plan) {
-  claim every part in added_parts(plan) { plan.knows(part) }
-
-  parts = replaced_parts(plan, symbols_of(plan.start))
-  prove every part in parts { plan.knows(part) }
-  prove every symbol in symbols_of(parts) { symbol < plan.rules.size }
-  unfold added_parts(plan)
-}
-
 proof fn matches_add_up(plan: Plan, left: [Part], right: [Part], generation: Int) {
   claim plan.matches(left + right, generation)
     == plan.matches(left, generation) + plan.matches(right, generation)
@@ -64,14 +55,6 @@ proof fn symbols_and_seams(plan: Plan, parts: [Part], generation: Int) {
   if parts.last() is some(last) {
     rest = parts[..parts.size - 1]
     symbols_and_seams(plan, rest, generation)
-    prove parts == rest + [last]
-    matches_add_up(plan, rest, [last], generation)
-    if last is :symbol(_) {
-      prove as_parts(symbols_of(parts)) == as_parts(symbols_of(rest)) + [last]
-      matches_add_up(plan, as_parts(symbols_of(rest)), [last], generation)
-    } else {
-      matches_add_up(plan, seams_of(rest), [last], generation)
-    }
   }
 }
 
@@ -84,9 +67,6 @@ proof fn word_is_its_rules(plan: Plan, word: [Id], generation: Int) {
   if word.last() is some(last) {
     rest = word[..word.size - 1]
     word_is_its_rules(plan, rest, generation)
-    plan.symbol_is_its_rule(last, generation, 0)
-    prove word == rest + [last]
-    matches_add_up(plan, as_parts(rest), [:symbol(last)], generation + 1)
     matches_add_up(plan, replaced_parts(plan, rest), plan.rule(last), generation)
   }
 }
@@ -98,12 +78,9 @@ proof fn adds_parts(plan: Plan, generation: Int) {
 
   start = symbols_of(plan.start)
   parts = replaced_parts(plan, start)
-  unfold begins_with_start(plan)
-  unfold added_parts(plan)
   rest = as_parts(symbols_of(parts)[start.size..])
   word_is_its_rules(plan, start, generation)
   symbols_and_seams(plan, parts, generation)
-  prove as_parts(symbols_of(parts)) == as_parts(start) + rest
   matches_add_up(plan, as_parts(start), rest, generation)
   matches_add_up(plan, rest, seams_of(parts), generation)
 }

@@ -181,6 +181,8 @@ pub fn Plan.new(
   at_top = Follower.new(grammar, growths, pattern, first, generation.map(last => i128(last) + 1))
   spec rule_seams = seams
   start_parts = parts_of(start, at_top, edit seams)
+
+  // Adding the start's seams has left those of the rules as they were.
   prove every symbol, parts in rules {
     are_parts(parts, grammar.rules[symbol], followers[symbol], seams)
   } by {

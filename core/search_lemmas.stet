@@ -25,15 +25,12 @@ spec fn NumberedWord.is_planned_by(self, plan: Plan, pattern: [Id]) -> Bool {
 proof fn NumberedWord.starts_with_itself(self) {
   require @generation is none
   claim begins_with_itself(@tower.grammar.rules, @tower.start)
-
-  prove infinite.is_extended(@tower.grammar.rules, @tower.start, 0)
 }
 
 proof fn NumberedWord.stage_is_prefix(self, earlier: Int, later: Int) {
   require @generation is none, 0 <= earlier <= later
   claim @stage(earlier).is_prefix_of(@stage(later))
 
-  @starts_with_itself()
   fragments.earlier_occurs(@tower.grammar.rules, @tower.start, earlier, later)
 }
 

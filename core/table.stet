@@ -74,6 +74,7 @@ pub fn grown_offsets(grammar: Grammar, word: [Id], row: Row) -> List<u64> {
   var offsets: List<u64> = [0]
   proof grown_nothing(grammar.rules, row.generation)
   for place, symbol in word {
+    // Each offset so far is the length that the symbols before it grow to.
     invariant offsets.size == place + 1
     invariant every done, offset in offsets {
       offset == capped(grown(grammar.rules, word[..done], row.generation).size)

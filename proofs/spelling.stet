@@ -74,6 +74,7 @@ proof fn expands_alone<S: Key + Copy + Owned>(rules: Rules<S>, symbol: S, genera
   if generation > 0 { expands_alone(rules, symbol, generation - 1) }
 }
 
+// So it has an infinite word exactly when that symbol does.
 proof fn extends_alone<S: Key + Copy + Owned>(rules: Rules<S>, symbol: S) {
   claim rules.keeps_extending_from([symbol]) == rules.keeps_extending(symbol)
 
@@ -149,6 +150,7 @@ proof fn spelled_verdict<S: Key + Copy + Owned>(rules: Rules<S>, ids: [Id]) {
     spelled_extension(rules, ids, generation)
   }
 
+  // Generation 1 begins with the start in both spellings, or in neither.
   spelled_replaced(rules, ids)
   replaced_known(rules, ids)
   spelled_prefix(rules.alphabet, ids, replaced(numbered, ids))
