@@ -118,19 +118,25 @@ pub proof fn longer_than_generation(rules: [List<Id>], start: [Id], generation: 
   if generation > 0 { longer_than_generation(rules, start, generation - 1) }
 }
 
+proof fn stops_at(rules: [List<Id>], start: [Id], generation: Int) {
+  require 0 <= generation <= Int.max_value(), not is_extended(rules, start, generation)
+  claim not keeps_extending(rules, start)
+}
+
 // A start keeps extending exactly when it begins its own replacement, before a symbol that lasts.
 pub proof fn extends_while_rest_lasts(grammar: Grammar, spans: [Int?], start: [Id]) {
   spec rules = grammar.rules
   spec rest = rest_of(rules, start)
 
   require have_rules(rules, start), are_lifespans(rules, spans)
+  require every span in spans { (span else 0) <= Int.max_value() }
 
   spec lasts = any child in rest { child < spans.size and spans[child] is none }
   claim keeps_extending(rules, start) == (begins_with_itself(rules, start) and lasts)
 
   grown_known(rules, start, 1)
   if not begins_with_itself(rules, start) {
-    prove not is_extended(rules, start, 0)
+    stops_at(rules, start, 0)
   } else if lasts {
     prove every generation: Int {
       if generation >= 0 { is_extended(rules, start, generation) }
@@ -138,6 +144,10 @@ pub proof fn extends_while_rest_lasts(grammar: Grammar, spans: [Int?], start: [I
       extends_until_gone(grammar, spans, start, generation)
     }
   } else {
-    extends_until_gone(grammar, spans, start, last_to_vanish(spans, rest))
+    // It stops once all of the rest has vanished. A user's release needs this spelled out.
+    last = last_to_vanish(spans, rest)
+    prove every child in rest { is_gone(spans, child, last) }
+    extends_until_gone(grammar, spans, start, last)
+    stops_at(rules, start, last)
   }
 }
