@@ -46,6 +46,25 @@ fn main() {
 }
 ```
 
+A word can start from a list of symbols too, as the Koch snowflake does from F++F++F. Generation 0 is
+the list itself.
+
+```stet
+import local/substitution { char_rules }
+
+fn main() {
+  rules = char_rules([('F', "F-F++F-F"), ('+', "+"), ('-', "-")])
+  triangle = "F++F++F".char_list()
+
+  star = rules.generation_from(triangle, 1)
+  Console.print(Text.from_chars(star.slice(0, 28)))  // F-F++F-F++F-F++F-F++F-F++F-F
+
+  snowflake = rules.generation_from(triangle, 20)
+  Console.print("{snowflake.length()}")  // exactly(7696581394432)
+  Console.print("{snowflake.count('F', 0, 7_696_581_394_432)} sides")  // 3298534883328 sides
+}
+```
+
 demo/main.stet is a longer tour.
 
 ## The calls
@@ -58,6 +77,8 @@ demo/main.stet is a longer tour.
 | `rules.growth(symbol)` | `:vanishes(generation)`, `:bounded`, `:polynomial(degree)` or `:exponential`, or none if the symbol has no rule. |
 | `rules.generation(start, n)` | The word that `start` becomes after n rounds, for any n from 0 up. |
 | `rules.infinite_word(start)` | The word that every generation begins. It fails with `:not_a_prefix` or `:stops_growing` if there's none. |
+| `rules.generation_from(list, n)` | The word that a list of symbols becomes after n rounds. The list may be empty, or repeat a symbol. |
+| `rules.infinite_word_from(list)` | The word that every generation of a list begins. It fails with `:not_a_prefix` unless generation 1 begins with the whole list, or else with `:stops_growing` if there's none. |
 | `word.length()` | `:exactly(n)`, `:infinite`, or `:too_large` if it's more than 2^63 - 1. |
 | `word.at(position)` | One symbol. Positions count from 0, and can be any Int that's inside the word. |
 | `word.slice(from, to)` | The symbols from `from` up to, but not including, `to`. |
@@ -68,6 +89,8 @@ demo/main.stet is a longer tour.
 | `word.matches(pattern, from, to, limit)` | Their positions in rising order, stopping at `limit` of them. |
 | `word.next_match(pattern, from, skip = 0)` | The next match that starts at `from` or after it, once `skip` are skipped. It's `:at(position)`, `:too_far` if it starts beyond 2^63 - 1, or `:no_match` if the whole word has no such match. |
 
+A start that has a symbol with no rule fails with `:unknown_start`, before anything else is checked.
+
 A position or a range that isn't inside the word fails with `:out_of_range`, and so does a negative
 limit or skip. A search may also start at the word's very end. An empty pattern fails with
 `:empty_pattern`.
@@ -76,7 +99,7 @@ limit or skip. A search may also start at the word's very end. An empty pattern 
 
 A word holds a table of how long each symbol is in each generation, so make it once and ask it many
 questions. A slow word, such as that of A -> AB and B -> B, would need 10^18 rows, so past the table it
-leaps over 2, 4, 8 and more generations at once. A word only uses the rules that its starting symbol
+leaps over 2, 4, 8 and more generations at once. A word only uses the rules that its start
 leads to. These times are from bench/main.stet, near position 10^18.
 
 | Rules | A position | A count | A slice of a million |
@@ -135,6 +158,22 @@ These searches are much slower, and the worst of them can run out of memory:
 - **A long list from a slow word with long cycles.** Each match takes about 0.8 ms on a cycle of 999,
   and 20 ms with the five cycles above.
 
+### Long starting lists
+
+A count of symbols takes a pass over the starting list, and a search looks at each place where two of
+its symbols meet. These times are from bench/lists.stet, under the Fibonacci rules.
+
+| Word | List size | Making it | A position | A count | A search for 3 symbols |
+|-|-|-|-|-|-|
+| Generation 59 | 10,000 | 0.2 ms | 2 µs | 60 µs | 4 ms |
+| Generation 59 | 1,000,000 | 30 ms | 3 µs | 6 ms | 0.4 s |
+| Infinite | 10,000 | 1 ms | 2 µs | 9 µs | 25 ms |
+| Infinite | 1,000,000 | 0.1 s | 2 µs | 0.3 ms | 5 s |
+
+**A long pattern in a word that starts from a long list** is much slower, since the time rises with
+the product of their sizes. With a list of 10,000, a pattern of 1,000 takes 0.5 s in a generation,
+and 7 s in an infinite word. So start an infinite word from the shortest list that leads to it.
+
 ## What's proved
 
 These are proved against a plain definition of full expansion, for symbols of type Char, Int and Text.
@@ -143,6 +182,10 @@ These are proved against a plain definition of full expansion, for symbols of ty
   given, in the same order. That covers `char_rules` and `symbols`.
 - Every symbol, slice and count is what full expansion would give, in any generation and in an
   infinite word. `counts` lists each symbol that has a rule and no other, even at 0.
+- A word that starts from a list is that list's full expansion, so all that's said here of words holds
+  for it too. A list is refused as an unknown start whenever it has a symbol with no rule. Its
+  generation is otherwise refused only if it's negative.
+- A list of one symbol has the same generations as that symbol, and is refused in the same cases.
 - A position or a range is refused only if it's outside the word, or if a slice has more than the 2^48
   items that a List can hold.
 - An infinite word is offered exactly when each generation begins with the one before and is longer.
@@ -191,7 +234,7 @@ is only tested.
 - That distant positions are quick to reach. That includes rules whose table stops early, which are
   tried at small heights in core/tower.tests and at the real gigabyte in test/tall_table.stet.
 - That distant matches are quick to find.
-- That a word leaves out the rules that its starting symbol never leads to.
+- That a word leaves out the rules that its start never leads to.
 - That the few longest fragments of a long word are quick to list.
 - The wording of a failure's message.
 - Symbols of other types, such as records.

@@ -52,6 +52,11 @@ $(example 2)
 END
 prints 381966011250105151 '[0, 3, 5]' 'The trillionth B is at 2618033988748.' no_match
 
+release snowflake <<END
+$(example 3)
+END
+prints F-F++F-F++F-F++F-F++F-F++F-F 'exactly(7696581394432)' '3298534883328 sides'
+
 # A new case in any of these types would stop this program from compiling.
 release failures <<'END'
 import local/substitution { char_rules }
@@ -174,7 +179,14 @@ fn ask<S: Key + Copy + Owned>(a: S, b: S) {
   confirm(rules.growth(a) == :exponential, "growth")
   confirm(rules.generation(a, 10).length() == :exactly(144), "length")
 
-  for word in [rules.generation(a, 10), rules.infinite_word(a)] {
+  words = [
+    rules.generation(a, 10),
+    rules.infinite_word(a),
+    rules.generation_from([a, b], 9),
+    rules.infinite_word_from([a, b]),
+  ]
+
+  for word in words {
     confirm(word.at(4) == b, "at")
     confirm(word.slice(1, 5) == [b, a, a, b], "slice")
     confirm(word.count(b, 0, 13) == 5, "count")
@@ -230,10 +242,13 @@ type Sound = pitch(Int)
 fn main() {
   low = Sound.pitch(60)
   high = Sound.pitch(62)
-  word = Rules<Sound>.new([(low, [low, high]), (high, [low])]).infinite_word(low)
+  rules = Rules<Sound>.new([(low, [low, high]), (high, [low])])
+  word = rules.infinite_word(low)
   Console.print("{word.slice(0, 3)}")
   Console.print("{word.count_matches([high], 0, 5)} {word.matches([high], 0, 5, 9)}")
   Console.print("{word.next_match([low, low], 0)}")
+  Console.print("{rules.generation_from([high, high], 3).length()}")
+  Console.print("{rules.infinite_word_from([low, high]).length()}")
 }
 END
-prints '[pitch(60), pitch(62), pitch(60)]' '2 [1, 4]' 'at(2)'
+prints '[pitch(60), pitch(62), pitch(60)]' '2 [1, 4]' 'at(2)' 'exactly(6)' infinite
