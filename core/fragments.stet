@@ -18,7 +18,6 @@ import ./infinite {
 }
 import ./runs {
   covers, covers_grown, covers_part, occurs, occurs_at, occurs_within, run_at, survives,
-  survivors_are_no_shorter,
 }
 
 pub fn of_generation(grammar: Grammar, start: [Id], generation: Int, size: Size) -> Set<List<Id>> {

@@ -1,6 +1,6 @@
 // Decides whether a list's generations are the beginnings of one infinite word.
 
-import ./expansion { grown, grown_join, grown_known, grown_through, have_rules }
+import ./expansion { grown, grown_known, have_rules }
 import ./grammar { Grammar, Id }
 import ./growth { Growth, are_lifespans, empty_when_gone, is_gone, lifespan_of }
 
