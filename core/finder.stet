@@ -257,6 +257,9 @@ fn Finder.enter_start(self, index: u64) -> Trail {
   at = @offsets.partition_point(offset => offset.matches <= index) - 1
   passed = @offsets[at]
   inner = index - passed.matches
+
+  // The next offset adds just this part's matches, so the match is one of those.
+  proof @plan.through_last(@plan.start[..at + 1], @generation(), index)
   proof @plan.position_in_part(@plan.start, at, @generation(), inner)
   match @plan.start[at] {
     :symbol(symbol) => :inside(Place { symbol, start: passed.length, index: inner })

@@ -7,8 +7,8 @@
 part fragments_lemmas, infinite_fragments_lemmas
 
 import ./digest {
-  Digest, Images, are_fragments, fragments_within, has_fragments, have_children, is_listed,
-  lines_continue, never_erase, opening, shown_are_listed, still_shows_all,
+  Digest, Images, are_fragments, exact_stands_for, fragments_within, has_fragments, have_children,
+  is_listed, lines_continue, never_erase, opening, shown_are_listed, still_shows_all,
 }
 import ./expansion { Steps, grown, grown_join, grown_known, grown_through, grown_twice, have_rules }
 import ./grammar { Grammar, Id }
@@ -33,6 +33,8 @@ pub fn of_generation(grammar: Grammar, start: [Id], generation: Int, size: Size)
 
   // The head isn't needed, and would only make the digest slower to repeat.
   exact = Digest.of(lasting, size)
+  proof exact_stands_for(exact, lasting)
+  proof stands_without_head(exact, lasting)
   first = Digest { ..exact, head: [] }
   proof if steps > 0 {
     kept_for_ever(grammar, spans, images.rules, start, last_steps, steps)

@@ -150,6 +150,11 @@ proof fn equal_stands_for(digest: Digest, other: Digest, word: [Id]) {
   claim other.stands_for(word)
 }
 
+proof fn stands_without_head(digest: Digest, word: [Id]) {
+  require digest.stands_for(word)
+  claim Digest { ..digest, head: [] }.stands_for(word)
+}
+
 proof fn halved(left: Int, span: Int) {
   require left >= 0
   claim left * span == left % 2 * span + left / 2 * (2 * span)

@@ -124,7 +124,7 @@ proof fn parts_with_seam(
   claim are_parts(longer + [Part.symbol(child)], left + [child], follower, seams)
 }
 
-proof fn Plan.through_last(self, parts: [Part], generation: Int, index: Int) {
+pub proof fn Plan.through_last(self, parts: [Part], generation: Int, index: Int) {
   require parts.size > 0
 
   spec rest = parts[..parts.size - 1]
