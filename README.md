@@ -177,14 +177,16 @@ and 7 s in an infinite word. So start an infinite word from the shortest list th
 ## What's proved
 
 These are proved against a plain definition of full expansion, for symbols of type Char, Int and Text.
+They hold once `Rules.new` has passed the check under "What's checked at run time".
 
 - Rules are accepted exactly when each symbol that's used has one rule, and are kept as they were
   given, in the same order. That covers `char_rules` and `symbols`.
 - Every symbol, slice and count is what full expansion would give, in any generation and in an
   infinite word. `counts` lists each symbol that has a rule and no other, even at 0.
 - A word that starts from a list is that list's full expansion, so all that's said here of words holds
-  for it too. A list is refused as an unknown start whenever it has a symbol with no rule. Its
-  generation is otherwise refused only if it's negative.
+  for it too.
+- A start that has a symbol with no rule is refused as unknown. Otherwise a generation is refused only
+  if its number is negative.
 - A list of one symbol has the same generations as that symbol, and is refused in the same cases.
 - A position or a range is refused only if it's outside the word, or if a slice has more than the 2^48
   items that a List can hold.
@@ -193,16 +195,16 @@ These are proved against a plain definition of full expansion, for symbols of ty
 - A length is exact, and is called too large only if it's more than 2^63 - 1.
 - The fragments that are listed are all that occur and no others, once each and in dictionary order.
   An infinite word's are those of all its generations, however late. A size is refused only if it's
-  negative, or if it's more than 2^48 and the word is that long.
+  negative, or if it's more than 2^48 and the word is at least that long.
 - Every count, list and position of matches is what searching the full expansion would give.
-- A search says `:no_match` only if there's no such match, and `:too_far` only if there's one that
-  starts beyond 2^63 - 1. For an infinite word, that's in any generation, however late. A search from
-  0, skipping none, says `:no_match` exactly when the pattern isn't one of the word's fragments.
+- A search says `:no_match` only if the match that you asked for doesn't exist, and `:too_far` only if
+  it starts beyond 2^63 - 1. That covers all of an infinite word, however far out. A search from 0,
+  skipping none, says `:no_match` exactly when the pattern isn't one of the word's fragments.
 - A search is refused only for an empty pattern, a range or a start outside the word, a negative limit
   or skip, or a list of more than 2^48 matches. The empty pattern is refused first.
 - A symbol is said to vanish exactly when it does, and at the right generation.
-- The other growth classes are true too, given the check below. For each symbol there's a constant c
-  such that, in every generation n:
+- The other growth classes are true too. For each symbol there's a constant c such that, in every
+  generation n:
 
   | Class | The length is at least | And at most |
   |-|-|-|
@@ -212,7 +214,10 @@ These are proved against a plain definition of full expansion, for symbols of ty
 
   Here n / c is rounded down. The proof doesn't say that c is small.
 - A refusal gives the right failure, and a RuleError's indexes point to a real fault.
-- Every call ends, and no index, sum or precondition in the package's own code can fail.
+- No index, sum or precondition in the package's own code can fail.
+- Every call ends, unless it runs out of memory first. For a search, and for an infinite word's
+  fragments, the proof would allow a call that just goes on filling memory. That those calls reach
+  their answer is only tested.
 
 The proofs stop at the machine's limits. They don't cover running out of memory or stack, or a Set of
 more than 2^32 - 1 items, and they don't say how long a call takes. They take the claims of Stet's own
@@ -233,6 +238,7 @@ is only tested.
 
 - That distant positions are quick to reach. That includes rules whose table stops early, which are
   tried at small heights in core/tower.tests and at the real gigabyte in test/tall_table.stet.
+- That a search, or a list of an infinite word's fragments, finishes before memory runs out.
 - That distant matches are quick to find.
 - That a word leaves out the rules that its start never leads to.
 - That the few longest fragments of a long word are quick to list.
