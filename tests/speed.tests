@@ -1,6 +1,7 @@
 // Calls that have to be quick. A slow one runs out of steps.
 
-import ./model { Plain, rules_of }
+import random
+import ./model { Plain, generations, plain_matches, rules_of }
 
 // Symbol 0 has a child in each generation, which ages until it's `oldest` and then vanishes.
 fn aging(oldest: Int) -> Plain {
@@ -22,4 +23,25 @@ test "a word whose symbols age and vanish is quick to read" {
 test "a long list that counts down is quick to read" {
   word = rules_of(countdown(365)).generation_from(List.filled(500_000, 365), 360)
   expect word.slice(0, 500_000) == List.filled(500_000, 5)
+}
+
+// Each symbol of the countdown may shed one that soon vanishes, on either side.
+test "any countdown is quick to read, count and search" (seed: u64) {
+  var rng = random.new(seed), plain = countdown(2000)
+  for symbol in 10..=2000 {
+    if rng.below(2) == 0 { plain[symbol].insert(rng.below(2), rng.below(4)) }
+  }
+
+  generation = 1000 + rng.below(900)
+  share = generations(plain, 2000, generation)[generation]
+  expected = List.filled(2000, share).flat_map(each => each)
+  word = rules_of(plain).generation_from(List.filled(2000, 2000), generation)
+  expect word.slice(0, expected.size) == expected
+
+  oldest = 2000 - generation
+  positions = plain_matches(expected, [oldest])
+  expect word.matches([oldest], 0, expected.size, 2000) == positions
+  for before in 0..100 {
+    expect word.count(oldest, 0, positions[before] + 1) == before + 1
+  }
 }
