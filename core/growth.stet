@@ -14,6 +14,16 @@ pub type Growth =
   | polynomial(Int)  // It stays within constant factors of n to this power, which is at least 1.
   | exponential
 
+// Whether a child that grows like `child` goes on as its parent does. A symbol that vanishes is
+// carried on by a child that lasts to the same end, and so is one generation nearer to it.
+pub fn Growth.is_carried_on_by(self, child: Growth) -> Bool {
+  if self is :vanishes(span) {
+    child is :vanishes(left) and i128(left) + 1 == span
+  } else {
+    child == self
+  }
+}
+
 // Whether a generation's length is what a class says, where `scale` is the constant factor.
 pub spec fn Growth.admits(self, generation: Int, length: Int, scale: Int) -> Bool {
   scale >= 1 and match self {

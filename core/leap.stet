@@ -79,7 +79,7 @@ pub fn Leap.first(grammar: Grammar, growths: [Growth], floor: Row) -> Leap {
     invariant tallies.size == symbol and heirs.size == symbol
 
     tallies.push(if is_giant[symbol] { none } else { Tally.of(rule) })
-    place = rule.find_where(child => growths[child] == growths[symbol])
+    place = rule.find_where(child => growths[symbol].is_carried_on_by(growths[child]))
     heirs.push(place.map(at => Heir { symbol: rule[at], before: Tally.of(rule[..at]) }))
   }
 

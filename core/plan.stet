@@ -172,7 +172,9 @@ pub fn Plan.new(
   }
 
   heirs = List.filled_by(rules.size, symbol => {
-    rules[symbol].find_where(part => part is :symbol(child) and growths[child] == growths[symbol])
+    rules[symbol].find_where(
+      part => part is :symbol(child) and growths[symbol].is_carried_on_by(growths[child])
+    )
   })
 
   // The start's seams are only needed in the word's own generation. A single symbol has none, so

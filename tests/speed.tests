@@ -3,6 +3,9 @@
 import random
 import ./model { Plain, generations, plain_matches, rules_of }
 
+// These tests are large, so each only draws a few cases.
+type Seed = u64 where it < 12
+
 // Symbol 0 has a child in each generation, which ages until it's `oldest` and then vanishes.
 fn aging(oldest: Int) -> Plain {
   var plain: Plain = [[0, 1]]
@@ -26,7 +29,7 @@ test "a long list that counts down is quick to read" {
 }
 
 // Each symbol of the countdown may shed one that soon vanishes, on either side.
-test "any countdown is quick to read, count and search" (seed: u64) {
+test "any countdown is quick to read, count and search" (seed: Seed) {
   var rng = random.new(seed), plain = countdown(2000)
   for symbol in 10..=2000 {
     if rng.below(2) == 0 { plain[symbol].insert(rng.below(2), rng.below(4)) }
