@@ -1,7 +1,9 @@
 // Calls that have to be quick. A slow one runs out of steps.
 
 import random
-import ./model { Plain, generations, plain_matches, rules_of }
+import ./model { Plain, generations, letters, plain_matches, rules_of }
+
+const far = 1_000_000_000_000_000_000
 
 // These tests are large, so each only draws a few cases.
 type Seed = u64 where it < 12
@@ -47,4 +49,10 @@ test "any countdown is quick to read, count and search" (seed: Seed) {
   for before in 0..100 {
     expect word.count(oldest, 0, positions[before] + 1) == before + 1
   }
+}
+
+test "the matches in a long tune are quick to list" {
+  word = letters([('A', "A" + "BC".repeat(5000)), ('B', "B"), ('C', "C")]).infinite_word('A')
+  expect word.matches(['B', 'C'], far, far + 200_001, limit: 100_000)
+    == List.filled_by(100_000, at => far + 1 + 2 * at)
 }
