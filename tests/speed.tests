@@ -56,3 +56,31 @@ test "the matches in a long tune are quick to list" {
   expect word.matches(['B', 'C'], far, far + 200_001, limit: 100_000)
     == List.filled_by(100_000, at => far + 1 + 2 * at)
 }
+
+// Symbol 1 is only in the tune once, so a pattern that has it matches once in each generation.
+test "the matches in any long tune are quick to list, however far apart they are" (seed: Seed) {
+  var rng = random.new(seed)
+  notes = 2 + rng.below(127)
+  var tune = List.filled_by(50_000, _ => 2 + rng.below(notes))
+  rare = rng.below(tune.size - 1)
+  tune[rare] = 1
+  pattern = tune[each(rare, rng.below(tune.size - 1))..].first_items(2)
+  inside = plain_matches(tune + tune[..1], pattern)
+
+  var plain = List.filled_by(2 + notes, symbol => [symbol].list())
+  plain[0].extend(tune)
+  from = each(1, far + 1)
+  expect rules_of(plain).infinite_word(0).matches(pattern, from, 2 * far, limit: 30_000)
+    == List.filled_by(30_000, at => from + at / inside.size * tune.size + inside[at % inside.size])
+}
+
+test "the matches under any long rules are quick to list" (seed: Seed) {
+  var rng = random.new(seed)
+  symbols = 2 + rng.below(2)
+  var plain = List.filled_by(symbols, _ => List.filled_by(50_000, _ => rng.below(symbols)))
+  plain[0][0] = 0
+  word = rules_of(plain).infinite_word(0)
+  pattern = word.slice(far, far + 2)
+  expect word.matches(pattern, far, far + 500_000, limit: 500_000)
+    == plain_matches(word.slice(far, far + 500_000), pattern).map(at => far + at)
+}
