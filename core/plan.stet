@@ -154,20 +154,20 @@ pub fn Plan.new(
   from_late = Follower.new(grammar, growths, pattern, late, end)
   spec followers = exits.map(exit => if exit is none { from_start } else { from_late })
 
-  var rules = List<List<Part>>(), seams = List<Seam>()
+  var rules = List<List<Part>>(), seams = Set<Seam>()
   for symbol, rule in grammar.rules {
     invariant rules.size == symbol
     invariant every done, parts in rules {
-      are_parts(parts, grammar.rules[done], followers[done], seams)
+      are_parts(parts, grammar.rules[done], followers[done], seams.keys())
     }
 
-    spec earlier = seams
+    spec earlier = seams.keys()
     follower = if exits[symbol] is none { from_start } else { from_late }
     rules.push(parts_of(rule, follower, edit seams))
     prove every done in 0..symbol {
-      are_parts(rules[done], grammar.rules[done], followers[done], seams)
+      are_parts(rules[done], grammar.rules[done], followers[done], seams.keys())
     } by {
-      still_parts(rules[done], grammar.rules[done], followers[done], earlier, seams)
+      still_parts(rules[done], grammar.rules[done], followers[done], earlier, seams.keys())
     }
   }
 
@@ -181,17 +181,17 @@ pub fn Plan.new(
   // it's spared the cost of going there.
   first = if generation is some(last) and start.size > 1 { last } else { 0 }
   at_top = Follower.new(grammar, growths, pattern, first, generation.map(last => i128(last) + 1))
-  spec rule_seams = seams
+  spec rule_seams = seams.keys()
   start_parts = parts_of(start, at_top, edit seams)
 
   // Adding the start's seams has left those of the rules as they were.
   prove every symbol, parts in rules {
-    are_parts(parts, grammar.rules[symbol], followers[symbol], seams)
+    are_parts(parts, grammar.rules[symbol], followers[symbol], seams.keys())
   } by {
-    still_parts(parts, grammar.rules[symbol], followers[symbol], rule_seams, seams)
+    still_parts(parts, grammar.rules[symbol], followers[symbol], rule_seams, seams.keys())
   }
 
-  plan = Plan { start: start_parts, rules, heirs, seams, pattern }
+  plan = Plan { start: start_parts, rules, heirs, seams: seams.into_list(), pattern }
   prove every steps: Steps {
     if steps.count >= 0 and (generation else steps.count) == steps.count {
       plan.describes(plan.start, steps.count, grown(grammar.rules, start, steps.count))
@@ -225,27 +225,31 @@ fn exits_of(grammar: Grammar) -> List<Int?> {
   lifespans(Grammar.new(parents))
 }
 
-fn parts_of(rule: [Id], follower: Follower, edit seams: List<Seam>) -> List<Part> {
+// Seams that are alike share an index, so that a long rule has few different parts.
+fn parts_of(rule: [Id], follower: Follower, edit seams: Set<Seam>) -> List<Part> {
   proved require have_rules(follower.rules(), rule)
-  claim are_parts(result, rule, follower, seams) and keeps_seams(old seams, seams)
+  claim are_parts(result, rule, follower, seams.keys())
+    and keeps_seams((old seams).keys(), seams.keys())
 
   var parts = List<Part>(), left = List<Id>()
   for place, child in rule {
-    invariant are_parts(parts, rule[..place], follower, seams) and keeps_seams(old seams, seams)
+    invariant are_parts(parts, rule[..place], follower, seams.keys())
+      and keeps_seams((old seams).keys(), seams.keys())
 
     spec before = parts
-    spec earlier = seams
+    spec earlier = seams.keys()
     if place > 0 {
       seam = follower.seam(left, proof_only(rule[..place]), [child])
       if seam.is_ever_crossed() {
-        parts.push(:seam(seams.size, 0))
-        seams.push(seam)
-        proof parts_with_seam(before, rule[..place], child, follower, seams, earlier.size)
+        seams.add(seam)
+        index = seams.position(seam) else never
+        parts.push(:seam(index, 0))
+        proof parts_with_seam(before, rule[..place], child, follower, seams.keys(), index)
       }
     }
 
     parts.push(:symbol(child))
-    proof if place == 0 { first_part(child, follower, seams) }
+    proof if place == 0 { first_part(child, follower, seams.keys()) }
     spec edge = left
     left = follower.backward.edge_of([child] + left)
     proof follower.backward.alike_join(left, [child], [child], edge, rule[..place].reversed())

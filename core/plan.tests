@@ -13,6 +13,11 @@ test "a plan leaves out the seams that no match crosses" {
   expect plan.rules[1] == [:symbol(1), :symbol(2)]
 }
 
+test "seams that are alike share a part" {
+  plan = plan_of([[0, 1, 2, 1, 2], [1], [2]], [1, 2])
+  expect plan.seams.size == 1 and plan.rules[0].count(part => part == :seam(0, 0)) == 2
+}
+
 test "the seams of a start are only followed in the generation that's asked for" {
   generation = each(0, 1, Int.max_value())
   plan = plan_of([[0], [1]], [0, 1], generation, [0, 1, 1])
