@@ -1,12 +1,14 @@
 // Finds a word's first match, its second or any other, by following it down levels of extents.
 
+part descent
+
 import ./expansion { capped }
 import ./grammar { Id }
 import ./growth { Growth }
 import ./lull { late_generation }
 import ./matching { at_most_total, is_nth, matches_before, nth_before, total_matches }
 import ./mix { extent_of }
-import ./plan { Extent, Level, Plan, countless }
+import ./plan { Extent, Level, Part, Plan, countless }
 import ./stride { Stride, position_in_heir }
 import ./table { too_long }
 import ./tower { max_table_height, min_table_height }
@@ -181,23 +183,47 @@ pub fn Finder.total(self) -> u64 {
   @offsets[@plan.start.size].matches
 }
 
-// Where a match starts, given how many come before it. This stops at `too_far`.
+// Where some matches start, given how many come before the first. These stop at `too_far`.
+pub fn Finder.positions(self, first: u64, count: Size) -> List<u64> {
+  proved require first + count <= capped(@exact_total()), count <= 1 << 48
+  proved require every slot in 0..count { @exact_position(first + slot) >= 0 }
+  claim result.size == count
+  claim every slot, position in result { position == min(@exact_position(first + slot), too_far) }
+
+  var listing = Listing {
+    positions: List.filled(count, too_far),
+    wanted: proof_only(
+      range_list(0, count).map(slot => { u64(max(0, min(@exact_position(first + slot), too_far))) })
+    ),
+  }
+
+  spec wanted = listing.wanted
+  var places = @enter_start(Run { start: 0, index: first, count, slot: 0 }, edit listing)
+  for at, power in reverse @powers {
+    invariant listing.wanted == wanted and listing.positions.size == count
+    invariant are_sound(places, @plan, @levels[at].generation, wanted)
+    invariant every slot in 0..count { listing.tracks(slot, places) }
+
+    if places.is_empty() { return listing.positions }
+    places = @descend(places, power, @levels[at], edit listing)
+  }
+
+  // In generation 0, a match is a single symbol.
+  for at, place in places {
+    invariant listing.wanted == wanted and listing.positions.size == count
+    invariant every slot in 0..count { listing.tracks(slot, places[at..]) }
+
+    listing.positions[place.run.slot] = min(place.run.start, too_far)
+  }
+
+  listing.positions
+}
+
 pub fn Finder.position(self, index: u64) -> u64 {
   proved require index < capped(@exact_total()), @exact_position(index) >= 0
   claim result == min(@exact_position(index), too_far)
 
-  var trail = @enter_start(index)
-  for at, power in reverse @powers {
-    invariant trail.leads_to(@plan, @levels[at].generation, min(@exact_position(index), too_far))
-
-    :inside(place) = trail else break
-    trail = @descend(place, power, @levels[at])
-  }
-
-  match trail {
-    :inside(place) => min(place.start, too_far)
-    :found(position) => position
-  }
+  @positions(index, 1)[0]
 }
 
 // How many matches start before a position.
@@ -223,134 +249,4 @@ pub fn Finder.count_before(
   }
 
   low
-}
-
-// A match, seen from some generations before it's grown. What `symbol` grows to begins at `start`,
-// and has `index` matches before this one.
-data Place { symbol: Id, start: u64, index: u64 }
-
-type Trail = inside(Place) | found(u64)
-
-spec fn Place.position(self, plan: Plan, generation: Int) -> Int {
-  min(@start + plan.position([:symbol(@symbol)], generation, @index), too_far)
-}
-
-spec fn Place.is_sound(self, plan: Plan, generation: Int) -> Bool {
-  @symbol < plan.rules.size
-    and @index < capped(plan.matches([:symbol(@symbol)], generation))
-    and @position(plan, generation) >= 0
-}
-
-spec fn Trail.leads_to(self, plan: Plan, generation: Int, position: Int) -> Bool {
-  match self {
-    :inside(place) =>
-      place.is_sound(plan, generation) and place.position(plan, generation) == position
-    :found(found) => found == position
-  }
-}
-
-// Finds the part of the start that has a match.
-fn Finder.enter_start(self, index: u64) -> Trail {
-  proved require index < capped(@exact_total()), @exact_position(index) >= 0
-  claim result.leads_to(@plan, @generation(), min(@exact_position(index), too_far))
-
-  at = @offsets.partition_point(offset => offset.matches <= index) - 1
-  passed = @offsets[at]
-  inner = index - passed.matches
-
-  // The next offset adds just this part's matches, so the match is one of those.
-  proof @plan.through_last(@plan.start[..at + 1], @generation(), index)
-  proof @plan.position_in_part(@plan.start, at, @generation(), inner)
-  match @plan.start[at] {
-    :symbol(symbol) => :inside(Place { symbol, start: passed.length, index: inner })
-    :seam(seam, lead) => {
-      distance = @plan.seams[seam].at(top(@levels).generation + lead)[Int(inner)]
-      :found(min(passed.length - u64(distance), too_far))
-    }
-  }
-}
-
-// Goes down to a level that's 2^power generations below the one that the place is at.
-// allow(deep-input): power is less than 114, and is 1 less in each call.
-fn Finder.descend(self, place: Place, power: Size, below: Level) -> Trail {
-  spec above = below.generation + (1 << power)
-  proved require below.is_right(@plan), can_land(@strides, @plan, power, below.generation)
-  proved require above <= late_generation, place.is_sound(@plan, above)
-  claim result.leads_to(@plan, below.generation, place.position(@plan, above))
-  claim terminates
-  decreases power
-
-  if power == 0 { return @step_down(place, below) }
-
-  if @enter_heir(place, @strides[power], below) is some(trail) { return trail }
-
-  middle = @strides[power - 1].level_after(below, @plan)
-  match @descend(place, power - 1, middle) {
-    :inside(halfway) => @descend(halfway, power - 1, below)
-    :found(position) => :found(position)
-  }
-}
-
-// Returns none if the match isn't inside the heir.
-fn Finder.enter_heir(self, place: Place, stride: Stride, below: Level) -> Trail? {
-  spec above = below.generation + stride.span
-  proved require below.is_right(@plan), stride.is_right(@plan), stride.floor <= below.generation
-  proved require place.is_sound(@plan, above)
-  claim if result is some(trail) {
-    trail.leads_to(@plan, below.generation, place.position(@plan, above))
-  }
-
-  heir = try stride.heirs[place.symbol]
-  passed = extent_of(heir.before, @plan, below)
-  if not place.is_within(passed, below.extents[heir.symbol]) { return none }
-  proof position_in_heir(
-    @plan, place.symbol, stride.span, stride.floor, heir, below.generation, place.index,
-  )
-  place.enter(heir.symbol, passed)
-}
-
-fn Finder.step_down(self, place: Place, below: Level) -> Trail {
-  spec steps = below.generation
-  proved require below.is_right(@plan), place.is_sound(@plan, steps + 1)
-  claim result.leads_to(@plan, steps, place.position(@plan, steps + 1))
-
-  rule = @plan.rules[place.symbol]
-  proof @plan.symbol_is_its_rule(place.symbol, steps, place.index)
-  var passed = Extent {}
-  for at, part in rule {
-    invariant passed.is_of(rule[..at], @plan, steps) and passed.matches <= place.index
-
-    extent = @plan.extent(part, below)
-    if place.is_within(passed, extent) {
-      proof @plan.position_in_part(rule, at, steps, place.index - passed.matches)
-      match part {
-        :symbol(child) => return place.enter(child, passed)
-        :seam(seam, lead) => {
-          proof @plan.seam_is_its_crossing(seam, lead, steps)
-          distance =
-            @plan.seams[seam].at(below.generation + lead)[Int(place.index - passed.matches)]
-          return :found(min(place.start.saturating_add(passed.length) - u64(distance), too_far))
-        }
-      }
-    }
-
-    passed = passed.plus(extent)
-  }
-
-  never  // A place's match is inside its symbol.
-}
-
-// Whether the match is in a part that has this extent, and comes after `passed`.
-fn Place.is_within(self, passed: Extent, extent: Extent) -> Bool {
-  passed.matches <= @index and @index - passed.matches < extent.matches
-}
-
-// A match behind a symbol that's too long isn't followed, since it may leave the heir in every
-// generation.
-fn Place.enter(self, symbol: Id, passed: Extent) -> Trail {
-  proved require passed.matches <= @index
-
-  start = @start.saturating_add(passed.length)
-  if start == too_long { return :found(too_far) }
-  :inside(Place { symbol, start, index: @index - passed.matches })
 }

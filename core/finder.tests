@@ -27,8 +27,11 @@ test "strides find the matches of the full expansion, from a table of any height
   pattern = drawn_pattern(words, seed)
   for generation, word in words {
     finder = finder_of(plain, pattern, generation, Int(seed % 4) * generation / 3, start)
-    expect List.filled_by(Int(finder.total()), index => Int(finder.position(u64(index))))
-      == plain_matches(word, pattern)
+    expected = plain_matches(word, pattern).map(position => u64(position))
+    expect List.filled_by(Int(finder.total()), index => finder.position(u64(index))) == expected
+    for first in [0, expected.size / 3] {
+      expect finder.positions(u64(first), expected.size - first) == expected[first..]
+    }
   }
 }
 

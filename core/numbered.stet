@@ -183,10 +183,13 @@ pub fn NumberedWord.matches(self, pattern: [Id], from: Int, to: Int, limit: Int)
       - first,
   )
   if size > max_list_size { return none }
-  List.filled_by(size, at => {
-    proof nth_is_listed(@searched(), pattern, from, to, at, finder.exact_position(first + at))
-    Int(finder.position(u64(first + at)))
-  })
+  prove every at in 0..size {
+    all[at] == finder.exact_position(first + at) and 0 <= all[at] <= to - pattern.size
+  } by {
+    nth_is_listed(@searched(), pattern, from, to, at, finder.exact_position(first + at))
+  }
+
+  finder.positions(u64(first), size).map(position => Int(position))
 }
 
 // The first match from a position on, once `skip` are skipped. Its position stops at `too_far`.
