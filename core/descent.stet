@@ -191,25 +191,28 @@ fn Finder.step_down(
   claim listing.has_gained(landed, old listing, old landed, place.run.slot, end)
 
   rule = @plan.rules[place.symbol]
-  var rest = place.run, passed = Extent {}
+  shortcuts = @shortcuts[place.symbol]
+  var rest = place.run, at: Size = 0, passed = Extent {}
   proof @plan.symbol_is_its_rule(place.symbol, steps, 0)
   prove rest.is_in(rule, @plan, steps, wanted)
-  for at, part in rule {
-    invariant passed.is_of(rule[..at], @plan, steps) and passed.matches <= rest.index
+  loop {
+    invariant at <= rule.size and passed.is_of(rule[..at], @plan, steps)
     invariant rest.is_in(rule, @plan, steps, wanted) and rest.count > 0
+    invariant passed.matches <= rest.index
     invariant rest.slot + rest.count == end and are_sound(landed, @plan, steps, wanted)
     invariant listing.has_gained(landed, old listing, old landed, place.run.slot, rest.slot)
+    decreases rule.size - at
 
-    extent = @plan.extent(part, below)
+    (at, passed) = shortcuts.toward(rest.index, at, passed, proof_only(rule), @plan, below)
+    extent = @plan.extent(rule[at], below)
     if rest.index - passed.matches < extent.matches {
       rest = @enter_part(rest, rule, at, passed, below, edit landed, edit listing)
       if rest.count == 0 { return }
     }
 
     passed = passed.plus(extent)
+    at += 1
   }
-
-  never  // A place's matches are inside its symbol.
 }
 
 // Takes a run that begins in `parts[at]`, which comes after `passed`, and returns what's left of

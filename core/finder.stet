@@ -9,6 +9,7 @@ import ./lull { late_generation }
 import ./matching { at_most_total, is_nth, matches_before, nth_before, total_matches }
 import ./mix { extent_of }
 import ./plan { Extent, Level, Part, Plan, countless }
+import ./shortcuts { Shortcuts }
 import ./stride { Stride, position_in_heir }
 import ./table { too_long }
 import ./tower { max_table_height, min_table_height }
@@ -21,12 +22,15 @@ pub const too_far: u64 = 1 << 63
 pub type Finder {
   pub readonly plan: Plan,
   offsets: List<Extent>,
+  shortcuts: List<Shortcuts>,
   levels: List<Level>,
   powers: List<Size>,
   strides: List<Stride>,
 }
   claim are_stacked(@plan, @levels, @powers, @strides)
   claim @plan.are_offsets(@offsets, @levels[@levels.size - 1].generation)
+  claim @shortcuts.size == @plan.rules.size
+    and every symbol, rule in @plan.rules { @shortcuts[symbol].are_for(rule, @plan) }
 
 spec fn are_stacked(plan: Plan, levels: [Level], powers: [Size], strides: [Stride]) -> Bool {
   levels.size == powers.size + 1
@@ -167,7 +171,8 @@ fn build(take plan: Plan, take table: List<Level>, generation: Int?) -> Finder {
   }
 
   offsets = plan.offsets(top(levels))
-  Finder { plan, offsets, levels, powers, strides }
+  shortcuts = plan.rules.map(rule => Shortcuts.new(rule, plan))
+  Finder { plan, offsets, shortcuts, levels, powers, strides }
 }
 
 fn top(levels: [Level]) -> read Level {

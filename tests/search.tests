@@ -178,3 +178,17 @@ test "searches match full expansion" (seed: u64) {
       == if later.get(number) is some(at) { :at(at) } else { :no_match }
   }
 }
+
+// The rules are long enough to have shortcuts, and symbol 3 is rare enough to need them.
+test "searches under long rules match full expansion" (seed: u64) {
+  var rng = random.new(seed)
+  plain = List.filled_by(4, _ => {
+    List.filled_by(rng.below(200), _ => if rng.below(60) == 0 { 3 } else { rng.below(3) })
+  })
+
+  symbols = plain[0].flat_map(symbol => plain[symbol])
+  pattern = each([3].list(), drawn_pattern([symbols], seed))
+  from = rng.below(symbols.size + 1)
+  expect rules_of(plain).generation(0, 2).matches(pattern, from, symbols.size, largest)
+    == plain_matches(symbols, pattern).filter(at => at >= from)
+}

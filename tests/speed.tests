@@ -64,12 +64,12 @@ test "the matches in any long tune are quick to list, however far apart they are
   var tune = List.filled_by(50_000, _ => 2 + rng.below(notes))
   rare = rng.below(tune.size - 1)
   tune[rare] = 1
-  pattern = tune[each(rare, rng.below(tune.size - 1))..].first_items(2)
+  pattern = tune[if seed % 2 == 0 { rare } else { rng.below(tune.size - 1) }..].first_items(2)
   inside = plain_matches(tune + tune[..1], pattern)
 
   var plain = List.filled_by(2 + notes, symbol => [symbol].list())
   plain[0].extend(tune)
-  from = each(1, far + 1)
+  from = if seed % 3 == 0 { 1 } else { far + 1 }
   expect rules_of(plain).infinite_word(0).matches(pattern, from, 2 * far, limit: 30_000)
     == List.filled_by(30_000, at => from + at / inside.size * tune.size + inside[at % inside.size])
 }
