@@ -84,3 +84,17 @@ test "the matches under any long rules are quick to list" (seed: Seed) {
   expect word.matches(pattern, far, far + 500_000, limit: 500_000)
     == plain_matches(word.slice(far, far + 500_000), pattern).map(at => far + at)
 }
+
+test "a slow infinite word that starts from a long list is quick to search" {
+  rules = letters([('A', "AB"), ('B', "B")])
+  word = rules.infinite_word_from(("A" + "B".repeat(2999)).char_list())
+  expect word.count_matches(List.filled(3000, 'B'), 0, far) == 999999999999997000
+}
+
+test "a fast infinite word that starts from a long list is quick to search" {
+  rules = letters([('A', "AAB"), ('B', "B")])
+  list = rules.infinite_word('A').slice(0, 10_000)
+  word = rules.infinite_word_from(list)
+  expect word.count_matches(list[..1000], 0, 1_000_000) == 976
+  expect word.count_matches(list[..1000], 0, far) == 976562500000000
+}
