@@ -1,7 +1,7 @@
 // Calls that have to be quick. A slow one runs out of steps.
 
 import random
-import ./model { Plain, generations, letters, plain_matches, rules_of }
+import ./model { Plain, generations, letters, plain_matches, random_rules, rules_of }
 
 const far = 1_000_000_000_000_000_000
 
@@ -97,4 +97,20 @@ test "a fast infinite word that starts from a long list is quick to search" {
   word = rules.infinite_word_from(list)
   expect word.count_matches(list[..1000], 0, 1_000_000) == 976
   expect word.count_matches(list[..1000], 0, far) == 976562500000000
+}
+
+// Half of the lists begin with constants, so that no single symbol leads to their word.
+test "any infinite word is as quick to search from a long list as from a short one" (seed: Seed) {
+  var rng = random.new(seed), plain = random_rules(seed)
+  plain[0] = [0, plain.size].list() + plain[0]
+  plain.push([plain.size])
+  rules = rules_of(plain)
+  short = rules.infinite_word_from(List.filled(Int(seed % 2) * 20, plain.size - 1) + [0])
+  long = rules.infinite_word_from(short.slice(0, 100_000))
+
+  var pattern = short.slice(far, far + 300)
+  expect long.count_matches(pattern, 0, far) == short.count_matches(pattern, 0, far)
+  expect long.matches(pattern, far, 2 * far, 10) == short.matches(pattern, far, 2 * far, 10)
+  pattern[rng.below(300)] = rng.below(plain.size)
+  expect long.next_match(pattern, 0, skip: far) == short.next_match(pattern, 0, skip: far)
 }
