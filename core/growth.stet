@@ -14,6 +14,8 @@ pub type Growth =
   | polynomial(Int)  // It stays within constant factors of n to this power, which is at least 1.
   | exponential
 
+pub fn Growth.is_unbounded(self) -> Bool { self is :polynomial(_) | :exponential }
+
 // Whether a child that grows like `child` goes on as its parent does. A symbol that vanishes is
 // carried on by a child that lasts to the same end, and so is one generation nearer to it.
 pub fn Growth.is_carried_on_by(self, child: Growth) -> Bool {

@@ -1,6 +1,6 @@
 // Decides whether a list's generations are the beginnings of one infinite word.
 
-import ./expansion { grown, grown_known, have_rules }
+import ./expansion { grown, grown_join, grown_known, grown_twice, have_rules }
 import ./grammar { Grammar, Id }
 import ./growth { Growth, are_lifespans, empty_when_gone, is_gone, lifespan_of }
 
@@ -65,6 +65,24 @@ pub fn check(grammar: Grammar, growths: [Growth], start: [Id]) fails Obstacle {
   fail :stops_growing
 }
 
+// Whether a list's seed is a beginning of it that has an infinite word too, which is then the same.
+pub spec fn is_seed(rules: [List<Id>], seed: [Id], start: [Id]) -> Bool {
+  seed.is_prefix_of(start) and keeps_extending(rules, seed) and keeps_extending(rules, start)
+}
+
+// The size of a list's shortest seed, which ends at the first symbol that grows without bound. The
+// whole list is a seed too, so checking that guess spares proving it.
+pub fn seed_size(grammar: Grammar, growths: [Growth], start: [Id]) -> Size {
+  spec rules = grammar.rules
+  proved require are_lifespans(rules, growths.map(lifespan_of)), have_rules(rules, start)
+  proved require keeps_extending(rules, start)
+  claim result <= start.size and is_seed(rules, start[..result], start)
+
+  last = start.find_where(symbol => growths[symbol].is_unbounded()) else return start.size
+  check(grammar, growths, start[..last + 1]) catch _ { return start.size }
+  last + 1
+}
+
 // Whether the first `done` symbols of generation 1 are those of the start, and then ones that
 // vanish.
 spec fn is_undecided(start: [Id], spans: [Int?], next: [Id], done: Int, matched: Int) -> Bool {
@@ -116,6 +134,44 @@ pub proof fn longer_than_generation(rules: [List<Id>], start: [Id], generation: 
   decreases generation
 
   if generation > 0 { longer_than_generation(rules, start, generation - 1) }
+}
+
+pub proof fn earlier_is_prefix(rules: [List<Id>], start: [Id], earlier: Int, later: Int) {
+  require keeps_extending(rules, start), 0 <= earlier <= later
+  claim grown(rules, start, earlier).is_prefix_of(grown(rules, start, later))
+  decreases later
+
+  if earlier < later {
+    prove is_extended(rules, start, 0)
+    earlier_is_prefix(rules, start, earlier, later - 1)
+    adds_its_rest(rules, start, later - 1)
+  }
+}
+
+// A seed's generations lag behind the list's, but by no more than the size of the list.
+pub proof fn seed_keeps_up(rules: [List<Id>], seed: [Id], start: [Id], generation: Int) {
+  require is_seed(rules, seed, start), generation >= 0, start.size <= Int.max_value()
+  claim grown(rules, seed, generation).is_prefix_of(grown(rules, start, generation))
+  claim grown(rules, start, generation).is_prefix_of(grown(rules, seed, start.size + generation))
+
+  prefix_grows(rules, seed, start, generation)
+
+  // These are both beginnings of one generation of the list, and the seed's is the longer.
+  caught_up = grown(rules, seed, start.size)
+  prefix_grows(rules, seed, start, start.size)
+  earlier_is_prefix(rules, start, 0, start.size)
+  longer_than_generation(rules, seed, start.size)
+  prefix_grows(rules, start, caught_up, generation)
+  grown_twice(rules, seed, start.size, generation)
+}
+
+proof fn prefix_grows(rules: [List<Id>], prefix: [Id], word: [Id], steps: Int) {
+  require prefix.is_prefix_of(word)
+  claim grown(rules, prefix, steps).is_prefix_of(grown(rules, word, steps))
+
+  prove word == prefix + word[prefix.size..]
+
+  grown_join(rules, prefix, word[prefix.size..], steps)
 }
 
 proof fn stops_at(rules: [List<Id>], start: [Id], generation: Int) {

@@ -28,3 +28,13 @@ test "a list's obstacle is the one that its generations show" (seed: u64) {
 
   expect obstacle_of(plain, start) == expected
 }
+
+test "a seed is the shortest beginning of a list that has an infinite word" (seed: u64) {
+  (plain, start) = likely_infinite(seed)
+  if obstacle_of(plain, start) is not none { return }
+  grammar = Grammar.new(plain.map(rule => rule.map(child => Id(child))))
+  size = seed_size(grammar, classify(grammar), start.map(symbol => Id(symbol)))
+  for shorter in 0..=size {
+    expect (obstacle_of(plain, start[..shorter]) is none) == (shorter == size)
+  }
+}

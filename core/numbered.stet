@@ -16,7 +16,7 @@ import ./finder { Finder, too_far }
 import ./fragments
 import ./grammar { Grammar, Id }
 import ./growth { Growth, are_growths, are_lifespans, classify, lifespan_of }
-import ./infinite { Obstacle, begins_with_itself, keeps_extending }
+import ./infinite { Obstacle, begins_with_itself, is_seed, keeps_extending }
 import ./lull { late_generation, late_has_them_all, later_in_phase }
 import ./matching {
   inside_are_counted, is_nth, matches_before, matches_in_part, matches_inside, nth_is_listed,
@@ -34,8 +34,12 @@ pub type NumberedRules { pub readonly grammar: Grammar, pub readonly growths: Li
 
 // The tower only has the rules that the start leads to, and `numbering` leads back from their
 // numbers. An infinite word has no `generation`.
+//
+// A search follows every seam of its start for as long as it changes. So it only starts from
+// `seed`, which is as much of the tower's start as leads to the word.
 pub type NumberedWord {
   tower: Tower,
+  seed: List<Id>,
   growths: List<Growth>,
   pub readonly numbering: Numbering,
   pub readonly generation: Int?,
@@ -44,10 +48,9 @@ pub type NumberedWord {
   claim have_rules(@tower.grammar.rules, @tower.expansion())
   claim show_vanishing(@growths, @tower.grammar.rules)
   claim if @generation is some(n) {
-    n >= 0 and n == @tower.generation()
+    n >= 0 and n == @tower.generation() and @seed == @tower.start
   } else {
-    keeps_extending(@tower.grammar.rules, @tower.start)
-      and @tower.expansion().size > Int.max_value()
+    is_seed(@tower.grammar.rules, @seed, @tower.start) and @tower.expansion().size > Int.max_value()
   }
 
 pub fn NumberedRules.new(take grammar: Grammar) -> NumberedRules {
@@ -67,6 +70,7 @@ pub fn NumberedRules.generation(self, start: [Id], generation: Int) -> NumberedW
   proof grown_known(grammar.rules, own, generation)
   word = NumberedWord {
     tower: Tower.new(grammar, growths, own, generation),
+    seed: own,
     growths,
     numbering,
     generation,
@@ -89,10 +93,12 @@ pub fn NumberedRules.infinite_word(self, start: [Id]) -> NumberedWord fails Obst
   growths = numbering.originals.map(symbol => @growths[symbol])
   proof still_show_vanishing(numbering, grammar.rules, @grammar, @growths)
   proof still_extends(numbering, grammar.rules, @grammar.rules, own)
+  size = infinite.seed_size(@grammar, @growths, start)
+  proof still_extends(numbering, grammar.rules, @grammar.rules, own[..size])
   tower = Tower.full(grammar, growths, own)
   proof grown_known(tower.grammar.rules, own, tower.generation())
   proof infinite.longer_than_generation(tower.grammar.rules, own, Int.max_value())
-  word = NumberedWord { tower, growths, numbering, generation: none }
+  word = NumberedWord { tower, seed: own[..size], growths, numbering, generation: none }
   proof word.is_restored(@grammar.rules, start)
   word
 }
@@ -244,7 +250,7 @@ fn NumberedWord.finder(self, pattern: [Id]) -> Finder? {
     return none
   }
 
-  plan = Plan.new(@tower.grammar, @growths, @tower.start, own, @generation)
+  plan = Plan.new(@tower.grammar, @growths, @seed, own, @generation)
   finder = Finder.new(plan, @growths, @generation)
   proof @is_searched_by(finder, pattern)
   finder

@@ -10,28 +10,38 @@ spec fn NumberedWord.is_searched_far_enough(self, pattern: [Id]) -> Bool {
   }
 }
 
+// A generation of the seed, in the original numbers.
+spec fn NumberedWord.sprout(self, generation: Int) -> [Id] {
+  @numbering.restored(grown(@tower.grammar.rules, @seed, generation))
+}
+
 spec fn NumberedWord.is_planned_by(self, plan: Plan, pattern: [Id]) -> Bool {
   pattern.size > 0
-    and plan.has_symbols(@tower.grammar.rules, @tower.start)
+    and plan.has_symbols(@tower.grammar.rules, @seed)
     and @numbering.knows(plan.pattern)
     and @numbering.restored(plan.pattern) == pattern
     and every steps: Steps {
       if steps.count >= 0 and (@generation else steps.count) == steps.count {
-        plan.describes(plan.start, steps.count, @own_stage(steps.count))
+        plan.describes(plan.start, steps.count, grown(@tower.grammar.rules, @seed, steps.count))
       }
     }
-}
-
-proof fn NumberedWord.starts_with_itself(self) {
-  require @generation is none
-  claim begins_with_itself(@tower.grammar.rules, @tower.start)
 }
 
 proof fn NumberedWord.stage_is_prefix(self, earlier: Int, later: Int) {
   require @generation is none, 0 <= earlier <= later
   claim @stage(earlier).is_prefix_of(@stage(later))
+  claim @sprout(earlier).is_prefix_of(@sprout(later))
 
-  fragments.earlier_occurs(@tower.grammar.rules, @tower.start, earlier, later)
+  infinite.earlier_is_prefix(@tower.grammar.rules, @tower.start, earlier, later)
+  infinite.earlier_is_prefix(@tower.grammar.rules, @seed, earlier, later)
+}
+
+proof fn NumberedWord.sprout_keeps_up(self, generation: Int) {
+  require @generation is none, generation >= 0
+  claim @sprout(generation).is_prefix_of(@stage(generation))
+  claim @stage(generation).is_prefix_of(@sprout(@tower.start.size + generation))
+
+  infinite.seed_keeps_up(@tower.grammar.rules, @seed, @tower.start, generation)
 }
 
 proof fn NumberedWord.range_is_searched(self, pattern: [Id], from: Int, to: Int) {
@@ -63,19 +73,20 @@ proof fn NumberedWord.stage_lacks_stranger(self, pattern: [Id], generation: Int)
   stranger_never_matches(@numbering, @own_stage(generation), pattern, @stage(generation).size)
 }
 
-proof fn NumberedWord.stage_is_planned(self, plan: Plan, pattern: [Id], steps: Steps, index: Int) {
+proof fn NumberedWord.sprout_is_planned(self, plan: Plan, pattern: [Id], steps: Steps, index: Int) {
   require @is_planned_by(plan, pattern),
     steps.count >= 0,
     (@generation else steps.count) == steps.count
 
-  spec total = total_matches(@stage(steps.count), pattern)
+  spec total = total_matches(@sprout(steps.count), pattern)
   spec position = plan.position(plan.start, steps.count, index)
   claim plan.matches(plan.start, steps.count) == total
-  claim if 0 <= index < total { is_nth(@stage(steps.count), pattern, index, position) }
+  claim if 0 <= index < total { is_nth(@sprout(steps.count), pattern, index, position) }
 
-  word = @own_stage(steps.count)
-  grown_known(@tower.grammar.rules, @tower.start, steps.count)
+  word = grown(@tower.grammar.rules, @seed, steps.count)
+  grown_known(@tower.grammar.rules, @seed, steps.count)
   restored_matches(@numbering, word, plan.pattern, position)
+  restored_matches(@numbering, word, plan.pattern, word.size)
 }
 
 proof fn NumberedWord.is_searched_by(self, finder: Finder, pattern: [Id]) {
@@ -89,38 +100,44 @@ proof fn NumberedWord.is_searched_by(self, finder: Finder, pattern: [Id]) {
   claim if @generation is none { @is_searched_far_enough(pattern) }
 
   reached = Steps { count: finder.generation() }
-  word = @stage(reached.count)
-  @stage_is_planned(plan, pattern, reached, 0)
+  word = @sprout(reached.count)
+  @sprout_is_planned(plan, pattern, reached, 0)
   if @generation is none {
     @stage_is_prefix(reached.count, late_generation)
-    @late_is_far_enough(plan, pattern)
+    @sprout_keeps_up(late_generation)
+    prefix_has_no_more(word, @searched(), pattern, 0)
+    prefix_has_no_more(@sprout(late_generation), @searched(), pattern, 0)
+    @late_is_far_enough(plan, pattern, late_generation)
+    prove every steps: Steps {
+      capped(total_matches(@stage(steps.count), pattern)) <= total_matches(@searched(), pattern)
+    } by {
+      @late_is_far_enough(plan, pattern, max(0, steps.count))
+    }
   }
 
   prove every index in 0..capped(finder.exact_total()) {
     is_nth(@searched(), pattern, index, finder.exact_position(index))
   } by {
-    @stage_is_planned(plan, pattern, reached, index)
+    @sprout_is_planned(plan, pattern, reached, index)
     matches_in_part(word, @searched(), 0, pattern, finder.exact_position(index))
   }
 }
 
-proof fn NumberedWord.late_is_far_enough(self, plan: Plan, pattern: [Id]) {
-  require @generation is none, @is_planned_by(plan, pattern)
-  claim @is_searched_far_enough(pattern)
+// Any generation begins a later one of the seed, which has no more matches than the late one.
+proof fn NumberedWord.late_is_far_enough(self, plan: Plan, pattern: [Id], generation: Int) {
+  require @generation is none, @is_planned_by(plan, pattern), generation >= 0
+  claim capped(total_matches(@stage(generation), pattern))
+    <= total_matches(@sprout(late_generation), pattern)
 
-  @starts_with_itself()
-  @stage_is_planned(plan, pattern, Steps { count: late_generation }, 0)
-  prove every steps: Steps {
-    capped(total_matches(@stage(steps.count), pattern)) <= total_matches(@searched(), pattern)
-  } by {
-    // This generation begins a later one, which has no more matches than the one that's searched.
-    generation = max(0, steps.count)
-    later = later_in_phase(plan, generation)
-    @stage_is_prefix(generation, later)
-    prefix_has_no_more(@stage(generation), @stage(later), pattern, 0)
-    @stage_is_planned(plan, pattern, Steps { count: later }, 0)
-    late_has_them_all(plan, @tower.grammar.rules, @tower.start, generation)
-  }
+  caught_up = @tower.start.size + generation
+  later = later_in_phase(plan, caught_up)
+  @sprout_keeps_up(generation)
+  @stage_is_prefix(caught_up, later)
+  prefix_has_no_more(@stage(generation), @sprout(later), pattern, 0)
+  @sprout_is_planned(plan, pattern, Steps { count: late_generation }, 0)
+  @sprout_is_planned(plan, pattern, Steps { count: later }, 0)
+  prove infinite.is_extended(@tower.grammar.rules, @seed, 0)
+  late_has_them_all(plan, @tower.grammar.rules, @seed, caught_up)
 }
 
 proof fn NumberedWord.no_more_in_any_stage(
