@@ -114,3 +114,14 @@ test "any infinite word is as quick to search from a long list as from a short o
   pattern[rng.below(300)] = rng.below(plain.size)
   expect long.next_match(pattern, 0, skip: far) == short.next_match(pattern, 0, skip: far)
 }
+
+test "the Thue-Morse word on 128 symbols is quick to search" {
+  plain = List.filled_by(128, symbol => List.filled_by(128, at => (symbol + at) % 128))
+  word = rules_of(plain).infinite_word(0)
+  pattern = word.slice(0, 2000)
+  match each(0..3) {
+    0 => expect word.count_matches(pattern, 0, 1_000_000) == 46
+    1 => expect word.count_matches(pattern, 0, far) == 53882598876951
+    else => expect word.next_match(pattern, 1) == :at(276480)
+  }
+}
