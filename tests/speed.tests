@@ -125,3 +125,21 @@ test "the Thue-Morse word on 128 symbols is quick to search" {
     else => expect word.next_match(pattern, 1) == :at(276480)
   }
 }
+
+// A generation's last symbol takes as many generations to come round as there are symbols.
+test "a word with many seams that are slow to repeat is quick to search" (seed: Seed) {
+  var rng = random.new(seed)
+  size = 100 + rng.below(50)
+  plain = List.filled_by(size, symbol => {
+    [symbol].list() + List.filled_by(30, _ => rng.below(size)) + [(symbol + 1) % size]
+  })
+
+  rules = rules_of(plain)
+  word = if seed % 2 == 0 { rules.infinite_word(0) } else { rules.generation(0, far) }
+  var pattern = word.slice(far, far + 2000)
+  expect word.next_match(pattern, far) == :at(far)
+
+  // No rule has so many copies of a symbol in a row.
+  pattern[1000..1100].fill(0)
+  expect word.next_match(pattern, 0) == :no_match
+}
