@@ -25,7 +25,7 @@ pub fn scan(word: [Id], pattern: [Id]) -> List<Size> {
 
 // For each position, how far the text from there on agrees with its own beginning. This is the Z
 // algorithm: `from..to` is the agreement that reaches furthest, and isn't compared again.
-fn overlaps(text: [Id]) -> List<Size> {
+pub fn overlaps(text: [Id]) -> List<Size> {
   proved require text.size > 0
   claim result.size == text.size and every at, length in result { is_overlap(text, at, length) }
 
@@ -49,10 +49,10 @@ fn overlaps(text: [Id]) -> List<Size> {
   lengths
 }
 
-spec fn agrees(text: [Id], at: Int, length: Int) -> Bool {
+pub spec fn agrees(text: [Id], at: Int, length: Int) -> Bool {
   0 <= at and 0 <= length <= text.size - at and text[at..at + length] == text[..length]
 }
 
-spec fn is_overlap(text: [Id], at: Int, length: Int) -> Bool {
+pub spec fn is_overlap(text: [Id], at: Int, length: Int) -> Bool {
   agrees(text, at, length) and (at + length == text.size or text[at + length] != text[length])
 }

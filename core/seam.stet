@@ -9,8 +9,7 @@ import ./expansion { Steps, are_complete, grown, grown_twice, have_rules }
 import ./grammar { Grammar, Id }
 import ./growth { Growth }
 import ./matching { are_crossing }
-import ./runs { head, tail }
-import ./scan { scan }
+import ./reach { cross_between, crossing_of, finishes, reach, reach_of, reaches_decide, same_reach }
 
 // For each generation from `first` on, `crossings` says how far before the seam each match starts.
 // Its last `period` items repeat for ever.
@@ -203,8 +202,8 @@ fn Follower.crossing(
   proved require @are_sides(sides, left, right, steps.count)
   claim @cross(result, left, right, steps.count)
 
-  before = sides.left.first_items(@pattern.size - 1)
-  joint = before.reversed() + sides.right.first_items(@pattern.size - 1)
-  proof @sides_show(sides, left, right, steps.count, 0)
-  scan(joint, @pattern).map(position => before.size - position)
+  back = reach_of(sides.left, @pattern.reversed())
+  crossing = crossing_of(back, reach_of(sides.right, @pattern), @pattern)
+  proof @sides_show(sides, left, right, steps.count, 0, crossing)
+  crossing
 }

@@ -33,7 +33,7 @@ proof fn mirror_vanishes_alike(grammar: Grammar, growths: [Growth]) {
   }
 }
 
-// The sides decide the symbols around the seam, in their own generation and in each later one.
+// The sides decide the matches that cross the seam, in their own generation and in each later one.
 proof fn Follower.sides_show(
   self,
   sides: Sides,
@@ -41,17 +41,41 @@ proof fn Follower.sides_show(
   right: [Id],
   generation: Int,
   more: Int,
+  distances: [Size],
 ) {
   require @are_sides(sides, left, right, generation), more >= 0
 
-  spec size = @pattern.size - 1
-  claim tail(grown(@rules(), left, generation + more), size)
-    == head(grown(@backward.rules, sides.left, more), size).reversed()
-  claim head(grown(@rules(), right, generation + more), size)
-    == head(grown(@rules(), sides.right, more), size)
+  spec back = reach(grown(@backward.rules, sides.left, more), @pattern.reversed())
+  spec ahead = reach(grown(@rules(), sides.right, more), @pattern)
+  claim @cross(distances, left, right, generation + more)
+    == cross_between(distances, back, ahead, @pattern)
 
-  grown_twice(@rules(), right, generation, more)
-  grown_mirrored(@rules(), left, generation + more)
+  later = generation + more
+  alike_reach(@backward, sides.left, left.reversed(), generation, more, @pattern.reversed())
+  alike_reach(@forward, sides.right, right, generation, more, @pattern)
+  grown_mirrored(@rules(), left, later)
+  reaches_decide(distances, grown(@rules(), left, later), grown(@rules(), right, later), @pattern)
+}
+
+proof fn alike_reach(
+  trimmer: Trimmer,
+  edge: [Id],
+  word: [Id],
+  generation: Int,
+  more: Int,
+  pattern: [Id],
+) {
+  spec rules = trimmer.rules
+
+  require trimmer.are_alike(edge, grown(rules, word, generation)), trimmer.size == pattern.size - 1
+  require generation >= 0, more >= 0
+
+  spec whole = grown(rules, word, generation + more)
+  claim reach(grown(rules, edge, more), pattern) == reach(whole, pattern)
+
+  grown_twice(rules, word, generation, more)
+  trimmer.alike_at(edge, grown(rules, word, generation), Steps { count: more })
+  same_reach(grown(rules, edge, more), whole, pattern)
 }
 
 proof fn Follower.stays_right(
@@ -75,7 +99,7 @@ proof fn Follower.stays_right(
   if generation >= end {
     earlier = generation - seam.period
     @stays_right(seam, sides, left, right, earlier)
-    @sides_show(sides, left, right, end, generation - end)
-    @sides_show(sides, left, right, end - seam.period, generation - end)
+    @sides_show(sides, left, right, end, generation - end, seam.crossing(earlier))
+    @sides_show(sides, left, right, end - seam.period, generation - end, seam.crossing(earlier))
   }
 }
