@@ -10,7 +10,8 @@ import ./expansion { Steps, capped, grown, grown_nothing, grown_through, have_ru
 import ./grammar { Grammar, Id }
 import ./growth { Growth, lifespans }
 import ./matching { are_crossing, is_nth, nth_join, total_matches }
-import ./seam { Follower, Seam }
+import ./pool { pool_room }
+import ./seam { Follower, Pools, Seam }
 
 // The number of generations that a seam is ahead by.
 pub type Lead = i128 where -(1 << 64) <= it <= 1 << 64
@@ -150,20 +151,20 @@ pub fn Plan.new(
   latest = exits.filter_map(exit => exit).max()
   late = if generation is some(last) and latest is some(exit) { last - min(last, exit) } else { 0 }
   end = generation.map(last => i128(last))
-  from_start = Follower.new(grammar, growths, pattern, 0, end)
-  from_late = Follower.new(grammar, growths, pattern, late, end)
+  from_start = Follower.new(grammar, growths, pattern, end)
+  from_late = from_start.between(late, end)
   spec followers = exits.map(exit => if exit is none { from_start } else { from_late })
 
-  var rules = List<List<Part>>(), seams = Set<Seam>()
+  var rules = List<List<Part>>(), seams = Set<Seam>(), pools = from_start.pools(pool_room)
   for symbol, rule in grammar.rules {
-    invariant rules.size == symbol
+    invariant rules.size == symbol and pools.serve(from_start)
     invariant every done, parts in rules {
       are_parts(parts, grammar.rules[done], followers[done], seams.keys())
     }
 
     spec earlier = seams.keys()
     follower = if exits[symbol] is none { from_start } else { from_late }
-    rules.push(parts_of(rule, follower, edit seams))
+    rules.push(parts_of(rule, follower, edit seams, edit pools))
     prove every done in 0..symbol {
       are_parts(rules[done], grammar.rules[done], followers[done], seams.keys())
     } by {
@@ -180,9 +181,9 @@ pub fn Plan.new(
   // The start's seams are only needed in the word's own generation. A single symbol has none, so
   // it's spared the cost of going there.
   first = if generation is some(last) and start.size > 1 { last } else { 0 }
-  at_top = Follower.new(grammar, growths, pattern, first, generation.map(last => i128(last) + 1))
+  at_top = from_start.between(first, generation.map(last => i128(last) + 1))
   spec rule_seams = seams.keys()
-  start_parts = parts_of(start, at_top, edit seams)
+  start_parts = parts_of(start, at_top, edit seams, edit pools)
 
   // Adding the start's seams has left those of the rules as they were.
   prove every symbol, parts in rules {
@@ -226,20 +227,27 @@ fn exits_of(grammar: Grammar) -> List<Int?> {
 }
 
 // Seams that are alike share an index, so that a long rule has few different parts.
-fn parts_of(rule: [Id], follower: Follower, edit seams: Set<Seam>) -> List<Part> {
-  proved require have_rules(follower.rules(), rule)
+fn parts_of(
+  rule: [Id],
+  follower: Follower,
+  edit seams: Set<Seam>,
+  edit pools: Pools,
+) -> List<Part> {
+  proved require have_rules(follower.rules(), rule), pools.serve(follower)
+  claim pools.serve(follower)
   claim are_parts(result, rule, follower, seams.keys())
     and keeps_seams((old seams).keys(), seams.keys())
 
   var parts = List<Part>(), left = List<Id>()
   for place, child in rule {
+    invariant pools.serve(follower)
     invariant are_parts(parts, rule[..place], follower, seams.keys())
       and keeps_seams((old seams).keys(), seams.keys())
 
     spec before = parts
     spec earlier = seams.keys()
     if place > 0 {
-      seam = follower.seam(left, proof_only(rule[..place]), [child])
+      seam = follower.seam(left, proof_only(rule[..place]), [child], edit pools)
       if seam.is_ever_crossed() {
         seams.add(seam)
         index = seams.position(seam) else never

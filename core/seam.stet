@@ -9,7 +9,8 @@ import ./expansion { Steps, are_complete, grown, grown_twice, have_rules }
 import ./grammar { Grammar, Id }
 import ./growth { Growth }
 import ./matching { are_crossing }
-import ./reach { cross_between, crossing_of, finishes, reach, reach_of, reaches_decide, same_reach }
+import ./pool { Handle, Pool }
+import ./reach { cross_between, crossing_of, reach, reaches_decide, same_reach }
 
 // For each generation from `first` on, `crossings` says how far before the seam each match starts.
 // Its last `period` items repeat for ever.
@@ -77,7 +78,7 @@ pub type Follower {
   pub readonly pattern: List<Id>,
   pub readonly first: Int,
   pub readonly end: i128?,
-  forward: Trimmer,
+  pub readonly forward: Trimmer,
   pub readonly backward: Trimmer,
   forward_images: List<List<Id>>,
   backward_images: List<List<Id>>,
@@ -116,27 +117,63 @@ pub spec fn Follower.is_seam(self, seam: Seam, left: [Id], right: [Id]) -> Bool 
   }
 }
 
-pub fn Follower.new(
-  grammar: Grammar,
-  growths: [Growth],
-  pattern: [Id],
-  first: Int,
-  end: i128?,
-) -> Follower {
-  proved require show_vanishing(growths, grammar.rules), pattern.size > 0, first >= 0
+// A follower from generation 0 on.
+pub fn Follower.new(grammar: Grammar, growths: [Growth], pattern: [Id], end: i128?) -> Follower {
+  proved require show_vanishing(growths, grammar.rules), pattern.size > 0
   claim result.rules() == grammar.rules and result.pattern == pattern
-  claim result.first == first and result.end == end
+  claim result.first == 0 and result.end == end
 
   proof mirror_vanishes_alike(grammar, growths)
   forward = Trimmer.new(grammar.rules, growths, pattern.size - 1)
   backward = Trimmer.new(grammar.rules.map(rule => rule.reversed()), growths, pattern.size - 1)
-  forward_images = forward.images(first)
-  backward_images = backward.images(first)
-  Follower { pattern, first, end, forward, backward, forward_images, backward_images }
+  forward_images = forward.images(0)
+  backward_images = backward.images(0)
+  Follower { pattern, first: 0, end, forward, backward, forward_images, backward_images }
+}
+
+// The same follower for other generations, which can share its pools.
+pub fn Follower.between(self, first: Int, end: i128?) -> Follower {
+  proved require first >= 0
+  claim identical(result.forward, @forward) and identical(result.backward, @backward)
+  claim result.pattern == @pattern and result.first == first and result.end == end
+
+  forward_images = @forward.images(first)
+  backward_images = @backward.images(first)
+  Follower { ..self, first, end, forward_images, backward_images }
+}
+
+// The edges that have been seen on each side of a seam.
+pub data Pools { left: Pool, right: Pool }
+
+pub spec fn Pools.serve(self, follower: Follower) -> Bool {
+  identical(@left.trimmer, follower.backward)
+    and identical(@right.trimmer, follower.forward)
+    and @left.pattern == follower.pattern.reversed()
+    and @right.pattern == follower.pattern
+}
+
+pub fn Follower.pools(self, room: Size) -> Pools {
+  claim result.serve(self)
+
+  Pools {
+    left: Pool.new(@backward, @pattern.reversed(), room),
+    right: Pool.new(@forward, @pattern, room),
+  }
 }
 
 // The edges of the two words. Each is read away from the seam, so `left` is reversed.
-data Sides { left: List<Id>, right: List<Id> }
+spec data Sides { left: List<Id>, right: List<Id> }
+
+// Where those are in the pools.
+data Handles { left: Handle, right: Handle }
+
+spec fn Pools.have(self, handles: Handles) -> Bool {
+  @left.has(handles.left) and @right.has(handles.right)
+}
+
+spec fn Pools.sides(self, handles: Handles) -> Sides {
+  Sides { left: @left.edge(handles.left), right: @right.edge(handles.right) }
+}
 
 spec fn Follower.are_sides(self, sides: Sides, left: [Id], right: [Id], generation: Int) -> Bool {
   generation >= 0
@@ -145,65 +182,75 @@ spec fn Follower.are_sides(self, sides: Sides, left: [Id], right: [Id], generati
 }
 
 // The seam between two words. `edge` is the backward edge of the left one.
-pub fn Follower.seam(self, edge: [Id], left: ProofOnly<List<Id>>, right: [Id]) -> Seam {
+pub fn Follower.seam(
+  self,
+  edge: [Id],
+  left: ProofOnly<List<Id>>,
+  right: [Id],
+  edit pools: Pools,
+) -> Seam {
   proved require @backward.is_edge(edge, left.reversed()), have_rules(@rules(), right)
-  claim @is_seam(result, left, right)
+  proved require pools.serve(self)
+  claim @is_seam(result, left, right) and pools.serve(self)
 
   var crossings = List<List<Size>>()
-  var sides = Sides {
-    left: @backward.replaced(edge, @backward_images, proof_only(@first)),
-    right: @forward.replaced(right, @forward_images, proof_only(@first)),
+  var now = Handles {
+    left: pools.left.add(@backward.replaced(edge, @backward_images, proof_only(@first))),
+    right: pools.right.add(@forward.replaced(right, @forward_images, proof_only(@first))),
   }
 
-  proof @backward.alike_grown(sides.left, edge, left.reversed(), 0, @first)
+  proof @backward.alike_grown(pools.sides(now).left, edge, left.reversed(), 0, @first)
 
-  // Keeping all the earlier sides would take the square of a long pattern's size.
-  var saved = sides, saved_at = 0
+  // The pools may forget any other edges, so they can't tell when the seam has come round.
+  var saved = copy now, saved_at = 0
   loop {
-    // `saved` stands for an earlier generation, so once `sides` equals it the seam has come round.
-    invariant 0 <= saved_at <= crossings.size and @are_sides(saved, left, right, @first + saved_at)
+    // `saved` stands for an earlier generation, so once `now` equals it the seam has come round.
+    invariant pools.serve(self) and pools.have(now) and pools.have(saved)
+    invariant 0 <= saved_at <= crossings.size
+    invariant @are_sides(pools.sides(saved), left, right, @first + saved_at)
+    invariant @are_sides(pools.sides(now), left, right, @first + crossings.size)
+    invariant every at, crossing in crossings { @cross(crossing, left, right, @first + at) }
     decreases (1 << 48) - crossings.size  // This is the room that's left in a List.
 
+    (now.left, saved.left) = pools.left.make_room(now.left, saved.left)
+    (now.right, saved.right) = pools.right.make_room(now.right, saved.right)
+
     spec generation = @first + crossings.size
-    crossings.push(
-      @crossing(sides, left, proof_only(right), proof_only(Steps { count: generation }))
-    )
-    spec before = sides
-    sides = Sides { left: @backward.next(sides.left), right: @forward.next(sides.right) }
-    proof @backward.alike_grown(sides.left, before.left, left.reversed(), generation, 1)
-    proof @forward.alike_grown(sides.right, before.right, right, generation, 1)
+    spec before = pools.sides(now)
+    crossing = crossing_of(pools.left.reach(now.left), pools.right.reach(now.right), @pattern)
+    proof @sides_show(before, left, right, generation, 0, crossing)
+    crossings.push(crossing)
+
+    is_last = @end is some(end) and i128(@first) + crossings.size >= end
+    if not is_last {
+      now = Handles { left: pools.left.next(now.left), right: pools.right.next(now.right) }
+      proof @backward.alike_grown(
+        pools.sides(now).left,
+        before.left,
+        left.reversed(),
+        generation,
+        1,
+      )
+      proof @forward.alike_grown(pools.sides(now).right, before.right, right, generation, 1)
+    }
 
     period = crossings.size - saved_at
-    if sides == saved or (@end is some(end) and i128(@first) + crossings.size >= end) {
+    if is_last or now == saved {
       seam = Seam { first: @first, crossings, period }
       prove every steps: Steps {
         if @covers(steps.count) { @cross(seam.crossing(steps.count), left, right, steps.count) }
       } by {
-        if sides == saved { @stays_right(seam, sides, left, right, steps.count) }
+        if not is_last {
+          @stays_right(seam, pools.sides(now), left, right, steps.count)
+        }
       }
 
       return seam
     }
 
     if period > saved_at {
-      saved = sides
+      saved = copy now
       saved_at = crossings.size
     }
   }
-}
-
-fn Follower.crossing(
-  self,
-  sides: Sides,
-  left: ProofOnly<List<Id>>,
-  right: ProofOnly<List<Id>>,
-  steps: ProofOnly<Steps>,
-) -> List<Size> {
-  proved require @are_sides(sides, left, right, steps.count)
-  claim @cross(result, left, right, steps.count)
-
-  back = reach_of(sides.left, @pattern.reversed())
-  crossing = crossing_of(back, reach_of(sides.right, @pattern), @pattern)
-  proof @sides_show(sides, left, right, steps.count, 0, crossing)
-  crossing
 }

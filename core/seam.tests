@@ -2,10 +2,11 @@ import random
 import ./growth { classify }
 import ../tests/model { Plain, generations, plain_matches, random_rules }
 
-fn seam_of(plain: Plain, left: Int, right: Int, pattern: [Int]) -> Seam {
+fn seam_of(plain: Plain, left: Int, right: Int, pattern: [Int], room: Size = 1000) -> Seam {
   grammar = Grammar.new(plain.map(rule => rule.map(child => Id(child))))
-  follower = Follower.new(grammar, classify(grammar), pattern.map(symbol => Id(symbol)), 0, none)
-  follower.seam([Id(left)], proof_only([Id(left)]), [Id(right)])
+  follower = Follower.new(grammar, classify(grammar), pattern.map(symbol => Id(symbol)), none)
+  var pools = follower.pools(room)
+  follower.seam([Id(left)], proof_only([Id(left)]), [Id(right)], edit pools)
 }
 
 // A Fibonacci generation ends in BA if it's even, and in AB if it's odd.
@@ -15,7 +16,7 @@ test "a seam repeats beyond the last generation that an Int can number" {
   expect seam.at(late) == [2] and seam.at(late + 1) == []
 }
 
-test "a seam has the matches that cross it in the full expansion" (seed: u64) {
+test "a seam has the matches that cross it in the full expansion, with any room" (seed: u64) {
   plain = random_rules(seed)
   var rng = random.new(seed)
   left = rng.below(plain.size)
@@ -28,7 +29,7 @@ test "a seam has the matches that cross it in the full expansion" (seed: u64) {
   pattern = lefts[drawn].last_items(each(1, 3)) + rights[drawn].first_items(each(1, 2))
   if pattern.is_empty() { return }
 
-  seam = seam_of(plain, left, right, pattern)
+  seam = seam_of(plain, left, right, pattern, room: each(0, 7, 1000))
   for generation, word in words {
     distances = plain_matches(word, pattern).map(position => lefts[generation].size - position)
     expect seam.at(generation) == distances.filter(distance => 0 < distance < pattern.size)

@@ -1,0 +1,119 @@
+// Remembers the edges on one side of a search's seams.
+//
+// The seams soon come to have the same few edges, in different pairs and generations. So each edge
+// is only grown once, and only compared with the pattern once.
+
+import ./edge { Trimmer }
+import ./expansion { grown, have_rules }
+import ./grammar { Id }
+import ./reach { reach, reach_of }
+
+// Any amount gives the same answers. Keeping every edge would take the square of a long pattern's
+// size, so a pool starts again once it has this many symbols.
+pub const pool_room = 1 << 25
+
+// An edge's position in a pool.
+pub type Handle = Size
+
+data Entry { reach: Size, next: Handle? }
+
+// `held` counts the symbols that have been added since it last made room.
+pub type Pool {
+  pub readonly trimmer: Trimmer,
+  pub readonly pattern: List<Id>,
+  room: Size,
+  held: u64 = 0,
+  edges: Set<List<Id>> = Set(),
+  entries: List<Entry> = [],
+}
+  claim @pattern.size > 0 and @entries.size == @edges.size
+  claim every handle, entry in @entries {
+    is_entry(entry, handle, @edges.keys(), @trimmer, @pattern)
+  }
+
+spec fn is_entry(
+  entry: Entry,
+  handle: Int,
+  edges: [List<Id>],
+  trimmer: Trimmer,
+  pattern: [Id],
+) -> Bool {
+  edge = edges.get(handle) else return false
+  have_rules(trimmer.rules, edge)
+    and entry.reach == reach(edge, pattern)
+    and entry.reach < pattern.size
+    and if entry.next is some(next) {
+      next < edges.size and trimmer.is_edge(edges[next], grown(trimmer.rules, edge, 1))
+    }
+}
+
+pub spec fn Pool.has(self, handle: Handle) -> Bool { handle < @edges.size }
+
+pub spec fn Pool.edge(self, handle: Handle) -> [Id] {
+  if @has(handle) { @edges.key_at(handle) } else { [] }
+}
+
+pub spec fn Pool.is_like(self, other: Pool) -> Bool {
+  identical(@trimmer, other.trimmer) and @pattern == other.pattern
+}
+
+// Whether an earlier pool's handles still mean what they did.
+pub spec fn Pool.extends(self, earlier: Pool) -> Bool {
+  @is_like(earlier) and every handle: Handle {
+    if earlier.has(handle) { @has(handle) and @edge(handle) == earlier.edge(handle) }
+  }
+}
+
+pub fn Pool.new(take trimmer: Trimmer, take pattern: List<Id>, room: Size) -> Pool {
+  proved require pattern.size > 0
+  claim identical(result.trimmer, old trimmer) and result.pattern == old pattern
+
+  Pool { trimmer, pattern, room }
+}
+
+pub fn Pool.add(edit self, take edge: List<Id>) -> Handle {
+  proved require have_rules(@trimmer.rules, edge)
+  claim @extends(old self) and @has(result) and @edge(result) == old edge
+
+  if @edges.position(edge) is some(handle) { return handle }
+  @entries.push(Entry { reach: reach_of(edge, @pattern), next: none })
+  @held = @held.saturating_add(u64(edge.size))
+  @edges.put(edge)
+  @edges.size - 1
+}
+
+pub fn Pool.reach(self, handle: Handle) -> Size {
+  proved require @has(handle)
+  claim result == reach(@edge(handle), @pattern) and result < @pattern.size
+
+  @entries[handle].reach
+}
+
+// The edge of the next generation.
+pub fn Pool.next(edit self, handle: Handle) -> Handle {
+  proved require @has(handle)
+  claim @extends(old self) and @has(result)
+  claim @trimmer.is_edge(@edge(result), grown(@trimmer.rules, @edge(handle), 1))
+
+  if @entries[handle].next is some(next) { return next }
+  next = @add(@trimmer.next(@edges.key_at(handle)))
+  @entries[handle].next = next
+  next
+}
+
+// If the pool is full, this forgets all but two of its edges. It returns their handles.
+pub fn Pool.make_room(edit self, first: Handle, second: Handle) -> (Handle, Handle) {
+  proved require @has(first), @has(second)
+  claim @is_like(old self) and @has(result.0) and @has(result.1)
+  claim @edge(result.0) == (old self).edge(first) and @edge(result.1) == (old self).edge(second)
+
+  if @held <= @room { return (first, second) }
+  kept = (copy @edges.key_at(first), copy @edges.key_at(second))
+  @edges.clear()
+  @entries.clear()
+  handles = (@add(kept.0), @add(kept.1))
+
+  // Those two don't count, or very long ones would leave it always full.
+  @held = 0
+  handles
+}
