@@ -143,3 +143,12 @@ test "a word with many seams that are slow to repeat is quick to search" (seed: 
   pattern[1000..1100].fill(0)
   expect word.next_match(pattern, 0) == :no_match
 }
+
+test "a long pattern is quick to find in the bush" {
+  rules = letters([('F', "FF+[+F-F-F]-[-F+F+F]"), ('+', "+"), ('-', "-"), ('[', "["), (']', "]")])
+  word = rules.infinite_word('F')
+  pattern = word.slice(0, 20_000)
+  expect word.count_matches(pattern, 0, 1_000_000) == 12
+  expect word.count_matches(pattern, 0, far) == 11243318256579
+  expect word.next_match(pattern, 1) == :at(88940)
+}
