@@ -152,3 +152,23 @@ test "a long pattern is quick to find in the bush" {
   expect word.count_matches(pattern, 0, far) == 11243318256579
   expect word.next_match(pattern, 1) == :at(88940)
 }
+
+// Symbols 0 and 1 grow fast, and heap up turns at their ends as a curve's do. Of the turns, 2 is a
+// constant, 3 and 4 change places, and 5 vanishes.
+test "a long pattern is quick to find in any curve" (seed: Seed) {
+  var rng = random.new(seed)
+  var plain = List.filled_by(2, _ => {
+    rule = List.filled_by(4, _ => [2 + rng.below(4), rng.below(2)].list()).flat_map(pair => pair)
+    rule + [2 + rng.below(3)]
+  })
+
+  plain[0].insert(0, 0)
+  rules = rules_of(plain + [[2], [4], [3], []])
+  word = if seed % 2 == 0 { rules.infinite_word(0) } else { rules.generation(0, far) }
+  var pattern = word.slice(far, far + 50_000)
+  expect word.next_match(pattern, far) == :at(far)
+
+  // No rule has so many symbols in a row that grow.
+  pattern[1000..1100].fill(0)
+  expect word.next_match(pattern, 0) == :no_match
+}
