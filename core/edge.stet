@@ -1,7 +1,8 @@
-// Follows the first few symbols of a word through its generations.
+// Follows the beginning of a word through its generations, as far in as a match can reach from
+// outside. That part is the word's view.
 //
-// A word's edge is as much of it as decides those symbols, now and in every later generation.
-// That's more than its head, since symbols that vanish make room for those behind them.
+// A word's edge is as much of it as decides its view, now and in every later generation. That can
+// be more than the view, since symbols that vanish make room for those behind them.
 
 part edge_lemmas
 
@@ -10,14 +11,22 @@ import ./expansion {
 }
 import ./grammar { Id }
 import ./growth { Growth }
-import ./runs { head }
+import ./reach { finishes, reach, same_reach }
+import ./wall { Walls }
 
-// Makes the edges that decide `size` symbols.
-pub type Trimmer { pub readonly rules: List<List<Id>>, lasts: List<Bool>, pub readonly size: Size }
+// Makes the edges for one pattern. A match reaches at most `size` symbols into a word.
+pub type Trimmer {
+  pub readonly rules: List<List<Id>>,
+  pub readonly pattern: List<Id>,
+  size: Size,
+  lasts: List<Bool>,
+  walls: Walls,
+}
   claim are_complete(@rules) and @lasts.size == @rules.size and @rules.size <= u32.max_value()
   claim every symbol, lasts in @lasts {
     if lasts { never_vanishes(@rules, Id(symbol)) }
   }
+  claim @size == @pattern.size - 1 and @walls.suit(@rules) and not @walls.occur_in(@pattern)
 
 pub spec fn never_vanishes(rules: [List<Id>], symbol: Id) -> Bool {
   opaque
@@ -31,14 +40,29 @@ pub spec fn show_vanishing(growths: [Growth], rules: [List<Id>]) -> Bool {
   }
 }
 
-// Whether two words begin with the same `size` symbols in every generation.
+// Whether a word hides whatever comes after it from a match that begins before it.
+spec fn Trimmer.is_screen(self, word: [Id]) -> Bool { word.size >= @size or @walls.occur_in(word) }
+
+// A word's shortest beginning that's a screen, or else all of it.
+spec fn Trimmer.view(self, word: [Id]) -> [Id] {
+  claim result.is_prefix_of(word) and (result == word or @is_screen(result))
+  decreases word.size
+
+  if word.size > 0 and @is_screen(word[..word.size - 1]) {
+    @view(word[..word.size - 1])
+  } else {
+    word
+  }
+}
+
+// Whether two words have the same view in every generation.
 pub spec fn Trimmer.are_alike(self, word: [Id], other: [Id]) -> Bool {
   opaque
 
   claim if word == other { result }
 
   every steps: Steps {
-    head(grown(@rules, word, steps.count), @size) == head(grown(@rules, other, steps.count), @size)
+    @view(grown(@rules, word, steps.count)) == @view(grown(@rules, other, steps.count))
   }
 }
 
@@ -52,11 +76,22 @@ pub spec fn Trimmer.are_images(self, images: [List<Id>], steps: Int) -> Bool {
     and every symbol, image in images { @is_edge(image, grown(@rules, [Id(symbol)], steps)) }
 }
 
-pub fn Trimmer.new(take rules: List<List<Id>>, growths: [Growth], size: Size) -> Trimmer {
-  proved require are_complete(rules), show_vanishing(growths, rules)
-  claim result.rules == old rules and result.size == size
+pub fn Trimmer.new(
+  take rules: List<List<Id>>,
+  growths: [Growth],
+  take pattern: List<Id>,
+) -> Trimmer {
+  proved require are_complete(rules), show_vanishing(growths, rules), pattern.size > 0
+  claim result.rules == old rules and result.pattern == old pattern
 
-  Trimmer { rules, lasts: growths.map(growth => growth is not :vanishes(_)), size }
+  lasts = growths.map(growth => growth is not :vanishes(_))
+  Trimmer {
+    size: pattern.size - 1,
+    lasts,
+    walls: Walls.new(rules, growths, pattern),
+    rules,
+    pattern,
+  }
 }
 
 pub fn Trimmer.edge_of(self, word: [Id]) -> List<Id> {
@@ -148,20 +183,30 @@ fn Trimmer.composed(
   })
 }
 
-// `lasting` counts the symbols that never vanish, and `copies` counts each of the others.
-type Edge { symbols: List<Id> = [], lasting: Size = 0, copies: Map<Id, Int> = Map() }
+// `lasting` counts the symbols that never vanish, and `copies` counts each of the others. `run`
+// counts the lasting ones since the last that's unbounded.
+type Edge { symbols: List<Id> = [], lasting: Size = 0, run: Size = 0, copies: Map<Id, Int> = Map() }
 
 spec fn Edge.is_counted(self, trimmer: Trimmer) -> Bool {
   @lasting == trimmer.count_lasting(@symbols)
+    and @run <= trimmer.last_run(@symbols)
     and every symbol: Id { (@copies.get(symbol) else 0) <= @symbols.count_of(symbol) }
+}
+
+spec fn Trimmer.last_run(self, word: [Id]) -> Int {
+  claim 0 <= result <= word.size
+
+  last = word.last() else return 0
+  if @walls.is_bounded.get(last) != true { return 0 }
+  @last_run(word[..word.size - 1]) + Int(@lasts.get(last) == true)
 }
 
 spec fn Trimmer.count_lasting(self, word: [Id]) -> Int {
   word.count(symbol => symbol < @lasts.size and @lasts[symbol])
 }
 
-// Nothing shows behind `size` symbols that last. Nor does a symbol behind `size` copies of itself,
-// since it vanishes when they do.
+// Nothing shows behind `size` symbols that last, or behind a wall of them. Nor does a symbol behind
+// `size` copies of itself, since it vanishes when they do.
 fn Edge.extend(edit self, word: [Id], trimmer: Trimmer) {
   proved require @is_counted(trimmer),
     have_rules(trimmer.rules, @symbols),
@@ -173,16 +218,19 @@ fn Edge.extend(edit self, word: [Id], trimmer: Trimmer) {
     invariant @is_counted(trimmer) and trimmer.is_edge(@symbols, first + word[..place])
 
     spec before = @symbols
-    if @lasting >= trimmer.size {
+    if @lasting >= trimmer.size or @run >= trimmer.walls.size {
       proof trimmer.hidden_by_lasting(before, word[place..])
       proof trimmer.alike_join(before, before, first + word[..place], word[place..], word[place..])
       prove first + word[..place] + word[place..] == first + word
       return
     }
 
+    is_bounded = trimmer.walls.is_bounded[symbol]
+    if not is_bounded { @run = 0 }
     if trimmer.lasts[symbol] {
       @symbols.push(symbol)
       @lasting += 1
+      if is_bounded { @run += 1 }
     } else if (@copies.get(symbol) else 0) < trimmer.size {
       @symbols.push(symbol)
       @copies.increment(symbol)

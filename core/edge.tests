@@ -1,10 +1,17 @@
 import ./grammar { Grammar }
 import ./growth { classify }
+import ./reach { reach_of }
 import ../tests/model { Plain, generations, random_rules }
 
-fn trimmer_of(plain: Plain, size: Size) -> Trimmer {
+fn trimmer_for(plain: Plain, pattern: [Int]) -> Trimmer {
   grammar = Grammar.new(plain.map(rule => rule.map(child => Id(child))))
-  Trimmer.new(grammar.rules, classify(grammar), size)
+  Trimmer.new(grammar.rules, classify(grammar), pattern.map(symbol => Id(symbol)))
+}
+
+// Its pattern is a run of bounded symbols if there are any, so no wall hides the first `size`.
+fn trimmer_of(plain: Plain, size: Size) -> Trimmer {
+  bounded = trimmer_for(plain, [0]).walls.is_bounded.find(true) else 0
+  trimmer_for(plain, List.filled(size + 1, bounded))
 }
 
 test "an edge begins as each generation does" (seed: u64) {
@@ -26,4 +33,25 @@ test "an edge stays short behind more vanishing symbols than a number can hold" 
   var edge = trimmer.edge_of([0, 71])
   for _ in 0..70 { edge = trimmer.next(edge) }
   expect edge == [70, 70, 70, 71] and trimmer.next(edge) == [71]
+}
+
+test "an edge stops at a wall" {
+  trimmer = trimmer_for([[1, 0, 0], [1]], [0, 1, 1, 0, 0, 1, 0, 0])
+  expect trimmer.images(2)[0] == [1, 1, 0, 0, 1, 0, 0]
+  expect trimmer.images(each(3, 1000))[0] == [1, 1, 1]
+}
+
+test "a pattern reaches as far into an edge as into each generation" (seed: u64) {
+  plain = random_rules(seed)
+  words = generations(plain, 0, 30)
+  for drawn in words {
+    pattern = [0].list() + drawn.first_items(12)
+    trimmer = trimmer_for(plain, pattern)
+    var edge = trimmer.edge_of([0])
+    for word in words {
+      expect reach_of(edge, trimmer.pattern)
+        == reach_of(word.map(symbol => Id(symbol)), trimmer.pattern)
+      edge = trimmer.next(edge)
+    }
+  }
 }

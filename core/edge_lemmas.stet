@@ -1,4 +1,4 @@
-// Why an edge decides how each of a word's generations begins.
+// Why an edge decides the view of each of a word's generations.
 
 part of edge
 
@@ -17,28 +17,82 @@ pub proof fn Trimmer.alike_join(
   claim @are_alike(edge, other_front + other_back)
 
   prove every steps: Steps {
-    head(grown(@rules, edge, steps.count), @size)
-      == head(grown(@rules, other_front + other_back, steps.count), @size)
+    @view(grown(@rules, edge, steps.count))
+      == @view(grown(@rules, other_front + other_back, steps.count))
   } by {
     @alike_at(edge, front + back, steps)
     @alike_at(front, other_front, steps)
     @alike_at(back, other_back, steps)
-    @head_join(front, back, steps.count)
-    @head_join(other_front, other_back, steps.count)
+    @view_join(front, back, steps.count)
+    @view_join(other_front, other_back, steps.count)
   }
 }
 
-proof fn Trimmer.head_join(self, front: [Id], back: [Id], steps: Int) {
-  claim head(grown(@rules, front + back, steps), @size) == head(
-    head(grown(@rules, front, steps), @size) + head(grown(@rules, back, steps), @size),
-    @size,
-  )
+proof fn Trimmer.view_join(self, front: [Id], back: [Id], steps: Int) {
+  spec first = grown(@rules, front, steps)
+  spec second = grown(@rules, back, steps)
+  claim @view(grown(@rules, front + back, steps)) == @view(@view(first) + @view(second))
+
+  grown_join(@rules, front, back, steps)
+  if @view(first) != first {
+    @view_of_prefix(@view(first), first + second)
+    @view_of_prefix(@view(first), @view(first) + @view(second))
+  } else if @view(second) != second {
+    joined = first + @view(second)
+    prove joined[first.size..joined.size] == @view(second)
+    @walls.occur_in_part(joined, first.size, joined.size)
+    @view_of_prefix(joined, first + second)
+  }
 }
 
-pub proof fn Trimmer.alike_at(self, word: [Id], other: [Id], steps: Steps) {
+proof fn Trimmer.view_of_prefix(self, screen: [Id], word: [Id]) {
+  require @is_screen(screen), screen.is_prefix_of(word)
+  claim @view(word) == @view(screen)
+  decreases word.size
+
+  if screen.size < word.size {
+    rest = word[..word.size - 1]
+    prove rest[0..screen.size] == screen
+    @walls.occur_in_part(rest, 0, screen.size)
+    @view_of_prefix(screen, rest)
+  }
+}
+
+proof fn Trimmer.alike_at(self, word: [Id], other: [Id], steps: Steps) {
   require @are_alike(word, other)
-  claim head(grown(@rules, word, steps.count), @size)
-    == head(grown(@rules, other, steps.count), @size)
+  claim @view(grown(@rules, word, steps.count)) == @view(grown(@rules, other, steps.count))
+}
+
+// The pattern reaches as far into an edge as into its word, in every generation.
+pub proof fn Trimmer.alike_reach(self, edge: [Id], word: [Id], generation: Int, more: Int) {
+  require @are_alike(edge, grown(@rules, word, generation)), generation >= 0, more >= 0
+
+  spec part = grown(@rules, edge, more)
+  spec whole = grown(@rules, word, generation + more)
+  claim reach(part, @pattern) == reach(whole, @pattern)
+
+  grown_twice(@rules, word, generation, more)
+  @alike_at(edge, grown(@rules, word, generation), Steps { count: more })
+  prove every size in 0..@pattern.size {
+    finishes(part, @pattern, size) == finishes(whole, @pattern, size)
+  } by {
+    @finishes_in_view(part, size)
+    @finishes_in_view(whole, size)
+  }
+
+  same_reach(part, whole, @pattern)
+}
+
+// An end of the pattern has no wall, so it can't go beyond a view.
+proof fn Trimmer.finishes_in_view(self, word: [Id], size: Int) {
+  claim finishes(word, @pattern, size) == finishes(@view(word), @pattern, size)
+
+  view = @view(word)
+  if finishes(word, @pattern, size) and view.size < size {
+    from = @pattern.size - size
+    prove @pattern[from..from + view.size] == view
+    @walls.occur_in_part(@pattern, from, from + view.size)
+  }
 }
 
 // An edge can be grown in place of its word.
@@ -59,7 +113,7 @@ pub proof fn Trimmer.alike_grown(
   claim @are_alike(later, whole)
 
   prove every steps: Steps {
-    head(grown(@rules, later, steps.count), @size) == head(grown(@rules, whole, steps.count), @size)
+    @view(grown(@rules, later, steps.count)) == @view(grown(@rules, whole, steps.count))
   } by {
     more = max(0, steps.count)
     grown_twice(@rules, edge, second, more)
@@ -67,15 +121,18 @@ pub proof fn Trimmer.alike_grown(
 }
 
 proof fn Trimmer.hidden_by_lasting(self, word: [Id], rest: [Id]) {
-  require @count_lasting(word) >= @size
+  require @count_lasting(word) >= @size or @last_run(word) >= @walls.size
   claim @are_alike(word, word + rest)
 
   prove every steps: Steps {
-    head(grown(@rules, word, steps.count), @size)
-      == head(grown(@rules, word + rest, steps.count), @size)
+    @view(grown(@rules, word, steps.count)) == @view(grown(@rules, word + rest, steps.count))
   } by {
+    screen = grown(@rules, word, steps.count)
     @no_shorter(word, 0, steps)
+    @run_stays(word, steps)
+    if @last_run(word) >= @walls.size { @walls.occur_at(screen, screen.size - @walls.size) }
     grown_join(@rules, word, rest, steps.count)
+    @view_of_prefix(screen, grown(@rules, word + rest, steps.count))
   }
 }
 
@@ -84,11 +141,28 @@ proof fn Trimmer.hidden_by_copies(self, word: [Id], symbol: Id) {
   claim @are_alike(word, word + [symbol])
 
   prove every steps: Steps {
-    head(grown(@rules, word, steps.count), @size)
-      == head(grown(@rules, word + [symbol], steps.count), @size)
+    @view(grown(@rules, word, steps.count)) == @view(grown(@rules, word + [symbol], steps.count))
   } by {
     @no_shorter(word, symbol, steps)
     grown_join(@rules, word, [symbol], steps.count)
+    if grown(@rules, [symbol], steps.count).size > 0 {
+      @view_of_prefix(grown(@rules, word, steps.count), grown(@rules, word + [symbol], steps.count))
+    }
+  }
+}
+
+// Every generation ends in at least as many bounded symbols as the word's last run has that last.
+proof fn Trimmer.run_stays(self, word: [Id], steps: Steps) {
+  spec later = grown(@rules, word, steps.count)
+  claim later.size >= @last_run(word) and @walls.are_bounded(later[later.size - @last_run(word)..])
+
+  decreases word.size
+
+  if word.last() is some(last) and @walls.is_bounded.get(last) == true {
+    @run_stays(word[..word.size - 1], steps)
+    @no_shorter([last], 0, steps)
+    @walls.stay_bounded(@rules, [last], steps.count)
+    grown_through(@rules, word, word.size - 1, steps.count)
   }
 }
 

@@ -20,28 +20,19 @@ data Entry { reach: Size, next: Handle? }
 // `held` counts the symbols that have been added since it last made room.
 pub type Pool {
   pub readonly trimmer: Trimmer,
-  pub readonly pattern: List<Id>,
   room: Size,
   held: u64 = 0,
   edges: Set<List<Id>> = Set(),
   entries: List<Entry> = [],
 }
-  claim @pattern.size > 0 and @entries.size == @edges.size
-  claim every handle, entry in @entries {
-    is_entry(entry, handle, @edges.keys(), @trimmer, @pattern)
-  }
+  claim @entries.size == @edges.size
+  claim every handle, entry in @entries { is_entry(entry, handle, @edges.keys(), @trimmer) }
 
-spec fn is_entry(
-  entry: Entry,
-  handle: Int,
-  edges: [List<Id>],
-  trimmer: Trimmer,
-  pattern: [Id],
-) -> Bool {
+spec fn is_entry(entry: Entry, handle: Int, edges: [List<Id>], trimmer: Trimmer) -> Bool {
   edge = edges.get(handle) else return false
   have_rules(trimmer.rules, edge)
-    and entry.reach == reach(edge, pattern)
-    and entry.reach < pattern.size
+    and entry.reach == reach(edge, trimmer.pattern)
+    and entry.reach < trimmer.pattern.size
     and if entry.next is some(next) {
       next < edges.size and trimmer.is_edge(edges[next], grown(trimmer.rules, edge, 1))
     }
@@ -53,22 +44,17 @@ pub spec fn Pool.edge(self, handle: Handle) -> [Id] {
   if @has(handle) { @edges.key_at(handle) } else { [] }
 }
 
-pub spec fn Pool.is_like(self, other: Pool) -> Bool {
-  identical(@trimmer, other.trimmer) and @pattern == other.pattern
-}
-
 // Whether an earlier pool's handles still mean what they did.
 pub spec fn Pool.extends(self, earlier: Pool) -> Bool {
-  @is_like(earlier) and every handle: Handle {
+  identical(@trimmer, earlier.trimmer) and every handle: Handle {
     if earlier.has(handle) { @has(handle) and @edge(handle) == earlier.edge(handle) }
   }
 }
 
-pub fn Pool.new(take trimmer: Trimmer, take pattern: List<Id>, room: Size) -> Pool {
-  proved require pattern.size > 0
-  claim identical(result.trimmer, old trimmer) and result.pattern == old pattern
+pub fn Pool.new(take trimmer: Trimmer, room: Size) -> Pool {
+  claim identical(result.trimmer, old trimmer)
 
-  Pool { trimmer, pattern, room }
+  Pool { trimmer, room }
 }
 
 pub fn Pool.add(edit self, take edge: List<Id>) -> Handle {
@@ -76,7 +62,7 @@ pub fn Pool.add(edit self, take edge: List<Id>) -> Handle {
   claim @extends(old self) and @has(result) and @edge(result) == old edge
 
   if @edges.position(edge) is some(handle) { return handle }
-  @entries.push(Entry { reach: reach_of(edge, @pattern), next: none })
+  @entries.push(Entry { reach: reach_of(edge, @trimmer.pattern), next: none })
   @held = @held.saturating_add(u64(edge.size))
   @edges.put(edge)
   @edges.size - 1
@@ -84,7 +70,7 @@ pub fn Pool.add(edit self, take edge: List<Id>) -> Handle {
 
 pub fn Pool.reach(self, handle: Handle) -> Size {
   proved require @has(handle)
-  claim result == reach(@edge(handle), @pattern) and result < @pattern.size
+  claim result == reach(@edge(handle), @trimmer.pattern) and result < @trimmer.pattern.size
 
   @entries[handle].reach
 }
@@ -104,7 +90,7 @@ pub fn Pool.next(edit self, handle: Handle) -> Handle {
 // If the pool is full, this forgets all but two of its edges. It returns their handles.
 pub fn Pool.make_room(edit self, first: Handle, second: Handle) -> (Handle, Handle) {
   proved require @has(first), @has(second)
-  claim @is_like(old self) and @has(result.0) and @has(result.1)
+  claim identical(@trimmer, old @trimmer) and @has(result.0) and @has(result.1)
   claim @edge(result.0) == (old self).edge(first) and @edge(result.1) == (old self).edge(second)
 
   if @held <= @room { return (first, second) }

@@ -10,7 +10,7 @@ import ./grammar { Grammar, Id }
 import ./growth { Growth }
 import ./matching { are_crossing }
 import ./pool { Handle, Pool }
-import ./reach { cross_between, crossing_of, reach, reaches_decide, same_reach }
+import ./reach { cross_between, crossing_of, reach, reaches_decide }
 
 // For each generation from `first` on, `crossings` says how far before the seam each match starts.
 // Its last `period` items repeat for ever.
@@ -83,7 +83,7 @@ pub type Follower {
   forward_images: List<List<Id>>,
   backward_images: List<List<Id>>,
 }
-  claim @forward.size == @pattern.size - 1 and @backward.size == @pattern.size - 1
+  claim @forward.pattern == @pattern and @backward.pattern == @pattern.reversed()
   claim @backward.rules == mirrored(@forward.rules)
   claim @forward.are_images(@forward_images, @first)
     and @backward.are_images(@backward_images, @first)
@@ -124,8 +124,8 @@ pub fn Follower.new(grammar: Grammar, growths: [Growth], pattern: [Id], end: i12
   claim result.first == 0 and result.end == end
 
   proof mirror_vanishes_alike(grammar, growths)
-  forward = Trimmer.new(grammar.rules, growths, pattern.size - 1)
-  backward = Trimmer.new(grammar.rules.map(rule => rule.reversed()), growths, pattern.size - 1)
+  forward = Trimmer.new(grammar.rules, growths, pattern)
+  backward = Trimmer.new(grammar.rules.map(rule => rule.reversed()), growths, pattern.reversed())
   forward_images = forward.images(0)
   backward_images = backward.images(0)
   Follower { pattern, first: 0, end, forward, backward, forward_images, backward_images }
@@ -146,19 +146,13 @@ pub fn Follower.between(self, first: Int, end: i128?) -> Follower {
 pub data Pools { left: Pool, right: Pool }
 
 pub spec fn Pools.serve(self, follower: Follower) -> Bool {
-  identical(@left.trimmer, follower.backward)
-    and identical(@right.trimmer, follower.forward)
-    and @left.pattern == follower.pattern.reversed()
-    and @right.pattern == follower.pattern
+  identical(@left.trimmer, follower.backward) and identical(@right.trimmer, follower.forward)
 }
 
 pub fn Follower.pools(self, room: Size) -> Pools {
   claim result.serve(self)
 
-  Pools {
-    left: Pool.new(@backward, @pattern.reversed(), room),
-    right: Pool.new(@forward, @pattern, room),
-  }
+  Pools { left: Pool.new(@backward, room), right: Pool.new(@forward, room) }
 }
 
 // The edges of the two words. Each is read away from the seam, so `left` is reversed.

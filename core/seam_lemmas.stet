@@ -51,31 +51,10 @@ proof fn Follower.sides_show(
     == cross_between(distances, back, ahead, @pattern)
 
   later = generation + more
-  alike_reach(@backward, sides.left, left.reversed(), generation, more, @pattern.reversed())
-  alike_reach(@forward, sides.right, right, generation, more, @pattern)
+  @backward.alike_reach(sides.left, left.reversed(), generation, more)
+  @forward.alike_reach(sides.right, right, generation, more)
   grown_mirrored(@rules(), left, later)
   reaches_decide(distances, grown(@rules(), left, later), grown(@rules(), right, later), @pattern)
-}
-
-proof fn alike_reach(
-  trimmer: Trimmer,
-  edge: [Id],
-  word: [Id],
-  generation: Int,
-  more: Int,
-  pattern: [Id],
-) {
-  spec rules = trimmer.rules
-
-  require trimmer.are_alike(edge, grown(rules, word, generation)), trimmer.size == pattern.size - 1
-  require generation >= 0, more >= 0
-
-  spec whole = grown(rules, word, generation + more)
-  claim reach(grown(rules, edge, more), pattern) == reach(whole, pattern)
-
-  grown_twice(rules, word, generation, more)
-  trimmer.alike_at(edge, grown(rules, word, generation), Steps { count: more })
-  same_reach(grown(rules, edge, more), whole, pattern)
 }
 
 proof fn Follower.stays_right(
