@@ -1,6 +1,7 @@
 // Calls that have to be quick. A slow one runs out of steps.
 
 import random
+import substitution { Word }
 import ./model { Plain, generations, letters, plain_matches, random_rules, rules_of }
 
 const far = 1_000_000_000_000_000_000
@@ -144,9 +145,13 @@ test "a word with many seams that are slow to repeat is quick to search" (seed: 
   expect word.next_match(pattern, 0) == :no_match
 }
 
-test "a long pattern is quick to find in the bush" {
+fn bush() -> Word<Char> {
   rules = letters([('F', "FF+[+F-F-F]-[-F+F+F]"), ('+', "+"), ('-', "-"), ('[', "["), (']', "]")])
-  word = rules.infinite_word('F')
+  rules.infinite_word('F')
+}
+
+test "a long pattern is quick to find in the bush" {
+  word = bush()
   pattern = word.slice(0, 20_000)
   expect word.count_matches(pattern, 0, 1_000_000) == 12
   expect word.count_matches(pattern, 0, far) == 11243318256579
@@ -171,4 +176,25 @@ test "a long pattern is quick to find in any curve" (seed: Seed) {
   // No rule has so many symbols in a row that grow.
   pattern[1000..1100].fill(0)
   expect word.next_match(pattern, 0) == :no_match
+}
+
+// Such a run first comes in generation 20,000.
+test "a long run of brackets is quick to count and list in the bush" {
+  pattern = List.filled(20_000, ']')
+  expect bush().count_matches(pattern, 0, far) == 0 and bush().matches(pattern, 0, far, 10) == []
+}
+
+// Symbol 0 heaps up 1s at its end, and has a long run of 2s inside. Its seams take as many
+// generations to repeat as that run has symbols, but the word has every position by generation 64.
+test "a fast infinite word is as quick to search as a generation that has every position" (
+  seed: Seed,
+) {
+  var rng = random.new(seed), rule: List<Int> = [0, 3]
+  for _ in 0..2 + rng.below(5) { rule.extend([0, 1]) }
+  rules = rules_of([rule, [1], [2], List.filled(200, 4), List.filled(200, 2)])
+  early = rules.generation(0, 64)
+  word = rules.infinite_word_from(early.slice(0, 1 + Int(seed % 2) * 1000))
+  pattern = early.slice(far, far + 100_000)
+  expect word.count_matches(pattern, 0, far) == early.count_matches(pattern, 0, far)
+  expect word.next_match(pattern, far) == :at(far)
 }
