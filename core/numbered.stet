@@ -28,6 +28,10 @@ import ./tower { Tower }
 // This is the language's limit. Memory will run out well before it.
 pub const max_list_size = 1 << 48
 
+// Any number gives the same answers. By this generation a word's seams have long been repeating, so
+// a search that stopped there first would just do its work twice.
+const max_first_try = 100_000
+
 pub type NumberedRules { pub readonly grammar: Grammar, pub readonly growths: List<Growth> }
   claim are_lifespans(@grammar.rules, @growths.map(lifespan_of))
   claim are_growths(@grammar.rules, @growths)
@@ -164,11 +168,15 @@ pub fn NumberedWord.count_matches(self, pattern: [Id], from: Int, to: Int) -> In
   require pattern.size > 0, 0 <= from <= to <= @length()
   claim result == matches_inside(@expansion(), pattern, from, to).size
 
-  proof @range_is_searched(pattern, from, to)
+  proof inside_are_counted(@expansion(), pattern, from, to)
   if pattern.size > to - from { return 0 }
-  finder = @finder(pattern) else return 0
-  finder.count_before(to - pattern.size + 1, proof_only(@searched()), proof_only(pattern))
-    - finder.count_before(from, proof_only(@searched()), proof_only(pattern))
+
+  enough = @covering_generation()
+  spec word = @sprout(enough)
+  proof @range_is_covered(enough, pattern, from, to)
+  finder = @finder(pattern, enough) else return 0
+  finder.count_before(to - pattern.size + 1, proof_only(word), proof_only(pattern))
+    - finder.count_before(from, proof_only(word), proof_only(pattern))
 }
 
 // The first `limit` of those matches, or none if that's more than a List can hold.
@@ -179,20 +187,21 @@ pub fn NumberedWord.matches(self, pattern: [Id], from: Int, to: Int, limit: Int)
   claim (result is none) == (min(limit, all.size) > max_list_size)
   claim if result is some(listed) { listed == all[..min(limit, all.size)] }
 
-  proof @range_is_searched(pattern, from, to)
+  proof inside_are_counted(@expansion(), pattern, from, to)
   if pattern.size > to - from or limit == 0 { return [] }
-  finder = @finder(pattern) else return []
-  first = finder.count_before(from, proof_only(@searched()), proof_only(pattern))
-  size = min(
-    limit,
-    finder.count_before(to - pattern.size + 1, proof_only(@searched()), proof_only(pattern))
-      - first,
-  )
+
+  enough = @covering_generation()
+  spec word = @sprout(enough)
+  proof @range_is_covered(enough, pattern, from, to)
+  finder = @finder(pattern, enough) else return []
+  first = finder.count_before(from, proof_only(word), proof_only(pattern))
+  end = finder.count_before(to - pattern.size + 1, proof_only(word), proof_only(pattern))
+  size = min(limit, end - first)
   if size > max_list_size { return none }
   prove every at in 0..size {
     all[at] == finder.exact_position(first + at) and 0 <= all[at] <= to - pattern.size
   } by {
-    nth_is_listed(@searched(), pattern, from, to, at, finder.exact_position(first + at))
+    nth_is_listed(word, pattern, from, to, at, finder.exact_position(first + at))
   }
 
   finder.positions(u64(first), size).map(position => Int(position))
@@ -217,42 +226,70 @@ pub fn NumberedWord.next_match(self, pattern: [Id], from: Int, skip: Int) -> u64
     @no_more_in_any_stage(pattern, from, skip, steps)
   }
 
-  proof rest_are_counted(@searched(), pattern, from)
-  finder = try @finder(pattern)
-  index = u64(finder.count_before(from, proof_only(@searched()), proof_only(pattern))) + u64(skip)
+  // An infinite word's seams may go on changing long after it has every position.
+  if @generation is none and @tower.generation() < max_first_try {
+    enough = @covering_generation()
+    if @next_match_in(enough, pattern, from, skip) is some(found) {
+      proof @is_found_early(enough, pattern, from, skip)
+      return found
+    }
+  }
+
+  @next_match_in(@generation, pattern, from, skip)
+}
+
+fn NumberedWord.next_match_in(self, generation: Int?, pattern: [Id], from: Int, skip: Int) -> u64? {
+  proved require @can_search(generation), pattern.size > 0, from >= 0, skip >= 0
+
+  spec word = @scope(generation)
+  spec all = matches_inside(word, pattern, from, word.size)
+  claim if result is some(found) {
+    skip < all.size and found == min(all[skip], too_far)
+  } else {
+    skip >= all.size
+  }
+
+  claim if generation is none { @is_searched_far_enough(pattern) }
+
+  proof rest_are_counted(word, pattern, from)
+  finder = try @finder(pattern, generation)
+  index = u64(finder.count_before(from, proof_only(word), proof_only(pattern))) + u64(skip)
   if index >= finder.total() { return none }
-  proof nth_is_listed(
-    @searched(),
-    pattern,
-    from,
-    @searched().size,
-    skip,
-    finder.exact_position(index),
-  )
+  proof nth_is_listed(word, pattern, from, word.size, skip, finder.exact_position(index))
   finder.position(index)
 }
 
-// Returns none for a pattern that's too long or has a symbol that the word lacks.
-fn NumberedWord.finder(self, pattern: [Id]) -> Finder? {
-  proved require pattern.size > 0
+// A generation of the seed that has all of the word's positions.
+fn NumberedWord.covering_generation(self) -> Int {
+  claim @is_covered_by(result)
+
+  if @seed.size == @tower.start.size { return @tower.generation() }
+  proof infinite.longer_than_generation(@tower.grammar.rules, @seed, Int.max_value())
+  Tower.full(@tower.grammar, @growths, @seed).generation()
+}
+
+// Searches one generation of the seed, or with none all of an infinite word. Returns none for a
+// pattern that's too long or has a symbol that the word lacks.
+fn NumberedWord.finder(self, pattern: [Id], generation: Int?) -> Finder? {
+  proved require pattern.size > 0, @can_search(generation)
   claim if result is some(finder) {
-    finder.searches(@searched(), pattern)
+    finder.searches(@scope(generation), pattern)
   } else {
-    total_matches(@searched(), pattern) == 0
+    total_matches(@scope(generation), pattern) == 0
   }
 
-  claim if @generation is none { @is_searched_far_enough(pattern) }
+  claim if generation is none { @is_searched_far_enough(pattern) }
 
   if pattern.size > @length() { return none }
 
   own = @numbering.adopt(pattern) else {
-    proof @never_has_stranger(pattern)
+    proof @never_has_stranger(pattern, generation)
     return none
   }
 
-  plan = Plan.new(@tower.grammar, @growths, @seed, own, @generation)
-  finder = Finder.new(plan, @growths, @generation)
-  proof @is_searched_by(finder, pattern)
+  plan = Plan.new(@tower.grammar, @growths, @seed, own, generation)
+  finder = Finder.new(plan, @growths, generation)
+  proof @is_searched_by(finder, pattern, generation)
   finder
 }
 
@@ -271,7 +308,7 @@ pub spec fn NumberedWord.depth(self) -> Int { @tower.generation() }
 
 pub spec fn NumberedWord.expansion(self) -> [Id] { @stage(@depth()) }
 
-// The generation that a search looks through.
+// The generation that has all of the matches that a search can ask for.
 pub spec fn NumberedWord.search_depth(self) -> Int {
   if @generation is none { late_generation } else { @depth() }
 }

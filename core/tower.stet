@@ -45,7 +45,7 @@ spec fn are_stacked(rules: [List<Id>], rows: [Row], powers: [Size], leaps: [Leap
     }
 }
 
-pub spec fn Tower.generation(self) -> Int { @rows[@rows.size - 1].generation }
+pub fn Tower.generation(self) -> Int { @rows[@rows.size - 1].generation }
 
 // The word, written out in full.
 pub spec fn Tower.expansion(self) -> [Id] { grown(@grammar.rules, @start, @generation()) }
