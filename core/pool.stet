@@ -10,12 +10,13 @@ import ./reach { reach, reach_of }
 
 // Any amount gives the same answers. Keeping every edge would take the square of a long pattern's
 // size, so a pool starts again once it has this many symbols.
-pub const pool_room = 1 << 25
+pub const pool_room = 1 << 24
 
 // An edge's position in a pool.
 pub type Handle = Size
 
-data Entry { reach: Size, next: Handle? }
+// Each of these is worked out when it's first needed.
+data Entry { reach: Size? = none, next: Handle? = none }
 
 // `held` counts the symbols that have been added since it last made room.
 pub type Pool {
@@ -31,8 +32,7 @@ pub type Pool {
 spec fn is_entry(entry: Entry, handle: Int, edges: [List<Id>], trimmer: Trimmer) -> Bool {
   edge = edges.get(handle) else return false
   have_rules(trimmer.rules, edge)
-    and entry.reach == reach(edge, trimmer.pattern)
-    and entry.reach < trimmer.pattern.size
+    and (if entry.reach is some(known) { known == reach(edge, trimmer.pattern) })
     and if entry.next is some(next) {
       next < edges.size and trimmer.is_edge(edges[next], grown(trimmer.rules, edge, 1))
     }
@@ -57,22 +57,32 @@ pub fn Pool.new(take trimmer: Trimmer, room: Size) -> Pool {
   Pool { trimmer, room }
 }
 
-pub fn Pool.add(edit self, take edge: List<Id>) -> Handle {
+pub fn Pool.add(edit self, edge: [Id]) -> Handle {
   proved require have_rules(@trimmer.rules, edge)
-  claim @extends(old self) and @has(result) and @edge(result) == old edge
+  claim @extends(old self) and @has(result) and @edge(result) == edge
 
   if @edges.position(edge) is some(handle) { return handle }
-  @entries.push(Entry { reach: reach_of(edge, @trimmer.pattern), next: none })
+  @edges.add(edge)
+  @entries.push(Entry {})
   @held = @held.saturating_add(u64(edge.size))
-  @edges.put(edge)
   @edges.size - 1
 }
 
-pub fn Pool.reach(self, handle: Handle) -> Size {
+pub fn Pool.size_of(self, handle: Handle) -> Size {
   proved require @has(handle)
-  claim result == reach(@edge(handle), @trimmer.pattern) and result < @trimmer.pattern.size
+  claim result == @edge(handle).size
 
-  @entries[handle].reach
+  @edges.key_at(handle).size
+}
+
+pub fn Pool.reach(edit self, handle: Handle) -> Size {
+  proved require @has(handle)
+  claim @extends(old self) and result == reach(@edge(handle), @trimmer.pattern)
+
+  if @entries[handle].reach is some(known) { return known }
+  found = reach_of(@edges.key_at(handle), @trimmer.pattern)
+  @entries[handle].reach = found
+  found
 }
 
 // The edge of the next generation.

@@ -60,6 +60,11 @@ pub fn crossing_of(left: Size, right: Size, pattern: [Id]) -> List<Size> {
   scan(pattern[..left] + pattern[pattern.size - right..], pattern).map(position => left - position)
 }
 
+pub proof fn too_short_to_cross(left: Int, right: Int, pattern: [Id]) {
+  require left >= 0, right >= 0, left + right < pattern.size
+  claim cross_between([], left, right, pattern)
+}
+
 pub proof fn same_reach(word: [Id], other: [Id], pattern: [Id]) {
   require every size in 0..pattern.size {
     finishes(word, pattern, size) == finishes(other, pattern, size)

@@ -10,7 +10,7 @@ import ./grammar { Grammar, Id }
 import ./growth { Growth }
 import ./matching { are_crossing }
 import ./pool { Handle, Pool }
-import ./reach { cross_between, crossing_of, reach, reaches_decide }
+import ./reach { cross_between, crossing_of, reach, reaches_decide, too_short_to_cross }
 
 // For each generation from `first` on, `crossings` says how far before the seam each match starts.
 // Its last `period` items repeat for ever.
@@ -211,7 +211,7 @@ pub fn Follower.seam(
 
     spec generation = @first + crossings.size
     spec before = pools.sides(now)
-    crossing = crossing_of(pools.left.reach(now.left), pools.right.reach(now.right), @pattern)
+    crossing = @crossing(now, edit pools)
     proof @sides_show(before, left, right, generation, 0, crossing)
     crossings.push(crossing)
 
@@ -247,4 +247,21 @@ pub fn Follower.seam(
       saved_at = crossings.size
     }
   }
+}
+
+fn Follower.crossing(self, handles: Handles, edit pools: Pools) -> List<Size> {
+  spec sides = (old pools).sides(handles)
+  spec back = reach(sides.left, @pattern.reversed())
+  proved require pools.serve(self), pools.have(handles)
+  claim pools.left.extends(old pools.left) and pools.right.extends(old pools.right)
+  claim cross_between(result, back, reach(sides.right, @pattern), @pattern)
+
+  // There are far more left edges than right ones, and most needn't be looked at.
+  ahead = pools.right.reach(handles.right)
+  if ahead == 0 or pools.left.size_of(handles.left) + ahead < @pattern.size {
+    proof too_short_to_cross(back, ahead, @pattern)
+    return []
+  }
+
+  crossing_of(pools.left.reach(handles.left), ahead, @pattern)
 }
