@@ -198,3 +198,17 @@ test "a fast infinite word is as quick to search as a generation that has every 
   expect word.count_matches(pattern, 0, far) == early.count_matches(pattern, 0, far)
   expect word.next_match(pattern, far) == :at(far)
 }
+
+// Every symbol of the list leaves its heir at each split.
+test "a long list is quick to read though its countdown splits" (seed: Seed) {
+  var rng = random.new(seed), plain = countdown(5000)
+  for _ in 0..1 + rng.below(3) {
+    symbol = 1000 + rng.below(4000)
+    plain[symbol].insert(rng.below(2), symbol - 1 - rng.below(50))
+  }
+
+  share = generations(plain, 5000, 4900)[4900]
+  word = rules_of(plain).generation_from(List.filled(50_000, 5000), 4900)
+  expect word.slice(1, 50_000 * share.size)
+    == List.filled_by(50_000 * share.size - 1, at => share[(at + 1) % share.size])
+}
