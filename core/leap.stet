@@ -273,3 +273,10 @@ pub fn Leap.within_heir(self, symbol: Id, skip: Int, size: Size, below: Row) -> 
   inner_skip = skip - Int(offset)
   if u64(inner_skip) + u64(size) <= below.lengths[heir.symbol] { (heir, inner_skip) } else { none }
 }
+
+// The length of a symbol's heir in the row where the leap lands, or 0 if it has none.
+pub fn Leap.heir_length(self, symbol: Id, below: Row) -> u64 {
+  proved require below.is_right(@rules), symbol < @rules.size
+
+  if @heirs[symbol] is some(heir) { below.lengths[heir.symbol] } else { 0 }
+}

@@ -9,6 +9,10 @@ import ./leap { Leap, can_land }
 import ./runs { survives }
 import ./table { Row }
 
+// Any number gives the same answers. Taking a symbol through a leap costs about as much as working
+// out so many of a row's lengths.
+const lengths_per_symbol = 16
+
 // A slice, seen from some generations before it's grown. Expand `symbols` that many times, leave
 // out the first `skip` and keep the next `size`. Each symbol has a share in the slice, so there are
 // never more than `size` of them.
@@ -62,6 +66,12 @@ pub fn Window.descend(
   decreases power
 
   if power == 0 { return @step_down(grammar, below) }
+
+  if @should_halve_together(leaps[power], above, below) {
+    middle = leaps[power - 1].row_after(below)
+    halfway = @descend(grammar, leaps, power - 1, above, middle)
+    return halfway.descend(grammar, leaps, power - 1, middle, below)
+  }
 
   var landed = Window { symbols: [], skip: 0, size: 0 }
   for place, symbol in @symbols {
@@ -120,6 +130,20 @@ pub fn Window.descend(
   }
 
   never  // A window's symbols cover its slice.
+}
+
+// Each symbol that's more than its heir needs a row of its own for the middle of a leap. One row
+// can serve them all, at the cost of taking the other symbols through both halves too.
+fn Window.should_halve_together(self, leap: Leap, above: Row, below: Row) -> Bool {
+  proved require above.is_right(leap.rules), below.is_right(leap.rules)
+  proved require have_rules(leap.rules, @symbols)
+
+  if @symbols.size < 4 or below.lengths.size <= lengths_per_symbol { return false }
+
+  // The first and last symbols may only have a part in the slice.
+  inner = @symbols[1..@symbols.size - 1]
+  leaving = inner.count(symbol => leap.heir_length(symbol, below) < above.lengths[symbol])
+  i128(leaving - 1) * below.lengths.size > i128(inner.size) * lengths_per_symbol
 }
 
 // Adds the next share of a slice. Only the first share can start partway through a symbol.
