@@ -212,3 +212,9 @@ test "a long list is quick to read though its countdown splits" (seed: Seed) {
   expect word.slice(1, 50_000 * share.size)
     == List.filled_by(50_000 * share.size - 1, at => share[(at + 1) % share.size])
 }
+
+// Only closing brackets heap up at the end of a generation.
+test "a long run of any other constant is quickly found not to be in the bush" {
+  pattern = List.filled(20_000, each('+', '-', '[')) + [']']
+  expect bush().next_match(pattern, 0) == :no_match
+}
