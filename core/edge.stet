@@ -184,7 +184,7 @@ fn Trimmer.composed(
 }
 
 // `lasting` counts the symbols that never vanish, and `copies` counts each of the others. `run`
-// counts the lasting ones since the last that's unbounded.
+// counts the lasting ones since the last that isn't a brick.
 type Edge { symbols: List<Id> = [], lasting: Size = 0, run: Size = 0, copies: Map<Id, Int> = Map() }
 
 spec fn Edge.is_counted(self, trimmer: Trimmer) -> Bool {
@@ -197,7 +197,7 @@ spec fn Trimmer.last_run(self, word: [Id]) -> Int {
   claim 0 <= result <= word.size
 
   last = word.last() else return 0
-  if @walls.is_bounded.get(last) != true { return 0 }
+  if @walls.is_brick.get(last) != true { return 0 }
   @last_run(word[..word.size - 1]) + Int(@lasts.get(last) == true)
 }
 
@@ -225,12 +225,12 @@ fn Edge.extend(edit self, word: [Id], trimmer: Trimmer) {
       return
     }
 
-    is_bounded = trimmer.walls.is_bounded[symbol]
-    if not is_bounded { @run = 0 }
+    is_brick = trimmer.walls.is_brick[symbol]
+    if not is_brick { @run = 0 }
     if trimmer.lasts[symbol] {
       @symbols.push(symbol)
       @lasting += 1
-      if is_bounded { @run += 1 }
+      if is_brick { @run += 1 }
     } else if (@copies.get(symbol) else 0) < trimmer.size {
       @symbols.push(symbol)
       @copies.increment(symbol)

@@ -8,10 +8,10 @@ fn trimmer_for(plain: Plain, pattern: [Int]) -> Trimmer {
   Trimmer.new(grammar.rules, classify(grammar), pattern.map(symbol => Id(symbol)))
 }
 
-// Its pattern is a run of bounded symbols if there are any, so no wall hides the first `size`.
+// Its pattern is a run of bricks if there are any, so no wall hides the first `size`.
 fn trimmer_of(plain: Plain, size: Size) -> Trimmer {
-  bounded = trimmer_for(plain, [0]).walls.is_bounded.find(true) else 0
-  trimmer_for(plain, List.filled(size + 1, bounded))
+  brick = trimmer_for(plain, [0]).walls.is_brick.find(true) else 0
+  trimmer_for(plain, List.filled(size + 1, brick))
 }
 
 test "an edge begins as each generation does" (seed: u64) {

@@ -151,17 +151,17 @@ proof fn Trimmer.hidden_by_copies(self, word: [Id], symbol: Id) {
   }
 }
 
-// Every generation ends in at least as many bounded symbols as the word's last run has that last.
+// Every generation ends in at least as many bricks as the word's last run has that last.
 proof fn Trimmer.run_stays(self, word: [Id], steps: Steps) {
   spec later = grown(@rules, word, steps.count)
-  claim later.size >= @last_run(word) and @walls.are_bounded(later[later.size - @last_run(word)..])
+  claim later.size >= @last_run(word) and @walls.are_bricks(later[later.size - @last_run(word)..])
 
   decreases word.size
 
-  if word.last() is some(last) and @walls.is_bounded.get(last) == true {
+  if word.last() is some(last) and @walls.is_brick.get(last) == true {
     @run_stays(word[..word.size - 1], steps)
     @no_shorter([last], 0, steps)
-    @walls.stay_bounded(@rules, [last], steps.count)
+    @walls.stay_bricks(@rules, [last], steps.count)
     grown_through(@rules, word, word.size - 1, steps.count)
   }
 }

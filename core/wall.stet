@@ -1,65 +1,89 @@
-// A wall is a run of bounded symbols that's longer than any in a pattern, so no match has all of
-// it. Such symbols only grow into more of their kind, so a wall of those that last is there for
-// good.
-//
-// Brackets and turns heap up at the ends of a curve's generations, and soon make one.
+// Brackets and turns heap up at the ends of a curve's generations, so those ends never settle. Such
+// symbols, and all that they lead to, are bricks. A wall is a run of bricks that's longer than any
+// in a pattern, so no match has all of it. Bricks only grow into bricks, so a wall of those that
+// last is there for good.
 
+import ./excerpt { excerpt }
 import ./expansion { are_complete, grown, have_rules, replaced }
-import ./grammar { Id }
+import ./grammar { Grammar, Id }
 import ./growth { Growth }
 
-// `is_bounded` includes the symbols that vanish. A run of `size` of them is a wall.
-pub type Walls { pub readonly is_bounded: List<Bool>, pub readonly size: Size } where size > 0
+// A run of `size` bricks is a wall.
+pub type Walls { pub readonly is_brick: List<Bool>, pub readonly size: Size } where size > 0
 
-pub spec fn Walls.are_bounded(self, word: [Id]) -> Bool {
-  every symbol in word { @is_bounded.get(symbol) == true }
+pub spec fn Walls.are_bricks(self, word: [Id]) -> Bool {
+  every symbol in word { @is_brick.get(symbol) == true }
 }
 
-// Whether each bounded symbol's children are bounded too.
+// Whether each brick's children are bricks too.
 pub spec fn Walls.suit(self, rules: [List<Id>]) -> Bool {
-  @is_bounded.size == rules.size and every symbol, rule in rules {
-    if @is_bounded[symbol] { @are_bounded(rule) }
+  @is_brick.size == rules.size and every symbol, rule in rules {
+    if @is_brick[symbol] { @are_bricks(rule) }
   }
 }
 
 pub spec fn Walls.occur_in(self, word: [Id]) -> Bool {
   opaque
-  any at in 0..word.size - @size + 1 { @are_bounded(word[at..at + @size]) }
+  any at in 0..word.size - @size + 1 { @are_bricks(word[at..at + @size]) }
 }
 
 pub fn Walls.new(rules: [List<Id>], growths: [Growth], pattern: [Id]) -> Walls {
-  proved require are_complete(rules), growths.size == rules.size
+  proved require are_complete(rules), growths.size == rules.size, rules.size <= u32.max_value()
   claim result.suit(rules) and not result.occur_in(pattern)
 
-  // A bounded symbol can't have a child that isn't. Checking that spares proving it.
-  is_bounded = List.filled_by(rules.size, symbol => not growths[symbol].is_unbounded())
-  for symbol, rule in rules {
-    if is_bounded[symbol] and rule.any(child => not is_bounded[child]) {
-      return Walls { is_bounded: List.filled(rules.size, false), size: pattern.size + 1 }
-    }
+  (part, numbering, _) = excerpt(Grammar.new(rules), heaped_symbols(rules, growths))
+  var is_brick = List.filled(rules.size, false)
+  for place, symbol in numbering.originals {
+    invariant is_brick.size == rules.size
+    invariant every each, flag in is_brick { flag == numbering.originals[..place].has(Id(each)) }
+
+    is_brick[symbol] = true
+  }
+
+  prove every own, symbol in numbering.originals {
+    every child in rules[symbol] { is_brick.get(child) == true }
+  } by {
+    prove numbering.restored(part.rules[own]) == rules[symbol]
   }
 
   var run: Size = 0, longest: Size = 0
   for place, symbol in pattern {
     invariant run <= longest <= place
-    invariant run == place or is_bounded.get(pattern[place - run - 1]) != true
+    invariant run == place or is_brick.get(pattern[place - run - 1]) != true
     invariant every at in 0..place - longest {
-      any each in at..at + longest + 1 { is_bounded.get(pattern[each]) != true }
+      any each in at..at + longest + 1 { is_brick.get(pattern[each]) != true }
     }
 
-    run = if is_bounded.get(symbol) == true { run + 1 } else { 0 }
+    run = if is_brick.get(symbol) == true { run + 1 } else { 0 }
     longest = max(longest, run)
   }
 
-  Walls { is_bounded, size: longest + 1 }
+  Walls { is_brick, size: longest + 1 }
 }
 
-pub proof fn Walls.stay_bounded(self, rules: [List<Id>], word: [Id], steps: Int) {
-  require @suit(rules), @are_bounded(word)
-  claim @are_bounded(grown(rules, word, steps))
+// The bounded symbols that come before all of a rule's unbounded ones, or after them all. Any other
+// choice would give the same answers, but slowly.
+fn heaped_symbols(rules: [List<Id>], growths: [Growth]) -> List<Id> {
+  proved require are_complete(rules), growths.size == rules.size
+  claim have_rules(rules, result)
+
+  var heaped = List<Id>()
+  for rule in rules {
+    first = rule.find_where(child => growths[child].is_unbounded()) else continue
+    last = rule.find_last_where(child => growths[child].is_unbounded()) else continue
+    heaped.extend(rule[..first])
+    heaped.extend(rule[last + 1..])
+  }
+
+  heaped
+}
+
+pub proof fn Walls.stay_bricks(self, rules: [List<Id>], word: [Id], steps: Int) {
+  require @suit(rules), @are_bricks(word)
+  claim @are_bricks(grown(rules, word, steps))
   decreases steps
 
-  if steps > 0 { @stay_bounded(rules, replaced(rules, word), steps - 1) }
+  if steps > 0 { @stay_bricks(rules, replaced(rules, word), steps - 1) }
 }
 
 // A word has the walls of any part of it.
@@ -69,13 +93,13 @@ pub proof fn Walls.occur_in_part(self, word: [Id], from: Int, to: Int) {
 
   part = word[from..to]
   prove every at in 0..part.size - @size + 1 {
-    if @are_bounded(part[at..at + @size]) { @occur_in(word) }
+    if @are_bricks(part[at..at + @size]) { @occur_in(word) }
   } by {
     @occur_at(word, from + at)
   }
 }
 
 pub proof fn Walls.occur_at(self, word: [Id], at: Int) {
-  require 0 <= at <= word.size - @size, @are_bounded(word[at..at + @size])
+  require 0 <= at <= word.size - @size, @are_bricks(word[at..at + @size])
   claim @occur_in(word)
 }

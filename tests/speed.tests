@@ -184,14 +184,14 @@ test "a long run of brackets is quick to count and list in the bush" {
   expect bush().count_matches(pattern, 0, far) == 0 and bush().matches(pattern, 0, far, 10) == []
 }
 
-// Symbol 0 heaps up 1s at its end, and has a long run of 2s inside. Its seams take as many
+// Symbol 0 heaps up 1s at its end, and has a long run of them inside. Its seams take as many
 // generations to repeat as that run has symbols, but the word has every position by generation 64.
 test "a fast infinite word is as quick to search as a generation that has every position" (
   seed: Seed,
 ) {
-  var rng = random.new(seed), rule: List<Int> = [0, 3]
+  var rng = random.new(seed), rule: List<Int> = [0, 2]
   for _ in 0..2 + rng.below(5) { rule.extend([0, 1]) }
-  rules = rules_of([rule, [1], [2], List.filled(200, 4), List.filled(200, 2)])
+  rules = rules_of([rule, [1], List.filled(200, 3), List.filled(200, 1)])
   early = rules.generation(0, 64)
   word = rules.infinite_word_from(early.slice(0, 1 + Int(seed % 2) * 1000))
   pattern = early.slice(far, far + 100_000)
