@@ -63,4 +63,14 @@ fn main() {
   for size in [4, 100] { measure("1,000 random rules", random_rules(1000, 1), size) }
   measure("200 random rules in two groups", random_rules(200, 2), 4)
   measure("Five cycles side by side", fed_cycles([3, 5, 7, 11, 13]), 5, limit: 100)
+
+  tune = List.filled_by(10_000, at => 1 + at % 2)
+  measure("A tune of 10,000", [[0].list() + tune, [1], [2]], 2)
+
+  // This is F -> FF+[+F-F-F]-[-F+F+F].
+  bush: List<Int> = [0, 0, 1, 3, 1, 0, 2, 0, 2, 0, 4, 2, 3, 2, 0, 1, 0, 1, 0, 4]
+  measure("The bush", [bush, [1], [2], [3], [4]], 20_000)
+
+  notes = List.filled_by(128, symbol => List.filled_by(128, at => (symbol + at) % 128))
+  measure("Thue-Morse on 128 symbols", notes, 2000)
 }

@@ -31,6 +31,7 @@ pub fn Walls.new(rules: [List<Id>], growths: [Growth], pattern: [Id]) -> Walls {
   proved require are_complete(rules), growths.size == rules.size, rules.size <= u32.max_value()
   claim result.suit(rules) and not result.occur_in(pattern)
 
+  // allow(slow-guard): one more pass over the rules costs less than copying them.
   (part, numbering, _) = excerpt(Grammar.new(rules), heaped_symbols(rules, growths))
   var is_brick = List.filled(rules.size, false)
   for place, symbol in numbering.originals {

@@ -1,4 +1,5 @@
-// Searches with a pattern of a million symbols, and lists a million matches.
+// Searches with a pattern of a million symbols and in a rule of a million, lists a million matches,
+// and fills a search's pools.
 
 import substitution { Rules }
 
@@ -24,7 +25,32 @@ fn list_many_matches() {
   confirm(word.matches([2, 1], far, Int.max_value(), 1_000_000) == expected, "a long list")
 }
 
+// The tune has a single 2, so each generation adds one match.
+fn list_from_long_tune() {
+  size = 1_000_000
+  var rule = List.filled(1 + size, 1)
+  rule[0] = 0
+  rule[size - 7] = 2
+  word = Rules<Int>.new([(0, rule), (1, [1]), (2, [2])]).infinite_word(0)
+  expected = List.filled_by(1_000_000, at => far + (at + 1) * size - 7)
+  confirm(word.matches([2, 1], far, Int.max_value(), 1_000_000) == expected, "a long tune")
+}
+
+// The first 128^2 symbols grow from the first 128 in one generation, and occur just where those do.
+fn search_with_many_edges() {
+  rules = Rules.new(List.filled_by(128, symbol => {
+    (symbol, List.filled_by(128, at => (symbol + at) % 128))
+  }))
+
+  word = rules.infinite_word(0)
+  expected = word.matches(word.slice(0, 128), far / 128, far, 1000).map(position => position * 128)
+  found = word.matches(word.slice(0, 128 * 128), far, Int.max_value(), 1000)
+  confirm(found.size == 1000 and found == expected, "the matches of a pattern with many edges")
+}
+
 fn main() {
   search_for_long_pattern()
   list_many_matches()
+  list_from_long_tune()
+  search_with_many_edges()
 }
