@@ -10,7 +10,7 @@ None.
 4. A length is exact, or I'm told that it's too large. It never wraps around.
 5. The fragments that are listed are all that occur, and no others.
 6. A symbol's growth class says how its generations really grow.
-7. A distant position is quick to reach, however slowly the word grows.
+7. A distant position is quick to reach, however slowly the word grows. The slices that fall short of that are listed under Speed in README.md.
 8. I can add the package to a new project and release my program, whatever my symbols are, with no extra step, flag or edit. That doesn't cover a program whose own claims rely on the package's.
 9. Rules that my starting symbols never lead to cost their word no more than a pass over their symbols.
 10. Every count, list and position of matches is what I'd get by searching the full expansion.
@@ -18,6 +18,7 @@ None.
 12. A distant match is quick to find, however slowly the word grows. The searches that fall short of that are listed under Speed in README.md.
 13. A word that starts from a list gives the answers that its full expansion would.
 14. A list of one symbol gives just what that symbol gives.
+15. A slice or a search takes seconds and not minutes, unless README.md lists its kind as slow.
 
 ## Other rules that a user would notice
 - A symbol with no rule is refused, so that a typo can't silently give another sequence. Write a constant as `B -> B`.

@@ -115,10 +115,15 @@ a few times as much as the answer. These cases are much slower than the table su
 - **Many fragments of a very late generation.** They take many passes over the answer. Under
   A -> AB, B -> BC and C -> C, generation 10^18 takes 40 s to list its 90,000 fragments of size 600.
   An infinite word's are much quicker.
+- **Even short fragments of a very late generation, if it has long cycles and starts from a list.**
+  With 40 symbols and a list of 11, generation 10^18 took 80 s to list 8,923 fragments of size 8.
 - **Very long fragments of a generation that's much longer still.** The time can rise with the square
   of their size, however few there are. For A -> AA, size 100,000 takes over a minute and a half.
-- **A long slice of a slow part of a word,** if the word has many symbols or long cycles. A million
-  symbols take about 20 s with cycles of 100, and over two minutes with 20,000 different symbols.
+- **A long slice of a slow part of a word,** if the word has many symbols, in long cycles or chains.
+  A million symbols take about 20 s with cycles of 100, or with a chain of 5,000 along which they're
+  born, age and vanish. With 20,000 different symbols they take a minute and a half or more.
+- **A long slice of a slow word whose long rule mostly vanishes.** If each generation adds one symbol
+  that lasts and 100,000 that don't, a million symbols take a minute.
 - **Chains or cycles of a thousand symbols or more.** Their table can take a gigabyte or more, and
   `Rules.new` takes about 20 s for a chain of 100,000 that vanishes.
 - **Long cycles, of different lengths, that feed each other.** The cost rises with the cube of their
@@ -128,51 +133,69 @@ a few times as much as the answer. These cases are much slower than the table su
 
 Each search makes a table for its pattern, so one call of `matches` is much quicker than many of
 `next_match`. The range, the skip and the distance to a match hardly matter. These times are from
-bench/search.stet, near position 10^18 of an infinite word, and generation 10^18 takes about as long.
+bench/search.stet, near position 10^18 of an infinite word, and generation 10^18 takes up to five
+times as long.
 
 | Rules | Pattern size | A count | The next match | A list of 100,000 |
 |-|-|-|-|-|
-| Fibonacci | 3 | 0.2 ms | 0.1 ms | 0.1 s |
-| Thue-Morse | 1,000 | 0.5 ms | 0.5 ms | 0.1 s |
-| Thue-Morse | 1,000,000 | 1 s | 1 s | 1.2 s |
-| A -> AB, B -> BC, C -> C | 2 | 0.4 ms | 0.2 ms | 0.2 s |
-| A -> AB, B -> BC, C -> C | 1,000 | 25 ms | 20 ms | 0.4 s |
-| 1,000 random rules | 4 | 50 ms | 50 ms | 0.1 s |
-| 1,000 random rules | 100 | 0.6 s | 0.6 s | 0.7 s |
+| Fibonacci | 3 | 0.3 ms | 0.2 ms | 10 ms |
+| Thue-Morse | 1,000 | 0.4 ms | 0.3 ms | 10 ms |
+| Thue-Morse | 1,000,000 | 0.4 s | 0.4 s | 0.4 s |
+| Thue-Morse on 128 symbols | 2,000 | 0.1 s | 0.1 s | 0.2 s |
+| The bush, F -> FF+[+F-F-F]-[-F+F+F] | 20,000 | 7 ms | 7 ms | 10 ms |
+| A -> AB, B -> BC, C -> C | 2 | 0.2 ms | 0.2 ms | 10 ms |
+| A -> AB, B -> BC, C -> C | 1,000 | 15 ms | 15 ms | 25 ms |
+| A tune of 10,000 that repeats | 2 | 5 ms | 5 ms | 10 ms |
+| 1,000 random rules | 4 | 2 ms | 2 ms | 20 ms |
+| 1,000 random rules | 100 | 10 ms | 10 ms | 25 ms |
+
+An infinite word is searched in a generation that just has all of its positions. Only a
+`next_match` that finds nothing there has to look further.
 
 These searches are much slower, and the worst of them can run out of memory:
 
 - **A pattern that's long enough to span several cycles of different lengths.** Time and memory rise
   with the number of generations that those cycles take to repeat together. If each generation adds a
   symbol from cycles of 3, 5, 7, 11 and 13, a pattern of five takes 1 s. With a cycle of 17 as well,
-  a pattern of six takes 17 s and 2 GB. A cycle of 300 that feeds one of 301 takes 5 s. A generation
-  that only adds such cycles in its first few rounds is quick.
+  a pattern of six takes 12 s and 1.6 GB. A cycle of 300 that feeds one of 301 takes 3 s and 2 GB. A
+  generation that only adds such cycles in its first few rounds is quick.
 - **A very long pattern in a slow word.** The time rises with the square of its size. For A -> AB and
-  B -> B, size 10,000 takes 1 s, and 50,000 takes 17 s.
+  B -> B, size 10,000 takes 1 s, and 50,000 takes 15 s. Symbols that take long to vanish multiply
+  that: if each generation adds a chain of 365 of them, size 5,000 takes a minute and a half.
+- **A pattern with a very long run of the constants that heap up at a generation's ends,** as closing
+  brackets do in the bush. That's slow in a very late generation, or for a next match that's too far
+  or doesn't exist. The time rises with the square of the run, and 20,000 brackets take a minute.
+- **A long pattern under long rules.** The time rises with the product of their sizes. A pattern of
+  10,000 in a tune of 10,000 takes 2 s, and one of 1,000 in a tune of a million takes 15 s.
 - **A very late generation of hundreds of symbols that mix slowly, or take turns.** If each becomes
   the next, and the last becomes the first two, generation 10^18 takes 2 s with 300 symbols. With 600
-  it was stopped after 100 s, at 6 GB. Two groups of 100 random rules that lead to each other take
-  1 s, and that rises with the cube of their size.
-- **Tens of thousands of symbols.** A slow word with 20,000 constants takes 2 s, and two cycles of
-  10,000 that double once each time around take 8 s and 3 GB.
-- **A long list from a slow word with long cycles.** Each match takes about 0.8 ms on a cycle of 999,
-  and 20 ms with the five cycles above.
+  it was stopped after 130 s, at 6 GB. Two groups of 100 random rules that lead to each other take
+  1 s, and that rises with the cube of their size. So does Thue-Morse, which takes 5 s on 512 symbols
+  and 35 s on 1,024, and up to as long for a next match that isn't in its infinite word.
+- **Tens of thousands of symbols, or chains of thousands.** A slow word with 20,000 constants takes
+  1 s, and two cycles of 10,000 that double once each time around take 5 s and 2 GB. If each
+  generation adds a chain of 5,000 that age and vanish, a pattern of 100 takes 20 s and 1 GB. A chain
+  of 20,000 that sheds a constant at each step takes minutes.
+- **A long list from a slow word with long cycles or very many symbols.** Each match takes about
+  0.2 ms on a cycle of 999, 0.7 ms with the five cycles above, and 0.3 ms in a tune of 20,000
+  different constants.
 
 ### Long starting lists
 
 A count of symbols takes a pass over the starting list, and a search looks at each place where two of
-its symbols meet. These times are from bench/lists.stet, under the Fibonacci rules.
+its symbols meet. A search of an infinite word only needs the list up to its first symbol that grows
+without bound. These times are from bench/lists.stet, under the Fibonacci rules.
 
 | Word | List size | Making it | A position | A count | A search for 3 symbols |
 |-|-|-|-|-|-|
-| Generation 59 | 10,000 | 0.2 ms | 2 µs | 60 µs | 4 ms |
-| Generation 59 | 1,000,000 | 30 ms | 3 µs | 6 ms | 0.4 s |
-| Infinite | 10,000 | 1 ms | 2 µs | 9 µs | 25 ms |
-| Infinite | 1,000,000 | 0.1 s | 2 µs | 0.3 ms | 5 s |
+| Generation 59 | 10,000 | 0.2 ms | 2 µs | 60 µs | 2 ms |
+| Generation 59 | 1,000,000 | 30 ms | 3 µs | 6 ms | 0.1 s |
+| Infinite | 10,000 | 1 ms | 2 µs | 9 µs | 0.2 ms |
+| Infinite | 1,000,000 | 0.1 s | 2 µs | 0.3 ms | 0.2 ms |
 
-**A long pattern in a word that starts from a long list** is much slower, since the time rises with
-the product of their sizes. With a list of 10,000, a pattern of 1,000 takes 0.5 s in a generation,
-and 7 s in an infinite word. So start an infinite word from the shortest list that leads to it.
+**A long pattern in a generation of a long list** is much slower, since the time rises with the
+product of their sizes. A pattern of 1,000 takes 0.2 s with a list of 10,000, and 20 s with a list of
+a million. The same goes for an infinite word whose list begins with many symbols that don't grow.
 
 ## What's proved
 
@@ -240,6 +263,8 @@ is only tested.
   tried at small heights in core/tower.tests and at the real gigabyte in test/tall_table.stet.
 - That a search, or a list of an infinite word's fragments, finishes before memory runs out.
 - That distant matches are quick to find.
+- That long rules, long lists, long patterns and symbols that take long to vanish are quick, in
+  tests/speed.tests.
 - That a word leaves out the rules that its start never leads to.
 - That the few longest fragments of a long word are quick to list.
 - The wording of a failure's message.
