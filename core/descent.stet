@@ -99,8 +99,6 @@ fn Finder.descend(
 
   var landed = List<Place>(), leaving = List<Place>()
   for at, place in places {
-    invariant listing.follows(old listing) and are_sound(landed, @plan, below.generation, wanted)
-    invariant are_sound(leaving, @plan, above, wanted) and (power > 0 or leaving.size == 0)
     invariant every slot in 0..wanted.size {
       if (old listing).tracks(slot, places[..at]) {
         listing.tracks(slot, landed) or listing.tracks(slot, leaving)
@@ -194,11 +192,10 @@ fn Finder.step_down(
   shortcuts = @shortcuts[place.symbol]
   var rest = place.run, at: Size = 0, passed = Extent {}
   proof @plan.symbol_is_its_rule(place.symbol, steps, 0)
-  prove rest.is_in(rule, @plan, steps, wanted)
   loop {
+    // The matches that are left are all in the parts from `at` on.
     invariant at <= rule.size and passed.is_of(rule[..at], @plan, steps)
-    invariant rest.is_in(rule, @plan, steps, wanted) and rest.count > 0
-    invariant passed.matches <= rest.index
+    invariant rest.is_in(rule, @plan, steps, wanted) and passed.matches <= rest.index
     invariant rest.slot + rest.count == end and are_sound(landed, @plan, steps, wanted)
     invariant listing.has_gained(landed, old listing, old landed, place.run.slot, rest.slot)
     decreases rule.size - at
@@ -257,14 +254,8 @@ fn Finder.enter_part(
       proof_only(steps),
     )
     :seam(seam, lead) => {
-      proof @plan.seam_is_its_crossing(seam, lead, steps)
       distances = @plan.seams[seam].at(level.generation + lead)[Int(inner.index)..]
       for done in 0..inner.count {
-        invariant listing.follows(old listing)
-        invariant every slot in run.slot..run.slot + done {
-          listing.positions[slot] == wanted[slot]
-        }
-
         listing.positions[run.slot + done] = min(inner.start - u64(distances[done]), too_far)
       }
     }

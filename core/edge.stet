@@ -11,7 +11,7 @@ import ./expansion {
 }
 import ./grammar { Id }
 import ./growth { Growth }
-import ./reach { finishes, reach, same_reach }
+import ./reach { finishes, reach }
 import ./wall { Walls }
 
 // Makes the edges for one pattern. A match reaches at most `size` symbols into a word.

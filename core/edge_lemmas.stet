@@ -20,9 +20,6 @@ pub proof fn Trimmer.alike_join(
     @view(grown(@rules, edge, steps.count))
       == @view(grown(@rules, other_front + other_back, steps.count))
   } by {
-    @alike_at(edge, front + back, steps)
-    @alike_at(front, other_front, steps)
-    @alike_at(back, other_back, steps)
     @view_join(front, back, steps.count)
     @view_join(other_front, other_back, steps.count)
   }
@@ -36,10 +33,8 @@ proof fn Trimmer.view_join(self, front: [Id], back: [Id], steps: Int) {
   grown_join(@rules, front, back, steps)
   if @view(first) != first {
     @view_of_prefix(@view(first), first + second)
-    @view_of_prefix(@view(first), @view(first) + @view(second))
   } else if @view(second) != second {
     joined = first + @view(second)
-    prove joined[first.size..joined.size] == @view(second)
     @walls.occur_in_part(joined, first.size, joined.size)
     @view_of_prefix(joined, first + second)
   }
@@ -52,15 +47,8 @@ proof fn Trimmer.view_of_prefix(self, screen: [Id], word: [Id]) {
 
   if screen.size < word.size {
     rest = word[..word.size - 1]
-    prove rest[0..screen.size] == screen
-    @walls.occur_in_part(rest, 0, screen.size)
     @view_of_prefix(screen, rest)
   }
-}
-
-proof fn Trimmer.alike_at(self, word: [Id], other: [Id], steps: Steps) {
-  require @are_alike(word, other)
-  claim @view(grown(@rules, word, steps.count)) == @view(grown(@rules, other, steps.count))
 }
 
 // The pattern reaches as far into an edge as into its word, in every generation.
@@ -72,15 +60,11 @@ pub proof fn Trimmer.alike_reach(self, edge: [Id], word: [Id], generation: Int, 
   claim reach(part, @pattern) == reach(whole, @pattern)
 
   grown_twice(@rules, word, generation, more)
-  @alike_at(edge, grown(@rules, word, generation), Steps { count: more })
   prove every size in 0..@pattern.size {
     finishes(part, @pattern, size) == finishes(whole, @pattern, size)
   } by {
     @finishes_in_view(part, size)
-    @finishes_in_view(whole, size)
   }
-
-  same_reach(part, whole, @pattern)
 }
 
 // An end of the pattern has no wall, so it can't go beyond a view.
@@ -90,7 +74,6 @@ proof fn Trimmer.finishes_in_view(self, word: [Id], size: Int) {
   view = @view(word)
   if finishes(word, @pattern, size) and view.size < size {
     from = @pattern.size - size
-    prove @pattern[from..from + view.size] == view
     @walls.occur_in_part(@pattern, from, from + view.size)
   }
 }
@@ -130,7 +113,6 @@ proof fn Trimmer.hidden_by_lasting(self, word: [Id], rest: [Id]) {
     screen = grown(@rules, word, steps.count)
     @no_shorter(word, 0, steps)
     @run_stays(word, steps)
-    if @last_run(word) >= @walls.size { @walls.occur_at(screen, screen.size - @walls.size) }
     grown_join(@rules, word, rest, steps.count)
     @view_of_prefix(screen, grown(@rules, word + rest, steps.count))
   }
@@ -160,7 +142,6 @@ proof fn Trimmer.run_stays(self, word: [Id], steps: Steps) {
 
   if word.last() is some(last) and @walls.is_brick.get(last) == true {
     @run_stays(word[..word.size - 1], steps)
-    @no_shorter([last], 0, steps)
     @walls.stay_bricks(@rules, [last], steps.count)
     grown_through(@rules, word, word.size - 1, steps.count)
   }

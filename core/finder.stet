@@ -205,7 +205,7 @@ pub fn Finder.positions(self, first: u64, count: Size) -> List<u64> {
   spec wanted = listing.wanted
   var places = @enter_start(Run { start: 0, index: first, count, slot: 0 }, edit listing)
   for at, power in reverse @powers {
-    invariant listing.wanted == wanted and listing.positions.size == count
+    // Each match has either been found, or is in a place that leads to it.
     invariant are_sound(places, @plan, @levels[at].generation, wanted)
     invariant every slot in 0..count { listing.tracks(slot, places) }
 
@@ -215,7 +215,6 @@ pub fn Finder.positions(self, first: u64, count: Size) -> List<u64> {
 
   // In generation 0, a match is a single symbol.
   for at, place in places {
-    invariant listing.wanted == wanted and listing.positions.size == count
     invariant every slot in 0..count { listing.tracks(slot, places[at..]) }
 
     listing.positions[place.run.slot] = min(place.run.start, too_far)

@@ -1,6 +1,6 @@
 // Decides whether a list's generations are the beginnings of one infinite word.
 
-import ./expansion { grown, grown_join, grown_known, grown_twice, have_rules }
+import ./expansion { grown, grown_known, grown_twice, have_rules }
 import ./grammar { Grammar, Id }
 import ./growth { Growth, are_lifespans, empty_when_gone, is_gone, lifespan_of }
 
@@ -142,7 +142,6 @@ pub proof fn earlier_is_prefix(rules: [List<Id>], start: [Id], earlier: Int, lat
   decreases later
 
   if earlier < later {
-    prove is_extended(rules, start, 0)
     earlier_is_prefix(rules, start, earlier, later - 1)
     adds_its_rest(rules, start, later - 1)
   }
@@ -153,8 +152,6 @@ pub proof fn seed_keeps_up(rules: [List<Id>], seed: [Id], start: [Id], generatio
   require is_seed(rules, seed, start), generation >= 0, start.size <= Int.max_value()
   claim grown(rules, seed, generation).is_prefix_of(grown(rules, start, generation))
   claim grown(rules, start, generation).is_prefix_of(grown(rules, seed, start.size + generation))
-
-  prefix_grows(rules, seed, start, generation)
 
   // These are both beginnings of one generation of the list, and the seed's is the longer.
   caught_up = grown(rules, seed, start.size)
@@ -168,10 +165,6 @@ pub proof fn seed_keeps_up(rules: [List<Id>], seed: [Id], start: [Id], generatio
 proof fn prefix_grows(rules: [List<Id>], prefix: [Id], word: [Id], steps: Int) {
   require prefix.is_prefix_of(word)
   claim grown(rules, prefix, steps).is_prefix_of(grown(rules, word, steps))
-
-  prove word == prefix + word[prefix.size..]
-
-  grown_join(rules, prefix, word[prefix.size..], steps)
 }
 
 proof fn stops_at(rules: [List<Id>], start: [Id], generation: Int) {

@@ -96,8 +96,10 @@ pub fn NumberedRules.infinite_word(self, start: [Id]) -> NumberedWord fails Obst
   (grammar, numbering, own) = excerpt(@grammar, start)
   growths = numbering.originals.map(symbol => @growths[symbol])
   proof still_show_vanishing(numbering, grammar.rules, @grammar, @growths)
-  proof still_extends(numbering, grammar.rules, @grammar.rules, own)
   size = infinite.seed_size(@grammar, @growths, start)
+
+  // Both the list and its seed still have an infinite word in the excerpt.
+  proof still_extends(numbering, grammar.rules, @grammar.rules, own)
   proof still_extends(numbering, grammar.rules, @grammar.rules, own[..size])
   tower = Tower.full(grammar, growths, own)
   proof grown_known(tower.grammar.rules, own, tower.generation())
@@ -168,7 +170,6 @@ pub fn NumberedWord.count_matches(self, pattern: [Id], from: Int, to: Int) -> In
   require pattern.size > 0, 0 <= from <= to <= @length()
   claim result == matches_inside(@expansion(), pattern, from, to).size
 
-  proof inside_are_counted(@expansion(), pattern, from, to)
   if pattern.size > to - from { return 0 }
 
   enough = @covering_generation()
@@ -187,7 +188,6 @@ pub fn NumberedWord.matches(self, pattern: [Id], from: Int, to: Int, limit: Int)
   claim (result is none) == (min(limit, all.size) > max_list_size)
   claim if result is some(listed) { listed == all[..min(limit, all.size)] }
 
-  proof inside_are_counted(@expansion(), pattern, from, to)
   if pattern.size > to - from or limit == 0 { return [] }
 
   enough = @covering_generation()

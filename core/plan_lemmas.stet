@@ -28,15 +28,6 @@ pub proof fn Plan.symbol_is_its_rule(self, symbol: Id, generation: Int, index: I
     == @position(@rule(symbol), generation, index)
 }
 
-pub proof fn Plan.seam_is_its_crossing(self, seam: Size, lead: Lead, generation: Int) {
-  spec crossing = @crossing(seam, generation + lead)
-  claim @length([:seam(seam, lead)], generation) == 0
-  claim @matches([:seam(seam, lead)], generation) == crossing.size
-  claim every index, distance in crossing {
-    @position([:seam(seam, lead)], generation, index) == -distance
-  }
-}
-
 // The parts without the seam that they end in, if there is one.
 spec fn before_seam(parts: [Part]) -> [Part] {
   if parts.last() is some(:seam(_, _)) { parts[..parts.size - 1] } else { parts }

@@ -4,8 +4,7 @@
 import ./expansion { is_trimmed }
 import ./grammar { Id }
 import ./matching {
-  are_crossing, is_match, is_nth, joint_of, matches_before, matches_in_part, total_in_part,
-  total_matches,
+  are_crossing, is_match, is_nth, joint_of, matches_in_part, total_in_part, total_matches,
 }
 import ./runs { head, tail }
 import ./scan { overlaps, scan }
@@ -35,8 +34,6 @@ pub fn reach_of(word: [Id], pattern: [Id]) -> Size {
   if most == 0 { return 0 }
   lengths = overlaps(word[..most] + pattern[pattern.size - most..])
   for size in reverse 1..most + 1 {
-    invariant every longer in size..pattern.size { not finishes(word, pattern, longer) }
-
     prove finishes(word, pattern, size) == (lengths[2 * most - size] == size)
     if lengths[2 * most - size] == size { return size }
   }
@@ -54,23 +51,8 @@ pub fn crossing_of(left: Size, right: Size, pattern: [Id]) -> List<Size> {
   proved require left < pattern.size, right < pattern.size
   claim cross_between(result, left, right, pattern)
 
-  spec joint = joint_of(head(pattern, left), tail(pattern, right), pattern)
-  prove joint == pattern[..left] + pattern[pattern.size - right..]
   if left + right < pattern.size { return [] }
   scan(pattern[..left] + pattern[pattern.size - right..], pattern).map(position => left - position)
-}
-
-pub proof fn too_short_to_cross(left: Int, right: Int, pattern: [Id]) {
-  require left >= 0, right >= 0, left + right < pattern.size
-  claim cross_between([], left, right, pattern)
-}
-
-pub proof fn same_reach(word: [Id], other: [Id], pattern: [Id]) {
-  require every size in 0..pattern.size {
-    finishes(word, pattern, size) == finishes(other, pattern, size)
-  }
-
-  claim reach(word, pattern) == reach(other, pattern)
 }
 
 pub proof fn reaches_decide(distances: [Size], left: [Id], right: [Id], pattern: [Id]) {
@@ -84,9 +66,6 @@ pub proof fn reaches_decide(distances: [Size], left: [Id], right: [Id], pattern:
   joint = joint_of(left, right, pattern)
   short = joint_of(head(pattern, back), tail(pattern, ahead), pattern)
   from = tail(left, pattern.size - 1).size - back
-  finishes_mirrored(left, pattern, back)
-  prove short == head(pattern, back) + tail(pattern, ahead)
-  prove is_trimmed(short, joint, from)
   prove every at in 0..joint.size {
     if is_match(joint, pattern, at) { from <= at <= from + short.size - pattern.size }
   } by {
@@ -106,11 +85,6 @@ proof fn finishes_mirrored(word: [Id], pattern: [Id], size: Int) {
   require 0 <= size < pattern.size
   claim finishes(word.reversed(), pattern.reversed(), size)
     == (size <= word.size and tail(word, size) == head(pattern, size))
-
-  if size <= word.size {
-    prove word.reversed()[..size] == tail(word, size).reversed()
-    prove pattern.reversed()[pattern.size - size..] == head(pattern, size).reversed()
-  }
 }
 
 proof fn match_is_in_reach(left: [Id], right: [Id], pattern: [Id], at: Int) {
@@ -120,8 +94,6 @@ proof fn match_is_in_reach(left: [Id], right: [Id], pattern: [Id], at: Int) {
   claim distance <= reach(left.reversed(), pattern.reversed())
   claim pattern.size - distance <= reach(right, pattern)
 
-  unfold is_match(joint_of(left, right, pattern), pattern, at)
-  prove tail(left, distance) == head(pattern, distance)
   finishes_mirrored(left, pattern, distance)
   prove finishes(right, pattern, pattern.size - distance)
 }
@@ -142,16 +114,6 @@ proof fn matches_only_inside(
   claim total_matches(whole, pattern) == total_matches(part, pattern)
   claim is_nth(whole, pattern, index, from + at) == is_nth(part, pattern, index, at)
 
-  none_between(whole, pattern, 0, from)
-  none_between(whole, pattern, from + max(0, part.size - pattern.size + 1), whole.size)
   total_in_part(part, whole, from, pattern)
   if 0 <= at <= part.size - pattern.size { matches_in_part(part, whole, from, pattern, at) }
-}
-
-proof fn none_between(word: [Id], pattern: [Id], from: Int, to: Int) {
-  require from <= to, every at in from..to { not is_match(word, pattern, at) }
-  claim matches_before(word, pattern, to) == matches_before(word, pattern, from)
-  decreases to - from
-
-  if from < to { none_between(word, pattern, from, to - 1) }
 }

@@ -5,12 +5,12 @@
 part seam_lemmas
 
 import ./edge { Trimmer, grown_mirrored, mirrored, never_vanishes, show_vanishing }
-import ./expansion { Steps, are_complete, grown, grown_twice, have_rules }
+import ./expansion { Steps, are_complete, grown, have_rules }
 import ./grammar { Grammar, Id }
 import ./growth { Growth }
 import ./matching { are_crossing }
 import ./pool { Handle, Pool }
-import ./reach { cross_between, crossing_of, reach, reaches_decide, too_short_to_cross }
+import ./reach { cross_between, crossing_of, reach, reaches_decide }
 
 // For each generation from `first` on, `crossings` says how far before the seam each match starts.
 // Its last `period` items repeat for ever.
@@ -200,7 +200,6 @@ pub fn Follower.seam(
   loop {
     // `saved` stands for an earlier generation, so once `now` equals it the seam has come round.
     invariant pools.serve(self) and pools.have(now) and pools.have(saved)
-    invariant 0 <= saved_at <= crossings.size
     invariant @are_sides(pools.sides(saved), left, right, @first + saved_at)
     invariant @are_sides(pools.sides(now), left, right, @first + crossings.size)
     invariant every at, crossing in crossings { @cross(crossing, left, right, @first + at) }
@@ -258,10 +257,7 @@ fn Follower.crossing(self, handles: Handles, edit pools: Pools) -> List<Size> {
 
   // There are far more left edges than right ones, and most needn't be looked at.
   ahead = pools.right.reach(handles.right)
-  if ahead == 0 or pools.left.size_of(handles.left) + ahead < @pattern.size {
-    proof too_short_to_cross(back, ahead, @pattern)
-    return []
-  }
+  if ahead == 0 or pools.left.size_of(handles.left) + ahead < @pattern.size { return [] }
 
   crossing_of(pools.left.reach(handles.left), ahead, @pattern)
 }

@@ -50,6 +50,7 @@ proof fn Follower.sides_show(
   claim @cross(distances, left, right, generation + more)
     == cross_between(distances, back, ahead, @pattern)
 
+  // Each side is like its word, and the two reaches decide the matches.
   later = generation + more
   @backward.alike_reach(sides.left, left.reversed(), generation, more)
   @forward.alike_reach(sides.right, right, generation, more)

@@ -85,6 +85,8 @@ proof fn NumberedWord.range_is_covered(self, generation: Int, pattern: [Id], fro
   if @generation is none {
     @stage_is_prefix(@depth(), late_generation)
     @sprout_is_searched(generation)
+
+    // Both words are beginnings of the late generation, and have all of the range.
     same_inside_prefix(@expansion(), @searched(), pattern, from, to)
     same_inside_prefix(word, @searched(), pattern, from, to)
   }
@@ -107,7 +109,6 @@ proof fn NumberedWord.is_found_early(self, generation: Int, pattern: [Id], from:
   same_inside_prefix(word, @searched(), pattern, from, word.size)
   inside_are_counted(@searched(), pattern, from, word.size)
   rest_are_counted(word, pattern, from)
-  rest_are_counted(@searched(), pattern, from)
   prefix_has_no_more(word, @searched(), pattern, from)
   nth_is_listed(@searched(), pattern, from, @searched().size, skip, early[skip])
 }
@@ -117,9 +118,7 @@ proof fn NumberedWord.never_has_stranger(self, pattern: [Id], generation: Int?) 
   claim total_matches(@scope(generation), pattern) == 0 and @is_searched_far_enough(pattern)
 
   @stage_lacks_stranger(pattern, @search_depth())
-  word = grown(@tower.grammar.rules, @seed, generation else 0)
   grown_known(@tower.grammar.rules, @seed, generation else 0)
-  stranger_never_matches(@numbering, word, pattern, word.size)
 }
 
 proof fn NumberedWord.stage_lacks_stranger(self, pattern: [Id], generation: Int) {
@@ -150,7 +149,6 @@ proof fn NumberedWord.sprout_is_planned(
   word = grown(@tower.grammar.rules, @seed, steps.count)
   grown_known(@tower.grammar.rules, @seed, steps.count)
   restored_matches(@numbering, word, plan.pattern, position)
-  restored_matches(@numbering, word, plan.pattern, word.size)
 }
 
 proof fn NumberedWord.is_searched_by(self, finder: Finder, pattern: [Id], generation: Int?) {
@@ -172,9 +170,7 @@ proof fn NumberedWord.is_searched_by(self, finder: Finder, pattern: [Id], genera
   @sprout_is_planned(plan, pattern, generation, reached, 0)
   if generation is none {
     @sprout_is_searched(reached.count)
-    @sprout_is_searched(late_generation)
     prefix_has_no_more(word, @searched(), pattern, 0)
-    prefix_has_no_more(@sprout(late_generation), @searched(), pattern, 0)
     @late_is_far_enough(plan, pattern, late_generation)
     prove every steps: Steps {
       capped(total_matches(@stage(steps.count), pattern)) <= total_matches(@searched(), pattern)

@@ -63,8 +63,6 @@ pub fn Shortcuts.toward(
   var low = at / @spacing, high = @mixes.size, reached = (at, passed)
   while low < high {
     invariant 0 <= low and high <= @mixes.size and at < (low + 1) * @spacing
-    invariant at <= reached.0 <= rule.size and reached.1.matches <= index
-    invariant reached.1.is_of(rule[..reached.0], plan, level.generation)
 
     middle = low + (high - low) / 2
     extent = extent_of(@mixes[middle], plan, level)

@@ -35,7 +35,6 @@ pub fn Walls.new(rules: [List<Id>], growths: [Growth], pattern: [Id]) -> Walls {
   (part, numbering, _) = excerpt(Grammar.new(rules), heaped_symbols(rules, growths))
   var is_brick = List.filled(rules.size, false)
   for place, symbol in numbering.originals {
-    invariant is_brick.size == rules.size
     invariant every each, flag in is_brick { flag == numbering.originals[..place].has(Id(each)) }
 
     is_brick[symbol] = true
@@ -49,7 +48,6 @@ pub fn Walls.new(rules: [List<Id>], growths: [Growth], pattern: [Id]) -> Walls {
 
   var run: Size = 0, longest: Size = 0
   for place, symbol in pattern {
-    invariant run <= longest <= place
     invariant run == place or is_brick.get(pattern[place - run - 1]) != true
     invariant every at in 0..place - longest {
       any each in at..at + longest + 1 { is_brick.get(pattern[each]) != true }
@@ -91,16 +89,4 @@ pub proof fn Walls.stay_bricks(self, rules: [List<Id>], word: [Id], steps: Int) 
 pub proof fn Walls.occur_in_part(self, word: [Id], from: Int, to: Int) {
   require 0 <= from <= to <= word.size
   claim if @occur_in(word[from..to]) { @occur_in(word) }
-
-  part = word[from..to]
-  prove every at in 0..part.size - @size + 1 {
-    if @are_bricks(part[at..at + @size]) { @occur_in(word) }
-  } by {
-    @occur_at(word, from + at)
-  }
-}
-
-pub proof fn Walls.occur_at(self, word: [Id], at: Int) {
-  require 0 <= at <= word.size - @size, @are_bricks(word[at..at + @size])
-  claim @occur_in(word)
 }
