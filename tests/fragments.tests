@@ -23,6 +23,13 @@ test "the Thue-Morse word has its known numbers of fragments" {
     == [1, 2, 4, 6, 10, 12, 16, 20, 22, 24, 28]
 }
 
+test "a word that never repeats a run has no such fragment or match" {
+  word = letters([('A', "ABC"), ('B', "AC"), ('C', "B")]).infinite_word('A')
+  expect Text.from_chars(word.slice(0, 12)) == "ABCACBABCBAC"
+  expect spelled(word.fragments(3)) == "ABC ACA ACB BAB BAC BCA BCB CAB CAC CBA"
+  expect word.next_match(each("ABA", "ABCABC").char_list(), 0) == :no_match
+}
+
 test "fragments are sorted by the order of the rules" {
   expect spelled(letters([('B', "A"), ('A', "AB")]).infinite_word('A').fragments(2)) == "BA AB AA"
 }

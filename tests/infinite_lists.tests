@@ -46,6 +46,14 @@ test "the symbol that grows may come after ones that stay or vanish" {
   expect word.next_match(chars("BB"), 0, skip: largest) == :too_far
 }
 
+test "a list that goes on after its first growing symbol is searched to the last position" {
+  word = letters([('A', "AB"), ('B', "A"), ('X', "X")]).infinite_word_from(chars("XXABAAB"))
+  expect word.matches(chars("XA"), 0, far, largest) == [1]
+  expect word.count_matches(chars("AA"), 0, largest) == 2177342782468422677
+  expect word.matches(chars("AA"), 9223372036854775797, largest, largest)
+    == [9223372036854775799, 9223372036854775804]
+}
+
 test "an infinite word of a list agrees with its generations" (seed: u64, number: u64) {
   (plain, start) = likely_infinite(seed)
   rules = rules_of(plain)

@@ -74,6 +74,22 @@ test "starting symbols may vanish" {
   expect rules.generation_from([], each(0, 5)).length() == :exactly(0)
 }
 
+test "a list counts down, splits on the way and vanishes" {
+  var plain: Plain = List.filled_by(301, symbol => if symbol > 0 { [symbol - 1] } else { [] })
+  plain[150] = [149, 149]
+  rules = rules_of(plain)
+  start = [300, 200, 300]
+
+  split = rules.generation_from(start, 160)
+  expect split.length() == :exactly(6) and split.slice(0, 6) == [140, 140, 40, 40, 140, 140]
+
+  later = rules.generation_from(start, 250)
+  expect later.length() == :exactly(4) and later.slice(0, 4) == [50, 50, 50, 50]
+  expect later.matches([50, 50], 0, 4, largest) == [0, 1, 2]
+
+  expect rules.generation_from(start, 301).length() == :exactly(0)
+}
+
 test "a generation of the empty list answers every question" {
   rules = each(fibonacci(), letters([]))
   word = rules.generation_from([], each(0, 5, largest))

@@ -87,6 +87,22 @@ test "a search of a slow word finds a distant match, and knows its last one" {
   expect word.next_match(chars("BCCCB"), 8) == :no_match
 }
 
+test "a run of closing brackets in the bush is found, too far or absent" {
+  rules = letters([('F', "FF+[+F-F-F]-[-F+F+F]"), ('+', "+"), ('-', "-"), ('[', "["), (']', "]")])
+  word = rules.infinite_word('F')
+  expect word.next_match(List.filled(3, ']'), 0) == :at(863)
+  expect word.next_match(List.filled(20, ']'), 0) == :at(1955848981029472526)
+  expect word.next_match(List.filled(21, ']'), 0) == :too_far
+  expect rules.generation('F', 20).next_match(List.filled(21, ']'), 0) == :no_match
+}
+
+test "a late Hilbert curve is read and searched behind the turns that heap up before it" {
+  rules = letters([('A', "+BF-AFA-FB+"), ('B', "-AF+BFB+FA-"), ('F', "F"), ('+', "+"), ('-', "-")])
+  word = rules.generation('A', far)
+  expect word.slice(far - 2, far + 11) == chars("+-AF+BFB+FA-F")
+  expect word.next_match(['F'], 0) == :at(far + 1)
+}
+
 test "a match may start at the last position, and end beyond it" {
   expect long_run().next_match(chars("AE"), 0) == :at(largest)
   expect long_run().next_match(chars("E"), 0) == :too_far

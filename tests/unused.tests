@@ -1,10 +1,18 @@
-// Rules that a word's start never leads to. These tests would run out of steps if such rules made
-// the word slower.
+// Rules that a word's start never leads to. The tests of speed would run out of steps if such rules
+// made the word slower.
 
 import random
-import ./model { Plain, rules_of }
+import ./model { Plain, letters, rules_of }
 
 const far = 1_000_000_000_000_000_000
+
+test "a symbol that's never reached is counted as 0, and is in no match" {
+  word = letters([('A', "AB"), ('B', "A"), ('C', "CA")]).infinite_word('A')
+  expect word.counts(0, far)
+    == Map.of_pairs([('A', 618033988749894848), ('B', 381966011250105152), ('C', 0)])
+  expect word.count_matches(['C', 'A'], 0, far) == 0
+  expect word.next_match(['C', 'A'], 0) == :no_match
+}
 
 test "a slice of a slow word is quick beside a cycle that it never reaches" {
   // The cycle doubles once each time around.
