@@ -1,3 +1,4 @@
+import ./grammar { grammar_of }
 import ../tests/model { random_rules }
 
 // Symbols 1 and 2 lead to each other, and to 0.
@@ -21,7 +22,7 @@ test "two symbols aren't a component if only one leads to the other" {
 
 test "the library's components pass the check" (seed: u64) {
   plain = random_rules(seed)
-  grammar = Grammar.new(plain.map(rule => rule.map(child => Id(child))))
+  grammar = grammar_of(plain)
   expect Components.of(grammar).members.sum(symbols => symbols.size) == plain.size
 }
 

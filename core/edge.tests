@@ -1,11 +1,11 @@
-import ./grammar { Grammar }
+import ./grammar { grammar_of, ids }
 import ./growth { classify }
 import ./reach { reach_of }
 import ../tests/model { Plain, generations, random_rules }
 
 fn trimmer_for(plain: Plain, pattern: [Int]) -> Trimmer {
-  grammar = Grammar.new(plain.map(rule => rule.map(child => Id(child))))
-  Trimmer.new(grammar.rules, classify(grammar), pattern.map(symbol => Id(symbol)))
+  grammar = grammar_of(plain)
+  Trimmer.new(grammar.rules, classify(grammar), ids(pattern))
 }
 
 // Its pattern is a run of bricks if there are any, so no wall hides the first `size`.
@@ -49,8 +49,7 @@ test "a pattern reaches as far into an edge as into each generation" (seed: u64)
     trimmer = trimmer_for(plain, pattern)
     var edge = trimmer.edge_of([0])
     for word in words {
-      expect reach_of(edge, trimmer.pattern)
-        == reach_of(word.map(symbol => Id(symbol)), trimmer.pattern)
+      expect reach_of(edge, trimmer.pattern) == reach_of(ids(word), trimmer.pattern)
       edge = trimmer.next(edge)
     }
   }

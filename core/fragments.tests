@@ -1,3 +1,4 @@
+import ./grammar { grammar_of, ids }
 import ./growth { classify }
 import ../tests/model { Plain, generations_from, likely_infinite, random_rules, random_start }
 
@@ -19,8 +20,6 @@ test "skipping periods and doubling give what single steps do" (
   expect advance(Digest.of([0], size), images, steps, each(0, 3, 100), proof_only([0])) == expected
 }
 
-fn ids(word: [Int]) -> List<Id> { word.map(symbol => Id(symbol)) }
-
 fn plain_fragments(word: [Int], size: Int) -> Set<List<Id>> {
   Set.of(List.filled_by(max(0, word.size - size + 1), at => ids(word[at..at + size])))
 }
@@ -28,7 +27,7 @@ fn plain_fragments(word: [Int], size: Int) -> Set<List<Id>> {
 test "a list's generation has the fragments of its full expansion" (seed: u64, size: SmallSize) {
   plain = random_rules(seed)
   start = random_start(plain, seed)
-  grammar = Grammar.new(plain.map(ids))
+  grammar = grammar_of(plain)
   for generation, word in generations_from(plain, start, 12) {
     expect of_generation(grammar, ids(start), generation, size) == plain_fragments(word, size)
   }
@@ -42,7 +41,7 @@ test "an infinite word has the fragments that come after a run of constants" {
 
 test "a list's infinite word has the fragments of a late generation" (seed: u64, size: SmallSize) {
   (plain, start) = likely_infinite(seed)
-  grammar = Grammar.new(plain.map(ids))
+  grammar = grammar_of(plain)
   infinite.check(grammar, classify(grammar), ids(start)) catch _ { return }
   expect of_infinite_word(grammar, ids(start), size)
     == of_generation(grammar, ids(start), 1000, size)

@@ -1,9 +1,10 @@
+import ./grammar { grammar_of, ids }
 import ./growth { classify }
 import ../tests/model { Plain, generations_from, likely_infinite }
 
 fn obstacle_of(plain: Plain, start: [Int]) -> Obstacle? {
-  grammar = Grammar.new(plain.map(rule => rule.map(child => Id(child))))
-  check(grammar, classify(grammar), start.map(symbol => Id(symbol))) catch found { return found }
+  grammar = grammar_of(plain)
+  check(grammar, classify(grammar), ids(start)) catch found { return found }
   none
 }
 
@@ -32,8 +33,8 @@ test "a list's obstacle is the one that its generations show" (seed: u64) {
 test "a seed is the shortest beginning of a list that has an infinite word" (seed: u64) {
   (plain, start) = likely_infinite(seed)
   if obstacle_of(plain, start) is not none { return }
-  grammar = Grammar.new(plain.map(rule => rule.map(child => Id(child))))
-  size = seed_size(grammar, classify(grammar), start.map(symbol => Id(symbol)))
+  grammar = grammar_of(plain)
+  size = seed_size(grammar, classify(grammar), ids(start))
   for shorter in 0..=size {
     expect (obstacle_of(plain, start[..shorter]) is none) == (shorter == size)
   }

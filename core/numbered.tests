@@ -1,4 +1,5 @@
 import random
+import ./grammar { grammar_of, ids }
 import ../tests/model { Plain, random_rules, random_start }
 
 fn descendants(plain: Plain, start: [Int]) -> Set<Int> {
@@ -12,12 +13,11 @@ test "a word works with just the rules that its start leads to" (seed: u64, late
   plain = random_rules(seed)
   var rng = random.new(seed)
   start = each([rng.below(plain.size)].list(), random_start(plain, seed))
-  ids = start.map(symbol => Id(symbol))
-  rules = NumberedRules.new(Grammar.new(plain.map(rule => rule.map(child => Id(child)))))
+  rules = NumberedRules.new(grammar_of(plain))
   word = match each(0, 1, 2) {
-    0 => rules.generation(ids, rng.below(200))
-    1 => rules.generation(ids, Int(late >> 1))
-    else => rules.infinite_word(ids) catch _ { return }
+    0 => rules.generation(ids(start), rng.below(200))
+    1 => rules.generation(ids(start), Int(late >> 1))
+    else => rules.infinite_word(ids(start)) catch _ { return }
   }
 
   expect word.tower.grammar.rules.size == descendants(plain, start).size

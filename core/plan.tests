@@ -1,10 +1,10 @@
+import ./grammar { grammar_of, ids }
 import ./growth { classify }
 import ../tests/model { Plain, drawn_pattern, generations, plain_matches, random_rules }
 
 pub fn plan_of(plain: Plain, pattern: [Int], generation: Int? = none, start: [Int] = [0]) -> Plan {
-  grammar = Grammar.new(plain.map(rule => rule.map(child => Id(child))))
-  ids = start.map(symbol => Id(symbol))
-  Plan.new(grammar, classify(grammar), ids, pattern.map(symbol => Id(symbol)), generation)
+  grammar = grammar_of(plain)
+  Plan.new(grammar, classify(grammar), ids(start), ids(pattern), generation)
 }
 
 test "a plan leaves out the seams that no match crosses" {

@@ -1,10 +1,11 @@
 import random
+import ./grammar { grammar_of, ids }
 import ./growth { classify }
 import ../tests/model { Plain, generations, plain_matches, random_rules }
 
 fn seam_of(plain: Plain, left: Int, right: Int, pattern: [Int], room: Size = 1000) -> Seam {
-  grammar = Grammar.new(plain.map(rule => rule.map(child => Id(child))))
-  follower = Follower.new(grammar, classify(grammar), pattern.map(symbol => Id(symbol)), none)
+  grammar = grammar_of(plain)
+  follower = Follower.new(grammar, classify(grammar), ids(pattern), none)
   var pools = follower.pools(room)
   follower.seam([Id(left)], proof_only([Id(left)]), [Id(right)], edit pools)
 }

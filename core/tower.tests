@@ -2,6 +2,7 @@
 // test/tall_table.stet reaches the real one.
 
 import random
+import ./grammar { grammar_of, ids }
 import ./growth { classify }
 import ../tests/model { Plain, generations_from, random_rules, random_start }
 
@@ -14,9 +15,8 @@ fn tower_of(
 ) -> Tower {
   require plain.size > 0, generation >= 0
 
-  grammar = Grammar.new(plain.map(rule => rule.map(child => Id(child))))
-  ids = start.map(symbol => Id(symbol))
-  build(grammar, classify(grammar), ids, generation, max_height, stops_when_full)
+  grammar = grammar_of(plain)
+  build(grammar, classify(grammar), ids(start), generation, max_height, stops_when_full)
 }
 
 // The first leap is of one generation too, so this may be one too many.
@@ -81,7 +81,7 @@ test "a tower of a list gives its full expansion, from a table of any height" (s
 
     from = rng.below(word.size + 1)
     size = rng.below(word.size - from + 1)
-    expect tower.slice(from, size) == word[from..from + size].map(symbol => Id(symbol))
+    expect tower.slice(from, size) == ids(word[from..from + size])
     expect tower.prefix_counts(from)
       == List.filled_by(plain.size, symbol => u64(word[..from].count(other => other == symbol)))
   }
