@@ -1,7 +1,8 @@
 import ./grammar { grammar_of, ids }
 import ./growth { classify }
 import ./reach { reach_of }
-import ../tests/model { Plain, generations, random_rules }
+import ../support/samples { Plain }
+import ../tests/model { generations, random_rules }
 
 fn trimmer_for(plain: Plain, pattern: [Int]) -> Trimmer {
   grammar = grammar_of(plain)

@@ -2,8 +2,9 @@ import random
 import ./growth { classify }
 import ./grammar { Grammar }
 import ./plan { plan_of }
+import ../support/samples { Plain }
 import ../tests/model {
-  Plain, drawn_pattern, generations, generations_from, plain_matches, random_rules, random_start,
+  drawn_pattern, generations, generations_from, plain_matches, random_rules, random_start,
 }
 
 // A finder whose table has just the given height.

@@ -1,6 +1,6 @@
 import ./grammar { grammar_of, ids }
 import ./growth { classify }
-import ../tests/model { Plain, generations_from, likely_infinite, random_rules, random_start }
+import ../tests/model { generations_from, likely_infinite, random_rules, random_start }
 
 type Symbol = u32 where it < 4
 type Rule = List<Symbol> where 1 <= it.size <= 3

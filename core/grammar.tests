@@ -1,6 +1,6 @@
 // Turns the model's rules and words into the numbered ones that the tests in this folder need.
 
-import ../tests/model { Plain }
+import ../support/samples { Plain }
 
 pub fn ids(word: [Int]) -> List<Id> { word.map(symbol => Id(symbol)) }
 

@@ -1,6 +1,7 @@
 import ./grammar { grammar_of, ids }
 import ./growth { classify }
-import ../tests/model { Plain, generations_from, likely_infinite }
+import ../support/samples { Plain }
+import ../tests/model { generations_from, likely_infinite }
 
 fn obstacle_of(plain: Plain, start: [Int]) -> Obstacle? {
   grammar = grammar_of(plain)

@@ -1,6 +1,7 @@
 import random
 import ./grammar { grammar_of, ids }
-import ../tests/model { Plain, random_rules, random_start }
+import ../support/samples { Plain }
+import ../tests/model { random_rules, random_start }
 
 fn descendants(plain: Plain, start: [Int]) -> Set<Int> {
   var found = Set.of(start)

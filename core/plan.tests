@@ -1,6 +1,7 @@
 import ./grammar { grammar_of, ids }
 import ./growth { classify }
-import ../tests/model { Plain, drawn_pattern, generations, plain_matches, random_rules }
+import ../support/samples { Plain }
+import ../tests/model { drawn_pattern, generations, plain_matches, random_rules }
 
 pub fn plan_of(plain: Plain, pattern: [Int], generation: Int? = none, start: [Int] = [0]) -> Plan {
   grammar = grammar_of(plain)

@@ -1,7 +1,8 @@
 import random
 import ./grammar { grammar_of, ids }
 import ./growth { classify }
-import ../tests/model { Plain, generations, plain_matches, random_rules }
+import ../support/samples { Plain }
+import ../tests/model { generations, plain_matches, random_rules }
 
 fn seam_of(plain: Plain, left: Int, right: Int, pattern: [Int], room: Size = 1000) -> Seam {
   grammar = grammar_of(plain)

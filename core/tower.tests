@@ -4,7 +4,8 @@
 import random
 import ./grammar { grammar_of, ids }
 import ./growth { classify }
-import ../tests/model { Plain, generations_from, random_rules, random_start }
+import ../support/samples { Plain }
+import ../tests/model { generations_from, random_rules, random_start }
 
 fn tower_of(
   plain: Plain,

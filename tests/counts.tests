@@ -1,5 +1,6 @@
 import random
-import ./model { fibonacci, generations, random_rules, rules_of }
+import ./model { generations, random_rules }
+import ../support/samples { fibonacci, rules_of }
 
 test "a whole Fibonacci generation has Fibonacci numbers of each symbol" {
   word = fibonacci().generation('A', 90)

@@ -2,7 +2,9 @@
 
 import big { Nat }
 import random
-import ./model { Plain, exact_lengths, fibonacci, generations, letters, random_rules, rules_of }
+import ./model { exact_lengths, generations, random_rules }
+import ./words { end_of }
+import ../support/samples { Plain, fibonacci, letters, rules_of }
 
 test "a word that gains one symbol a generation is read at its far end" {
   n = each(1_000_000_000_000_000_000, Int.max_value() - 1)
@@ -88,11 +90,10 @@ test "far positions match a search that takes every generation in turn" (seed: u
 }
 
 // The proofs cover the calls that return, so this looks for one that panics or takes too long.
-test "every question about any generation is answered" (seed: u64, generation: u64, far: u64) {
+test "every question about any generation is answered" (seed: u64, generation: u64, number: u64) {
   plain = random_rules(seed)
   word = rules_of(plain).generation(0, Int(generation >> 1))
-  length = if word.length() is :exactly(exact) { exact } else { Int.max_value() }
-  to = min(Int(far >> 1), length)
+  to = min(Int(number >> 1), end_of(word))
   from = max(0, to - 40)
 
   slice = word.slice(from, to)

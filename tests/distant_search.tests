@@ -2,9 +2,9 @@
 
 import random
 import substitution { Word }
-import ./model { Plain, drawn_pattern, generations, plain_matches, random_rules, rules_of }
-
-const largest = Int.max_value()
+import ./model { drawn_pattern, generations, plain_matches, random_rules }
+import ./words { end_of }
+import ../support/samples { Plain, largest, rules_of }
 
 // A late generation of drawn rules, or an infinite word if they have one.
 fn drawn_word(seed: u64, generation: Int?) -> Word<Int>? {
@@ -14,13 +14,9 @@ fn drawn_word(seed: u64, generation: Int?) -> Word<Int>? {
   rules_of(plain).infinite_word(0) catch :stops_growing { return none }
 }
 
-fn reach(word: Word<Int>) -> Int {
-  if word.length() is :exactly(length) { length } else { largest }
-}
-
-test "distant matches are those of a slice" (seed: u64, late: u64, far: u64) {
+test "distant matches are those of a slice" (seed: u64, late: u64, number: u64) {
   word = drawn_word(seed, each(none, Int(late >> 1))) else return
-  to = min(Int(far >> 1), reach(word))
+  to = min(Int(number >> 1), end_of(word))
   from = max(0, to - 60)
   slice = word.slice(from, to)
   pattern = drawn_pattern([slice], seed)

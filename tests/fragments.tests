@@ -1,4 +1,5 @@
-import ./model { Plain, fibonacci, generations, letters, random_rules, rules_of }
+import ./model { generations, random_rules }
+import ../support/samples { Plain, fibonacci, letters, rules_of }
 
 fn plain_fragments(word: [Int], size: Int) -> List<List<Int>> {
   var found = Set<List<Int>>()

@@ -1,6 +1,7 @@
 import big { Nat }
 import substitution { Growth, char_rules }
-import ./model { Plain, exact_lengths, random_rules, rules_of }
+import ./model { exact_lengths, random_rules }
+import ../support/samples { Plain, rules_of }
 
 test "each kind of growth is told apart" {
   rules = char_rules([

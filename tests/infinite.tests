@@ -1,5 +1,6 @@
 import big { Nat }
-import ./model { fibonacci, generations, letters, random_rules, rules_of }
+import ./model { generations, random_rules }
+import ../support/samples { fibonacci, letters, rules_of }
 
 test "a word is refused unless each generation begins with the one before" {
   expect fibonacci().infinite_word('B') fails :not_a_prefix

@@ -2,14 +2,9 @@
 
 import random
 import substitution { Word }
-import ./model {
-  drawn_pattern, fibonacci, generations_from, letters, likely_infinite, plain_matches, rules_of,
-}
-
-const far = 1_000_000_000_000_000_000
-const largest = Int.max_value()
-
-fn chars(text: Str) -> List<Char> { text.char_list() }
+import ./model { drawn_pattern, generations_from, likely_infinite, plain_matches }
+import ./words { chars, end_of }
+import ../support/samples { far, fibonacci, largest, letters, rules_of }
 
 test "a beginning of the Fibonacci word leads to all of it" {
   word = fibonacci().infinite_word_from(chars(each("AB", "A", "ABAA")))
@@ -77,7 +72,7 @@ test "an infinite word of a list agrees with its generations" (seed: u64, number
 }
 
 fn answers(word: Word<Int>) -> Text {
-  to = if word.length() is :exactly(length) { length } else { largest }
+  to = end_of(word)
   slice = word.slice(max(0, to - 9), to)
   "{(word.length(), slice, word.counts(0, to), word.fragments(2), word.next_match([0, 1], to / 2))}"
 }

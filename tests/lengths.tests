@@ -1,5 +1,6 @@
 import substitution { Length }
-import ./model { exact_lengths, fibonacci, letters, random_rules, rules_of }
+import ./model { exact_lengths, random_rules }
+import ../support/samples { fibonacci, letters, rules_of }
 
 test "the Fibonacci word's lengths are exact until they no longer fit" {
   expect fibonacci().generation('A', 0).length() == :exactly(1)

@@ -2,15 +2,9 @@
 
 import random
 import substitution { Word }
-import ./model {
-  Plain, drawn_pattern, fibonacci, generations_from, letters, plain_matches, random_rules,
-  random_start, rules_of,
-}
-
-const far = 1_000_000_000_000_000_000
-const largest = Int.max_value()
-
-fn chars(text: Str) -> List<Char> { text.char_list() }
+import ./model { drawn_pattern, generations_from, plain_matches, random_rules, random_start }
+import ./words { chars, end_of }
+import ../support/samples { Plain, far, fibonacci, largest, letters, rules_of }
 
 fn written(word: Word<Char>) -> Text {
   :exactly(length) = word.length() else panic("the word is too long to write")
@@ -155,8 +149,7 @@ test "a late generation of a list is the next of a symbol that becomes it" (seed
   expect word.length() == other.length()
   expect word.fragments(3) == other.fragments(3)
 
-  reach = if word.length() is :exactly(length) { length } else { largest }
-  to = reach - rng.below(max(1, reach))
+  to = end_of(word) - rng.below(max(1, end_of(word)))
   from = max(0, to - 20)
   expect word.slice(from, to) == other.slice(from, to)
   expect word.counts(0, to).values() + [0] == other.counts(0, to).values()

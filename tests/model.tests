@@ -3,13 +3,7 @@
 
 import big { Nat }
 import random
-import substitution { Rules, char_rules }
-
-pub type Plain = List<List<Int>>
-
-pub fn rules_of(plain: Plain) -> Rules<Int> {
-  Rules.new(List.filled_by(plain.size, symbol => (symbol, plain[symbol]))) catch e { panic("{e}") }
-}
+import ../support/samples { Plain }
 
 // Writes out each generation in full, up to the last one or the first that passes 300 symbols.
 pub fn generations(plain: Plain, start: Int, last_generation: Int) -> List<List<Int>> {
@@ -96,10 +90,4 @@ pub fn likely_infinite(seed: u64) -> (Plain, List<Int>) {
   words = generations(plain, 0, 6)
   start = words[words.size - 1].first_items(1 + rng.below(8))
   (plain, random_start(plain, seed).first_items(max(0, rng.below(4) - 1)) + start)
-}
-
-pub fn fibonacci() -> Rules<Char> { letters([('A', "AB"), ('B', "A")]) }
-
-pub fn letters(rules: [(Char, Str)]) -> Rules<Char> {
-  char_rules(rules) catch e { panic("{e}") }
 }

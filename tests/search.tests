@@ -1,13 +1,8 @@
 import random
 import substitution { RangeError, Rules, Word }
-import ./model {
-  Plain, drawn_pattern, fibonacci, generations, letters, plain_matches, random_rules, rules_of,
-}
-
-const far = 1_000_000_000_000_000_000
-const largest = Int.max_value()
-
-fn chars(text: Str) -> List<Char> { text.char_list() }
+import ./model { drawn_pattern, generations, plain_matches, random_rules }
+import ./words { chars }
+import ../support/samples { Plain, far, fibonacci, largest, letters, rules_of }
 
 // It begins ABBCBCCBCCCB.
 fn widening(is_infinite: Bool) -> Word<Char> {

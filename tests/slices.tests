@@ -1,5 +1,6 @@
 import random
-import ./model { fibonacci, generations, letters, random_rules, rules_of }
+import ./model { generations, random_rules }
+import ../support/samples { fibonacci, letters, rules_of }
 
 test "a small generation reads as it's written" {
   word = fibonacci().generation('A', 5)

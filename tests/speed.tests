@@ -2,9 +2,8 @@
 
 import random
 import substitution { Word }
-import ./model { Plain, generations, letters, plain_matches, random_rules, rules_of }
-
-const far = 1_000_000_000_000_000_000
+import ./model { generations, plain_matches, random_rules }
+import ../support/samples { Plain, far, letters, rules_of }
 
 // These tests are large, so each only draws a few cases.
 type Seed = u64 where it < 12

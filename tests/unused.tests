@@ -2,9 +2,7 @@
 // made the word slower.
 
 import random
-import ./model { Plain, letters, rules_of }
-
-const far = 1_000_000_000_000_000_000
+import ../support/samples { Plain, far, letters, rules_of }
 
 test "a symbol that's never reached is counted as 0, and is in no match" {
   word = letters([('A', "AB"), ('B', "A"), ('C', "CA")]).infinite_word('A')
