@@ -1,7 +1,7 @@
 import ./grammar { grammar_of, ids }
 import ./growth { classify }
 import ./reach { reach_of }
-import ../support/samples { Plain }
+import ../support/samples { Plain, doubling_then_vanishing }
 import ../tests/model { generations, random_rules }
 
 fn trimmer_for(plain: Plain, pattern: [Int]) -> Trimmer {
@@ -27,10 +27,9 @@ test "an edge begins as each generation does" (seed: u64) {
   }
 }
 
-// Symbols 0 to 69 each double into the next, symbol 70 is erased, and symbol 71 is a constant.
+// Symbol 71 is a constant.
 test "an edge stays short behind more vanishing symbols than a number can hold" {
-  plain = List.filled_by(71, symbol => List.filled(if symbol < 70 { 2 } else { 0 }, symbol + 1))
-  trimmer = trimmer_of(plain + [[71]], 3)
+  trimmer = trimmer_of(doubling_then_vanishing() + [[71]], 3)
   var edge = trimmer.edge_of([0, 71])
   for _ in 0..70 { edge = trimmer.next(edge) }
   expect edge == [70, 70, 70, 71] and trimmer.next(edge) == [71]

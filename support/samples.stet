@@ -18,3 +18,40 @@ pub fn letters(rules: [(Char, Str)]) -> Rules<Char> {
 }
 
 pub fn fibonacci() -> Rules<Char> { letters([('A', "AB"), ('B', "A")]) }
+
+// Closing brackets heap up at the end of each generation of F.
+pub fn bush() -> Rules<Char> {
+  letters([('F', "FF+[+F-F-F]-[-F+F+F]"), ('+', "+"), ('-', "-"), ('[', "["), (']', "]")])
+}
+
+// Each symbol becomes the one before it, and 0 vanishes.
+pub fn countdown(from: Int) -> Plain {
+  List.filled_by(from + 1, symbol => if symbol > 0 { [symbol - 1] } else { [] })
+}
+
+// Symbols 0 to 69 each double into the next, and symbol 70 vanishes. So symbol 0 grows to more
+// symbols than a number can hold, and then to none.
+pub fn doubling_then_vanishing() -> Plain {
+  List.filled_by(71, symbol => List.filled(if symbol < 70 { 2 } else { 0 }, symbol + 1))
+}
+
+// Cycles of these lengths only repeat together after 7 trillion generations.
+pub const twelve_primes: List<Int> = [2, 3, 5, 7, 11, 13, 17, 19, 23, 29, 31, 37]
+
+// A cycle of each length, in which every symbol becomes the next. They're numbered from `first` on.
+pub data Cycles { first: Int, lengths: List<Int> }
+
+pub fn Cycles.rules(self) -> Plain {
+  var plain: Plain = []
+  for length in @lengths {
+    entry = @first + plain.size
+    for phase in 1..=length { plain.push([entry + phase % length]) }
+  }
+
+  plain
+}
+
+// What the first symbol of each cycle has become in this generation.
+pub fn Cycles.generation(self, number: Int) -> List<Int> {
+  List.filled_by(@lengths.size, at => @first + @lengths[..at].sum() + number % @lengths[at])
+}

@@ -1,6 +1,6 @@
 import random
 import ./model { generations, random_rules }
-import ../support/samples { fibonacci, rules_of }
+import ../support/samples { doubling_then_vanishing, fibonacci, rules_of }
 
 test "a whole Fibonacci generation has Fibonacci numbers of each symbol" {
   word = fibonacci().generation('A', 90)
@@ -26,10 +26,9 @@ test "the largest range is counted without overflow" {
   expect rules_of([[0, 0]]).generation(0, 70).count(0, 0, Int.max_value()) == Int.max_value()
 }
 
-// Symbols 0 to 69 each double into the next, and symbol 70 is erased.
 test "counts are right even if more symbols vanish on the way than a number can hold" {
-  plain = List.filled_by(71, symbol => List.filled(if symbol < 70 { 2 } else { 0 }, symbol + 1))
-  counts = rules_of(plain + [[0, 72, 0, 72], [72]]).generation(71, 80).counts(0, 2)
+  counts =
+    rules_of(doubling_then_vanishing() + [[0, 72, 0, 72], [72]]).generation(71, 80).counts(0, 2)
   expect counts.get(72) == 2 and counts.values().sum() == 2
 }
 

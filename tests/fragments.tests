@@ -1,5 +1,5 @@
 import ./model { generations, random_rules }
-import ../support/samples { Plain, fibonacci, letters, rules_of }
+import ../support/samples { Cycles, Plain, far, fibonacci, letters, rules_of, twelve_primes }
 
 fn plain_fragments(word: [Int], size: Int) -> List<List<Int>> {
   var found = Set<List<Int>>()
@@ -176,16 +176,9 @@ test "the fragments of a huge generation" {
 
 // The word has a symbol on each of twelve cycles, and only repeats after 7 trillion generations.
 test "a huge generation doesn't wait for the word to repeat" {
-  generation = 1_000_000_000_000_000_000
-  var plain: List<List<Int>> = [[]], expected = List<Int>()
-  for prime in [2, 3, 5, 7, 11, 13, 17, 19, 23, 29, 31, 37] {
-    first = plain.size
-    plain[0].push(first)
-    for phase in 1..=prime { plain.push([first + phase % prime]) }
-    expected.push(first + (generation - 1) % prime)
-  }
-
-  word = rules_of(plain).generation(0, generation)
+  cycles = Cycles { first: 1, lengths: twelve_primes }
+  word = rules_of([cycles.generation(0)].list() + cycles.rules()).generation(0, far)
+  expected = cycles.generation(far - 1)
   expect word.slice(0, 12) == expected
   expect word.fragments(3) == plain_fragments(expected, 3)
 }

@@ -1,6 +1,6 @@
 import substitution { Length }
 import ./model { exact_lengths, random_rules }
-import ../support/samples { fibonacci, letters, rules_of }
+import ../support/samples { doubling_then_vanishing, fibonacci, letters, rules_of }
 
 test "the Fibonacci word's lengths are exact until they no longer fit" {
   expect fibonacci().generation('A', 0).length() == :exactly(1)
@@ -16,10 +16,8 @@ test "the largest Int is a length, and one more isn't" {
   expect rules.generation('B', 64).length() == :too_large
 }
 
-// Symbols 0 to 69 each double into the next, and symbol 70 is erased.
 test "a length that was too large is exact again once the word shrinks" {
-  plain = List.filled_by(71, symbol => List.filled(if symbol < 70 { 2 } else { 0 }, symbol + 1))
-  rules = rules_of(plain + [[0, 72], [72]])
+  rules = rules_of(doubling_then_vanishing() + [[0, 72], [72]])
   expect rules.generation(71, 71).length() == :too_large
   expect rules.generation(71, 72).length() == :exactly(1)
 }

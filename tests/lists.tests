@@ -4,7 +4,9 @@ import random
 import substitution { Word }
 import ./model { drawn_pattern, generations_from, plain_matches, random_rules, random_start }
 import ./words { chars, end_of }
-import ../support/samples { Plain, far, fibonacci, largest, letters, rules_of }
+import ../support/samples {
+  Cycles, countdown, far, fibonacci, largest, letters, rules_of, twelve_primes,
+}
 
 fn written(word: Word<Char>) -> Text {
   :exactly(length) = word.length() else panic("the word is too long to write")
@@ -69,7 +71,7 @@ test "starting symbols may vanish" {
 }
 
 test "a list counts down, splits on the way and vanishes" {
-  var plain: Plain = List.filled_by(301, symbol => if symbol > 0 { [symbol - 1] } else { [] })
+  var plain = countdown(300)
   plain[150] = [149, 149]
   rules = rules_of(plain)
   start = [300, 200, 300]
@@ -102,15 +104,9 @@ test "a list that has a symbol with no rule is refused before a negative generat
 
 // The list has a symbol on each of twelve cycles, and only repeats after 7 trillion generations.
 test "a huge generation of a list doesn't wait for the word to repeat" {
-  var plain: Plain = [], start = List<Int>(), expected = List<Int>()
-  for prime in [2, 3, 5, 7, 11, 13, 17, 19, 23, 29, 31, 37] {
-    first = plain.size
-    start.push(first)
-    for phase in 1..=prime { plain.push([first + phase % prime]) }
-    expected.push(first + far % prime)
-  }
-
-  word = rules_of(plain).generation_from(start, far)
+  cycles = Cycles { first: 0, lengths: twelve_primes }
+  word = rules_of(cycles.rules()).generation_from(cycles.generation(0), far)
+  expected = cycles.generation(far)
   expect word.fragments(12) == [expected]
   expect word.next_match(expected, 0) == :at(0)
 }

@@ -2,7 +2,9 @@ import random
 import substitution { RangeError, Rules, Word }
 import ./model { drawn_pattern, generations, plain_matches, random_rules }
 import ./words { chars }
-import ../support/samples { Plain, far, fibonacci, largest, letters, rules_of }
+import ../support/samples {
+  Cycles, bush, far, fibonacci, largest, letters, rules_of, twelve_primes,
+}
 
 // It begins ABBCBCCBCCCB.
 fn widening(is_infinite: Bool) -> Word<Char> {
@@ -83,12 +85,11 @@ test "a search of a slow word finds a distant match, and knows its last one" {
 }
 
 test "a run of closing brackets in the bush is found, too far or absent" {
-  rules = letters([('F', "FF+[+F-F-F]-[-F+F+F]"), ('+', "+"), ('-', "-"), ('[', "["), (']', "]")])
-  word = rules.infinite_word('F')
+  word = bush().infinite_word('F')
   expect word.next_match(List.filled(3, ']'), 0) == :at(863)
   expect word.next_match(List.filled(20, ']'), 0) == :at(1955848981029472526)
   expect word.next_match(List.filled(21, ']'), 0) == :too_far
-  expect rules.generation('F', 20).next_match(List.filled(21, ']'), 0) == :no_match
+  expect bush().generation('F', 20).next_match(List.filled(21, ']'), 0) == :no_match
 }
 
 test "a late Hilbert curve is read and searched behind the turns that heap up before it" {
@@ -125,16 +126,11 @@ test "an infinite word whose matches come slowly never runs out of them" {
 // The word has a symbol on each of twelve cycles, and only repeats after 7 trillion generations.
 // Before them is a run of 1s that gains one in each generation.
 test "a search of a huge generation doesn't wait for the word to repeat" {
-  var plain: Plain = [[2], [1], [2, 1]], pattern: List<Int> = [1]
-  for prime in [2, 3, 5, 7, 11, 13, 17, 19, 23, 29, 31, 37] {
-    first = plain.size
-    plain[0].push(first)
-    for phase in 1..=prime { plain.push([first + phase % prime]) }
-    pattern.push(first + (far - 1) % prime)
-  }
-
-  expect rules_of(plain).generation(0, far).next_match(pattern, 0) == :at(far - 1)
-  expect rules_of(plain).generation(0, far + 1).next_match(pattern, 0) == :no_match
+  cycles = Cycles { first: 3, lengths: twelve_primes }
+  rules = rules_of([[2].list() + cycles.generation(0), [1], [2, 1]].list() + cycles.rules())
+  pattern = [1].list() + cycles.generation(far - 1)
+  expect rules.generation(0, far).next_match(pattern, 0) == :at(far - 1)
+  expect rules.generation(0, far + 1).next_match(pattern, 0) == :no_match
 }
 
 test "a pattern that's too long or has a symbol with no rule has no matches" {

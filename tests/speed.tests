@@ -3,7 +3,7 @@
 import random
 import substitution { Word }
 import ./model { generations, plain_matches, random_rules }
-import ../support/samples { Plain, far, letters, rules_of }
+import ../support/samples { Plain, bush, countdown, far, letters, rules_of }
 
 // These tests are large, so each only draws a few cases.
 type Seed = u64 where it < 12
@@ -13,11 +13,6 @@ fn aging(oldest: Int) -> Plain {
   var plain: Plain = [[0, 1]]
   for age in 1..oldest { plain.push([age + 1]) }
   plain + [[]]
-}
-
-// Each symbol becomes the one before it, and 0 vanishes.
-fn countdown(from: Int) -> Plain {
-  List.filled_by(from + 1, symbol => if symbol > 0 { [symbol - 1] } else { [] })
 }
 
 test "a word whose symbols age and vanish is quick to read" {
@@ -144,13 +139,8 @@ test "a word with many seams that are slow to repeat is quick to search" (seed: 
   expect word.next_match(pattern, 0) == :no_match
 }
 
-fn bush() -> Word<Char> {
-  rules = letters([('F', "FF+[+F-F-F]-[-F+F+F]"), ('+', "+"), ('-', "-"), ('[', "["), (']', "]")])
-  rules.infinite_word('F')
-}
-
 test "a long pattern is quick to find in the bush" {
-  word = bush()
+  word = bush().infinite_word('F')
   pattern = word.slice(0, 20_000)
   expect word.count_matches(pattern, 0, 1_000_000) == 12
   expect word.count_matches(pattern, 0, far) == 11243318256579
@@ -180,7 +170,8 @@ test "a long pattern is quick to find in any curve" (seed: Seed) {
 // Such a run first comes in generation 20,000.
 test "a long run of brackets is quick to count and list in the bush" {
   pattern = List.filled(20_000, ']')
-  expect bush().count_matches(pattern, 0, far) == 0 and bush().matches(pattern, 0, far, 10) == []
+  word = bush().infinite_word('F')
+  expect word.count_matches(pattern, 0, far) == 0 and word.matches(pattern, 0, far, 10) == []
 }
 
 // Symbol 0 heaps up 1s at its end, and has a long run of them inside. Its seams take as many
@@ -215,5 +206,5 @@ test "a long list is quick to read though its countdown splits" (seed: Seed) {
 // Only closing brackets heap up at the end of a generation.
 test "a long run of any other constant is quickly found not to be in the bush" {
   pattern = List.filled(20_000, each('+', '-', '[')) + [']']
-  expect bush().next_match(pattern, 0) == :no_match
+  expect bush().infinite_word('F').next_match(pattern, 0) == :no_match
 }

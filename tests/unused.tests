@@ -2,7 +2,7 @@
 // made the word slower.
 
 import random
-import ../support/samples { Plain, far, letters, rules_of }
+import ../support/samples { Cycles, Plain, far, letters, rules_of }
 
 test "a symbol that's never reached is counted as 0, and is in no match" {
   word = letters([('A', "AB"), ('B', "A"), ('C', "CA")]).infinite_word('A')
@@ -29,19 +29,13 @@ test "a slice of a slow word is quick beside many constants that it never reache
 }
 
 test "the fragments of a short word are quick beside rules that it never reaches" {
-  var plain: Plain = [[]], expected = List<Int>()
-  for prime in [3, 5, 7, 11, 13, 17, 19] {
-    first = plain.size
-    plain[0].push(first)
-    for phase in 1..=prime { plain.push([first + phase % prime]) }
-    expected.push(first + (far - 1) % prime)
-  }
-
+  cycles = Cycles { first: 1, lengths: [3, 5, 7, 11, 13, 17, 19] }
+  var plain = [cycles.generation(0)].list() + cycles.rules()
   used = plain.size
   var rng = random.new(1)
   for _ in 0..300 {
     plain.push(List.filled_by(1 + rng.below(4), _ => used + rng.below(300)))
   }
 
-  expect rules_of(plain).generation(0, far).fragments(7) == [expected]
+  expect rules_of(plain).generation(0, far).fragments(7) == [cycles.generation(far - 1)]
 }
