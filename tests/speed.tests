@@ -1,4 +1,4 @@
-// Calls that have to be quick. A slow one runs out of steps.
+// Calls that have to be quick, grouped by the kind of word. A slow one runs out of steps.
 
 import random
 import substitution { Word }
@@ -7,6 +7,8 @@ import ../support/samples { Plain, bush, countdown, far, letters, rules_of }
 
 // These tests are large, so each only draws a few cases.
 type Seed = u64 where it < 12
+
+// Symbols that take a long time to vanish.
 
 // Symbol 0 has a child in each generation, which ages until it's `oldest` and then vanishes.
 fn aging(oldest: Int) -> Plain {
@@ -46,6 +48,22 @@ test "any countdown is quick to read, count and search" (seed: Seed) {
   }
 }
 
+// Every symbol of the list leaves its heir at each split.
+test "a long list is quick to read though its countdown splits" (seed: Seed) {
+  var rng = random.new(seed), plain = countdown(5000)
+  for _ in 0..1 + rng.below(3) {
+    symbol = 1000 + rng.below(4000)
+    plain[symbol].insert(rng.below(2), symbol - 1 - rng.below(50))
+  }
+
+  share = generations(plain, 5000, 4900)[4900]
+  word = rules_of(plain).generation_from(List.filled(50_000, 5000), 4900)
+  expect word.slice(1, 50_000 * share.size)
+    == List.filled_by(50_000 * share.size - 1, at => share[(at + 1) % share.size])
+}
+
+// Long rules.
+
 test "the matches in a long tune are quick to list" {
   word = letters([('A', "A" + "BC".repeat(5000)), ('B', "B"), ('C', "C")]).infinite_word('A')
   expect word.matches(['B', 'C'], far, far + 200_001, limit: 100_000)
@@ -80,6 +98,8 @@ test "the matches under any long rules are quick to list" (seed: Seed) {
     == plain_matches(word.slice(far, far + 500_000), pattern).map(at => far + at)
 }
 
+// Infinite words, which are searched from as little of their list and as early as they can be.
+
 test "a slow infinite word that starts from a long list is quick to search" {
   rules = letters([('A', "AB"), ('B', "B")])
   word = rules.infinite_word_from(("A" + "B".repeat(2999)).char_list())
@@ -110,6 +130,23 @@ test "any infinite word is as quick to search from a long list as from a short o
   expect long.next_match(pattern, 0, skip: far) == short.next_match(pattern, 0, skip: far)
 }
 
+// Symbol 0 heaps up 1s at its end, and has a long run of them inside. Its seams take as many
+// generations to repeat as that run has symbols, but the word has every position by generation 64.
+test "a fast infinite word is as quick to search as a generation that has every position" (
+  seed: Seed,
+) {
+  var rng = random.new(seed), rule: List<Int> = [0, 2]
+  for _ in 0..2 + rng.below(5) { rule.extend([0, 1]) }
+  rules = rules_of([rule, [1], List.filled(200, 3), List.filled(200, 1)])
+  early = rules.generation(0, 64)
+  word = rules.infinite_word_from(early.slice(0, 1 + Int(seed % 2) * 1000))
+  pattern = early.slice(far, far + 100_000)
+  expect word.count_matches(pattern, 0, far) == early.count_matches(pattern, 0, far)
+  expect word.next_match(pattern, far) == :at(far)
+}
+
+// Many seams.
+
 test "the Thue-Morse word on 128 symbols is quick to search" {
   plain = List.filled_by(128, symbol => List.filled_by(128, at => (symbol + at) % 128))
   word = rules_of(plain).infinite_word(0)
@@ -139,12 +176,27 @@ test "a word with many seams that are slow to repeat is quick to search" (seed: 
   expect word.next_match(pattern, 0) == :no_match
 }
 
+// The bush, and other curves that heap up constants at their ends.
+
 test "a long pattern is quick to find in the bush" {
   word = bush().infinite_word('F')
   pattern = word.slice(0, 20_000)
   expect word.count_matches(pattern, 0, 1_000_000) == 12
   expect word.count_matches(pattern, 0, far) == 11243318256579
   expect word.next_match(pattern, 1) == :at(88940)
+}
+
+// Such a run first comes in generation 20,000.
+test "a long run of brackets is quick to count and list in the bush" {
+  pattern = List.filled(20_000, ']')
+  word = bush().infinite_word('F')
+  expect word.count_matches(pattern, 0, far) == 0 and word.matches(pattern, 0, far, 10) == []
+}
+
+// Only closing brackets heap up at the end of a generation.
+test "a long run of any other constant is quickly found not to be in the bush" {
+  pattern = List.filled(20_000, each('+', '-', '[')) + [']']
+  expect bush().infinite_word('F').next_match(pattern, 0) == :no_match
 }
 
 // Symbols 0 and 1 grow fast, and heap up turns at their ends as a curve's do. Of the turns, 2 is a
@@ -165,46 +217,4 @@ test "a long pattern is quick to find in any curve" (seed: Seed) {
   // No rule has so many symbols in a row that grow.
   pattern[1000..1100].fill(0)
   expect word.next_match(pattern, 0) == :no_match
-}
-
-// Such a run first comes in generation 20,000.
-test "a long run of brackets is quick to count and list in the bush" {
-  pattern = List.filled(20_000, ']')
-  word = bush().infinite_word('F')
-  expect word.count_matches(pattern, 0, far) == 0 and word.matches(pattern, 0, far, 10) == []
-}
-
-// Symbol 0 heaps up 1s at its end, and has a long run of them inside. Its seams take as many
-// generations to repeat as that run has symbols, but the word has every position by generation 64.
-test "a fast infinite word is as quick to search as a generation that has every position" (
-  seed: Seed,
-) {
-  var rng = random.new(seed), rule: List<Int> = [0, 2]
-  for _ in 0..2 + rng.below(5) { rule.extend([0, 1]) }
-  rules = rules_of([rule, [1], List.filled(200, 3), List.filled(200, 1)])
-  early = rules.generation(0, 64)
-  word = rules.infinite_word_from(early.slice(0, 1 + Int(seed % 2) * 1000))
-  pattern = early.slice(far, far + 100_000)
-  expect word.count_matches(pattern, 0, far) == early.count_matches(pattern, 0, far)
-  expect word.next_match(pattern, far) == :at(far)
-}
-
-// Every symbol of the list leaves its heir at each split.
-test "a long list is quick to read though its countdown splits" (seed: Seed) {
-  var rng = random.new(seed), plain = countdown(5000)
-  for _ in 0..1 + rng.below(3) {
-    symbol = 1000 + rng.below(4000)
-    plain[symbol].insert(rng.below(2), symbol - 1 - rng.below(50))
-  }
-
-  share = generations(plain, 5000, 4900)[4900]
-  word = rules_of(plain).generation_from(List.filled(50_000, 5000), 4900)
-  expect word.slice(1, 50_000 * share.size)
-    == List.filled_by(50_000 * share.size - 1, at => share[(at + 1) % share.size])
-}
-
-// Only closing brackets heap up at the end of a generation.
-test "a long run of any other constant is quickly found not to be in the bush" {
-  pattern = List.filled(20_000, each('+', '-', '[')) + [']']
-  expect bush().infinite_word('F').next_match(pattern, 0) == :no_match
 }
