@@ -1,16 +1,8 @@
 // Times words that start from a long list.
 
 import substitution { Rules, Word }
-
-const far = 1_000_000_000_000_000_000
-
-fn timed<E>(label: Str, work: fn() -> Int fails E) fails E {
-  started = Clock.monotonic()
-  answer = work()
-  ms = F64((Clock.monotonic() - started).micros()) / 1000.0
-  Console.print("  {label.pad_end(40)} {ms.to_fixed(2)} ms ({answer})")
-  _ = Stdout.flush()
-}
+import ../support/samples { far }
+import ../support/timing { timed }
 
 fn measure<E>(name: Str, pattern_sizes: [Int], make: fn() -> Word<Int> fails E) {
   Console.print(name)

@@ -1,20 +1,13 @@
 // Times the package on large questions.
 
 import random
-import substitution { Rules }
-
-const far = 1_000_000_000_000_000_000
-
-fn timed<E>(label: Str, work: fn() -> Int fails E) fails E {
-  started = Clock.monotonic()
-  answer = work()
-  Console.print("  {label.pad_end(40)} {(Clock.monotonic() - started).ms()} ms ({answer})")
-}
+import ../support/samples { far, rules_of }
+import ../support/timing { timed }
 
 // Symbol 0 has to have an infinite word.
 fn measure(name: Str, replacements: [List<Int>], fragment_size: Int) {
   Console.print(name)
-  rules = Rules.new(List.filled_by(replacements.size, symbol => (symbol, replacements[symbol])))
+  rules = rules_of(replacements)
   timed("make the infinite word", () => rules.infinite_word(0).at(0))
   word = rules.infinite_word(0)
   positions = List.filled_by(1000, n => far / 1000 * n + n)

@@ -1,21 +1,9 @@
 // Times searches, from the usual ones to the slow cases that README.md lists.
 
 import random
-import substitution { Rules, Word }
-
-const far = 1_000_000_000_000_000_000
-
-fn timed<E>(label: Str, work: fn() -> Text fails E) fails E {
-  started = Clock.monotonic()
-  answer = work()
-  ms = F64((Clock.monotonic() - started).micros()) / 1000.0
-  Console.print("  {label.pad_end(40)} {ms.to_fixed(2)} ms ({answer})")
-  _ = Stdout.flush()
-}
-
-fn rules_of(replacements: [List<Int>]) -> Rules<Int> {
-  Rules.new(List.filled_by(replacements.size, symbol => (symbol, replacements[symbol])))
-}
+import substitution { Word }
+import ../support/samples { Cycles, Plain, far, rules_of, thue_morse_on }
+import ../support/timing { timed }
 
 // Symbol 0 has to have an infinite word. The pattern is what that reads at `from`.
 fn measure(name: Str, replacements: [List<Int>], size: Int, from: Int = far, limit: Int = 100_000) {
@@ -31,15 +19,9 @@ fn measure(name: Str, replacements: [List<Int>], size: Int, from: Int = far, lim
 }
 
 // Symbol 0 adds one symbol of each cycle in every generation.
-fn fed_cycles(lengths: [Int]) -> List<List<Int>> {
-  var replacements: List<List<Int>> = [[0]]
-  for length in lengths {
-    first = replacements.size
-    replacements[0].push(first)
-    for phase in 1..=length { replacements.push([first + phase % length]) }
-  }
-
-  replacements
+fn fed_cycles(lengths: [Int]) -> Plain {
+  cycles = Cycles { first: 1, lengths }
+  [[0].list() + cycles.generation(0)].list() + cycles.rules()
 }
 
 // Each symbol's children are in the next of so many groups.
@@ -71,6 +53,5 @@ fn main() {
   bush: List<Int> = [0, 0, 1, 3, 1, 0, 2, 0, 2, 0, 4, 2, 3, 2, 0, 1, 0, 1, 0, 4]
   measure("The bush", [bush, [1], [2], [3], [4]], 20_000)
 
-  notes = List.filled_by(128, symbol => List.filled_by(128, at => (symbol + at) % 128))
-  measure("Thue-Morse on 128 symbols", notes, 2000)
+  measure("Thue-Morse on 128 symbols", thue_morse_on(128), 2000)
 }

@@ -19,6 +19,11 @@ pub fn letters(rules: [(Char, Str)]) -> Rules<Char> {
 
 pub fn fibonacci() -> Rules<Char> { letters([('A', "AB"), ('B', "A")]) }
 
+// Each symbol becomes all of the symbols in turn, starting from itself.
+pub fn thue_morse_on(symbols: Int) -> Plain {
+  List.filled_by(symbols, symbol => List.filled_by(symbols, at => (symbol + at) % symbols))
+}
+
 // Closing brackets heap up at the end of each generation of F.
 pub fn bush() -> Rules<Char> {
   letters([('F', "FF+[+F-F-F]-[-F+F+F]"), ('+', "+"), ('-', "-"), ('[', "["), (']', "]")])

@@ -2,13 +2,10 @@
 // memory.
 
 import substitution { Rules }
+import ../support/checks { confirm }
+import ../support/samples { far }
 
-const far = 1_000_000_000_000_000_000
 const million = 1_000_000
-
-fn confirm(is_right: Bool, what: Str) {
-  if not is_right { panic("wrong: {what}") }
-}
 
 // Each 0 grows to a 0 and then 1s, which are `share` symbols in all.
 fn ask_of_generation() {

@@ -2,12 +2,8 @@
 // and fills a search's pools.
 
 import substitution { Rules }
-
-const far = 1_000_000_000_000_000_000
-
-fn confirm(is_right: Bool, what: Str) {
-  if not is_right { panic("wrong: {what}") }
-}
+import ../support/checks { confirm }
+import ../support/samples { far, rules_of, thue_morse_on }
 
 // The first 2^20 symbols grow from 0 1 1 0 in 18 generations, and occur just where that does.
 fn search_for_long_pattern() {
@@ -38,11 +34,7 @@ fn list_from_long_tune() {
 
 // The first 128^2 symbols grow from the first 128 in one generation, and occur just where those do.
 fn search_with_many_edges() {
-  rules = Rules.new(List.filled_by(128, symbol => {
-    (symbol, List.filled_by(128, at => (symbol + at) % 128))
-  }))
-
-  word = rules.infinite_word(0)
+  word = rules_of(thue_morse_on(128)).infinite_word(0)
   expected = word.matches(word.slice(0, 128), far / 128, far, 1000).map(position => position * 128)
   found = word.matches(word.slice(0, 128 * 128), far, Int.max_value(), 1000)
   confirm(found.size == 1000 and found == expected, "the matches of a pattern with many edges")

@@ -2,13 +2,11 @@
 // exponential symbols are too long to measure. Leaps then have to do the rest.
 
 import substitution { Rules }
+import ../support/checks { confirm }
+import ../support/samples { far }
 
 const cycle = 10_000
 const feeder = 2 * cycle
-
-fn confirm(is_right: Bool, what: Str) {
-  if not is_right { panic("wrong: {what}") }
-}
 
 // These are the Thue-Morse rules, slowed down so that a word only doubles once in `cycle`
 // generations. Symbol 2p + b is the bit b in phase p.
@@ -33,7 +31,7 @@ fn ask_of_slow_thue_morse() {
 
     // A Thue-Morse bit is the parity of the ones in its position.
     zero = 2 * (generation % cycle)
-    for from in [0, 1_000_000_000_000_000_000, Int.max_value() - 21] {
+    for from in [0, far, Int.max_value() - 21] {
       expected = List.filled_by(20, at => zero + (from + at).count_ones() % 2)
       confirm(word.slice(from, from + 20) == expected, "the slice from {from}")
       counts = word.counts(0, from)
@@ -86,9 +84,5 @@ fn main() {
   ask_of_infinite_word()
 
   // This is about the smallest such cycle whose table stops.
-  ask_of_mixing_cycle(
-    1500,
-    generation: 1_000_000_000_000_000_000,
-    position: 987_654_321_987_654_321,
-  )
+  ask_of_mixing_cycle(1500, generation: far, position: 987_654_321_987_654_321)
 }

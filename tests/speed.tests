@@ -3,7 +3,7 @@
 import random
 import substitution { Word }
 import ./model { generations, plain_matches, random_rules }
-import ../support/samples { Plain, bush, countdown, far, letters, rules_of }
+import ../support/samples { Plain, bush, countdown, far, letters, rules_of, thue_morse_on }
 
 // These tests are large, so each only draws a few cases.
 type Seed = u64 where it < 12
@@ -148,8 +148,7 @@ test "a fast infinite word is as quick to search as a generation that has every 
 // Many seams.
 
 test "the Thue-Morse word on 128 symbols is quick to search" {
-  plain = List.filled_by(128, symbol => List.filled_by(128, at => (symbol + at) % 128))
-  word = rules_of(plain).infinite_word(0)
+  word = rules_of(thue_morse_on(128)).infinite_word(0)
   pattern = word.slice(0, 2000)
   match each(0..3) {
     0 => expect word.count_matches(pattern, 0, 1_000_000) == 46
