@@ -203,15 +203,6 @@ pub proof fn lines_continue(rules: [List<Id>], word: [Id], steps: Int) {
   }
 }
 
-pub proof fn parents_survive(rules: [List<Id>], word: [Id], steps: Int) {
-  require never_erase(rules), have_children(rules, word), steps >= 0
-  claim survives(rules, word, steps)
-
-  prove every symbol in word { grown(rules, [symbol], steps).size > 0 } by {
-    lines_continue(rules, [symbol], steps)
-  }
-}
-
 proof fn descendants_survive(rules: [List<Id>], symbol: Id, steps: Int) {
   require never_erase(rules), symbol < rules.size, steps >= 1
   claim survives(rules, grown(rules, [symbol], steps), steps)

@@ -14,7 +14,8 @@ import ./expansion { Steps, grown, grown_join, grown_known, grown_through, grown
 import ./grammar { Grammar, Id }
 import ./growth { are_lifespans, empty_when_gone, is_gone, lifespans }
 import ./infinite {
-  adds_its_rest, begins_with_itself, extends_while_rest_lasts, keeps_extending, rest_of,
+  adds_its_rest, begins_with_itself, earlier_is_prefix, extends_while_rest_lasts, keeps_extending,
+  rest_of,
 }
 import ./runs {
   covers, covers_grown, covers_part, occurs, occurs_at, occurs_within, run_at, survives,
@@ -161,7 +162,7 @@ pub fn of_infinite_word(grammar: Grammar, start: [Id], size: Size) -> Set<List<I
 
     spec word = grown(rules, lasting, depth)
     proof next_survives(rules, lasting, depth, 1)
-    proof earlier_occurs(rules, lasting, depth, depth + 1)
+    proof earlier_is_prefix(rules, lasting, depth, depth + 1)
     spec earlier = found
     spec latest = newest
     found.add_all(newest)

@@ -137,7 +137,7 @@ pub proof fn longer_than_generation(rules: [List<Id>], start: [Id], generation: 
 }
 
 pub proof fn earlier_is_prefix(rules: [List<Id>], start: [Id], earlier: Int, later: Int) {
-  require keeps_extending(rules, start), 0 <= earlier <= later
+  require begins_with_itself(rules, start), 0 <= earlier <= later
   claim grown(rules, start, earlier).is_prefix_of(grown(rules, start, later))
   decreases later
 

@@ -52,22 +52,6 @@ proof fn kept_still_extends(
   prove grown(grammar.rules, start, 1) == start + rest_of(grammar.rules, start)
 }
 
-pub proof fn earlier_occurs(rules: [List<Id>], start: [Id], earlier: Int, later: Int) {
-  require begins_with_itself(rules, start), 0 <= earlier <= later
-  claim grown(rules, start, earlier).is_prefix_of(grown(rules, start, later))
-  claim occurs(grown(rules, start, earlier), grown(rules, start, later))
-  decreases later
-
-  if earlier < later { earlier_occurs(rules, start, earlier, later - 1) }
-}
-
-proof fn never_shrinks(rules: [List<Id>], word: [Id], steps: Int) {
-  require never_erase(rules), have_children(rules, word), steps >= 0
-  claim grown(rules, word, steps).size >= word.size
-
-  next_survives(rules, word, 0, steps)
-}
-
 proof fn outgrows_start(rules: [List<Id>], start: [Id], generation: Int) {
   require extends_itself(rules, start), generation >= 0
   claim start.size > 0 and start.is_prefix_of(grown(rules, start, generation))
@@ -78,7 +62,7 @@ proof fn outgrows_start(rules: [List<Id>], start: [Id], generation: Int) {
     outgrows_start(rules, start, generation - 1)
     adds_its_rest(rules, start, generation - 1)
     lines_continue(rules, start, 1)
-    never_shrinks(rules, rest_of(rules, start), generation - 1)
+    lines_continue(rules, rest_of(rules, start), generation - 1)
   }
 }
 
@@ -97,7 +81,7 @@ proof fn reads_on(rules: [List<Id>], start: [Id], size: Int, next: Int) {
   lines_continue(rules, start, size)
   grown_twice(rules, start, size, 1)
   adds_its_rest(rules, start, size)
-  if next >= start.size { never_shrinks(rules, whole[start.size..next], 1) }
+  if next >= start.size { lines_continue(rules, whole[start.size..next], 1) }
 }
 
 proof fn shows_beginning(digest: Digest, start: [Id], first: [Id]) {
@@ -179,7 +163,7 @@ proof fn closed_covers(
   )
 
   later = grown(grammar.rules, start, generation + longest)
-  earlier_occurs(grammar.rules, start, generation, generation + longest)
+  earlier_is_prefix(grammar.rules, start, generation, generation + longest)
   prove every at in 0..word.size { occurs(run_at(word, at, digest.size), late) } by {
     covers_part(late, later, digest.size, run_at(word, at, digest.size))
   }

@@ -91,7 +91,6 @@ pub fn Tally.replaced(
 
     prove @word.has(symbol)
     image = try images[symbol]
-    spec before = counts
     add_times(edit counts, image, count)
     prove every each: Id {
       (counts.get(each) else 0)
