@@ -10,7 +10,7 @@ import ./expansion {
   Steps, are_complete, grown, grown_join, grown_nothing, grown_through, grown_twice, have_rules,
 }
 import ./grammar { Id }
-import ./growth { Growth }
+import ./growth { Growth, never_vanishes, show_vanishing }
 import ./reach { finishes, reach }
 import ./wall { Walls }
 
@@ -27,18 +27,6 @@ pub type Trimmer {
     if lasts { never_vanishes(@rules, Id(symbol)) }
   }
   claim @size == @pattern.size - 1 and @walls.suit(@rules) and not @walls.occur_in(@pattern)
-
-pub spec fn never_vanishes(rules: [List<Id>], symbol: Id) -> Bool {
-  opaque
-  every steps: Steps { grown(rules, [symbol], steps.count).size > 0 }
-}
-
-// Whether only the symbols that are said to vanish ever do.
-pub spec fn show_vanishing(growths: [Growth], rules: [List<Id>]) -> Bool {
-  growths.size == rules.size and rules.size <= u32.max_value() and every symbol, growth in growths {
-    growth is :vanishes(_) or never_vanishes(rules, Id(symbol))
-  }
-}
 
 // Whether a word hides whatever comes after it from a match that begins before it.
 spec fn Trimmer.is_screen(self, word: [Id]) -> Bool { word.size >= @size or @walls.occur_in(word) }

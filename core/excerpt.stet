@@ -4,10 +4,11 @@
 part excerpt_lemmas
 
 import ./digest { are_fragments, has_fragments }
-import ./edge { never_vanishes, show_vanishing }
 import ./expansion { Steps, are_complete, grown, grown_known, have_rules, replaced }
 import ./grammar { Grammar, Id }
-import ./growth { Growth, are_lifespans, empty_when_gone, lifespan_of }
+import ./growth {
+  Growth, are_lifespans, empty_when_gone, lifespan_of, never_vanishes, show_vanishing,
+}
 import ./infinite { is_extended, keeps_extending }
 import ./matching { matches_before }
 import ./runs { occurs }

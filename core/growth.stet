@@ -230,3 +230,15 @@ proof fn class_is_true(
 pub spec fn lifespan_of(growth: Growth) -> Int? {
   if growth is :vanishes(span) { span } else { none }
 }
+
+pub spec fn never_vanishes(rules: [List<Id>], symbol: Id) -> Bool {
+  opaque
+  every steps: Steps { grown(rules, [symbol], steps.count).size > 0 }
+}
+
+// Whether only the symbols that are said to vanish ever do.
+pub spec fn show_vanishing(growths: [Growth], rules: [List<Id>]) -> Bool {
+  growths.size == rules.size and rules.size <= u32.max_value() and every symbol, growth in growths {
+    growth is :vanishes(_) or never_vanishes(rules, Id(symbol))
+  }
+}

@@ -6,7 +6,6 @@
 part search_lemmas
 
 import ./digest { are_fragments, has_fragments }
-import ./edge { show_vanishing }
 import ./excerpt {
   Numbering, excerpt, fragments_are_known, restored_fragments, restored_grown, restored_matches,
   still_extends, still_show_vanishing, stranger_never_matches,
@@ -15,7 +14,7 @@ import ./expansion { Steps, capped, grown, grown_known, have_rules }
 import ./finder { Finder, too_far }
 import ./fragments
 import ./grammar { Grammar, Id }
-import ./growth { Growth, are_growths, are_lifespans, classify, lifespan_of }
+import ./growth { Growth, are_growths, are_lifespans, classify, lifespan_of, show_vanishing }
 import ./infinite { Obstacle, begins_with_itself, is_seed, keeps_extending }
 import ./lull { late_generation, late_has_them_all, later_in_phase }
 import ./matching {

@@ -5,10 +5,9 @@
 
 part plan_lemmas
 
-import ./edge { show_vanishing }
 import ./expansion { Steps, capped, grown, grown_nothing, grown_through, have_rules }
 import ./grammar { Grammar, Id }
-import ./growth { Growth, lifespans }
+import ./growth { Growth, lifespans, show_vanishing }
 import ./matching { are_crossing, is_nth, nth_join, total_matches }
 import ./pool { pool_room }
 import ./seam { Follower, Pools, Seam }

@@ -4,10 +4,10 @@
 
 part seam_lemmas
 
-import ./edge { Trimmer, grown_mirrored, mirrored, never_vanishes, show_vanishing }
+import ./edge { Trimmer, grown_mirrored, mirrored }
 import ./expansion { Steps, are_complete, grown, have_rules }
 import ./grammar { Grammar, Id }
-import ./growth { Growth }
+import ./growth { Growth, never_vanishes, show_vanishing }
 import ./matching { are_crossing }
 import ./pool { Handle, Pool }
 import ./reach { cross_between, crossing_of, reach, reaches_decide }
