@@ -3,6 +3,7 @@
 
 part excerpt_lemmas
 
+import ./descendants { descendants_of }
 import ./digest { are_fragments, has_fragments }
 import ./expansion { Steps, are_complete, grown, grown_known, have_rules, replaced }
 import ./grammar { Grammar, Id }
@@ -44,35 +45,20 @@ pub fn excerpt(grammar: Grammar, start: [Id]) -> (Grammar, Numbering, List<Id>) 
   claim result.1.relates(result.0.rules, grammar.rules)
   claim result.1.knows(result.2) and result.1.restored(result.2) == start
 
-  var found = Set<Id>(), rules = List<List<Id>>()
-  own = numbered(start, edit found)
-  while rules.size < found.size {
-    invariant rules.size <= found.size and is_numbered(own, found, start)
-    invariant every symbol in found { symbol < grammar.rules.size }
-    invariant every symbol, rule in rules {
-      is_numbered(rule, found, grammar.rules[found.key_at(symbol)])
-    }
-
-    decreases u32.max_value() - rules.size
-
-    rule = numbered(grammar.rules[found.key_at(rules.size)], edit found)
-    rules.push(rule)
-  }
+  found = descendants_of(grammar.rules, start)
+  numbering = Numbering { originals: found.keys(), total: grammar.rules.size }
+  rules = numbering.originals.map(symbol => numbered(grammar.rules[symbol], found))
 
   // allow(slow-guard): one more pass over the rules costs less than numbering them.
-  (Grammar.new(rules), Numbering { originals: found.keys(), total: grammar.rules.size }, own)
+  (Grammar.new(rules), numbering, numbered(start, found))
 }
 
-// Gives each symbol its position in `found`, where it's added if it's new.
-fn numbered(rule: [Id], edit found: Set<Id>) -> List<Id> {
-  claim is_numbered(result, found, rule)
-  claim found.size >= (old found).size
-    and every at in 0..(old found).size { found.key_at(at) == (old found).key_at(at) }
-  claim every symbol in found { (old found).has(symbol) or rule.has(symbol) }
+// Gives each symbol its position in `found`.
+fn numbered(word: [Id], found: Set<Id>) -> List<Id> {
+  proved require every symbol in word { found.has(symbol) }
+  claim is_numbered(result, found, word)
 
-  for child in rule { found.add(child) }
-
-  rule.map(child => Id(found.position(child) else never))
+  word.map(symbol => Id(found.position(symbol) else never))
 }
 
 spec fn is_numbered(rule: [Id], found: Set<Id>, original: [Id]) -> Bool {

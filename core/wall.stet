@@ -3,9 +3,9 @@
 // in a pattern, so no match has all of it. Bricks only grow into bricks, so a wall of those that
 // last is there for good.
 
-import ./excerpt { excerpt }
+import ./descendants { descendants_of }
 import ./expansion { are_complete, grown, have_rules, replaced }
-import ./grammar { Grammar, Id }
+import ./grammar { Id }
 import ./growth { Growth }
 
 // A run of `size` bricks is a wall.
@@ -31,20 +31,8 @@ pub fn Walls.new(rules: [List<Id>], growths: [Growth], pattern: [Id]) -> Walls {
   proved require are_complete(rules), growths.size == rules.size, rules.size <= u32.max_value()
   claim result.suit(rules) and not result.occur_in(pattern)
 
-  // allow(slow-guard): one more pass over the rules costs less than copying them.
-  (part, numbering, _) = excerpt(Grammar.new(rules), heaped_symbols(rules, growths))
-  var is_brick = List.filled(rules.size, false)
-  for place, symbol in numbering.originals {
-    invariant every each, flag in is_brick { flag == numbering.originals[..place].has(Id(each)) }
-
-    is_brick[symbol] = true
-  }
-
-  prove every own, symbol in numbering.originals {
-    every child in rules[symbol] { is_brick.get(child) == true }
-  } by {
-    prove numbering.restored(part.rules[own]) == rules[symbol]
-  }
+  bricks = descendants_of(rules, heaped_symbols(rules, growths))
+  is_brick = List.filled_by(rules.size, symbol => bricks.has(Id(symbol)))
 
   var run: Size = 0, longest: Size = 0
   for place, symbol in pattern {
