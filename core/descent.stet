@@ -5,18 +5,18 @@ part of finder
 
 // Some matches in a row, seen from some generations before they're grown. The word that has them
 // begins at `start`, and has `index` matches before them. They're listed from `slot` on.
-data Run { start: u64, index: u64, count: Size, slot: Size }
+data Batch { start: u64, index: u64, count: Size, slot: Size }
 
-// A run in what one symbol grows to.
-data Place { symbol: Id, run: Run }
+// A batch in what one symbol grows to.
+data Place { symbol: Id, batch: Batch }
 
 // The positions that have been found so far, and what they should all be.
 data Listing { positions: List<u64>, wanted: ProofOnly<List<u64>> }
 
-spec fn Run.has(self, slot: Int) -> Bool { @slot <= slot < @slot + @count }
+spec fn Batch.has(self, slot: Int) -> Bool { @slot <= slot < @slot + @count }
 
-// Whether the run's matches, in what some parts grow to, are the ones that are wanted.
-spec fn Run.is_in(self, parts: [Part], plan: Plan, generation: Int, wanted: [u64]) -> Bool {
+// Whether the batch's matches, in what some parts grow to, are the ones that are wanted.
+spec fn Batch.is_in(self, parts: [Part], plan: Plan, generation: Int, wanted: [u64]) -> Bool {
   @slot + @count <= wanted.size
     and @index + @count <= capped(plan.matches(parts, generation))
     and every slot in @slot..@slot + @count {
@@ -26,8 +26,8 @@ spec fn Run.is_in(self, parts: [Part], plan: Plan, generation: Int, wanted: [u64
 
 spec fn Place.is_sound(self, plan: Plan, generation: Int, wanted: [u64]) -> Bool {
   @symbol < plan.rules.size
-    and @run.count > 0
-    and @run.is_in([:symbol(@symbol)], plan, generation, wanted)
+    and @batch.count > 0
+    and @batch.is_in([:symbol(@symbol)], plan, generation, wanted)
 }
 
 spec fn are_sound(places: [Place], plan: Plan, generation: Int, wanted: [u64]) -> Bool {
@@ -36,7 +36,7 @@ spec fn are_sound(places: [Place], plan: Plan, generation: Int, wanted: [u64]) -
 
 // Whether a match has been found, or else is in one of the places.
 spec fn Listing.tracks(self, slot: Int, places: [Place]) -> Bool {
-  @positions.get(slot) == @wanted.get(slot) or any place in places { place.run.has(slot) }
+  @positions.get(slot) == @wanted.get(slot) or any place in places { place.batch.has(slot) }
 }
 
 // Whether this has all that an earlier listing had found.
@@ -49,25 +49,25 @@ spec fn Listing.follows(self, earlier: Listing) -> Bool {
     }
 }
 
-// Shares a run out among the parts of the start.
-fn Finder.enter_start(self, run: Run, edit listing: Listing) -> List<Place> {
+// Shares a batch out among the parts of the start.
+fn Finder.enter_start(self, batch: Batch, edit listing: Listing) -> List<Place> {
   spec wanted = (old listing).wanted
-  proved require run.is_in(@plan.start, @plan, @generation(), listing.wanted)
+  proved require batch.is_in(@plan.start, @plan, @generation(), listing.wanted)
   proved require listing.positions.size == listing.wanted.size
   claim listing.follows(old listing) and are_sound(result, @plan, @generation(), wanted)
-  claim every slot in run.slot..run.slot + run.count { listing.tracks(slot, result) }
+  claim every slot in batch.slot..batch.slot + batch.count { listing.tracks(slot, result) }
 
-  var landed = List<Place>(), rest = run
+  var landed = List<Place>(), rest = batch
   while rest.count > 0 {
     invariant listing.follows(old listing) and are_sound(landed, @plan, @generation(), wanted)
     invariant rest.is_in(@plan.start, @plan, @generation(), wanted)
-    invariant rest.slot + rest.count == run.slot + run.count
-    invariant every slot in run.slot..rest.slot { listing.tracks(slot, landed) }
+    invariant rest.slot + rest.count == batch.slot + batch.count
+    invariant every slot in batch.slot..rest.slot { listing.tracks(slot, landed) }
     decreases rest.count
 
     at = @offsets.partition_point(offset => offset.matches <= rest.index) - 1
 
-    // The next offset adds just this part's matches, so the run begins among those.
+    // The next offset adds just this part's matches, so the batch begins among those.
     proof @plan.through_last(@plan.start[..at + 1], @generation(), rest.index)
     rest = @enter_part(rest, @plan.start, at, @offsets[at], top(@levels), edit landed, edit listing)
   }
@@ -144,27 +144,27 @@ fn Finder.enter_heir(
 ) -> Bool {
   spec above = below.generation + stride.span
   spec wanted = (old listing).wanted
-  spec end = place.run.slot + if result { place.run.count } else { 0 }
+  spec end = place.batch.slot + if result { place.batch.count } else { 0 }
   proved require below.is_right(@plan), stride.is_right(@plan), stride.floor <= below.generation
   proved require place.is_sound(@plan, above, listing.wanted)
   proved require are_sound(landed, @plan, below.generation, listing.wanted)
   proved require listing.positions.size == listing.wanted.size
   claim are_sound(landed, @plan, below.generation, wanted)
-  claim listing.has_gained(landed, old listing, old landed, place.run.slot, end)
+  claim listing.has_gained(landed, old listing, old landed, place.batch.slot, end)
 
-  run = place.run
+  batch = place.batch
   heir = stride.heirs[place.symbol] else return false
   passed = extent_of(heir.before, @plan, below)
-  if run.index < passed.matches { return false }
-  if run.index - passed.matches + u64(run.count) > below.extents[heir.symbol].matches {
+  if batch.index < passed.matches { return false }
+  if batch.index - passed.matches + u64(batch.count) > below.extents[heir.symbol].matches {
     return false
   }
 
-  inner = Place { symbol: heir.symbol, run: run.after(passed) }
-  prove every slot in run.slot..run.slot + run.count {
-    inner.run.reaches(slot, [:symbol(heir.symbol)], @plan, below.generation, wanted)
+  inner = Place { symbol: heir.symbol, batch: batch.after(passed) }
+  prove every slot in batch.slot..batch.slot + batch.count {
+    inner.batch.reaches(slot, [:symbol(heir.symbol)], @plan, below.generation, wanted)
   } by {
-    index = run.index + slot - run.slot
+    index = batch.index + slot - batch.slot
     position_in_heir(@plan, place.symbol, stride.span, stride.floor, heir, below.generation, index)
   }
 
@@ -181,23 +181,23 @@ fn Finder.step_down(
 ) {
   spec steps = below.generation
   spec wanted = (old listing).wanted
-  spec end = place.run.slot + place.run.count
+  spec end = place.batch.slot + place.batch.count
   proved require below.is_right(@plan), place.is_sound(@plan, steps + 1, listing.wanted)
   proved require are_sound(landed, @plan, steps, listing.wanted)
   proved require listing.positions.size == listing.wanted.size
   claim are_sound(landed, @plan, steps, wanted)
-  claim listing.has_gained(landed, old listing, old landed, place.run.slot, end)
+  claim listing.has_gained(landed, old listing, old landed, place.batch.slot, end)
 
   rule = @plan.rules[place.symbol]
   shortcuts = @shortcuts[place.symbol]
-  var rest = place.run, at: Size = 0, passed = Extent {}
+  var rest = place.batch, at: Size = 0, passed = Extent {}
   proof @plan.symbol_is_its_rule(place.symbol, steps, 0)
   loop {
     // The matches that are left are all in the parts from `at` on.
     invariant at <= rule.size and passed.is_of(rule[..at], @plan, steps)
     invariant rest.is_in(rule, @plan, steps, wanted) and passed.matches <= rest.index
     invariant rest.slot + rest.count == end and are_sound(landed, @plan, steps, wanted)
-    invariant listing.has_gained(landed, old listing, old landed, place.run.slot, rest.slot)
+    invariant listing.has_gained(landed, old listing, old landed, place.batch.slot, rest.slot)
     decreases rule.size - at
 
     (at, passed) = shortcuts.toward(rest.index, at, passed, proof_only(rule), @plan, below)
@@ -212,42 +212,42 @@ fn Finder.step_down(
   }
 }
 
-// Takes a run that begins in `parts[at]`, which comes after `passed`, and returns what's left of
+// Takes a batch that begins in `parts[at]`, which comes after `passed`, and returns what's left of
 // it beyond that part.
 fn Finder.enter_part(
   self,
-  run: Run,
+  batch: Batch,
   parts: [Part],
   at: Int,
   passed: Extent,
   level: Level,
   edit landed: List<Place>,
   edit listing: Listing,
-) -> Run {
+) -> Batch {
   spec steps = level.generation
   spec wanted = (old listing).wanted
   proved require level.is_right(@plan), 0 <= at < parts.size, @plan.knows(parts[at])
-  proved require run.is_in(parts, @plan, steps, listing.wanted), run.count > 0
+  proved require batch.is_in(parts, @plan, steps, listing.wanted), batch.count > 0
   proved require passed.is_of(parts[..at], @plan, steps)
-  proved require 0 <= run.index - passed.matches < @plan.matches([parts[at]], steps)
+  proved require 0 <= batch.index - passed.matches < @plan.matches([parts[at]], steps)
   proved require are_sound(landed, @plan, steps, listing.wanted)
   proved require listing.positions.size == listing.wanted.size
-  claim result.is_in(parts, @plan, steps, wanted) and result.count < run.count
-  claim result.slot + result.count == run.slot + run.count
+  claim result.is_in(parts, @plan, steps, wanted) and result.count < batch.count
+  claim result.slot + result.count == batch.slot + batch.count
   claim result.count == 0 or result.index == passed.matches + @plan.matches([parts[at]], steps)
   claim are_sound(landed, @plan, steps, wanted)
-  claim listing.has_gained(landed, old listing, old landed, run.slot, result.slot)
+  claim listing.has_gained(landed, old listing, old landed, batch.slot, result.slot)
 
-  var inner = run.after(passed)
-  inner.count = Size(min(u64(run.count), @plan.extent(parts[at], level).matches - inner.index))
-  prove every slot in run.slot..run.slot + inner.count {
+  var inner = batch.after(passed)
+  inner.count = Size(min(u64(batch.count), @plan.extent(parts[at], level).matches - inner.index))
+  prove every slot in batch.slot..batch.slot + inner.count {
     inner.reaches(slot, [parts[at]], @plan, steps, wanted)
   } by {
-    @plan.position_in_part(parts, at, steps, inner.index + slot - run.slot)
+    @plan.position_in_part(parts, at, steps, inner.index + slot - batch.slot)
   }
 
   match parts[at] {
-    :symbol(symbol) => Place { symbol, run: inner }.land(
+    :symbol(symbol) => Place { symbol, batch: inner }.land(
       edit landed,
       edit listing,
       proof_only(@plan),
@@ -256,27 +256,27 @@ fn Finder.enter_part(
     :seam(seam, lead) => {
       distances = @plan.seams[seam].at(level.generation + lead)[Int(inner.index)..]
       for done in 0..inner.count {
-        listing.positions[run.slot + done] = min(inner.start - u64(distances[done]), too_far)
+        listing.positions[batch.slot + done] = min(inner.start - u64(distances[done]), too_far)
       }
     }
   }
 
-  Run {
-    start: run.start,
-    index: run.index + u64(inner.count),
-    count: run.count - inner.count,
-    slot: run.slot + inner.count,
+  Batch {
+    start: batch.start,
+    index: batch.index + u64(inner.count),
+    count: batch.count - inner.count,
+    slot: batch.slot + inner.count,
   }
 }
 
-// The same run, in a word that leaves out what's been passed.
-fn Run.after(self, passed: Extent) -> Run {
+// The same batch, in a word that leaves out what's been passed.
+fn Batch.after(self, passed: Extent) -> Batch {
   proved require passed.matches <= @index
 
-  Run { ..self, start: @start.saturating_add(passed.length), index: @index - passed.matches }
+  Batch { ..self, start: @start.saturating_add(passed.length), index: @index - passed.matches }
 }
 
-spec fn Run.reaches(
+spec fn Batch.reaches(
   self,
   slot: Int,
   parts: [Part],
@@ -298,16 +298,16 @@ fn Place.land(
   steps: ProofOnly<i128>,
 ) {
   spec wanted = (old listing).wanted
-  spec run = (old self).run
+  spec batch = (old self).batch
   proved require @is_sound(plan, steps, listing.wanted),
     are_sound(landed, plan, steps, listing.wanted)
   proved require listing.positions.size == listing.wanted.size
   claim are_sound(landed, plan, steps, wanted)
-  claim listing.has_gained(landed, old listing, old landed, run.slot, run.slot + run.count)
+  claim listing.has_gained(landed, old listing, old landed, batch.slot, batch.slot + batch.count)
 
-  if @run.start < too_long {
+  if @batch.start < too_long {
     landed.push(self)
   } else {
-    listing.positions[@run.slot..@run.slot + @run.count].fill(too_far)
+    listing.positions[@batch.slot..@batch.slot + @batch.count].fill(too_far)
   }
 }

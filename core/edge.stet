@@ -207,7 +207,7 @@ fn Edge.extend(edit self, word: [Id], trimmer: Trimmer) {
 
     spec before = @symbols
     if @lasting >= trimmer.size or @run >= trimmer.walls.size {
-      proof trimmer.hidden_by_lasting(before, word[place..])
+      proof trimmer.hidden_by_lasting_or_wall(before, word[place..])
       proof trimmer.alike_join(before, before, first + word[..place], word[place..], word[place..])
       prove first + word[..place] + word[place..] == first + word
       return

@@ -103,7 +103,7 @@ pub proof fn Trimmer.alike_grown(
   }
 }
 
-proof fn Trimmer.hidden_by_lasting(self, word: [Id], rest: [Id]) {
+proof fn Trimmer.hidden_by_lasting_or_wall(self, word: [Id], rest: [Id]) {
   require @count_lasting(word) >= @size or @last_run(word) >= @walls.size
   claim @are_alike(word, word + rest)
 

@@ -203,7 +203,7 @@ pub fn Finder.positions(self, first: u64, count: Size) -> List<u64> {
   }
 
   spec wanted = listing.wanted
-  var places = @enter_start(Run { start: 0, index: first, count, slot: 0 }, edit listing)
+  var places = @enter_start(Batch { start: 0, index: first, count, slot: 0 }, edit listing)
   for at, power in reverse @powers {
     // Each match has either been found, or is in a place that leads to it.
     invariant are_sound(places, @plan, @levels[at].generation, wanted)
@@ -217,7 +217,7 @@ pub fn Finder.positions(self, first: u64, count: Size) -> List<u64> {
   for at, place in places {
     invariant every slot in 0..count { listing.tracks(slot, places[at..]) }
 
-    listing.positions[place.run.slot] = min(place.run.start, too_far)
+    listing.positions[place.batch.slot] = min(place.batch.start, too_far)
   }
 
   listing.positions

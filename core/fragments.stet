@@ -27,7 +27,7 @@ pub fn of_generation(grammar: Grammar, start: [Id], generation: Int, size: Size)
   claim are_fragments(result, word, size) and has_fragments(result, word, size)
 
   spans = lifespans(grammar)
-  last_steps = min(generation, longest_lifespan(spans))
+  last_steps = min(generation, longest_finite_lifespan(spans))
   steps = generation - last_steps
   images = Images.of(surviving_rules(grammar, spans, last_steps), size)
   lasting = survivors(start, spans, last_steps)
@@ -139,7 +139,7 @@ pub fn of_infinite_word(grammar: Grammar, start: [Id], size: Size) -> Set<List<I
   }
 
   spans = lifespans(grammar)
-  last_steps = longest_lifespan(spans)
+  last_steps = longest_finite_lifespan(spans)
   rules = surviving_rules(grammar, spans, last_steps)
   lasting = survivors(start, spans, last_steps)
   proof kept_still_extends(grammar, spans, rules, start, last_steps)
@@ -311,7 +311,7 @@ fn survivors(word: [Id], spans: [Int?], steps: Int) -> List<Id> {
 }
 
 // Every symbol that ever vanishes has done so after this many generations.
-fn longest_lifespan(spans: [Int?]) -> Int {
+fn longest_finite_lifespan(spans: [Int?]) -> Int {
   claim outlasts(spans, result) and (result == 0 or spans.has(result))
 
   spans.filter_map(span => span).max() else 0

@@ -81,7 +81,7 @@ pub fn lifespans(grammar: Grammar) -> List<Int?> {
 
       invariant spans.count(span => span is none) + (if is_settled { 0 } else { 1 }) <= unknown
 
-      if spans[symbol] is none and longest_lifespan(spans, rule) is some(longest) {
+      if spans[symbol] is none and word_lifespan(spans, rule) is some(longest) {
         spans[symbol] = longest + 1
         is_settled = false
       }
@@ -91,7 +91,8 @@ pub fn lifespans(grammar: Grammar) -> List<Int?> {
   }
 }
 
-fn longest_lifespan(spans: [Int?], symbols: [Id]) -> Int? {
+// The first generation of a word that's empty, or none unless each of its symbols has a span.
+fn word_lifespan(spans: [Int?], symbols: [Id]) -> Int? {
   proved require every symbol in symbols { symbol < spans.size }
   claim if result is some(longest) {
     vanishes_at(spans, symbols, longest + 1)

@@ -1,4 +1,4 @@
-// Searches that full expansion can't reach, against the package's older calls and a plain model.
+// Searches that full expansion can't reach, against slices, counts, fragments and a plain model.
 
 import random
 import substitution { Word }
