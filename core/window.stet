@@ -45,7 +45,7 @@ spec fn Window.reaches_end(self, word: [Id], skip: Int, whole: [Id]) -> Bool {
 }
 
 // Goes from one row to another that's 2^power generations below it.
-// allow(deep-input): power is less than 63, and is 1 less in each call.
+// allow(deep-input): power is less than 63, and is 1 less each time that this calls itself.
 pub fn Window.descend(
   self,
   grammar: Grammar,
@@ -63,14 +63,12 @@ pub fn Window.descend(
   claim result.is_tight(rules, below.generation)
   claim result.narrows(grown(rules, result.symbols, below.generation), self, whole)
   claim terminates
-  decreases power
+  decreases (power, 1)
 
   if power == 0 { return @step_down(grammar, below) }
 
   if @should_halve_together(leaps[power], above, below) {
-    middle = leaps[power - 1].row_after(below)
-    halfway = @descend(grammar, leaps, power - 1, above, middle)
-    return halfway.descend(grammar, leaps, power - 1, middle, below)
+    return @descend_by_halves(grammar, leaps, power, above, below)
   }
 
   var landed = Window { symbols: [], skip: 0, size: 0 }
@@ -110,10 +108,8 @@ pub fn Window.descend(
         grown(rules, piece, below.generation),
       )
     } else {
-      middle = leaps[power - 1].row_after(below)
-      halfway =
-        Window { symbols: [symbol], skip, size }.descend(grammar, leaps, power - 1, above, middle)
-      share = halfway.descend(grammar, leaps, power - 1, middle, below)
+      alone = Window { symbols: [symbol], skip, size }
+      share = alone.descend_by_halves(grammar, leaps, power, above, below)
       landed.append(share.symbols, share.skip, size)
       spec piece = share.symbols
     }
@@ -132,16 +128,44 @@ pub fn Window.descend(
   never  // A window's symbols cover its slice.
 }
 
+// The same, by way of the row that's halfway between the two.
+fn Window.descend_by_halves(
+  self,
+  grammar: Grammar,
+  leaps: [Leap],
+  power: Size,
+  above: Row,
+  below: Row,
+) -> Window {
+  spec rules = grammar.rules
+  spec whole = grown(rules, @symbols, above.generation)
+  proved require power > 0, below.is_right(rules), can_land(leaps, rules, power, below.generation)
+  proved require above.is_right(rules), above.generation == below.generation + (1 << power)
+  proved require @is_inside(whole), @is_tight(rules, above.generation)
+  claim result.is_tight(rules, below.generation)
+  claim result.narrows(grown(rules, result.symbols, below.generation), self, whole)
+  claim terminates
+  decreases (power, 0)
+
+  middle = leaps[power - 1].row_after(below)
+  halfway = @descend(grammar, leaps, power - 1, above, middle)
+  halfway.descend(grammar, leaps, power - 1, middle, below)
+}
+
 // Each symbol that's more than its heir needs a row of its own for the middle of a leap. One row
 // can serve them all, at the cost of taking the other symbols through both halves too.
 fn Window.should_halve_together(self, leap: Leap, above: Row, below: Row) -> Bool {
   proved require above.is_right(leap.rules), below.is_right(leap.rules)
   proved require have_rules(leap.rules, @symbols)
 
-  if @symbols.size < 4 or below.lengths.size <= lengths_per_symbol { return false }
+  if below.lengths.size <= lengths_per_symbol { return false }
 
-  // The first and last symbols may only have a part in the slice.
-  inner = @symbols[1..@symbols.size - 1]
+  // The first and last symbols may only have a part in the slice, so they aren't counted. It takes
+  // two of the others to share a row.
+  inner_count = @symbols.size - 2
+  if inner_count < 2 { return false }
+
+  inner = @symbols[1..1 + inner_count]
   leaving = inner.count(symbol => leap.heir_length(symbol, below) < above.lengths[symbol])
   i128(leaving - 1) * below.lengths.size > i128(inner.size) * lengths_per_symbol
 }
