@@ -201,7 +201,7 @@ fn Finder.step_down(
     decreases rule.size - at
 
     (at, passed) = shortcuts.toward(rest.index, at, passed, proof_only(rule), @plan, below)
-    extent = @plan.extent(rule[at], below)
+    extent = below.extent(rule[at], @plan)
     if rest.index - passed.matches < extent.matches {
       rest = @enter_part(rest, rule, at, passed, below, edit landed, edit listing)
       if rest.count == 0 { return }
@@ -239,7 +239,7 @@ fn Finder.enter_part(
   claim listing.has_gained(landed, old listing, old landed, batch.slot, result.slot)
 
   var inner = batch.after(passed)
-  inner.count = Size(min(u64(batch.count), @plan.extent(parts[at], level).matches - inner.index))
+  inner.count = Size(min(u64(batch.count), level.extent(parts[at], @plan).matches - inner.index))
   prove every slot in batch.slot..batch.slot + inner.count {
     inner.reaches(slot, [parts[at]], @plan, steps, wanted)
   } by {

@@ -3,12 +3,13 @@
 part descent
 
 import ./expansion { capped }
+import ./extents { Extent, Level, are_offsets, countless }
 import ./grammar { Id }
 import ./growth { Growth }
 import ./lull { late_generation }
 import ./matching { at_most_total, is_nth, matches_before, nth_before, total_matches }
 import ./mix { extent_of }
-import ./plan { Extent, Level, Part, Plan, countless }
+import ./plan { Part, Plan }
 import ./shortcuts { Shortcuts }
 import ./stride { Stride, position_in_heir }
 import ./table { too_long }
@@ -28,7 +29,7 @@ pub type Finder {
   strides: List<Stride>,
 }
   claim are_stacked(@plan, @levels, @powers, @strides)
-  claim @plan.are_offsets(@offsets, @levels[@levels.size - 1].generation)
+  claim are_offsets(@offsets, @plan, @levels[@levels.size - 1].generation)
   claim @shortcuts.size == @plan.rules.size
     and every symbol, rule in @plan.rules { @shortcuts[symbol].are_for(rule, @plan) }
 
@@ -98,7 +99,7 @@ fn table_of(plan: Plan, growths: [Growth], generation: Int?) -> List<Level> {
 
   // An extent takes twice the memory of a length.
   max_height = min(generation else Int.max_value(), max_table_height(plan.rules.size) / 2)
-  var levels: List<Level> = [plan.first_level()], best = 0
+  var levels: List<Level> = [Level.first(plan)], best = 0
   var news_at = plan.seams.map(seam => seam.crossings.size).max() else 0
   for height in 0..max_height {
     invariant levels.size == height + 1 and is_table(levels, plan, generation)
@@ -109,7 +110,7 @@ fn table_of(plan: Plan, growths: [Growth], generation: Int?) -> List<Level> {
     if reached > best or is_still_doubling(level, growths) { news_at = max(news_at, height) }
     best = max(best, reached)
     if height >= min_table_height and height / 2 >= news_at { break }
-    levels.push(plan.next_level(levels[height]))
+    levels.push(levels[height].next(plan))
   }
 
   levels
@@ -136,7 +137,7 @@ fn is_still_doubling(level: Level, growths: [Growth]) -> Bool {
 fn is_full(plan: Plan, level: Level, generation: Int?) -> Bool {
   proved require level.is_right(plan)
 
-  generation is none and plan.total(plan.start, level).matches == countless
+  generation is none and level.total(plan.start, plan).matches == countless
 }
 
 // There's a stride for each bit of the generations that the table leaves.
@@ -170,7 +171,7 @@ fn build(take plan: Plan, take table: List<Level>, generation: Int?) -> Finder {
     left /= 2
   }
 
-  offsets = plan.offsets(top(levels))
+  offsets = top(levels).offsets(plan)
   shortcuts = plan.rules.map(rule => Shortcuts.new(rule, plan))
   Finder { plan, offsets, shortcuts, levels, powers, strides }
 }

@@ -16,8 +16,8 @@ fn finder_of(
   start: [Int] = [0],
 ) -> Finder {
   plan = plan_of(plain, pattern, generation, start)
-  var levels: List<Level> = [plan.first_level()]
-  for below in 0..height { levels.push(plan.next_level(levels[below])) }
+  var levels: List<Level> = [Level.first(plan)]
+  for below in 0..height { levels.push(levels[below].next(plan)) }
   build(plan, levels, generation)
 }
 

@@ -1,7 +1,8 @@
 // How many of each part a word has. That's enough to know its extent in any later generation.
 
 import ./expansion { capped }
-import ./plan { Extent, Gauge, Level, Part, Plan }
+import ./extents { Extent, Level }
+import ./plan { Gauge, Part, Plan }
 
 // `times` stops at the largest u64, as an extent does.
 pub data Share { part: Part, times: u64 }
@@ -33,7 +34,7 @@ pub fn extent_of(mix: [Share], plan: Plan, level: Level) -> Extent {
 
     proof mix_through(mix, place, plan, length)
     proof mix_through(mix, place, plan, matches)
-    total = total.plus(plan.extent(share.part, level), share.times)
+    total = total.plus(level.extent(share.part, plan), share.times)
   }
 
   total

@@ -1,11 +1,11 @@
-// The rules as a search sees them, and a table of how many matches each symbol grows to have.
+// The rules as a search sees them.
 //
 // A match in what a symbol grows to is either inside one child, or across the seam before the child
 // that it ends in. Taking the children and the seams in turn gives the matches in rising order.
 
 part plan_lemmas
 
-import ./expansion { Steps, capped, grown, grown_nothing, grown_through, have_rules }
+import ./expansion { Steps, grown, grown_nothing, grown_through, have_rules }
 import ./grammar { Grammar, Id }
 import ./growth { Growth, lifespans, show_vanishing }
 import ./matching { are_crossing, is_nth, nth_join, total_matches }
@@ -263,94 +263,4 @@ fn parts_of(
   }
 
   parts
-}
-
-// A number of matches stops here, as a length does, and then means "this many or more". The matches
-// before a position and those that a search skips don't add up to so many.
-pub const countless: u64 = u64.max_value()
-
-// How long a word is, and how many matches it has.
-pub data Extent { length: u64 = 0, matches: u64 = 0 }
-
-pub spec fn Extent.read(self, gauge: Gauge) -> Int {
-  if gauge.is_length { @length } else { @matches }
-}
-
-pub spec fn Extent.is_of(self, parts: [Part], plan: Plan, generation: Int) -> Bool {
-  @length == capped(plan.length(parts, generation))
-    and @matches == capped(plan.matches(parts, generation))
-}
-
-pub fn Extent.plus(self, other: Extent, times: u64 = 1) -> Extent {
-  Extent {
-    length: @length.saturating_add(other.length.saturating_mul(times)),
-    matches: @matches.saturating_add(other.matches.saturating_mul(times)),
-  }
-}
-
-// The extent of each symbol after some number of generations.
-pub data Level { generation: i128, extents: List<Extent> }
-
-pub spec fn Level.is_right(self, plan: Plan) -> Bool {
-  0 <= @generation < 1 << 114
-    and @extents.size == plan.rules.size
-    and every symbol, extent in @extents { extent.is_of([:symbol(Id(symbol))], plan, @generation) }
-}
-
-pub fn Plan.first_level(self) -> Level {
-  claim result.is_right(self) and result.generation == 0
-
-  extents = List.filled_by(@rules.size, symbol => {
-    Extent { length: 1, matches: if @pattern == [Id(symbol)] { 1 } else { 0 } }
-  })
-
-  Level { generation: 0, extents }
-}
-
-pub fn Plan.next_level(self, level: Level) -> Level {
-  proved require level.is_right(self), level.generation < Int.max_value()
-  claim result.is_right(self) and result.generation == level.generation + 1
-
-  extents = List.filled_by(@rules.size, symbol => {
-    proof @symbol_is_its_rule(Id(symbol), level.generation, 0)
-    @total(@rules[symbol], level)
-  })
-
-  Level { generation: level.generation + 1, extents }
-}
-
-pub fn Plan.total(self, parts: [Part], level: Level) -> Extent {
-  proved require level.is_right(self), every part in parts { @knows(part) }
-  claim result.is_of(parts, self, level.generation)
-
-  var total = Extent {}
-  for part in parts { total = total.plus(@extent(part, level)) }
-
-  total
-}
-
-pub spec fn Plan.are_offsets(self, offsets: [Extent], generation: Int) -> Bool {
-  offsets.size == @start.size + 1
-    and every place, offset in offsets { offset.is_of(@start[..place], self, generation) }
-}
-
-// The extent of what comes before each part of the start, and then of all of it.
-pub fn Plan.offsets(self, level: Level) -> List<Extent> {
-  proved require level.is_right(self)
-  claim @are_offsets(result, level.generation)
-
-  var offsets: List<Extent> = [Extent {}]
-  for place, part in @start { offsets.push(offsets[place].plus(@extent(part, level))) }
-
-  offsets
-}
-
-pub fn Plan.extent(self, part: Part, level: Level) -> Extent {
-  proved require level.is_right(self), @knows(part)
-  claim result.is_of([part], self, level.generation)
-
-  match part {
-    :symbol(symbol) => level.extents[symbol]
-    :seam(seam, lead) => Extent { matches: u64(@seams[seam].at(level.generation + lead).size) }
-  }
 }

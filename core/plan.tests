@@ -1,7 +1,6 @@
 import ./grammar { grammar_of, ids }
 import ./growth { classify }
 import ../support/samples { Plain }
-import ../tests/model { drawn_pattern, generations, plain_matches, random_rules }
 
 pub fn plan_of(plain: Plain, pattern: [Int], generation: Int? = none, start: [Int] = [0]) -> Plan {
   grammar = grammar_of(plain)
@@ -24,17 +23,4 @@ test "the seams of a start are only followed in the generation that's asked for"
   plan = plan_of([[0], [1]], [0, 1], generation, [0, 1, 1])
   expect plan.start == [:symbol(0), :seam(0, 0), :symbol(1), :symbol(1)]
   expect plan.seams[0].first == generation and plan.seams[0].crossings == [[1]]
-}
-
-test "each level has the length and the matches of the full expansion" (seed: u64) {
-  plain = random_rules(seed)
-  words = generations(plain, 0, 40)
-  pattern = drawn_pattern(words, seed)
-  plan = plan_of(plain, pattern)
-  var level = plan.first_level()
-  for word in words {
-    expect level.extents[0].length == word.size
-    expect level.extents[0].matches == plain_matches(word, pattern).size
-    level = plan.next_level(level)
-  }
 }

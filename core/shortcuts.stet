@@ -1,8 +1,9 @@
 // Finds where a long rule has a match, without going through all of the parts before it.
 
 import ./expansion { capped }
+import ./extents { Extent, Level }
 import ./mix { Mix, Mixer, Share, amount_of, extent_of, is_known, mix_of }
-import ./plan { Extent, Gauge, Level, Part, Plan }
+import ./plan { Gauge, Part, Plan }
 
 // Any spacing gives the same answers. So few parts are as quick to go through as to pass over.
 const min_spacing = 32

@@ -7,11 +7,12 @@
 part stride_lemmas
 
 import ./expansion { capped }
+import ./extents { Level }
 import ./grammar { Id }
 import ./mix {
   Mix, Mixer, Share, amount_of, capped_product, extent_of, is_known, mix_of, mix_through,
 }
-import ./plan { Gauge, Lead, Level, Part, Plan }
+import ./plan { Gauge, Lead, Part, Plan }
 
 // The descendant that carries on a symbol's growth, and the parts to its left.
 pub data Heir { symbol: Id, before: Mix }

@@ -2,8 +2,8 @@ import ./plan { plan_of }
 import ../tests/model { drawn_pattern, generations, random_rules }
 
 fn levels_of(plan: Plan, last: Int) -> List<Level> {
-  var levels: List<Level> = [plan.first_level()]
-  for generation in 0..last { levels.push(plan.next_level(levels[generation])) }
+  var levels: List<Level> = [Level.first(plan)]
+  for generation in 0..last { levels.push(levels[generation].next(plan)) }
   levels
 }
 
