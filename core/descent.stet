@@ -76,7 +76,7 @@ fn Finder.enter_start(self, batch: Batch, edit listing: Listing) -> List<Place> 
 }
 
 // Goes down to a level that's 2^power generations below the one that the places are at.
-// allow(deep-input): power is less than 114, and is 1 less in each call.
+// allow(deep-input): 2^power is less than `generation_limit`, and is halved in each call.
 fn Finder.descend(
   self,
   places: [Place],

@@ -4,6 +4,7 @@
 import ./expansion { capped }
 import ./grammar { Id }
 import ./plan { Gauge, Part, Plan }
+import ./scope { generation_limit }
 
 // A number of matches stops here, as a length does, and then means "this many or more". The matches
 // before a position and those that a search skips don't add up to so many.
@@ -32,7 +33,7 @@ pub fn Extent.plus(self, other: Extent, times: u64 = 1) -> Extent {
 pub data Level { generation: i128, extents: List<Extent> }
 
 pub spec fn Level.is_right(self, plan: Plan) -> Bool {
-  0 <= @generation < 1 << 114
+  0 <= @generation < generation_limit
     and @extents.size == plan.rules.size
     and every symbol, extent in @extents { extent.is_of([:symbol(Id(symbol))], plan, @generation) }
 }

@@ -6,10 +6,10 @@ import ./expansion { capped }
 import ./extents { Extent, Level, are_offsets, countless }
 import ./grammar { Id }
 import ./growth { Growth }
-import ./lull { late_generation }
 import ./matching { at_most_total, is_nth, matches_before, nth_before, total_matches }
 import ./mix { extent_of }
 import ./plan { Part, Plan }
+import ./scope { late_generation }
 import ./shortcuts { Shortcuts }
 import ./stride { Stride, position_in_heir }
 import ./table { too_long }

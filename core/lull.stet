@@ -7,6 +7,7 @@ import ./expansion { capped, replaced }
 import ./grammar { Id }
 import ./infinite { begins_with_itself }
 import ./plan { Gauge, Part, Plan, symbols_of }
+import ./scope { late_generation }
 
 // Every seam repeats from this generation on, whatever its lead.
 const repeating: i128 = 1 << 66
@@ -196,7 +197,7 @@ proof fn quiet_in_lull(plan: Plan, part: Part, from: Int, to: Int) {
   }
 }
 
-// Each stretch of generations brings a match, until they've all been found.
+// Each stretch of two lulls brings a match, until they've all been found.
 proof fn one_a_stretch(plan: Plan, stretches: Int, later: Int) {
   spec end = repeating + stretches * 2 * lull
 
@@ -214,16 +215,17 @@ proof fn one_a_stretch(plan: Plan, stretches: Int, later: Int) {
   }
 }
 
-// By this generation, an infinite word has either all of its matches or countless ones.
-pub const late_generation: i128 = (1 << 114) - 1
-
-// A generation after both that one and this one, in which each seam is as it is in the late one.
+// A generation that's no earlier than this one or the late one, and whose seams are as they are in
+// the late one.
 pub spec fn later_in_phase(plan: Plan, generation: Int) -> Int {
   claim result >= max(generation, late_generation)
 
   late_generation + max(0, generation) * common_period(plan, seams_of(plan.start))
 }
 
+// This is why `generation_limit` is 2^114. The seams all repeat from generation 2^66. After that,
+// each stretch of 2^49 generations brings a match unless there are no more, and 2^64 matches are
+// countless. So generation 2^66 + 2^113 is late enough, and 2^114 is the next power of two.
 pub proof fn late_has_them_all(plan: Plan, rules: [List<Id>], start: [Id], generation: Int) {
   require plan.has_symbols(rules, start), begins_with_itself(rules, start), generation >= 0
 

@@ -16,12 +16,13 @@ import ./fragments
 import ./grammar { Grammar, Id }
 import ./growth { Growth, are_growths, are_lifespans, classify, lifespan_of, show_vanishing }
 import ./infinite { Obstacle, begins_with_itself, is_seed, keeps_extending }
-import ./lull { late_generation, late_has_them_all, later_in_phase }
+import ./lull { late_has_them_all, later_in_phase }
 import ./matching {
   inside_are_counted, is_nth, matches_before, matches_in_part, matches_inside, nth_is_listed,
   prefix_has_no_more, rest_are_counted, same_inside_prefix, total_matches,
 }
 import ./plan { Plan }
+import ./scope { late_generation }
 import ./tower { Tower }
 
 // This is the language's limit. Memory will run out well before it.

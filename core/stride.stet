@@ -13,6 +13,7 @@ import ./mix {
   Mix, Mixer, Share, amount_of, capped_product, extent_of, is_known, mix_of, mix_through,
 }
 import ./plan { Gauge, Lead, Part, Plan }
+import ./scope { generation_limit }
 
 // The descendant that carries on a symbol's growth, and the parts to its left.
 pub data Heir { symbol: Id, before: Mix }
@@ -26,7 +27,7 @@ pub type Stride {
 }
 
 pub spec fn Stride.is_right(self, plan: Plan) -> Bool {
-  1 <= @span < 1 << 114
+  1 <= @span < generation_limit
     and 0 <= @floor <= Int.max_value()
     and @mixes.size == plan.rules.size
     and @heirs.size == plan.rules.size
@@ -179,7 +180,7 @@ fn stays_at(part: Part, amount: u64, amounts: [u64], flags: [Bool]) -> Bool {
 
 // The stride that's twice as long.
 pub fn Stride.doubled(self, plan: Plan) -> Stride {
-  proved require @is_right(plan), 2 * @span < 1 << 114
+  proved require @is_right(plan), 2 * @span < generation_limit
   claim result.is_right(plan) and result.span == 2 * @span and result.floor == @floor
 
   mixes = List.filled_by(@mixes.size, symbol => @doubled_mix(Id(symbol), plan))
@@ -277,7 +278,7 @@ fn Stride.advanced_seam(self, seam: Size, lead: Lead, plan: Plan) -> Part {
 pub fn Stride.level_after(self, level: Level, plan: Plan) -> Level {
   proved require @is_right(plan),
     level.is_right(plan),
-    @floor <= level.generation < (1 << 114) - @span
+    @floor <= level.generation < generation_limit - @span
   claim result.is_right(plan) and result.generation == level.generation + @span
 
   extents = List.filled_by(@mixes.size, symbol => {
