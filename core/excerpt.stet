@@ -39,18 +39,27 @@ pub spec fn Numbering.relates(self, part: [List<Id>], whole: [List<Id>]) -> Bool
     and every symbol, rule in part { @restored(rule) == whole[@originals[symbol]] }
 }
 
-// This also returns the start in the excerpt's numbers.
-pub fn excerpt(grammar: Grammar, start: [Id]) -> (Grammar, Numbering, List<Id>) {
+// A start, with the rules and growths of the symbols that it leads to, all in their new numbers.
+pub data Excerpt { start: List<Id>, grammar: Grammar, growths: List<Growth>, numbering: Numbering }
+
+pub fn Excerpt.of(grammar: Grammar, growths: [Growth], start: [Id]) -> Excerpt {
+  proved require are_lifespans(grammar.rules, growths.map(lifespan_of))
   proved require have_rules(grammar.rules, start)
-  claim result.1.relates(result.0.rules, grammar.rules)
-  claim result.1.knows(result.2) and result.1.restored(result.2) == start
+  claim result.numbering.relates(result.grammar.rules, grammar.rules)
+  claim result.numbering.knows(result.start) and result.numbering.restored(result.start) == start
+  claim show_vanishing(result.growths, result.grammar.rules)
 
   found = descendants_of(grammar.rules, start)
   numbering = Numbering { originals: found.keys(), total: grammar.rules.size }
   rules = numbering.originals.map(symbol => numbered(grammar.rules[symbol], found))
-
-  // allow(slow-guard): one more pass over the rules costs less than numbering them.
-  (Grammar.new(rules), numbering, numbered(start, found))
+  proof still_show_vanishing(numbering, rules, grammar, growths)
+  Excerpt {
+    start: numbered(start, found),
+    // allow(slow-guard): one more pass over the rules costs less than numbering them.
+    grammar: Grammar.new(rules),
+    growths: numbering.originals.map(symbol => growths[symbol]),
+    numbering,
+  }
 }
 
 // Gives each symbol its position in `found`.

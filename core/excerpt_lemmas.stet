@@ -89,7 +89,7 @@ pub proof fn restored_fragments(
   }
 }
 
-pub proof fn still_show_vanishing(
+proof fn still_show_vanishing(
   numbering: Numbering,
   part: [List<Id>],
   whole: Grammar,

@@ -7,8 +7,8 @@ part search_lemmas
 
 import ./digest { are_fragments, has_fragments }
 import ./excerpt {
-  Numbering, excerpt, fragments_are_known, restored_fragments, restored_grown, restored_matches,
-  still_extends, still_show_vanishing, stranger_never_matches,
+  Excerpt, Numbering, fragments_are_known, restored_fragments, restored_grown, restored_matches,
+  still_extends, stranger_never_matches,
 }
 import ./expansion { Steps, capped, grown, grown_known, have_rules }
 import ./finder { Finder, too_far }
@@ -68,9 +68,7 @@ pub fn NumberedRules.generation(self, start: [Id], generation: Int) -> NumberedW
   claim result.grows_from(@grammar.rules, start)
   claim result.generation == generation and result.depth() == generation
 
-  (grammar, numbering, own) = excerpt(@grammar, start)
-  growths = numbering.originals.map(symbol => @growths[symbol])
-  proof still_show_vanishing(numbering, grammar.rules, @grammar, @growths)
+  Excerpt { start: own, grammar, growths, numbering } = Excerpt.of(@grammar, @growths, start)
   proof grown_known(grammar.rules, own, generation)
   word = NumberedWord {
     tower: Tower.new(grammar, growths, own, generation),
@@ -93,9 +91,7 @@ pub fn NumberedRules.infinite_word(self, start: [Id]) -> NumberedWord fails Obst
   }
 
   infinite.check(@grammar, @growths, start)
-  (grammar, numbering, own) = excerpt(@grammar, start)
-  growths = numbering.originals.map(symbol => @growths[symbol])
-  proof still_show_vanishing(numbering, grammar.rules, @grammar, @growths)
+  Excerpt { start: own, grammar, growths, numbering } = Excerpt.of(@grammar, @growths, start)
   size = infinite.seed_size(@grammar, @growths, start)
 
   // Both the list and its seed still have an infinite word in the excerpt.
