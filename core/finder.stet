@@ -9,7 +9,7 @@ import ./growth { Growth }
 import ./matching { at_most_total, is_nth, matches_before, nth_before, total_matches }
 import ./mix { extent_of }
 import ./plan { Part, Plan }
-import ./scope { late_generation }
+import ./scope { Scope, late_generation }
 import ./shortcuts { Shortcuts }
 import ./stride { Stride, position_in_heir }
 import ./table { too_long }
@@ -53,8 +53,8 @@ spec fn are_doublings(strides: [Stride], plan: Plan, generation: Int) -> Bool {
   }
 }
 
-spec fn is_table(levels: [Level], plan: Plan, generation: Int?) -> Bool {
-  0 <= levels.size - 1 <= (generation else Int.max_value())
+spec fn is_table(levels: [Level], plan: Plan, scope: Scope) -> Bool {
+  0 <= levels.size - 1 <= min(scope.last(), Int.max_value())
     and every at, level in levels { level.is_right(plan) and level.generation == at }
 }
 
@@ -77,35 +77,35 @@ pub spec fn Finder.searches(self, word: [Id], pattern: [Id]) -> Bool {
     }
 }
 
-// An infinite word has no `generation`.
-pub fn Finder.new(take plan: Plan, growths: [Growth], generation: Int?) -> Finder {
-  proved require growths.size == plan.rules.size, (generation else 0) >= 0
-  claim identical(result.plan, old plan) and 0 <= result.generation() <= late_generation
-  claim if generation is some(last) {
-    result.generation() == last
-  } else {
-    result.generation() == late_generation or result.exact_total() >= countless
-  }
+// A finder of an infinite word may stop early, once it has countless matches.
+pub spec fn Finder.covers(self, scope: Scope) -> Bool {
+  0 <= @generation() <= scope.last()
+    and (@generation() == scope.last() or (scope is :all and @exact_total() >= countless))
+}
 
-  levels = table_of(plan, growths, generation)
-  build(plan, levels, generation)
+pub fn Finder.new(take plan: Plan, growths: [Growth], scope: Scope) -> Finder {
+  proved require growths.size == plan.rules.size
+  claim identical(result.plan, old plan) and result.covers(scope)
+
+  levels = table_of(plan, growths, scope)
+  build(plan, levels, scope)
 }
 
 // Any height gives the same answers, but strides are only quick once the symbols that grow fast
 // have stopped changing. So the table goes on until its later half has shown nothing new.
-fn table_of(plan: Plan, growths: [Growth], generation: Int?) -> List<Level> {
-  proved require growths.size == plan.rules.size, (generation else 0) >= 0
-  claim is_table(result, plan, generation)
+fn table_of(plan: Plan, growths: [Growth], scope: Scope) -> List<Level> {
+  proved require growths.size == plan.rules.size
+  claim is_table(result, plan, scope)
 
   // An extent takes twice the memory of a length.
-  max_height = min(generation else Int.max_value(), max_table_height(plan.rules.size) / 2)
+  max_height = Int(min(scope.last(), max_table_height(plan.rules.size) / 2))
   var levels: List<Level> = [Level.first(plan)], best = 0
   var news_at = plan.seams.map(seam => seam.crossings.size).max() else 0
   for height in 0..max_height {
-    invariant levels.size == height + 1 and is_table(levels, plan, generation)
+    invariant levels.size == height + 1 and is_table(levels, plan, scope)
 
     level = levels[height]
-    if is_full(plan, level, generation) { break }
+    if is_full(plan, level, scope) { break }
     reached = milestones(level)
     if reached > best or is_still_doubling(level, growths) { news_at = max(news_at, height) }
     best = max(best, reached)
@@ -134,27 +134,22 @@ fn is_still_doubling(level: Level, growths: [Growth]) -> Bool {
 }
 
 // Whether an infinite word already has every match that could be asked for.
-fn is_full(plan: Plan, level: Level, generation: Int?) -> Bool {
+fn is_full(plan: Plan, level: Level, scope: Scope) -> Bool {
   proved require level.is_right(plan)
 
-  generation is none and level.total(plan.start, plan).matches == countless
+  scope is :all and level.total(plan.start, plan).matches == countless
 }
 
 // There's a stride for each bit of the generations that the table leaves.
-fn build(take plan: Plan, take table: List<Level>, generation: Int?) -> Finder {
-  proved require is_table(table, plan, generation)
-  claim identical(result.plan, old plan) and 0 <= result.generation() <= late_generation
-  claim if generation is some(last) {
-    result.generation() == last
-  } else {
-    result.generation() == late_generation or result.exact_total() >= countless
-  }
+fn build(take plan: Plan, take table: List<Level>, scope: Scope) -> Finder {
+  proved require is_table(table, plan, scope)
+  claim identical(result.plan, old plan) and result.covers(scope)
 
   floor = copy top(table)
   var levels = table, powers = List<Size>.filled(levels.size - 1, 0), strides = List<Stride>()
-  last = if generation is some(number) { i128(number) } else { late_generation }
+  last = scope.last()
   var left = last - floor.generation
-  while left > 0 and not is_full(plan, top(levels), generation) {
+  while left > 0 and not is_full(plan, top(levels), scope) {
     invariant left >= 0 and top(levels).generation + left * (1 << strides.size) == last
     invariant are_doublings(strides, plan, floor.generation)
       and floor.generation <= top(levels).generation

@@ -11,14 +11,14 @@ import ../tests/model {
 fn finder_of(
   plain: Plain,
   pattern: [Int],
-  generation: Int?,
+  scope: Scope,
   height: Int,
   start: [Int] = [0],
 ) -> Finder {
-  plan = plan_of(plain, pattern, generation, start)
+  plan = plan_of(plain, pattern, scope, start)
   var levels: List<Level> = [Level.first(plan)]
   for below in 0..height { levels.push(levels[below].next(plan)) }
-  build(plan, levels, generation)
+  build(plan, levels, scope)
 }
 
 test "strides find the matches of the full expansion, from a table of any height" (seed: u64) {
@@ -27,7 +27,7 @@ test "strides find the matches of the full expansion, from a table of any height
   words = generations_from(plain, start, 80)
   pattern = drawn_pattern(words, seed)
   for generation, word in words {
-    finder = finder_of(plain, pattern, generation, Int(seed % 4) * generation / 3, start)
+    finder = finder_of(plain, pattern, :only(generation), Int(seed % 4) * generation / 3, start)
     expected = plain_matches(word, pattern).map(position => u64(position))
     expect List.filled_by(Int(finder.total()), index => finder.position(u64(index))) == expected
     for first in [0, expected.size / 3] {
@@ -41,8 +41,8 @@ test "strides find the distant matches that single generations do" (seed: u64, n
   pattern = drawn_pattern(generations(plain, 0, 20), seed)
   var rng = random.new(seed)
   generation = rng.below(1000)
-  whole = finder_of(plain, pattern, generation, generation)
-  stopped = finder_of(plain, pattern, generation, each(0, generation / 7))
+  whole = finder_of(plain, pattern, :only(generation), generation)
+  stopped = finder_of(plain, pattern, :only(generation), each(0, generation / 7))
   expect stopped.total() == whole.total()
   if whole.total() == 0 { return }
   index = number % whole.total()
@@ -51,7 +51,7 @@ test "strides find the distant matches that single generations do" (seed: u64, n
 
 test "an infinite word that soon has countless matches needs no strides" {
   growths = classify(Grammar.new([[0, 1], [0]]))
-  finder = Finder.new(plan_of([[0, 1], [0]], [0, 1]), growths, none)
+  finder = Finder.new(plan_of([[0, 1], [0]], [0, 1]), growths, :all)
   expect finder.total() == countless and finder.strides.is_empty()
   expect finder.position(1) == 3 and finder.position(countless - 1) == too_far
 }

@@ -22,7 +22,7 @@ import ./matching {
   prefix_has_no_more, rest_are_counted, same_inside_prefix, total_matches,
 }
 import ./plan { Plan }
-import ./scope { late_generation }
+import ./scope { Scope, late_generation }
 import ./tower { Tower }
 
 // This is the language's limit. Memory will run out well before it.
@@ -283,8 +283,9 @@ fn NumberedWord.finder(self, pattern: [Id], generation: Int?) -> Finder? {
     return none
   }
 
-  plan = Plan.new(@tower.grammar, @growths, @seed, own, generation)
-  finder = Finder.new(plan, @growths, generation)
+  scope: Scope = if generation is some(number) { :only(number) } else { :all }
+  plan = Plan.new(@tower.grammar, @growths, @seed, own, scope)
+  finder = Finder.new(plan, @growths, scope)
   proof @is_searched_by(finder, pattern, generation)
   finder
 }

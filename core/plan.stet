@@ -10,6 +10,7 @@ import ./grammar { Grammar, Id }
 import ./growth { Growth, lifespans, show_vanishing }
 import ./matching { are_crossing, is_nth, nth_join, total_matches }
 import ./pool { pool_room }
+import ./scope { Scope }
 import ./seam { Follower, Pools, Seam }
 
 // The number of generations that a seam is ahead by.
@@ -126,20 +127,20 @@ pub spec fn Plan.has_symbols(self, rules: [List<Id>], start: [Id]) -> Bool {
     and every symbol, rule in @rules { symbols_of(rule) == rules[symbol] }
 }
 
-// The plan for one generation of `start`, or with none for all of them.
+// The plan is only right for the generations of `start` that are in the scope.
 pub fn Plan.new(
   grammar: Grammar,
   growths: [Growth],
   start: [Id],
   pattern: [Id],
-  generation: Int?,
+  scope: Scope,
 ) -> Plan {
   proved require show_vanishing(growths, grammar.rules), grammar.rules.size > 0, pattern.size > 0
-  proved require have_rules(grammar.rules, start), (generation else 0) >= 0
+  proved require have_rules(grammar.rules, start)
   claim result.pattern == pattern and result.rules.size == grammar.rules.size
   claim result.has_symbols(grammar.rules, start)
   claim every steps: Steps {
-    if steps.count >= 0 and (generation else steps.count) == steps.count {
+    if scope.has(steps.count) {
       result.describes(result.start, steps.count, grown(grammar.rules, start, steps.count))
     }
   }
@@ -148,8 +149,8 @@ pub fn Plan.new(
   // few. Going straight to those saves waiting for a repeat, which can take trillions.
   exits = exits_of(grammar)
   latest = exits.filter_map(exit => exit).max()
-  late = if generation is some(last) and latest is some(exit) { last - min(last, exit) } else { 0 }
-  end = generation.map(last => i128(last))
+  late = if scope is :only(last) and latest is some(exit) { last - min(last, exit) } else { 0 }
+  end: i128? = if scope is :only(last) { i128(last) } else { none }
   from_start = Follower.new(grammar, growths, pattern, end)
   from_late = from_start.between(late, end)
   spec followers = exits.map(exit => if exit is none { from_start } else { from_late })
@@ -179,8 +180,8 @@ pub fn Plan.new(
 
   // The start's seams are only needed in the word's own generation. A single symbol has none, so
   // it's spared the cost of going there.
-  first = if generation is some(last) and start.size > 1 { last } else { 0 }
-  at_top = from_start.between(first, generation.map(last => i128(last) + 1))
+  first = if scope is :only(last) and start.size > 1 { last } else { 0 }
+  at_top = from_start.between(first, end.map(last => last + 1))
   spec rule_seams = seams.keys()
   start_parts = parts_of(start, at_top, edit seams, edit pools)
 
@@ -193,14 +194,14 @@ pub fn Plan.new(
 
   plan = Plan { start: start_parts, rules, heirs, seams: seams.into_list(), pattern }
   prove every steps: Steps {
-    if steps.count >= 0 and (generation else steps.count) == steps.count {
+    if scope.has(steps.count) {
       plan.describes(plan.start, steps.count, grown(grammar.rules, start, steps.count))
     }
   } by {
     prove every symbol in start {
       plan.describes([:symbol(symbol)], steps.count, grown(grammar.rules, [symbol], steps.count))
     } by {
-      plan.describes_symbol(followers, grammar.rules, exits, generation, symbol, steps.count)
+      plan.describes_symbol(followers, grammar.rules, exits, scope, symbol, steps.count)
     }
 
     plan.describes_rule(plan.start, start, at_top, steps.count)

@@ -2,9 +2,9 @@ import ./grammar { grammar_of, ids }
 import ./growth { classify }
 import ../support/samples { Plain }
 
-pub fn plan_of(plain: Plain, pattern: [Int], generation: Int? = none, start: [Int] = [0]) -> Plan {
+pub fn plan_of(plain: Plain, pattern: [Int], scope: Scope = :all, start: [Int] = [0]) -> Plan {
   grammar = grammar_of(plain)
-  Plan.new(grammar, classify(grammar), ids(start), ids(pattern), generation)
+  Plan.new(grammar, classify(grammar), ids(start), ids(pattern), scope)
 }
 
 test "a plan leaves out the seams that no match crosses" {
@@ -20,7 +20,7 @@ test "seams that are alike share a part" {
 
 test "the seams of a start are only followed in the generation that's asked for" {
   generation = each(0, 1, Int.max_value())
-  plan = plan_of([[0], [1]], [0, 1], generation, [0, 1, 1])
+  plan = plan_of([[0], [1]], [0, 1], :only(generation), [0, 1, 1])
   expect plan.start == [:symbol(0), :seam(0, 0), :symbol(1), :symbol(1)]
   expect plan.seams[0].first == generation and plan.seams[0].crossings == [[1]]
 }

@@ -178,10 +178,10 @@ spec fn are_exits(exits: [Int?], rules: [List<Id>]) -> Bool {
     }
 }
 
-// Whether the word of generation `last` may have a symbol that's `generation` away from the end.
-spec fn is_needed(exit: Int?, last: Int?, generation: Int) -> Bool {
+// Whether the word that's searched may have a symbol that's `generation` away from the end.
+spec fn is_needed(exit: Int?, scope: Scope, generation: Int) -> Bool {
   generation >= 0
-    and if last is some(end) {
+    and if scope is :only(end) {
       generation <= end and if exit is some(gone) { end - generation < gone }
     }
 }
@@ -191,7 +191,7 @@ spec fn Plan.is_made_by(
   followers: [Follower],
   rules: [List<Id>],
   exits: [Int?],
-  last: Int?,
+  scope: Scope,
 ) -> Bool {
   @rules.size == rules.size
     and followers.size == rules.size
@@ -199,9 +199,9 @@ spec fn Plan.is_made_by(
     and every symbol, follower in followers {
       follower.rules() == rules
         and follower.pattern == @pattern
-        and (if follower.end is some(end) { last is some(wanted) and wanted <= end })
+        and (if follower.end is some(end) { scope is :only(wanted) and wanted <= end })
         and (follower.first == 0
-          or last is some(end) and exits[symbol] is some(exit) and follower.first <= end - exit)
+          or scope is :only(end) and exits[symbol] is some(exit) and follower.first <= end - exit)
         and is_always_cut(@rules[symbol], rules[symbol], follower, @seams)
     }
 }
@@ -238,13 +238,13 @@ proof fn Plan.describes_symbol(
   followers: [Follower],
   rules: [List<Id>],
   exits: [Int?],
-  last: Int?,
+  scope: Scope,
   symbol: Id,
   generation: Int,
 ) {
-  require @is_made_by(followers, rules, exits, last),
+  require @is_made_by(followers, rules, exits, scope),
     symbol < rules.size,
-    is_needed(exits[symbol], last, generation)
+    is_needed(exits[symbol], scope, generation)
   claim @describes([:symbol(symbol)], generation, grown(rules, [symbol], generation))
   decreases generation
 
@@ -253,7 +253,7 @@ proof fn Plan.describes_symbol(
     prove every child in rules[symbol] {
       @describes([:symbol(child)], below.count, grown(rules, [child], below.count))
     } by {
-      @describes_symbol(followers, rules, exits, last, child, below.count)
+      @describes_symbol(followers, rules, exits, scope, child, below.count)
     }
 
     @describes_rule(@rules[symbol], rules[symbol], followers[symbol], below.count)
