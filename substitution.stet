@@ -18,6 +18,8 @@ import ./core/infinite
 import ./core/matching { is_match, matches_inside }
 import ./core/numbered { NumberedRules, NumberedWord, max_list_size }
 import ./core/runs { occurs, place_of }
+import ./core/scope { late_generation }
+import ./core/search
 
 // How the length of a symbol's generations grows: `:vanishes(generation)`, `:bounded`,
 // `:polynomial(degree)` or `:exponential`.
@@ -275,7 +277,7 @@ pub fn Word.length(self) -> Length {
 
   claim terminates
 
-  if @numbered.generation is none { return :infinite }
+  if @numbered.is_infinite { return :infinite }
   if Int.of(@numbered.length()) is some(length) { :exactly(length) } else { :too_large }
 }
 
@@ -407,7 +409,7 @@ pub fn Word.count_matches(self, pattern: [S], from: Int, to: Int) -> Int
   if not @has_range(from, to) { fail RangeError.out_of_range }
   ids = @numbered_pattern(pattern)
   proof spelled_matches(self, pattern, ids, @depth(), from, to)
-  @numbered.count_matches(ids, from, to)
+  search.count_matches(@numbered, ids, from, to)
 }
 
 // The positions of those same matches in rising order, stopping at `limit` of them.
@@ -430,7 +432,7 @@ pub fn Word.matches(self, pattern: [S], from: Int, to: Int, limit: Int) -> List<
   if not @has_range(from, to) or limit < 0 { fail RangeError.out_of_range }
   ids = @numbered_pattern(pattern)
   proof spelled_matches(self, pattern, ids, @depth(), from, to)
-  @numbered.matches(ids, from, to, limit) else fail RangeError.too_many_symbols
+  search.matches(@numbered, ids, from, to, limit) else fail RangeError.too_many_symbols
 }
 
 // The next match that starts at `from` or after it, once `skip` of those are skipped. It may end
@@ -452,12 +454,13 @@ pub fn Word.next_match(self, pattern: [S], from: Int, skip: Int = 0) -> NextMatc
   if pattern.is_empty() { fail PatternError.empty_pattern }
   if not @has_range(from, from) or skip < 0 { fail RangeError.out_of_range }
   ids = @numbered_pattern(pattern)
-  next: NextMatch = match @numbered.next_match(ids, from, skip) {
-    some(found) => if Int.of(found) is some(position) { :at(position) } else { :too_far }
+  found = search.next_match(@numbered, ids, from, skip)
+  next: NextMatch = match found {
+    some(start) => if Int.of(start) is some(position) { :at(position) } else { :too_far }
     none => :no_match
   }
 
-  proof spelled_next_match(self, next, pattern, ids, from, skip)
+  proof spelled_next_match(self, next, found, pattern, ids, from, skip)
   proof if from == 0 and skip == 0 { first_match_is_fragment(self, next, pattern) }
   next
 }
@@ -614,7 +617,7 @@ pub spec fn Rules.is_extended_from(self, start: [S], generation: Int) -> Bool {
 // The symbols that have rules, in the order of those rules.
 pub spec fn Word.symbols(self) -> [S] { @alphabet.keys() }
 
-pub spec fn Word.is_infinite(self) -> Bool { @numbered.generation is none }
+pub spec fn Word.is_infinite(self) -> Bool { @numbered.is_infinite }
 
 // The word written out. For an infinite one, it's a generation that has every position.
 pub spec fn Word.expansion(self) -> [S] { spelled(@alphabet, @numbered.expansion()) }

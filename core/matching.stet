@@ -19,6 +19,10 @@ pub spec fn matches_inside(word: [Id], pattern: [Id], from: Int, to: Int) -> [In
   range_list(from, to - pattern.size + 1).filter(at => is_match(word, pattern, at))
 }
 
+pub spec fn matches_from(word: [Id], pattern: [Id], from: Int) -> [Int] {
+  matches_inside(word, pattern, from, word.size)
+}
+
 // How many matches start before a position.
 pub spec fn matches_before(word: [Id], pattern: [Id], position: Int) -> Int {
   claim 0 <= result <= max(0, position)

@@ -47,8 +47,10 @@ spec fn are_stacked(rules: [List<Id>], rows: [Row], powers: [Size], leaps: [Leap
 
 pub fn Tower.generation(self) -> Int { @rows[@rows.size - 1].generation }
 
-// The word, written out in full.
-pub spec fn Tower.expansion(self) -> [Id] { grown(@grammar.rules, @start, @generation()) }
+// Any generation of the start, written out in full.
+pub spec fn Tower.stage(self, generation: Int) -> [Id] { grown(@grammar.rules, @start, generation) }
+
+pub spec fn Tower.expansion(self) -> [Id] { @stage(@generation()) }
 
 pub fn Tower.new(take grammar: Grammar, growths: [Growth], start: [Id], generation: Int) -> Tower {
   require generation >= 0

@@ -44,29 +44,24 @@ proof fn spelled_matches<S: Key + Copy + Owned>(
 proof fn spelled_next_match<S: Key + Copy + Owned>(
   word: Word<S>,
   next: NextMatch,
+  found: u64?,
   pattern: [S],
   ids: [Id],
   from: Int,
   skip: Int,
 ) {
-  spec depth = word.numbered.search_depth()
-  spec all = word.numbered.matches_from(ids, from, depth)
-
-  require is_numbered(word.alphabet, pattern, ids), skip >= 0
+  require is_numbered(word.alphabet, pattern, ids),
+    search.has_next_match(word.numbered, found, ids, from, skip)
   require match next {
-    :at(position) => skip < all.size and all[skip] == position
-    :too_far => skip < all.size and all[skip] > Int.max_value()
-    :no_match => skip >= all.size
-      and if word.is_infinite() {
-        every steps: Steps {
-          skip >= word.numbered.matches_from(ids, from, steps.count).size
-        }
-      }
+    :at(position) => found is some(start) and start == position
+    :too_far => found is some(start) and start > Int.max_value()
+    :no_match => found is none
   }
 
   claim word.has_next_match(next, pattern, from, skip)
 
-  spelled_matches(word, pattern, ids, depth, from, word.stage(depth).size)
+  generation: Int = if word.is_infinite() { late_generation } else { word.depth() }
+  spelled_matches(word, pattern, ids, generation, from, word.stage(generation).size)
   if word.is_infinite() and next is :no_match {
     prove every steps: Steps {
       next.is_true_of(word.stage(steps.count), pattern, from, skip)
