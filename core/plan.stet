@@ -6,8 +6,9 @@
 part plan_lemmas
 
 import ./expansion { Steps, grown, grown_nothing, grown_through, have_rules }
+import ./followers { Followers }
 import ./grammar { Grammar, Id }
-import ./growth { Growth, lifespans, show_vanishing }
+import ./growth { Growth, show_vanishing }
 import ./matching { are_crossing, is_nth, nth_join, total_matches }
 import ./pool { pool_room }
 import ./scope { Scope }
@@ -145,85 +146,71 @@ pub fn Plan.new(
     }
   }
 
-  // A symbol that's only in the first few generations has seams that are only needed in the last
-  // few. Going straight to those saves waiting for a repeat, which can take trillions.
-  exits = exits_of(grammar)
-  latest = exits.filter_map(exit => exit).max()
-  late = if scope is :only(last) and latest is some(exit) { last - min(last, exit) } else { 0 }
-  end: i128? = if scope is :only(last) { i128(last) } else { none }
-  from_start = Follower.new(grammar, growths, pattern, end)
-  from_late = from_start.between(late, end)
-  spec followers = exits.map(exit => if exit is none { from_start } else { from_late })
-
-  var rules = List<List<Part>>(), seams = Set<Seam>(), pools = from_start.pools(pool_room)
-  for symbol, rule in grammar.rules {
-    invariant rules.size == symbol and pools.serve(from_start)
-    invariant every done, parts in rules {
-      are_parts(parts, grammar.rules[done], followers[done], seams.keys())
-    }
-
-    spec earlier = seams.keys()
-    follower = if exits[symbol] is none { from_start } else { from_late }
-    rules.push(parts_of(rule, follower, edit seams, edit pools))
-    prove every done in 0..symbol {
-      are_parts(rules[done], grammar.rules[done], followers[done], seams.keys())
-    } by {
-      still_parts(rules[done], grammar.rules[done], followers[done], earlier, seams.keys())
-    }
-  }
-
-  heirs = List.filled_by(rules.size, symbol => {
-    rules[symbol].find_where(
-      part => part is :symbol(child) and growths[symbol].is_carried_on_by(growths[child])
-    )
-  })
-
-  // The start's seams are only needed in the word's own generation. A single symbol has none, so
-  // it's spared the cost of going there.
-  first = if scope is :only(last) and start.size > 1 { last } else { 0 }
-  at_top = from_start.between(first, end.map(last => last + 1))
+  followers = Followers.new(grammar, growths, start, pattern, scope)
+  var seams = Set<Seam>(), pools = followers.staying.pools(pool_room)
+  rules = cut_rules(grammar, followers, edit seams, edit pools, proof_only(scope))
   spec rule_seams = seams.keys()
-  start_parts = parts_of(start, at_top, edit seams, edit pools)
+  start_parts = parts_of(start, followers.start, edit seams, edit pools)
+  proof still_cut_rules(rules, grammar.rules, followers.by_symbol(), rule_seams, seams.keys())
 
-  // Adding the start's seams has left those of the rules as they were.
-  prove every symbol, parts in rules {
-    are_parts(parts, grammar.rules[symbol], followers[symbol], seams.keys())
-  } by {
-    still_parts(parts, grammar.rules[symbol], followers[symbol], rule_seams, seams.keys())
-  }
-
+  heirs = heirs_of(rules, growths)
   plan = Plan { start: start_parts, rules, heirs, seams: seams.into_list(), pattern }
   prove every steps: Steps {
     if scope.has(steps.count) {
       plan.describes(plan.start, steps.count, grown(grammar.rules, start, steps.count))
     }
   } by {
-    prove every symbol in start {
-      plan.describes([:symbol(symbol)], steps.count, grown(grammar.rules, [symbol], steps.count))
-    } by {
-      plan.describes_symbol(followers, grammar.rules, exits, scope, symbol, steps.count)
-    }
-
-    plan.describes_rule(plan.start, start, at_top, steps.count)
+    plan.describes_start(followers, grammar.rules, start, scope, steps)
   }
 
   plan
 }
 
-// For each symbol, the generation from which the word never has it, if there is one. That's when
-// the symbol would vanish if each were replaced by its parents.
-fn exits_of(grammar: Grammar) -> List<Int?> {
-  claim are_exits(result, grammar.rules)
+// The parts of every rule.
+fn cut_rules(
+  grammar: Grammar,
+  followers: Followers,
+  edit seams: Set<Seam>,
+  edit pools: Pools,
+  scope: ProofOnly<Scope>,
+) -> List<List<Part>> {
+  proved require followers.suit(grammar.rules, followers.staying.pattern, scope)
+  proved require pools.serve(followers.staying)
+  claim result.size == grammar.rules.size and pools.serve(followers.staying)
+  claim are_cut_rules(result, grammar.rules, followers.by_symbol(), seams.keys())
 
-  var parents = List.filled(grammar.rules.size, List<Id>())
+  var cut = List<List<Part>>()
   for symbol, rule in grammar.rules {
-    invariant are_parents(parents, grammar.rules, symbol)
+    invariant cut.size == symbol and pools.serve(followers.staying)
+    invariant are_cut_rules(cut, grammar.rules, followers.by_symbol(), seams.keys())
 
-    for child in rule { parents[child].push(Id(symbol)) }
+    spec earlier = seams.keys()
+    parts = parts_of(rule, followers.for_rule(symbol), edit seams, edit pools)
+    proof still_cut_rules(cut, grammar.rules, followers.by_symbol(), earlier, seams.keys())
+    cut.push(parts)
   }
 
-  // allow(slow-guard): one more pass over the parents costs less than listing them.
-  lifespans(Grammar.new(parents))
+  cut
+}
+
+// The place in each rule of the first child that carries on its growth.
+fn heirs_of(rules: [List<Part>], growths: [Growth]) -> List<Int?> {
+  proved require growths.size == rules.size
+  proved require every rule in rules {
+    every part in rule {
+      if part is :symbol(child) { child < growths.size }
+    }
+  }
+
+  claim result.size == rules.size and every symbol, heir in result {
+    if heir is some(place) { 0 <= place < rules[symbol].size }
+  }
+
+  List.filled_by(rules.size, symbol => {
+    rules[symbol].find_where(
+      part => part is :symbol(child) and growths[symbol].is_carried_on_by(growths[child])
+    )
+  })
 }
 
 // Seams that are alike share an index, so that a long rule has few different parts.
@@ -245,7 +232,6 @@ fn parts_of(
       and keeps_seams((old seams).keys(), seams.keys())
 
     spec before = parts
-    spec earlier = seams.keys()
     if place > 0 {
       seam = follower.seam(left, proof_only(rule[..place]), [child], edit pools)
       if seam.is_ever_crossed() {

@@ -89,6 +89,35 @@ proof fn still_parts(
   claim are_parts(parts, rule, follower, later)
 }
 
+// Whether `cut` has the parts of the first few rules.
+spec fn are_cut_rules(
+  cut: [List<Part>],
+  rules: [List<Id>],
+  followers: [Follower],
+  seams: [Seam],
+) -> Bool {
+  cut.size <= min(rules.size, followers.size)
+    and every symbol, parts in cut { are_parts(parts, rules[symbol], followers[symbol], seams) }
+}
+
+// Adding seams leaves the rules that were already cut as they were.
+proof fn still_cut_rules(
+  cut: [List<Part>],
+  rules: [List<Id>],
+  followers: [Follower],
+  earlier: [Seam],
+  later: [Seam],
+) {
+  require are_cut_rules(cut, rules, followers, earlier), keeps_seams(earlier, later)
+  claim are_cut_rules(cut, rules, followers, later)
+
+  prove every symbol, parts in cut {
+    are_parts(parts, rules[symbol], followers[symbol], later)
+  } by {
+    still_parts(parts, rules[symbol], followers[symbol], earlier, later)
+  }
+}
+
 proof fn first_part(child: Id, follower: Follower, seams: [Seam]) {
   require child < follower.rules().size
   claim are_parts([:symbol(child)], [child], follower, seams)
@@ -156,28 +185,6 @@ proof fn Plan.describes_join(self, parts: [Part], generation: Int, left: [Id], r
   }
 }
 
-// Whether each of the first `done` symbols is listed as a parent of its children.
-spec fn are_parents(parents: [List<Id>], rules: [List<Id>], done: Int) -> Bool {
-  parents.size == rules.size
-    and (every listed in parents { have_rules(rules, listed) })
-    and done <= rules.size <= u32.max_value()
-    and every symbol in 0..done {
-      every child in rules[symbol] { child < parents.size and parents[child].has(Id(symbol)) }
-    }
-}
-
-// A symbol leaves the word later than its parents do.
-spec fn are_exits(exits: [Int?], rules: [List<Id>]) -> Bool {
-  exits.size == rules.size
-    and (every exit in exits { (exit else 1) >= 1 })
-    and every symbol, rule in rules {
-      every child in rule {
-        child < exits.size
-          and if exits[child] is some(later) { exits[symbol] is some(exit) and exit < later }
-      }
-    }
-}
-
 // Whether the word that's searched may have a symbol that's `generation` away from the end.
 spec fn is_needed(exit: Int?, scope: Scope, generation: Int) -> Bool {
   generation >= 0
@@ -186,24 +193,10 @@ spec fn is_needed(exit: Int?, scope: Scope, generation: Int) -> Bool {
     }
 }
 
-spec fn Plan.is_made_by(
-  self,
-  followers: [Follower],
-  rules: [List<Id>],
-  exits: [Int?],
-  scope: Scope,
-) -> Bool {
+spec fn Plan.is_made_by(self, followers: Followers, rules: [List<Id>], scope: Scope) -> Bool {
   @rules.size == rules.size
-    and followers.size == rules.size
-    and are_exits(exits, rules)
-    and every symbol, follower in followers {
-      follower.rules() == rules
-        and follower.pattern == @pattern
-        and (if follower.end is some(end) { scope is :only(wanted) and wanted <= end })
-        and (follower.first == 0
-          or scope is :only(end) and exits[symbol] is some(exit) and follower.first <= end - exit)
-        and is_always_cut(@rules[symbol], rules[symbol], follower, @seams)
-    }
+    and followers.suit(rules, @pattern, scope)
+    and are_cut_rules(@rules, rules, followers.by_symbol(), @seams)
 }
 
 proof fn Plan.describes_rule(self, parts: [Part], rule: [Id], follower: Follower, generation: Int) {
@@ -235,16 +228,15 @@ proof fn Plan.describes_rule(self, parts: [Part], rule: [Id], follower: Follower
 
 proof fn Plan.describes_symbol(
   self,
-  followers: [Follower],
+  followers: Followers,
   rules: [List<Id>],
-  exits: [Int?],
   scope: Scope,
   symbol: Id,
   generation: Int,
 ) {
-  require @is_made_by(followers, rules, exits, scope),
+  require @is_made_by(followers, rules, scope),
     symbol < rules.size,
-    is_needed(exits[symbol], scope, generation)
+    is_needed(followers.exits[symbol], scope, generation)
   claim @describes([:symbol(symbol)], generation, grown(rules, [symbol], generation))
   decreases generation
 
@@ -253,9 +245,30 @@ proof fn Plan.describes_symbol(
     prove every child in rules[symbol] {
       @describes([:symbol(child)], below.count, grown(rules, [child], below.count))
     } by {
-      @describes_symbol(followers, rules, exits, scope, child, below.count)
+      @describes_symbol(followers, rules, scope, child, below.count)
     }
 
-    @describes_rule(@rules[symbol], rules[symbol], followers[symbol], below.count)
+    @describes_rule(@rules[symbol], rules[symbol], followers.by_symbol()[symbol], below.count)
   }
+}
+
+proof fn Plan.describes_start(
+  self,
+  followers: Followers,
+  rules: [List<Id>],
+  start: [Id],
+  scope: Scope,
+  steps: Steps,
+) {
+  require @is_made_by(followers, rules, scope), are_parts(@start, start, followers.start, @seams)
+  require have_rules(rules, start), scope.has(steps.count)
+  claim @describes(@start, steps.count, grown(rules, start, steps.count))
+
+  prove every symbol in start {
+    @describes([:symbol(symbol)], steps.count, grown(rules, [symbol], steps.count))
+  } by {
+    @describes_symbol(followers, rules, scope, symbol, steps.count)
+  }
+
+  @describes_rule(@start, start, followers.start, steps.count)
 }

@@ -131,11 +131,17 @@ pub fn Follower.new(grammar: Grammar, growths: [Growth], pattern: [Id], end: i12
   Follower { pattern, first: 0, end, forward, backward, forward_images, backward_images }
 }
 
-// The same follower for other generations, which can share its pools.
+// Whether two followers only differ in their generations, and so can share their pools.
+pub spec fn Follower.is_like(self, other: Follower) -> Bool {
+  identical(@forward, other.forward)
+    and identical(@backward, other.backward)
+    and @pattern == other.pattern
+}
+
+// The same follower for other generations.
 pub fn Follower.between(self, first: Int, end: i128?) -> Follower {
   proved require first >= 0
-  claim identical(result.forward, @forward) and identical(result.backward, @backward)
-  claim result.pattern == @pattern and result.first == first and result.end == end
+  claim result.is_like(self) and result.first == first and result.end == end
 
   forward_images = @forward.images(first)
   backward_images = @backward.images(first)
