@@ -17,6 +17,7 @@ import ./infinite {
   adds_its_rest, begins_with_itself, earlier_is_prefix, extends_while_rest_lasts, keeps_extending,
   rest_of,
 }
+import ./period { should_save }
 import ./runs {
   covers, covers_grown, covers_part, occurs, occurs_at, occurs_within, run_at, survives,
 }
@@ -102,7 +103,7 @@ fn advance(
         spec saved_done = saved_done + skipped
       }
 
-      if taken - saved_at > saved_at {
+      if should_save(taken, saved_at) {
         saved = digest
         saved_at = taken
         spec saved_done = done

@@ -10,9 +10,9 @@ import ./followers { Followers }
 import ./grammar { Grammar, Id }
 import ./growth { Growth, show_vanishing }
 import ./matching { are_crossing, is_nth, nth_join, total_matches }
-import ./pool { pool_room }
+import ./pool { Pools, pool_room }
 import ./scope { Scope }
-import ./seam { Follower, Pools, Seam }
+import ./seam { Follower, Seam }
 
 // The number of generations that a seam is ahead by.
 pub type Lead = i128 where -(1 << 64) <= it <= 1 << 64
@@ -175,13 +175,13 @@ fn cut_rules(
   scope: ProofOnly<Scope>,
 ) -> List<List<Part>> {
   proved require followers.suit(grammar.rules, followers.staying.pattern, scope)
-  proved require pools.serve(followers.staying)
-  claim result.size == grammar.rules.size and pools.serve(followers.staying)
+  proved require followers.staying.can_use(pools)
+  claim result.size == grammar.rules.size and followers.staying.can_use(pools)
   claim are_cut_rules(result, grammar.rules, followers.by_symbol(), seams.keys())
 
   var cut = List<List<Part>>()
   for symbol, rule in grammar.rules {
-    invariant cut.size == symbol and pools.serve(followers.staying)
+    invariant cut.size == symbol and followers.staying.can_use(pools)
     invariant are_cut_rules(cut, grammar.rules, followers.by_symbol(), seams.keys())
 
     spec earlier = seams.keys()
@@ -220,14 +220,14 @@ fn parts_of(
   edit seams: Set<Seam>,
   edit pools: Pools,
 ) -> List<Part> {
-  proved require have_rules(follower.rules(), rule), pools.serve(follower)
-  claim pools.serve(follower)
+  proved require have_rules(follower.rules(), rule), follower.can_use(pools)
+  claim follower.can_use(pools)
   claim are_parts(result, rule, follower, seams.keys())
     and keeps_seams((old seams).keys(), seams.keys())
 
   var parts = List<Part>(), left = List<Id>()
   for place, child in rule {
-    invariant pools.serve(follower)
+    invariant follower.can_use(pools)
     invariant are_parts(parts, rule[..place], follower, seams.keys())
       and keeps_seams((old seams).keys(), seams.keys())
 

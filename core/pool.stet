@@ -1,4 +1,4 @@
-// Remembers the edges on one side of a search's seams.
+// Remembers the edges of a search's seams, in a pool for each side.
 //
 // The seams soon come to have the same few edges, in different pairs and generations. So each edge
 // is only grown once, and only compared with the pattern once.
@@ -57,7 +57,7 @@ pub fn Pool.new(take trimmer: Trimmer, room: Size) -> Pool {
   Pool { trimmer, room }
 }
 
-pub fn Pool.add(edit self, edge: [Id]) -> Handle {
+fn Pool.add(edit self, edge: [Id]) -> Handle {
   proved require have_rules(@trimmer.rules, edge)
   claim @extends(old self) and @has(result) and @edge(result) == edge
 
@@ -86,7 +86,7 @@ pub fn Pool.reach(edit self, handle: Handle) -> Size {
 }
 
 // The edge of the next generation.
-pub fn Pool.next(edit self, handle: Handle) -> Handle {
+fn Pool.next(edit self, handle: Handle) -> Handle {
   proved require @has(handle)
   claim @extends(old self) and @has(result)
   claim @trimmer.is_edge(@edge(result), grown(@trimmer.rules, @edge(handle), 1))
@@ -98,7 +98,7 @@ pub fn Pool.next(edit self, handle: Handle) -> Handle {
 }
 
 // If the pool is full, this forgets all but two of its edges. It returns their handles.
-pub fn Pool.make_room(edit self, first: Handle, second: Handle) -> (Handle, Handle) {
+fn Pool.make_room(edit self, first: Handle, second: Handle) -> (Handle, Handle) {
   proved require @has(first), @has(second)
   claim identical(@trimmer, old @trimmer) and @has(result.0) and @has(result.1)
   claim @edge(result.0) == (old self).edge(first) and @edge(result.1) == (old self).edge(second)
@@ -112,4 +112,74 @@ pub fn Pool.make_room(edit self, first: Handle, second: Handle) -> (Handle, Hand
   // Those two don't count, or very long ones would leave it always full.
   @held = 0
   handles
+}
+
+// The edges that have been seen on each side of a seam.
+pub data Pools { left: Pool, right: Pool }
+
+// The edges of a seam's two words. Each is read away from the seam, so `left` is reversed.
+pub spec data Sides { left: List<Id>, right: List<Id> }
+
+// Where those are in the pools.
+pub data Handles { left: Handle, right: Handle }
+
+// A seam's sides in the generation that it has reached, and in an earlier one. The pools keep these
+// when they make room, and may forget any others.
+pub data Trail { now: Handles, saved: Handles }
+
+pub spec fn Pools.have(self, handles: Handles) -> Bool {
+  @left.has(handles.left) and @right.has(handles.right)
+}
+
+pub spec fn Pools.sides(self, handles: Handles) -> Sides {
+  Sides { left: @left.edge(handles.left), right: @right.edge(handles.right) }
+}
+
+// Whether these are still for an earlier pair's pattern, and have a trail's edges.
+pub spec fn Pools.keep(self, trail: Trail, earlier: Pools) -> Bool {
+  identical(@left.trimmer, earlier.left.trimmer)
+    and identical(@right.trimmer, earlier.right.trimmer)
+    and @have(trail.now)
+    and @have(trail.saved)
+}
+
+// A trail that's at these two edges, and has saved them too.
+pub fn Pools.start_trail(edit self, left: [Id], right: [Id]) -> Trail {
+  proved require have_rules(@left.trimmer.rules, left), have_rules(@right.trimmer.rules, right)
+  claim @keep(result, old self)
+  claim @sides(result.now) == Sides { left, right }
+    and @sides(result.saved) == Sides { left, right }
+
+  first = Handles { left: @left.add(left), right: @right.add(right) }
+  @make_room(Trail { now: first, saved: first })
+}
+
+// Takes a trail on by one generation.
+pub fn Pools.advance(edit self, trail: Trail) -> Trail {
+  spec before = (old self).sides(trail.now)
+  proved require @have(trail.now), @have(trail.saved)
+  claim @keep(result, old self) and @sides(result.saved) == (old self).sides(trail.saved)
+  claim @left.trimmer.is_edge(@sides(result.now).left, grown(@left.trimmer.rules, before.left, 1))
+  claim @right.trimmer.is_edge(
+    @sides(result.now).right,
+    grown(@right.trimmer.rules, before.right, 1),
+  )
+
+  now = Handles { left: @left.next(trail.now.left), right: @right.next(trail.now.right) }
+  @make_room(Trail { now, saved: trail.saved })
+}
+
+// Returns the trail's new handles.
+fn Pools.make_room(edit self, trail: Trail) -> Trail {
+  proved require @have(trail.now), @have(trail.saved)
+  claim @keep(result, old self)
+  claim @sides(result.now) == (old self).sides(trail.now)
+  claim @sides(result.saved) == (old self).sides(trail.saved)
+
+  left = @left.make_room(trail.now.left, trail.saved.left)
+  right = @right.make_room(trail.now.right, trail.saved.right)
+  Trail {
+    now: Handles { left: left.0, right: right.0 },
+    saved: Handles { left: left.1, right: right.1 },
+  }
 }

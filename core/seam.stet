@@ -9,7 +9,8 @@ import ./expansion { Steps, are_complete, grown, have_rules }
 import ./grammar { Grammar, Id }
 import ./growth { Growth, never_vanishes, show_vanishing }
 import ./matching { are_crossing }
-import ./pool { Handle, Pool }
+import ./period { should_save }
+import ./pool { Handles, Pool, Pools, Sides }
 import ./reach { cross_between, crossing_of, reach, reaches_decide }
 
 // For each generation from `first` on, `crossings` says how far before the seam each match starts.
@@ -148,31 +149,14 @@ pub fn Follower.between(self, first: Int, end: i128?) -> Follower {
   Follower { ..self, first, end, forward_images, backward_images }
 }
 
-// The edges that have been seen on each side of a seam.
-pub data Pools { left: Pool, right: Pool }
-
-pub spec fn Pools.serve(self, follower: Follower) -> Bool {
-  identical(@left.trimmer, follower.backward) and identical(@right.trimmer, follower.forward)
+pub spec fn Follower.can_use(self, pools: Pools) -> Bool {
+  identical(pools.left.trimmer, @backward) and identical(pools.right.trimmer, @forward)
 }
 
 pub fn Follower.pools(self, room: Size) -> Pools {
-  claim result.serve(self)
+  claim @can_use(result)
 
   Pools { left: Pool.new(@backward, room), right: Pool.new(@forward, room) }
-}
-
-// The edges of the two words. Each is read away from the seam, so `left` is reversed.
-spec data Sides { left: List<Id>, right: List<Id> }
-
-// Where those are in the pools.
-data Handles { left: Handle, right: Handle }
-
-spec fn Pools.have(self, handles: Handles) -> Bool {
-  @left.has(handles.left) and @right.has(handles.right)
-}
-
-spec fn Pools.sides(self, handles: Handles) -> Sides {
-  Sides { left: @left.edge(handles.left), right: @right.edge(handles.right) }
 }
 
 spec fn Follower.are_sides(self, sides: Sides, left: [Id], right: [Id], generation: Int) -> Bool {
@@ -181,7 +165,8 @@ spec fn Follower.are_sides(self, sides: Sides, left: [Id], right: [Id], generati
     and @forward.is_edge(sides.right, grown(@forward.rules, right, generation))
 }
 
-// The seam between two words. `edge` is the backward edge of the left one.
+// Follows the seam between two words until it repeats or the follower ends. `edge` is the backward
+// edge of the left one.
 pub fn Follower.seam(
   self,
   edge: [Id],
@@ -190,65 +175,51 @@ pub fn Follower.seam(
   edit pools: Pools,
 ) -> Seam {
   proved require @backward.is_edge(edge, left.reversed()), have_rules(@rules(), right)
-  proved require pools.serve(self)
-  claim @is_seam(result, left, right) and pools.serve(self)
+  proved require @can_use(pools)
+  claim @is_seam(result, left, right) and @can_use(pools)
 
-  var crossings = List<List<Size>>()
-  var now = Handles {
-    left: pools.left.add(@backward.replaced(edge, @backward_images, proof_only(@first))),
-    right: pools.right.add(@forward.replaced(right, @forward_images, proof_only(@first))),
-  }
+  var trail = pools.start_trail(
+    @backward.replaced(edge, @backward_images, proof_only(@first)),
+    @forward.replaced(right, @forward_images, proof_only(@first)),
+  )
 
-  proof @backward.alike_grown(pools.sides(now).left, edge, left.reversed(), 0, @first)
+  proof @backward.alike_grown(pools.sides(trail.now).left, edge, left.reversed(), 0, @first)
 
-  // The pools may forget any other edges, so they can't tell when the seam has come round.
-  var saved = copy now, saved_at = 0
+  var crossings = List<List<Size>>(), saved_at = 0
   loop {
-    // `saved` stands for an earlier generation, so once `now` equals it the seam has come round.
-    invariant pools.serve(self) and pools.have(now) and pools.have(saved)
-    invariant @are_sides(pools.sides(saved), left, right, @first + saved_at)
-    invariant @are_sides(pools.sides(now), left, right, @first + crossings.size)
+    // The saved sides are an earlier generation's, so the seam has come round once they're met
+    // again.
+    invariant @can_use(pools) and pools.have(trail.now) and pools.have(trail.saved)
+    invariant @are_sides(pools.sides(trail.saved), left, right, @first + saved_at)
+    invariant @are_sides(pools.sides(trail.now), left, right, @first + crossings.size)
     invariant every at, crossing in crossings { @cross(crossing, left, right, @first + at) }
     decreases (1 << 48) - crossings.size  // This is the room that's left in a List.
 
-    (now.left, saved.left) = pools.left.make_room(now.left, saved.left)
-    (now.right, saved.right) = pools.right.make_room(now.right, saved.right)
-
     spec generation = @first + crossings.size
-    spec before = pools.sides(now)
-    crossing = @crossing(now, edit pools)
+    spec before = pools.sides(trail.now)
+    crossing = @crossing(trail.now, edit pools)
     proof @sides_show(before, left, right, generation, 0, crossing)
     crossings.push(crossing)
 
-    is_last = @end is some(end) and i128(@first) + crossings.size >= end
-    if not is_last {
-      now = Handles { left: pools.left.next(now.left), right: pools.right.next(now.right) }
-      proof @backward.alike_grown(
-        pools.sides(now).left,
-        before.left,
-        left.reversed(),
-        generation,
-        1,
-      )
-      proof @forward.alike_grown(pools.sides(now).right, before.right, right, generation, 1)
+    // Beyond the follower's end, any period will do.
+    period = crossings.size - saved_at
+    if @end is some(end) and i128(@first) + crossings.size >= end {
+      return Seam { first: @first, crossings, period }
     }
 
-    period = crossings.size - saved_at
-    if is_last or now == saved {
-      seam = Seam { first: @first, crossings, period }
-      prove every steps: Steps {
-        if @covers(steps.count) { @cross(seam.crossing(steps.count), left, right, steps.count) }
-      } by {
-        if not is_last {
-          @stays_right(seam, pools.sides(now), left, right, steps.count)
-        }
-      }
+    trail = pools.advance(trail)
+    spec after = pools.sides(trail.now)
+    proof @backward.alike_grown(after.left, before.left, left.reversed(), generation, 1)
+    proof @forward.alike_grown(after.right, before.right, right, generation, 1)
 
+    if trail.now == trail.saved {
+      seam = Seam { first: @first, crossings, period }
+      proof @repeat_is_seam(seam, after, left, right)
       return seam
     }
 
-    if period > saved_at {
-      saved = copy now
+    if should_save(crossings.size, saved_at) {
+      trail.saved = trail.now
       saved_at = crossings.size
     }
   }
@@ -257,7 +228,7 @@ pub fn Follower.seam(
 fn Follower.crossing(self, handles: Handles, edit pools: Pools) -> List<Size> {
   spec sides = (old pools).sides(handles)
   spec back = reach(sides.left, @pattern.reversed())
-  proved require pools.serve(self), pools.have(handles)
+  proved require @can_use(pools), pools.have(handles)
   claim pools.left.extends(old pools.left) and pools.right.extends(old pools.right)
   claim cross_between(result, back, reach(sides.right, @pattern), @pattern)
 

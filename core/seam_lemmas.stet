@@ -83,3 +83,20 @@ proof fn Follower.stays_right(
     @sides_show(sides, left, right, end - seam.period, generation - end, seam.crossing(earlier))
   }
 }
+
+// A seam whose sides have come round is right for ever.
+proof fn Follower.repeat_is_seam(self, seam: Seam, sides: Sides, left: [Id], right: [Id]) {
+  spec end = seam.first + seam.crossings.size
+
+  require @are_sides(sides, left, right, end), @are_sides(sides, left, right, end - seam.period)
+  require every at, crossing in seam.crossings { @cross(crossing, left, right, seam.first + at) }
+  require seam.first == @first
+
+  claim @is_seam(seam, left, right)
+
+  prove every steps: Steps {
+    if @covers(steps.count) { @cross(seam.crossing(steps.count), left, right, steps.count) }
+  } by {
+    @stays_right(seam, sides, left, right, steps.count)
+  }
+}
