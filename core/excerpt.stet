@@ -51,7 +51,9 @@ pub fn Excerpt.of(grammar: Grammar, growths: [Growth], start: [Id]) -> Excerpt {
 
   found = descendants_of(grammar.rules, start)
   numbering = Numbering { originals: found.keys(), total: grammar.rules.size }
-  rules = numbering.originals.map(symbol => numbered(grammar.rules[symbol], found))
+  var rules = List<List<Id>>()
+  for symbol in numbering.originals { rules.push(numbered(grammar.rules[symbol], found)) }
+
   proof still_show_vanishing(numbering, rules, grammar, growths)
   Excerpt {
     start: numbered(start, found),

@@ -151,35 +151,33 @@ pub fn Pools.start_trail(edit self, left: [Id], right: [Id]) -> Trail {
     and @sides(result.saved) == Sides { left, right }
 
   first = Handles { left: @left.add(left), right: @right.add(right) }
-  @make_room(Trail { now: first, saved: first })
+  var trail = Trail { now: first, saved: first }
+  @make_room(edit trail)
+  trail
 }
 
 // Takes a trail on by one generation.
-pub fn Pools.advance(edit self, trail: Trail) -> Trail {
-  spec before = (old self).sides(trail.now)
+pub fn Pools.advance(edit self, edit trail: Trail) {
+  spec before = (old self).sides(old trail.now)
   proved require @have(trail.now), @have(trail.saved)
-  claim @keep(result, old self) and @sides(result.saved) == (old self).sides(trail.saved)
-  claim @left.trimmer.is_edge(@sides(result.now).left, grown(@left.trimmer.rules, before.left, 1))
+  claim @keep(trail, old self) and @sides(trail.saved) == (old self).sides(old trail.saved)
+  claim @left.trimmer.is_edge(@sides(trail.now).left, grown(@left.trimmer.rules, before.left, 1))
   claim @right.trimmer.is_edge(
-    @sides(result.now).right,
+    @sides(trail.now).right,
     grown(@right.trimmer.rules, before.right, 1),
   )
 
-  now = Handles { left: @left.next(trail.now.left), right: @right.next(trail.now.right) }
-  @make_room(Trail { now, saved: trail.saved })
+  trail.now = Handles { left: @left.next(trail.now.left), right: @right.next(trail.now.right) }
+  @make_room(edit trail)
 }
 
-// Returns the trail's new handles.
-fn Pools.make_room(edit self, trail: Trail) -> Trail {
+// This runs at every step of a seam and seldom has anything to do, so it's inline.
+inline fn Pools.make_room(edit self, edit trail: Trail) {
   proved require @have(trail.now), @have(trail.saved)
-  claim @keep(result, old self)
-  claim @sides(result.now) == (old self).sides(trail.now)
-  claim @sides(result.saved) == (old self).sides(trail.saved)
+  claim @keep(trail, old self)
+  claim @sides(trail.now) == (old self).sides(old trail.now)
+  claim @sides(trail.saved) == (old self).sides(old trail.saved)
 
-  left = @left.make_room(trail.now.left, trail.saved.left)
-  right = @right.make_room(trail.now.right, trail.saved.right)
-  Trail {
-    now: Handles { left: left.0, right: right.0 },
-    saved: Handles { left: left.1, right: right.1 },
-  }
+  (trail.now.left, trail.saved.left) = @left.make_room(trail.now.left, trail.saved.left)
+  (trail.now.right, trail.saved.right) = @right.make_room(trail.now.right, trail.saved.right)
 }

@@ -207,7 +207,7 @@ pub fn Follower.seam(
       return Seam { first: @first, crossings, period }
     }
 
-    trail = pools.advance(trail)
+    pools.advance(edit trail)
     spec after = pools.sides(trail.now)
     proof @backward.alike_grown(after.left, before.left, left.reversed(), generation, 1)
     proof @forward.alike_grown(after.right, before.right, right, generation, 1)
