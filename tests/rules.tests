@@ -1,4 +1,4 @@
-import substitution { RangeError, RuleError, Rules, WordError, char_rules }
+import substitution { PatternError, RangeError, RuleError, Rules, WordError, char_rules }
 
 test "symbols keep the order of their rules" {
   expect char_rules([('é', "éB"), ('B', "")]).symbols() == ['é', 'B']
@@ -29,6 +29,7 @@ test "a symbol can be a record" {
 
 test "each failure says what went wrong" {
   expect "{RuleError.duplicate_rule(2)}" == "rules[2] is a second rule for its symbol"
+  expect "{PatternError.empty_pattern}" == "a pattern needs at least one symbol"
   expect WordError.all.map(error => "{error}") == [
     "a starting symbol has no rule",
     "a generation can't be negative",
