@@ -193,7 +193,8 @@ pub proof fn extends_while_rest_lasts(grammar: Grammar, spans: [Int?], start: [I
       extends_until_gone(grammar, spans, start, generation)
     }
   } else {
-    // It stops once all of the rest has vanished. A user's release needs this spelled out.
+    // It stops once all of the rest has vanished. A user's release needs this spelled out, so put
+    // back any of these steps that `stet prove --prune` removes.
     last = last_to_vanish(spans, rest)
     prove every child in rest { is_gone(spans, child, last) }
     extends_until_gone(grammar, spans, start, last)

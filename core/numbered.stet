@@ -36,7 +36,6 @@ pub type NumberedWord {
   claim @numbering.originals.size == @tower.grammar.rules.size
   claim have_rules(@tower.grammar.rules, @tower.expansion())
   claim show_vanishing(@growths, @tower.grammar.rules)
-  claim @tower.generation() >= 0
   claim if @is_infinite {
     is_seed(@tower.grammar.rules, @seed, @tower.start) and @tower.expansion().size > Int.max_value()
   } else {

@@ -182,6 +182,8 @@ fn cut_rules(
   var cut = List<List<Part>>()
   for symbol, rule in grammar.rules {
     invariant cut.size == symbol and followers.staying.can_use(pools)
+
+    // The rules that have been cut stay right as later ones add seams.
     invariant are_cut_rules(cut, grammar.rules, followers.by_symbol(), seams.keys())
 
     spec earlier = seams.keys()

@@ -172,12 +172,13 @@ proof fn finder_searches_seed(word: NumberedWord, finder: Finder, pattern: [Id],
   beginning = word.seed_stage(reached.count)
   seed_is_planned(word, plan, pattern, scope, reached, 0)
   if scope is :all {
+    // A finder that stopped early has countless matches, and so has the late generation.
     stage_is_prefix(word, reached.count, late_generation)
     prefix_has_no_more(beginning, symbols, pattern, 0)
     prove every steps: Steps {
       capped(total_matches(word.stage(steps.count), pattern)) <= total_matches(symbols, pattern)
     } by {
-      late_is_far_enough(word, plan, pattern, max(0, steps.count))
+      stage_has_no_more_than_late(word, plan, pattern, max(0, steps.count))
     }
   }
 
@@ -190,7 +191,12 @@ proof fn finder_searches_seed(word: NumberedWord, finder: Finder, pattern: [Id],
 }
 
 // Any generation begins a later one of the seed, which has no more matches than the late one.
-proof fn late_is_far_enough(word: NumberedWord, plan: Plan, pattern: [Id], generation: Int) {
+proof fn stage_has_no_more_than_late(
+  word: NumberedWord,
+  plan: Plan,
+  pattern: [Id],
+  generation: Int,
+) {
   require word.is_infinite, is_planned_by(word, plan, pattern, :all), generation >= 0
   claim capped(total_matches(word.stage(generation), pattern))
     <= total_matches(word.seed_stage(late_generation), pattern)
@@ -221,14 +227,12 @@ proof fn no_more_in_any_stage(
 
   claim matches_from(word.stage(steps.count), pattern, from).size <= skip
 
-  // This generation and the seed's late one both begin a third, which has no more than the second.
+  // This generation and the seed's late one both begin a later one, which has no further matches.
   later = Steps { count: max(steps.count, late_generation) }
-  unfold is_late_enough(word, pattern)
   seed_begins_late_stage(word, late_generation)
   stage_is_prefix(word, late_generation, later.count)
   stage_is_prefix(word, max(0, steps.count), later.count)
   prefix_has_no_more(late, word.stage(later.count), pattern, from)
   prefix_has_no_more(word.stage(steps.count), word.stage(later.count), pattern, from)
   rest_are_counted(late, pattern, from)
-  rest_are_counted(word.stage(steps.count), pattern, from)
 }
